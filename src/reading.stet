@@ -1,0 +1,90 @@
+// A sensor's reading, as a whole number of hundredths, so that every comparison and sum is exact.
+
+pub const scale = 100
+pub const max_reading = 9_999_999
+
+// Marks a second with no reading. It's below every reading, so it's never over a limit.
+pub const missing = -10_000_000
+
+pub type Reading = i32 where -max_reading <= it <= max_reading
+
+// A reading, or `missing`. Unlike an optional, it fits in one lane of a vector.
+pub type Sample = i32 where missing <= it <= max_reading
+
+// Reads a decimal such as -12.5. Places past the second round it up, and not to the nearest, so
+// that the result is over a limit exactly when the text is.
+pub fn parse(text: [u8]) -> Reading? {
+  is_negative = text.starts_with("-")
+  (whole_digits, after_point) = text[Int(is_negative)..].cut('.')
+  whole = try whole_digits.parse_digits(10)
+  if whole > max_reading / scale { return none }
+
+  var size = whole * scale
+  if after_point is some(places) {
+    if places.is_empty() or not places.all(byte => byte.is_digit()) { return none }
+    size += 10 * Int(places[0] - '0')
+    if places.size > 1 {
+      size += Int(places[1] - '0')
+      if not is_negative and places[2..].any(digit => digit != '0') { size += 1 }
+    }
+  }
+
+  Reading.of(if is_negative { -size } else { size })
+}
+
+fn plain_parse_at(text: [u8], start: Size, end: Size) -> Reading? {
+  require start <= end <= text.size
+
+  parse(text[start..end])
+}
+
+// Parses text[start..end]. It takes the whole text so that it can load a word that ends at `end`.
+pub inline fn parse_at(text: [u8], start: Size, end: Size) -> Reading? {
+  require start <= end <= text.size
+  tested claim same as plain_parse_at
+
+  if end >= 8 and 1 <= end - start <= 8 {
+    is_negative = text[start] == '-'
+    size = end - start - Int(is_negative)
+    if size > 0 and parse_word(text.load_le64(end - 8), size) is some(value) {
+      return if is_negative { -value } else { value }
+    }
+  }
+
+  parse(text[start..end])
+}
+
+// Reads the top `size` bytes of a little-endian word, all at once. Returns none unless they're an
+// unsigned decimal with at most two places.
+inline fn parse_word(word: u64, size: Int) -> Reading? {
+  require 1 <= size <= 8
+
+  // Digits become their values, and the bytes before the number become leading zeros.
+  bytes = (word ^ 0x3030_3030_3030_3030) & (u64.max_value() <<% (64 - 8 * size))
+  point = u64('.') ^ 0x30
+
+  // Drop the point, to leave six whole digits and then two places.
+  digits = if size >= 3 and (bytes >> 48) & 0xff == point {
+    (bytes & 0xffff_ffff_ffff) | ((bytes >> 56) << 48)
+  } else if size >= 4 and (bytes >> 40) & 0xff == point {
+    ((bytes & 0xff_ffff_ffff) << 8) | (bytes & 0xffff_0000_0000_0000)
+  } else if size <= 6 {
+    bytes >> 16
+  } else {
+    return none
+  }
+
+  // Adding 0x76 sets the top bit of a byte that's over 9.
+  if ((digits +% 0x7676_7676_7676_7676) | digits) & 0x8080_8080_8080_8080 != 0 { return none }
+
+  pairs = (digits *% 10 +% (digits >> 8)) & 0x00ff_00ff_00ff_00ff
+  fours = (pairs *% 100 +% (pairs >> 16)) & 0x0000_ffff_0000_ffff
+  Reading.of(Int((fours *% 10_000 +% (fours >> 32)) & 0xffff_ffff))
+}
+
+// Writes hundredths exactly, as in 238 or 238.25.
+pub fn exact_text(hundredths: Int) -> Text {
+  Hundredths.units(hundredths).text().without_trailing_zeros()
+}
+
+type Hundredths = Decimal(2)
