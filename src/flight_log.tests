@@ -1,0 +1,70 @@
+fn read_log(text: Str) -> Log { parse(text, name => name != "note") }
+
+fn at(second: Int) -> Moment { Moment.from_seconds(second) }
+
+test "a log may have a byte-order mark, CR LF, spaces, quotes and columns of text" {
+  log = read_log(
+    "\u{feff}Note, CHT1 ,Time,rpm\r\n"
+      + "taxi, 120.5 ,1970-01-01T00:00:00Z,900\r\n\r\n"
+      + "\"hot, dusty\",\"121\",1970-01-01T09:30:01.2+09:30,"
+  )
+  expect log == Log {
+    columns: [
+      Column { name: "cht1", samples: [12_050, 12_100] },
+      Column { name: "rpm", samples: [90_000, missing] },
+    ],
+    rows: 2,
+    stretches: [Stretch { start: at(0), first: 0, end: 2 }],
+  }
+}
+
+test "a jump in time starts a new stretch, and loses no row" {
+  log = read_log("time,rpm\n" + [0, 1, 10, 2, 3].map(second => "{at(second)},1\n").join(""))
+  expect log.stretches == [
+    Stretch { start: at(0), first: 0, end: 2 },
+    Stretch { start: at(10), first: 2, end: 3 },
+    Stretch { start: at(2), first: 3, end: 5 },
+  ]
+  expect log.unrecorded == 8s and log.damage_examples == [(5, :repeated_time)]
+}
+
+test "damage costs only its own cell or row" {
+  log = read_log("time,a,b\n{at(0)},x,1\n{at(1)},\"2,2\nnoon,3,3\n{at(3)},4,4\n{at(4)},5")
+  expect log.columns[0].samples == [missing, 400] and log.columns[1].samples == [100, 400]
+  expect log.damage_examples
+    == [(2, :bad_reading("a")), (3, :bad_quotes), (4, :bad_time), (6, :wrong_cell_count)]
+}
+
+test "all damage is counted, though only the first of it is kept" {
+  log = read_log("time,a\n" + "?\n".repeat(9))
+  expect log.damage_count == 9 and log.damage_examples.size == 5
+}
+
+test "a header that can't be used is refused" {
+  expect read_log("") fails BadHeader.not_csv
+  expect read_log("rpm\n") fails BadHeader.no_time
+  expect read_log("time,rpm,RPM\n") fails BadHeader.repeated_column
+  expect read_log("time,note,note\n").rows == 0
+}
+
+table Piece | text: Str {
+  comma     | ","
+  digit     | "7"
+  digits    | "1234567890123"
+  line_feed | "\n"
+  quote     | "\""
+}
+
+test "the vector splitter agrees with a plain split" (pieces: List<Piece>) {
+  text = pieces.map(piece => piece.text).join("")
+  var starts = List<Size>()
+  for from in 0..=text.size {
+    (line, _) = text.bytes[from..].cut('\n')
+    expect split_unquoted(text, from, edit starts) == not line.has('"')
+    if not line.has('"') {
+      var expected: List<Size> = [from]
+      for cell in line.split(',') { expected.push(expected[expected.size - 1] + cell.size + 1) }
+      expect starts == expected
+    }
+  }
+}
