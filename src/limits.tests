@@ -1,0 +1,36 @@
+fn at(second: Int) -> Moment { Moment.from_seconds(second) }
+
+test "limits are read exactly" {
+  expect parse("channel,limit\nCHT, 238.25\noat,-5\n")
+    == [Limit { channel: "cht", maximum: 23_825 }, Limit { channel: "oat", maximum: -500 }]
+}
+
+test "a limit that can't be held exactly is refused" {
+  expect parse(
+    "channel,limit\ncht,{each("238.001", "100000", "hot", "")}\n"
+  ) fails csv.RecordError { .. }
+}
+
+test "cht covers every cylinder, and a repeated limit is checked once" {
+  log = flight_log.parse("time,cht1,cht2,egt1\n", _ => true)
+  checks = check_log(log, parse("channel,limit\ncht,238\ncht2,238\ncht2,220\n"))
+  expect checks.map(check => "{check.column} {check.maximum}")
+    == ["cht1 23800", "cht2 23800", "cht2 22000"]
+}
+
+test "a violation ends at a gap in the log, or in the readings" {
+  rows = [(0, "2700"), (1, "2701"), (2, "2750"), (9, "2702"), (10, ""), (11, "2703")]
+  text = "time,rpm\n" + rows.map(((second, rpm)) => "{at(second)},{rpm}\n").join("")
+  expect check_log(flight_log.parse(text, _ => true), parse("channel,limit\nrpm,2700\n")) == [
+    Check {
+      column: "rpm",
+      maximum: 270_000,
+      violations: [
+        Violation { start: at(1), seconds: 2, peak: 275_000 },
+        Violation { start: at(9), seconds: 1, peak: 270_200 },
+        Violation { start: at(11), seconds: 1, peak: 270_300 },
+      ],
+      seconds_unread: 1,
+    },
+  ]
+}

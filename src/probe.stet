@@ -1,0 +1,29 @@
+// The sensors whose trends are followed: each cylinder's two temperature probes, and the fuel flow.
+
+pub type Kind = cht | egt | fuel_flow
+
+pub data Probe { kind: Kind, cylinder: Int? } where (cylinder is none) == (kind is :fuel_flow)
+
+// A probe is written as the name of its column: cht1, egt4 or fuel_flow.
+pub Probe is Shown {
+  fn text(self) -> Text {
+    if @cylinder is some(number) { "{@kind.name}{number}" } else { @kind.name }
+  }
+}
+
+pub fn Probe.of_column(name: Str) -> Probe? {
+  if name == "fuel_flow" { return Probe { kind: :fuel_flow, cylinder: none } }
+  kind: Kind = if name.starts_with("cht") { :cht } else { :egt }
+  digits = try name.strip_prefix(kind.name)
+  cylinder = try digits.parse_digits(10)
+
+  // With a leading zero, two columns could stand for one probe.
+  if digits == "{cylinder}" { Probe { kind, cylinder } } else { none }
+}
+
+test "a probe is named as its column is" {
+  name = each("cht1", "egt12", "fuel_flow")
+  expect Probe.of_column(name).map(probe => "{probe}") == name
+}
+
+expect Probe.of_column(each("cht", "cht01", "egt-1", "cht1x", "rpm", "")) is none
