@@ -1,0 +1,47 @@
+// Boils a log down to what the report needs, so that its samples don't have to be kept.
+import ./flight_log { Log }
+import ./limits { Check, Limit }
+
+pub data Flight { start: Moment, seconds: Int, checks: List<Check> }
+
+// What came of reading one file. There's no flight if it had no row that could be read.
+pub data Summary { name: Text, flight: Flight? = none, problems: List<Text> }
+
+pub fn summarize(name: Str, text: [u8], all_limits: [Limit]) -> Summary {
+  log = flight_log.parse(text, column => is_needed(column, all_limits)) catch e {
+    return Summary { name, problems: [e.message] }
+  }
+
+  var problems = damage_problems(log)
+  first = log.stretches.first() else {
+    problems.push("it has no rows that can be read")
+    return Summary { name, problems }
+  }
+
+  checks = limits.check_log(log, all_limits)
+  for limit in all_limits {
+    if not checks.any(check => limit.applies_to(check.column) and check.seconds_unread < log.rows) {
+      problems.push_unique("it has no readings to check against the limit on {limit.channel}")
+    }
+  }
+
+  Summary { name, flight: Flight { start: first.start, seconds: log.rows, checks }, problems }
+}
+
+fn is_needed(column: Str, all_limits: [Limit]) -> Bool {
+  all_limits.any(limit => limit.applies_to(column))
+}
+
+fn damage_problems(log: Log) -> List<Text> {
+  var problems = log.damage_examples.map(((line, damage)) => "line {line}: {damage}")
+  unlisted = log.damage_count - log.damage_examples.size
+  if unlisted > 0 {
+    problems.push("it's damaged in {unlisted.with_noun("more place", "more places")}")
+  }
+
+  if log.unrecorded > 0s {
+    problems.push("gaps between its rows leave {log.unrecorded} unchecked")
+  }
+
+  problems
+}
