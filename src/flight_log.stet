@@ -44,8 +44,8 @@ pub table BadHeader | message: Str {
 
 pub fn Stretch.time_of(self, row: Int) -> Moment { @start + Duration.from_seconds(row - @first) }
 
-pub fn Log.column(self, name: Str) -> read Column? {
-  @columns.first_where(column => column.name == name)
+pub fn Log.has_readings(self, name: Str) -> Bool {
+  @columns.any(column => column.name == name and column.samples.any(sample => sample != missing))
 }
 
 // Where the time and each of the log's columns are among a row's cells.

@@ -4,6 +4,8 @@ pub type Kind = cht | egt | fuel_flow
 
 pub data Probe { kind: Kind, cylinder: Int? } where (cylinder is none) == (kind is :fuel_flow)
 
+pub const fuel_flow = Probe { kind: :fuel_flow, cylinder: none }
+
 // A probe is written as the name of its column: cht1, egt4 or fuel_flow.
 pub Probe is Shown {
   fn text(self) -> Text {
@@ -12,7 +14,7 @@ pub Probe is Shown {
 }
 
 pub fn Probe.of_column(name: Str) -> Probe? {
-  if name == "fuel_flow" { return Probe { kind: :fuel_flow, cylinder: none } }
+  if name == "fuel_flow" { return fuel_flow }
   kind: Kind = if name.starts_with("cht") { :cht } else { :egt }
   digits = try name.strip_prefix(kind.name)
   cylinder = try digits.parse_digits(10)

@@ -1,0 +1,61 @@
+import ./sample_logs { hop, hop_with }
+
+fn cruises_in(text: Str) -> List<Cruise> { find(flight_log.parse(text, uses_column)) }
+
+// The seconds at which each cruise starts and ends.
+fn times_in(text: Str) -> List<(Int, Int)> {
+  cruises_in(text).map(found => (found.start.seconds(), found.start.seconds() + found.seconds))
+}
+
+test "cruise leaves out the taxi, the climb, the time to settle and the descent" {
+  [found] = cruises_in(hop(0, (_, _, usual) => usual)) else panic("expected one cruise")
+  expect found.start.seconds() == 384 and found.seconds == 384
+  expect found.conditions == Conditions { rpm: 230_000, map: 2300, oat: 2000 }
+  expect found.totals.values().map(total => total.mean()) == [5400, 19_000, 19_500, 76_000, 77_000]
+}
+
+test "a run-up on the ground isn't cruise" {
+  expect times_in(hop_with("airspeed", (_, _) => 15)) == []
+}
+
+test "a climb of 100 feet a minute at cruise power isn't cruise" {
+  expect times_in(hop_with("altitude", (second, _) => second * 100 / 60)) == []
+}
+
+test "a gauge may scatter up to its tolerance, and no further" {
+  (column, scatter) = each(("rpm", 25), ("map", 0), ("oat", 1), ("altitude", 50), ("airspeed", 5))
+  for swing in [scatter, scatter + 1] {
+    log = hop_with(column, (second, usual) => if second % 2 == 0 {
+      usual + swing
+    } else {
+      usual - swing
+    })
+
+    expect times_in(log).is_empty() == (swing > scatter)
+  }
+}
+
+test "a change of power or mixture starts another cruise" {
+  (column, step) = each(("rpm", 100), ("map", 1), ("fuel_flow", -5))
+  log = hop_with(column, (second, usual) => if second < 576 { usual } else { usual + step })
+  expect times_in(log) == [(384, 544), (640, 768)]
+}
+
+test "a bad probe doesn't hide the cruise" {
+  log = hop_with(each("cht1", "egt2", "fuel_flow"), (second, usual) => usual + second % 7 * 20)
+  expect times_in(log) == [(384, 768)]
+}
+
+test "a gauge can miss a few readings, but not most of them" {
+  expect times_in(hop_with("map", (second, usual) => if second % 4 == 0 { none } else { usual }))
+    == [(384, 768)]
+  expect times_in(hop_with("map", (second, usual) => if second % 4 == 0 { usual } else { none }))
+    == []
+}
+
+test "a cruise doesn't span a gap in the log" {
+  log = hop(0, (_, _, usual) => usual)
+  var lines = log.lines()
+  lines.remove_range(1 + 544, 1 + 576)
+  expect times_in(lines.join("\n")) == [(384, 512), (640, 768)]
+}
