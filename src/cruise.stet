@@ -9,6 +9,8 @@ pub data Conditions { rpm: Int, map: Int, oat: Int }
 
 pub data Cruise { start: Moment, seconds: Int, conditions: Conditions, totals: Map<Probe, Total> }
 
+pub fn Cruise.end(self) -> Moment { @start + Duration.from_seconds(@seconds) }
+
 // The blocks of one stretch. It has every gauge.
 type Measured { gauges: Map<Gauge, List<Block>>, probes: Map<Probe, List<Block>> }
 

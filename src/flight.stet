@@ -1,8 +1,18 @@
 // Boils a log down to what the report needs, so that its samples don't have to be kept.
+import ./cruise { Cruise }
 import ./flight_log { Log }
 import ./limits { Check, Limit }
+import ./reading { missing }
 
-pub data Flight { start: Moment, seconds: Int, checks: List<Check> }
+pub data Flight {
+  start: Moment,
+  seconds: Int,
+  fuel_flow_sum: Int,  // Of every second's reading, in all phases of flight.
+  checks: List<Check>,
+  cruises: List<Cruise>,
+}
+
+pub fn Flight.cruise_seconds(self) -> Int { @cruises.sum(found => found.seconds) }
 
 // What came of reading one file. There's no flight if it had no row that could be read.
 pub data Summary { name: Text, flight: Flight? = none, problems: List<Text> }
@@ -25,11 +35,28 @@ pub fn summarize(name: Str, text: [u8], all_limits: [Limit]) -> Summary {
     }
   }
 
-  Summary { name, flight: Flight { start: first.start, seconds: log.rows, checks }, problems }
+  for gauge in cruise.absent_gauges(log) {
+    problems.push("it has no readings of {gauge.name}, so its cruise can't be found")
+  }
+
+  flight = Flight {
+    start: first.start,
+    seconds: log.rows,
+    fuel_flow_sum: fuel_flow_sum(log),
+    checks,
+    cruises: cruise.find(log),
+  }
+
+  Summary { name, flight, problems }
+}
+
+fn fuel_flow_sum(log: Log) -> Int {
+  flow = log.columns.first_where(column => column.name == "fuel_flow") else return 0
+  flow.samples.sum(sample => if sample == missing { 0 } else { Int(sample) })
 }
 
 fn is_needed(column: Str, all_limits: [Limit]) -> Bool {
-  all_limits.any(limit => limit.applies_to(column))
+  cruise.uses_column(column) or all_limits.any(limit => limit.applies_to(column))
 }
 
 fn damage_problems(log: Log) -> List<Text> {

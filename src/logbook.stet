@@ -1,5 +1,6 @@
 // All of the flights, in the order that they were flown.
 import ./flight { Flight, Summary }
+import ./probe { Probe }
 
 pub data Entry { name: Text, flight: Flight }
 
@@ -18,12 +19,34 @@ pub fn Logbook.of(take summaries: List<Summary>) -> Logbook {
   book
 }
 
-// A monitor is often downloaded twice, and its flights mustn't then count twice.
+// A monitor is often downloaded twice, and its flights mustn't then count twice. A copy that
+// differs may have violations that the first one lacks, so it only loses its cruises.
 fn Logbook.add(edit self, take entry: Entry) {
   if @entries.last() is some(last) and last.flight == entry.flight {
     @problems.push("{entry.name}: it repeats {last.name}, so it's left out")
     return
   }
 
+  if not entry.flight.cruises.is_empty()
+      and @entries.last_where(earlier => not earlier.flight.cruises.is_empty()) is some(previous)
+      and cruises_overlap(previous.flight, entry.flight) {
+    @problems.push("{entry.name}: it overlaps {previous.name}, so it's left out of the trends")
+    entry.flight.cruises.clear()
+  }
+
   @entries.push(entry)
+}
+
+fn cruises_overlap(a: Flight, b: Flight) -> Bool {
+  a.cruises.any(x => b.cruises.any(y => x.start < y.end() and y.start < x.end()))
+}
+
+// Returns each probe that any cruise has, in order.
+pub fn Logbook.probes(self) -> List<Probe> {
+  var probes = Set<Probe>()
+  for entry in @entries {
+    for found in entry.flight.cruises { probes.extend(found.totals.keys()) }
+  }
+
+  probes.keys().sorted_by(sensor => (Int(sensor.kind), sensor.cylinder else 0))
 }

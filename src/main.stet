@@ -15,6 +15,7 @@ const exit_output_lost = 3
 // Checks an engine's flight logs. Each LOG is one flight's CSV file, or a folder of them.
 data Options {
   limits: cli.File,  // the operator's limits, as CSV: channel,limit
+  flights: Bool,     // also list each flight's figures
   logs: Logs,
 }
 
@@ -66,7 +67,7 @@ fn run(options: Options) -> u8 {
   for named in options.logs { files.append(find_logs(named)) }
   book = Logbook.of(cores.map(files, file => read_log(file, all_limits)))
 
-  written = report.write(book)
+  written = report.write(book, options.flights)
   io.write_stdout(written.text) catch e {
     return stop(exit_output_lost, "the report was lost: {e}")
   }

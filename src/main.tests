@@ -1,5 +1,6 @@
 // These tests run the real main on a simulated machine.
 import server/scenarios { CommandResult, run_command, start_command, write_file }
+import ./sample_logs { hop, hop_with }
 
 fn with_tool(scene: fn()) {
   files = [("limits.csv", "channel,limit\ncht,238\nrpm,2700\n"), ("logs/readme.txt", "")]
@@ -23,7 +24,8 @@ test "violations are listed one by one in order of time, and totaled" with scena
     expect run_command("--limits limits.csv logs") == CommandResult {
       exit_code: 1,
       stdout: """
-        2 flights, 0:00:04 logged
+        2 flights, 2 with no steady cruise
+        0:00:04 logged, 0:00:00 in steady cruise, 0.0 of fuel metered
 
         Limit violations
           start                 channel  limit    peak  seconds  log
@@ -135,5 +137,57 @@ test "a clean flight exits with 0, unless its report is lost" with scenarios {
     process = start_command("--limits limits.csv a.csv")
     process.close_output()
     expect process.wait_for_exit(1m) == 3
+  })
+}
+
+// The fuel is (96 × 10 + 224 × 90 + 480 × 54 + 160 × 35) / 3600.
+test "--flights lists each flight's totals and cruise means" with scenarios {
+  with_tool(() => {
+    write_file("a.csv", hop(0, (_, _, usual) => usual))
+    expect run_command("--limits limits.csv --flights a.csv").stdout.contains("""
+      Flights
+        start                  logged   cruise  fuel  log
+        1970-01-01T00:00:00Z  0:16:00  0:06:24  14.6  a.csv
+
+      Means in steady cruise
+        start                 seconds     rpm   map   oat   cht1   cht2   egt1   egt2  fuel_flow
+        1970-01-01T00:06:24Z      384  2300.0  23.0  20.0  190.0  195.0  760.0  770.0       54.0
+      """)
+  })
+}
+
+test "a partial copy's cruise doesn't count again" with scenarios {
+  with_tool(() => {
+    log = hop(0, (_, _, usual) => usual)
+    write_file("logs/a.csv", log.lines()[..700].join("\n"))
+    write_file("logs/b.csv", log)
+    output = run_command("--limits limits.csv logs").stdout
+    expect output.contains("0:06:24 in steady cruise")
+    expect output.contains("logs/a.csv: it overlaps logs/b.csv, so it's left out of the trends")
+  })
+}
+
+test "a dead gauge is named" with scenarios {
+  with_tool(() => {
+    write_file("a.csv", hop_with("oat", (_, _) => none))
+    result = run_command("--limits limits.csv a.csv")
+    expect result.exit_code == 2
+    expect result.stdout.contains("a.csv: it has no readings of oat, so its cruise can't be found")
+  })
+}
+
+test "a violation is reported from the taxi, the climb, the cruise or the descent" with scenarios {
+  hot = each(0, 200, 500, 959)
+  with_tool(() => {
+    write_file("a.csv", hop_with("cht2", (second, usual) => if second == hot {
+      239
+    } else {
+      usual
+    }))
+
+    result = run_command("--limits limits.csv a.csv")
+    expect result.exit_code == 1
+    start = "00:{(hot / 60).zero_pad(2)}:{(hot % 60).zero_pad(2)}"
+    expect result.stdout.contains("{start}Z  cht2       238   239        1  a.csv")
   })
 }

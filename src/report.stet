@@ -2,26 +2,40 @@
 import printf
 import time
 import unicode { Align }
+import ./flight { Flight }
 import ./logbook { Logbook }
 import ./reading { exact_text }
 
 pub data Report { text: Text, has_findings: Bool }
 
 // A table with a title. A heading that ends in `>` is aligned right.
-type Section { title: Str, headings: Str, rows: List<List<Text>> }
+type Section { title: Str, headings: Text, rows: List<List<Text>> }
 
-pub fn write(book: Logbook) -> Report {
+pub fn write(book: Logbook, lists_flights: Bool) -> Report {
   findings = [violations(book)]
   var text = heading(book)
   for section in findings { text.add(section.text()) }
   text.add(time_over_limits(book).text())
+  if lists_flights {
+    for section in [flights(book), cruises(book)] { text.add(section.text()) }
+  }
+
   text.add(notes("Problems with the logs", book.problems))
   Report { text, has_findings: findings.any(section => not section.rows.is_empty()) }
 }
 
 fn heading(book: Logbook) -> Text {
-  seconds = book.entries.sum(entry => entry.flight.seconds)
-  "{book.entries.size.with_noun("flight", "flights")}, {clock_text(seconds)} logged\n"
+  count = book.entries.size.with_noun("flight", "flights")
+  without_cruise = book.entries.count(entry => entry.flight.cruises.is_empty())
+  logged = clock_text(sum_of(book, flown => flown.seconds))
+  in_cruise = clock_text(sum_of(book, flown => flown.cruise_seconds()))
+  fuel = fuel_text(sum_of(book, flown => flown.fuel_flow_sum))
+  "{count}, {without_cruise} with no steady cruise\n"
+    + "{logged} logged, {in_cruise} in steady cruise, {fuel} of fuel metered\n"
+}
+
+fn sum_of(book: Logbook, amount: fn(Flight) -> Int) -> Int {
+  book.entries.sum(entry => amount(entry.flight))
 }
 
 fn violations(book: Logbook) -> Section {
@@ -58,7 +72,7 @@ fn time_over_limits(book: Logbook) -> Section {
   }
 
   // A log that lacks a column has no check for it, and all of its seconds are unread.
-  logged = book.entries.sum(entry => entry.flight.seconds)
+  logged = sum_of(book, flown => flown.seconds)
   var rows = List<List<Text>>()
   for (column, maximum), total in totals {
     rows.push([
@@ -74,6 +88,40 @@ fn time_over_limits(book: Logbook) -> Section {
     headings: "channel|limit>|seconds over>|seconds unread>",
     rows,
   }
+}
+
+fn flights(book: Logbook) -> Section {
+  rows: List<List<Text>> = book.entries.map(entry => [
+    moment_text(entry.flight.start),
+    clock_text(entry.flight.seconds),
+    clock_text(entry.flight.cruise_seconds()),
+    fuel_text(entry.flight.fuel_flow_sum),
+    entry.name,
+  ])
+
+  Section { title: "Flights", headings: "start|logged>|cruise>|fuel>|log", rows }
+}
+
+fn cruises(book: Logbook) -> Section {
+  probes = book.probes()
+  var rows = List<List<Text>>()
+  for entry in book.entries {
+    for found in entry.flight.cruises {
+      var row: List<Text> = [moment_text(found.start), "{found.seconds}"]
+      for mean in [found.conditions.rpm, found.conditions.map, found.conditions.oat] {
+        row.push(tenths_text(mean))
+      }
+
+      for sensor in probes {
+        row.push(found.totals.get(sensor)?.mean().map(mean => tenths_text(mean)) else "-")
+      }
+
+      rows.push(row)
+    }
+  }
+
+  headings = "start|seconds>|rpm>|map>|oat>" + probes.map(sensor => "|{sensor}>").join("")
+  Section { title: "Means in steady cruise", headings, rows }
 }
 
 fn Section.text(self) -> Text {
@@ -98,3 +146,10 @@ fn moment_text(moment: Moment) -> Text { time.Timestamp.of(moment).format_fixed(
 fn clock_text(seconds: Int) -> Text {
   "{seconds / 3600}:{(seconds / 60 % 60).zero_pad(2)}:{(seconds % 60).zero_pad(2)}"
 }
+
+type Tenths = Decimal(1)
+
+fn tenths_text(hundredths: Int) -> Text { Tenths.units(hundredths).div(10, :half_up).text() }
+
+// Fuel flow is logged as an amount each hour, once a second.
+fn fuel_text(fuel_flow_sum: Int) -> Text { tenths_text(fuel_flow_sum / 3600) }
