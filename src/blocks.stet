@@ -14,6 +14,8 @@ pub fn Block.is_within(self, tolerance: Reading) -> Bool {
   @count * @squares - @sum * @sum <= (@count * tolerance).pow(2)
 }
 
+pub fn Block.mean(self) -> Int? { total([self]).mean() }
+
 // Readings that have been added up.
 pub data Total { count: Int = 0, sum: Int = 0 }
 

@@ -1,5 +1,6 @@
 // Finds a log's steady cruises, and totals each probe over them.
 import ./blocks { Block, Total, block_seconds }
+import ./faults { Fault }
 import ./flight_log { Log, Stretch }
 import ./probe { Probe }
 import ./steady { Gauge, Span }
@@ -7,7 +8,13 @@ import ./steady { Gauge, Span }
 // The means that say how hard the engine was working, and in what heat.
 pub data Conditions { rpm: Int, map: Int, oat: Int }
 
-pub data Cruise { start: Moment, seconds: Int, conditions: Conditions, totals: Map<Probe, Total> }
+pub data Cruise {
+  start: Moment,
+  seconds: Int,
+  conditions: Conditions,
+  totals: Map<Probe, Total>,
+  faults: Map<Probe, Fault>,
+}
 
 pub fn Cruise.end(self) -> Moment { @start + Duration.from_seconds(@seconds) }
 
@@ -75,10 +82,14 @@ fn Measured.cruise(self, stretch: Stretch, span: Span) -> Cruise {
       oat: @mean(:oat, span),
     },
     totals: Map(),
+    faults: Map(),
   }
 
   for sensor, all_blocks in @probes {
     found.totals[sensor] = blocks.total(all_blocks[span.first..span.end])
+    if faults.diagnose(sensor.kind, all_blocks, @gauge(:map), span) is some(fault) {
+      found.faults[sensor] = fault
+    }
   }
 
   found

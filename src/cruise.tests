@@ -59,3 +59,33 @@ test "a cruise doesn't span a gap in the log" {
   lines.remove_range(1 + 544, 1 + 576)
   expect times_in(lines.join("\n")) == [(384, 512), (640, 768)]
 }
+
+fn faults_in(text: Str) -> List<Text> {
+  cruises_in(text)[0].faults.map((sensor, fault) => "{sensor} {fault.name}")
+}
+
+test "a probe that's constant in cruise, but follows the power, is sound" {
+  expect faults_in(hop(0, (_, _, usual) => usual)) == []
+}
+
+test "each fault is blamed on its own probe" {
+  name = each("cht1", "egt2", "fuel_flow")
+  expect faults_in(hop_with(name, (_, _) => none)) == ["{name} dropouts"]
+  expect faults_in(hop_with(name, (second, usual) => usual + second % 2 * 50)) == ["{name} erratic"]
+  expect faults_in(hop_with(name, (_, _) => 0)) == ["{name} implausible"]
+}
+
+test "a probe is stuck if it holds its reading through the climb or the descent" {
+  (from, to) = each((0, 960), (350, 960), (0, 800))
+  log = hop_with("cht2", (second, usual) => if from <= second < to { 195 } else { usual })
+  expect faults_in(log) == ["cht2 stuck"]
+}
+
+test "a rare dropout or a single spike is tolerated" {
+  expect faults_in(hop_with("cht1", (second, usual) => if second % 11 == 0 { none } else { usual }))
+    == []
+  expect faults_in(hop_with("cht1", (second, usual) => if second % 9 == 0 { none } else { usual }))
+    == ["cht1 dropouts"]
+  expect faults_in(hop_with("cht1", (second, usual) => if second == 500 { 300 } else { usual }))
+    == []
+}

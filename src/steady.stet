@@ -47,7 +47,7 @@ pub fn level(block_of: fn(Gauge) -> Block, fuel_flow: Block?) -> Level? {
 }
 
 fn steady_mean(block: Block, scatter_at: fn(Int) -> Reading) -> Int? {
-  mean = try blocks.total([block]).mean()
+  mean = try block.mean()
   if block.count >= min_block_readings and block.is_within(scatter_at(mean)) { mean } else { none }
 }
 

@@ -1,0 +1,74 @@
+// Spots readings that are more likely to come from a bad probe than from the engine.
+import ./blocks { Block, block_seconds }
+import ./probe { Kind }
+import ./reading { Reading, scale }
+import ./steady { Span }
+
+pub table Fault | description: Str {
+  dropouts      | "drops out"
+  erratic       | "jumps about at steady power"
+  implausible   | "is out of range for cruise"
+  stuck         | "stays fixed when the power changes"
+}
+
+// A probe is faulty if more than this much of a cruise is missing, or is erratic.
+const tolerated_percent = 10
+
+// Any working probe moves once the manifold pressure has been this far from cruise for this long.
+const power_change = 3 * scale
+const power_change_blocks = 3
+
+// Judges a probe over one cruise. `sensor` and `map` are the blocks of the whole stretch around it.
+pub fn diagnose(kind: Kind, sensor: [Block], map: [Block], span: Span) -> Fault? {
+  in_cruise = sensor[span.first..span.end]
+  seconds = in_cruise.size * block_seconds
+  if is_too_many(seconds - blocks.total(in_cruise).count, seconds) { return :dropouts }
+  if is_too_many(in_cruise.count(block => is_erratic(kind, block)), in_cruise.size) {
+    return :erratic
+  }
+
+  if in_cruise.any(block => block.mean() is some(mean) and not is_plausible(kind, mean)) {
+    return :implausible
+  }
+
+  if is_stuck(sensor, map, span) { :stuck } else { none }
+}
+
+fn is_too_many(part: Int, whole: Int) -> Bool { part * 100 > whole * tolerated_percent }
+
+fn is_erratic(kind: Kind, block: Block) -> Bool {
+  mean = block.mean() else return false
+  scatter: Reading = match kind {
+    :cht => 5 * scale
+    :egt => 20 * scale
+    :fuel_flow => i32(mean.abs() / 10)
+  }
+
+  not block.is_within(scatter)
+}
+
+fn is_plausible(kind: Kind, mean: Int) -> Bool {
+  match kind {
+    :cht => 60 * scale <= mean <= 350 * scale
+    :egt => 300 * scale <= mean <= 1050 * scale
+    :fuel_flow => mean > 0
+  }
+}
+
+// A good probe can show one whole degree for all of a short cruise, so that alone isn't enough.
+fn is_stuck(sensor: [Block], map: [Block], span: Span) -> Bool {
+  value = sensor[span.first].mean()
+  if sensor[span.first..span.end].any(block => moves_from(block, value)) { return false }
+
+  var first = span.first, end = span.end
+  while first > 0 and not moves_from(sensor[first - 1], value) { first -= 1 }
+  while end < sensor.size and not moves_from(sensor[end], value) { end += 1 }
+
+  cruise_map = map[span.first].mean() else panic("a steady gauge has readings")
+  changed = map[first..end].count(
+    block => block.mean() is some(mean) and (mean - cruise_map).abs() >= power_change
+  )
+  changed >= power_change_blocks
+}
+
+fn moves_from(block: Block, value: Int?) -> Bool { block.mean() != value or not block.is_within(0) }
