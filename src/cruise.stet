@@ -22,7 +22,7 @@ pub fn Cruise.end(self) -> Moment { @start + Duration.from_seconds(@seconds) }
 type Measured { gauges: Map<Gauge, List<Block>>, probes: Map<Probe, List<Block>> }
 
 pub fn uses_column(name: Str) -> Bool {
-  Gauge.from_name(name) is not none or Probe.of_column(name) is not none
+  Gauge.from_name(name) is not none or Probe.read(name) is not none
 }
 
 // Returns the gauges that the log has no readings for. If there are any, no cruise can be found.
@@ -56,7 +56,7 @@ fn measure(log: Log, stretch: Stretch) -> Measured {
     samples = column.samples[stretch.first..stretch.end]
     if Gauge.from_name(column.name) is some(gauge) {
       measured.gauges[gauge] = blocks.measure(samples)
-    } else if Probe.of_column(column.name) is some(sensor) {
+    } else if Probe.read(column.name) is some(sensor) {
       measured.probes[sensor] = blocks.measure(samples)
     }
   }

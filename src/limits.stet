@@ -27,7 +27,7 @@ pub fn parse(text: Str) -> List<Limit> {
 }
 
 pub fn Limit.applies_to(self, column: Str) -> Bool {
-  column == @channel or Probe.of_column(column)?.kind.name == @channel
+  column == @channel or Probe.read(column)?.kind.name == @channel
 }
 
 pub fn Check.seconds_over(self) -> Int { @violations.sum(violation => violation.seconds) }

@@ -13,19 +13,24 @@ pub Probe is Shown {
   }
 }
 
-pub fn Probe.of_column(name: Str) -> Probe? {
-  if name == "fuel_flow" { return fuel_flow }
-  kind: Kind = if name.starts_with("cht") { :cht } else { :egt }
-  digits = try name.strip_prefix(kind.name)
-  cylinder = try digits.parse_digits(10)
+pub Probe is FromText {
+  misfit = "must be a probe, such as cht1, egt4 or fuel_flow"
 
-  // With a leading zero, two columns could stand for one probe.
-  if digits == "{cylinder}" { Probe { kind, cylinder } } else { none }
+  fn read(text: Str) -> Probe? {
+    name = text.lower_ascii()
+    if name == "fuel_flow" { return fuel_flow }
+    kind: Kind = if name.starts_with("cht") { :cht } else { :egt }
+    digits = try name.strip_prefix(kind.name)
+    cylinder = try digits.parse_digits(10)
+
+    // With a leading zero, two columns could stand for one probe.
+    if digits == "{cylinder}" { Probe { kind, cylinder } } else { none }
+  }
 }
 
 test "a probe is named as its column is" {
   name = each("cht1", "egt12", "fuel_flow")
-  expect Probe.of_column(name).map(probe => "{probe}") == name
+  expect Probe.read(name).map(probe => "{probe}") == name
 }
 
-expect Probe.of_column(each("cht", "cht01", "egt-1", "cht1x", "rpm", "")) is none
+expect Probe.read(each("cht", "cht01", "egt-1", "cht1x", "rpm", "")) is none
