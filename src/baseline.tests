@@ -1,0 +1,41 @@
+const mild = Conditions { rpm: 230_000, map: 2300, oat: 2000 }
+
+fn learned(means: [Int]) -> Baseline {
+  var known = Baseline()
+  for day, mean in means {
+    known.learn(Observation { flight: Moment.from_seconds(day * 86_400), conditions: mild, mean })
+  }
+
+  known
+}
+
+test "the usual reading is the median of the first three to five flights" {
+  expect learned([10, 20]).usual(mild) is none
+  expect learned([10, 900, 20]).usual(mild) == Usual { value: 20, since: Moment.epoch() }
+  expect learned([10, 900, 20, 30]).usual(mild)?.value == 25
+  expect learned([10, 900, 20, 30, 40, 800, 800, 800]).usual(mild)?.value == 30
+}
+
+test "conditions are similar up to each bound, and no further" {
+  known = learned([1, 1, 1])
+  sign = each(1, -1)
+  edge = Conditions {
+    rpm: mild.rpm + sign * 5000,
+    map: mild.map + sign * 100,
+    oat: mild.oat + sign * 400,
+  }
+
+  expect known.usual(edge) is not none
+  expect known.usual(Conditions { ..edge, rpm: edge.rpm + sign }) is none
+  expect known.usual(Conditions { ..edge, map: edge.map + sign }) is none
+  expect known.usual(Conditions { ..edge, oat: edge.oat + sign }) is none
+}
+
+test "one flight's many cruises don't make a baseline" {
+  var known = Baseline()
+  for mean in 0..9 {
+    known.learn(Observation { flight: Moment.epoch(), conditions: mild, mean })
+  }
+
+  expect known.usual(mild) is none
+}
