@@ -1,0 +1,110 @@
+import ./blocks { Total }
+import ./cruise { Conditions }
+import ./flight { Flight }
+
+const cht1 = Probe { kind: :cht, cylinder: 1 }
+const cht2 = Probe { kind: :cht, cylinder: 2 }
+const egt1 = Probe { kind: :egt, cylinder: 1 }
+
+// A flight with one cruise, in which every probe has the same reading.
+data Hop { value: Int, oat: Int = 20, fault: Fault? = none }
+
+fn day(number: Int) -> Moment { Moment.from_seconds(number * 86_400) }
+
+fn entries_of(hops: [Hop]) -> List<Entry> {
+  List.filled_by(hops.size, at => {
+    var found = Cruise {
+      start: day(at) + 10m,
+      seconds: 320,
+      conditions: Conditions { rpm: 230_000, map: 2300, oat: hops[at].oat * 100 },
+      totals: Map(),
+      faults: Map(),
+    }
+
+    for sensor in [cht1, cht2, egt1, probe.fuel_flow] {
+      found.totals[sensor] = Total { count: 320, sum: 320 * 100 * hops[at].value }
+      if hops[at].fault is some(fault) { found.faults[sensor] = fault }
+    }
+
+    Entry {
+      name: "",
+      flight: Flight {
+        start: day(at),
+        seconds: 960,
+        fuel_flow_sum: 0,
+        checks: [],
+        cruises: [found],
+      },
+    }
+  })
+}
+
+fn hops_of(values: [Int]) -> List<Hop> { values.map(value => Hop { value }) }
+
+// Five flights at 200, and then the others.
+fn after_baseline(hops: [Hop]) -> List<Entry> { entries_of(hops_of([200; 5]) + hops) }
+
+test "three of the last five flights have to reach the threshold, on the same side" {
+  (sensor, threshold) = each((cht1, 10), (egt1, 25), (probe.fuel_flow, 16))
+  side = each(1, -1)
+  (far, near, opposite) =
+    (200 + side * threshold, 200 + side * (threshold - 1), 200 - side * threshold)
+  expect follow(sensor, after_baseline(hops_of([far, 200, far, 200, far])), []).is_drifting()
+  for values in [
+    [far, far, near, near, near, near],
+    [200, 200, far, far, opposite, opposite],
+    [far, far, far, 200, 200, 200],
+  ] {
+    expect not follow(sensor, after_baseline(hops_of(values)), []).is_drifting()
+  }
+}
+
+test "a slow drift shows through much larger swings in the heat, which alone are no drift" {
+  drift = each(0, 15)
+  hops = List.filled_by(300, at => {
+    oat = 5 + at * 17 % 40
+    Hop { value: 170 + oat + drift * at / 300, oat }
+  })
+
+  expect follow(cht1, entries_of(hops), []).is_drifting() == (drift > 0)
+}
+
+test "the coming of summer isn't a drift" {
+  hops = List.filled_by(80, at => Hop { value: 170 + at / 2, oat: at / 2 })
+  expect follow(cht1, entries_of(hops), []).departures.all(departure => departure.change <= 400)
+}
+
+test "a heat wave doesn't make a known drift normal" {
+  hops = hops_of([215; 3]) + List.filled(20, Hop { value: 235, oat: 40 })
+  expect follow(cht1, after_baseline(hops), []).is_drifting()
+}
+
+test "a faulty probe is suspect for ten flights, and its readings make no trend" {
+  faulty = List.filled(4, Hop { value: 300, fault: :erratic })
+  sound = each(0, 9, 10)
+  trend = follow(cht1, after_baseline(faulty + List.filled(sound, Hop { value: 200 })), [])
+  expect trend.is_suspect() == (sound < 10)
+  expect trend.departures.size == 2 + sound and not trend.is_drifting()
+}
+
+test "a replacement clears its own probe's drift, and no other's" {
+  entries = after_baseline(hops_of([230; 6]))
+  record = [Replacement { time: day(5), probe: cht1 }]
+  expect follow(cht1, entries, record).departure() == 0
+  expect follow(cht2, entries, record).is_drifting() and follow(egt1, entries, record).is_drifting()
+}
+
+test "a replaced probe starts afresh, and the others don't change at all" (
+  flights: List<(u8, u8, Fault?)>,
+  when: u8,
+) {
+  entries =
+    after_baseline(flights.map(((value, oat, fault)) => Hop { value, oat: oat % 12, fault }))
+  first = Int(when) % (entries.size + 1)
+  record = [Replacement { time: day(first), probe: cht1 }]
+  expect follow(cht1, entries, record)
+    == Trend { ..follow(cht1, entries[first..], []), replaced: day(first) }
+  for other in [cht2, egt1, probe.fuel_flow] {
+    expect follow(other, entries, record) == follow(other, entries, [])
+  }
+}
