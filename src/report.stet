@@ -1,15 +1,10 @@
 // Writes the mechanic's report.
-import printf
-import time
-import unicode { Align }
 import ./flight { Flight }
+import ./layout { Section, clock_text, fuel_text, moment_text, notes, tenths_text }
 import ./logbook { Logbook }
 import ./reading { exact_text }
 
 pub data Report { text: Text, has_findings: Bool }
-
-// A table with a title. A heading that ends in `>` is aligned right.
-type Section { title: Str, headings: Text, rows: List<List<Text>> }
 
 pub fn write(book: Logbook, lists_flights: Bool) -> Report {
   findings = [violations(book)]
@@ -123,33 +118,3 @@ fn cruises(book: Logbook) -> Section {
   headings = "start|seconds>|rpm>|map>|oat>" + probes.map(sensor => "|{sensor}>").join("")
   Section { title: "Means in steady cruise", headings, rows }
 }
-
-fn Section.text(self) -> Text {
-  if @rows.is_empty() { return "\n{@title}: none\n" }
-  names: List<Text> = @headings.split('|').map(name => "{name.trim_suffix(">")}")
-  alignments: List<Align> =
-    @headings.split('|').map(name => if name.ends_with(">") { :right } else { :left })
-  var rows: List<List<Text>> = [names]
-  rows.extend(@rows)
-  var text = "\n{@title}\n"
-  for line in unicode.format_table(rows, alignments).lines() { text.add("  {line}\n") }
-  text
-}
-
-fn notes(title: Str, lines: [Text]) -> Text {
-  if lines.is_empty() { return "" }
-  "\n{title}\n" + lines.map(line => "  {printf.replace_control_chars(line)}\n").join("")
-}
-
-fn moment_text(moment: Moment) -> Text { time.Timestamp.of(moment).format_fixed(0) }
-
-fn clock_text(seconds: Int) -> Text {
-  "{seconds / 3600}:{(seconds / 60 % 60).zero_pad(2)}:{(seconds % 60).zero_pad(2)}"
-}
-
-type Tenths = Decimal(1)
-
-fn tenths_text(hundredths: Int) -> Text { Tenths.units(hundredths).div(10, :half_up).text() }
-
-// Fuel flow is logged as an amount each hour, once a second.
-fn fuel_text(fuel_flow_sum: Int) -> Text { tenths_text(fuel_flow_sum / 3600) }
