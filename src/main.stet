@@ -6,16 +6,19 @@ import system
 import ./flight { Summary }
 import ./limits { Limit }
 import ./logbook { Logbook }
+import ./replacements { Replacement }
 import ./report
 
 const exit_findings = 1
 const exit_bad_input = 2
 const exit_output_lost = 3
 
-// Checks an engine's flight logs. Each LOG is one flight's CSV file, or a folder of them.
+// Lists the drifting cylinders, suspect probes and limit violations in an engine's flight logs.
+// Each LOG is one flight's CSV file, or a folder of them.
 data Options {
-  limits: cli.File,  // the operator's limits, as CSV: channel,limit
-  flights: Bool,     // also list each flight's figures
+  limits: cli.File,         // the operator's limits, as CSV: channel,limit
+  replacements: cli.File?,  // when probes were replaced, as CSV: time,probe
+  flights: Bool,            // also list each flight's figures
   logs: Logs,
 }
 
@@ -31,6 +34,12 @@ fn read_limits(file: cli.File) -> List<Limit> {
   all_limits = limits.parse(text) catch e { fail BadInput { message: "{file.text()}: {e}" } }
   if all_limits.is_empty() { fail BadInput { message: "{file.text()}: it has no limits" } }
   all_limits
+}
+
+fn read_replacements(named: cli.File?) -> List<Replacement> {
+  file = named else return []
+  text = io.read_text(file.path())
+  replacements.parse(text) catch e { fail BadInput { message: "{file.text()}: {e}" } }
 }
 
 data LogFile { name: Text, path: Path }
@@ -63,16 +72,17 @@ fn read_log(file: LogFile, all_limits: [Limit]) -> Summary {
 
 fn run(options: Options) -> u8 {
   all_limits = read_limits(options.limits)
+  record = read_replacements(options.replacements)
   var files = List<LogFile>()
   for named in options.logs { files.append(find_logs(named)) }
   book = Logbook.of(cores.map(files, file => read_log(file, all_limits)))
 
-  written = report.write(book, options.flights)
+  written = report.write(book, record, options.flights)
   io.write_stdout(written.text) catch e {
     return stop(exit_output_lost, "the report was lost: {e}")
   }
 
-  if not book.problems.is_empty() { return exit_bad_input }
+  if written.has_problems { return exit_bad_input }
   if written.has_findings { exit_findings } else { 0 }
 }
 

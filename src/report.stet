@@ -2,31 +2,54 @@
 import ./flight { Flight }
 import ./layout { Section, clock_text, fuel_text, moment_text, notes, tenths_text }
 import ./logbook { Logbook }
+import ./probe { Probe }
 import ./reading { exact_text }
+import ./replacements { Replacement }
+import ./trend { Trend }
+import ./trend_report
 
-pub data Report { text: Text, has_findings: Bool }
+pub data Report { text: Text, has_findings: Bool, has_problems: Bool }
 
-pub fn write(book: Logbook, lists_flights: Bool) -> Report {
-  findings = [violations(book)]
-  var text = heading(book)
-  for section in findings { text.add(section.text()) }
-  text.add(time_over_limits(book).text())
+pub fn write(book: Logbook, record: [Replacement], lists_flights: Bool) -> Report {
+  probes = book.probes()
+  trends = probes.map(sensor => trend.follow(sensor, book.entries, record))
+  var sections: List<Section> = [
+    trend_report.drifting_cylinders(trends),
+    trend_report.suspect_probes(trends),
+    violations(book),
+  ]
+  has_findings = sections.any(section => not section.rows.is_empty())
+
+  sections.append([time_over_limits(book), trend_report.all_probes(trends)])
   if lists_flights {
-    for section in [flights(book), cruises(book)] { text.add(section.text()) }
+    sections.append([flights(book), cruises(book), trend_report.departures(trends, book.entries)])
   }
 
-  text.add(notes("Problems with the logs", book.problems))
-  Report { text, has_findings: findings.any(section => not section.rows.is_empty()) }
+  problems = book.problems + mistyped_replacements(record, probes)
+  text = heading(book, trends)
+    + sections.map(section => section.text()).join("")
+    + notes("Problems with the logs", problems)
+  Report { text, has_findings, has_problems: not problems.is_empty() }
 }
 
-fn heading(book: Logbook) -> Text {
+// With no cruise at all, there's no telling which probes the engine has.
+fn mistyped_replacements(record: [Replacement], probes: [Probe]) -> List<Text> {
+  if probes.is_empty() { return [] }
+  unknown = record.filter(entry => not probes.has(entry.probe))
+  unknown.map(entry => "{entry.probe} is recorded as replaced, but no cruise has such a probe")
+}
+
+// This says how much could be judged, so that an empty list isn't taken for a clean bill of health.
+fn heading(book: Logbook, trends: [Trend]) -> Text {
   count = book.entries.size.with_noun("flight", "flights")
   without_cruise = book.entries.count(entry => entry.flight.cruises.is_empty())
   logged = clock_text(sum_of(book, flown => flown.seconds))
   in_cruise = clock_text(sum_of(book, flown => flown.cruise_seconds()))
   fuel = fuel_text(sum_of(book, flown => flown.fuel_flow_sum))
+  judged = trends.count(followed => followed.departure() is not none)
   "{count}, {without_cruise} with no steady cruise\n"
     + "{logged} logged, {in_cruise} in steady cruise, {fuel} of fuel metered\n"
+    + "{judged} of {trends.size} probes have enough similar flights to show a drift\n"
 }
 
 fn sum_of(book: Logbook, amount: fn(Flight) -> Int) -> Int {
