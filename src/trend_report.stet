@@ -8,8 +8,8 @@ import ./trend { Trend }
 // one, so each row shows the cylinder's other probe too.
 pub fn drifting_cylinders(trends: [Trend]) -> Section {
   var rows = List<List<Text>>()
-  for followed in trends {
-    if not followed.is_drifting() { continue }
+  drifting = trends.filter(followed => followed.is_drifting())
+  for followed in drifting.sorted_by(followed => followed.probe.cylinder else 0) {
     sensor = followed.probe
     partner =
       trends.first_where(other => other.probe != sensor and other.probe.cylinder == sensor.cylinder)
