@@ -23,7 +23,7 @@ pub fn summarize(name: Str, text: [u8], all_limits: [Limit]) -> Summary {
   }
 
   var problems = damage_problems(log)
-  first = log.stretches.first() else {
+  start = start_of(log) else {
     problems.push("it has no rows that can be read")
     return Summary { name, problems }
   }
@@ -40,7 +40,7 @@ pub fn summarize(name: Str, text: [u8], all_limits: [Limit]) -> Summary {
   }
 
   flight = Flight {
-    start: first.start,
+    start,
     seconds: log.rows,
     fuel_flow_sum: fuel_flow_sum(log),
     checks,
@@ -48,6 +48,14 @@ pub fn summarize(name: Str, text: [u8], all_limits: [Limit]) -> Summary {
   }
 
   Summary { name, flight, problems }
+}
+
+// A monitor's clock may be years out until it gets a GPS fix. Going by the first row would then put
+// a late flight at the head of the baseline, so this skips rows that are far from the longest
+// stretch.
+fn start_of(log: Log) -> Moment? {
+  longest = try log.stretches.max_by(stretch => stretch.end - stretch.first)
+  log.stretches.first_where(stretch => longest.start - 24h <= stretch.start <= longest.start)?.start
 }
 
 fn fuel_flow_sum(log: Log) -> Int {

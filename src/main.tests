@@ -276,3 +276,12 @@ test "a mistyped replacement is pointed out" with scenarios {
       and refused.stderr.contains("must be a probe")
   })
 }
+
+test "a wrong clock at power-up doesn't misdate the flight" with scenarios {
+  with_tool(() => {
+    log = hop(365, (_, _, usual) => usual)
+    write_file("a.csv", log.replace("1971-01-01T00:00:00", "{each(1970, 2099)}-01-01T00:00:00"))
+    output = run_command("--limits limits.csv --flights a.csv").stdout
+    expect output.contains("  1971-01-01T00:00:01Z  0:16:00")
+  })
+}
