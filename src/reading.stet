@@ -15,7 +15,8 @@ pub type Sample = i32 where missing <= it <= max_reading
 // that the result is over a limit exactly when the text is.
 pub fn parse(text: [u8]) -> Reading? {
   is_negative = text.starts_with("-")
-  (whole_digits, after_point) = text[Int(is_negative)..].cut('.')
+  has_sign = is_negative or text.starts_with("+")
+  (whole_digits, after_point) = text[Int(has_sign)..].cut('.')
   whole = try whole_digits.parse_digits(10)
   if whole > max_reading / scale { return none }
 

@@ -1,5 +1,8 @@
 test "decimals are read as hundredths" {
-  expect parse("238") == 23_800 and parse("-3.5") == -350 and parse("0.07") == 7
+  expect parse("238") == 23_800
+    and parse("-3.5") == -350
+    and parse("0.07") == 7
+    and parse("+41") == 4100
   expect parse("99999.99") == max_reading and parse("-99999.99") == -max_reading
 }
 
