@@ -30,20 +30,15 @@ pub fn Baseline.usual(self, conditions: Conditions) -> Usual? {
 }
 
 fn Baseline.similar_to(self, conditions: Conditions) -> List<Observation> {
-  // Only cruises within 50 rpm, 1 inHg and 4 °C are chosen, and no flight gets two votes.
-  claim every seen in result {
-    -5000 <= seen.conditions.rpm - conditions.rpm <= 5000
-      and -100 <= seen.conditions.map - conditions.map <= 100
-      and -400 <= seen.conditions.oat - conditions.oat <= 400
-  }
-
+  // Only comparable cruises are chosen, and no flight gets two votes.
+  claim every seen in result { are_comparable(seen.conditions, conditions) }
   claim every at, seen in result {
     every earlier in result[..at] { earlier.flight != seen.flight }
   }
 
   // None that's similar is passed over while there's room for its flight.
   claim result.size == 5 or every seen in @observations {
-    if are_similar(seen.conditions, conditions) {
+    if are_comparable(seen.conditions, conditions) {
       any chosen in result { chosen.flight == seen.flight }
     }
   }
@@ -58,6 +53,11 @@ fn Baseline.similar_to(self, conditions: Conditions) -> List<Observation> {
   }
 
   similar
+}
+
+// Within 50 rpm, 1 inHg and 4 °C, in hundredths. This is kept apart from the code that it checks.
+spec fn are_comparable(a: Conditions, b: Conditions) -> Bool {
+  -5000 <= a.rpm - b.rpm <= 5000 and -100 <= a.map - b.map <= 100 and -400 <= a.oat - b.oat <= 400
 }
 
 fn are_similar(a: Conditions, b: Conditions) -> Bool {

@@ -93,6 +93,7 @@ fn find_layout(names: [Text], is_wanted: fn(Str) -> Bool) -> Layout {
 // Gives up, and returns false, if the line has a quote.
 simd fn split_unquoted(text: [u8], from: Size, edit starts: List<Size>) -> Bool {
   require from <= text.size
+  claim if result { starts.size > 0 and starts[starts.size - 1] > from }
 
   starts.clear()
   starts.push(from)

@@ -73,6 +73,18 @@ pub fn Trend.departure(self) -> Int? {
 }
 
 pub fn Trend.is_drifting(self) -> Bool {
+  // One or two odd flights never get a cylinder pulled, and three hot ones in a row are never
+  // ignored.
+  claim if result and @probe.kind is not :fuel_flow {
+    @departures.last_items(5).count(departure => not (-1000 < departure.change < 1000)) >= 3
+  }
+
+  claim if @probe.kind is :cht
+      and @departures.size >= 3
+      and every departure in @departures.last_items(3) { departure.change >= 1000 } {
+    result
+  }
+
   latest = @departures.last_items(drift_window)
   [1, -1].any(
     side => latest.count(departure => departure.is_large(@probe.kind, side)) >= drift_votes
