@@ -3,6 +3,8 @@
 ## Open questions
 - SPEC.md names no engine monitor. Logs are taken to be CSV from one piston engine, with a file for each flight, a row for each second, and temperatures in °C. Does the real monitor export that?
 - SPEC.md gives no figures for "steady", "similar", "drifting" or "suspect". Ours are guesses that a mechanic should check against real logs.
+- Only flights at similar outside temperatures are compared, so a drift that keeps step with the first season's warming is understated until like weather returns. Should temperatures be corrected for the heat as well?
+- Only a probe replacement starts a new baseline. Should a cylinder change too? For now, record both of its probes as replaced.
 
 ## Rules that must always hold
 1. The seconds over each limit are exactly what I'd count by going through the log row by row.
@@ -11,3 +13,19 @@
 4. A flight is only compared with flights at similar power and outside temperature, so a hot day isn't called drift.
 5. Replacing a probe starts a new baseline for that probe, and changes nothing for any other.
 6. I'm told about whatever couldn't be read, and it never hides a violation in the rest.
+
+## Other rules
+- A reading that equals its limit isn't over it. A suspect probe's violations are still reported.
+- A violation is an unbroken run of seconds on one column. A missing reading or a jump in time ends it.
+- Readings and limits run from -99999.99 to 99999.99. A limit has at most two places, and a reading with more is rounded up.
+- Each row counts as one second, even if the clock repeats or goes back. Gaps are reported, and no cruise spans one.
+- A cell that can't be read is a missing reading. A row with a bad time, bad quotes or the wrong number of cells is left out. A log's first five such places are listed, and the rest are counted.
+- A log that lacks a gauge has no cruise, and is still checked against the limits. A limit with no readings in a log is reported as a problem.
+- A steady block needs 24 of its 32 readings from each gauge.
+- Flights are ordered by their times and not their names. A flight isn't dated by rows that come after its longest unbroken stretch in time, or more than a day before it.
+- A log that repeats the one before it is left out. One whose cruise overlaps the previous flight's is left out of the trends, though its violations and totals count. Both are reported.
+- A flight's longest cruise that has a baseline gives its departure.
+- A probe's baseline learns nothing while it's drifting, so only flights in known conditions, or a replacement, can clear a drift.
+- A replacement clears the probe's faults too, even if it's dated after the last flight. One for a probe that no cruise has is reported.
+- Fuel is totaled over all phases of flight, from the seconds that have a reading. A drift in fuel flow is listed as cylinder "all".
+- A folder stands for the .csv files in and below it. A link that leads out of it is reported, and not followed.
