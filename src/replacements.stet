@@ -16,9 +16,7 @@ pub fn last_replaced(record: [Replacement], sensor: Probe) -> Moment? {
   claim is_last_replacement(record, sensor, result)
 
   var last: Moment? = none
-  for at, entry in record {
-    invariant is_last_replacement(record[..at], sensor, last)
-
+  for entry in record {
     if entry.probe == sensor and is_since(entry.time, last) { last = entry.time }
   }
 

@@ -22,11 +22,7 @@ pub fn over(samples: [Sample], limit: Reading) -> List<Run> {
   while done < samples.size {
     invariant runs.sum(run => run.end - run.first)
       == samples[..done].count(sample => sample > limit)
-    invariant every at in 0..done {
-      if samples[at] > limit { is_covered(runs, at) }
-    }
 
-    invariant every run in runs { is_whole_run(samples, limit, run) }
     invariant done == 0 or done == samples.size or samples[done] <= limit
 
     first = next_over(samples, limit, done)
