@@ -1,3 +1,6 @@
+import ./odd_logs
+import ./plain_log
+
 fn read_log(text: Str) -> Log { parse(text, name => name != "note") }
 
 fn at(second: Int) -> Moment { Moment.from_seconds(second) }
@@ -67,4 +70,9 @@ test "the vector splitter agrees with a plain split" (pieces: List<Piece>) {
       expect starts == expected
     }
   }
+}
+
+test "the reader agrees with the plain one on odd logs" (seed: u64) {
+  text = odd_logs.any_log(seed)
+  expect parse(text, name => name != "note") == plain_log.parse(text, name => name != "note")
 }

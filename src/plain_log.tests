@@ -1,0 +1,84 @@
+// Reads a whole log into columns, a cell at a time. The fast reader is compared with this, so keep
+// the two apart.
+import csv
+import time
+import ./flight_log { BadHeader, Column, Damage, Log, Stretch }
+import ./reading { missing }
+
+pub fn parse(text: [u8], is_wanted: fn(Str) -> Bool) -> Log {
+  lines = text.split('\n').list()
+  header = split_quoted(lines[0]) else fail BadHeader.not_csv
+  names = header.map(name => name.trim().lower_ascii())
+  used = names.filter(name => name == "time" or is_wanted(name))
+  if Set.of(used).size < used.size { fail BadHeader.repeated_column }
+  time_cell = names.find_where(name => name == "time") else fail BadHeader.no_time
+
+  var log = Log { columns: [] }, column_cells = List<Size>()
+  for cell, name in names {
+    if cell == time_cell or not is_wanted(name) { continue }
+    log.columns.push(Column { name })
+    column_cells.push(cell)
+  }
+
+  for index, row in lines {
+    line = index + 1
+    if line == 1 { continue }
+    cells = cells_of(row) else {
+      note(edit log, line, :bad_quotes)
+      continue
+    }
+
+    if cells == [""] { continue }
+    if cells.size != names.size {
+      note(edit log, line, :wrong_cell_count)
+    } else if time.parse(cells[time_cell]) is some(moment) {
+      add_second(edit log, line, time.UnixSeconds.of(moment).moment())
+      for column, cell in column_cells { add_sample(edit log, line, column, cells[cell]) }
+    } else {
+      note(edit log, line, :bad_time)
+    }
+  }
+
+  log
+}
+
+fn cells_of(row: [u8]) -> List<Text>? {
+  if not row.has('"') { return row.split(',').map(cell => cell.trim().utf8_lossy()) }
+  cells = try split_quoted(row)
+  cells.map(cell => "{cell.trim()}")
+}
+
+fn split_quoted(row: [u8]) -> List<Text>? {
+  var rows = csv.rows(row.trim_end().utf8_lossy(), ',') catch _ { return none }
+  rows.pop()
+}
+
+fn add_second(edit log: Log, line: Size, moment: Moment) {
+  row = log.rows
+  log.rows += 1
+  if log.stretches.last()?.time_of(row) is some(expected) {
+    if moment == expected {
+      log.stretches[log.stretches.size - 1].end = log.rows
+      return
+    }
+
+    if moment > expected {
+      log.unrecorded += moment - expected
+    } else {
+      note(edit log, line, :repeated_time)
+    }
+  }
+
+  log.stretches.push(Stretch { start: moment, first: row, end: log.rows })
+}
+
+fn add_sample(edit log: Log, line: Size, column: Size, cell: Str) {
+  if reading.parse(cell) is some(value) { return log.columns[column].samples.push(value) }
+  if not cell.is_empty() { note(edit log, line, :bad_reading(log.columns[column].name)) }
+  log.columns[column].samples.push(missing)
+}
+
+fn note(edit log: Log, line: Size, take damage: Damage) {
+  log.damage_count += 1
+  if log.damage_examples.size < 5 { log.damage_examples.push((line, damage)) }
+}
