@@ -1,9 +1,10 @@
-// The mean and variance of each block of a column, worked out with vectors.
+// The mean and variance of each column in each block of a log. A vector has a lane for each column.
 //
 // The sums are of integers, so a variance is exact however large the readings are beside it.
-import ./reading { Reading, Sample, missing }
+import ./reading { Reading, missing }
 
 pub const block_seconds = 32
+pub const lanes = 8
 
 // The count, sum and sum of squares of the readings that a block has.
 pub data Block { count: Int, sum: Int, squares: Int }
@@ -14,7 +15,7 @@ pub fn Block.is_within(self, tolerance: Reading) -> Bool {
   @count * @squares - @sum * @sum <= (@count * tolerance).pow(2)
 }
 
-pub fn Block.mean(self) -> Int? { total([self]).mean() }
+pub fn Block.mean(self) -> Int? { Total { count: @count, sum: @sum }.mean() }
 
 // Readings that have been added up.
 pub data Total { count: Int = 0, sum: Int = 0 }
@@ -23,37 +24,67 @@ pub fn total(blocks: [Block]) -> Total {
   Total { count: blocks.sum(block => block.count), sum: blocks.sum(block => block.sum) }
 }
 
-pub fn Total.mean(self) -> Int? {
+// Rounds a half to the even side.
+pub inline fn Total.mean(self) -> Int? {
+  // Most blocks have all 32 readings, and need no division.
+  if @count == 32 {
+    return (@sum >> 5) + (((@sum & 31) + 15 + ((@sum >> 5) & 1)) >> 5)
+  }
+
   if @count > 0 { @sum.mul_div(1, @count, :half_even) } else { none }
 }
 
-// Samples after the last whole block are left out.
-pub simd fn measure(samples: [Sample]) -> List<Block> {
-  tested claim same as plain_measure
-
-  var blocks = List<Block>(), at: Size = 0
-  while at + block_seconds <= samples.size {
-    // None of these can wrap: a reading has 25 bits, so 32 of them have 30, and their squares 53.
-    var count = i32(0), sum = i32(0), squares = 0
-    for lane in 0..block_seconds {
-      sample = samples[at + lane]
-      value = if sample == missing { i32(0) } else { sample }
-      count = count +% i32(sample != missing)
-      sum = sum +% value
-      squares = squares +% Int(value) * Int(value)
-    }
-
-    blocks.push(Block { count, sum, squares })
-    at += block_seconds
-  }
-
-  blocks
+// One block of `lanes` columns that are side by side. `peak` is the highest sample of each.
+pub data Band {
+  count: [i32; lanes] = [0; lanes],
+  sum: [i32; lanes] = [0; lanes],
+  squares: [Int; lanes] = [0; lanes],
+  peak: [i32; lanes] = [missing; lanes],
 }
 
-fn plain_measure(samples: [Sample]) -> List<Block> {
-  List.filled_by(samples.size / block_seconds, index => {
-    block = samples[index * block_seconds..(index + 1) * block_seconds]
-    readings = block.filter(sample => sample != missing).map(sample => Int(sample))
-    Block { count: readings.size, sum: readings.sum(), squares: readings.sum(x => x * x) }
-  })
+pub fn Band.block(self, lane: Size) -> Block {
+  Block { count: @count[lane], sum: @sum[lane], squares: @squares[lane] }
+}
+
+// Measures the columns from `first` on, in `size` rows of `width` samples each.
+pub simd fn measure(samples: [i32], width: Size, size: Size, first: Size) -> Band {
+  require size <= block_seconds
+
+  // None of these can wrap: a sample has 25 bits, so 32 of them have 30, and their squares 53.
+  var absent = [i32(0); lanes], sum = [i32(0); lanes], squares = [0; lanes]
+  var peak = [i32(missing); lanes], at = first
+  for _ in 0..size {
+    row = samples[at..at + lanes]
+    for lane in 0..lanes { absent[lane] = absent[lane] +% i32(row[lane] == missing) }
+    for lane in 0..lanes { sum[lane] = sum[lane] +% row[lane] }
+    for lane in 0..lanes {
+      squares[lane] = squares[lane] +% Int(row[lane]) * Int(row[lane])
+    }
+
+    for lane in 0..lanes { peak[lane] = max(peak[lane], row[lane]) }
+    at += width
+  }
+
+  // It's quicker to take the missing samples out afterward than to leave them out.
+  var count = [i32(0); lanes]
+  for lane in 0..lanes { count[lane] = i32(size) -% absent[lane] }
+  for lane in 0..lanes { sum[lane] = sum[lane] -% absent[lane] *% missing }
+  for lane in 0..lanes {
+    squares[lane] = squares[lane] -% Int(absent[lane] *% missing) * missing
+  }
+
+  Band { count, sum, squares, peak }
+}
+
+// The totals of a band's columns, over many blocks.
+pub data BandTotal { count: [Int; lanes] = [0; lanes], sum: [Int; lanes] = [0; lanes] }
+
+pub inline fn BandTotal.add(edit self, band: Band) {
+  for lane in 0..lanes { @count[lane] += band.count[lane] }
+  for lane in 0..lanes { @sum[lane] += band.sum[lane] }
+}
+
+pub fn column_total(bands: [BandTotal], column: Size) -> Total {
+  band = bands[column / lanes]
+  Total { count: band.count[column % lanes], sum: band.sum[column % lanes] }
 }

@@ -1,6 +1,6 @@
-import ./sample_logs { hop, hop_with }
+import ./sample_logs { flight_of, hop, hop_with }
 
-fn cruises_in(text: Str) -> List<Cruise> { find(flight_log.parse(text, uses_column)) }
+fn cruises_in(text: Str) -> List<Cruise> { flight_of(text).cruises }
 
 // The seconds at which each cruise starts and ends.
 fn times_in(text: Str) -> List<(Int, Int)> {

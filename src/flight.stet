@@ -1,8 +1,9 @@
 // Boils a log down to what the report needs, so that its samples don't have to be kept.
-import ./cruise { Cruise }
-import ./flight_log { Log }
-import ./limits { Check, Limit }
-import ./reading { missing }
+import ./blocks { Band, BandTotal, column_total, lanes }
+import ./cruise { Cruise, Finder }
+import ./flight_log { Outline, Reader, Rows }
+import ./limits { Check, Checker, Limit }
+import ./steady { Gauge }
 
 pub data Flight {
   start: Moment,
@@ -17,34 +18,113 @@ pub fn Flight.cruise_seconds(self) -> Int { @cruises.sum(found => found.seconds)
 // What came of reading one file. There's no flight if it had no row that could be read.
 pub data Summary { name: Text, flight: Flight? = none, problems: List<Text> }
 
-pub fn summarize(name: Str, text: [u8], all_limits: [Limit]) -> Summary {
-  log = flight_log.parse(text, column => is_needed(column, all_limits)) catch e {
-    return Summary { name, problems: [e.message] }
+// Summarizes one log after another. Most have the same header as the last, so it keeps all that it
+// worked out from that.
+pub type Summarizer { all_limits: List<Limit>, plan: Plan? = none }
+
+type Plan { header: List<u8>, reader: Reader, analysis: Analysis }
+
+pub fn Summarizer.new(all_limits: [Limit]) -> Summarizer { Summarizer { all_limits } }
+
+pub fn Summarizer.summarize(edit self, name: Str, text: [u8]) -> Summary {
+  header_end = text.find_or_end('\n')
+  @plan_for(text[..header_end]) catch e { return Summary { name, problems: [e.message] } }
+  edit plan = @plan else panic("there's a plan for the header")
+  edit reader = plan.reader
+  edit analysis = plan.analysis
+  reader.begin_log()
+  analysis.begin_log()
+  reader.add_lines(text, header_end + 1, text.size, rows => analysis.add(rows))
+  reader.end_block(rows => analysis.add(rows))
+  analysis.end_log(name, reader.outline)
+}
+
+fn Summarizer.plan_for(edit self, header: [u8]) {
+  if @plan is some(last) and last.header == header { return }
+  reader = Reader(header, column => is_needed(column, @all_limits))
+  analysis = Analysis(reader.columns, @all_limits)
+  @plan = Plan { header, reader, analysis }
+}
+
+// Takes in a log's blocks as they're read.
+type Analysis {
+  needs: List<Need>,
+  fuel_flow: Size?,
+  bands: List<Band>,  // Of the latest block.
+  totals: List<BandTotal>,
+  checker: Checker,
+  finder: Finder,
+}
+
+// A log has this problem unless one of these columns has a reading.
+type Need { columns: List<Size>, problem: Text }
+
+fn Analysis.new(columns: [Text], all_limits: [Limit]) -> Analysis {
+  limit_needs = all_limits.map(limit => Need {
+    columns: columns_where(columns, name => limit.applies_to(name)),
+    problem: "it has no readings to check against the limit on {limit.channel}",
+  })
+
+  gauge_needs = Gauge.all.map(gauge => Need {
+    columns: columns_where(columns, name => name == gauge.name),
+    problem: "it has no readings of {gauge.name}, so its cruise can't be found",
+  })
+
+  band_count = columns.size.ceil_div(lanes)
+  Analysis {
+    needs: limit_needs + gauge_needs,
+    fuel_flow: columns.find_where(name => name == "fuel_flow"),
+    bands: List.filled(band_count, Band {}),
+    totals: List.filled(band_count, BandTotal {}),
+    checker: Checker(columns, all_limits),
+    finder: Finder(columns),
+  }
+}
+
+fn columns_where(columns: [Text], is_chosen: fn(Str) -> Bool) -> List<Size> {
+  var chosen = List<Size>()
+  for column, name in columns {
+    if is_chosen(name) { chosen.push(column) }
   }
 
+  chosen
+}
+
+fn Analysis.begin_log(edit self) {
+  @totals.fill(BandTotal {})
+  @checker.begin_log()
+  @finder.begin_log()
+}
+
+simd fn Analysis.add(edit self, rows: Rows) {
+  for at in 0..@bands.size {
+    @bands[at] = blocks.measure(rows.samples, rows.width, rows.size, at * lanes)
+    @totals[at].add(@bands[at])
+  }
+
+  @checker.add(rows, @bands)
+  @finder.add(rows, @bands)
+}
+
+fn Analysis.end_log(edit self, name: Str, log: Outline) -> Summary {
   var problems = damage_problems(log)
   start = start_of(log) else {
     problems.push("it has no rows that can be read")
     return Summary { name, problems }
   }
 
-  checks = limits.check_log(log, all_limits)
-  for limit in all_limits {
-    if not checks.any(check => limit.applies_to(check.column) and check.seconds_unread < log.rows) {
-      problems.push_unique("it has no readings to check against the limit on {limit.channel}")
+  for need in @needs {
+    if need.columns.all(column => column_total(@totals, column).count == 0) {
+      problems.push_unique(need.problem)
     }
-  }
-
-  for gauge in cruise.absent_gauges(log) {
-    problems.push("it has no readings of {gauge.name}, so its cruise can't be found")
   }
 
   flight = Flight {
     start,
     seconds: log.rows,
-    fuel_flow_sum: fuel_flow_sum(log),
-    checks,
-    cruises: cruise.find(log),
+    fuel_flow_sum: @fuel_flow.map(column => column_total(@totals, column).sum) else 0,
+    checks: @checker.end_log(@totals),
+    cruises: @finder.end_log(),
   }
 
   Summary { name, flight, problems }
@@ -53,21 +133,16 @@ pub fn summarize(name: Str, text: [u8], all_limits: [Limit]) -> Summary {
 // A monitor's clock may be years out until it gets a GPS fix. Going by the first row would then put
 // a late flight at the head of the baseline, so this skips rows that are far from the longest
 // stretch.
-fn start_of(log: Log) -> Moment? {
+fn start_of(log: Outline) -> Moment? {
   longest = try log.stretches.max_by(stretch => stretch.end - stretch.first)
   log.stretches.first_where(stretch => longest.start - 24h <= stretch.start <= longest.start)?.start
-}
-
-fn fuel_flow_sum(log: Log) -> Int {
-  flow = log.columns.first_where(column => column.name == "fuel_flow") else return 0
-  flow.samples.sum(sample => if sample == missing { 0 } else { Int(sample) })
 }
 
 fn is_needed(column: Str, all_limits: [Limit]) -> Bool {
   cruise.uses_column(column) or all_limits.any(limit => limit.applies_to(column))
 }
 
-fn damage_problems(log: Log) -> List<Text> {
+fn damage_problems(log: Outline) -> List<Text> {
   var problems = log.damage_examples.map(((line, damage)) => "line {line}: {damage}")
   unlisted = log.damage_count - log.damage_examples.size
   if unlisted > 0 {

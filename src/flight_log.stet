@@ -1,20 +1,19 @@
-// Reads a flight's CSV log into a column of samples for each sensor.
+// Reads a flight's CSV log a block of rows at a time, so that its samples stay in the cache.
 //
 // Each line is read by itself, so damage costs only the cell or the row that it's in.
 import csv
 import masks
 import time
+import ./blocks { block_seconds, lanes }
 import ./reading { Sample, missing }
 
 const max_damage_examples = 5
 
-pub data Column { name: Text, samples: List<Sample> = [] }
-
 // The rows from `first` up to `end`, which are one second apart.
 pub data Stretch { start: Moment, first: Size, end: Size } where first <= end
 
-pub data Log {
-  columns: List<Column>,
+// All that's known of a log, apart from its samples.
+pub data Outline {
   rows: Size = 0,
   stretches: List<Stretch> = [],
   unrecorded: Duration = 0s,  // The time between stretches.
@@ -44,36 +43,84 @@ pub table BadHeader | message: Str {
 
 pub fn Stretch.time_of(self, row: Int) -> Moment { @start + Duration.from_seconds(row - @first) }
 
-pub fn Log.has_readings(self, name: Str) -> Bool {
-  @columns.any(column => column.name == name and column.samples.any(sample => sample != missing))
+// One block of a stretch. Only a stretch's last can have under `block_seconds` rows.
+pub data Rows {
+  start: Moment = Moment.epoch(),
+  begins_stretch: Bool = true,
+  size: Size = 0,
+  width: Size,         // The number of columns, rounded up to whole vectors.
+  samples: List<i32>,  // A row after a row.
 }
+
+pub fn Rows.sample(self, row: Size, column: Size) -> Sample { @samples[row * @width + column] }
 
 // Where the time and each of the log's columns are among a row's cells.
 type Layout { cell_count: Size, time_cell: Size, column_cells: List<Size> }
 
-// Reads the columns that `is_wanted` accepts, by their names in lower case. The rest may hold
-// anything.
-pub fn parse(text: [u8], is_wanted: fn(Str) -> Bool) -> Log {
-  header_end = text.find_or_end('\n')
-  header = split_quoted(text[..header_end]) else fail BadHeader.not_csv
-  names = header.map(name => name.trim().lower_ascii())
-  layout = find_layout(names, is_wanted)
+// Reads the logs that have one header, one after another.
+pub type Reader {
+  pub readonly columns: List<Text>,
+  pub readonly outline: Outline = Outline {},
+  layout: Layout,
+  line: Size = 1,
+  rows: Rows,
+}
 
-  var log = Log { columns: layout.column_cells.map(cell => Column { name: names[cell] }) }
-  var starts = List<Size>(), at: Size = header_end + 1, line: Size = 1
-  while at < text.size {
-    line += 1
-    if split_unquoted(text, at, edit starts) {
-      log.add_row(line, layout, text, starts)
-      at = starts[starts.size - 1]
-    } else {
-      end = at + text[at..].find_or_end('\n')
-      log.add_quoted_row(line, layout, text[at..end])
-      at = end + 1
-    }
+// It will read the columns that `is_wanted` accepts, by their names in lower case. The rest may
+// hold anything.
+pub fn Reader.new(header: [u8], is_wanted: fn(Str) -> Bool) -> Reader {
+  cells = split_quoted(header) else fail BadHeader.not_csv
+  names = cells.map(name => name.trim().lower_ascii())
+  layout = find_layout(names, is_wanted)
+  columns = layout.column_cells.map(cell => names[cell])
+  width = columns.size.round_up(lanes)
+  Reader {
+    columns,
+    layout,
+    rows: Rows { width, samples: List.filled(block_seconds * width, i32(0)) },
+  }
+}
+
+pub fn Reader.begin_log(edit self) {
+  (@outline, @line) = (Outline {}, 1)
+  @rows.size = 0
+}
+
+// Reads the whole lines in text[from..end], and passes on each block that they complete.
+pub fn Reader.add_lines(edit self, text: [u8], from: Size, end: Size, on_block: fn(Rows)) {
+  var starts = List<Size>(), at = from
+  while at < end {
+    at = @add_line(text[..end], at, edit starts, on_block)
+    if @rows.size == block_seconds { @end_block(on_block) }
+  }
+}
+
+// Passes on the rows that are left. Call it at the end of a log.
+pub fn Reader.end_block(edit self, on_block: fn(Rows)) {
+  if @rows.size == 0 { return }
+  on_block(@rows)
+  @rows.start += Duration.from_seconds(@rows.size)
+  @rows.begins_stretch = false
+  @rows.size = 0
+}
+
+// Returns where the next line starts. `starts` is scratch space.
+fn Reader.add_line(
+  edit self,
+  text: [u8],
+  at: Size,
+  edit starts: List<Size>,
+  on_block: fn(Rows),
+) -> Size {
+  @line += 1
+  if split_unquoted(text, at, edit starts) {
+    @add_row(text, starts, on_block)
+    return starts[starts.size - 1]
   }
 
-  log
+  end = at + text[at..].find_or_end('\n')
+  @add_quoted_row(text[at..end], on_block)
+  end + 1
 }
 
 fn find_layout(names: [Text], is_wanted: fn(Str) -> Bool) -> Layout {
@@ -127,60 +174,69 @@ fn split_quoted(line: [u8]) -> List<Text>? {
   rows.pop()
 }
 
-fn Log.add_quoted_row(edit self, line: Size, layout: Layout, text: [u8]) {
-  cells = split_quoted(text) else return @note(line, :bad_quotes)
+fn Reader.add_quoted_row(edit self, text: [u8], on_block: fn(Rows)) {
+  cells = split_quoted(text) else return @outline.note(@line, :bad_quotes)
   var starts: List<Size> = [0]
   for cell in cells { starts.push(starts[starts.size - 1] + cell.size + 1) }
-  @add_row(line, layout, cells.join(","), starts)
+  @add_row(cells.join(","), starts, on_block)
 }
 
 // Cell i runs from starts[i] to the separator just before starts[i + 1].
-fn Log.add_row(edit self, line: Size, layout: Layout, text: [u8], starts: [Size]) {
+fn Reader.add_row(edit self, text: [u8], starts: [Size], on_block: fn(Rows)) {
   if starts.size == 2 and cell_text(text, starts, 0).is_empty() { return }
-  if starts.size != layout.cell_count + 1 { return @note(line, :wrong_cell_count) }
-  moment = time.parse(cell_text(text, starts, layout.time_cell)) else return @note(line, :bad_time)
-  @add_second(line, time.UnixSeconds.of(moment).moment())
+  if starts.size != @layout.cell_count + 1 { return @outline.note(@line, :wrong_cell_count) }
+  moment = time.parse(cell_text(text, starts, @layout.time_cell))
+    else return @outline.note(@line, :bad_time)
+  @set_time(time.UnixSeconds.of(moment).moment(), on_block)
 
-  for index, cell in layout.column_cells {
-    sample: Sample = if reading.parse_at(text, starts[cell], starts[cell + 1] - 1) is some(value) {
+  edit samples = @rows.samples.chunk(@rows.size, @rows.width)
+  for column, cell in @layout.column_cells {
+    samples[column] = if reading.parse_at(text, starts[cell], starts[cell + 1] - 1) is some(value) {
       value
     } else {
-      @read_unusual_cell(line, index, cell_text(text, starts, cell))
+      @outline.read_unusual_cell(@line, @columns[column], cell_text(text, starts, cell))
     }
-
-    @columns[index].samples.push(sample)
   }
+
+  @count_rows(1)
 }
 
 fn cell_text(text: [u8], starts: [Size], cell: Size) -> [u8] {
   text[starts[cell]..starts[cell + 1] - 1].trim()
 }
 
-fn Log.read_unusual_cell(edit self, line: Size, column: Size, trimmed: [u8]) -> Sample {
+fn Outline.read_unusual_cell(edit self, line: Size, column: Str, trimmed: [u8]) -> Sample {
   if reading.parse(trimmed) is some(value) { return value }
-  if not trimmed.is_empty() { @note(line, :bad_reading(@columns[column].name)) }
+  if not trimmed.is_empty() { @note(line, :bad_reading(column)) }
   missing
 }
 
-// A row is kept even if the clock has jumped back, or one wrong time could hide all that follows
-// it.
-fn Log.add_second(edit self, line: Size, moment: Moment) {
-  row = @rows
-  @rows += 1
-  if @stretches.last() is some(last) {
-    expected = last.time_of(row)
-    if moment == expected {
-      @stretches[@stretches.size - 1].end = @rows
-      return
+// Begins a stretch, unless the next row carries on the last one. A row is kept even if the clock
+// has jumped back, or one wrong time could hide all that follows it.
+fn Reader.set_time(edit self, moment: Moment, on_block: fn(Rows)) {
+  row = @outline.rows
+  if @outline.stretches.last()?.time_of(row) is some(expected) {
+    if moment == expected { return }
+    if moment > expected {
+      @outline.unrecorded += moment - expected
+    } else {
+      @outline.note(@line, :repeated_time)
     }
-
-    if moment > expected { @unrecorded += moment - expected } else { @note(line, :repeated_time) }
   }
 
-  @stretches.push(Stretch { start: moment, first: row, end: @rows })
+  @end_block(on_block)
+  @rows.start = moment
+  @rows.begins_stretch = true
+  @outline.stretches.push(Stretch { start: moment, first: row, end: row })
 }
 
-fn Log.note(edit self, line: Size, take damage: Damage) {
+fn Reader.count_rows(edit self, count: Size) {
+  @rows.size += count
+  @outline.rows += count
+  @outline.stretches[@outline.stretches.size - 1].end = @outline.rows
+}
+
+fn Outline.note(edit self, line: Size, take damage: Damage) {
   @damage_count += 1
   if @damage_examples.size < max_damage_examples { @damage_examples.push((line, damage)) }
 }

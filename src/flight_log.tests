@@ -1,7 +1,20 @@
 import ./odd_logs
-import ./plain_log
+import ./plain_log { Column, Log }
 
-fn read_log(text: Str) -> Log { parse(text, name => name != "note") }
+fn read_log(text: [u8]) -> Log {
+  header_end = text.find_or_end('\n')
+  var reader = Reader(text[..header_end], name => name != "note")
+  var columns = reader.columns.map(name => Column { name })
+  reader.add_lines(text, header_end + 1, text.size, rows => gather(rows, edit columns))
+  reader.end_block(rows => gather(rows, edit columns))
+  Log { columns, outline: reader.outline }
+}
+
+fn gather(rows: Rows, edit columns: [Column]) {
+  for column in 0..columns.size {
+    for row in 0..rows.size { columns[column].samples.push(rows.sample(row, column)) }
+  }
+}
 
 fn at(second: Int) -> Moment { Moment.from_seconds(second) }
 
@@ -16,38 +29,37 @@ test "a log may have a byte-order mark, CR LF, spaces, quotes and columns of tex
       Column { name: "cht1", samples: [12_050, 12_100] },
       Column { name: "rpm", samples: [90_000, missing] },
     ],
-    rows: 2,
-    stretches: [Stretch { start: at(0), first: 0, end: 2 }],
+    outline: Outline { rows: 2, stretches: [Stretch { start: at(0), first: 0, end: 2 }] },
   }
 }
 
 test "a jump in time starts a new stretch, and loses no row" {
   log = read_log("time,rpm\n" + [0, 1, 10, 2, 3].map(second => "{at(second)},1\n").join(""))
-  expect log.stretches == [
+  expect log.outline.stretches == [
     Stretch { start: at(0), first: 0, end: 2 },
     Stretch { start: at(10), first: 2, end: 3 },
     Stretch { start: at(2), first: 3, end: 5 },
   ]
-  expect log.unrecorded == 8s and log.damage_examples == [(5, :repeated_time)]
+  expect log.outline.unrecorded == 8s and log.outline.damage_examples == [(5, :repeated_time)]
 }
 
 test "damage costs only its own cell or row" {
   log = read_log("time,a,b\n{at(0)},x,1\n{at(1)},\"2,2\nnoon,3,3\n{at(3)},4,4\n{at(4)},5")
   expect log.columns[0].samples == [missing, 400] and log.columns[1].samples == [100, 400]
-  expect log.damage_examples
+  expect log.outline.damage_examples
     == [(2, :bad_reading("a")), (3, :bad_quotes), (4, :bad_time), (6, :wrong_cell_count)]
 }
 
 test "all damage is counted, though only the first of it is kept" {
   log = read_log("time,a\n" + "?\n".repeat(9))
-  expect log.damage_count == 9 and log.damage_examples.size == 5
+  expect log.outline.damage_count == 9 and log.outline.damage_examples.size == 5
 }
 
 test "a header that can't be used is refused" {
   expect read_log("") fails BadHeader.not_csv
   expect read_log("rpm\n") fails BadHeader.no_time
   expect read_log("time,rpm,RPM\n") fails BadHeader.repeated_column
-  expect read_log("time,note,note\n").rows == 0
+  expect read_log("time,note,note\n").outline.rows == 0
 }
 
 table Piece | text: Str {
@@ -74,5 +86,5 @@ test "the vector splitter agrees with a plain split" (pieces: List<Piece>) {
 
 test "the reader agrees with the plain one on odd logs" (seed: u64) {
   text = odd_logs.any_log(seed)
-  expect parse(text, name => name != "note") == plain_log.parse(text, name => name != "note")
+  expect read_log(text) == plain_log.parse(text, name => name != "note")
 }

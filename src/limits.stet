@@ -2,9 +2,11 @@
 //
 // This looks at every row of a log, and knows nothing about phases of flight.
 import csv
-import ./flight_log { Column, Log }
+import masks
+import ./blocks { Band, BandTotal, block_seconds, column_total, lanes }
+import ./flight_log { Rows }
 import ./probe { Probe }
-import ./reading { Reading, missing }
+import ./reading { Reading, Sample }
 import ./runs
 
 // `channel` is a column's name, or else cht or egt for that probe on every cylinder.
@@ -32,30 +34,89 @@ pub fn Limit.applies_to(self, column: Str) -> Bool {
 
 pub fn Check.seconds_over(self) -> Int { @violations.sum(violation => violation.seconds) }
 
-// Checks each column against each different maximum that applies to it.
-pub fn check_log(log: Log, limits: [Limit]) -> List<Check> {
-  var checks = List<Check>()
-  for column in log.columns {
-    maximums = limits.filter(limit => limit.applies_to(column.name)).map(limit => limit.maximum)
-    for maximum in Set.of(maximums) { checks.push(check_column(log, column, maximum)) }
-  }
-
-  checks
+// Checks each column of a log against each different maximum that applies to it.
+pub type Checker {
+  checks: List<Check> = [],
+  first_checks: List<Size> = [0],  // Where each column's checks start, and then where they end.
+  lowest: List<[i32; lanes]>,      // Each column's lowest maximum, by bands.
+  ends: List<Size?> = [],          // The row after each check's latest violation.
+  row: Size = 0,
 }
 
-fn check_column(log: Log, column: Column, maximum: Reading) -> Check {
-  var violations = List<Violation>()
-  for stretch in log.stretches {
-    samples = column.samples[stretch.first..stretch.end]
-    for run in runs.over(samples, maximum) {
-      violations.push(Violation {
-        start: stretch.time_of(stretch.first + run.first),
-        seconds: run.end - run.first,
-        peak: samples[run.first..run.end].max() else panic("a run is never empty"),
-      })
+pub fn Checker.new(columns: [Text], limits: [Limit]) -> Checker {
+  var checker = Checker {
+    lowest: List.filled(columns.size.ceil_div(lanes), [i32.max_value(); lanes]),
+  }
+
+  for at, column in columns {
+    maximums = limits.filter(limit => limit.applies_to(column)).map(limit => limit.maximum)
+    for maximum in Set.of(maximums) {
+      checker.checks.push(Check { column, maximum, violations: [], seconds_unread: 0 })
+      checker.ends.push(none)
+    }
+
+    checker.first_checks.push(checker.checks.size)
+    if maximums.min() is some(lowest) { checker.lowest[at / lanes][at % lanes] = lowest }
+  }
+
+  checker
+}
+
+pub fn Checker.begin_log(edit self) {
+  for edit check in @checks { check.violations.clear() }
+  @ends.fill(none)
+  @row = 0
+}
+
+// Only looks at the samples of a column whose peak is over a limit.
+pub simd fn Checker.add(edit self, rows: Rows, bands: [Band]) {
+  for at, band in bands {
+    lowest = @lowest[at]
+    var over = 0
+    for lane in 0..lanes { over |= Int(band.peak[lane] > lowest[lane]) << lane }
+    while over != 0 {
+      lane = masks.first_set_bit(u64(over))
+      @check_column(rows, at * lanes + lane, band.peak[lane])
+      over &= over - 1
     }
   }
 
-  seconds_unread = column.samples.count(sample => sample == missing)
-  Check { column: column.name, maximum, violations, seconds_unread }
+  @row += rows.size
+}
+
+fn Checker.check_column(edit self, rows: Rows, column: Size, highest: i32) {
+  var samples: [Sample; block_seconds] = [0; block_seconds]
+  for row in 0..rows.size { samples[row] = rows.sample(row, column) }
+  for at in @first_checks[column]..@first_checks[column + 1] {
+    edit check = @checks[at]
+    if highest <= check.maximum { continue }
+    for run in runs.over(samples[..rows.size], check.maximum) {
+      peak = Int(samples[run.first..run.end].max() else panic("a run is never empty"))
+      seconds = run.end - run.first
+      if @ends[at] == @row + run.first and not rows.begins_stretch {
+        edit last = check.violations[check.violations.size - 1]
+        last.seconds += seconds
+        last.peak = max(last.peak, peak)
+      } else {
+        check.violations.push(Violation {
+          start: rows.start + Duration.from_seconds(run.first),
+          seconds,
+          peak,
+        })
+      }
+
+      @ends[at] = @row + run.end
+    }
+  }
+}
+
+// `totals` are those of the whole log.
+pub fn Checker.end_log(edit self, totals: [BandTotal]) -> List<Check> {
+  for column in 0..@first_checks.size - 1 {
+    for at in @first_checks[column]..@first_checks[column + 1] {
+      @checks[at].seconds_unread = @row - column_total(totals, column).count
+    }
+  }
+
+  @checks
 }

@@ -1,3 +1,5 @@
+import ./sample_logs { flight_of }
+
 fn at(second: Int) -> Moment { Moment.from_seconds(second) }
 
 test "limits are read exactly" {
@@ -12,8 +14,8 @@ test "a limit that can't be held exactly is refused" {
 }
 
 test "cht covers every cylinder, and a repeated limit is checked once" {
-  log = flight_log.parse("time,cht1,cht2,egt1\n", _ => true)
-  checks = check_log(log, parse("channel,limit\ncht,238\ncht2,238\ncht2,220\n"))
+  log = "time,cht1,cht2,egt1\n{at(0)},,,\n"
+  checks = flight_of(log, parse("channel,limit\ncht,238\ncht2,238\ncht2,220\n")).checks
   expect checks.map(check => "{check.column} {check.maximum}")
     == ["cht1 23800", "cht2 23800", "cht2 22000"]
 }
@@ -21,7 +23,7 @@ test "cht covers every cylinder, and a repeated limit is checked once" {
 test "a violation ends at a gap in the log, or in the readings" {
   rows = [(0, "2700"), (1, "2701"), (2, "2750"), (9, "2702"), (10, ""), (11, "2703")]
   text = "time,rpm\n" + rows.map(((second, rpm)) => "{at(second)},{rpm}\n").join("")
-  expect check_log(flight_log.parse(text, _ => true), parse("channel,limit\nrpm,2700\n")) == [
+  expect flight_of(text, parse("channel,limit\nrpm,2700\n")).checks == [
     Check {
       column: "rpm",
       maximum: 270_000,

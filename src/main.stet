@@ -3,7 +3,7 @@ import cli
 import cores
 import io
 import system
-import ./flight { Summary }
+import ./flight { Summarizer, Summary }
 import ./limits { Limit }
 import ./logbook { Logbook }
 import ./replacements { Replacement }
@@ -65,9 +65,33 @@ fn find_logs(named: cli.File) -> List<LogFile> {
   logs
 }
 
-fn read_log(file: LogFile, all_limits: [Limit]) -> Summary {
+fn read_log(edit summarizer: Summarizer, file: LogFile) -> Summary {
   text = io.read(file.path) catch e { return Summary { name: file.name, problems: ["{e.reason}"] } }
-  flight.summarize(file.name, text, all_limits)
+  summarizer.summarize(file.name, text)
+}
+
+fn read_logs(files: [LogFile], all_limits: [Limit]) -> List<Summary> {
+  var summaries = List<Summary>()
+  by_batch = cores.map(batches(files.size, cores.count()), ((first, end)) => {
+    var summarizer = Summarizer(all_limits)
+    files[first..end].map(file => read_log(edit summarizer, file))
+  })
+
+  for batch in take by_batch { summaries.append(batch) }
+  summaries
+}
+
+// Each batch pays for a Summarizer, so they start large. They shrink so that the cores end
+// together.
+fn batches(count: Size, core_count: Int) -> List<(Size, Size)> {
+  var bounds = List<(Size, Size)>(), first: Size = 0
+  while first < count {
+    end = first + (count - first).ceil_div(4 * core_count)
+    bounds.push((first, end))
+    first = end
+  }
+
+  bounds
 }
 
 fn run(options: Options) -> u8 {
@@ -75,7 +99,7 @@ fn run(options: Options) -> u8 {
   record = read_replacements(options.replacements)
   var files = List<LogFile>()
   for named in options.logs { files.append(find_logs(named)) }
-  book = Logbook.of(cores.map(files, file => read_log(file, all_limits)))
+  book = Logbook.of(read_logs(files, all_limits))
 
   written = report.write(book, record, options.flights)
   io.write_stdout(written.text) catch e {

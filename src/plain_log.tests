@@ -2,8 +2,12 @@
 // the two apart.
 import csv
 import time
-import ./flight_log { BadHeader, Column, Damage, Log, Stretch }
-import ./reading { missing }
+import ./flight_log { BadHeader, Damage, Outline, Stretch }
+import ./reading { Sample, missing }
+
+pub data Column { name: Text, samples: List<Sample> = [] }
+
+pub data Log { columns: List<Column>, outline: Outline = Outline {} }
 
 pub fn parse(text: [u8], is_wanted: fn(Str) -> Bool) -> Log {
   lines = text.split('\n').list()
@@ -54,22 +58,22 @@ fn split_quoted(row: [u8]) -> List<Text>? {
 }
 
 fn add_second(edit log: Log, line: Size, moment: Moment) {
-  row = log.rows
-  log.rows += 1
-  if log.stretches.last()?.time_of(row) is some(expected) {
+  row = log.outline.rows
+  log.outline.rows += 1
+  if log.outline.stretches.last()?.time_of(row) is some(expected) {
     if moment == expected {
-      log.stretches[log.stretches.size - 1].end = log.rows
+      log.outline.stretches[log.outline.stretches.size - 1].end = log.outline.rows
       return
     }
 
     if moment > expected {
-      log.unrecorded += moment - expected
+      log.outline.unrecorded += moment - expected
     } else {
       note(edit log, line, :repeated_time)
     }
   }
 
-  log.stretches.push(Stretch { start: moment, first: row, end: log.rows })
+  log.outline.stretches.push(Stretch { start: moment, first: row, end: log.outline.rows })
 }
 
 fn add_sample(edit log: Log, line: Size, column: Size, cell: Str) {
@@ -79,6 +83,6 @@ fn add_sample(edit log: Log, line: Size, column: Size, cell: Str) {
 }
 
 fn note(edit log: Log, line: Size, take damage: Damage) {
-  log.damage_count += 1
-  if log.damage_examples.size < 5 { log.damage_examples.push((line, damage)) }
+  log.outline.damage_count += 1
+  if log.outline.damage_examples.size < 5 { log.outline.damage_examples.push((line, damage)) }
 }

@@ -1,4 +1,6 @@
 // Makes logs for the other tests.
+import ./flight { Flight, Summarizer }
+import ./limits { Limit }
 
 // A hop taxis until second 96, climbs until 320, cruises until 800, and then descends.
 pub const hop_seconds = 960
@@ -39,4 +41,9 @@ pub fn hop(day: Int, cell: fn(Str, Int, Int) -> Int?) -> Text {
 // A hop in which only one column is unusual.
 pub fn hop_with(column: Str, cell: fn(Int, Int) -> Int?) -> Text {
   hop(0, (name, second, usual) => if name == column { cell(second, usual) } else { usual })
+}
+
+pub fn flight_of(log: [u8], all_limits: [Limit] = []) -> Flight {
+  var summarizer = Summarizer(all_limits)
+  summarizer.summarize("", log).flight else panic("the log has a row")
 }

@@ -1,0 +1,46 @@
+import random
+import ./odd_logs
+import ./plain_flight
+import ./plain_log
+import ./sample_logs { hop }
+
+fn expect_plain_answers(edit summarizer: Summarizer, text: [u8]) {
+  log = plain_log.parse(text, column => is_needed(column, summarizer.all_limits))
+  found = summarizer.summarize("", text).flight
+  expect found?.start == start_of(log.outline)
+  flown = found else return
+  expect flown.seconds == log.outline.rows
+  expect flown.checks == plain_flight.check_log(log, summarizer.all_limits)
+  expect flown.cruises == plain_flight.find_cruises(log)
+}
+
+test "odd logs have the violations that a plain scan finds, whatever was read before" (seed: u64) {
+  all_limits = limits.parse("channel,limit\nc0,5\nc0,-5\nc1,0\nc7,-99999.99\nc8,20.5\nc17,1\n")
+  var summarizer = Summarizer(all_limits)
+  for next in [seed, seed, seed ^ 1] {
+    expect_plain_answers(edit summarizer, odd_logs.any_log(next))
+  }
+}
+
+// One column is disturbed for a while, by about as much as a rule tolerates.
+fn any_hop(seed: u64) -> Text {
+  var rng = random.new(seed)
+  odd = ["cht1", "egt2", "fuel_flow", "rpm", "oat"][rng.below(5)]
+  (from, seconds) = (rng.below(600), rng.below(900))
+  noise = [1, 2, 16, 19, 66, 72][rng.below(6)]
+  level = [0, 59, 60, 299, 300, 349, 350, 1049, 1050].get(rng.below(18))
+  dropouts = [0, 0, 1, 10, 25, 100][rng.below(6)]
+  log = hop(0, (column, second, usual) => {
+    if column != odd or not from <= second < from + seconds { return usual }
+    if rng.below(100) < dropouts { none } else { (level else usual) + rng.below(noise) }
+  })
+
+  var lines = log.lines()
+  if rng.below(3) == 0 { lines.remove(1 + rng.below(900)) }
+  lines.join("\n")
+}
+
+test "a hop has the cruises, faults and violations that the plain code finds" (seed: u64) {
+  var summarizer = Summarizer(limits.parse("channel,limit\ncht,200\negt,800\ncht1,190\nrpm,2310\n"))
+  for next in [seed, seed ^ 1] { expect_plain_answers(edit summarizer, any_hop(next)) }
+}

@@ -1,0 +1,105 @@
+// Checks a log and finds its cruises, a column and a sample at a time. The fast code is compared
+// with this, so keep the two apart.
+import ./blocks { Block, block_seconds }
+import ./cruise { Conditions, Cruise }
+import ./faults
+import ./flight_log { Stretch }
+import ./limits { Check, Limit, Violation }
+import ./plain_log { Column, Log }
+import ./probe { Probe }
+import ./reading { Reading, Sample, missing }
+import ./runs
+import ./steady { Gauge, Span }
+
+pub fn check_log(log: Log, limits: [Limit]) -> List<Check> {
+  var checks = List<Check>()
+  for column in log.columns {
+    maximums = limits.filter(limit => limit.applies_to(column.name)).map(limit => limit.maximum)
+    for maximum in Set.of(maximums) { checks.push(check_column(log, column, maximum)) }
+  }
+
+  checks
+}
+
+fn check_column(log: Log, column: Column, maximum: Reading) -> Check {
+  var violations = List<Violation>()
+  for stretch in log.outline.stretches {
+    samples = column.samples[stretch.first..stretch.end]
+    for run in runs.over(samples, maximum) {
+      violations.push(Violation {
+        start: stretch.time_of(stretch.first + run.first),
+        seconds: run.end - run.first,
+        peak: samples[run.first..run.end].max() else panic("a run is never empty"),
+      })
+    }
+  }
+
+  seconds_unread = column.samples.count(sample => sample == missing)
+  Check { column: column.name, maximum, violations, seconds_unread }
+}
+
+pub fn measure(samples: [Sample]) -> Block {
+  readings = samples.filter(sample => sample != missing).map(sample => Int(sample))
+  Block { count: readings.size, sum: readings.sum(), squares: readings.sum(x => x * x) }
+}
+
+pub fn find_cruises(log: Log) -> List<Cruise> {
+  var cruises = List<Cruise>()
+  if not Gauge.all.all(gauge => log.columns.any(column => column.name == gauge.name)) {
+    return cruises
+  }
+
+  for stretch in log.outline.stretches {
+    count = (stretch.end - stretch.first) / block_seconds
+    measured = Measured {
+      columns: Map.of(log.columns, column => {
+        samples = column.samples[stretch.first..stretch.end]
+        (column.name, List.filled_by(count, at => measure(samples.chunk(at, block_seconds))))
+      }),
+    }
+
+    fuel_flow = measured.columns.get("fuel_flow")
+    levels = List.filled_by(count, at => {
+      steady.level(gauge => measured.gauge(gauge)[at], fuel_flow.map(flow => flow[at]))
+    })
+
+    for span in steady.cruise_spans(levels) { cruises.push(measured.cruise(stretch, span)) }
+  }
+
+  cruises
+}
+
+// The blocks of one stretch.
+type Measured { columns: Map<Text, List<Block>> }
+
+fn Measured.gauge(self, gauge: Gauge) -> [Block] {
+  @columns.get(gauge.name) else panic("a log that lacks a gauge isn't measured")
+}
+
+fn Measured.mean(self, gauge: Gauge, span: Span) -> Int {
+  blocks.total(@gauge(gauge)[span.first..span.end]).mean() else panic("a steady gauge has readings")
+}
+
+fn Measured.cruise(self, stretch: Stretch, span: Span) -> Cruise {
+  var found = Cruise {
+    start: stretch.time_of(stretch.first + span.first * block_seconds),
+    seconds: (span.end - span.first) * block_seconds,
+    conditions: Conditions {
+      rpm: @mean(:rpm, span),
+      map: @mean(:map, span),
+      oat: @mean(:oat, span),
+    },
+    totals: Map(),
+    faults: Map(),
+  }
+
+  for name, all_blocks in @columns {
+    sensor = Probe.read(name) else continue
+    found.totals[sensor] = blocks.total(all_blocks[span.first..span.end])
+    if faults.diagnose(sensor.kind, all_blocks, @gauge(:map), span) is some(fault) {
+      found.faults[sensor] = fault
+    }
+  }
+
+  found
+}
