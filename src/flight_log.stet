@@ -1,11 +1,12 @@
 // Reads a flight's CSV log a block of rows at a time, so that its samples stay in the cache.
 //
 // Each line is read by itself, so damage costs only the cell or the row that it's in.
-import csv
-import masks
 import time
 import ./blocks { block_seconds, lanes }
 import ./reading { Sample, missing }
+import ./row_clock { RowClock }
+import ./shapes { Shapes }
+import ./splitting { Layout, cell_text, split_quoted, split_unquoted }
 
 const max_damage_examples = 5
 
@@ -48,14 +49,11 @@ pub data Rows {
   start: Moment = Moment.epoch(),
   begins_stretch: Bool = true,
   size: Size = 0,
-  width: Size,         // The number of columns, rounded up to whole vectors.
+  width: Size,         // Whole vectors for the columns, and one to spare.
   samples: List<i32>,  // A row after a row.
 }
 
 pub fn Rows.sample(self, row: Size, column: Size) -> Sample { @samples[row * @width + column] }
-
-// Where the time and each of the log's columns are among a row's cells.
-type Layout { cell_count: Size, time_cell: Size, column_cells: List<Size> }
 
 // Reads the logs that have one header, one after another.
 pub type Reader {
@@ -64,6 +62,8 @@ pub type Reader {
   layout: Layout,
   line: Size = 1,
   rows: Rows,
+  clock: RowClock = RowClock {},
+  shapes: Shapes,
 }
 
 // It will read the columns that `is_wanted` accepts, by their names in lower case. The rest may
@@ -73,16 +73,17 @@ pub fn Reader.new(header: [u8], is_wanted: fn(Str) -> Bool) -> Reader {
   names = cells.map(name => name.trim().lower_ascii())
   layout = find_layout(names, is_wanted)
   columns = layout.column_cells.map(cell => names[cell])
-  width = columns.size.round_up(lanes)
+  width = columns.size.round_up(lanes) + lanes
   Reader {
     columns,
     layout,
     rows: Rows { width, samples: List.filled(block_seconds * width, i32(0)) },
+    shapes: Shapes(),
   }
 }
 
 pub fn Reader.begin_log(edit self) {
-  (@outline, @line) = (Outline {}, 1)
+  (@outline, @line, @clock) = (Outline {}, 1, RowClock {})
   @rows.size = 0
 }
 
@@ -90,7 +91,11 @@ pub fn Reader.begin_log(edit self) {
 pub fn Reader.add_lines(edit self, text: [u8], from: Size, end: Size, on_block: fn(Rows)) {
   var starts = List<Size>(), at = from
   while at < end {
-    at = @add_line(text[..end], at, edit starts, on_block)
+    at = @add_ordinary_lines(text, at, end)
+    if at < end and @rows.size < block_seconds {
+      at = @add_line(text[..end], at, edit starts, on_block)
+    }
+
     if @rows.size == block_seconds { @end_block(on_block) }
   }
 }
@@ -104,7 +109,16 @@ pub fn Reader.end_block(edit self, on_block: fn(Rows)) {
   @rows.size = 0
 }
 
-// Returns where the next line starts. `starts` is scratch space.
+// Returns where it stopped, which is at the end of the block if no line is unusual.
+fn Reader.add_ordinary_lines(edit self, text: [u8], from: Size, end: Size) -> Size {
+  before = @rows.size
+  at = @shapes.read(@layout, text, from, end, edit @clock, edit @rows)
+  @line += @rows.size - before
+  if @rows.size > before { @outline.count_rows(@rows.size - before) }
+  at
+}
+
+// Reads any line, and returns where the next one starts. `starts` is scratch space.
 fn Reader.add_line(
   edit self,
   text: [u8],
@@ -124,54 +138,20 @@ fn Reader.add_line(
 }
 
 fn find_layout(names: [Text], is_wanted: fn(Str) -> Bool) -> Layout {
-  var cells = Map<Text, Size>()
+  var cells = Map<Text, Size>(), ignored_cells = List<Size>()
   for cell, name in names {
-    if name != "time" and not is_wanted(name) { continue }
+    if name != "time" and not is_wanted(name) {
+      ignored_cells.push(cell)
+      continue
+    }
+
     if cells.has(name) { fail BadHeader.repeated_column }
     cells[name] = cell
   }
 
   time_cell = cells.get("time") else fail BadHeader.no_time
   column_cells = cells.values().filter(cell => cell != time_cell)
-  Layout { cell_count: names.size, time_cell, column_cells }
-}
-
-// Sets `starts` to where each cell starts in the line at `from`, and then where the next line does.
-// Gives up, and returns false, if the line has a quote.
-simd fn split_unquoted(text: [u8], from: Size, edit starts: List<Size>) -> Bool {
-  require from <= text.size
-  claim if result { starts.size > 0 and starts[starts.size - 1] > from }
-
-  starts.clear()
-  starts.push(from)
-  for at in from..text.size by 32 {
-    var marks = u64(punctuation_at(text, at))
-    while marks != 0 {
-      mark = at + masks.first_set_bit(marks)
-      starts.push(mark + 1)
-      if text[mark] != ',' { return text[mark] == '\n' }
-      marks = masks.clear_first_set_bit(marks)
-    }
-  }
-
-  starts.push(text.size + 1)
-  true
-}
-
-// Returns a bit for each comma, line feed or quote among the next 32 bytes.
-inline fn punctuation_at(text: [u8], at: Size) -> u32 {
-  if at + 32 <= text.size {
-    masks.bitmask_x32(lane => is_punctuation(text[at + lane]))
-  } else {
-    masks.bitmask_x32(lane => at + lane < text.size and is_punctuation(text[at + lane]))
-  }
-}
-
-inline fn is_punctuation(byte: u8) -> Bool { (byte == ',') | (byte == '\n') | (byte == '"') }
-
-fn split_quoted(line: [u8]) -> List<Text>? {
-  var rows = csv.rows(line.trim_end().utf8_lossy(), ',') catch _ { return none }
-  rows.pop()
+  Layout { cell_count: names.size, time_cell, column_cells, ignored_cells }
 }
 
 fn Reader.add_quoted_row(edit self, text: [u8], on_block: fn(Rows)) {
@@ -185,8 +165,9 @@ fn Reader.add_quoted_row(edit self, text: [u8], on_block: fn(Rows)) {
 fn Reader.add_row(edit self, text: [u8], starts: [Size], on_block: fn(Rows)) {
   if starts.size == 2 and cell_text(text, starts, 0).is_empty() { return }
   if starts.size != @layout.cell_count + 1 { return @outline.note(@line, :wrong_cell_count) }
-  moment = time.parse(cell_text(text, starts, @layout.time_cell))
-    else return @outline.note(@line, :bad_time)
+  time_text = cell_text(text, starts, @layout.time_cell)
+  moment = time.parse(time_text) else return @outline.note(@line, :bad_time)
+  @clock = RowClock.after(time_text, moment)
   @set_time(time.UnixSeconds.of(moment).moment(), on_block)
 
   edit samples = @rows.samples.chunk(@rows.size, @rows.width)
@@ -198,11 +179,8 @@ fn Reader.add_row(edit self, text: [u8], starts: [Size], on_block: fn(Rows)) {
     }
   }
 
-  @count_rows(1)
-}
-
-fn cell_text(text: [u8], starts: [Size], cell: Size) -> [u8] {
-  text[starts[cell]..starts[cell + 1] - 1].trim()
+  @rows.size += 1
+  @outline.count_rows(1)
 }
 
 fn Outline.read_unusual_cell(edit self, line: Size, column: Str, trimmed: [u8]) -> Sample {
@@ -230,10 +208,9 @@ fn Reader.set_time(edit self, moment: Moment, on_block: fn(Rows)) {
   @outline.stretches.push(Stretch { start: moment, first: row, end: row })
 }
 
-fn Reader.count_rows(edit self, count: Size) {
-  @rows.size += count
-  @outline.rows += count
-  @outline.stretches[@outline.stretches.size - 1].end = @outline.rows
+fn Outline.count_rows(edit self, count: Size) {
+  @rows += count
+  @stretches[@stretches.size - 1].end = @rows
 }
 
 fn Outline.note(edit self, line: Size, take damage: Damage) {

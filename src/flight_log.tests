@@ -62,28 +62,6 @@ test "a header that can't be used is refused" {
   expect read_log("time,note,note\n").outline.rows == 0
 }
 
-table Piece | text: Str {
-  comma     | ","
-  digit     | "7"
-  digits    | "1234567890123"
-  line_feed | "\n"
-  quote     | "\""
-}
-
-test "the vector splitter agrees with a plain split" (pieces: List<Piece>) {
-  text = pieces.map(piece => piece.text).join("")
-  var starts = List<Size>()
-  for from in 0..=text.size {
-    (line, _) = text.bytes[from..].cut('\n')
-    expect split_unquoted(text, from, edit starts) == not line.has('"')
-    if not line.has('"') {
-      var expected: List<Size> = [from]
-      for cell in line.split(',') { expected.push(expected[expected.size - 1] + cell.size + 1) }
-      expect starts == expected
-    }
-  }
-}
-
 test "the reader agrees with the plain one on odd logs" (seed: u64) {
   text = odd_logs.any_log(seed)
   expect read_log(text) == plain_log.parse(text, name => name != "note")
