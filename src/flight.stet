@@ -3,6 +3,7 @@ import ./blocks { Band, BandTotal, column_total, lanes }
 import ./cruise { Cruise, Finder }
 import ./flight_log { Outline, Reader, Rows }
 import ./limits { Check, Checker, Limit }
+import ./line_buffer { ChunkSize, LineBuffer }
 import ./steady { Gauge }
 
 pub data Flight {
@@ -20,30 +21,55 @@ pub data Summary { name: Text, flight: Flight? = none, problems: List<Text> }
 
 // Summarizes one log after another. Most have the same header as the last, so it keeps all that it
 // worked out from that.
-pub type Summarizer { all_limits: List<Limit>, plan: Plan? = none }
+pub type Summarizer { all_limits: List<Limit>, buffer: LineBuffer, plan: Plan? = none }
 
 type Plan { header: List<u8>, reader: Reader, analysis: Analysis }
 
-pub fn Summarizer.new(all_limits: [Limit]) -> Summarizer { Summarizer { all_limits } }
+pub fn Summarizer.new(all_limits: [Limit], chunk_size: ChunkSize = 64 * 1024) -> Summarizer {
+  Summarizer { all_limits, buffer: LineBuffer(chunk_size) }
+}
 
 pub fn Summarizer.summarize(edit self, name: Str, text: [u8]) -> Summary {
-  header_end = text.find_or_end('\n')
-  @plan_for(text[..header_end]) catch e { return Summary { name, problems: [e.message] } }
+  @summarize_chunks(name, (at, edit into) => {
+    chunk = text[at..].first_items(into.size)
+    into[..chunk.size].copy_from(chunk)
+    chunk.size
+  })
+}
+
+// `read_at` works like a file's.
+pub fn Summarizer.summarize_chunks<E>(
+  edit self,
+  name: Str,
+  read_at: fn(Int, edit [u8]) -> Int fails E,
+) -> Summary {
+  @buffer.begin(read_at)
+  (header, _) = @buffer.bytes[..@buffer.end].cut('\n')
+  var from = header.size + 1
+  if not (@plan is some(last) and last.header == header) {
+    @plan = Plan(header, @all_limits) catch e { return Summary { name, problems: [e.message] } }
+  }
+
   edit plan = @plan else panic("there's a plan for the header")
   edit reader = plan.reader
   edit analysis = plan.analysis
   reader.begin_log()
   analysis.begin_log()
-  reader.add_lines(text, header_end + 1, text.size, rows => analysis.add(rows))
+  loop {
+    reader.add_lines(@buffer.bytes, from, @buffer.end, rows => analysis.add(rows))
+    if @buffer.is_last { break }
+    @buffer.advance(read_at)
+    from = @buffer.from
+  }
+
   reader.end_block(rows => analysis.add(rows))
   analysis.end_log(name, reader.outline)
 }
 
-fn Summarizer.plan_for(edit self, header: [u8]) {
-  if @plan is some(last) and last.header == header { return }
-  reader = Reader(header, column => is_needed(column, @all_limits))
-  analysis = Analysis(reader.columns, @all_limits)
-  @plan = Plan { header, reader, analysis }
+fn Plan.new(header: [u8], all_limits: [Limit]) -> Plan {
+  reader = Reader(header, column => is_needed(column, all_limits))
+  analysis = Analysis(reader.columns, all_limits)
+  Plan { header, reader, analysis }
 }
 
 // Takes in a log's blocks as they're read.

@@ -14,9 +14,12 @@ fn expect_plain_answers(edit summarizer: Summarizer, text: [u8]) {
   expect flown.cruises == plain_flight.find_cruises(log)
 }
 
-test "odd logs have the violations that a plain scan finds, whatever was read before" (seed: u64) {
+test "odd logs have the violations that a plain scan finds, whatever was read before" (
+  seed: u64,
+  chunk_size: u16,
+) {
   all_limits = limits.parse("channel,limit\nc0,5\nc0,-5\nc1,0\nc7,-99999.99\nc8,20.5\nc17,1\n")
-  var summarizer = Summarizer(all_limits)
+  var summarizer = Summarizer(all_limits, 1 + Int(chunk_size))
   for next in [seed, seed, seed ^ 1] {
     expect_plain_answers(edit summarizer, odd_logs.any_log(next))
   }
@@ -43,4 +46,11 @@ fn any_hop(seed: u64) -> Text {
 test "a hop has the cruises, faults and violations that the plain code finds" (seed: u64) {
   var summarizer = Summarizer(limits.parse("channel,limit\ncht,200\negt,800\ncht1,190\nrpm,2310\n"))
   for next in [seed, seed ^ 1] { expect_plain_answers(edit summarizer, any_hop(next)) }
+}
+
+test "a log is the same wherever its chunks are cut" {
+  text = hop(0, (_, _, usual) => usual).lines()[..5].join("\n") + each("", "\n", "\n1970")
+  var whole = Summarizer([])
+  var cut = Summarizer([], each(1, 2, 63, 64, 65, 100, text.size - 1, text.size))
+  expect cut.summarize("", text) == whole.summarize("", text)
 }

@@ -65,16 +65,28 @@ fn find_logs(named: cli.File) -> List<LogFile> {
   logs
 }
 
-fn read_log(edit summarizer: Summarizer, file: LogFile) -> Summary {
-  text = io.read(file.path) catch e { return Summary { name: file.name, problems: ["{e.reason}"] } }
-  summarizer.summarize(file.name, text)
+fn read_log(edit summarizer: Summarizer, log: LogFile) -> Summary {
+  file = io.open(log.path)
+  before = file.stat()
+  if before.kind is :file and before.size > 0 {
+    summary = summarizer.summarize_chunks(log.name, (at, edit into) => {
+      file.read_at(at, edit into.first_items(before.size - at))
+    })
+
+    if file.stat() == before { return summary }
+  }
+
+  // This copes with a pipe, and with a file that's being changed.
+  summarizer.summarize(log.name, file.read_all())
 }
 
 fn read_logs(files: [LogFile], all_limits: [Limit]) -> List<Summary> {
   var summaries = List<Summary>()
   by_batch = cores.map(batches(files.size, cores.count()), ((first, end)) => {
     var summarizer = Summarizer(all_limits)
-    files[first..end].map(file => read_log(edit summarizer, file))
+    files[first..end].map(file => read_log(edit summarizer, file) catch e {
+      Summary { name: file.name, problems: ["{e.reason}"] }
+    })
   })
 
   for batch in take by_batch { summaries.append(batch) }
