@@ -18,7 +18,7 @@ test "the usual reading is the median of the first three to five flights" {
 
 test "conditions are similar up to each bound, and no further" {
   known = learned([1, 1, 1])
-  sign = each(1, -1)
+  sign: i32 = each(1, -1)
   edge = Conditions {
     rpm: mild.rpm + sign * 5000,
     map: mild.map + sign * 100,

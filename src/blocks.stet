@@ -9,10 +9,12 @@ pub const lanes = 8
 // The count, sum and sum of squares of the readings that a block has.
 pub data Block { count: Int, sum: Int, squares: Int }
 
-// Whether the block's standard deviation is at most `tolerance`. Both sides are multiplied by the
-// square of the count, which avoids a division.
-pub fn Block.is_within(self, tolerance: Reading) -> Bool {
-  @count * @squares - @sum * @sum <= (@count * tolerance).pow(2)
+// The variance times the square of the count, which avoids a division.
+fn Block.spread(self) -> Int { @count * @squares - @sum * @sum }
+
+// Whether the block's standard deviation is at most `tolerance`.
+pub inline fn Block.is_within(self, tolerance: Reading) -> Bool {
+  @spread() <= (@count * tolerance) * (@count * tolerance)
 }
 
 pub fn Block.mean(self) -> Int? { Total { count: @count, sum: @sum }.mean() }
@@ -87,4 +89,52 @@ pub inline fn BandTotal.add(edit self, band: Band) {
 pub fn column_total(bands: [BandTotal], column: Size) -> Total {
   band = bands[column / lanes]
   Total { count: band.count[column % lanes], sum: band.sum[column % lanes] }
+}
+
+// One column over many blocks: its total, and the extremes of its blocks.
+pub data Survey {
+  total: Total,
+  least_count: Int,
+  least_sum: Int,
+  greatest_sum: Int,
+  greatest_spread: Int,
+}
+
+// Surveys each column, given the bands of one block after another.
+pub simd fn survey(bands: [Band], bands_per_block: Size) -> List<Survey> {
+  require bands_per_block > 0
+
+  var surveys = List<Survey>()
+  surveys.reserve(bands_per_block * lanes)
+  for first in 0..bands_per_block {
+    var totals = BandTotal {}, spread = [0; lanes], least_count = [i32(block_seconds); lanes]
+    var least_sum = [i32.max_value(); lanes], greatest_sum = [i32.min_value(); lanes]
+    for at in first..bands.size by bands_per_block {
+      band = bands[at]
+      totals.add(band)
+      for k in 0..lanes { least_count[k] = min(least_count[k], band.count[k]) }
+      for k in 0..lanes { least_sum[k] = min(least_sum[k], band.sum[k]) }
+      for k in 0..lanes { greatest_sum[k] = max(greatest_sum[k], band.sum[k]) }
+
+      // This is Block.spread. It can't wrap, since a block's squares have 53 bits.
+      for k in 0..lanes {
+        spread[k] = max(
+          spread[k],
+          Int(band.count[k]) *% band.squares[k] -% Int(band.sum[k]) * Int(band.sum[k]),
+        )
+      }
+    }
+
+    for k in 0..lanes {
+      surveys.push(Survey {
+        total: Total { count: totals.count[k], sum: totals.sum[k] },
+        least_count: least_count[k],
+        least_sum: least_sum[k],
+        greatest_sum: greatest_sum[k],
+        greatest_spread: spread[k],
+      })
+    }
+  }
+
+  surveys
 }

@@ -1,20 +1,16 @@
 // Finds a log's steady cruises, and totals each probe over them.
-import ./blocks { Band, Block, Total, block_seconds, lanes }
+import ./blocks { Band, Block, Survey, Total, block_seconds, lanes }
 import ./faults { Fault }
+import ./figures { Figures }
 import ./flight_log { Rows }
 import ./probe { Probe }
+import ./reading { Reading }
 import ./steady { Gauge, Span }
 
 // The means that say how hard the engine was working, and in what heat.
-pub data Conditions { rpm: Int, map: Int, oat: Int }
+pub data Conditions { rpm: Reading, map: Reading, oat: Reading }
 
-pub data Cruise {
-  start: Moment,
-  seconds: Int,
-  conditions: Conditions,
-  totals: Map<Probe, Total>,
-  faults: Map<Probe, Fault>,
-}
+pub data Cruise { start: Moment, seconds: Int, conditions: Conditions, figures: Figures }
 
 pub fn Cruise.end(self) -> Moment { @start + Duration.from_seconds(@seconds) }
 
@@ -25,7 +21,8 @@ pub fn uses_column(name: Str) -> Bool {
 // Keeps the measures of a stretch's blocks, and looks for cruises in them when it ends.
 pub type Finder {
   gauges: [Size; 5]?,           // Each gauge's column, unless the log lacks one.
-  probes: List<(Probe, Size)>,  // Each probe, and its column.
+  probes: Frozen<List<Probe>>,  // In order, whatever the order of the columns.
+  probe_columns: List<Size>,
   fuel_flow: Size?,
   bands_per_block: Size,
   start: Moment = Moment.epoch(),
@@ -39,9 +36,11 @@ pub fn Finder.new(columns: [Text]) -> Finder {
     if Probe.read(name) is some(sensor) { probes.push((sensor, column)) }
   }
 
+  probes.sort_by(((sensor, _)) => sensor.order())
   Finder {
     gauges: gauge_columns(columns),
-    probes,
+    probes: Frozen.of(probes.map(((sensor, _)) => sensor)),
+    probe_columns: probes.map(((_, column)) => column),
     fuel_flow: columns.find_where(name => name == "fuel_flow"),
     bands_per_block: columns.size.ceil_div(lanes),
   }
@@ -72,10 +71,11 @@ pub fn Finder.add(edit self, rows: Rows, bands: [Band]) {
 
 pub fn Finder.end_log(edit self) -> List<Cruise> {
   @end_stretch()
-  @cruises.take()
+  @cruises
 }
 
 fn Finder.end_stretch(edit self) {
+  if @bands.is_empty() { return }
   gauges = @gauges else return
   levels = List.filled_by(@block_count(), at => {
     steady.level(gauge => @block(at, gauges[Int(gauge)]), @fuel_flow.map(flow => @block(at, flow)))
@@ -95,32 +95,32 @@ fn Finder.blocks(self, column: Size) -> List<Block> {
   List.filled_by(@block_count(), at => @block(at, column))
 }
 
-fn Finder.mean(self, column: Size, span: Span) -> Int {
-  blocks.total(@blocks(column)[span.first..span.end]).mean()
-    else panic("a steady gauge has readings")
+fn Finder.cruise(self, gauges: [Size; 5], span: Span) -> Cruise {
+  in_cruise = @bands[span.first * @bands_per_block..span.end * @bands_per_block]
+  surveys = blocks.survey(in_cruise, @bands_per_block)
+  map = gauges[Int(Gauge.map)]
+  seconds = (span.end - span.first) * block_seconds
+  results: List<(Total, Fault?)> = List.filled_by(@probes.size, at => {
+    (kind, column) = (@probes.value[at].kind, @probe_columns[at])
+    if faults.is_clearly_sound(kind, surveys[column], seconds) {
+      return (surveys[column].total, none)
+    }
+
+    (surveys[column].total, faults.diagnose(kind, @blocks(column), @blocks(map), span))
+  })
+
+  Cruise {
+    start: @start + Duration.from_seconds(span.first * block_seconds),
+    seconds,
+    conditions: Conditions {
+      rpm: gauge_mean(surveys[gauges[Int(Gauge.rpm)]]),
+      map: gauge_mean(surveys[map]),
+      oat: gauge_mean(surveys[gauges[Int(Gauge.oat)]]),
+    },
+    figures: Figures(@probes, seconds, results),
+  }
 }
 
-fn Finder.cruise(self, gauges: [Size; 5], span: Span) -> Cruise {
-  var found = Cruise {
-    start: @start + Duration.from_seconds(span.first * block_seconds),
-    seconds: (span.end - span.first) * block_seconds,
-    conditions: Conditions {
-      rpm: @mean(gauges[Int(Gauge.rpm)], span),
-      map: @mean(gauges[Int(Gauge.map)], span),
-      oat: @mean(gauges[Int(Gauge.oat)], span),
-    },
-    totals: Map(),
-    faults: Map(),
-  }
-
-  map = @blocks(gauges[Int(Gauge.map)])
-  for (sensor, column) in @probes {
-    all_blocks = @blocks(column)
-    found.totals[sensor] = blocks.total(all_blocks[span.first..span.end])
-    if faults.diagnose(sensor.kind, all_blocks, map, span) is some(fault) {
-      found.faults[sensor] = fault
-    }
-  }
-
-  found
+fn gauge_mean(survey: Survey) -> Reading {
+  i32(survey.total.mean() else panic("a steady gauge has readings"))
 }

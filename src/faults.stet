@@ -1,5 +1,5 @@
 // Spots readings that are more likely to come from a bad probe than from the engine.
-import ./blocks { Block, block_seconds }
+import ./blocks { Block, Survey, block_seconds }
 import ./probe { Kind }
 import ./reading { Reading, scale }
 import ./steady { Span }
@@ -34,17 +34,31 @@ pub fn diagnose(kind: Kind, sensor: [Block], map: [Block], span: Span) -> Fault?
   if is_stuck(sensor, map, span) { :stuck } else { none }
 }
 
+// A quick test that nearly every probe passes. If it's true, `diagnose` would find no fault.
+pub fn is_clearly_sound(kind: Kind, cruise: Survey, seconds: Int) -> Bool {
+  if cruise.least_count == 0 or is_too_many(seconds - cruise.total.count, seconds) { return false }
+
+  // Plausible means are positive, and every block's is then between these two.
+  low = cruise.least_sum / block_seconds
+  high = cruise.greatest_sum / cruise.least_count + 1
+  is_plausible(kind, low)
+    and is_plausible(kind, high)
+    and 0 < cruise.greatest_spread <= (cruise.least_count * scatter(kind, low)).pow(2)
+}
+
 fn is_too_many(part: Int, whole: Int) -> Bool { part * 100 > whole * tolerated_percent }
 
 fn is_erratic(kind: Kind, block: Block) -> Bool {
   mean = block.mean() else return false
-  scatter: Reading = match kind {
+  not block.is_within(scatter(kind, mean))
+}
+
+fn scatter(kind: Kind, mean: Int) -> Reading {
+  match kind {
     :cht => 5 * scale
     :egt => 20 * scale
     :fuel_flow => i32(mean.abs() / 10)
   }
-
-  not block.is_within(scatter)
 }
 
 fn is_plausible(kind: Kind, mean: Int) -> Bool {

@@ -41,12 +41,15 @@ fn cruises_overlap(a: Flight, b: Flight) -> Bool {
   a.cruises.any(x => b.cruises.any(y => x.start < y.end() and y.start < x.end()))
 }
 
-// Returns each probe that any cruise has, in order.
+// Returns each probe that any cruise has, in order. A flight's cruises all have the same ones.
 pub fn Logbook.probes(self) -> List<Probe> {
-  var probes = Set<Probe>()
+  var probes = Set<Probe>(), latest: [Probe] = []
   for entry in @entries {
-    for found in entry.flight.cruises { probes.extend(found.totals.keys()) }
+    found = entry.flight.cruises.first() else continue
+    if found.figures.probes.value == latest { continue }
+    latest = found.figures.probes.value
+    probes.extend(latest)
   }
 
-  probes.keys().sorted_by(sensor => (Int(sensor.kind), sensor.cylinder else 0))
+  probes.keys().sorted_by(Probe.order)
 }

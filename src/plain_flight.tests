@@ -3,6 +3,7 @@
 import ./blocks { Block, block_seconds }
 import ./cruise { Conditions, Cruise }
 import ./faults
+import ./figures { Figures }
 import ./flight_log { Stretch }
 import ./limits { Check, Limit, Violation }
 import ./plain_log { Column, Log }
@@ -76,30 +77,28 @@ fn Measured.gauge(self, gauge: Gauge) -> [Block] {
   @columns.get(gauge.name) else panic("a log that lacks a gauge isn't measured")
 }
 
-fn Measured.mean(self, gauge: Gauge, span: Span) -> Int {
-  blocks.total(@gauge(gauge)[span.first..span.end]).mean() else panic("a steady gauge has readings")
+fn Measured.mean(self, gauge: Gauge, span: Span) -> Reading {
+  total = blocks.total(@gauge(gauge)[span.first..span.end])
+  i32(total.mean() else panic("a steady gauge has readings"))
 }
 
 fn Measured.cruise(self, stretch: Stretch, span: Span) -> Cruise {
-  var found = Cruise {
+  probes = @columns.keys().filter_map(name => Probe.read(name)).sorted_by(Probe.order)
+  results = probes.map(sensor => {
+    all_blocks = @columns.get("{sensor}") else panic("a probe is named as its column is")
+    total = blocks.total(all_blocks[span.first..span.end])
+    (total, faults.diagnose(sensor.kind, all_blocks, @gauge(:map), span))
+  })
+
+  seconds = (span.end - span.first) * block_seconds
+  Cruise {
     start: stretch.time_of(stretch.first + span.first * block_seconds),
-    seconds: (span.end - span.first) * block_seconds,
+    seconds,
     conditions: Conditions {
       rpm: @mean(:rpm, span),
       map: @mean(:map, span),
       oat: @mean(:oat, span),
     },
-    totals: Map(),
-    faults: Map(),
+    figures: Figures(Frozen.of(probes), seconds, results),
   }
-
-  for name, all_blocks in @columns {
-    sensor = Probe.read(name) else continue
-    found.totals[sensor] = blocks.total(all_blocks[span.first..span.end])
-    if faults.diagnose(sensor.kind, all_blocks, @gauge(:map), span) is some(fault) {
-      found.faults[sensor] = fault
-    }
-  }
-
-  found
 }

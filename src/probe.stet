@@ -6,6 +6,9 @@ pub data Probe { kind: Kind, cylinder: Int? } where (cylinder is none) == (kind 
 
 pub const fuel_flow = Probe { kind: :fuel_flow, cylinder: none }
 
+// The report lists probes in this order.
+pub fn Probe.order(self) -> (Int, Int) { (Int(@kind), @cylinder else 0) }
+
 // A probe is written as the name of its column: cht1, egt4 or fuel_flow.
 pub Probe is Shown {
   fn text(self) -> Text {

@@ -131,7 +131,7 @@ fn cruises(book: Logbook) -> Section {
       }
 
       for sensor in probes {
-        row.push(found.totals.get(sensor)?.mean().map(mean => tenths_text(mean)) else "-")
+        row.push((found.figures.of(sensor)?.mean).map(mean => tenths_text(mean)) else "-")
       }
 
       rows.push(row)

@@ -35,7 +35,7 @@ pub fn follow(sensor: Probe, entries: [Entry], record: [Replacement]) -> Trend {
   var known = Baseline()
   for entry in entries {
     cruises = replacements.cruises_since(entry.flight.cruises, trend.replaced)
-    if cruises.any(found => found.totals.has(sensor)) {
+    if cruises.any(found => found.figures.of(sensor) is not none) {
       trend.add_flight(edit known, entry.flight.start, cruises)
     }
   }
@@ -44,14 +44,14 @@ pub fn follow(sensor: Probe, entries: [Entry], record: [Replacement]) -> Trend {
 }
 
 fn Trend.add_flight(edit self, edit known: Baseline, flight: Moment, cruises: [Cruise]) {
-  fault = cruises.filter_map(found => found.faults.get(@probe)).last()
+  fault = cruises.filter_map(found => found.figures.of(@probe)?.fault).last()
   @health.push(Health { flight, fault })
   if fault is not none { return }
 
   observations = cruises.sorted_by(found => -found.seconds).map(found => Observation {
     flight,
     conditions: found.conditions,
-    mean: found.totals.get(@probe)?.mean() else panic("a probe with no fault has readings"),
+    mean: found.figures.of(@probe)?.mean else panic("a probe with no fault has readings"),
   })
 
   // The longest cruise that has a baseline speaks for the flight.

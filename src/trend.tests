@@ -1,5 +1,6 @@
 import ./blocks { Total }
 import ./cruise { Conditions }
+import ./figures { Figures }
 import ./flight { Flight }
 
 const cht1 = Probe { kind: :cht, cylinder: 1 }
@@ -13,17 +14,16 @@ fn day(number: Int) -> Moment { Moment.from_seconds(number * 86_400) }
 
 fn entries_of(hops: [Hop]) -> List<Entry> {
   List.filled_by(hops.size, at => {
-    var found = Cruise {
+    total = Total { count: 320, sum: 320 * 100 * hops[at].value }
+    found = Cruise {
       start: day(at) + 10m,
       seconds: 320,
-      conditions: Conditions { rpm: 230_000, map: 2300, oat: hops[at].oat * 100 },
-      totals: Map(),
-      faults: Map(),
-    }
-
-    for sensor in [cht1, cht2, egt1, probe.fuel_flow] {
-      found.totals[sensor] = Total { count: 320, sum: 320 * 100 * hops[at].value }
-      if hops[at].fault is some(fault) { found.faults[sensor] = fault }
+      conditions: Conditions { rpm: 230_000, map: 2300, oat: i32(hops[at].oat * 100) },
+      figures: Figures(
+        Frozen.of([cht1, cht2, egt1, probe.fuel_flow]),
+        320,
+        [(total, hops[at].fault); 4],
+      ),
     }
 
     Entry {

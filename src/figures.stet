@@ -1,0 +1,63 @@
+// What each probe read over one cruise. An engine's life has many cruises, so this is packed small.
+import leb128
+import ./blocks { Total }
+import ./faults { Fault }
+import ./probe { Probe }
+import ./reading { missing }
+
+const fault_bits = 3
+
+pub data Figure { mean: Int?, fault: Fault? }
+
+// `packed` has a word for each probe's mean and fault. Then it has what the means leave out of the
+// totals, so that only cruises with the very same totals are equal.
+pub type Figures { pub readonly probes: Frozen<List<Probe>>, packed: List<u8> }
+
+// Takes a total and any fault for each probe. Cruises with the same probes can share their list.
+pub fn Figures.new(
+  probes: Frozen<List<Probe>>,
+  seconds: Int,
+  results: [(Total, Fault?)],
+) -> Figures {
+  require results.size == probes.size
+
+  var packed = List<u8>()
+  packed.reserve(8 * results.size)
+  packed.grow_to(4 * results.size, 0)
+  for at, (total, fault) in results {
+    mean = total.mean() else missing
+    code = if fault is some(kind) { 1 + Int(kind) } else { 0 }
+    packed.store_le32(4 * at, u32(((mean - missing) << fault_bits) | code))
+    leb128.put(edit packed, u64(seconds - total.count))
+    leb128.put_zigzag(edit packed, total.sum - mean * total.count)
+  }
+
+  packed.shrink_to_fit()
+  Figures { probes, packed }
+}
+
+// `at` is a position in `probes`.
+pub inline fn Figures.get(self, at: Size) -> Figure {
+  word = Int(@packed.load_le32(4 * at))
+  mean = (word >> fault_bits) + missing
+  Figure {
+    mean: if mean == missing { none } else { mean },
+    fault: Fault.all.get(word % (1 << fault_bits) - 1),
+  }
+}
+
+pub fn Figures.of(self, sensor: Probe) -> Figure? { @get(try @probes.value.find(sensor)) }
+
+test "a figure reads back" (mean: reading.Reading, count: u8, fault: Fault?) {
+  total = Total { count, sum: Int(mean) * count }
+  figures = Figures(Frozen.of([probe.fuel_flow]), 256, [(total, fault)])
+  expect figures.of(probe.fuel_flow) == Figure { mean: total.mean(), fault }
+  expect figures.of(Probe { kind: :cht, cylinder: 1 }) is none
+}
+
+test "different totals with the same mean aren't equal" {
+  probes: Frozen<List<Probe>> = Frozen.of([probe.fuel_flow])
+  other = each(Total { count: 96, sum: 961 }, Total { count: 95, sum: 950 })
+  expect Figures(probes, 96, [(Total { count: 96, sum: 960 }, none)])
+    != Figures(probes, 96, [(other, none)])
+}
