@@ -2,53 +2,94 @@
 //
 // It keeps the earliest flights and not the latest, since a rolling baseline would follow a slow
 // drift.
+import masks
 import ./cruise { Conditions }
-import ./reading { scale }
+import ./reading { Reading, scale }
 
 const min_flights = 3
 const full_flights = 5
+const page_size = 64
 
 // A probe's mean over one cruise. `flight` is when that flight began.
 pub data Observation { flight: Moment, conditions: Conditions, mean: Int }
 
-// `since` is the first of the flights that the value comes from.
-pub data Usual { value: Int, since: Moment }
+// `since` is the first of the flights that the value comes from. Once it's settled, the baseline
+// learns nothing more in such conditions.
+pub data Usual { value: Int, since: Moment, is_settled: Bool = false }
 
-pub type Baseline { observations: List<Observation> }
+pub type Baseline { pages: List<Page> }
 
-pub fn Baseline.new() -> Baseline { Baseline { observations: [] } }
+// Up to 64 observations, laid out so that vectors can search them all at once.
+data Page {
+  size: Size = 0,
+  rpm: [Reading; page_size] = [0; page_size],
+  map: [Reading; page_size] = [0; page_size],
+  oat: [Reading; page_size] = [0; page_size],
+  flights: [Moment; page_size] = [Moment.epoch(); page_size],
+  means: [Int; page_size] = [0; page_size],
+} where size <= page_size
+
+inline fn Page.conditions(self, at: masks.Lane64) -> Conditions {
+  Conditions { rpm: @rpm[at], map: @map[at], oat: @oat[at] }
+}
+
+inline fn Page.observation(self, at: masks.Lane64) -> Observation {
+  Observation { flight: @flights[at], conditions: @conditions(at), mean: @means[at] }
+}
+
+pub fn Baseline.new() -> Baseline { Baseline { pages: [] } }
 
 pub fn Baseline.learn(edit self, seen: Observation) {
-  if @similar_to(seen.conditions).size < full_flights { @observations.push(seen) }
+  if @similar_to(seen.conditions).size == full_flights { return }
+  if (@pages.last()?.size else page_size) == page_size { @pages.push(Page {}) }
+
+  edit page = @pages[@pages.size - 1]
+  at = page.size
+  (page.rpm[at], page.map[at], page.oat[at]) =
+    (seen.conditions.rpm, seen.conditions.map, seen.conditions.oat)
+  (page.flights[at], page.means[at]) = (seen.flight, seen.mean)
+  page.size += 1
 }
 
 // Returns none until enough flights have been flown in such conditions.
 pub fn Baseline.usual(self, conditions: Conditions) -> Usual? {
   similar = @similar_to(conditions)
   if similar.size < min_flights { return none }
-  Usual { value: median(similar.map(seen => seen.mean)), since: similar[0].flight }
+  value = if similar is [a, b, c, d, e] {
+    median_of_five(a.mean, b.mean, c.mean, d.mean, e.mean)
+  } else {
+    median(similar.map(seen => seen.mean))
+  }
+
+  Usual { value, since: similar[0].flight, is_settled: similar.size == full_flights }
 }
 
-fn Baseline.similar_to(self, conditions: Conditions) -> List<Observation> {
+simd fn Baseline.similar_to(self, conditions: Conditions) -> List<Observation> {
   // Only comparable cruises are chosen, and no flight gets two votes.
-  claim every seen in result { are_comparable(seen.conditions, conditions) }
-  claim every at, seen in result {
+  tested claim every seen in result { are_comparable(seen.conditions, conditions) }
+  tested claim every at, seen in result {
     every earlier in result[..at] { earlier.flight != seen.flight }
   }
 
   // None that's similar is passed over while there's room for its flight.
-  claim result.size == 5 or every seen in @observations {
-    if are_comparable(seen.conditions, conditions) {
-      any chosen in result { chosen.flight == seen.flight }
+  tested claim result.size == 5 or every page in @pages {
+    every at in 0..page.size {
+      if are_comparable(page.conditions(at), conditions) {
+        any chosen in result { chosen.flight == page.flights[at] }
+      }
     }
   }
 
   var similar = List<Observation>()
-  for seen in @observations {
-    if are_similar(seen.conditions, conditions)
-        and not similar.any(chosen => chosen.flight == seen.flight) {
+  similar.reserve(full_flights)
+  for page in @pages {
+    var found = masks.bitmask_x64(at => are_similar(page.conditions(at), conditions))
+    while masks.first_set_bit(found) < page.size {
+      seen = page.observation(masks.first_set_bit(found))
+      found = masks.clear_first_set_bit(found)
+      if similar.any(chosen => chosen.flight == seen.flight) { continue }
       similar.push(seen)
-      if similar.size == full_flights { break }
+      if similar.size == full_flights { return similar }
     }
   }
 
@@ -60,10 +101,10 @@ spec fn are_comparable(a: Conditions, b: Conditions) -> Bool {
   -5000 <= a.rpm - b.rpm <= 5000 and -100 <= a.map - b.map <= 100 and -400 <= a.oat - b.oat <= 400
 }
 
-fn are_similar(a: Conditions, b: Conditions) -> Bool {
-  (a.oat - b.oat).abs() <= 4 * scale
-    and (a.map - b.map).abs() <= 1 * scale
-    and (a.rpm - b.rpm).abs() <= 50 * scale
+inline fn are_similar(a: Conditions, b: Conditions) -> Bool {
+  ((a.oat - b.oat).abs() <= 4 * scale)
+    & ((a.map - b.map).abs() <= 1 * scale)
+    & ((a.rpm - b.rpm).abs() <= 50 * scale)
 }
 
 pub fn median(values: [Int]) -> Int {
@@ -71,4 +112,10 @@ pub fn median(values: [Int]) -> Int {
 
   ordered = values.sorted()
   (ordered[(ordered.size - 1) / 2] + ordered[ordered.size / 2]) / 2
+}
+
+// The least and the greatest of any four can't be the median, which leaves the middle of three.
+fn median_of_five(a: Int, b: Int, c: Int, d: Int, e: Int) -> Int {
+  (x, y) = (max(min(a, b), min(c, d)), min(max(a, b), max(c, d)))
+  max(min(x, y), min(max(x, y), e))
 }

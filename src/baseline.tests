@@ -1,3 +1,5 @@
+import random
+
 const mild = Conditions { rpm: 230_000, map: 2300, oat: 2000 }
 
 fn learned(means: [Int]) -> Baseline {
@@ -38,4 +40,36 @@ test "one flight's many cruises don't make a baseline" {
   }
 
   expect known.usual(mild) is none
+}
+
+test "five values have the same median without a sort, in any order and with any ties" {
+  for number in 0..5.pow(5) {
+    values = List.filled_by(5, at => number / 5.pow(at) % 5)
+    expect median_of_five(values[0], values[1], values[2], values[3], values[4]) == median(values)
+  }
+}
+
+test "the vector search picks the flights that a plain one does, over several pages" (seed: u64) {
+  var rng = random.new(seed), known = Baseline(), observations = List<Observation>()
+  for number in 0..150 {
+    conditions = Conditions {
+      rpm: i32(rng.below(8) * 2500),
+      map: i32(rng.below(8) * 50),
+      oat: i32(rng.below(12) * 200),
+    }
+
+    var expected = List<Observation>()
+    for seen in observations {
+      if expected.size < 5
+          and are_similar(seen.conditions, conditions)
+          and expected.all(chosen => chosen.flight != seen.flight) {
+        expected.push(seen)
+      }
+    }
+
+    expect known.similar_to(conditions) == expected
+    seen = Observation { flight: Moment.from_seconds(number / 2), conditions, mean: number }
+    known.learn(seen)
+    if expected.size < 5 { observations.push(seen) }
+  }
 }

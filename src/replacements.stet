@@ -61,4 +61,16 @@ pub fn cruises_since(cruises: [Cruise], replaced: Moment?) -> List<Cruise> {
   cruises.filter(found => is_since(found.start, replaced))
 }
 
+// Where this is true, a caller needn't have `cruises_since` copy the cruises.
+pub fn are_all_since(cruises: [Cruise], replaced: Moment?) -> Bool {
+  claim result
+    == if replaced is some(time) {
+      every found in cruises { found.start >= time }
+    } else {
+      true
+    }
+
+  cruises.all(found => is_since(found.start, replaced))
+}
+
 fn is_since(time: Moment, replaced: Moment?) -> Bool { time >= (replaced else time) }

@@ -1,4 +1,5 @@
 // Writes the mechanic's report.
+import parallel
 import ./flight { Flight }
 import ./layout { Section, clock_text, fuel_text, moment_text, notes, tenths_text }
 import ./logbook { Logbook }
@@ -12,7 +13,7 @@ pub data Report { text: Text, has_findings: Bool, has_problems: Bool }
 
 pub fn write(book: Logbook, record: [Replacement], lists_flights: Bool) -> Report {
   probes = book.probes()
-  trends = probes.map(sensor => trend.follow(sensor, book.entries, record))
+  trends = parallel.map(probes, sensor => trend.follow(sensor, book.entries, record, lists_flights))
   var sections: List<Section> = [
     trend_report.drifting_cylinders(trends),
     trend_report.suspect_probes(trends),

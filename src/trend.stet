@@ -21,49 +21,128 @@ pub data Departure { flight: Moment, change: Int, usual: Usual }
 // The fault, if any, that a probe showed in one flight.
 pub data Health { flight: Moment, fault: Fault? }
 
-// `health` has each flight with a cruise since the probe was replaced, and `departures` has those
-// that could be compared.
+// Stands for a flight with no departure. It takes half the room of an optional.
+const no_change = i32.min_value()
+
+// `flights` counts those with a cruise since the probe was replaced, and `compared` those of them
+// that had a departure. `health` and `departures` only keep the latest of each.
 pub data Trend {
   probe: Probe,
   replaced: Moment?,
+  flights: Size = 0,
+  compared: Size = 0,
   health: List<Health> = [],
   departures: List<Departure> = [],
+  changes: List<i32> = [],  // For each entry of the logbook, from the first with a departure on.
 }
 
-pub fn follow(sensor: Probe, entries: [Entry], record: [Replacement]) -> Trend {
+// Without `keeps_changes`, it leaves `changes` empty.
+pub fn follow(
+  sensor: Probe,
+  entries: [Entry],
+  record: [Replacement],
+  keeps_changes: Bool = true,
+) -> Trend {
   var trend = Trend { probe: sensor, replaced: replacements.last_replaced(record, sensor) }
-  var known = Baseline()
+  var known = Baseline(), place: Size = 0
+  if keeps_changes { trend.changes.reserve_exact(entries.size) }
   for entry in entries {
-    cruises = replacements.cruises_since(entry.flight.cruises, trend.replaced)
-    if cruises.any(found => found.figures.of(sensor) is not none) {
-      trend.add_flight(edit known, entry.flight.start, cruises)
+    flown = entry.flight
+    change = if not find_probe(flown.cruises, sensor, edit place) {
+      none
+    } else if replacements.are_all_since(flown.cruises, trend.replaced) {
+      trend.add_flight(edit known, flown.start, flown.cruises, place)
+    } else {
+      trend.add_flight(
+        edit known,
+        flown.start,
+        replacements.cruises_since(flown.cruises, trend.replaced),
+        place,
+      )
     }
+
+    if keeps_changes and trend.compared > 0 { trend.changes.push(i32(change else no_change)) }
   }
 
   trend
 }
 
-fn Trend.add_flight(edit self, edit known: Baseline, flight: Moment, cruises: [Cruise]) {
-  fault = cruises.filter_map(found => found.figures.of(@probe)?.fault).last()
-  @health.push(Health { flight, fault })
-  if fault is not none { return }
+// Moves `place` to the probe's among a flight's figures. It's seldom anywhere else than it last
+// was.
+fn find_probe(cruises: [Cruise], sensor: Probe, edit place: Size) -> Bool {
+  found = cruises.first() else return false
+  probes = found.figures.probes.value
+  if probes.get(place) != sensor { place = probes.find(sensor) else return false }
+  true
+}
 
-  observations = cruises.sorted_by(found => -found.seconds).map(found => Observation {
-    flight,
-    conditions: found.conditions,
-    mean: found.figures.of(@probe)?.mean else panic("a probe with no fault has readings"),
-  })
+// Returns the flight's departure, if it has one.
+fn Trend.add_flight(
+  edit self,
+  edit known: Baseline,
+  flight: Moment,
+  cruises: [Cruise],
+  place: Size,
+) -> Int? {
+  if cruises.is_empty() { return none }
+  var fault: Fault? = none
+  for found in cruises { fault = found.figures.get(place).fault else fault }
+  @flights += 1
+  push_recent(edit @health, Health { flight, fault })
+  if fault is not none { return none }
 
+  if cruises.is_sorted_by(found => -found.seconds) {
+    return @compare(edit known, flight, cruises, place)
+  }
+
+  @compare(edit known, flight, cruises.sorted_by(found => -found.seconds), place)
+}
+
+fn Trend.compare(
+  edit self,
+  edit known: Baseline,
+  flight: Moment,
+  longest_first: [Cruise],
+  place: Size,
+) -> Int? {
   // The longest cruise that has a baseline speaks for the flight.
-  for seen in observations {
-    usual = known.usual(seen.conditions) else continue
-    @departures.push(Departure { flight, change: seen.mean - usual.value, usual })
+  var change: Int? = none, settled: Size? = none
+  for at, found in longest_first {
+    usual = known.usual(found.conditions) else continue
+    departure = Departure {
+      flight,
+      change: observe(flight, found, place).mean - usual.value,
+      usual,
+    }
+
+    @compared += 1
+    push_recent(edit @departures, departure)
+    change = departure.change
+    if usual.is_settled { settled = at }
     break
   }
 
-  // Otherwise a change of weather would make a known drift the new normal.
-  if @is_drifting() { return }
-  for seen in observations { known.learn(seen) }
+  // It doesn't learn while it's drifting, or a change of weather would make the drift the new
+  // normal.
+  for at, found in longest_first {
+    if at != settled and not @is_drifting() { known.learn(observe(flight, found, place)) }
+  }
+
+  change
+}
+
+fn observe(flight: Moment, found: Cruise, place: Size) -> Observation {
+  mean = found.figures.get(place).mean else panic("a probe with no fault has readings")
+  Observation { flight, conditions: found.conditions, mean }
+}
+
+// Keeps enough for either window, and now and then drops the rest.
+fn push_recent<T>(edit items: List<T>, take item: T) {
+  if items.size == 100 {
+    items.remove_range(0, items.size - max(drift_window, fault_window))
+  }
+
+  items.push(item)
 }
 
 // Returns the median of the latest departures, or none if there are too few to judge.
@@ -98,6 +177,12 @@ fn Departure.is_large(self, kind: Kind, side: Int) -> Bool {
     :egt => side * @change >= 25 * scale
     :fuel_flow => side * @change * 100 >= 8 * @usual.value
   }
+}
+
+// Returns the departure of entry `at` in a logbook of `entry_count`.
+pub fn Trend.change_of(self, at: Size, entry_count: Size) -> Int? {
+  change = try @changes.get(at - (entry_count - @changes.size))
+  if change == no_change { none } else { Int(change) }
 }
 
 pub fn Trend.recent_health(self) -> [Health] { @health.last_items(fault_window) }

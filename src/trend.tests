@@ -71,7 +71,7 @@ test "a slow drift shows through much larger swings in the heat, which alone are
 
 test "the coming of summer isn't a drift" {
   hops = List.filled_by(80, at => Hop { value: 170 + at / 2, oat: at / 2 })
-  expect follow(cht1, entries_of(hops), []).departures.all(departure => departure.change <= 400)
+  expect follow(cht1, entries_of(hops), []).changes.all(change => change <= 400)
 }
 
 test "a heat wave doesn't make a known drift normal" {
@@ -84,7 +84,7 @@ test "a faulty probe is suspect for ten flights, and its readings make no trend"
   sound = each(0, 9, 10)
   trend = follow(cht1, after_baseline(faulty + List.filled(sound, Hop { value: 200 })), [])
   expect trend.is_suspect() == (sound < 10)
-  expect trend.departures.size == 2 + sound and not trend.is_drifting()
+  expect trend.compared == 2 + sound and not trend.is_drifting()
 }
 
 test "a replacement clears its own probe's drift, and no other's" {
@@ -107,4 +107,16 @@ test "a replaced probe starts afresh, and the others don't change at all" (
   for other in [cht2, egt1, probe.fuel_flow] {
     expect follow(other, entries, record) == follow(other, entries, [])
   }
+}
+
+test "a long history is judged by its latest flights, wherever the older ones were dropped" {
+  steady = List.filled(each(83..100), Hop { value: 200 })
+  late =
+    [Hop { value: 200, fault: :stuck }] + hops_of([200, 200, 200, 200, 215, 215, 215, 200, 201])
+  entries = after_baseline(steady + late)
+  trend = follow(cht1, entries, [])
+  expect trend.is_drifting() and trend.is_suspect()
+  expect trend.flights == entries.size and trend.compared == entries.size - 4
+  expect [2, 3, entries.size - 10, entries.size - 1].map(at => trend.change_of(at, entries.size))
+    == [none, 0, none, 100]
 }

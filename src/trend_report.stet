@@ -55,7 +55,7 @@ pub fn all_probes(trends: [Trend]) -> Section {
     "{followed.probe}",
     state(followed),
     change_text(followed.departure()),
-    "{followed.departures.size} of {followed.health.size}",
+    "{followed.compared} of {followed.flights}",
     date_text(followed.departures.last()?.flight),
     date_text(followed.departures.last()?.usual.since),
     date_text(followed.replaced),
@@ -69,19 +69,37 @@ pub fn all_probes(trends: [Trend]) -> Section {
 }
 
 pub fn departures(trends: [Trend], entries: [Entry]) -> Section {
-  changes = trends.map(
-    followed => Map.of(followed.departures, departure => (departure.flight, departure.change))
-  )
   var rows = List<List<Text>>()
-  for entry in entries {
+  for at, entry in entries {
     if entry.flight.cruises.is_empty() { continue }
     var row: List<Text> = [moment_text(entry.flight.start)]
-    for by_flight in changes { row.push(change_text(by_flight.get(entry.flight.start))) }
+    (first, end) = starting_with(entries, at)
+    for followed in trends {
+      row.push(change_text(last_change(followed, first, end, entries.size)))
+    }
+
     rows.push(row)
   }
 
   headings = "flight" + trends.map(followed => "|{followed.probe}>").join("")
   Section { title: "Departures by flight", headings, rows }
+}
+
+// A flight is known by its start, so entries that start together show the same departures.
+fn starting_with(entries: [Entry], at: Size) -> (Size, Size) {
+  start = entries[at].flight.start
+  var first = at, end = at + 1
+  while first > 0 and entries[first - 1].flight.start == start { first -= 1 }
+  while end < entries.size and entries[end].flight.start == start { end += 1 }
+  (first, end)
+}
+
+fn last_change(followed: Trend, first: Size, end: Size, entry_count: Size) -> Int? {
+  for at in reverse first..end {
+    if followed.change_of(at, entry_count) is some(change) { return change }
+  }
+
+  none
 }
 
 fn state(followed: Trend) -> Text {
