@@ -1,8 +1,9 @@
 // Boils a log down to what the report needs, so that its samples don't have to be kept.
 import ./blocks { Band, BandTotal, column_total, lanes }
 import ./cruise { Cruise, Finder }
+import ./findings { Findings }
 import ./flight_log { Outline, Reader, Rows }
-import ./limits { Check, Checker, Limit }
+import ./limits { Checker, Limit }
 import ./line_buffer { ChunkSize, LineBuffer }
 import ./steady { Gauge }
 
@@ -10,7 +11,7 @@ pub data Flight {
   start: Moment,
   seconds: Int,
   fuel_flow_sum: Int,  // Of every second's reading, in all phases of flight.
-  checks: List<Check>,
+  findings: Findings,
   cruises: List<Cruise>,
 }
 
@@ -149,7 +150,7 @@ fn Analysis.end_log(edit self, name: Str, log: Outline) -> Summary {
     start,
     seconds: log.rows,
     fuel_flow_sum: @fuel_flow.map(column => column_total(@totals, column).sum) else 0,
-    checks: @checker.end_log(@totals),
+    findings: @checker.end_log(@totals),
     cruises: @finder.end_log(),
   }
 

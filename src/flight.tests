@@ -2,7 +2,7 @@ import random
 import ./odd_logs
 import ./plain_flight
 import ./plain_log
-import ./sample_logs { hop }
+import ./sample_logs { hop, unpacked }
 
 fn expect_plain_answers(edit summarizer: Summarizer, text: [u8]) {
   log = plain_log.parse(text, column => is_needed(column, summarizer.all_limits))
@@ -10,7 +10,7 @@ fn expect_plain_answers(edit summarizer: Summarizer, text: [u8]) {
   expect found?.start == start_of(log.outline)
   flown = found else return
   expect flown.seconds == log.outline.rows
-  expect flown.checks == plain_flight.check_log(log, summarizer.all_limits)
+  expect unpacked(flown.findings) == plain_flight.check_log(log, summarizer.all_limits)
   expect flown.cruises == plain_flight.find_cruises(log)
 }
 

@@ -4,18 +4,14 @@
 import csv
 import masks
 import ./blocks { Band, BandTotal, block_seconds, column_total, lanes }
+import ./findings { Check, Findings, Violation }
 import ./flight_log { Rows }
 import ./probe { Probe }
 import ./reading { Reading, Sample }
-import ./runs
+import ./runs { Run }
 
 // `channel` is a column's name, or else cht or egt for that probe on every cylinder.
 pub data Limit { channel: Text, maximum: Reading }
-
-// How one column stood against one limit.
-pub data Check { column: Text, maximum: Reading, violations: List<Violation>, seconds_unread: Int }
-
-pub data Violation { start: Moment, seconds: Int, peak: Int }
 
 type Maximum = Decimal(2) where -99_999.99 <= it <= 99_999.99
 
@@ -32,39 +28,36 @@ pub fn Limit.applies_to(self, column: Str) -> Bool {
   column == @channel or Probe.read(column)?.kind.name == @channel
 }
 
-pub fn Check.seconds_over(self) -> Int { @violations.sum(violation => violation.seconds) }
-
 // Checks each column of a log against each different maximum that applies to it.
 pub type Checker {
-  checks: List<Check> = [],
-  first_checks: List<Size> = [0],  // Where each column's checks start, and then where they end.
-  lowest: List<[i32; lanes]>,      // Each column's lowest maximum, by bands.
-  ends: List<Size?> = [],          // The row after each check's latest violation.
+  checks: Frozen<List<Check>>,
+  first_checks: List<Size>,    // Where each column's checks start, and then where they end.
+  lowest: List<[i32; lanes]>,  // Each column's lowest maximum, by bands.
+  violations: List<Violation> = [],
+  latest: List<Latest?>,  // For each check.
   row: Size = 0,
 }
 
-pub fn Checker.new(columns: [Text], limits: [Limit]) -> Checker {
-  var checker = Checker {
-    lowest: List.filled(columns.size.ceil_div(lanes), [i32.max_value(); lanes]),
-  }
+// Where a check's latest violation is in the list, and the row after it.
+data Latest { place: Size, end: Size }
 
+pub fn Checker.new(columns: [Text], limits: [Limit]) -> Checker {
+  var checks = List<Check>(), first_checks: List<Size> = [0]
+  var lowest = List.filled(columns.size.ceil_div(lanes), [i32.max_value(); lanes])
   for at, column in columns {
     maximums = limits.filter(limit => limit.applies_to(column)).map(limit => limit.maximum)
-    for maximum in Set.of(maximums) {
-      checker.checks.push(Check { column, maximum, violations: [], seconds_unread: 0 })
-      checker.ends.push(none)
-    }
-
-    checker.first_checks.push(checker.checks.size)
-    if maximums.min() is some(lowest) { checker.lowest[at / lanes][at % lanes] = lowest }
+    for maximum in Set.of(maximums) { checks.push(Check { column, maximum }) }
+    first_checks.push(checks.size)
+    if maximums.min() is some(least) { lowest[at / lanes][at % lanes] = least }
   }
 
-  checker
+  latest: List<Latest?> = List.filled(checks.size, none)
+  Checker { checks: Frozen.of(checks), first_checks, lowest, latest }
 }
 
 pub fn Checker.begin_log(edit self) {
-  for edit check in @checks { check.violations.clear() }
-  @ends.fill(none)
+  @violations.clear()
+  @latest.fill(none)
   @row = 0
 }
 
@@ -87,36 +80,46 @@ pub simd fn Checker.add(edit self, rows: Rows, bands: [Band]) {
 fn Checker.check_column(edit self, rows: Rows, column: Size, highest: i32) {
   var samples: [Sample; block_seconds] = [0; block_seconds]
   for row in 0..rows.size { samples[row] = rows.sample(row, column) }
-  for at in @first_checks[column]..@first_checks[column + 1] {
-    edit check = @checks[at]
-    if highest <= check.maximum { continue }
-    for run in runs.over(samples[..rows.size], check.maximum) {
-      peak = Int(samples[run.first..run.end].max() else panic("a run is never empty"))
-      seconds = run.end - run.first
-      if @ends[at] == @row + run.first and not rows.begins_stretch {
-        edit last = check.violations[check.violations.size - 1]
-        last.seconds += seconds
-        last.peak = max(last.peak, peak)
-      } else {
-        check.violations.push(Violation {
-          start: rows.start + Duration.from_seconds(run.first),
-          seconds,
-          peak,
-        })
-      }
-
-      @ends[at] = @row + run.end
+  for check in @first_checks[column]..@first_checks[column + 1] {
+    maximum = @checks.value[check].maximum
+    if highest <= maximum { continue }
+    for run in runs.over(samples[..rows.size], maximum) {
+      peak = samples[run.first..run.end].max() else panic("a run is never empty")
+      @add_run(rows, check, run, peak)
     }
   }
 }
 
+// A run at the start of a block may carry on a violation from the block before.
+inline fn Checker.add_run(edit self, rows: Rows, check: Size, run: Run, peak: Int) {
+  (seconds, end) = (run.end - run.first, @row + run.end)
+  if edit @latest[check] is some(latest)
+      and latest.end == @row + run.first
+      and not rows.begins_stretch {
+    edit violation = @violations[latest.place]
+    violation.seconds += seconds
+    violation.peak = max(violation.peak, peak)
+    latest.end = end
+  } else {
+    @latest[check] = Latest { place: @violations.size, end }
+    @violations.push(Violation {
+      start: rows.start + Duration.from_seconds(run.first),
+      check,
+      seconds,
+      peak,
+    })
+  }
+}
+
 // `totals` are those of the whole log.
-pub fn Checker.end_log(edit self, totals: [BandTotal]) -> List<Check> {
+pub fn Checker.end_log(edit self, totals: [BandTotal]) -> Findings {
+  var unread = List.filled(@checks.size, 0)
   for column in 0..@first_checks.size - 1 {
-    for at in @first_checks[column]..@first_checks[column + 1] {
-      @checks[at].seconds_unread = @row - column_total(totals, column).count
-    }
+    unread[@first_checks[column]..@first_checks[column + 1]].fill(
+      @row - column_total(totals, column).count
+    )
   }
 
-  @checks
+  @violations.sort_by(violation => (violation.start, violation.check))
+  Findings(@checks, unread, @violations)
 }

@@ -1,4 +1,5 @@
-import ./sample_logs { flight_of }
+import ./findings { Tally }
+import ./sample_logs { Unpacked, flight_of, unpacked }
 
 fn at(second: Int) -> Moment { Moment.from_seconds(second) }
 
@@ -15,7 +16,8 @@ test "a limit that can't be held exactly is refused" {
 
 test "cht covers every cylinder, and a repeated limit is checked once" {
   log = "time,cht1,cht2,egt1\n{at(0)},,,\n"
-  checks = flight_of(log, parse("channel,limit\ncht,238\ncht2,238\ncht2,220\n")).checks
+  checks =
+    flight_of(log, parse("channel,limit\ncht,238\ncht2,238\ncht2,220\n")).findings.checks.value
   expect checks.map(check => "{check.column} {check.maximum}")
     == ["cht1 23800", "cht2 23800", "cht2 22000"]
 }
@@ -23,16 +25,13 @@ test "cht covers every cylinder, and a repeated limit is checked once" {
 test "a violation ends at a gap in the log, or in the readings" {
   rows = [(0, "2700"), (1, "2701"), (2, "2750"), (9, "2702"), (10, ""), (11, "2703")]
   text = "time,rpm\n" + rows.map(((second, rpm)) => "{at(second)},{rpm}\n").join("")
-  expect flight_of(text, parse("channel,limit\nrpm,2700\n")).checks == [
-    Check {
-      column: "rpm",
-      maximum: 270_000,
-      violations: [
-        Violation { start: at(1), seconds: 2, peak: 275_000 },
-        Violation { start: at(9), seconds: 1, peak: 270_200 },
-        Violation { start: at(11), seconds: 1, peak: 270_300 },
-      ],
-      seconds_unread: 1,
-    },
-  ]
+  expect unpacked(flight_of(text, parse("channel,limit\nrpm,2700\n")).findings) == Unpacked {
+    checks: [Check { column: "rpm", maximum: 270_000 }],
+    tallies: [Tally { check: 0, seconds_over: 4, seconds_unread: 1 }],
+    violations: [
+      Violation { start: at(1), check: 0, seconds: 2, peak: 275_000 },
+      Violation { start: at(9), check: 0, seconds: 1, peak: 270_200 },
+      Violation { start: at(11), check: 0, seconds: 1, peak: 270_300 },
+    ],
+  }
 }

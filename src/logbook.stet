@@ -1,4 +1,5 @@
 // All of the flights, in the order that they were flown.
+import ./findings { Check }
 import ./flight { Flight, Summary }
 import ./probe { Probe }
 
@@ -52,4 +53,30 @@ pub fn Logbook.probes(self) -> List<Probe> {
   }
 
   probes.keys().sorted_by(Probe.order)
+}
+
+pub data Exposure { seconds_over: Int = 0, seconds_read: Int = 0 }
+
+// Totals each check over all of the flights, in the order that they first come up.
+pub fn Logbook.exposures(self) -> Map<Check, Exposure> {
+  var totals = Map<Check, Exposure>()
+  for alike in @entries.chunks_by(entry => entry.flight.findings.checks) {
+    checks = alike[0].flight.findings.checks.value
+    var sums =
+      List.filled(checks.size, Exposure { seconds_read: alike.sum(entry => entry.flight.seconds) })
+    for entry in alike {
+      entry.flight.findings.each_tally(tally => {
+        sums[tally.check].seconds_over += tally.seconds_over
+        sums[tally.check].seconds_read -= tally.seconds_unread
+      })
+    }
+
+    for at, check in checks {
+      edit total = totals.get_or_insert(check, Exposure {})
+      total.seconds_over += sums[at].seconds_over
+      total.seconds_read += sums[at].seconds_read
+    }
+  }
+
+  totals
 }

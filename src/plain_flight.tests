@@ -4,39 +4,53 @@ import ./blocks { Block, block_seconds }
 import ./cruise { Conditions, Cruise }
 import ./faults
 import ./figures { Figures }
+import ./findings { Check, Tally, Violation }
 import ./flight_log { Stretch }
-import ./limits { Check, Limit, Violation }
+import ./limits { Limit }
 import ./plain_log { Column, Log }
 import ./probe { Probe }
 import ./reading { Reading, Sample, missing }
-import ./runs
+import ./sample_logs { Unpacked }
 import ./steady { Gauge, Span }
 
-pub fn check_log(log: Log, limits: [Limit]) -> List<Check> {
-  var checks = List<Check>()
+pub fn check_log(log: Log, limits: [Limit]) -> Unpacked {
+  var found = Unpacked {}
   for column in log.columns {
     maximums = limits.filter(limit => limit.applies_to(column.name)).map(limit => limit.maximum)
-    for maximum in Set.of(maximums) { checks.push(check_column(log, column, maximum)) }
+    for maximum in Set.of(maximums) { check_column(log, column, maximum, edit found) }
   }
 
-  checks
+  found.violations.sort_by(violation => violation.start)
+  found
 }
 
-fn check_column(log: Log, column: Column, maximum: Reading) -> Check {
-  var violations = List<Violation>()
+fn check_column(log: Log, column: Column, maximum: Reading, edit found: Unpacked) {
+  check = found.checks.size
+  found.checks.push(Check { column: column.name, maximum })
+  found.tallies.push(Tally {
+    check,
+    seconds_over: column.samples.count(sample => sample > maximum),
+    seconds_unread: column.samples.count(sample => sample == missing),
+  })
+
   for stretch in log.outline.stretches {
-    samples = column.samples[stretch.first..stretch.end]
-    for run in runs.over(samples, maximum) {
-      violations.push(Violation {
-        start: stretch.time_of(stretch.first + run.first),
-        seconds: run.end - run.first,
-        peak: samples[run.first..run.end].max() else panic("a run is never empty"),
-      })
+    for row in stretch.first..stretch.end {
+      sample = Int(column.samples[row])
+      if sample <= maximum { continue }
+      if row == stretch.first or column.samples[row - 1] <= maximum {
+        found.violations.push(Violation {
+          start: stretch.time_of(row),
+          check,
+          seconds: 0,
+          peak: sample,
+        })
+      }
+
+      edit last = found.violations[found.violations.size - 1]
+      last.seconds += 1
+      last.peak = max(last.peak, sample)
     }
   }
-
-  seconds_unread = column.samples.count(sample => sample == missing)
-  Check { column: column.name, maximum, violations, seconds_unread }
 }
 
 pub fn measure(samples: [Sample]) -> Block {

@@ -88,4 +88,17 @@ pub fn exact_text(hundredths: Int) -> Text {
   Hundredths.units(hundredths).text().without_trailing_zeros()
 }
 
+// Returns the size of `exact_text`.
+pub inline fn exact_size(hundredths: Int) -> Size {
+  size = hundredths.abs()
+  Int(hundredths < 0) + digit_count(size / 100) + 2 * Int(size % 100 != 0) + Int(size % 10 != 0)
+}
+
+pub inline fn digit_count(number: Int) -> Size {
+  require number >= 0
+
+  if number >= 10_000 { return u64(number).ilog10() + 1 }
+  1 + Int(number >= 10) + Int(number >= 100) + Int(number >= 1000)
+}
+
 type Hundredths = Decimal(2)

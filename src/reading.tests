@@ -19,6 +19,7 @@ test "anything else is refused" {
 test "a reading's text reads back" (value: Reading) {
   row = "earlier,{exact_text(value)}"
   expect parse_at(row, 8, row.size) == value
+  expect exact_size(value) == exact_text(value).size
 }
 
 // '/' and ':' are the bytes on each side of the digits.

@@ -60,43 +60,33 @@ fn sum_of(book: Logbook, amount: fn(Flight) -> Int) -> Int {
 fn violations(book: Logbook) -> Section {
   var rows = List<List<Text>>()
   for entry in book.entries {
-    for check in entry.flight.checks {
-      for violation in check.violations {
-        rows.push([
-          moment_text(violation.start),
-          check.column,
-          exact_text(check.maximum),
-          exact_text(violation.peak),
-          "{violation.seconds}",
-          entry.name,
-        ])
-      }
-    }
+    entry.flight.findings.each_violation(violation => {
+      check = entry.flight.findings.checks.value[violation.check]
+      rows.push([
+        moment_text(violation.start),
+        check.column,
+        exact_text(check.maximum),
+        exact_text(violation.peak),
+        "{violation.seconds}",
+        entry.name,
+      ])
+    })
   }
 
   rows.sort_by(row => row[0][..])
   Section { title: "Limit violations", headings: "start|channel|limit>|peak>|seconds>|log", rows }
 }
 
-data Total { seconds_over: Int = 0, seconds_read: Int = 0 }
-
 fn time_over_limits(book: Logbook) -> Section {
-  var totals = Map<(Text, Int), Total>()
-  for entry in book.entries {
-    for check in entry.flight.checks {
-      edit total = totals.get_or_insert((check.column, Int(check.maximum)), Total {})
-      total.seconds_over += check.seconds_over()
-      total.seconds_read += entry.flight.seconds - check.seconds_unread
-    }
-  }
+  totals = book.exposures()
 
   // A log that lacks a column has no check for it, and all of its seconds are unread.
   logged = sum_of(book, flown => flown.seconds)
   var rows = List<List<Text>>()
-  for (column, maximum), total in totals {
+  for check, total in totals {
     rows.push([
-      column,
-      exact_text(maximum),
+      check.column,
+      exact_text(check.maximum),
       "{total.seconds_over}",
       "{logged - total.seconds_read}",
     ])

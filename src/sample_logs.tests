@@ -1,4 +1,5 @@
-// Makes logs for the other tests.
+// Makes logs, and takes their summaries apart, for the other tests.
+import ./findings { Check, Findings, Tally, Violation }
 import ./flight { Flight, Summarizer }
 import ./limits { Limit }
 
@@ -46,4 +47,20 @@ pub fn hop_with(column: Str, cell: fn(Int, Int) -> Int?) -> Text {
 pub fn flight_of(log: [u8], all_limits: [Limit] = []) -> Flight {
   var summarizer = Summarizer(all_limits)
   summarizer.summarize("", log).flight else panic("the log has a row")
+}
+
+// It has a tally for every check.
+pub data Unpacked {
+  checks: List<Check> = [],
+  tallies: List<Tally> = [],
+  violations: List<Violation> = [],
+}
+
+pub fn unpacked(found: Findings) -> Unpacked {
+  var tallies =
+    List.filled_by(found.checks.size, check => Tally { check, seconds_over: 0, seconds_unread: 0 })
+  var violations = List<Violation>()
+  found.each_tally(tally => { tallies[tally.check] = tally })
+  found.each_violation(violation => violations.push(violation))
+  Unpacked { checks: found.checks.value, tallies, violations }
 }

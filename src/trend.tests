@@ -1,6 +1,7 @@
 import ./blocks { Total }
 import ./cruise { Conditions }
 import ./figures { Figures }
+import ./findings { Findings }
 import ./flight { Flight }
 
 const cht1 = Probe { kind: :cht, cylinder: 1 }
@@ -32,7 +33,7 @@ fn entries_of(hops: [Hop]) -> List<Entry> {
         start: day(at),
         seconds: 960,
         fuel_flow_sum: 0,
-        checks: [],
+        findings: Findings(Frozen.of([]), [], []),
         cruises: [found],
       },
     }
