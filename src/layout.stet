@@ -19,6 +19,15 @@ pub fn Section.text(self) -> Text {
   text
 }
 
+// What comes before each column.
+pub const gap = "  "
+
+// Returns the end of a line whose last cell is `name`, as a Section would have it.
+pub fn last_column(name: Str) -> Text {
+  if name.size > 0 and name.bytes.all(byte => byte is '!'..='~') { return "{gap}{name}\n" }
+  "{unicode.format_table([["-", name]], []).trim_prefix("-")}"
+}
+
 pub fn notes(title: Str, lines: [Text]) -> Text {
   if lines.is_empty() { return "" }
   "\n{title}\n" + lines.map(line => "  {printf.replace_control_chars(line)}\n").join("")

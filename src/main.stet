@@ -7,7 +7,7 @@ import ./flight { Summarizer, Summary }
 import ./limits { Limit }
 import ./logbook { Logbook }
 import ./replacements { Replacement }
-import ./report
+import ./report { Report }
 
 const exit_findings = 1
 const exit_bad_input = 2
@@ -106,6 +106,17 @@ fn batches(count: Size, core_count: Int) -> List<(Size, Size)> {
   bounds
 }
 
+// One core prints while the others write the next parts.
+fn print(written: Report) {
+  _ = cores.fold(
+    written.parts,
+    :in_order,
+    0,
+    part => written.write(part),
+    (edit _, take text) => io.write_stdout(text),
+  )
+}
+
 fn run(options: Options) -> u8 {
   all_limits = read_limits(options.limits)
   record = read_replacements(options.replacements)
@@ -113,10 +124,8 @@ fn run(options: Options) -> u8 {
   for named in options.logs { files.append(find_logs(named)) }
   book = Logbook.of(read_logs(files, all_limits))
 
-  written = report.write(book, record, options.flights)
-  io.write_stdout(written.text) catch e {
-    return stop(exit_output_lost, "the report was lost: {e}")
-  }
+  written = Report(book, record, options.flights)
+  print(written) catch e { return stop(exit_output_lost, "the report was lost: {e}") }
 
   if written.has_problems { return exit_bad_input }
   if written.has_findings { exit_findings } else { 0 }

@@ -1,36 +1,67 @@
 // Writes the mechanic's report.
 import parallel
+import ./findings { Check }
 import ./flight { Flight }
 import ./layout { Section, clock_text, fuel_text, moment_text, notes, tenths_text }
-import ./logbook { Logbook }
+import ./logbook { Exposure, Logbook }
 import ./probe { Probe }
 import ./reading { exact_text }
 import ./replacements { Replacement }
 import ./trend { Trend }
 import ./trend_report
+import ./violation_table { ViolationTable }
 
-pub data Report { text: Text, has_findings: Bool, has_problems: Bool }
+// A long table is written in pages of about this many lines.
+const page_lines = 1000
 
-pub fn write(book: Logbook, record: [Replacement], lists_flights: Bool) -> Report {
+// The report is its parts, in order. Each can be written by itself, on any core.
+pub type Report {
+  pub readonly parts: List<Part>,
+  pub readonly has_findings: Bool,
+  pub readonly has_problems: Bool,
+  book: Logbook,
+  violations: ViolationTable,
+}
+
+pub type Part = text(Text) | violations(page: Size)
+
+pub fn Report.new(take book: Logbook, record: [Replacement], lists_flights: Bool) -> Report {
   probes = book.probes()
   trends = parallel.map(probes, sensor => trend.follow(sensor, book.entries, record, lists_flights))
-  var sections: List<Section> = [
-    trend_report.drifting_cylinders(trends),
-    trend_report.suspect_probes(trends),
-    violations(book),
-  ]
-  has_findings = sections.any(section => not section.rows.is_empty())
+  (drifting, suspect) =
+    (trend_report.drifting_cylinders(trends), trend_report.suspect_probes(trends))
+  exposures = book.exposures()
+  violations = ViolationTable(book.entries, exposures, page_lines)
 
-  sections.append([time_over_limits(book), trend_report.all_probes(trends)])
+  var parts: List<Part> = [
+    :text(heading(book, trends) + drifting.text() + suspect.text() + violations.heading),
+  ]
+  for page in 0..violations.pages.size { parts.push(:violations(page)) }
+  parts.push(
+    :text(time_over_limits(book, exposures).text() + trend_report.all_probes(trends).text())
+  )
   if lists_flights {
-    sections.append([flights(book), cruises(book), trend_report.departures(trends, book.entries)])
+    for section in [flights(book), cruises(book), trend_report.departures(trends, book.entries)] {
+      parts.push(:text(section.text()))
+    }
   }
 
   problems = book.problems + mistyped_replacements(record, probes)
-  text = heading(book, trends)
-    + sections.map(section => section.text()).join("")
-    + notes("Problems with the logs", problems)
-  Report { text, has_findings, has_problems: not problems.is_empty() }
+  parts.push(:text(notes("Problems with the logs", problems)))
+  Report {
+    parts,
+    has_findings: drifting.rows.size + suspect.rows.size + violations.pages.size > 0,
+    has_problems: not problems.is_empty(),
+    book,
+    violations,
+  }
+}
+
+pub fn Report.write(self, part: Part) -> List<u8> {
+  match part {
+    :text(text) => copy text.bytes
+    :violations(page) => @violations.write(@book.entries, @violations.pages[page])
+  }
 }
 
 // With no cruise at all, there's no telling which probes the engine has.
@@ -57,29 +88,7 @@ fn sum_of(book: Logbook, amount: fn(Flight) -> Int) -> Int {
   book.entries.sum(entry => amount(entry.flight))
 }
 
-fn violations(book: Logbook) -> Section {
-  var rows = List<List<Text>>()
-  for entry in book.entries {
-    entry.flight.findings.each_violation(violation => {
-      check = entry.flight.findings.checks.value[violation.check]
-      rows.push([
-        moment_text(violation.start),
-        check.column,
-        exact_text(check.maximum),
-        exact_text(violation.peak),
-        "{violation.seconds}",
-        entry.name,
-      ])
-    })
-  }
-
-  rows.sort_by(row => row[0][..])
-  Section { title: "Limit violations", headings: "start|channel|limit>|peak>|seconds>|log", rows }
-}
-
-fn time_over_limits(book: Logbook) -> Section {
-  totals = book.exposures()
-
+fn time_over_limits(book: Logbook, totals: Map<Check, Exposure>) -> Section {
   // A log that lacks a column has no check for it, and all of its seconds are unread.
   logged = sum_of(book, flown => flown.seconds)
   var rows = List<List<Text>>()
