@@ -44,7 +44,7 @@ type Tenths = Decimal(1)
 pub fn tenths_text(hundredths: Int) -> Text { Tenths.units(hundredths).div(10, :half_up).text() }
 
 // Fuel flow is logged as an amount each hour, once a second.
-pub fn fuel_text(fuel_flow_sum: Int) -> Text { tenths_text(fuel_flow_sum / 3600) }
+pub fn fuel(fuel_flow_sum: Int) -> Int { fuel_flow_sum / 3600 }
 
 expect tenths_text(-125) == "-1.3" and tenths_text(-4) == "0.0"
 expect clock_text(360_061) == "100:01:01"

@@ -2,7 +2,8 @@
 import parallel
 import ./findings { Check }
 import ./flight { Flight }
-import ./layout { Section, clock_text, fuel_text, moment_text, notes, tenths_text }
+import ./flight_tables { FlightTable, Topic }
+import ./layout { Section, clock_text, notes, tenths_text }
 import ./logbook { Exposure, Logbook }
 import ./probe { Probe }
 import ./reading { exact_text }
@@ -20,10 +21,15 @@ pub type Report {
   pub readonly has_findings: Bool,
   pub readonly has_problems: Bool,
   book: Logbook,
+  trends: List<Trend>,
   violations: ViolationTable,
+  flight_tables: List<FlightTable>,
 }
 
-pub type Part = text(Text) | violations(page: Size)
+pub type Part =
+  | text(Text)
+  | violations(page: Size)
+  | flights(table_number: Size, first: Size, end: Size)
 
 pub fn Report.new(take book: Logbook, record: [Replacement], lists_flights: Bool) -> Report {
   probes = book.probes()
@@ -40,9 +46,13 @@ pub fn Report.new(take book: Logbook, record: [Replacement], lists_flights: Bool
   parts.push(
     :text(time_over_limits(book, exposures).text() + trend_report.all_probes(trends).text())
   )
+  var tables = List<FlightTable>()
   if lists_flights {
-    for section in [flights(book), cruises(book), trend_report.departures(trends, book.entries)] {
-      parts.push(:text(section.text()))
+    pages = pages_of(book.entries.size)
+    for number, topic in Topic.all {
+      tables.push(FlightTable(topic, book.entries, trends, pages))
+      parts.push(:text(tables[number].heading))
+      for (first, end) in pages { parts.push(:flights(number, first, end)) }
     }
   }
 
@@ -53,14 +63,24 @@ pub fn Report.new(take book: Logbook, record: [Replacement], lists_flights: Bool
     has_findings: drifting.rows.size + suspect.rows.size + violations.pages.size > 0,
     has_problems: not problems.is_empty(),
     book,
+    trends,
     violations,
+    flight_tables: tables,
   }
+}
+
+fn pages_of(count: Size) -> List<(Size, Size)> {
+  List.filled_by(
+    count.ceil_div(page_lines),
+    page => (page * page_lines, min((page + 1) * page_lines, count)),
+  )
 }
 
 pub fn Report.write(self, part: Part) -> List<u8> {
   match part {
     :text(text) => copy text.bytes
     :violations(page) => @violations.write(@book.entries, @violations.pages[page])
+    :flights(number, first, end) => @flight_tables[number].write(@book.entries, @trends, first, end)
   }
 }
 
@@ -77,7 +97,7 @@ fn heading(book: Logbook, trends: [Trend]) -> Text {
   without_cruise = book.entries.count(entry => entry.flight.cruises.is_empty())
   logged = clock_text(sum_of(book, flown => flown.seconds))
   in_cruise = clock_text(sum_of(book, flown => flown.cruise_seconds()))
-  fuel = fuel_text(sum_of(book, flown => flown.fuel_flow_sum))
+  fuel = tenths_text(layout.fuel(sum_of(book, flown => flown.fuel_flow_sum)))
   judged = trends.count(followed => followed.departure() is not none)
   "{count}, {without_cruise} with no steady cruise\n"
     + "{logged} logged, {in_cruise} in steady cruise, {fuel} of fuel metered\n"
@@ -106,38 +126,4 @@ fn time_over_limits(book: Logbook, totals: Map<Check, Exposure>) -> Section {
     headings: "channel|limit>|seconds over>|seconds unread>",
     rows,
   }
-}
-
-fn flights(book: Logbook) -> Section {
-  rows: List<List<Text>> = book.entries.map(entry => [
-    moment_text(entry.flight.start),
-    clock_text(entry.flight.seconds),
-    clock_text(entry.flight.cruise_seconds()),
-    fuel_text(entry.flight.fuel_flow_sum),
-    entry.name,
-  ])
-
-  Section { title: "Flights", headings: "start|logged>|cruise>|fuel>|log", rows }
-}
-
-fn cruises(book: Logbook) -> Section {
-  probes = book.probes()
-  var rows = List<List<Text>>()
-  for entry in book.entries {
-    for found in entry.flight.cruises {
-      var row: List<Text> = [moment_text(found.start), "{found.seconds}"]
-      for mean in [found.conditions.rpm, found.conditions.map, found.conditions.oat] {
-        row.push(tenths_text(mean))
-      }
-
-      for sensor in probes {
-        row.push((found.figures.of(sensor)?.mean).map(mean => tenths_text(mean)) else "-")
-      }
-
-      rows.push(row)
-    }
-  }
-
-  headings = "start|seconds>|rpm>|map>|oat>" + probes.map(sensor => "|{sensor}>").join("")
-  Section { title: "Means in steady cruise", headings, rows }
 }

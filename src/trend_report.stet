@@ -1,7 +1,6 @@
 // The report's sections on drift and on probes.
 import time
 import ./layout { Section, moment_text, tenths_text }
-import ./logbook { Entry }
 import ./trend { Trend }
 
 // A fault in a cylinder often moves both of its temperatures, and a fault in a probe only moves
@@ -66,40 +65,6 @@ pub fn all_probes(trends: [Trend]) -> Section {
     headings: "probe|state|departure>|compared>|as of|baseline from|replaced",
     rows,
   }
-}
-
-pub fn departures(trends: [Trend], entries: [Entry]) -> Section {
-  var rows = List<List<Text>>()
-  for at, entry in entries {
-    if entry.flight.cruises.is_empty() { continue }
-    var row: List<Text> = [moment_text(entry.flight.start)]
-    (first, end) = starting_with(entries, at)
-    for followed in trends {
-      row.push(change_text(last_change(followed, first, end, entries.size)))
-    }
-
-    rows.push(row)
-  }
-
-  headings = "flight" + trends.map(followed => "|{followed.probe}>").join("")
-  Section { title: "Departures by flight", headings, rows }
-}
-
-// A flight is known by its start, so entries that start together show the same departures.
-fn starting_with(entries: [Entry], at: Size) -> (Size, Size) {
-  start = entries[at].flight.start
-  var first = at, end = at + 1
-  while first > 0 and entries[first - 1].flight.start == start { first -= 1 }
-  while end < entries.size and entries[end].flight.start == start { end += 1 }
-  (first, end)
-}
-
-fn last_change(followed: Trend, first: Size, end: Size, entry_count: Size) -> Int? {
-  for at in reverse first..end {
-    if followed.change_of(at, entry_count) is some(change) { return change }
-  }
-
-  none
 }
 
 fn state(followed: Trend) -> Text {

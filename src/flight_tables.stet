@@ -1,0 +1,151 @@
+// The tables that --flights adds. Their widths are worked out first, and then the lines for any run
+// of entries can be written by themselves.
+import parallel
+import ./cells { Cell, MomentWriter, moment_width }
+import ./cruise { Cruise }
+import ./layout { gap, last_column }
+import ./logbook { Entry }
+import ./trend { Trend }
+
+pub table Topic | title: Str               | first_heading: Str {
+  flights       | "Flights"                | "start"
+  means         | "Means in steady cruise" | "start"
+  departures    | "Departures by flight"   | "flight"
+}
+
+// A line is a time and then numbers, which have these widths. In the flights, a log's name follows.
+pub type FlightTable { topic: Topic, pub readonly heading: Text, widths: List<Size> }
+
+// Each page is the entries from its first number up to its second.
+pub fn FlightTable.new(
+  topic: Topic,
+  entries: [Entry],
+  trends: [Trend],
+  pages: [(Size, Size)],
+) -> FlightTable {
+  if not entries.any(entry => topic is :flights or not entry.flight.cruises.is_empty()) {
+    return FlightTable { topic, heading: "\n{topic.title}: none\n", widths: [] }
+  }
+
+  headings = number_headings(topic, trends)
+  by_page = parallel.map(pages, ((first, end)) => {
+    var widths: List<Size> = headings.map(name => name.size)
+    each_line(topic, entries, trends, first, end, (_, _, numbers) => {
+      for column, number in numbers { widths[column] = max(widths[column], number.width()) }
+    })
+
+    widths
+  })
+
+  var widths = List<Size>()
+  var heading = "\n{topic.title}\n{gap}{topic.first_heading.pad_end(moment_width)}"
+  for column, name in headings {
+    width = by_page.map(page => page[column]).max() else panic("an entry is on some page")
+    widths.push(width)
+    heading.add(gap + name.pad_start(width))
+  }
+
+  heading.add(if topic is :flights { last_column("log") } else { "\n" })
+  FlightTable { topic, heading, widths }
+}
+
+fn number_headings(topic: Topic, trends: [Trend]) -> List<Text> {
+  probes: List<Text> = trends.map(followed => "{followed.probe}")
+  conditions: List<Text> = ["seconds", "rpm", "map", "oat"]
+  match topic {
+    :flights => ["logged", "cruise", "fuel"]
+    :means => conditions + probes
+    :departures => probes
+  }
+}
+
+pub fn FlightTable.write(
+  self,
+  entries: [Entry],
+  trends: [Trend],
+  first: Size,
+  end: Size,
+) -> List<u8> {
+  var out = List<u8>(), moments = MomentWriter()
+  line_size = gap.size + moment_width + @widths.sum(width => gap.size + width)
+  out.reserve((end - first) * (line_size + 1))
+  each_line(@topic, entries, trends, first, end, (entry, start, numbers) => {
+    out.grow_by(line_size, ' ')
+    edit line = out.last_items(line_size)
+    moments.write(edit line, gap.size, start)
+    var at = gap.size + moment_width
+    for column, number in numbers {
+      at += gap.size + @widths[column]
+      number.write(edit line, at)
+    }
+
+    if @topic is :flights { out.extend(last_column(entry.name)) } else { out.push('\n') }
+  })
+
+  out
+}
+
+inline fn each_line(
+  topic: Topic,
+  entries: [Entry],
+  trends: [Trend],
+  first: Size,
+  end: Size,
+  add: fn(Entry, Moment, [Cell]),
+) {
+  var numbers = List<Cell>()
+  for at in first..end {
+    flown = entries[at].flight
+    match topic {
+      :flights => add(entries[at], flown.start, [
+        Cell.clock(flown.seconds),
+        :clock(flown.cruise_seconds()),
+        :tenths(layout.fuel(flown.fuel_flow_sum)),
+      ])
+      :means => for found in flown.cruises {
+        find_means(found, trends, edit numbers)
+        add(entries[at], found.start, numbers)
+      }
+      :departures => if not flown.cruises.is_empty() {
+        find_departures(entries, at, trends, edit numbers)
+        add(entries[at], flown.start, numbers)
+      }
+    }
+  }
+}
+
+fn find_means(found: Cruise, trends: [Trend], edit numbers: List<Cell>) {
+  numbers.clear()
+  numbers.push(:whole(found.seconds))
+  for mean in [found.conditions.rpm, found.conditions.map, found.conditions.oat] {
+    numbers.push(:tenths(mean))
+  }
+
+  // The cruise's probes are in the same order as the trends, though it may lack some.
+  var place: Size = 0
+  for followed in trends {
+    has_probe = found.figures.probes.value.get(place) == followed.probe
+    numbers.push(
+      if has_probe and found.figures.get(place).mean is some(mean) { :tenths(mean) } else { :dash }
+    )
+    place += Int(has_probe)
+  }
+}
+
+// A flight is known by its start, so of entries that start together, all show the last departure.
+fn find_departures(entries: [Entry], at: Size, trends: [Trend], edit numbers: List<Cell>) {
+  numbers.clear()
+  numbers.grow_to(trends.size, :dash)
+  start = entries[at].flight.start
+  var other = at
+  while other > 0 and entries[other - 1].flight.start == start { other -= 1 }
+  while other < entries.size and entries[other].flight.start == start {
+    for column, followed in trends {
+      if followed.change_of(other, entries.size) is some(change) {
+        numbers[column] = :change(change)
+      }
+    }
+
+    other += 1
+  }
+}

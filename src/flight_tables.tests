@@ -1,0 +1,44 @@
+import ./logbook { Logbook }
+import ./sample_logs { flight_of, hop }
+
+// Only the last flight has cht3, in place of cht1, and it has the widest rpm.
+fn entry_for(day: Int) -> Entry {
+  log = hop(day, (column, _, usual) => match (day, column) {
+    (3, "egt1") => usual - 125
+    (3, "egt2") => none
+    (4, "rpm") => 10 * usual
+    else => usual
+  })
+
+  Entry {
+    name: "{day}.csv",
+    flight: flight_of(if day == 4 { log.replace("cht1", "cht3") } else { log }),
+  }
+}
+
+fn table_text(topic: Topic, book: Logbook) -> Text {
+  trends = book.probes().map(sensor => trend.follow(sensor, book.entries, []))
+  pages: List<(Size, Size)> = List.filled_by(book.entries.size, at => (at, at + 1))
+  listed = FlightTable(topic, book.entries, trends, pages)
+  listed.heading
+    + pages
+      .flat_map(((first, end)) => listed.write(book.entries, trends, first, end))
+      .into_text_lossy()
+}
+
+test "every page has the widths of the widest, and a dash for what a flight lacks" {
+  book = Logbook { entries: List.filled_by(5, entry_for) }
+  expect table_text(:means, book).lines().last_items(2) == [
+    "  1970-01-04T00:06:24Z      384   2300.0  23.0  20.0  190.0  195.0      -  635.0      -       54.0",
+    "  1970-01-05T00:06:24Z      384  23000.0  23.0  20.0      -  195.0  190.0  760.0  770.0       54.0",
+  ]
+  expect table_text(:departures, book).lines().last_items(2) == [
+    "  1970-01-04T00:00:00Z  +0.0  +0.0     -  -125.0     -       +0.0",
+    "  1970-01-05T00:00:00Z     -     -     -       -     -          -",
+  ]
+}
+
+test "a table with no lines says so" {
+  topic = each(Topic.all)
+  expect table_text(topic, Logbook {}) == "\n{topic.title}: none\n"
+}
