@@ -1,10 +1,11 @@
 // The mean and variance of each column in each block of a log. A vector has a lane for each column.
 //
 // The sums are of integers, so a variance is exact however large the readings are beside it.
+import masks
 import ./reading { Reading, missing }
 
 pub const block_seconds = 32
-pub const lanes = 8
+pub const lanes = 16
 
 // The count, sum and sum of squares of the readings that a block has.
 pub data Block { count: Int, sum: Int, squares: Int }
@@ -49,46 +50,52 @@ pub fn Band.block(self, lane: Size) -> Block {
 }
 
 // Measures the columns from `first` on, in `size` rows of `width` samples each.
-pub simd fn measure(samples: [i32], width: Size, size: Size, first: Size) -> Band {
-  require size <= block_seconds
+pub inline fn measure(samples: [i32], width: Size, size: Size, first: Size) -> Band {
+  require size <= block_seconds, first + lanes <= width, size * width <= samples.size
 
-  // None of these can wrap: a sample has 25 bits, so 32 of them have 30, and their squares 53.
-  var absent = [i32(0); lanes], sum = [i32(0); lanes], squares = [0; lanes]
-  var peak = [i32(missing); lanes], at = first
-  for _ in 0..size {
-    row = samples[at..at + lanes]
-    for lane in 0..lanes { absent[lane] = absent[lane] +% i32(row[lane] == missing) }
-    for lane in 0..lanes { sum[lane] = sum[lane] +% row[lane] }
-    for lane in 0..lanes {
-      squares[lane] = squares[lane] +% Int(row[lane]) * Int(row[lane])
-    }
-
-    for lane in 0..lanes { peak[lane] = max(peak[lane], row[lane]) }
-    at += width
+  // None of these can wrap: a sample has 25 bits, so 32 of them have 30, and their squares 53. A
+  // processor widens and multiplies every second lane, so the even and odd ones are squared apart.
+  var sum = [i32(0); lanes]
+  var peak = [i32(missing); lanes]
+  var even = [0; lanes / 2]
+  var odd = [0; lanes / 2]
+  for row in 0..size {
+    var here = [i32(0); lanes], next = [i32(0); lanes]
+    for k in 0..lanes { here[k] = samples[row * width + first + k] }
+    for k in 0..lanes { next[k] = here[k | 1] }
+    for k in 0..lanes { sum[k] = sum[k] +% here[k] }
+    for k in 0..lanes { peak[k] = max(peak[k], here[k]) }
+    for k in 0..lanes / 2 { even[k] = even[k] +% Int(here[2 * k]) * Int(here[2 * k]) }
+    for k in 0..lanes / 2 { odd[k] = odd[k] +% Int(next[2 * k]) * Int(next[2 * k]) }
   }
 
-  // It's quicker to take the missing samples out afterward than to leave them out.
-  var count = [i32(0); lanes]
-  for lane in 0..lanes { count[lane] = i32(size) -% absent[lane] }
-  for lane in 0..lanes { sum[lane] = sum[lane] -% absent[lane] *% missing }
-  for lane in 0..lanes {
-    squares[lane] = squares[lane] -% Int(absent[lane] *% missing) * missing
+  var squares = [0; lanes]
+  for k in 0..lanes {
+    squares[k] = if k % 2 == 0 { even[k / 2] } else { odd[k / 2] }
+  }
+
+  // Missing samples are rare, and so large that the squares give them away.
+  var count = [i32(size); lanes]
+  if masks.bitmask_x16(k => squares[k] >= missing * missing) != 0 {
+    absent = count_missing(samples[first..], width, size)
+    for k in 0..lanes { count[k] = count[k] -% absent[k] }
+    for k in 0..lanes { sum[k] = sum[k] -% absent[k] *% missing }
+    for k in 0..lanes {
+      squares[k] = squares[k] -% Int(absent[k] *% missing) * missing
+    }
   }
 
   Band { count, sum, squares, peak }
 }
 
-// The totals of a band's columns, over many blocks.
-pub data BandTotal { count: [Int; lanes] = [0; lanes], sum: [Int; lanes] = [0; lanes] }
+inline fn count_missing(samples: [i32], width: Size, size: Size) -> [i32; lanes] {
+  var absent = [i32(0); lanes]
+  for at in 0..size {
+    row = samples[at * width..at * width + lanes]
+    for k in 0..lanes { absent[k] = absent[k] +% i32(row[k] == missing) }
+  }
 
-pub inline fn BandTotal.add(edit self, band: Band) {
-  for lane in 0..lanes { @count[lane] += band.count[lane] }
-  for lane in 0..lanes { @sum[lane] += band.sum[lane] }
-}
-
-pub fn column_total(bands: [BandTotal], column: Size) -> Total {
-  band = bands[column / lanes]
-  Total { count: band.count[column % lanes], sum: band.sum[column % lanes] }
+  absent
 }
 
 // One column over many blocks: its total, and the extremes of its blocks.
@@ -107,11 +114,13 @@ pub simd fn survey(bands: [Band], bands_per_block: Size) -> List<Survey> {
   var surveys = List<Survey>()
   surveys.reserve(bands_per_block * lanes)
   for first in 0..bands_per_block {
-    var totals = BandTotal {}, spread = [0; lanes], least_count = [i32(block_seconds); lanes]
+    var count = [0; lanes], sum = [0; lanes], spread = [0; lanes]
+    var least_count = [i32(block_seconds); lanes]
     var least_sum = [i32.max_value(); lanes], greatest_sum = [i32.min_value(); lanes]
     for at in first..bands.size by bands_per_block {
       band = bands[at]
-      totals.add(band)
+      for k in 0..lanes { count[k] += band.count[k] }
+      for k in 0..lanes { sum[k] += band.sum[k] }
       for k in 0..lanes { least_count[k] = min(least_count[k], band.count[k]) }
       for k in 0..lanes { least_sum[k] = min(least_sum[k], band.sum[k]) }
       for k in 0..lanes { greatest_sum[k] = max(greatest_sum[k], band.sum[k]) }
@@ -127,7 +136,7 @@ pub simd fn survey(bands: [Band], bands_per_block: Size) -> List<Survey> {
 
     for k in 0..lanes {
       surveys.push(Survey {
-        total: Total { count: totals.count[k], sum: totals.sum[k] },
+        total: Total { count: count[k], sum: sum[k] },
         least_count: least_count[k],
         least_sum: least_sum[k],
         greatest_sum: greatest_sum[k],

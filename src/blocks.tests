@@ -7,8 +7,9 @@ fn repeated(pattern: [Sample], size: Size) -> List<Sample> {
 
 // Measures a band whose columns are all the same.
 fn block_of(column: [Sample]) -> Block {
-  samples: List<i32> = List.filled_by(column.size * lanes, at => column[at / lanes])
-  measure(samples, lanes, column.size, 0).block(0)
+  width = 2 * lanes
+  samples: List<i32> = List.filled_by(column.size * width, at => column[at / width])
+  measure(samples, width, column.size, 0).block(0)
 }
 
 test "a small variance is exact beside a large mean" {
@@ -31,7 +32,7 @@ test "the largest readings don't wrap" {
 }
 
 test "the vector code agrees with the plain code" (pattern: [Sample; 7], rows: u8) {
-  (size, width) = (Int(rows) % (block_seconds + 1), 2 * lanes)
+  (size, width) = (Int(rows) % (block_seconds + 1), 3 * lanes)
   samples: List<i32> = List.filled_by(block_seconds * width, at => pattern[at % 7])
   band = measure(samples, width, size, lanes)
   for lane in 0..lanes {

@@ -1,5 +1,7 @@
 // Boils a log down to what the report needs, so that its samples don't have to be kept.
-import ./blocks { Band, BandTotal, column_total, lanes }
+import masks
+import cpu/simd512
+import ./blocks { Band, lanes }
 import ./cruise { Cruise, Finder }
 import ./findings { Findings }
 import ./flight_log { Outline, Reader, Rows }
@@ -78,7 +80,8 @@ type Analysis {
   needs: List<Need>,
   fuel_flow: Size?,
   bands: List<Band>,  // Of the latest block.
-  totals: List<BandTotal>,
+  unread: List<Int>,  // The seconds that each column had no reading for.
+  fuel_flow_sum: Int = 0,
   checker: Checker,
   finder: Finder,
 }
@@ -102,7 +105,7 @@ fn Analysis.new(columns: [Text], all_limits: [Limit]) -> Analysis {
     needs: limit_needs + gauge_needs,
     fuel_flow: columns.find_where(name => name == "fuel_flow"),
     bands: List.filled(band_count, Band {}),
-    totals: List.filled(band_count, BandTotal {}),
+    unread: List.filled(band_count * lanes, 0),
     checker: Checker(columns, all_limits),
     finder: Finder(columns),
   }
@@ -118,17 +121,22 @@ fn columns_where(columns: [Text], is_chosen: fn(Str) -> Bool) -> List<Size> {
 }
 
 fn Analysis.begin_log(edit self) {
-  @totals.fill(BandTotal {})
+  @unread.fill(0)
+  @fuel_flow_sum = 0
   @checker.begin_log()
   @finder.begin_log()
 }
 
 simd fn Analysis.add(edit self, rows: Rows) {
+  simd512.enable()
   for at in 0..@bands.size {
-    @bands[at] = blocks.measure(rows.samples, rows.width, rows.size, at * lanes)
-    @totals[at].add(@bands[at])
+    band = blocks.measure(rows.samples, rows.width, rows.size, at * lanes)
+    @bands[at] = band
+    if masks.bitmask_x16(k => band.count[k] != i32(rows.size)) == 0 { continue }
+    for k in 0..lanes { @unread[at * lanes + k] += rows.size - @bands[at].count[k] }
   }
 
+  if @fuel_flow is some(column) { @fuel_flow_sum += @bands[column / lanes].sum[column % lanes] }
   @checker.add(rows, @bands)
   @finder.add(rows, @bands)
 }
@@ -141,7 +149,7 @@ fn Analysis.end_log(edit self, name: Str, log: Outline) -> Summary {
   }
 
   for need in @needs {
-    if need.columns.all(column => column_total(@totals, column).count == 0) {
+    if need.columns.all(column => @unread[column] == log.rows) {
       problems.push_unique(need.problem)
     }
   }
@@ -149,8 +157,8 @@ fn Analysis.end_log(edit self, name: Str, log: Outline) -> Summary {
   flight = Flight {
     start,
     seconds: log.rows,
-    fuel_flow_sum: @fuel_flow.map(column => column_total(@totals, column).sum) else 0,
-    findings: @checker.end_log(@totals),
+    fuel_flow_sum: @fuel_flow_sum,
+    findings: @checker.end_log(@unread),
     cruises: @finder.end_log(),
   }
 

@@ -3,7 +3,7 @@
 // This looks at every row of a log, and knows nothing about phases of flight.
 import csv
 import masks
-import ./blocks { Band, BandTotal, block_seconds, column_total, lanes }
+import ./blocks { Band, block_seconds, lanes }
 import ./findings { Check, Findings, Violation }
 import ./flight_log { Rows }
 import ./probe { Probe }
@@ -65,12 +65,11 @@ pub fn Checker.begin_log(edit self) {
 pub simd fn Checker.add(edit self, rows: Rows, bands: [Band]) {
   for at, band in bands {
     lowest = @lowest[at]
-    var over = 0
-    for lane in 0..lanes { over |= Int(band.peak[lane] > lowest[lane]) << lane }
+    var over = u64(masks.bitmask_x16(lane => band.peak[lane] > lowest[lane]))
     while over != 0 {
-      lane = masks.first_set_bit(u64(over))
+      lane = masks.first_set_bit(over)
       @check_column(rows, at * lanes + lane, band.peak[lane])
-      over &= over - 1
+      over = masks.clear_first_set_bit(over)
     }
   }
 
@@ -111,13 +110,13 @@ inline fn Checker.add_run(edit self, rows: Rows, check: Size, run: Run, peak: In
   }
 }
 
-// `totals` are those of the whole log.
-pub fn Checker.end_log(edit self, totals: [BandTotal]) -> Findings {
+// Takes the seconds that each column had no reading for.
+pub fn Checker.end_log(edit self, unread_by_column: [Int]) -> Findings {
   var unread = List.filled(@checks.size, 0)
   for column in 0..@first_checks.size - 1 {
-    unread[@first_checks[column]..@first_checks[column + 1]].fill(
-      @row - column_total(totals, column).count
-    )
+    for check in @first_checks[column]..@first_checks[column + 1] {
+      unread[check] = unread_by_column[column]
+    }
   }
 
   @violations.sort_by(violation => (violation.start, violation.check))

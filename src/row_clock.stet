@@ -2,6 +2,7 @@
 //
 // For ten minutes at a stretch, times such as 2026-09-19T12:03:10.25+09:30 only differ in the four
 // bytes "3:10", and in a fraction that's dropped anyway.
+import arrays
 import time
 
 const period = 600
@@ -10,8 +11,8 @@ const max_zone_size = "+09:30".size
 const digits = ascii_set("0123456789")
 
 // The four bytes, at each second of a period.
-const ticks: List<u32> =
-  List.filled_by(period, second => "{second / 60}:{(second % 60).zero_pad(2)}".bytes.load_le32(0))
+const ticks: [u32; period] =
+  arrays.filled_by(second => "{second / 60}:{(second % 60).zero_pad(2)}".bytes.load_le32(0))
 
 // A time in the year 9999 that's west of Greenwich may be out of range.
 const last_safe_second = 253_402_300_799 - period
@@ -39,31 +40,17 @@ pub fn RowClock.after(text: [u8], moment: Moment) -> RowClock {
   }
 }
 
-pub fn RowClock.has_stopped(self) -> Bool { @tick >= period }
+// How many more rows it can vouch for.
+pub fn RowClock.seconds_left(self) -> Int { period - @tick }
 
-// Follows up to `most` rows of one size, and returns how many were on time. It looks as far as
-// their whole seconds, so the caller has to compare the zones.
-pub inline fn RowClock.follow(
-  edit self,
-  rows: [u8],
-  time_offset: Size,
-  row_size: Size,
-  most: Size,
-) -> Size {
-  (date, hour) = (@date, @hour)
-  var at = time_offset, count: Size = 0
-  for tick in ticks[@tick..].first_items(most) {
-    whole = rows[at..at + whole_size]
-    if whole.load_le64(0) != date or whole.load_le64(7) != hour or whole.load_le32(15) != tick {
-      break
-    }
+// Whether the time at `at` is right for the row that's `ahead` of the next one. It looks as far as
+// the whole seconds, so the caller has to compare the zones.
+pub inline fn RowClock.is_on_time(self, ahead: Size, text: [u8], at: Size) -> Bool {
+  require ahead < @seconds_left(), at + whole_size <= text.size
 
-    at += row_size
-    count += 1
-  }
-
-  @tick += count
-  count
+  text.load_le64(at) == @date
+    and text.load_le64(at + 7) == @hour
+    and text.load_le32(at + 15) == ticks[@tick + ahead]
 }
 
 // Returns what follows a time's seconds and any fraction, unless it can't be a zone.

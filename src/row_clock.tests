@@ -1,4 +1,6 @@
-fn RowClock.expects(take self, moment: Moment) -> Bool { @follow("{moment}", 0, 0, 1) == 1 }
+fn RowClock.expects(self, moment: Moment) -> Bool {
+  @seconds_left() > 0 and @is_on_time(0, "{moment}", 0)
+}
 
 test "a clock expects the next second, until its period ends" {
   for second in 0..2 * period {

@@ -1,4 +1,4 @@
-// Reads ordinary rows with vectors, eight cells at a time.
+// Reads ordinary rows with vectors, up to 16 cells at a time.
 //
 // A row's *shape* is all of it but the values of its digits. Most rows have the shape of the one
 // before, or of a recent one. So a shape is worked out once, and then says what range each byte has
@@ -18,16 +18,21 @@ const slot_bits = 7
 // This bounds the memory that shapes take. A longer row is left to the caller.
 const max_row_size = 2048
 
-const tens: [i8; window] = arrays.filled_by(k => if k % 2 == 0 { 10 } else { 1 })
+// What each of a lane's four digits is worth within its pair.
+const last_weights: [i8; window] = arrays.filled_by(k => i8([10, 1, 10, 1][k % 4]))
+const leading_weights: [i8; window] = arrays.filled_by(k => i8([0, 100, 10, 1][k % 4]))
 
-// Covers the 64 bytes at `offset` in a row, and reads up to eight columns from them.
+// Four digits for each lane: where they are in the window, and what each pair of them is worth.
+data Digits { picks: [u8; window] = [0; window], scales: [i16; 2 * lanes] = [0; 2 * lanes] }
+
+// Covers the 64 bytes at `offset` in a row, and reads a column into each lane from them.
 data Piece {
-  low: [u8; window],                  // Each byte's least value,
-  span: [u8; window],                 // and how far it may be above that.
-  picks: [u8; window] = [0; window],  // Where each lane's six whole digits and two places are.
-  // What each lane's two groups of four digits are worth.
-  scales: [i16; 2 * lanes] = [0; 2 * lanes],
+  low: [u8; window],   // Each byte's least value,
+  span: [u8; window],  // and how far it may be above that.
+  last: Digits = Digits {},
+  leading: Digits = Digits {},        // Those before a cell's last four.
   blanks: [i32; lanes] = [0; lanes],  // `missing` for an empty cell.
+  is_simple: Bool = true,             // Whether every cell has one to four digits.
   offset: u16,
   first_column: u16,
 }
@@ -53,7 +58,7 @@ pub simd fn Shapes.read(
   edit rows: Rows,
 ) -> Size {
   simd512.enable()
-  if clock.has_stopped() { return from }
+  if clock.seconds_left() == 0 { return from }
 
   var at = from, learned_at = -1
   while @slots[@current].read(text, edit at, end, edit clock, edit rows) is :misfit {
@@ -97,81 +102,108 @@ inline fn Shape.read(
 ) -> Stop {
   if @pieces.is_empty() or @zone != clock.zone { return :misfit }
 
-  // The pieces go three at a time, which is all of a usual row, and as many as the registers hold.
   room = min(end, text.size - window) - at
-  wanted = block_seconds - rows.size
-  var fitting: Size = if wanted * @size <= room { wanted } else { max(room, 0) / @size }
-  for first in 0..@pieces.size by 3 {
-    fitting = read_pieces(@pieces[first..], text[at..], @size, fitting, edit rows)
+  wanted = min(block_seconds - rows.size, clock.seconds_left())
+  var count: Size = if wanted * @size <= room { wanted } else { max(room, 0) / @size }
+  if count == 0 {
+    return if wanted > 0 and at < end { :misfit } else { :done }
   }
 
-  count = clock.follow(text[at..], @time_offset, @size, fitting)
+  // The pieces go two at a time, which is all of a usual row.
+  edit samples = rows.samples[rows.size * rows.width..]
+  for first in 0..@pieces.size by 2 {
+    a = @pieces[first]
+    b = @pieces[min(first + 1, @pieces.size - 1)]
+    count = if a.is_simple & b.is_simple {
+      @read_pair(a, b, true, text[at..], clock, count, rows.width, edit samples)
+    } else {
+      @read_pair(a, b, false, text[at..], clock, count, rows.width, edit samples)
+    }
+  }
+
   at += count * @size
   rows.size += count
-  if count == fitting and count < wanted and at < end { :misfit } else { :done }
+  clock.tick += count
+  if count < wanted and at < end { :misfit } else { :done }
 }
 
-// Reads up to `most` rows with the first three pieces, and returns how many of them fit. A piece
-// always writes eight samples, and the next piece writes over those that it had no column for.
-inline fn read_pieces(
-  pieces: [Piece],
+// Reads up to `most` rows, and returns how many of them fit and were on time. A piece always writes
+// all of its lanes, and the next piece writes over those that it had no column for.
+inline fn Shape.read_pair(
+  self,
+  a: Piece,
+  b: Piece,
+  is_simple: Bool,
   text: [u8],
-  row_size: u16,
+  clock: RowClock,
   most: Size,
-  edit rows: Rows,
+  width: Size,
+  edit samples: [i32],
 ) -> Size {
-  a = copy pieces[0]
-  b = copy pieces[min(1, pieces.size - 1)]
-  c = copy pieces[min(2, pieces.size - 1)]
-  reach = Int(max(a.offset, max(b.offset, c.offset))) + window
-  width = rows.width
-  if Int(max(a.first_column, max(b.first_column, c.first_column))) + lanes > width {
-    panic("a row has a vector to spare")
-  }
+  require most <= block_seconds, most <= clock.seconds_left(), width <= 1 << 32
+  require most * @size + window <= text.size, most * width <= samples.size
+  require a.offset < @size, b.offset < @size, @time_offset < @size
+  require Int(a.first_column) + lanes <= width, Int(b.first_column) + lanes <= width
 
-  edit samples = rows.samples[rows.size * width..]
-  var at: Size = 0, to: Size = 0
-  for count in 0..most {
-    row = text[at..at + reach]
-    edit out = samples[to..to + width]
-    if not (a.read(row, edit out) and b.read(row, edit out) and c.read(row, edit out)) {
-      return count
-    }
-
-    at += row_size
-    to += width
+  for row in 0..most {
+    at = row * @size
+    (a_values, b_values) = (a.values(text, at), b.values(text, at))
+    if (a.misfits(a_values) | b.misfits(b_values)) != 0 { return row }
+    if not clock.is_on_time(row, text, at + @time_offset) { return row }
+    a.write(a_values, is_simple, edit samples, row * width)
+    b.write(b_values, is_simple, edit samples, row * width)
   }
 
   most
 }
 
-// Returns whether the row fits.
-inline fn Piece.read(self, row: [u8], edit samples: [i32]) -> Bool {
-  require Int(@offset) + window <= row.size, Int(@first_column) + lanes <= samples.size
+// In a row that fits, each digit becomes its value.
+inline fn Piece.values(self, text: [u8], row_start: Size) -> [u8; window] {
+  require row_start + @offset + window <= text.size
 
   var values = [u8(0); window]
-  for k in 0..window { values[k] = row[@offset + k] -% @low[k] }
-  if masks.bitmask_x64(k => values[k] > @span[k]) != 0 { return false }
+  for k in 0..window { values[k] = text[row_start + @offset + k] -% @low[k] }
+  values
+}
 
-  // Digits never reach the clamp or the wrap. They make each line a single instruction.
-  var digits = [u8(0); window], twos = [i16(0); 32], fours = [i32(0); 16], halves = [i16(0); 16]
+inline fn Piece.misfits(self, values: [u8; window]) -> u64 {
+  masks.bitmask_x64(k => values[k] > @span[k])
+}
+
+inline fn Piece.write(
+  self,
+  values: [u8; window],
+  is_simple: Bool,
+  edit samples: [i32],
+  row_start: Size,
+) {
+  require row_start + @first_column + lanes <= samples.size
+
+  var readings = @last.add_up(values, last_weights)
+  if not is_simple {
+    leading = @leading.add_up(values, leading_weights)
+    for k in 0..lanes { readings[k] = readings[k] +% leading[k] +% @blanks[k] }
+  }
+
+  for k in 0..lanes { samples[row_start + @first_column + k] = readings[k] }
+}
+
+// Digits never reach the clamp or the wrap, which only make each loop a single instruction.
+inline fn Digits.add_up(self, values: [u8; window], weights: [i8; window]) -> [i32; lanes] {
+  var digits = [u8(0); window], pairs = [i16(0); 2 * lanes], sums = [i32(0); lanes]
   for k in 0..window { digits[k] = values[Int(@picks[k] & 63)] }
-  for k in 0..32 {
-    pair = i32(digits[2 * k]) * i32(tens[2 * k]) + i32(digits[2 * k + 1]) * i32(tens[2 * k + 1])
-    twos[k] = i16(pair.clamp(-32_768, 32_767))
+  for k in 0..2 * lanes {
+    pair =
+      i32(digits[2 * k]) * i32(weights[2 * k]) + i32(digits[2 * k + 1]) * i32(weights[2 * k + 1])
+    pairs[k] = i16(pair.clamp(-32_768, 32_767))
   }
 
-  for k in 0..16 { fours[k] = i32(twos[2 * k]) * 100 + i32(twos[2 * k + 1]) }
-  for k in 0..16 { halves[k] = i16.wrap(fours[k]) }
-
-  var readings = [i32(0); lanes]
   for k in 0..lanes {
-    readings[k] =
-      i32(halves[2 * k]) * i32(@scales[2 * k]) +% i32(halves[2 * k + 1]) * i32(@scales[2 * k + 1])
+    sums[k] =
+      i32(pairs[2 * k]) * i32(@scales[2 * k]) +% i32(pairs[2 * k + 1]) * i32(@scales[2 * k + 1])
   }
 
-  for k in 0..lanes { samples[@first_column + k] = readings[k] | @blanks[k] }
-  true
+  sums
 }
 
 // Scratch space for working out a shape. `low` and `span` are a Piece's, for the whole row.
@@ -290,6 +322,7 @@ inline fn Piece.set_lane(
 
   if start == end {
     @blanks[lane] = missing
+    @is_simple = false
     return true
   }
 
@@ -302,12 +335,39 @@ inline fn Piece.set_lane(
     (bytes[point] == '.') & (places > 0) & (masks.first_set_bit(not_digits >> point >> 1) == places)
   if not ((point == end) | has_places) { return false }
 
-  // A digit that the cell lacks is taken from the byte after the cell, whose value is always 0.
-  each_byte = u64(0x0101_0101_0101_0101)
-  around_point = u64(point + window - 6) * each_byte + 0x0807_0504_0302_0100
-  present = (u64.max_value() >> (8 * (8 - whole - places))) << (8 * (6 - whole))
-  @picks.store_le64(8 * lane, (around_point & present) | ((u64(end) * each_byte) & ~present))
-  @scales[2 * lane] = if is_negative { -10_000 } else { 10_000 }
-  @scales[2 * lane + 1] = if is_negative { -1 } else { 1 }
+  sign: i16 = if is_negative { -1 } else { 1 }
+  unit = sign * i16([100, 10, 1][places])
+  last = u32(point + window - 4) * each_byte + last_four[places]
+  @last.set_lane(lane, last, 4 - min(whole + places, 4), 4, end, 100 * unit, unit)
+  if whole + places > 4 {
+    // These are the ten thousands, thousands and hundreds, unless they're among the last four.
+    leading = u32(point + window - 6) * each_byte + 0x0302_0100
+    @leading.set_lane(lane, leading, 6 - whole, 2 + places, end, 10_000 * sign, 10_000 * sign)
+    @is_simple = false
+  }
+
   true
+}
+
+const each_byte: u32 = 0x0101_0101
+
+// For each number of places, where a cell's last four digits are, counting from four before its
+// point.
+const last_four: [u32; 3] = [0x0302_0100, 0x0503_0201, 0x0605_0302]
+
+// The cell only has the picks from `first` up to `end`. In place of the others, the lane picks the
+// byte after the cell, whose value is always 0.
+inline fn Digits.set_lane(
+  edit self,
+  lane: Size,
+  picks: u32,
+  first: Int,
+  end: Int,
+  after: Size,
+  high: i16,
+  low: i16,
+) {
+  present = u32((1 << (8 * end)) - (1 << (8 * first)))
+  @picks.store_le32(4 * lane, (picks & present) | ((u32(after) * each_byte) & ~present))
+  (@scales[2 * lane], @scales[2 * lane + 1]) = (high, low)
 }

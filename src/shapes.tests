@@ -36,3 +36,8 @@ test "every short cell is read as the plain parser reads it, or else is left to 
     expect if cell.is_blank() { sample == missing } else { reading.parse(cell.trim()) == sample }
   }
 }
+
+test "each digit has its own worth, whatever the numbers of digits and places" {
+  cell = each("", "-") + each("1", "12", "123", "1234", "12345") + each("", ".6", ".67")
+  expect samples_taken([",{cell},"]).get(0) == reading.parse(cell)
+}

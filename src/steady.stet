@@ -34,7 +34,7 @@ pub data Level { gauges: [Int; 5], fuel_flow: Int? }
 pub data Span { first: Size, end: Size }
 
 // Returns none unless the plane is flying and every gauge is steady.
-pub fn level(block_of: fn(Gauge) -> Block, fuel_flow: Block?) -> Level? {
+pub inline fn level(block_of: fn(Gauge) -> Block, fuel_flow: Block?) -> Level? {
   var gauges = [0; 5]
   for gauge in Gauge.all {
     gauges[Int(gauge)] = try steady_mean(block_of(gauge), _ => gauge.scatter)
@@ -46,7 +46,7 @@ pub fn level(block_of: fn(Gauge) -> Block, fuel_flow: Block?) -> Level? {
   Level { gauges, fuel_flow: steady_mean(flow, mean => i32(fuel_flow_tolerance(mean))) }
 }
 
-fn steady_mean(block: Block, scatter_at: fn(Int) -> Reading) -> Int? {
+inline fn steady_mean(block: Block, scatter_at: fn(Int) -> Reading) -> Int? {
   mean = try block.mean()
   if block.count >= min_block_readings and block.is_within(scatter_at(mean)) { mean } else { none }
 }
