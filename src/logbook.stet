@@ -7,35 +7,50 @@ pub data Entry { name: Text, flight: Flight }
 
 pub data Logbook { entries: List<Entry> = [], problems: List<Text> = [] }
 
-pub fn Logbook.of(take summaries: List<Summary>) -> Logbook {
-  summaries.sort_by(summary => summary.name[..])
-  var book = Logbook {}, entries = List<Entry>()
-  for summary in take summaries {
-    for problem in summary.problems { book.problems.push("{summary.name}: {problem}") }
-    if summary.flight is some(flown) { entries.push(Entry { name: summary.name, flight: flown }) }
+// The flights and problems of the logs that have been read, in the order of the logs' names.
+pub data Pile { entries: List<Entry> = [], problems: List<Text> = [] }
+
+pub fn Pile.add(edit self, take summary: Summary) {
+  Summary { name, flight: found, problems } = take summary
+  for problem in problems { @problems.push("{name}: {problem}") }
+  if take found is some(flown) { @entries.push(Entry { name, flight: flown }) }
+}
+
+pub fn Pile.append(edit self, take more: Pile) {
+  @entries.append(take more.entries)
+  @problems.append(take more.problems)
+}
+
+pub fn Logbook.of(take pile: Pile) -> Logbook {
+  var book = Logbook { entries: take pile.entries, problems: take pile.problems }, kept: Size = 0
+  if not book.entries.is_sorted_by(flying_order) { book.entries.sort_by(flying_order) }
+  for at in 0..book.entries.size {
+    if kept < at { book.entries.swap(kept, at) }
+    if admit(book.entries[..kept], edit book.entries[kept], edit book.problems) { kept += 1 }
   }
 
-  entries.sort_by(entry => (entry.flight.start, -entry.flight.seconds))
-  for entry in take entries { book.add(entry) }
+  book.entries.truncate(kept)
   book
 }
 
+fn flying_order(entry: Entry) -> (Moment, Int) { (entry.flight.start, -entry.flight.seconds) }
+
 // A monitor is often downloaded twice, and its flights mustn't then count twice. A copy that
 // differs may have violations that the first one lacks, so it only loses its cruises.
-fn Logbook.add(edit self, take entry: Entry) {
-  if @entries.last() is some(last) and last.flight == entry.flight {
-    @problems.push("{entry.name}: it repeats {last.name}, so it's left out")
-    return
+fn admit(earlier: [Entry], edit entry: Entry, edit problems: List<Text>) -> Bool {
+  if earlier.last() is some(last) and last.flight == entry.flight {
+    problems.push("{entry.name}: it repeats {last.name}, so it's left out")
+    return false
   }
 
   if not entry.flight.cruises.is_empty()
-      and @entries.last_where(earlier => not earlier.flight.cruises.is_empty()) is some(previous)
+      and earlier.last_where(other => not other.flight.cruises.is_empty()) is some(previous)
       and cruises_overlap(previous.flight, entry.flight) {
-    @problems.push("{entry.name}: it overlaps {previous.name}, so it's left out of the trends")
+    problems.push("{entry.name}: it overlaps {previous.name}, so it's left out of the trends")
     entry.flight.cruises.clear()
   }
 
-  @entries.push(entry)
+  true
 }
 
 fn cruises_overlap(a: Flight, b: Flight) -> Bool {

@@ -1,10 +1,10 @@
-// The command. This is the only module that reads files or prints.
+// The command. Only this module prints, and only it and log_files read files.
 import cli
 import cores
 import io
 import system
-import ./flight { Summarizer, Summary }
 import ./limits { Limit }
+import ./log_files { NoLogs }
 import ./logbook { Logbook }
 import ./replacements { Replacement }
 import ./report { Report }
@@ -42,70 +42,6 @@ fn read_replacements(named: cli.File?) -> List<Replacement> {
   replacements.parse(text) catch e { fail BadInput { message: "{file.text()}: {e}" } }
 }
 
-data LogFile { name: Text, path: Path }
-
-// Returns the file itself, or else the CSV files in the folder and those below it.
-fn find_logs(named: cli.File) -> List<LogFile> {
-  path = named.path()
-  if io.stat(path)?.kind != :folder { return [LogFile { name: named.text(), path }] }
-
-  var logs = List<LogFile>()
-  for entry in io.walk(path, _ => true) {
-    if entry.stat.kind is :folder or not entry.name.lower_ascii().ends_with(".csv") { continue }
-    logs.push(LogFile {
-      name: "{named.text().trim_suffix("/")}/{entry.name}",
-      path: path.inside(entry.name) else panic("a walk stays inside its folder"),
-    })
-  }
-
-  if logs.is_empty() {
-    fail BadInput { message: "{named.text()}: it has no .csv files" }
-  }
-
-  logs
-}
-
-fn read_log(edit summarizer: Summarizer, log: LogFile) -> Summary {
-  file = io.open(log.path)
-  before = file.stat()
-  if before.kind is :file and before.size > 0 {
-    summary = summarizer.summarize_chunks(log.name, (at, edit into) => {
-      file.read_at(at, edit into.first_items(before.size - at))
-    })
-
-    if file.stat() == before { return summary }
-  }
-
-  // This copes with a pipe, and with a file that's being changed.
-  summarizer.summarize(log.name, file.read_all())
-}
-
-fn read_logs(files: [LogFile], all_limits: [Limit]) -> List<Summary> {
-  var summaries = List<Summary>()
-  by_batch = cores.map(batches(files.size, cores.count()), ((first, end)) => {
-    var summarizer = Summarizer(all_limits)
-    files[first..end].map(file => read_log(edit summarizer, file) catch e {
-      Summary { name: file.name, problems: ["{e.reason}"] }
-    })
-  })
-
-  for batch in take by_batch { summaries.append(batch) }
-  summaries
-}
-
-// Each batch pays for a Summarizer, so they start large. They shrink so that the cores end
-// together.
-fn batches(count: Size, core_count: Int) -> List<(Size, Size)> {
-  var bounds = List<(Size, Size)>(), first: Size = 0
-  while first < count {
-    end = first + (count - first).ceil_div(4 * core_count)
-    bounds.push((first, end))
-    first = end
-  }
-
-  bounds
-}
-
 // One core prints while the others write the next parts.
 fn print(written: Report) {
   _ = cores.fold(
@@ -120,9 +56,7 @@ fn print(written: Report) {
 fn run(options: Options) -> u8 {
   all_limits = read_limits(options.limits)
   record = read_replacements(options.replacements)
-  var files = List<LogFile>()
-  for named in options.logs { files.append(find_logs(named)) }
-  book = Logbook.of(read_logs(files, all_limits))
+  book = Logbook.of(log_files.read_all(log_files.find(options.logs), options.logs, all_limits))
 
   written = Report(book, record, options.flights)
   print(written) catch e { return stop(exit_output_lost, "the report was lost: {e}") }
@@ -140,6 +74,7 @@ fn main() -> u8 {
   run(options) catch e {
     match e {
       BadInput(bad) => stop(exit_bad_input, bad.message)
+      NoLogs(empty) => stop(exit_bad_input, "{empty.folder}: it has no .csv files")
       io.Error(error) => stop(exit_bad_input, error.unquoted())
     }
   }

@@ -15,3 +15,14 @@ expect_exit() {
 expect_exit 238 0
 expect_exit 239 1
 expect_exit hot 2
+
+# A folder may be named through a link, but a link that leads out of it is only reported.
+mkdir -p logs/more.csv
+printf 'time,rpm,map,oat,altitude,airspeed,cht1\n2026-03-01T00:00:00Z,900,12,40,600,0,250\n' > outside.csv
+sed 's/250$/240/' outside.csv > logs/more.csv/a.csv
+ln -s ../outside.csv logs/link.csv
+ln -s logs linked
+code=0
+"$PROGRAM" --limits limits.csv linked > out || code=$?
+[ "$code" = 2 ] && grep -q ' 240 .* linked/more.csv/a.csv$' out && grep -q '^  linked/link.csv: ' out &&
+  ! grep -q ' 250 ' out || { echo "the folder was misread, with exit code $code"; cat out; exit 1; }

@@ -1,0 +1,119 @@
+// Finds the logs that the command line names, and reads them on all cores.
+import cli
+import cores
+import file_trees
+import io
+import system
+import ./flight { Summarizer, Summary }
+import ./limits { Limit }
+import ./logbook { Pile }
+
+const max_batch_size = 128
+
+// `argument` is the one that it came from. If that's a folder, the name from `inside_at` on is its
+// path there.
+pub data LogFile { name: Text, argument: u32, inside_at: u32? }
+
+pub type NoLogs { pub folder: Text }
+
+// Returns each file that's named, and the CSV files in and below each folder, sorted by name.
+pub fn find(arguments: [cli.File]) -> List<LogFile> {
+  var logs = List<LogFile>()
+  for argument, named in arguments {
+    if io.stat(named.path())?.kind != :folder {
+      logs.push(LogFile { name: named.text(), argument: u32(argument), inside_at: none })
+      continue
+    }
+
+    (prefix, count_before) = ("{named.text().trim_suffix("/")}/", logs.size)
+    each_file_below(named.path(), name => if name.ends_with_no_case_ascii(".csv") {
+      logs.push(LogFile {
+        name: prefix + name,
+        argument: u32(argument),
+        inside_at: u32(prefix.size),
+      })
+    })
+
+    if logs.size == count_before { fail NoLogs { folder: named.text() } }
+  }
+
+  if not logs.is_sorted_by(log => log.name[..]) { logs.sort_by(log => log.name[..]) }
+  logs
+}
+
+// Unlike io.walk, this doesn't look up each file, which would keep the other cores waiting.
+fn each_file_below(folder: Path, f: fn(Str)) {
+  var is_first_in_folder = true
+  file_trees.walk_in(io.Folder.open_to_read(folder), entry => {
+    if entry.event is :failed(reason) { fail file_trees.error_at(entry, reason) }
+    :found(kind) = entry.event else return :enter
+    if kind is not :folder {
+      // A folder may let its names be listed, and not looked up.
+      if is_first_in_folder { _ = file_trees.metadata_of(entry) }
+      f(system.decode_file_name(entry.relative_path))
+    }
+
+    is_first_in_folder = kind is :folder
+    :enter
+  }) catch e {
+    _ = io.walk(folder, _ => true)  // Its failure names the folder that's at fault.
+    fail e
+  }
+}
+
+pub fn read_all(logs: [LogFile], arguments: [cli.File], all_limits: [Limit]) -> Pile {
+  var pile = Pile {}
+  pile.entries.reserve_exact(logs.size)
+  cores.fold(
+    batches(logs.size, cores.count()),
+    :in_order,
+    pile,
+    ((first, end)) => read_batch(logs[first..end], arguments, all_limits),
+    (edit whole, take batch) => whole.append(batch),
+  )
+}
+
+// Each batch pays for a Summarizer, so they start large. They shrink so that the cores end
+// together.
+fn batches(count: Size, core_count: Int) -> List<(Size, Size)> {
+  var bounds = List<(Size, Size)>(), first: Size = 0
+  while first < count {
+    end = first + min((count - first).ceil_div(2 * core_count), max_batch_size)
+    bounds.push((first, end))
+    first = end
+  }
+
+  bounds
+}
+
+fn read_batch(logs: [LogFile], arguments: [cli.File], all_limits: [Limit]) -> Pile {
+  var summarizer = Summarizer(all_limits), pile = Pile {}
+  for log in logs {
+    pile.add(read_log(edit summarizer, log.name, path_of(log, arguments)) catch e {
+      Summary { name: log.name, problems: ["{e.reason}"] }
+    })
+  }
+
+  pile
+}
+
+fn path_of(log: LogFile, arguments: [cli.File]) -> Path {
+  path = arguments[log.argument].path()
+  inside_at = log.inside_at else return path
+  path.inside(log.name[inside_at..]) else panic("a walk stays inside its folder")
+}
+
+fn read_log(edit summarizer: Summarizer, name: Str, path: Path) -> Summary {
+  file = io.open(path)
+  before = file.stat()
+  if before.kind is :file and before.size > 0 {
+    summary = summarizer.summarize_chunks(name, (at, edit into) => {
+      file.read_at(at, edit into.first_items(before.size - at))
+    })
+
+    if file.stat() == before { return summary }
+  }
+
+  // This copes with a pipe, and with a file that's being changed.
+  summarizer.summarize(name, file.read_all())
+}
