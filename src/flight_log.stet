@@ -53,7 +53,18 @@ pub data Rows {
   samples: List<i32>,  // A row after a row.
 }
 
-pub fn Rows.sample(self, row: Size, column: Size) -> Sample { @samples[row * @width + column] }
+// Past the last row, it has `missing`.
+pub inline fn Rows.column(self, column: Size) -> [i32; block_seconds] {
+  require column < @width, block_seconds * @width <= @samples.size, @size <= block_seconds
+
+  var samples = [i32(0); block_seconds]
+  for row in 0..block_seconds { samples[row] = @samples[row * @width + column] }
+  for row in 0..block_seconds {
+    samples[row] = if i32(row) < i32(@size) { samples[row] } else { missing }
+  }
+
+  samples
+}
 
 // Reads the logs that have one header, one after another.
 pub type Reader {

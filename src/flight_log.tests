@@ -12,7 +12,8 @@ fn read_log(text: [u8]) -> Log {
 
 fn gather(rows: Rows, edit columns: [Column]) {
   for column in 0..columns.size {
-    for row in 0..rows.size { columns[column].samples.push(rows.sample(row, column)) }
+    samples = rows.column(column)
+    for row in 0..rows.size { columns[column].samples.push(samples[row]) }
   }
 }
 

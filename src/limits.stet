@@ -3,11 +3,12 @@
 // This looks at every row of a log, and knows nothing about phases of flight.
 import csv
 import masks
-import ./blocks { Band, block_seconds, lanes }
+import cpu/simd512
+import ./blocks { Band, lanes }
 import ./findings { Check, Findings, Violation }
 import ./flight_log { Rows }
 import ./probe { Probe }
-import ./reading { Reading, Sample }
+import ./reading { Reading }
 import ./runs { Run }
 
 // `channel` is a column's name, or else cht or egt for that probe on every cylinder.
@@ -36,6 +37,7 @@ pub type Checker {
   violations: List<Violation> = [],
   latest: List<Latest?>,  // For each check.
   row: Size = 0,
+  block_runs: List<Run> = [],  // Scratch space.
 }
 
 // Where a check's latest violation is in the list, and the row after it.
@@ -76,15 +78,16 @@ pub simd fn Checker.add(edit self, rows: Rows, bands: [Band]) {
   @row += rows.size
 }
 
-fn Checker.check_column(edit self, rows: Rows, column: Size, highest: i32) {
-  var samples: [Sample; block_seconds] = [0; block_seconds]
-  for row in 0..rows.size { samples[row] = rows.sample(row, column) }
+simd fn Checker.check_column(edit self, rows: Rows, column: Size, highest: i32) {
+  simd512.enable()
+  samples = rows.column(column)
   for check in @first_checks[column]..@first_checks[column + 1] {
     maximum = @checks.value[check].maximum
     if highest <= maximum { continue }
-    for run in runs.over(samples[..rows.size], maximum) {
-      peak = samples[run.first..run.end].max() else panic("a run is never empty")
-      @add_run(rows, check, run, peak)
+    runs.find_over(samples, maximum, edit @block_runs)
+    for at in 0..@block_runs.size {
+      run = @block_runs[at]
+      @add_run(rows, check, run, run.peak(samples))
     }
   }
 }

@@ -35,3 +35,17 @@ test "a violation ends at a gap in the log, or in the readings" {
     ],
   }
 }
+
+test "a run is found wherever it falls among the blocks" {
+  rpm_limit = parse("channel,limit\nrpm,0\n")
+  times: List<Text> = List.filled_by(100, second => "{at(second)}")
+  for first in 0..100 {
+    for size in [1, 2, 32, 33] {
+      end = min(first + size, 100)
+      var text = "time,rpm\n"
+      for second, time in times { text.add("{time},{Int(first <= second < end)}\n") }
+      expect unpacked(flight_of(text, rpm_limit).findings).violations
+        == [Violation { start: at(first), check: 0, seconds: end - first, peak: 100 }]
+    }
+  }
+}

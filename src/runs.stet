@@ -1,24 +1,27 @@
-// Finds where a column is over a limit.
-import ./reading { Reading, Sample, missing }
+// Finds where a block of a column is over a limit.
+import masks
+import ./blocks { block_seconds }
+import ./reading { Reading }
 
-const lanes = 32
+pub type Samples = [i32; block_seconds]
 
 // The samples from `first` up to `end`.
 pub data Run { first: Size, end: Size }
 
-// Returns each unbroken run of samples that are over the limit, in order.
-pub fn over(samples: [Sample], limit: Reading) -> List<Run> {
+// Sets `runs` to each unbroken run of samples that are over the limit, in order.
+pub inline fn find_over(samples: Samples, limit: Reading, edit runs: List<Run>) {
   // The runs add up to what a plain scan counts.
-  claim result.sum(run => run.end - run.first) == samples.count(sample => sample > limit)
+  tested claim runs.sum(run => run.end - run.first) == samples.count(sample => sample > limit)
 
   // No sample that's over the limit goes unreported, and no other is blamed.
-  claim every at, sample in samples {
-    if sample > limit { is_covered(result, at) }
+  tested claim every at, sample in samples {
+    if sample > limit { is_covered(runs, at) }
   }
 
-  claim every run in result { is_whole_run(samples, limit, run) }
+  tested claim every run in runs { is_whole_run(samples, limit, run) }
 
-  var runs = List<Run>(), done: Size = 0
+  runs.clear()
+  var done: Size = 0
   while done < samples.size {
     invariant runs.sum(run => run.end - run.first)
       == samples[..done].count(sample => sample > limit)
@@ -29,8 +32,6 @@ pub fn over(samples: [Sample], limit: Reading) -> List<Run> {
     done = next_within(samples, limit, first)
     if first < done { runs.push(Run { first, end: done }) }
   }
-
-  runs
 }
 
 spec fn is_covered(runs: [Run], at: Int) -> Bool {
@@ -38,39 +39,42 @@ spec fn is_covered(runs: [Run], at: Int) -> Bool {
 }
 
 // Whether all of the run is over the limit, and the samples on each side of it aren't.
-spec fn is_whole_run(samples: [Sample], limit: Reading, run: Run) -> Bool {
+spec fn is_whole_run(samples: Samples, limit: Reading, run: Run) -> Bool {
   run.first < run.end <= samples.size
     and (every at in run.first..run.end { samples[at] > limit })
     and (run.first == 0 or samples[run.first - 1] <= limit)
     and (run.end == samples.size or samples[run.end] <= limit)
 }
 
-// Nearly every sample is within its limit, so this passes over a vector of them at a time.
-simd fn next_over(samples: [Sample], limit: Reading, from: Size) -> Size {
+inline fn next_over(samples: Samples, limit: Reading, from: Size) -> Size {
   require from <= samples.size
-  claim from <= result <= samples.size
-  claim every at in from..result { samples[at] <= limit }
-  claim result == samples.size or samples[result] > limit
+  tested claim from <= result <= samples.size
+  tested claim every at in from..result { samples[at] <= limit }
+  tested claim result == samples.size or samples[result] > limit
 
-  var at = from
-  while at + lanes <= samples.size {
-    var peak = i32(missing)
-    for lane in 0..lanes { peak = max(peak, samples[at + lane]) }
-    if peak > limit { break }
-    at += lanes
-  }
-
-  while at < samples.size and samples[at] <= limit { at += 1 }
-  at
+  over = masks.bitmask_x32(at => (i32(at) >= i32(from)) & (samples[at] > limit))
+  min(masks.first_set_bit(over), samples.size)
 }
 
-fn next_within(samples: [Sample], limit: Reading, from: Size) -> Size {
+inline fn next_within(samples: Samples, limit: Reading, from: Size) -> Size {
   require from <= samples.size
-  claim from <= result <= samples.size
-  claim every at in from..result { samples[at] > limit }
-  claim result == samples.size or samples[result] <= limit
+  tested claim from <= result <= samples.size
+  tested claim every at in from..result { samples[at] > limit }
+  tested claim result == samples.size or samples[result] <= limit
 
-  var at = from
-  while at < samples.size and samples[at] > limit { at += 1 }
-  at
+  within = masks.bitmask_x32(at => (i32(at) >= i32(from)) & (samples[at] <= limit))
+  min(masks.first_set_bit(within), samples.size)
+}
+
+pub inline fn Run.peak(self, samples: Samples) -> i32 {
+  require @first < @end <= samples.size
+
+  (first, end) = (i32(@first), i32(@end))
+  var peak = i32.min_value()
+  for at in 0..block_seconds {
+    peak =
+      max(peak, if (i32(at) >= first) & (i32(at) < end) { samples[at] } else { i32.min_value() })
+  }
+
+  peak
 }

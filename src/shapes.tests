@@ -9,7 +9,7 @@ fn samples_taken(lines: [Str]) -> List<Sample> {
   var shapes = Shapes(), clock = RowClock.after("{Moment.epoch()}", Moment.epoch())
   var rows = Rows { width: 2 * lanes, samples: List.filled(block_seconds * 2 * lanes, i32(0)) }
   _ = shapes.read(layout, text + " ".repeat(window), 0, text.size, edit clock, edit rows)
-  List.filled_by(2 * rows.size, at => rows.sample(at / 2, at % 2))
+  List.filled_by(2 * rows.size, at => rows.column(at % 2)[at / 2])
 }
 
 test "ordinary rows don't need the plain reader" {
