@@ -75,6 +75,7 @@ pub type Reader {
   rows: Rows,
   clock: RowClock = RowClock {},
   shapes: Shapes,
+  unusual_lines: Size = 0,  // How many have come since the last ordinary one.
 }
 
 // It will read the columns that `is_wanted` accepts, by their names in lower case. The rest may
@@ -95,7 +96,7 @@ pub fn Reader.new(header: [u8], is_wanted: fn(Str) -> Bool) -> Reader {
 
 pub fn Reader.begin_log(edit self) {
   (@outline, @line, @clock) = (Outline {}, 1, RowClock {})
-  @rows.size = 0
+  (@rows.size, @unusual_lines) = (0, 0)
 }
 
 // Reads the whole lines in text[from..end], and passes on each block that they complete.
@@ -122,10 +123,16 @@ pub fn Reader.end_block(edit self, on_block: fn(Rows)) {
 
 // Returns where it stopped, which is at the end of the block if no line is unusual.
 fn Reader.add_ordinary_lines(edit self, text: [u8], from: Size, end: Size) -> Size {
+  // Where no line is ordinary, trying each one would double the time.
+  if @unusual_lines > 4 and @unusual_lines % 32 != 0 { return from }
+
   before = @rows.size
   at = @shapes.read(@layout, text, from, end, edit @clock, edit @rows)
+  if at == from { return from }
+
   @line += @rows.size - before
-  if @rows.size > before { @outline.count_rows(@rows.size - before) }
+  @outline.count_rows(@rows.size - before)
+  @unusual_lines = 0
   at
 }
 
@@ -138,6 +145,7 @@ fn Reader.add_line(
   on_block: fn(Rows),
 ) -> Size {
   @line += 1
+  @unusual_lines += 1
   if split_unquoted(text, at, edit starts) {
     @add_row(text, starts, on_block)
     return starts[starts.size - 1]

@@ -13,6 +13,8 @@ const exit_findings = 1
 const exit_bad_input = 2
 const exit_output_lost = 3
 
+const min_parts_for_threads = 16
+
 // Lists the drifting cylinders, suspect probes and limit violations in an engine's flight logs.
 // Each LOG is one flight's CSV file, or a folder of them.
 data Options {
@@ -44,6 +46,10 @@ fn read_replacements(named: cli.File?) -> List<Replacement> {
 
 // One core prints while the others write the next parts.
 fn print(written: Report) {
+  if written.parts.size < min_parts_for_threads {
+    return io.write_stdout(written.parts.flat_map(part => written.write(part)))
+  }
+
   _ = cores.fold(
     written.parts,
     :in_order,

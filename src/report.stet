@@ -13,7 +13,10 @@ import ./trend_report
 import ./violation_table { ViolationTable }
 
 // A long table is written in pages of about this many lines.
-const page_lines = 1000
+const page_lines = 600
+
+// Fewer than this are followed in less time than it takes to start a thread.
+const min_flights_for_threads = 200
 
 // The report is its parts, in order. Each can be written by itself, on any core.
 pub type Report {
@@ -33,7 +36,12 @@ pub type Part =
 
 pub fn Report.new(take book: Logbook, record: [Replacement], lists_flights: Bool) -> Report {
   probes = book.probes()
-  trends = parallel.map(probes, sensor => trend.follow(sensor, book.entries, record, lists_flights))
+  trends = if book.entries.size < min_flights_for_threads {
+    probes.map(sensor => trend.follow(sensor, book.entries, record, lists_flights))
+  } else {
+    parallel.map(probes, sensor => trend.follow(sensor, book.entries, record, lists_flights))
+  }
+
   (drifting, suspect) =
     (trend_report.drifting_cylinders(trends), trend_report.suspect_probes(trends))
   exposures = book.exposures()
