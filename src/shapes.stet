@@ -147,6 +147,8 @@ inline fn Shape.read_pair(
 
   for row in 0..most {
     at = row * @size
+    text.prefetch(at + 16 * window)
+    text.prefetch(at + 17 * window)
     (a_values, b_values) = (a.values(text, at), b.values(text, at))
     if (a.misfits(a_values) | b.misfits(b_values)) != 0 { return row }
     if not clock.is_on_time(row, text, at + @time_offset) { return row }

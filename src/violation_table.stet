@@ -68,7 +68,9 @@ fn paginate(entries: [Entry], order: [(Moment, Size)], page_lines: Size) -> List
   for (_, at) in order {
     extent = entries[at].flight.findings.extent() else panic("it has a violation")
     overlaps = latest is some(last) and extent.first <= last
-    if not overlaps and (pages.last()?.lines else page_lines) >= page_lines { pages.push(Page {}) }
+    if not overlaps and (pages.last()?.lines else page_lines) + extent.count > page_lines {
+      pages.push(Page {})
+    }
 
     edit page = pages[pages.size - 1]
     page.entries.push(at)
