@@ -66,25 +66,36 @@ pub fn Baseline.usual(self, conditions: Conditions) -> Usual? {
 
 simd fn Baseline.similar_to(self, conditions: Conditions) -> List<Observation> {
   // Only comparable cruises are chosen, and no flight gets two votes.
-  tested claim every seen in result { are_comparable(seen.conditions, conditions) }
-  tested claim every at, seen in result {
+  claim every seen in result { are_comparable(seen.conditions, conditions) }
+  claim every at, seen in result {
     every earlier in result[..at] { earlier.flight != seen.flight }
   }
 
   // None that's similar is passed over while there's room for its flight.
-  tested claim result.size == 5 or every page in @pages {
-    every at in 0..page.size {
-      if are_comparable(page.conditions(at), conditions) {
-        any chosen in result { chosen.flight == page.flights[at] }
-      }
-    }
-  }
+  claim result.size == 5 or every page in @pages { has_voted(page, page.size, conditions, result) }
 
   var similar = List<Observation>()
   similar.reserve(full_flights)
-  for page in @pages {
-    var found = masks.bitmask_x64(at => are_similar(page.conditions(at), conditions))
+  for number, page in @pages {
+    invariant every seen in similar { are_comparable(seen.conditions, conditions) }
+    invariant every earlier in @pages[..number] {
+      has_voted(earlier, earlier.size, conditions, similar)
+    }
+
+    var found = page.similar_mask(conditions)
     while masks.first_set_bit(found) < page.size {
+      invariant every at in 0..page_size {
+        has_bit(found, at)
+          == (at >= masks.first_set_bit(found) and are_comparable(page.conditions(at), conditions))
+      }
+
+      invariant every seen in similar { are_comparable(seen.conditions, conditions) }
+      invariant every earlier in @pages[..number] {
+        has_voted(earlier, earlier.size, conditions, similar)
+      }
+
+      invariant has_voted(page, masks.first_set_bit(found), conditions, similar)
+
       seen = page.observation(masks.first_set_bit(found))
       found = masks.clear_first_set_bit(found)
       if similar.any(chosen => chosen.flight == seen.flight) { continue }
@@ -94,6 +105,23 @@ simd fn Baseline.similar_to(self, conditions: Conditions) -> List<Observation> {
   }
 
   similar
+}
+
+// Whether each similar flight among a page's first `count` has been chosen.
+spec fn has_voted(page: Page, count: Int, conditions: Conditions, chosen: [Observation]) -> Bool {
+  every at in 0..page_size {
+    if at < count and are_comparable(page.conditions(at), conditions) {
+      any seen in chosen { seen.flight == page.flights[at] }
+    }
+  }
+}
+
+inline fn Page.similar_mask(self, conditions: Conditions) -> u64 {
+  claim every at in 0..page_size {
+    has_bit(result, at) == are_comparable(@conditions(at), conditions)
+  }
+
+  masks.bitmask_x64(at => are_similar(@conditions(at), conditions))
 }
 
 // Within 50 rpm, 1 inHg and 4 °C, in hundredths. This is kept apart from the code that it checks.

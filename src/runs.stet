@@ -11,14 +11,14 @@ pub data Run { first: Size, end: Size }
 // Sets `runs` to each unbroken run of samples that are over the limit, in order.
 pub inline fn find_over(samples: Samples, limit: Reading, edit runs: List<Run>) {
   // The runs add up to what a plain scan counts.
-  tested claim runs.sum(run => run.end - run.first) == samples.count(sample => sample > limit)
+  claim runs.sum(run => run.end - run.first) == samples.count(sample => sample > limit)
 
   // No sample that's over the limit goes unreported, and no other is blamed.
-  tested claim every at, sample in samples {
+  claim every at, sample in samples {
     if sample > limit { is_covered(runs, at) }
   }
 
-  tested claim every run in runs { is_whole_run(samples, limit, run) }
+  claim every run in runs { is_whole_run(samples, limit, run) }
 
   runs.clear()
   var done: Size = 0
@@ -29,7 +29,11 @@ pub inline fn find_over(samples: Samples, limit: Reading, edit runs: List<Run>) 
     invariant done == 0 or done == samples.size or samples[done] <= limit
 
     first = next_over(samples, limit, done)
+    prove samples[..first].count(sample => sample > limit)
+      == samples[..done].count(sample => sample > limit)
     done = next_within(samples, limit, first)
+    prove samples[..done].count(sample => sample > limit)
+      == samples[..first].count(sample => sample > limit) + done - first
     if first < done { runs.push(Run { first, end: done }) }
   }
 }
@@ -48,9 +52,9 @@ spec fn is_whole_run(samples: Samples, limit: Reading, run: Run) -> Bool {
 
 inline fn next_over(samples: Samples, limit: Reading, from: Size) -> Size {
   require from <= samples.size
-  tested claim from <= result <= samples.size
-  tested claim every at in from..result { samples[at] <= limit }
-  tested claim result == samples.size or samples[result] > limit
+  claim from <= result <= samples.size
+  claim every at in from..result { samples[at] <= limit }
+  claim result == samples.size or samples[result] > limit
 
   over = masks.bitmask_x32(at => (i32(at) >= i32(from)) & (samples[at] > limit))
   min(masks.first_set_bit(over), samples.size)
@@ -58,9 +62,9 @@ inline fn next_over(samples: Samples, limit: Reading, from: Size) -> Size {
 
 inline fn next_within(samples: Samples, limit: Reading, from: Size) -> Size {
   require from <= samples.size
-  tested claim from <= result <= samples.size
-  tested claim every at in from..result { samples[at] > limit }
-  tested claim result == samples.size or samples[result] <= limit
+  claim from <= result <= samples.size
+  claim every at in from..result { samples[at] > limit }
+  claim result == samples.size or samples[result] <= limit
 
   within = masks.bitmask_x32(at => (i32(at) >= i32(from)) & (samples[at] <= limit))
   min(masks.first_set_bit(within), samples.size)
