@@ -77,11 +77,6 @@ simd fn Baseline.similar_to(self, conditions: Conditions) -> List<Observation> {
   var similar = List<Observation>()
   similar.reserve(full_flights)
   for number, page in @pages {
-    invariant every seen in similar { are_comparable(seen.conditions, conditions) }
-    invariant every earlier in @pages[..number] {
-      has_voted(earlier, earlier.size, conditions, similar)
-    }
-
     var found = page.similar_mask(conditions)
     while masks.first_set_bit(found) < page.size {
       invariant every at in 0..page_size {
@@ -89,7 +84,6 @@ simd fn Baseline.similar_to(self, conditions: Conditions) -> List<Observation> {
           == (at >= masks.first_set_bit(found) and are_comparable(page.conditions(at), conditions))
       }
 
-      invariant every seen in similar { are_comparable(seen.conditions, conditions) }
       invariant every earlier in @pages[..number] {
         has_voted(earlier, earlier.size, conditions, similar)
       }

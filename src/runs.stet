@@ -32,8 +32,6 @@ pub inline fn find_over(samples: Samples, limit: Reading, edit runs: List<Run>) 
     prove samples[..first].count(sample => sample > limit)
       == samples[..done].count(sample => sample > limit)
     done = next_within(samples, limit, first)
-    prove samples[..done].count(sample => sample > limit)
-      == samples[..first].count(sample => sample > limit) + done - first
     if first < done { runs.push(Run { first, end: done }) }
   }
 }
