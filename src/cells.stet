@@ -1,6 +1,5 @@
 // Writes the numbers and times of the report's long tables straight into their lines. They look
 // just as layout.stet has them.
-import arrays
 import time
 import ./reading { digit_count, exact_size }
 
@@ -69,7 +68,7 @@ inline fn write_exact(edit line: [u8], end: Size, hundredths: u64) -> Int {
   write_digits(edit line, point, hundredths / 100)
 }
 
-const two_digits: [u16; 60] = arrays.filled_by(number => number.zero_pad(2).bytes.load_le16(0))
+const two_digits: List<u16> = List.filled_by(60, number => number.zero_pad(2).bytes.load_le16(0))
 
 inline fn write_minutes_and_seconds(edit out: [u8], seconds: u64) {
   require out.size == 6

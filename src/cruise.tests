@@ -11,7 +11,7 @@ test "cruise leaves out the taxi, the climb, the time to settle and the descent"
   [found] = cruises_in(hop(0, (_, _, usual) => usual)) else panic("expected one cruise")
   expect found.start.seconds() == 384 and found.seconds == 384
   expect found.conditions == Conditions { rpm: 230_000, map: 2300, oat: 2000 }
-  expect found.figures.probes.value.map(sensor => found.figures.of(sensor)?.mean)
+  expect List.filled_by(found.figures.probes.size, at => found.figures.get(at).mean)
     == [19_000, 19_500, 76_000, 77_000, 5400]
 }
 
@@ -63,7 +63,12 @@ test "a cruise doesn't span a gap in the log" {
 
 fn faults_in(text: Str) -> List<Text> {
   figures = cruises_in(text)[0].figures
-  figures.probes.value.filter_map(sensor => "{sensor} {(try figures.of(sensor)?.fault).name}")
+  var named = List<Text>()
+  for at, sensor in figures.probes.value {
+    if figures.get(at).fault is some(fault) { named.push("{sensor} {fault.name}") }
+  }
+
+  named
 }
 
 test "a probe that's constant in cruise, but follows the power, is sound" {

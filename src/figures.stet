@@ -46,13 +46,10 @@ pub inline fn Figures.get(self, at: Size) -> Figure {
   }
 }
 
-pub fn Figures.of(self, sensor: Probe) -> Figure? { @get(try @probes.value.find(sensor)) }
-
 test "a figure reads back" (mean: reading.Reading, count: u8, fault: Fault?) {
   total = Total { count, sum: Int(mean) * count }
   figures = Figures(Frozen.of([probe.fuel_flow]), 256, [(total, fault)])
-  expect figures.of(probe.fuel_flow) == Figure { mean: total.mean(), fault }
-  expect figures.of(Probe { kind: :cht, cylinder: 1 }) is none
+  expect figures.get(0) == Figure { mean: total.mean(), fault }
 }
 
 test "different totals with the same mean aren't equal" {

@@ -2,7 +2,6 @@
 //
 // For ten minutes at a stretch, times such as 2026-09-19T12:03:10.25+09:30 only differ in the four
 // bytes "3:10", and in a fraction that's dropped anyway.
-import arrays
 import time
 
 const period = 600
@@ -11,8 +10,16 @@ const max_zone_size = "+09:30".size
 const digits = ascii_set("0123456789")
 
 // The four bytes, at each second of a period.
-const ticks: [u32; period] =
-  arrays.filled_by(second => "{second / 60}:{(second % 60).zero_pad(2)}".bytes.load_le32(0))
+const ticks: [u32; period] = all_ticks()
+
+fn all_ticks() -> [u32; period] {
+  var words = [u32(0); period]
+  for second in 0..period {
+    words[second] = "{second / 60}:{(second % 60).zero_pad(2)}".bytes.load_le32(0)
+  }
+
+  words
+}
 
 // A time in the year 9999 that's west of Greenwich may be out of range.
 const last_safe_second = 253_402_300_799 - period

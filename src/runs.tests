@@ -1,9 +1,10 @@
-import arrays
 import ./reading { missing }
 
 fn over(samples: [i32], limit: Reading) -> List<Run> {
   var runs: List<Run> = [Run { first: 7, end: 8 }]
-  find_over(arrays.filled_by(at => samples.get(at) else missing), limit, edit runs)
+  var padded: Samples = [missing; block_seconds]
+  padded[..samples.size].copy_from(samples)
+  find_over(padded, limit, edit runs)
   runs
 }
 
