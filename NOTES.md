@@ -24,7 +24,7 @@
 - A steady block needs 24 of its 32 readings from each gauge.
 - Flights are ordered by their times and not their names. A flight isn't dated by rows that come after its longest unbroken stretch in time, or more than a day before it.
 - A log that repeats the one before it is left out. One whose cruise overlaps the previous flight's is left out of the trends, though its violations and totals count. Both are reported.
-- A flight's longest cruise that has a baseline gives its departure.
+- A flight's longest cruise that has a baseline gives its departure. Flights that start in the same second show the same departures in `--flights`.
 - A probe's baseline learns nothing while it's drifting, so only flights in known conditions, or a replacement, can clear a drift.
 - A replacement clears the probe's faults too, even if it's dated after the last flight. One for a probe that no cruise has is reported.
 - Fuel is totaled over all phases of flight, from the seconds that have a reading. A drift in fuel flow is listed as cylinder "all".

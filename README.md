@@ -74,13 +74,22 @@ A departure can't include drift from before such conditions were first flown. Th
 
 ## What's proved, and what's only tested
 Proved:
-- In an unbroken series of readings, the runs found over a limit add up to exactly what a plain scan counts. Every reading over the limit is in a run, and no other is.
+- In a block of 32 readings, the runs found over a limit add up to exactly what a plain scan counts. Every reading over the limit is in a run, and no other is. Passing over blocks whose peak is within the limit, and joining runs across blocks, are only tested.
 - No block that was judged unsteady is in a cruise, in the two blocks before it, or in the one after it.
 - The flights picked from a baseline are within the bounds above, none is picked twice, and no similar one is passed over unless five are picked.
 - The time at which a probe's history starts is its own latest replacement, whatever is recorded for other probes. The cruises picked for it start no earlier.
 - A temperature isn't called drifting unless three of its last five departures reach 10 °C, and a head always is if its last three are 10 °C or more high.
 
-Everything around those is only tested: reading the files, the vector variances, judging a block steady or a probe suspect, working out departures, and writing the report. The fast number parser and the vector code are compared with plain versions. test/season.sh compares the built program's seconds over each limit with a scan by awk. All of the test logs are made up, so the thresholds haven't met a real engine. Remaining indexes and sums are checked at run time.
+Everything around those is only tested: reading the files, the vector variances, judging a block steady or a probe suspect, working out departures, and writing the report. The fast reader, the variances, the violations and cruises of a whole log, and the list of violations are compared with plain versions on generated input. test/season.sh compares the built program's seconds over each limit with a scan by awk, and test/life.sh checks a long report. All of the test logs are made up, so the thresholds haven't met a real engine. Remaining indexes and sums are checked at run time, apart from vector sums whose comments say why they can't wrap.
 
 ## Speed
-On four cores, 3,000 flights (1,790 hours, 714 MB) take half a second and 23 MB. Each log is read whole, and the report is built in memory: a million violations take 2 seconds and 830 MB.
+`python3 bench/make_life.py tmp/life` makes up 12,000 flights (7,000 hours, 2.8 GB), with limits and replacements. These times vary by about 15%. They are on four cores, with the logs in the file cache and the report going to a file.
+
+| Run | With AVX-512 | With only AVX2 | Memory |
+|-|-|-|-|
+| `--limits red_lines.csv` | 0.34 s | 0.51 s | 11 MB |
+| `--limits cautions.csv --flights`, with a million violations | 0.46 s | 0.63 s | 19 MB |
+
+With AVX-512, nearly half of that is spent in the system, reading and writing. A log is read 64 KB at a time unless it's a pipe, a violation is kept in about five bytes, and the report is printed as it's written.
+
+Rows are quickest when their commas and points fall where a recent row's did. A log takes about six times as long if that changes on most rows, or if readings have over two places, and about fifteen times if its rows have quotes.
