@@ -1,8 +1,10 @@
 // The mean and variance of each column in each block of a log. A vector has a lane for each column.
 //
 // The sums are of integers, so a variance is exact however large the readings are beside it.
+part proofs/blocks
+
 import masks
-import ./reading { Reading, missing }
+import ./reading { Reading, max_reading, missing }
 
 pub const block_seconds = 32
 pub const lanes = 16
@@ -49,9 +51,48 @@ pub fn Band.block(self, lane: Size) -> Block {
   Block { count: @count[lane], sum: @sum[lane], squares: @squares[lane] }
 }
 
+// One column of `size` rows that have `width` samples each.
+pub spec fn column_of(samples: [i32], width: Int, size: Int, column: Int) -> [i32] {
+  claim result.size == max(size, 0)
+  claim every row in 0..size {
+    result[row] == (samples.get(row * width + column) else missing)
+  }
+
+  if size <= 0 { return [] }
+  column_of(samples, width, size - 1, column)
+    + [samples.get((size - 1) * width + column) else missing]
+}
+
+// No sample is above the peak, and it's one of them unless it's `missing`.
+pub spec fn is_peak(peak: Int, column: [i32]) -> Bool {
+  (every sample in column { sample <= peak })
+    and (peak == missing or any sample in column { sample == peak })
+}
+
+pub spec fn are_samples(column: [i32]) -> Bool {
+  every sample in column { missing <= sample <= max_reading }
+}
+
+// Whether it has the plain count, sum and sum of squares of a column's readings.
+pub spec fn Block.measures(self, column: [i32]) -> Bool {
+  @count == column.count(sample => sample != missing)
+    and @sum == column.sum(sample => if sample == missing { 0 } else { Int(sample) })
+    and @squares == column.sum(sample => if sample == missing { 0 } else { square(sample) })
+}
+
+spec fn square(number: Int) -> Int { number * number }
+
 // Measures the columns from `first` on, in `size` rows of `width` samples each.
 pub inline fn measure(samples: [i32], width: Size, size: Size, first: Size) -> Band {
   require size <= block_seconds, first + lanes <= width, size * width <= samples.size
+  claim every k in 0..lanes {
+    is_peak(result.peak[k], column_of(samples, width, size, first + k))
+  }
+
+  claim every k in 0..lanes {
+    column = column_of(samples, width, size, first + k)
+    if are_samples(column) { result.block(k).measures(column) }
+  }
 
   // None of these can wrap: a sample has 25 bits, so 32 of them have 30, and their squares 53. A
   // processor widens and multiplies every second lane, so the even and odd ones are squared apart.
@@ -60,6 +101,19 @@ pub inline fn measure(samples: [i32], width: Size, size: Size, first: Size) -> B
   var even = [0; lanes / 2]
   var odd = [0; lanes / 2]
   for row in 0..size {
+    invariant every k in 0..lanes { is_peak(peak[k], column_of(samples, width, row, first + k)) }
+    invariant every k in 0..lanes {
+      sum[k] == wrapped_sum(column_of(samples, width, row, first + k))
+    }
+
+    invariant every k in 0..lanes / 2 {
+      even[k] == wrapped_squares(column_of(samples, width, row, first + 2 * k))
+    }
+
+    invariant every k in 0..lanes / 2 {
+      odd[k] == wrapped_squares(column_of(samples, width, row, first + 2 * k + 1))
+    }
+
     var here = [i32(0); lanes], next = [i32(0); lanes]
     for k in 0..lanes { here[k] = samples[row * width + first + k] }
     for k in 0..lanes { next[k] = here[k | 1] }
@@ -74,10 +128,14 @@ pub inline fn measure(samples: [i32], width: Size, size: Size, first: Size) -> B
     squares[k] = if k % 2 == 0 { even[k / 2] } else { odd[k / 2] }
   }
 
+  prove every k in 0..lanes {
+    squares[k] == wrapped_squares(column_of(samples, width, size, first + k))
+  }
+
   // Missing samples are rare, and so large that the squares give them away.
   var count = [i32(size); lanes]
   if masks.bitmask_x16(k => squares[k] >= missing * missing) != 0 {
-    absent = count_missing(samples[first..], width, size)
+    absent = count_missing(samples, width, size, first)
     for k in 0..lanes { count[k] = count[k] -% absent[k] }
     for k in 0..lanes { sum[k] = sum[k] -% absent[k] *% missing }
     for k in 0..lanes {
@@ -85,13 +143,32 @@ pub inline fn measure(samples: [i32], width: Size, size: Size, first: Size) -> B
     }
   }
 
+  prove every k in 0..lanes {
+    column = column_of(samples, width, size, first + k)
+    if are_samples(column) {
+      Block { count: count[k], sum: sum[k], squares: squares[k] }.measures(column)
+    }
+  } by {
+    column = column_of(samples, width, size, first + k)
+    if are_samples(column) { nothing_wraps(column) }
+  }
+
   Band { count, sum, squares, peak }
 }
 
-inline fn count_missing(samples: [i32], width: Size, size: Size) -> [i32; lanes] {
+inline fn count_missing(samples: [i32], width: Size, size: Size, first: Size) -> [i32; lanes] {
+  require size <= block_seconds
+  claim every k in 0..lanes {
+    result[k] == missing_in(column_of(samples, width, size, first + k))
+  }
+
   var absent = [i32(0); lanes]
   for at in 0..size {
-    row = samples[at * width..at * width + lanes]
+    invariant every k in 0..lanes {
+      absent[k] == missing_in(column_of(samples, width, at, first + k))
+    }
+
+    row = samples[at * width + first..at * width + first + lanes]
     for k in 0..lanes { absent[k] = absent[k] +% i32(row[k] == missing) }
   }
 
