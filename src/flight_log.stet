@@ -56,6 +56,11 @@ pub data Rows {
 // Past the last row, it has `missing`.
 pub inline fn Rows.column(self, column: Size) -> [i32; block_seconds] {
   require column < @width, block_seconds * @width <= @samples.size, @size <= block_seconds
+  claim every row in 0..@size {
+    result[row] == blocks.column_of(@samples, @width, @size, column)[row]
+  }
+
+  claim every row in @size..block_seconds { result[row] == missing }
 
   var samples = [i32(0); block_seconds]
   for row in 0..block_seconds { samples[row] = @samples[row * @width + column] }

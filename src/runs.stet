@@ -20,6 +20,10 @@ pub inline fn find_over(samples: Samples, limit: Reading, edit runs: List<Run>) 
 
   claim every run in runs { is_whole_run(samples, limit, run) }
 
+  // They're in order, with nothing over the limit between them.
+  claim every at, run in runs { is_quiet(samples, limit, end_of(runs, at), run.first) }
+  claim is_quiet(samples, limit, end_of(runs, runs.size), samples.size)
+
   runs.clear()
   var done: Size = 0
   while done < samples.size {
@@ -27,6 +31,8 @@ pub inline fn find_over(samples: Samples, limit: Reading, edit runs: List<Run>) 
       == samples[..done].count(sample => sample > limit)
 
     invariant done == 0 or done == samples.size or samples[done] <= limit
+    invariant every at, run in runs { is_quiet(samples, limit, end_of(runs, at), run.first) }
+    invariant is_quiet(samples, limit, end_of(runs, runs.size), done)
 
     first = next_over(samples, limit, done)
     prove samples[..first].count(sample => sample > limit)
@@ -34,6 +40,15 @@ pub inline fn find_over(samples: Samples, limit: Reading, edit runs: List<Run>) 
     done = next_within(samples, limit, first)
     if first < done { runs.push(Run { first, end: done }) }
   }
+}
+
+// Where the first `count` runs end.
+pub spec fn end_of(runs: [Run], count: Int) -> Size {
+  if 0 < count <= runs.size { runs[count - 1].end } else { 0 }
+}
+
+spec fn is_quiet(samples: Samples, limit: Reading, first: Size, end: Size) -> Bool {
+  first <= end <= samples.size and every at in first..end { samples[at] <= limit }
 }
 
 spec fn is_covered(runs: [Run], at: Int) -> Bool {
@@ -70,10 +85,19 @@ inline fn next_within(samples: Samples, limit: Reading, from: Size) -> Size {
 
 pub inline fn Run.peak(self, samples: Samples) -> i32 {
   require @first < @end <= samples.size
+  claim every at in @first..@end { samples[at] <= result }
+  claim any at in @first..@end { samples[at] == result }
 
   (first, end) = (i32(@first), i32(@end))
   var peak = i32.min_value()
   for at in 0..block_seconds {
+    invariant every done in @first..min(at, @end) { samples[done] <= peak }
+    invariant if at <= @first {
+      peak == i32.min_value()
+    } else {
+      any done in @first..@end { samples[done] == peak }
+    }
+
     peak =
       max(peak, if (i32(at) >= first) & (i32(at) < end) { samples[at] } else { i32.min_value() })
   }
