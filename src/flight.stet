@@ -7,6 +7,7 @@ import ./findings { Findings }
 import ./flight_log { Outline, Reader, Rows }
 import ./limits { Checker, Limit }
 import ./line_buffer { ChunkSize, LineBuffer }
+import ./plain_scan { samples_in }
 import ./steady { Gauge }
 
 pub data Flight {
@@ -121,6 +122,8 @@ fn columns_where(columns: [Text], is_chosen: fn(Str) -> Bool) -> List<Size> {
 }
 
 fn Analysis.begin_log(edit self) {
+  claim @checker.log == []
+
   @unread.fill(0)
   @fuel_flow_sum = 0
   @checker.begin_log()
@@ -128,8 +131,15 @@ fn Analysis.begin_log(edit self) {
 }
 
 simd fn Analysis.add(edit self, rows: Rows) {
+  // Every block is checked against the limits, whatever the phase of flight.
+  claim @checker.log == old @checker.log + [rows]
+
   simd512.enable()
   for at in 0..@bands.size {
+    invariant every column in 0..at * lanes {
+      blocks.is_peak(@bands[column / lanes].peak[column % lanes], samples_in(rows, column))
+    }
+
     band = blocks.measure(rows.samples, rows.width, rows.size, at * lanes)
     @bands[at] = band
     if masks.bitmask_x16(k => band.count[k] != i32(rows.size)) == 0 { continue }
