@@ -80,10 +80,10 @@ pub fn Logbook.exposures(self) -> Map<Check, Exposure> {
     var sums =
       List.filled(checks.size, Exposure { seconds_read: alike.sum(entry => entry.flight.seconds) })
     for entry in alike {
-      entry.flight.findings.each_tally(tally => {
+      for tally in entry.flight.findings.tallies() {
         sums[tally.check].seconds_over += tally.seconds_over
         sums[tally.check].seconds_read -= tally.seconds_unread
-      })
+      }
     }
 
     for at, check in checks {

@@ -59,8 +59,6 @@ pub data Unpacked {
 pub fn unpacked(found: Findings) -> Unpacked {
   var tallies =
     List.filled_by(found.checks.size, check => Tally { check, seconds_over: 0, seconds_unread: 0 })
-  var violations = List<Violation>()
-  found.each_tally(tally => { tallies[tally.check] = tally })
-  found.each_violation(violation => violations.push(violation))
-  Unpacked { checks: found.checks.value, tallies, violations }
+  for tally in found.tallies() { tallies[tally.check] = tally }
+  Unpacked { checks: found.checks.value, tallies, violations: found.violations().list() }
 }

@@ -102,7 +102,7 @@ fn ViolationTable.write_entry(self, entry: Entry, page_lines: Size, edit out: Li
   checks = entry.flight.findings.checks.value
   ending = last_column(entry.name)
   var blank_lines = List.filled(checks.size, List<u8>()), moments = MomentWriter(entry.flight.start)
-  entry.flight.findings.each_violation(violation => {
+  for violation in entry.flight.findings.violations() {
     edit blank = blank_lines[violation.check]
     if blank.is_empty() {
       blank = @blank_line(checks[violation.check], ending)
@@ -116,7 +116,7 @@ fn ViolationTable.write_entry(self, entry: Entry, page_lines: Size, edit out: Li
     moments.write(edit line, gap.size, violation.start)
     Cell.exact(violation.peak).write(edit line, seconds_end - @seconds_width - gap.size)
     Cell.whole(violation.seconds).write(edit line, seconds_end)
-  })
+  }
 }
 
 // Has all but the start, the peak and the seconds.

@@ -7,7 +7,7 @@ import ./logbook { Logbook }
 fn plain_table(entries: [Entry]) -> Text {
   var rows = List<List<Text>>()
   for entry in entries {
-    entry.flight.findings.each_violation(violation => {
+    for violation in entry.flight.findings.violations() {
       check = entry.flight.findings.checks.value[violation.check]
       rows.push([
         moment_text(violation.start),
@@ -17,7 +17,7 @@ fn plain_table(entries: [Entry]) -> Text {
         "{violation.seconds}",
         entry.name,
       ])
-    })
+    }
   }
 
   rows.sort_by(row => row[0][..])
