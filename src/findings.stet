@@ -49,6 +49,18 @@ pub spec fn seconds_in(violations: [Violation], check: Int) -> Int {
   violations.sum(violation => if violation.check == check { violation.seconds } else { 0 })
 }
 
+// The seconds in the violations of a check, if it's among the flight's first `count`.
+pub spec fn Findings.seconds_over(self, check: Check, count: Int) -> Int {
+  if count <= 0 { return 0 }
+  own = if @checks.value.get(count - 1) == check {
+    seconds_in(@all_violations, count - 1)
+  } else {
+    0
+  }
+
+  @seconds_over(check, count - 1) + own
+}
+
 // The seconds over one check's limit, by its tallies.
 pub spec fn tallied(tallies: [Tally], check: Int) -> Int {
   tallies.sum(tally => if tally.check == check { tally.seconds_over } else { 0 })

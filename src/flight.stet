@@ -47,6 +47,12 @@ pub fn Summarizer.summarize_chunks<E>(
   name: Str,
   read_at: fn(Int, edit [u8]) -> Int fails E,
 ) -> Summary {
+  // The flight's violations are what a plain scan finds in all of the rows that the reader gave.
+  claim if succeeds and result.flight is some(flown) {
+    @plan is some(plan)
+      and plan.analysis.checker.checklist.is_scan_of(plan.reader.given, flown.findings)
+  }
+
   @buffer.begin(read_at)
   (header, _) = @buffer.bytes[..@buffer.end].cut('\n')
   var from = header.size + 1
@@ -60,6 +66,8 @@ pub fn Summarizer.summarize_chunks<E>(
   reader.begin_log()
   analysis.begin_log()
   loop {
+    invariant analysis.checker.log == reader.given
+
     reader.add_lines(@buffer.bytes, from, @buffer.end, rows => analysis.add(rows))
     if @buffer.is_last { break }
     @buffer.advance(read_at)
@@ -152,6 +160,12 @@ simd fn Analysis.add(edit self, rows: Rows) {
 }
 
 fn Analysis.end_log(edit self, name: Str, log: Outline) -> Summary {
+  claim if result.flight is some(flown) {
+    @checker.checklist.is_scan_of(old @checker.log, flown.findings) and flown.seconds == log.rows
+  }
+
+  claim identical(@checker.checklist, old @checker.checklist)
+
   var problems = damage_problems(log)
   start = start_of(log) else {
     problems.push("it has no rows that can be read")

@@ -75,6 +75,7 @@ pub inline fn Rows.column(self, column: Size) -> [i32; block_seconds] {
 pub type Reader {
   pub readonly columns: List<Text>,
   pub readonly outline: Outline = Outline {},
+  pub readonly given: ProofOnly<List<Rows>> = proof_only([]),  // The blocks that it has passed on.
   layout: Layout,
   line: Size = 1,
   rows: Rows,
@@ -102,6 +103,7 @@ pub fn Reader.new(header: [u8], is_wanted: fn(Str) -> Bool) -> Reader {
 pub fn Reader.begin_log(edit self) {
   (@outline, @line, @clock) = (Outline {}, 1, RowClock {})
   (@rows.size, @unusual_lines) = (0, 0)
+  @given = proof_only([])
 }
 
 // Reads the whole lines in text[from..end], and passes on each block that they complete.
@@ -121,6 +123,7 @@ pub fn Reader.add_lines(edit self, text: [u8], from: Size, end: Size, on_block: 
 pub fn Reader.end_block(edit self, on_block: fn(Rows)) {
   if @rows.size == 0 { return }
   on_block(@rows)
+  @given = proof_only(@given + [@rows])
   @rows.start += Duration.from_seconds(@rows.size)
   @rows.begins_stretch = false
   @rows.size = 0

@@ -88,10 +88,31 @@ pub simd fn Checker.add(edit self, rows: Rows, bands: [Band]) {
   @log = proof_only(@log + [rows])
 }
 
+// Whether each check has the violations and the seconds that a plain scan of the log finds.
+pub spec fn Checklist.is_scan_of(self, log: [Rows], found: Findings) -> Bool {
+  found.checks == @checks and every at, check in @checks.value {
+    is_permutation(spells_of(found.all_violations, at), @scan(at, log).spells)
+      and findings.seconds_in(found.all_violations, at)
+        == plain_scan.seconds_over(log, @columns[at], check.maximum)
+  }
+}
+
 // Takes the seconds that each column had no reading for.
 pub fn Checker.end_log(edit self, unread_by_column: [Int]) -> Findings {
+  claim @checklist.is_scan_of(old @log, result) and identical(@checklist, old @checklist)
+
   unread = @checklist.by_check(unread_by_column)
+  spec unsorted = @tracker.violations
   @tracker.sort()
+  prove every at, check in @checklist.checks.value {
+    is_permutation(spells_of(@tracker.violations, at), @checklist.scan(at, @log).spells)
+      and findings.seconds_in(@tracker.violations, at)
+        == plain_scan.seconds_over(@log, @checklist.columns[at], check.maximum)
+  } by {
+    order_is_ignored(@tracker.violations, unsorted, at)
+    plain_scan.spells_add_up(@log, @checklist.columns[at], check.maximum)
+  }
+
   found = Findings(@checklist.checks, unread, @tracker.violations)
   @tracker.clear()
   @log = proof_only([])

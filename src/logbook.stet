@@ -1,5 +1,7 @@
 // All of the flights, in the order that they were flown.
-import ./findings { Check }
+part proofs/logbook
+
+import ./findings { Check, Findings }
 import ./flight { Flight, Summary }
 import ./probe { Probe }
 
@@ -22,9 +24,19 @@ pub fn Pile.append(edit self, take more: Pile) {
 }
 
 pub fn Logbook.of(take pile: Pile) -> Logbook {
+  // No log's violations are dropped, unless a flight that's kept has the very same ones.
+  claim every entry in pile.entries { has_findings(result.entries, entry.flight.findings) }
+
   var book = Logbook { entries: take pile.entries, problems: take pile.problems }, kept: Size = 0
   if not book.entries.is_sorted_by(flying_order) { book.entries.sort_by(flying_order) }
+  spec all = book.entries
   for at in 0..book.entries.size {
+    invariant kept <= at and book.entries.size == all.size
+    invariant every later in at..all.size { identical(book.entries[later], all[later]) }
+    invariant every done in 0..at {
+      has_findings(book.entries[..kept], all[done].flight.findings)
+    }
+
     if kept < at { book.entries.swap(kept, at) }
     if admit(book.entries[..kept], edit book.entries[kept], edit book.problems) { kept += 1 }
   }
@@ -33,11 +45,18 @@ pub fn Logbook.of(take pile: Pile) -> Logbook {
   book
 }
 
+spec fn has_findings(entries: [Entry], found: Findings) -> Bool {
+  any entry in entries { entry.flight.findings == found }
+}
+
 fn flying_order(entry: Entry) -> (Moment, Int) { (entry.flight.start, -entry.flight.seconds) }
 
 // A monitor is often downloaded twice, and its flights mustn't then count twice. A copy that
 // differs may have violations that the first one lacks, so it only loses its cruises.
 fn admit(earlier: [Entry], edit entry: Entry, edit problems: List<Text>) -> Bool {
+  claim identical(entry.flight.findings, old entry.flight.findings)
+  claim result or has_findings(earlier, entry.flight.findings)
+
   if earlier.last() is some(last) and last.flight == entry.flight {
     problems.push("{entry.name}: it repeats {last.name}, so it's left out")
     return false
@@ -72,26 +91,84 @@ pub fn Logbook.probes(self) -> List<Probe> {
 
 pub data Exposure { seconds_over: Int = 0, seconds_read: Int = 0 }
 
+// The seconds in all of a check's violations.
+pub spec fn seconds_over(entries: [Entry], check: Check) -> Int {
+  entries.sum(entry => entry.flight.findings.seconds_over(check, entry.flight.findings.checks.size))
+}
+
+pub spec fn are_totals(totals: Map<Check, Exposure>, entries: [Entry]) -> Bool {
+  every check: Check {
+    (totals.get(check)?.seconds_over else 0) == seconds_over(entries, check)
+  }
+}
+
 // Totals each check over all of the flights, in the order that they first come up.
 pub fn Logbook.exposures(self) -> Map<Check, Exposure> {
-  var totals = Map<Check, Exposure>()
-  for alike in @entries.chunks_by(entry => entry.flight.findings.checks) {
-    checks = alike[0].flight.findings.checks.value
-    var sums =
-      List.filled(checks.size, Exposure { seconds_read: alike.sum(entry => entry.flight.seconds) })
-    for entry in alike {
-      for tally in entry.flight.findings.tallies() {
-        sums[tally.check].seconds_over += tally.seconds_over
-        sums[tally.check].seconds_read -= tally.seconds_unread
-      }
-    }
+  claim are_totals(result, @entries)
 
-    for at, check in checks {
-      edit total = totals.get_or_insert(check, Exposure {})
-      total.seconds_over += sums[at].seconds_over
-      total.seconds_read += sums[at].seconds_read
-    }
+  var totals = Map<Check, Exposure>()
+  groups = @entries.chunks_by(entry => entry.flight.findings.checks)
+  for at, alike in groups {
+    invariant are_totals(totals, groups[..at].flat_map(group => group))
+
+    add_exposures(edit totals, alike)
   }
 
   totals
+}
+
+// The entries all have the same checks.
+fn add_exposures(edit totals: Map<Check, Exposure>, alike: [Entry]) {
+  proved require every entry in alike {
+    entry.flight.findings.checks == alike[0].flight.findings.checks
+  }
+
+  claim every check: Check {
+    (totals.get(check)?.seconds_over else 0)
+      == ((old totals).get(check)?.seconds_over else 0) + seconds_over(alike, check)
+  }
+
+  checks = alike[0].flight.findings.checks.value
+  sums = exposures_by_position(alike, checks.size)
+  for at, check in checks {
+    invariant every other: Check {
+      (totals.get(other)?.seconds_over else 0)
+        == ((old totals).get(other)?.seconds_over else 0) + seconds_among(alike, other, at)
+    }
+
+    prove every other: Check {
+      seconds_among(alike, other, at + 1)
+        == seconds_among(alike, other, at) + if other == check { sums[at].seconds_over } else { 0 }
+    } by {
+      one_more_check(alike, checks, other, at)
+    }
+
+    edit total = totals.get_or_insert(check, Exposure {})
+    total.seconds_over += sums[at].seconds_over
+    total.seconds_read += sums[at].seconds_read
+  }
+}
+
+fn exposures_by_position(alike: [Entry], check_count: Size) -> List<Exposure> {
+  proved require every entry in alike { entry.flight.findings.checks.size == check_count }
+  claim result.size == check_count
+  claim every check, sum in result { sum.seconds_over == seconds_at(alike, check) }
+
+  var sums =
+    List.filled(check_count, Exposure { seconds_read: alike.sum(entry => entry.flight.seconds) })
+  for at, entry in alike {
+    invariant every check, sum in sums { sum.seconds_over == seconds_at(alike[..at], check) }
+
+    for tally in entry.flight.findings.tallies() {
+      invariant every check, sum in sums {
+        sum.seconds_over + findings.tallied(_rest.remaining(), check)
+          == seconds_at(alike[..at + 1], check)
+      }
+
+      sums[tally.check].seconds_over += tally.seconds_over
+      sums[tally.check].seconds_read -= tally.seconds_unread
+    }
+  }
+
+  sums
 }

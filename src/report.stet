@@ -117,6 +117,16 @@ fn sum_of(book: Logbook, amount: fn(Flight) -> Int) -> Int {
 }
 
 fn time_over_limits(book: Logbook, totals: Map<Check, Exposure>) -> Section {
+  proved require logbook.are_totals(totals, book.entries)
+
+  // Each check has a row, which shows the seconds in all of its violations.
+  claim result.rows.size == totals.size
+  claim every at, total in totals.entry_list() {
+    result.rows[at] is [channel, _, seconds, _]
+      and channel == total.key.column
+      and seconds == signed_decimal(logbook.seconds_over(book.entries, total.key))
+  }
+
   // A log that lacks a column has no check for it, and all of its seconds are unread.
   logged = sum_of(book, flown => flown.seconds)
   var rows = List<List<Text>>()

@@ -50,6 +50,8 @@ fn Tracker.clear(edit self) {
 
 // No violation can be carried on after this, since their places have changed.
 fn Tracker.sort(edit self) {
+  claim is_permutation(@violations, old @violations) and @latest.size == old @latest.size
+
   @violations.sort_by(violation => (violation.start, violation.check))
   @latest.fill(none)
 }

@@ -56,3 +56,11 @@ proof fn passes_over(
     plain_scan.skips_rows(checklist.scan(check, log), rows, column, maximum, 0, rows.size)
   }
 }
+
+proof fn order_is_ignored(a: [Violation], b: [Violation], check: Int) {
+  require is_permutation(a, b)
+  claim is_permutation(spells_of(a, check), spells_of(b, check))
+  claim findings.seconds_in(a, check) == spells_of(b, check).sum(spell => spell.seconds)
+
+  prove findings.seconds_in(a, check) == findings.seconds_in(b, check)
+}
