@@ -26,8 +26,15 @@ pub data Summary { name: Text, flight: Flight? = none, problems: List<Text> }
 // Summarizes one log after another. Most have the same header as the last, so it keeps all that it
 // worked out from that.
 pub type Summarizer { all_limits: List<Limit>, buffer: LineBuffer, plan: Plan? = none }
+  claim if @plan is some(plan) { plan.checks_all(@all_limits) }
 
 type Plan { header: List<u8>, reader: Reader, analysis: Analysis }
+
+// Whether each of the reader's columns is checked once against each limit that applies to it.
+spec fn Plan.checks_all(self, all_limits: [Limit]) -> Bool {
+  (checklist, names) = (@analysis.checker.checklist, @reader.columns)
+  limits.covers(checklist.checks.value, checklist.columns, names, all_limits, names.size)
+}
 
 pub fn Summarizer.new(all_limits: [Limit], chunk_size: ChunkSize = 64 * 1024) -> Summarizer {
   Summarizer { all_limits, buffer: LineBuffer(chunk_size) }
@@ -53,32 +60,71 @@ pub fn Summarizer.summarize_chunks<E>(
       and plan.analysis.checker.checklist.is_scan_of(plan.reader.given, flown.findings)
   }
 
+  // Every row that's counted as logged is among those.
+  claim if succeeds and result.flight is some(flown) {
+    @plan is some(plan) and flown.seconds == plan.reader.rows_given()
+  }
+
   @buffer.begin(read_at)
   (header, _) = @buffer.bytes[..@buffer.end].cut('\n')
-  var from = header.size + 1
+  from = header.size + 1
   if not (@plan is some(last) and last.header == header) {
     @plan = Plan(header, @all_limits) catch e { return Summary { name, problems: [e.message] } }
   }
 
   edit plan = @plan else panic("there's a plan for the header")
-  edit reader = plan.reader
-  edit analysis = plan.analysis
-  reader.begin_log()
-  analysis.begin_log()
-  loop {
-    invariant analysis.checker.log == reader.given
+  plan.read(edit @buffer, from, read_at)
+  plan.analysis.end_log(name, plan.reader.outline)
+}
 
-    reader.add_lines(@buffer.bytes, from, @buffer.end, rows => analysis.add(rows))
-    if @buffer.is_last { break }
-    @buffer.advance(read_at)
-    from = @buffer.from
+// Reads and analyzes a log's rows, which start at `first` in the buffer.
+fn Plan.read<E>(
+  edit self,
+  edit buffer: LineBuffer,
+  first: Size,
+  read_at: fn(Int, edit [u8]) -> Int fails E,
+) {
+  claim @has_columns_of(old self)
+  claim if succeeds {
+    @is_in_step() and @reader.outline.rows == @reader.rows_given()
   }
 
-  reader.end_block(rows => analysis.add(rows))
-  analysis.end_log(name, reader.outline)
+  @reader.begin_log()
+  @analysis.begin_log()
+  var from = first
+  loop {
+    invariant @has_columns_of(old self) and @is_in_step() and @reader.has_every_row()
+
+    @add_lines(buffer.bytes, from, buffer.end)
+    if buffer.is_last { break }
+    buffer.advance(read_at)
+    from = buffer.from
+  }
+
+  edit analysis = @analysis
+  @reader.end_block(rows => analysis.add(rows))
+}
+
+fn Plan.add_lines(edit self, text: [u8], from: Size, end: Size) {
+  proved require @is_in_step() and @reader.has_every_row()
+  claim @has_columns_of(old self)
+  claim @is_in_step()
+  claim @reader.has_every_row()
+
+  edit analysis = @analysis
+  @reader.add_lines(text, from, end, rows => analysis.add(rows))
+}
+
+spec fn Plan.is_in_step(self) -> Bool { @analysis.checker.log == @reader.given }
+
+spec fn Plan.has_columns_of(self, other: Plan) -> Bool {
+  @reader.columns == other.reader.columns
+    and identical(@analysis.checker.checklist, other.analysis.checker.checklist)
 }
 
 fn Plan.new(header: [u8], all_limits: [Limit]) -> Plan {
+  claim if succeeds { result.checks_all(all_limits) }
+
   reader = Reader(header, column => is_needed(column, all_limits))
   analysis = Analysis(reader.columns, all_limits)
   Plan { header, reader, analysis }
@@ -130,7 +176,7 @@ fn columns_where(columns: [Text], is_chosen: fn(Str) -> Bool) -> List<Size> {
 }
 
 fn Analysis.begin_log(edit self) {
-  claim @checker.log == []
+  claim @checker.log == [] and identical(@checker.checklist, old @checker.checklist)
 
   @unread.fill(0)
   @fuel_flow_sum = 0
@@ -141,6 +187,7 @@ fn Analysis.begin_log(edit self) {
 simd fn Analysis.add(edit self, rows: Rows) {
   // Every block is checked against the limits, whatever the phase of flight.
   claim @checker.log == old @checker.log + [rows]
+  claim identical(@checker.checklist, old @checker.checklist)
 
   simd512.enable()
   for at in 0..@bands.size {

@@ -84,6 +84,11 @@ pub type Reader {
   unusual_lines: Size = 0,  // How many have come since the last ordinary one.
 }
 
+// Whether each row that has been counted was passed on, or is waiting to be.
+pub spec fn Reader.has_every_row(self) -> Bool { @outline.rows == @rows_given() + @rows.size }
+
+pub spec fn Reader.rows_given(self) -> Int { @given.sum(rows => rows.size) }
+
 // It will read the columns that `is_wanted` accepts, by their names in lower case. The rest may
 // hold anything.
 pub fn Reader.new(header: [u8], is_wanted: fn(Str) -> Bool) -> Reader {
@@ -110,6 +115,8 @@ pub fn Reader.begin_log(edit self) {
 pub fn Reader.add_lines(edit self, text: [u8], from: Size, end: Size, on_block: fn(Rows)) {
   var starts = List<Size>(), at = from
   while at < end {
+    invariant if (old self).has_every_row() { @has_every_row() }
+
     at = @add_ordinary_lines(text, at, end)
     if at < end and @rows.size < block_seconds {
       at = @add_line(text[..end], at, edit starts, on_block)
@@ -131,12 +138,15 @@ pub fn Reader.end_block(edit self, on_block: fn(Rows)) {
 
 // Returns where it stopped, which is at the end of the block if no line is unusual.
 fn Reader.add_ordinary_lines(edit self, text: [u8], from: Size, end: Size) -> Size {
+  claim @outline.rows - @rows.size == old @outline.rows - old @rows.size
+  claim @given == old @given and @columns == old @columns
+
   // Where no line is ordinary, trying each one would double the time.
   if @unusual_lines > 4 and @unusual_lines % 32 != 0 { return from }
 
   before = @rows.size
   at = @shapes.read(@layout, text, from, end, edit @clock, edit @rows)
-  if at == from { return from }
+  if @rows.size == before { return from }
 
   @line += @rows.size - before
   @outline.count_rows(@rows.size - before)
