@@ -31,12 +31,23 @@ pub fn total(blocks: [Block]) -> Total {
 
 // Rounds a half to the even side.
 pub inline fn Total.mean(self) -> Int? {
+  claim if result is some(mean) {
+    is_mean(mean, @count, @sum)
+  } else {
+    @count <= 0 or @sum == Int.min_value()
+  }
+
   // Most blocks have all 32 readings, and need no division.
   if @count == 32 {
     return (@sum >> 5) + (((@sum & 31) + 15 + ((@sum >> 5) & 1)) >> 5)
   }
 
   if @count > 0 { @sum.mul_div(1, @count, :half_even) } else { none }
+}
+
+// Whether it's within a half of the exact mean.
+pub spec fn is_mean(mean: Int, count: Int, sum: Int) -> Bool {
+  count > 0 and -count <= 2 * (mean * count - sum) <= count
 }
 
 // One block of `lanes` columns that are side by side. `peak` is the highest sample of each.

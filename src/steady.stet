@@ -35,6 +35,22 @@ pub data Span { first: Size, end: Size }
 
 // Returns none unless the plane is flying and every gauge is steady.
 pub inline fn level(block_of: fn(Gauge) -> Block, fuel_flow: Block?) -> Level? {
+  // The figures here are README.md's, in hundredths, and are kept apart from the code's.
+  claim (result is not none)
+    == (is_steady(block_of(:rpm), 2500)
+      and is_steady(block_of(:map), 30)
+      and is_steady(block_of(:oat), 100)
+      and is_steady(block_of(:altitude), 5000)
+      and is_steady(block_of(:airspeed), 500)
+      and block_of(:airspeed).mean() is some(speed)
+      and speed >= 6000
+      and every gauge: Gauge { block_of(gauge).mean() is not none })
+  claim if result is some(means) {
+    every gauge: Gauge { block_of(gauge).mean() == means.gauges[Int(gauge)] }
+  }
+
+  claim if result is some(means) { means.fuel_flow == steady_flow(fuel_flow) }
+
   var gauges = [0; 5]
   for gauge in Gauge.all {
     gauges[Int(gauge)] = try steady_mean(block_of(gauge), _ => gauge.scatter)
@@ -44,6 +60,19 @@ pub inline fn level(block_of: fn(Gauge) -> Block, fuel_flow: Block?) -> Level? {
 
   flow = fuel_flow else return Level { gauges, fuel_flow: none }
   Level { gauges, fuel_flow: steady_mean(flow, mean => i32(fuel_flow_tolerance(mean))) }
+}
+
+// Whether it has 24 readings, with a standard deviation of at most `deviation`.
+spec fn is_steady(block: Block, deviation: Int) -> Bool {
+  block.count >= 24
+    and block.count * block.squares - block.sum * block.sum
+      <= (block.count * deviation) * (block.count * deviation)
+}
+
+spec fn steady_flow(fuel_flow: Block?) -> Int? {
+  block = fuel_flow else return none
+  mean = block.mean() else return none
+  if is_steady(block, max(mean, -mean) * 4 / 100) { mean } else { none }
 }
 
 inline fn steady_mean(block: Block, scatter_at: fn(Int) -> Reading) -> Int? {
@@ -63,8 +92,27 @@ pub fn cruise_spans(levels: [Level?]) -> List<Span> {
       and every at in span.first - 2..span.end + 1 { levels[at] is not none }
   }
 
+  // All of those blocks stay near the first of them.
+  claim every span in result { is_level_run(levels, span.first - 2, span.end + 1) }
+
+  // No block counts twice, and six level blocks do make a cruise.
+  claim every at in 1..result.size { result[at - 1].end < result[at].first }
+  spec is_all_level = levels.size >= 6 and is_level_run(levels, 0, levels.size)
+  claim if is_all_level {
+    result is [only] and only.first == 2 and only.end == levels.size - 1
+  }
+
   var spans = List<Span>(), first: Size = 0
   while first < levels.size {
+    invariant every span in spans { span.end < first }
+    invariant if is_all_level {
+      if first == 0 {
+        spans == []
+      } else {
+        first == levels.size and spans is [only] and only.first == 2 and only.end == levels.size - 1
+      }
+    }
+
     end = end_of_level_run(levels, first)
     if end - first >= settling_blocks + min_cruise_blocks + closing_blocks {
       spans.push(Span { first: first + settling_blocks, end: end - closing_blocks })
@@ -76,14 +124,57 @@ pub fn cruise_spans(levels: [Level?]) -> List<Span> {
   spans
 }
 
+// Whether the blocks from `first` up to `end` are steady, and within README.md's bounds.
+pub spec fn is_level_run(levels: [Level?], first: Int, end: Int) -> Bool {
+  0 <= first and end <= levels.size and every at in first..end { keeps_level(levels, first, at) }
+}
+
+spec fn keeps_level(levels: [Level?], first: Int, at: Int) -> Bool {
+  require 0 <= first <= at < levels.size
+
+  start = levels[first] else return false
+  now = levels[at] else return false
+  if now.fuel_flow is some(flow)
+      and first_flow(levels, first, at) is some(before)
+      and 100 * distance(flow, before) > 4 * distance(before, 0) {
+    return false
+  }
+
+  distance(now.gauges[0], start.gauges[0]) <= 5000
+    and distance(now.gauges[1], start.gauges[1]) <= 50
+    and distance(now.gauges[2], start.gauges[2]) <= 200
+    and distance(now.gauges[3], start.gauges[3]) <= 15_000
+    and distance(now.gauges[4], start.gauges[4]) <= 1000
+}
+
+// The first steady fuel flow in the blocks from `first` up to `end`.
+spec fn first_flow(levels: [Level?], first: Int, end: Int) -> Int? {
+  require 0 <= first <= end <= levels.size
+  decreases end
+
+  if first == end {
+    none
+  } else {
+    first_flow(levels, first, end - 1) else levels[end - 1]?.fuel_flow
+  }
+}
+
+spec fn distance(a: Int, b: Int) -> Int { max(a - b, b - a) }
+
 // Each block of a slow climb is steady by itself, so this compares them all with the first.
 fn end_of_level_run(levels: [Level?], first: Size) -> Size {
   require first < levels.size
   claim first <= result <= levels.size
   claim every at in first..result { levels[at] is not none }
+  claim is_level_run(levels, first, result)
+  claim result == levels.size or not keeps_level(levels, first, result)
 
   var anchor = levels[first] else return first
   for at in first + 1..levels.size {
+    invariant anchor.gauges == levels[first]?.gauges
+      and anchor.fuel_flow == first_flow(levels, first, at)
+    invariant is_level_run(levels, first, at)
+
     next = levels[at] else return at
     if not next.is_near(anchor) { return at }
     anchor.fuel_flow = anchor.fuel_flow else next.fuel_flow
