@@ -195,43 +195,140 @@ pub data Survey {
   greatest_spread: Int,
 }
 
-// Surveys each column, given the bands of one block after another.
-pub simd fn survey(bands: [Band], bands_per_block: Size) -> List<Survey> {
-  require bands_per_block > 0
+// One column's blocks from `first` up to `end`, given the bands of one block after another.
+pub spec fn blocks_of(
+  bands: [Band],
+  bands_per_block: Int,
+  column: Size,
+  first: Int,
+  end: Int,
+) -> [Block] {
+  decreases end - first
+  claim result.size == max(end - first, 0)
+  claim every at, block in result {
+    block == block_at(bands, bands_per_block, column, first + at)
+  }
+
+  if end <= first { return [] }
+  blocks_of(bands, bands_per_block, column, first, end - 1)
+    + [block_at(bands, bands_per_block, column, end - 1)]
+}
+
+pub spec fn block_at(bands: [Band], bands_per_block: Int, column: Size, at: Int) -> Block {
+  band = bands.get(at * bands_per_block + column / lanes)
+    else return Block { count: 0, sum: 0, squares: 0 }
+  band.block(column % lanes)
+}
+
+// Whether it's small enough to have come from 32 readings.
+pub spec fn Block.is_possible(self) -> Bool {
+  0 <= @count <= 32 and -(1 << 29) <= @sum <= 1 << 29 and 0 <= @squares <= 1 << 52
+}
+
+pub spec fn Block.exact_spread(self) -> Int { @count * @squares - @sum * @sum }
+
+pub spec fn Total.adds_up(self, blocks: [Block]) -> Bool {
+  @count == blocks.sum(block => block.count) and @sum == blocks.sum(block => block.sum)
+}
+
+pub spec fn Survey.describes(self, blocks: [Block]) -> Bool {
+  @total.adds_up(blocks)
+    and (every block in blocks {
+      @least_count <= block.count and @least_sum <= block.sum <= @greatest_sum
+    })
+    and if every block in blocks { block.is_possible() } {
+      @least_count >= 0 and @greatest_spread == greatest_spread(blocks)
+    }
+}
+
+pub spec fn greatest_spread(blocks: [Block]) -> Int {
+  claim every block in blocks { block.exact_spread() <= result }
+  claim result == 0 or any block in blocks { block.exact_spread() == result }
+
+  last = blocks.last() else return 0
+  max(greatest_spread(blocks[..blocks.size - 1]), last.exact_spread())
+}
+
+// Surveys each column over the blocks from `first` up to `end`.
+pub simd fn survey(bands: [Band], bands_per_block: Size, first: Size, end: Size) -> List<Survey> {
+  require first <= end
+  claim every column, found in result {
+    found.describes(blocks_of(bands, bands_per_block, column, first, end))
+  }
 
   var surveys = List<Survey>()
   surveys.reserve(bands_per_block * lanes)
-  for first in 0..bands_per_block {
-    var count = [0; lanes], sum = [0; lanes], spread = [0; lanes]
-    var least_count = [i32(block_seconds); lanes]
-    var least_sum = [i32.max_value(); lanes], greatest_sum = [i32.min_value(); lanes]
-    for at in first..bands.size by bands_per_block {
-      band = bands[at]
-      for k in 0..lanes { count[k] += band.count[k] }
-      for k in 0..lanes { sum[k] += band.sum[k] }
-      for k in 0..lanes { least_count[k] = min(least_count[k], band.count[k]) }
-      for k in 0..lanes { least_sum[k] = min(least_sum[k], band.sum[k]) }
-      for k in 0..lanes { greatest_sum[k] = max(greatest_sum[k], band.sum[k]) }
+  for place in 0..bands_per_block {
+    invariant surveys.size == place * lanes
+    invariant every column, found in surveys {
+      found.describes(blocks_of(bands, bands_per_block, column, first, end))
+    }
 
-      // This is Block.spread. It can't wrap, since a block's squares have 53 bits.
-      for k in 0..lanes {
-        spread[k] = max(
-          spread[k],
-          Int(band.count[k]) *% band.squares[k] -% Int(band.sum[k]) * Int(band.sum[k]),
+    var columns = BandSurvey {}
+    for at in first..end {
+      invariant every k in 0..lanes {
+        columns.lane(k).describes(blocks_of(bands, bands_per_block, place * lanes + k, first, at))
+      }
+
+      spec before = columns
+      columns.add(bands[at * bands_per_block + place])
+      prove every k in 0..lanes {
+        columns.lane(k)
+          .describes(blocks_of(bands, bands_per_block, place * lanes + k, first, at + 1))
+      } by {
+        done = blocks_of(bands, bands_per_block, place * lanes + k, first, at)
+        one_more_block(
+          before.lane(k),
+          done,
+          block_at(bands, bands_per_block, place * lanes + k, at),
+          columns.lane(k),
         )
       }
     }
 
-    for k in 0..lanes {
-      surveys.push(Survey {
-        total: Total { count: count[k], sum: sum[k] },
-        least_count: least_count[k],
-        least_sum: least_sum[k],
-        greatest_sum: greatest_sum[k],
-        greatest_spread: spread[k],
-      })
-    }
+    for k in 0..lanes { surveys.push(columns.lane(k)) }
   }
 
   surveys
+}
+
+// A Survey in each lane.
+data BandSurvey {
+  count: [Int; lanes] = [0; lanes],
+  sum: [Int; lanes] = [0; lanes],
+  least_count: [i32; lanes] = [block_seconds; lanes],
+  least_sum: [i32; lanes] = [i32.max_value(); lanes],
+  greatest_sum: [i32; lanes] = [i32.min_value(); lanes],
+  spread: [Int; lanes] = [0; lanes],
+}
+
+inline fn BandSurvey.lane(self, k: masks.Lane16) -> Survey {
+  Survey {
+    total: Total { count: @count[k], sum: @sum[k] },
+    least_count: @least_count[k],
+    least_sum: @least_sum[k],
+    greatest_sum: @greatest_sum[k],
+    greatest_spread: @spread[k],
+  }
+}
+
+inline fn BandSurvey.add(edit self, band: Band) {
+  claim every k in 0..lanes { @lane(k).extends((old self).lane(k), band.block(k)) }
+
+  for k in 0..lanes { @count[k] += band.count[k] }
+  for k in 0..lanes { @sum[k] += band.sum[k] }
+  for k in 0..lanes { @least_count[k] = min(@least_count[k], band.count[k]) }
+  for k in 0..lanes { @least_sum[k] = min(@least_sum[k], band.sum[k]) }
+  for k in 0..lanes { @greatest_sum[k] = max(@greatest_sum[k], band.sum[k]) }
+  for k in 0..lanes {
+    @spread[k] = max(@spread[k], wrapped_spread(band.count[k], band.sum[k], band.squares[k]))
+  }
+}
+
+// This is Block.spread with no guard. It can't wrap, since a block's squares have 53 bits.
+inline fn wrapped_spread(count: i32, sum: i32, squares: Int) -> Int {
+  spec block = Block { count, sum, squares }
+  claim if block.is_possible() { result == block.exact_spread() }
+
+  Int(count) *% squares -% Int(sum) * Int(sum)
 }

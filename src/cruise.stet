@@ -96,8 +96,7 @@ fn Finder.blocks(self, column: Size) -> List<Block> {
 }
 
 fn Finder.cruise(self, gauges: [Size; 5], span: Span) -> Cruise {
-  in_cruise = @bands[span.first * @bands_per_block..span.end * @bands_per_block]
-  surveys = blocks.survey(in_cruise, @bands_per_block)
+  surveys = blocks.survey(@bands, @bands_per_block, span.first, span.end)
   map = gauges[Int(Gauge.map)]
   seconds = (span.end - span.first) * block_seconds
   results: List<(Total, Fault?)> = List.filled_by(@probes.size, at => {

@@ -31,3 +31,27 @@ proof fn nothing_wraps(column: [i32]) {
     prove 0 <= square(last) <= square(missing)
   }
 }
+
+// So the claims that ask for possible blocks cover any that has been measured.
+pub proof fn measured_is_possible(block: Block, column: [i32]) {
+  require column.size <= block_seconds, are_samples(column), block.measures(column)
+  claim block.is_possible()
+
+  nothing_wraps(column)
+}
+
+spec fn Survey.extends(self, before: Survey, block: Block) -> Bool {
+  @total.count == before.total.count + block.count
+    and @total.sum == before.total.sum + block.sum
+    and @least_count == min(before.least_count, block.count)
+    and @least_sum == min(before.least_sum, block.sum)
+    and @greatest_sum == max(before.greatest_sum, block.sum)
+    and if block.is_possible() {
+      @greatest_spread == max(before.greatest_spread, block.exact_spread())
+    }
+}
+
+proof fn one_more_block(before: Survey, done: [Block], block: Block, after: Survey) {
+  require before.describes(done), after.extends(before, block)
+  claim after.describes(done + [block])
+}
