@@ -222,7 +222,9 @@ pub spec fn block_at(bands: [Band], bands_per_block: Int, column: Size, at: Int)
 
 // Whether it's small enough to have come from 32 readings.
 pub spec fn Block.is_possible(self) -> Bool {
-  0 <= @count <= 32 and -(1 << 29) <= @sum <= 1 << 29 and 0 <= @squares <= 1 << 52
+  0 <= @count <= 32
+    and -max_reading * @count <= @sum <= max_reading * @count
+    and 0 <= @squares <= 1 << 52
 }
 
 pub spec fn Block.exact_spread(self) -> Int { @count * @squares - @sum * @sum }

@@ -3,7 +3,7 @@ import ./blocks { Band, Block, Survey, Total, block_seconds, lanes }
 import ./faults { Fault }
 import ./figures { Figures }
 import ./flight_log { Rows }
-import ./probe { Probe }
+import ./probe { Kind, Probe }
 import ./reading { Reading }
 import ./steady { Gauge, Span }
 
@@ -92,7 +92,13 @@ inline fn Finder.block(self, at: Size, column: Size) -> Block {
 }
 
 fn Finder.blocks(self, column: Size) -> List<Block> {
+  claim result == blocks.blocks_of(@bands, @bands_per_block, column, 0, @block_count())
+
   List.filled_by(@block_count(), at => @block(at, column))
+}
+
+spec fn Finder.blocks_in(self, span: Span, column: Size) -> [Block] {
+  blocks.blocks_of(@bands, @bands_per_block, column, span.first, span.end)
 }
 
 fn Finder.cruise(self, gauges: [Size; 5], span: Span) -> Cruise {
@@ -100,12 +106,8 @@ fn Finder.cruise(self, gauges: [Size; 5], span: Span) -> Cruise {
   map = gauges[Int(Gauge.map)]
   seconds = (span.end - span.first) * block_seconds
   results: List<(Total, Fault?)> = List.filled_by(@probes.size, at => {
-    (kind, column) = (@probes.value[at].kind, @probe_columns[at])
-    if faults.is_clearly_sound(kind, surveys[column], seconds) {
-      return (surveys[column].total, none)
-    }
-
-    (surveys[column].total, faults.diagnose(kind, @blocks(column), @blocks(map), span))
+    column = @probe_columns[at]
+    (surveys[column].total, @fault(@probes.value[at].kind, column, map, span, surveys[column]))
   })
 
   Cruise {
@@ -118,6 +120,22 @@ fn Finder.cruise(self, gauges: [Size; 5], span: Span) -> Cruise {
     },
     figures: Figures(@probes, seconds, results),
   }
+}
+
+fn Finder.fault(self, kind: Kind, column: Size, map: Size, span: Span, survey: Survey) -> Fault? {
+  require span.first < span.end <= @block_count()
+  proved require survey.describes(@blocks_in(span, column))
+  spec are_possible = every block in @blocks_in(span, column) { block.is_possible() }
+  claim if are_possible {
+    result == faults.diagnose(kind, @blocks(column), @blocks(map), span)
+  }
+
+  proof if are_possible {
+    faults.sound_has_no_fault(kind, survey, @blocks(column), @blocks(map), span)
+  }
+
+  if faults.is_clearly_sound(kind, survey, (span.end - span.first) * block_seconds) { return none }
+  faults.diagnose(kind, @blocks(column), @blocks(map), span)
 }
 
 fn gauge_mean(survey: Survey) -> Reading {

@@ -1,4 +1,6 @@
 // Spots readings that are more likely to come from a bad probe than from the engine.
+part proofs/faults
+
 import ./blocks { Block, Survey, block_seconds }
 import ./probe { Kind }
 import ./reading { Reading, scale }

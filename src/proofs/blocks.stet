@@ -20,6 +20,9 @@ proof fn nothing_wraps(column: [i32]) {
   claim missing_in(column) * square(missing)
     <= wrapped_squares(column)
     <= column.size * square(missing)
+
+  spec most = max_reading * (column.size - missing_in(column))
+  claim -most <= wrapped_sum(column) - missing_in(column) * missing <= most
   claim column.size - missing_in(column) == column.count(sample => sample != missing)
   claim wrapped_sum(column) - missing_in(column) * missing
     == column.sum(sample => if sample == missing { 0 } else { Int(sample) })
