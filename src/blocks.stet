@@ -31,11 +31,7 @@ pub fn total(blocks: [Block]) -> Total {
 
 // Rounds a half to the even side.
 pub inline fn Total.mean(self) -> Int? {
-  claim if result is some(mean) {
-    is_mean(mean, @count, @sum)
-  } else {
-    @count <= 0 or @sum == Int.min_value()
-  }
+  claim if result is some(mean) { is_mean(mean, @count, @sum) } else { @count <= 0 }
 
   // Most blocks have all 32 readings, and need no division.
   if @count == 32 {

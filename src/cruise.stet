@@ -5,7 +5,7 @@ import ./figures { Figures }
 import ./flight_log { Rows }
 import ./probe { Kind, Probe }
 import ./reading { Reading }
-import ./steady { Gauge, Span }
+import ./steady { Gauge, Level, Span }
 
 // The means that say how hard the engine was working, and in what heat.
 pub data Conditions { rpm: Reading, map: Reading, oat: Reading }
@@ -31,8 +31,21 @@ pub type Finder {
 }
 
 pub fn Finder.new(columns: [Text]) -> Finder {
+  // Each gauge and probe is read from the column that has its name.
+  claim if result.gauges is some(gauges) {
+    every gauge: Gauge { columns[gauges[Int(gauge)]] == gauge.name }
+  }
+
+  claim every at, sensor in result.probes.value {
+    Probe.read(columns[result.probe_columns[at]]) == sensor
+  }
+
   var probes = List<(Probe, Size)>()
   for column, name in columns {
+    invariant every found in probes {
+      found.1 < columns.size and Probe.read(columns[found.1]) == found.0
+    }
+
     if Probe.read(name) is some(sensor) { probes.push((sensor, column)) }
   }
 
@@ -47,9 +60,17 @@ pub fn Finder.new(columns: [Text]) -> Finder {
 }
 
 fn gauge_columns(columns: [Text]) -> [Size; 5]? {
+  claim if result is some(gauges) {
+    every gauge: Gauge { columns.get(gauges[Int(gauge)]) == gauge.name }
+  }
+
   var found: [Size; 5] = [0; 5]
-  for gauge in Gauge.all {
-    found[Int(gauge)] = try columns.find_where(name => name == gauge.name)
+  for at, gauge in Gauge.all {
+    invariant every done: Gauge {
+      Int(done) >= at or columns.get(found[Int(done)]) == done.name
+    }
+
+    found[at] = try columns.find_where(name => name == gauge.name)
   }
 
   found
@@ -61,6 +82,17 @@ pub fn Finder.begin_log(edit self) {
 }
 
 pub fn Finder.add(edit self, rows: Rows, bands: [Band]) {
+  claim (old self).has_found(@cruises)
+
+  claim @start == if rows.begins_stretch { rows.start } else { old @start }
+
+  // It keeps only whole blocks, and none from before a jump in time.
+  claim if @gauges is not none {
+    @bands
+      == (if rows.begins_stretch { [] } else { old @bands })
+        + (if rows.size == 32 { bands } else { [] })
+  }
+
   if rows.begins_stretch {
     @end_stretch()
     @start = rows.start
@@ -70,19 +102,75 @@ pub fn Finder.add(edit self, rows: Rows, bands: [Band]) {
 }
 
 pub fn Finder.end_log(edit self) -> List<Cruise> {
+  claim (old self).has_found(result)
+
   @end_stretch()
   @cruises
 }
 
 fn Finder.end_stretch(edit self) {
+  claim (old self).has_found(@cruises)
+  claim @gauges is none or @bands == []
+
   if @bands.is_empty() { return }
   gauges = @gauges else return
-  levels = List.filled_by(@block_count(), at => {
-    steady.level(gauge => @block(at, gauges[Int(gauge)]), @fuel_flow.map(flow => @block(at, flow)))
-  })
-
-  for span in steady.cruise_spans(levels) { @cruises.push(@cruise(gauges, span)) }
+  @cruises.append(@stretch_cruises(gauges))
   @bands.clear()
+}
+
+// Whether these are the cruises that it had, and then only steady ones from its present stretch.
+pub spec fn Finder.has_found(self, cruises: [Cruise]) -> Bool {
+  @cruises.is_prefix_of(cruises) and every found in cruises[@cruises.size..] {
+    @gauges is some(gauges) and @is_steady_cruise(gauges, found)
+  }
+}
+
+spec fn Finder.is_steady_cruise(self, gauges: [Size; 5], found: Cruise) -> Bool {
+  any levels: List<Level?> {
+    @are_levels(gauges, levels) and any span: Span {
+      steady.is_level_run(levels, span.first - 2, span.end + 1)
+        and @is_cruise_over(gauges, span, found)
+    }
+  }
+}
+
+fn Finder.stretch_cruises(self, gauges: [Size; 5]) -> List<Cruise> {
+  claim every found in result { @is_steady_cruise(gauges, found) }
+
+  levels = List.filled_by(@block_count(), at => @level(gauges, at))
+  prove @are_levels(gauges, levels)
+  steady.cruise_spans(levels).map(span => @cruise(gauges, span))
+}
+
+spec fn Finder.are_levels(self, gauges: [Size; 5], levels: [Level?]) -> Bool {
+  every at, level in levels { @is_level_at(gauges, at, level) }
+}
+
+spec fn Finder.is_level_at(self, gauges: [Size; 5], at: Int, level: Level?) -> Bool {
+  steady.is_level_of(
+    level,
+    gauges.map(column => @block_at(at, column)),
+    if @fuel_flow is some(column) { @block_at(at, column) } else { none },
+  )
+}
+
+spec fn Finder.block_at(self, at: Int, column: Size) -> Block {
+  blocks.block_at(@bands, @bands_per_block, column, at)
+}
+
+inline fn Finder.level(self, gauges: [Size; 5], at: Size) -> Level? {
+  claim @is_level_at(gauges, at, result)
+
+  [rpm, map, oat, altitude, airspeed] = gauges
+  gauge_blocks = [
+    @block(at, rpm),
+    @block(at, map),
+    @block(at, oat),
+    @block(at, altitude),
+    @block(at, airspeed),
+  ]
+  prove gauge_blocks == gauges.map(column => @block_at(at, column))
+  steady.level(gauge_blocks, @fuel_flow.map(flow => @block(at, flow)))
 }
 
 fn Finder.block_count(self) -> Size { @bands.size / @bands_per_block }
@@ -101,7 +189,38 @@ spec fn Finder.blocks_in(self, span: Span, column: Size) -> [Block] {
   blocks.blocks_of(@bands, @bands_per_block, column, span.first, span.end)
 }
 
+// Whether its time, its conditions and its probes' means come from the span's blocks alone.
+spec fn Finder.is_cruise_over(self, gauges: [Size; 5], span: Span, found: Cruise) -> Bool {
+  found.start == @start + Duration.from_seconds(32 * span.first)
+    and found.seconds == 32 * (span.end - span.first)
+    and is_mean_of(found.conditions.rpm, @blocks_in(span, gauges[0]))
+    and is_mean_of(found.conditions.map, @blocks_in(span, gauges[1]))
+    and is_mean_of(found.conditions.oat, @blocks_in(span, gauges[2]))
+    and found.figures.probes == @probes
+    and every at in 0..@probes.size {
+      at < @probe_columns.size and any total: Total {
+        total.adds_up(@blocks_in(span, @probe_columns[at]))
+          and any fault: Fault? { found.figures.shows(at, total, fault) }
+      }
+    }
+}
+
+spec fn is_mean_of(mean: Int, in_cruise: [Block]) -> Bool {
+  blocks.is_mean(mean, in_cruise.sum(block => block.count), in_cruise.sum(block => block.sum))
+}
+
 fn Finder.cruise(self, gauges: [Size; 5], span: Span) -> Cruise {
+  claim @is_cruise_over(gauges, span, result)
+
+  // Each probe has the fault that a full diagnosis finds, though most only get the quick test.
+  claim every at, sensor in @probes.value {
+    column = @probe_columns[at]
+    if every block in @blocks_in(span, column) { block.is_possible() } {
+      result.figures.get(at).fault
+        == faults.diagnose(sensor.kind, @blocks(column), @blocks(gauges[1]), span)
+    }
+  }
+
   surveys = blocks.survey(@bands, @bands_per_block, span.first, span.end)
   map = gauges[Int(Gauge.map)]
   seconds = (span.end - span.first) * block_seconds

@@ -20,14 +20,23 @@ pub fn Figures.new(
   results: [(Total, Fault?)],
 ) -> Figures {
   require results.size == probes.size
+  claim result.probes == probes
+  claim every at, (total, fault) in results { result.shows(at, total, fault) }
 
   var packed = List<u8>()
   packed.reserve(8 * results.size)
   packed.grow_to(4 * results.size, 0)
   for at, (total, fault) in results {
+    invariant packed.size >= 4 * results.size
+    invariant every done in 0..at {
+      figure_in(packed.load_le32(4 * done)).shows(results[done].0, results[done].1)
+    }
+
     mean = total.mean() else missing
     code = if fault is some(kind) { 1 + Int(kind) } else { 0 }
-    packed.store_le32(4 * at, u32(((mean - missing) << fault_bits) | code))
+    word = u32(((mean - missing) << fault_bits) + code)
+    prove figure_in(word).shows(total, fault)
+    packed.store_le32(4 * at, word)
     leb128.put(edit packed, u64(seconds - total.count))
     leb128.put_zigzag(edit packed, total.sum - mean * total.count)
   }
@@ -37,13 +46,28 @@ pub fn Figures.new(
 }
 
 // `at` is a position in `probes`.
-pub inline fn Figures.get(self, at: Size) -> Figure {
-  word = Int(@packed.load_le32(4 * at))
-  mean = (word >> fault_bits) + missing
+pub inline fn Figures.get(self, at: Size) -> Figure { figure_in(@packed.load_le32(4 * at)) }
+
+inline fn figure_in(word: u32) -> Figure {
+  mean = Int(word >> fault_bits) + missing
   Figure {
     mean: if mean == missing { none } else { mean },
-    fault: Fault.all.get(word % (1 << fault_bits) - 1),
+    fault: Fault.all.get(Int(word) % (1 << fault_bits) - 1),
   }
+}
+
+pub spec fn Figures.shows(self, at: Size, total: Total, fault: Fault?) -> Bool {
+  4 * at + 4 <= @packed.size and @get(at).shows(total, fault)
+}
+
+// No mean of readings is as low as `missing`.
+spec fn Figure.shows(self, total: Total, fault: Fault?) -> Bool {
+  @fault == fault
+    and if total.count <= 0 {
+      @mean is none
+    } else {
+      blocks.is_mean(@mean else missing, total.count, total.sum)
+    }
 }
 
 test "a figure reads back" (mean: reading.Reading, count: u8, fault: Fault?) {

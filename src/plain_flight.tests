@@ -75,7 +75,9 @@ pub fn find_cruises(log: Log) -> List<Cruise> {
 
     fuel_flow = measured.columns.get("fuel_flow")
     levels = List.filled_by(count, at => {
-      steady.level(gauge => measured.gauge(gauge)[at], fuel_flow.map(flow => flow[at]))
+      var gauge_blocks = [measure([]); 5]
+      for gauge in Gauge.all { gauge_blocks[Int(gauge)] = measured.gauge(gauge)[at] }
+      steady.level(gauge_blocks, fuel_flow.map(flow => flow[at]))
     })
 
     for span in steady.cruise_spans(levels) { cruises.push(measured.cruise(stretch, span)) }

@@ -33,33 +33,36 @@ pub data Level { gauges: [Int; 5], fuel_flow: Int? }
 // The blocks from `first` up to `end`.
 pub data Span { first: Size, end: Size }
 
-// Returns none unless the plane is flying and every gauge is steady.
-pub inline fn level(block_of: fn(Gauge) -> Block, fuel_flow: Block?) -> Level? {
-  // The figures here are README.md's, in hundredths, and are kept apart from the code's.
-  claim (result is not none)
-    == (is_steady(block_of(:rpm), 2500)
-      and is_steady(block_of(:map), 30)
-      and is_steady(block_of(:oat), 100)
-      and is_steady(block_of(:altitude), 5000)
-      and is_steady(block_of(:airspeed), 500)
-      and block_of(:airspeed).mean() is some(speed)
-      and speed >= 6000
-      and every gauge: Gauge { block_of(gauge).mean() is not none })
-  claim if result is some(means) {
-    every gauge: Gauge { block_of(gauge).mean() == means.gauges[Int(gauge)] }
-  }
-
-  claim if result is some(means) { means.fuel_flow == steady_flow(fuel_flow) }
+// Returns none unless the plane is flying and every gauge is steady. The blocks are in Gauge's
+// order.
+pub inline fn level(gauge_blocks: [Block; 5], fuel_flow: Block?) -> Level? {
+  claim is_level_of(result, gauge_blocks, fuel_flow)
 
   var gauges = [0; 5]
   for gauge in Gauge.all {
-    gauges[Int(gauge)] = try steady_mean(block_of(gauge), _ => gauge.scatter)
+    gauges[Int(gauge)] = try steady_mean(gauge_blocks[Int(gauge)], _ => gauge.scatter)
   }
 
   if gauges[Int(Gauge.airspeed)] < min_airspeed { return none }
 
   flow = fuel_flow else return Level { gauges, fuel_flow: none }
   Level { gauges, fuel_flow: steady_mean(flow, mean => i32(fuel_flow_tolerance(mean))) }
+}
+
+// The figures in these specs are README.md's, in hundredths, and are kept apart from the code's.
+pub spec fn is_level_of(found: Level?, gauges: [Block], fuel_flow: Block?) -> Bool {
+  [rpm, map, oat, altitude, airspeed] = gauges else return false
+  are_steady = is_steady(rpm, 2500)
+    and is_steady(map, 30)
+    and is_steady(oat, 100)
+    and is_steady(altitude, 5000)
+    and is_steady(airspeed, 500)
+  is_flying = airspeed.mean() is some(speed) and speed >= 6000
+  means = found else return not (are_steady and is_flying)
+  are_steady
+    and is_flying
+    and means.fuel_flow == steady_flow(fuel_flow)
+    and every at, gauge in gauges { gauge.mean() == means.gauges[at] }
 }
 
 // Whether it has 24 readings, with a standard deviation of at most `deviation`.
