@@ -2,6 +2,8 @@
 //
 // It keeps the earliest flights and not the latest, since a rolling baseline would follow a slow
 // drift.
+part proofs/baseline
+
 import masks
 import ./cruise { Conditions }
 import ./reading { Reading, scale }
@@ -17,7 +19,46 @@ pub data Observation { flight: Moment, conditions: Conditions, mean: Int }
 // learns nothing more in such conditions.
 pub data Usual { value: Int, since: Moment, is_settled: Bool = false }
 
-pub type Baseline { pages: List<Page> }
+pub type Baseline {
+  pub readonly learned: ProofOnly<List<Observation>> = proof_only([]),
+  pages: List<Page>,
+}
+  // The pages hold all that was learned, in order.
+  claim (@pages.size - 1) * page_size < @learned.size <= @pages.size * page_size
+  claim every number, page in @pages { page.holds(@learned, number * page_size) }
+
+spec fn Page.holds(self, learned: [Observation], first: Int) -> Bool {
+  first >= 0
+    and @size == min(page_size, learned.size - first)
+    and every at in 0..@size { @observation(at) == learned[first + at] }
+}
+
+// The first similar cruise of each of the first five flights that have one.
+pub spec fn earliest(learned: [Observation], conditions: Conditions) -> [Observation] {
+  claim result.size <= 5
+  claim every seen in result {
+    learned.has(seen) and are_comparable(seen.conditions, conditions)
+  }
+
+  last = learned.last() else return []
+  before = earliest(learned[..learned.size - 1], conditions)
+  is_new = every seen in before { seen.flight != last.flight }
+  if before.size < 5 and is_new and are_comparable(last.conditions, conditions) {
+    before + [last]
+  } else {
+    before
+  }
+}
+
+// Once there are five, no later flight changes them, so a baseline can't follow a drift.
+pub proof fn stays_settled(learned: [Observation], count: Size, conditions: Conditions) {
+  require count <= learned.size, earliest(learned[..count], conditions).size == 5
+  claim earliest(learned, conditions) == earliest(learned[..count], conditions)
+
+  if count < learned.size {
+    stays_settled(learned[..learned.size - 1], count, conditions)
+  }
+}
 
 // Up to 64 observations, laid out so that vectors can search them all at once.
 data Page {
@@ -37,9 +78,16 @@ inline fn Page.observation(self, at: masks.Lane64) -> Observation {
   Observation { flight: @flights[at], conditions: @conditions(at), mean: @means[at] }
 }
 
-pub fn Baseline.new() -> Baseline { Baseline { pages: [] } }
+pub fn Baseline.new() -> Baseline {
+  claim result.learned == []
+
+  Baseline { pages: [] }
+}
 
 pub fn Baseline.learn(edit self, seen: Observation) {
+  claim @learned
+    == old @learned + if earliest(old @learned, seen.conditions).size < 5 { [seen] } else { [] }
+
   if @similar_to(seen.conditions).size == full_flights { return }
   if (@pages.last()?.size else page_size) == page_size { @pages.push(Page {}) }
 
@@ -49,10 +97,13 @@ pub fn Baseline.learn(edit self, seen: Observation) {
     (seen.conditions.rpm, seen.conditions.map, seen.conditions.oat)
   (page.flights[at], page.means[at]) = (seen.flight, seen.mean)
   page.size += 1
+  @learned = proof_only(@learned + [seen])
 }
 
 // Returns none until enough flights have been flown in such conditions.
 pub fn Baseline.usual(self, conditions: Conditions) -> Usual? {
+  claim @is_usual(conditions, result)
+
   similar = @similar_to(conditions)
   if similar.size < min_flights { return none }
   value = if similar is [a, b, c, d, e] {
@@ -64,7 +115,24 @@ pub fn Baseline.usual(self, conditions: Conditions) -> Usual? {
   Usual { value, since: similar[0].flight, is_settled: similar.size == full_flights }
 }
 
+pub spec fn Baseline.is_usual(self, conditions: Conditions, found: Usual?) -> Bool {
+  similar = earliest(@learned, conditions)
+  usual = found else return similar.size < 3
+  similar.size >= 3
+    and is_median(usual.value, similar.map(seen => seen.mean))
+    and usual.since == similar[0].flight
+    and usual.is_settled == (similar.size == 5)
+}
+
+// At least half of the values are no higher, and at least half are no lower.
+pub spec fn is_median(middle: Int, values: [Int]) -> Bool {
+  2 * values.count(value => value <= middle) >= values.size
+    and 2 * values.count(value => value >= middle) >= values.size
+}
+
 simd fn Baseline.similar_to(self, conditions: Conditions) -> List<Observation> {
+  claim result == earliest(@learned, conditions)
+
   // Only comparable cruises are chosen, and no flight gets two votes.
   claim every seen in result { are_comparable(seen.conditions, conditions) }
   claim every at, seen in result {
@@ -77,8 +145,17 @@ simd fn Baseline.similar_to(self, conditions: Conditions) -> List<Observation> {
   var similar = List<Observation>()
   similar.reserve(full_flights)
   for number, page in @pages {
+    spec first = number * page_size
+
+    invariant similar.size < 5
+      and similar == earliest(@learned[..min(first, @learned.size)], conditions)
+
     var found = page.similar_mask(conditions)
+    proof skips_to_next(@learned, page, first, 0, found, conditions)
     while masks.first_set_bit(found) < page.size {
+      invariant similar.size < 5
+      invariant similar
+        == earliest(@learned[..first + min(masks.first_set_bit(found), page.size)], conditions)
       invariant every at in 0..page_size {
         has_bit(found, at)
           == (at >= masks.first_set_bit(found) and are_comparable(page.conditions(at), conditions))
@@ -91,10 +168,15 @@ simd fn Baseline.similar_to(self, conditions: Conditions) -> List<Observation> {
       invariant has_voted(page, masks.first_set_bit(found), conditions, similar)
 
       seen = page.observation(masks.first_set_bit(found))
+      spec done = masks.first_set_bit(found) + 1
       found = masks.clear_first_set_bit(found)
+      proof skips_to_next(@learned, page, first, done, found, conditions)
       if similar.any(chosen => chosen.flight == seen.flight) { continue }
       similar.push(seen)
-      if similar.size == full_flights { return similar }
+      if similar.size == full_flights {
+        proof stays_settled(@learned, first + done, conditions)
+        return similar
+      }
     }
   }
 
@@ -131,6 +213,7 @@ inline fn are_similar(a: Conditions, b: Conditions) -> Bool {
 
 pub fn median(values: [Int]) -> Int {
   require values.size > 0
+  claim is_median(result, values)
 
   ordered = values.sorted()
   (ordered[(ordered.size - 1) / 2] + ordered[ordered.size / 2]) / 2
@@ -138,6 +221,8 @@ pub fn median(values: [Int]) -> Int {
 
 // The least and the greatest of any four can't be the median, which leaves the middle of three.
 fn median_of_five(a: Int, b: Int, c: Int, d: Int, e: Int) -> Int {
+  claim is_median(result, [a, b, c, d, e])
+
   (x, y) = (max(min(a, b), min(c, d)), min(max(a, b), max(c, d)))
   max(min(x, y), min(max(x, y), e))
 }
