@@ -138,6 +138,8 @@ fn observe(flight: Moment, found: Cruise, place: Size) -> Observation {
 
 // Keeps enough for either window, and now and then drops the rest.
 fn push_recent<T>(edit items: List<T>, take item: T) {
+  claim identical(items.last_items(10), (old items + [item]).last_items(10))
+
   if items.size == 100 {
     items.remove_range(0, items.size - max(drift_window, fault_window))
   }
@@ -147,11 +149,22 @@ fn push_recent<T>(edit items: List<T>, take item: T) {
 
 // Returns the median of the latest departures, or none if there are too few to judge.
 pub fn Trend.departure(self) -> Int? {
+  spec changes = @departures.last_items(5).map(departure => departure.change)
+  claim (result is none) == (changes.size < 3)
+  claim if result is some(change) { baseline.is_median(change, changes) }
+
   latest = @departures.last_items(drift_window)
   if latest.size < drift_votes { none } else { median(latest.map(departure => departure.change)) }
 }
 
 pub fn Trend.is_drifting(self) -> Bool {
+  // README.md's rule, for each kind of probe. Its figures are kept apart from the code's.
+  spec last_five = @departures.last_items(5)
+  claim result
+    == (last_five.count(departure => reaches(@probe.kind, departure.change, departure.usual)) >= 3
+      or last_five.count(departure => reaches(@probe.kind, -departure.change, departure.usual))
+        >= 3)
+
   // One or two odd flights never get a cylinder pulled, and three hot ones in a row are never
   // ignored.
   claim if result and @probe.kind is not :fuel_flow {
@@ -168,6 +181,26 @@ pub fn Trend.is_drifting(self) -> Bool {
   [1, -1].any(
     side => latest.count(departure => departure.is_large(@probe.kind, side)) >= drift_votes
   )
+}
+
+spec fn reaches(kind: Kind, change: Int, usual: Usual) -> Bool {
+  match kind {
+    :cht => change >= 1000
+    :egt => change >= 2500
+    :fuel_flow => 25 * change >= 2 * usual.value
+  }
+}
+
+// The report never calls a temperature drifting beside a small departure, and once it has five to
+// go by, never calls it steady beside a large one.
+pub proof fn drift_agrees_with_departure(trend: Trend) {
+  require trend.probe.kind is not :fuel_flow
+  require every departure in trend.departures { departure.change > Int.min_value() }
+
+  spec threshold = if trend.probe.kind is :cht { 1000 } else { 2500 }
+  spec is_large = trend.departure() is some(change) and not -threshold < change < threshold
+  claim if trend.is_drifting() { is_large }
+  claim if is_large and trend.departures.size >= 5 { trend.is_drifting() }
 }
 
 // `side` is 1 for above the usual reading, and -1 for below.
