@@ -60,6 +60,10 @@ pub spec fn Figures.shows(self, at: Size, total: Total, fault: Fault?) -> Bool {
   4 * at + 4 <= @packed.size and @get(at).shows(total, fault)
 }
 
+pub spec fn Figures.has_mean(self, at: Size, mean: Int) -> Bool {
+  4 * at + 4 <= @packed.size and @get(at).mean == mean
+}
+
 // No mean of readings is as low as `missing`.
 spec fn Figure.shows(self, total: Total, fault: Fault?) -> Bool {
   @fault == fault

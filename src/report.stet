@@ -36,12 +36,7 @@ pub type Part =
 
 pub fn Report.new(take book: Logbook, record: [Replacement], lists_flights: Bool) -> Report {
   probes = book.probes()
-  trends = if book.entries.size < min_flights_for_threads {
-    probes.map(sensor => trend.follow(sensor, book.entries, record, lists_flights))
-  } else {
-    parallel.map(probes, sensor => trend.follow(sensor, book.entries, record, lists_flights))
-  }
-
+  trends = follow_all(probes, book, record, lists_flights)
   (drifting, suspect) =
     (trend_report.drifting_cylinders(trends), trend_report.suspect_probes(trends))
   exposures = book.exposures()
@@ -74,6 +69,24 @@ pub fn Report.new(take book: Logbook, record: [Replacement], lists_flights: Bool
     trends,
     violations,
     flight_tables: tables,
+  }
+}
+
+fn follow_all(
+  probes: [Probe],
+  book: Logbook,
+  record: [Replacement],
+  lists_flights: Bool,
+) -> List<Trend> {
+  claim result.size == probes.size
+  claim every at, sensor in probes {
+    result[at] == trend.follow(sensor, book.entries, record, lists_flights)
+  }
+
+  if book.entries.size < min_flights_for_threads {
+    probes.map(sensor => trend.follow(sensor, book.entries, record, lists_flights))
+  } else {
+    parallel.map(probes, sensor => trend.follow(sensor, book.entries, record, lists_flights))
   }
 }
 

@@ -43,10 +43,52 @@ pub fn follow(
   record: [Replacement],
   keeps_changes: Bool = true,
 ) -> Trend {
-  var trend = Trend { probe: sensor, replaced: replacements.last_replaced(record, sensor) }
+  follow_since(sensor, entries, replacements.last_replaced(record, sensor), keeps_changes)
+}
+
+// Two records that agree about a probe give it the very same trend, whatever they say of others.
+pub proof fn other_probes_make_no_difference(
+  sensor: Probe,
+  entries: [Entry],
+  a: [Replacement],
+  b: [Replacement],
+  keeps_changes: Bool,
+) {
+  require every entry in a { entry.probe != sensor or b.has(entry) }
+  require every entry in b { entry.probe != sensor or a.has(entry) }
+  claim if follow(sensor, entries, a, keeps_changes) returns one
+      and follow(sensor, entries, b, keeps_changes) returns other {
+    one == other
+  }
+
+  replacements.other_probes_make_no_difference(a, b, sensor)
+}
+
+fn follow_since(sensor: Probe, entries: [Entry], replaced: Moment?, keeps_changes: Bool) -> Trend {
+  claim result.probe == sensor and result.replaced == replaced
+
+  // It takes in only this probe's figures, and only from cruises since it was fitted.
+  claim before Trend.add_flight(_, _, _, cruises, place) {
+    any entry in entries {
+      entry.flight.cruises.first()?.figures.probes.value.get(place) == sensor
+        and every found in cruises {
+          entry.flight.cruises.has(found) and is_since(found, replaced)
+        }
+    }
+  }
+
+  claim never uses Baseline.learn except [Trend.add_flight]
+
+  // It leaves out no flight that has such a cruise.
+  claim result.flights == entries.count(entry => has_flown(entry, sensor, replaced))
+
+  var trend = Trend { probe: sensor, replaced }
   var known = Baseline(), place: Size = 0
   if keeps_changes { trend.changes.reserve_exact(entries.size) }
-  for entry in entries {
+  for at, entry in entries {
+    invariant trend.probe == sensor and trend.replaced == replaced
+    invariant trend.flights == entries[..at].count(done => has_flown(done, sensor, replaced))
+
     flown = entry.flight
     change = if not find_probe(flown.cruises, sensor, edit place) {
       none
@@ -67,6 +109,16 @@ pub fn follow(
   trend
 }
 
+spec fn is_since(found: Cruise, replaced: Moment?) -> Bool {
+  if replaced is some(time) { found.start >= time } else { true }
+}
+
+spec fn has_flown(entry: Entry, sensor: Probe, replaced: Moment?) -> Bool {
+  entry.flight.cruises.first() is some(first)
+    and first.figures.probes.value.has(sensor)
+    and any found in entry.flight.cruises { is_since(found, replaced) }
+}
+
 // Moves `place` to the probe's among a flight's figures. It's seldom anywhere else than it last
 // was.
 fn find_probe(cruises: [Cruise], sensor: Probe, edit place: Size) -> Bool {
@@ -84,6 +136,14 @@ fn Trend.add_flight(
   cruises: [Cruise],
   place: Size,
 ) -> Int? {
+  claim @flights == old @flights + Int(cruises.size > 0)
+  claim @probe == old @probe and @replaced == old @replaced
+
+  // A flight in which the probe had a fault moves neither its baseline nor its departures.
+  claim if any found in cruises { found.figures.get(place).fault is not none } {
+    known.learned == old known.learned and @departures == old @departures
+  }
+
   if cruises.is_empty() { return none }
   var fault: Fault? = none
   for found in cruises { fault = found.figures.get(place).fault else fault }
@@ -105,9 +165,30 @@ fn Trend.compare(
   longest_first: [Cruise],
   place: Size,
 ) -> Int? {
+  // A departure is a cruise's mean less what was usual before this flight, in that cruise's own
+  // conditions. A flight has one whenever any of its cruises has a baseline.
+  claim if result is some(change) {
+    @departures.last() is some(departure)
+      and departure.flight == flight
+      and departure.change == change
+      and @departures.last_items(5) == (old @departures + [departure]).last_items(5)
+      and any found in longest_first {
+        (old known).is_usual(found.conditions, departure.usual)
+          and found.figures.has_mean(place, departure.usual.value + change)
+      }
+  } else {
+    @departures == old @departures
+      and every found in longest_first { (old known).is_usual(found.conditions, none) }
+  }
+
+  claim has_learned_from(old known, known, flight, longest_first, place)
+
   // The longest cruise that has a baseline speaks for the flight.
   var change: Int? = none, settled: Size? = none
   for at, found in longest_first {
+    invariant change is none and @departures == old @departures
+    invariant every done in longest_first[..at] { known.is_usual(done.conditions, none) }
+
     usual = known.usual(found.conditions) else continue
     departure = Departure {
       flight,
@@ -125,10 +206,28 @@ fn Trend.compare(
   // It doesn't learn while it's drifting, or a change of weather would make the drift the new
   // normal.
   for at, found in longest_first {
+    invariant has_learned_from(old known, known, flight, longest_first, place)
+
     if at != settled and not @is_drifting() { known.learn(observe(flight, found, place)) }
   }
 
   change
+}
+
+// Whether the baseline forgot nothing, and learned only these cruises' means and conditions.
+spec fn has_learned_from(
+  before: Baseline,
+  after: Baseline,
+  flight: Moment,
+  cruises: [Cruise],
+  place: Size,
+) -> Bool {
+  before.learned.is_prefix_of(after.learned)
+    and every seen in after.learned[before.learned.size..] {
+      seen.flight == flight and any found in cruises {
+        seen.conditions == found.conditions and found.figures.has_mean(place, seen.mean)
+      }
+    }
 }
 
 fn observe(flight: Moment, found: Cruise, place: Size) -> Observation {
@@ -195,7 +294,7 @@ spec fn reaches(kind: Kind, change: Int, usual: Usual) -> Bool {
 // go by, never calls it steady beside a large one.
 pub proof fn drift_agrees_with_departure(trend: Trend) {
   require trend.probe.kind is not :fuel_flow
-  require every departure in trend.departures { departure.change > Int.min_value() }
+  require every departure in trend.departures { i32.of(departure.change) is not none }
 
   spec threshold = if trend.probe.kind is :cht { 1000 } else { 2500 }
   spec is_large = trend.departure() is some(change) and not -threshold < change < threshold
