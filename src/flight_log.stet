@@ -113,6 +113,8 @@ pub fn Reader.begin_log(edit self) {
 
 // Reads the whole lines in text[from..end], and passes on each block that they complete.
 pub fn Reader.add_lines(edit self, text: [u8], from: Size, end: Size, on_block: fn(Rows)) {
+  claim if (old self).has_every_row() { @has_every_row() }
+
   var starts = List<Size>(), at = from
   while at < end {
     invariant if (old self).has_every_row() { @has_every_row() }
@@ -128,6 +130,8 @@ pub fn Reader.add_lines(edit self, text: [u8], from: Size, end: Size, on_block: 
 
 // Passes on the rows that are left. Call it at the end of a log.
 pub fn Reader.end_block(edit self, on_block: fn(Rows)) {
+  claim if (old self).has_every_row() { @has_every_row() }
+
   if @rows.size == 0 { return }
   on_block(@rows)
   @given = proof_only(@given + [@rows])
@@ -162,6 +166,8 @@ fn Reader.add_line(
   edit starts: List<Size>,
   on_block: fn(Rows),
 ) -> Size {
+  claim if (old self).has_every_row() { @has_every_row() }
+
   @line += 1
   @unusual_lines += 1
   if split_unquoted(text, at, edit starts) {
@@ -200,12 +206,20 @@ fn Reader.add_quoted_row(edit self, text: [u8], on_block: fn(Rows)) {
 
 // Cell i runs from starts[i] to the separator just before starts[i + 1].
 fn Reader.add_row(edit self, text: [u8], starts: [Size], on_block: fn(Rows)) {
+  claim if (old self).has_every_row() { @has_every_row() }
+
   if starts.size == 2 and cell_text(text, starts, 0).is_empty() { return }
   if starts.size != @layout.cell_count + 1 { return @outline.note(@line, :wrong_cell_count) }
   time_text = cell_text(text, starts, @layout.time_cell)
   moment = time.parse(time_text) else return @outline.note(@line, :bad_time)
   @clock = RowClock.after(time_text, moment)
   @set_time(time.UnixSeconds.of(moment).moment(), on_block)
+  @add_samples(text, starts)
+}
+
+fn Reader.add_samples(edit self, text: [u8], starts: [Size]) {
+  claim @outline.rows == old @outline.rows + 1 and @rows.size == old @rows.size + 1
+  claim @given == old @given and @columns == old @columns
 
   edit samples = @rows.samples.chunk(@rows.size, @rows.width)
   for column, cell in @layout.column_cells {
@@ -229,6 +243,8 @@ fn Outline.read_unusual_cell(edit self, line: Size, column: Str, trimmed: [u8]) 
 // Begins a stretch, unless the next row carries on the last one. A row is kept even if the clock
 // has jumped back, or one wrong time could hide all that follows it.
 fn Reader.set_time(edit self, moment: Moment, on_block: fn(Rows)) {
+  claim if (old self).has_every_row() { @has_every_row() }
+
   row = @outline.rows
   if @outline.stretches.last()?.time_of(row) is some(expected) {
     if moment == expected { return }

@@ -1,4 +1,5 @@
 // A sensor's reading, as a whole number of hundredths, so that every comparison and sum is exact.
+part proofs/reading
 
 pub const scale = 100
 pub const max_reading = 9_999_999
@@ -33,21 +34,20 @@ pub fn parse(text: [u8]) -> Reading? {
   Reading.of(if is_negative { -size } else { size })
 }
 
-fn plain_parse_at(text: [u8], start: Size, end: Size) -> Reading? {
-  require start <= end <= text.size
-
-  parse(text[start..end])
-}
-
 // Parses text[start..end]. It takes the whole text so that it can load a word that ends at `end`.
 pub inline fn parse_at(text: [u8], start: Size, end: Size) -> Reading? {
   require start <= end <= text.size
-  tested claim same as plain_parse_at
+  claim result == parse(text[start..end])
 
   if end >= 8 and 1 <= end - start <= 8 {
     is_negative = text[start] == '-'
     size = end - start - Int(is_negative)
     if size > 0 and parse_word(text.load_le64(end - 8), size) is some(value) {
+      proof {
+        word_is_cell(text, end, size)
+        parses_simply(text[start..end], text[end - size..end])
+      }
+
       return if is_negative { -value } else { value }
     }
   }
@@ -59,20 +59,37 @@ pub inline fn parse_at(text: [u8], start: Size, end: Size) -> Reading? {
 // unsigned decimal with at most two places.
 inline fn parse_word(word: u64, size: Int) -> Reading? {
   require 1 <= size <= 8
+  claim if result is some(value) { word_value(word, size) == Int(value) }
 
   // Digits become their values, and the bytes before the number become leading zeros.
   bytes = (word ^ 0x3030_3030_3030_3030) & (u64.max_value() <<% (64 - 8 * size))
-  point = u64('.') ^ 0x30
+  prove are_values(bytes, word, size) by { cases size }
+  digits = try without_point(bytes, size)
+  number = try eight_digits(digits)
+  proof digits_spell_word(word, size, bytes, digits)
+  Reading.of(number)
+}
 
-  // Drop the point, to leave six whole digits and then two places.
-  digits = if size >= 3 and (bytes >> 48) & 0xff == point {
+// Drops the point, to leave six whole digits and then two places.
+inline fn without_point(bytes: u64, size: Int) -> u64? {
+  claim if result is some(digits) { is_aligned(digits, bytes, size) }
+
+  point = u64('.') ^ 0x30
+  if size >= 3 and (bytes >> 48) & 0xff == point {
     (bytes & 0xffff_ffff_ffff) | ((bytes >> 56) << 48)
   } else if size >= 4 and (bytes >> 40) & 0xff == point {
     ((bytes & 0xff_ffff_ffff) << 8) | (bytes & 0xffff_0000_0000_0000)
   } else if size <= 6 {
     bytes >> 16
   } else {
-    return none
+    none
+  }
+}
+
+// Takes a digit in each byte, with the first in the lowest. Returns none if any is over 9.
+inline fn eight_digits(digits: u64) -> Int? {
+  claim if result is some(number) {
+    (every k in 0..8 { byte_of(digits, k) <= 9 }) and number == number_in(digits)
   }
 
   // Adding 0x76 sets the top bit of a byte that's over 9.
@@ -80,7 +97,7 @@ inline fn parse_word(word: u64, size: Int) -> Reading? {
 
   pairs = (digits *% 10 +% (digits >> 8)) & 0x00ff_00ff_00ff_00ff
   fours = (pairs *% 100 +% (pairs >> 16)) & 0x0000_ffff_0000_ffff
-  Reading.of(Int((fours *% 10_000 +% (fours >> 32)) & 0xffff_ffff))
+  Int((fours *% 10_000 +% (fours >> 32)) & 0xffff_ffff)
 }
 
 // Writes hundredths exactly, as in 238 or 238.25.
