@@ -2,6 +2,8 @@
 //
 // For ten minutes at a stretch, times such as 2026-09-19T12:03:10.25+09:30 only differ in the four
 // bytes "3:10", and in a fraction that's dropped anyway.
+part proofs/row_clock
+
 import time
 
 const period = 600
