@@ -114,6 +114,13 @@ inline fn Piece.set_lane(
   end: Size,
 ) -> Bool {
   require start <= end < window, lane < lanes
+  proved require bytes.size == window
+  proved require every k in 0..window { has_bit(not_digits, k) == not is_digit(bytes[k]) }
+  claim if result and (old self).is_unset(lane) { @is_set_for(lane, bytes, start, end) }
+  claim every other in 0..lanes { other == lane or @has_same_lane(old self, other) }
+  claim if result and (old self).is_unset(lane) and @is_simple {
+    old @is_simple and @is_plain(lane)
+  }
 
   if start == end {
     @blanks[lane] = missing
@@ -130,17 +137,32 @@ inline fn Piece.set_lane(
     (bytes[point] == '.') & (places > 0) & (masks.first_set_bit(not_digits >> point >> 1) == places)
   if not ((point == end) | has_places) { return false }
 
+  proof {
+    finds_digits(bytes, not_digits, first)
+    if point < end { finds_digits(bytes, not_digits, point + 1) }
+    prove point == end or not_digits >> point >> 1 == not_digits >> (point + 1)
+    prove is_decimal(bytes, start, end, places)
+  }
+
   sign: i16 = if is_negative { -1 } else { 1 }
   unit = sign * i16([100, 10, 1][places])
   last = u32(point + window - 4) * each_byte + last_four[places]
+  prove every k in 0..4 {
+    Int(byte_of(u64(last), k)) == window + last_position(point, places, k)
+  } by {
+    cases places
+  }
+
   @last.set_lane(lane, last, 4 - min(whole + places, 4), 4, end, 100 * unit, unit)
   if whole + places > 4 {
     // These are the ten thousands, thousands and hundreds, unless they're among the last four.
     leading = u32(point + window - 6) * each_byte + 0x0302_0100
+    prove every k in 0..4 { Int(byte_of(u64(leading), k)) == window + point - 6 + k }
     @leading.set_lane(lane, leading, 6 - whole, 2 + places, end, 10_000 * sign, 10_000 * sign)
     @is_simple = false
   }
 
+  prove if (old self).is_unset(lane) { @reads_decimal(lane, bytes, start, end, places) }
   true
 }
 
@@ -162,6 +184,14 @@ inline fn Digits.set_lane(
   high: i16,
   low: i16,
 ) {
+  require lane < lanes, 0 <= first <= end <= 4, after < window
+  claim every k in 0..4 {
+    @picks[4 * lane + k] == if first <= k < end { Int(byte_of(u64(picks), k)) } else { after }
+  }
+
+  claim @scales[2 * lane] == high and @scales[2 * lane + 1] == low
+  claim every other in 0..lanes { other == lane or @has_same_lane(old self, other) }
+
   present = u32((1 << (8 * end)) - (1 << (8 * first)))
   @picks.store_le32(4 * lane, (picks & present) | ((u32(after) * each_byte) & ~present))
   (@scales[2 * lane], @scales[2 * lane + 1]) = (high, low)

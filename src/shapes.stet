@@ -3,13 +3,13 @@
 // A row's *shape* is all of it but the values of its digits. Most rows have the shape of the one
 // before, or of a recent one. So a shape is worked out once, and then says what range each byte has
 // to be in, and where each reading's digits are. Any row that's in doubt is left to the caller.
-part shape_learning
+part shape_learning, proofs/shapes
 
 import masks
 import cpu/simd512
 import ./blocks { block_seconds, lanes }
 import ./flight_log { Rows }
-import ./reading { missing }
+import ./reading { max_reading, missing }
 import ./row_clock { RowClock }
 import ./splitting { Layout, split_unquoted }
 
@@ -152,6 +152,11 @@ inline fn Shape.read_pair(
   require a.offset < @size, b.offset < @size, @time_offset < @size
   require Int(a.first_column) + lanes <= width, Int(b.first_column) + lanes <= width
 
+  // Every byte of a row that it takes is in its range, and the row is on time.
+  claim result <= most
+  claim every row in 0..result { a.fits(text, row * @size) and b.fits(text, row * @size) }
+  claim every row in 0..result { clock.is_on_time(row, text, row * @size + @time_offset) }
+
   for row in 0..most {
     at = row * @size
     text.prefetch(at + 16 * window)
@@ -187,6 +192,14 @@ inline fn Piece.write(
   row_start: Size,
 ) {
   require row_start + @first_column + lanes <= samples.size
+  claim every lane in 0..lanes {
+    value = @reading(lane, values)
+    if (not is_simple or @is_plain(lane)) and missing <= value <= max_reading {
+      samples[row_start + @first_column + lane] == value
+    }
+  }
+
+  claim samples[..row_start + @first_column] == (old samples)[..row_start + @first_column]
 
   var readings = @last.add_up(values, last_weights)
   if not is_simple {
@@ -199,6 +212,10 @@ inline fn Piece.write(
 
 // Digits never reach the clamp or the wrap, which only make each loop a single instruction.
 inline fn Digits.add_up(self, values: [u8; window], weights: [i8; window]) -> [i32; lanes] {
+  claim every lane in 0..lanes {
+    if are_weights(weights) { result[lane] == @worth(lane, values, weights) }
+  }
+
   var digits = [u8(0); window], pairs = [i16(0); 2 * lanes], sums = [i32(0); lanes]
   for k in 0..window { digits[k] = values[Int(@picks[k] & 63)] }
   for k in 0..2 * lanes {

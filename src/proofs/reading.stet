@@ -2,7 +2,7 @@
 part of reading
 
 // The hundredths in an unsigned decimal that has at most two places.
-spec fn simple_value(cell: [u8]) -> Int? {
+pub spec fn simple_value(cell: [u8]) -> Int? {
   size = cell.size
   point = if size >= 3 and cell[size - 2] == '.' {
     size - 2
@@ -18,13 +18,13 @@ spec fn simple_value(cell: [u8]) -> Int? {
     + (if point + 2 < size { Int(cell[point + 2]) - 48 } else { 0 })
 }
 
-proof fn parses_simply(text: [u8], unsigned: [u8]) {
-  require text == unsigned or text == ['-'] + unsigned
+pub proof fn parses_simply(text: [u8], unsigned: [u8]) {
+  require text == unsigned or text == ['-'] + unsigned or text == ['+'] + unsigned
   require text.size <= 9
   claim if simple_value(unsigned) is some(value) and value <= max_reading {
     (parse(text) returns _)
       and parse(text) is some(read)
-      and read == if text == unsigned { value } else { -value }
+      and read == if text[0] == '-' { -value } else { value }
   }
 }
 
