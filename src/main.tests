@@ -1,4 +1,5 @@
 // These tests run the real main on a simulated machine.
+import sim
 import server/scenarios { CommandResult, run_command, start_command, write_file }
 import ./sample_logs { hop, hop_with }
 
@@ -283,5 +284,39 @@ test "a wrong clock at power-up doesn't misdate the flight" with scenarios {
     write_file("a.csv", log.replace("1971-01-01T00:00:00", "{each(1970, 2099)}-01-01T00:00:00"))
     output = run_command("--limits limits.csv --flights a.csv").stdout
     expect output.contains("  1971-01-01T00:00:01Z  0:16:00")
+  })
+}
+
+// The log is padded to over 64 KB, so that it takes more than one read.
+test "a log that changes while it's read is reported as it was or as it is, and never as a mix"
+    with scenarios {
+  before = hop_with("cht2", (_, _) => 250).replace(",", ", ")
+  after = match each("rewritten", "cut short", "added to") {
+    "rewritten" => hop_with("cht2", (_, _) => 200).replace(",", ", ")
+    "cut short" => ground_log(0, [(0, "2800,200,200")])
+    else => before + "1970-01-01T00:16:00Z,2800,16,25,600,120,35,160,250,640,650\n"
+  }
+
+  expect before.size > 64 * 1024
+  command = "--limits limits.csv a.csv"
+  with_tool(() => {
+    reports = [before, after].map(log => {
+      write_file("a.csv", log)
+      run_command(command)
+    })
+
+    for operation in 1..100 {
+      write_file("a.csv", before)
+      (result, change) = sim.pause_at_file_operation(
+        operation,
+        1m,
+        () => run_command(command),
+        _ => write_file("a.csv", after),
+      )
+      expect reports.has(result)
+      if change is none { return }
+    }
+
+    panic("some file operations weren't tried")
   })
 }
