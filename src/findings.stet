@@ -44,6 +44,11 @@ pub Findings is Equal {
   fn equals(self, other: Findings) -> Bool { @checks == other.checks and @packed == other.packed }
 }
 
+// Whether the same checks, tallies and violations are read from both.
+pub spec fn Findings.reads_as(self, other: Findings) -> Bool {
+  @checks == other.checks and @packed == other.packed
+}
+
 // The seconds in one check's violations.
 pub spec fn seconds_in(violations: [Violation], check: Int) -> Int {
   violations.sum(violation => if violation.check == check { violation.seconds } else { 0 })

@@ -46,7 +46,7 @@ pub fn Logbook.of(take pile: Pile) -> Logbook {
 }
 
 spec fn has_findings(entries: [Entry], found: Findings) -> Bool {
-  any entry in entries { entry.flight.findings == found }
+  any entry in entries { entry.flight.findings.reads_as(found) }
 }
 
 fn flying_order(entry: Entry) -> (Moment, Int) { (entry.flight.start, -entry.flight.seconds) }

@@ -320,3 +320,27 @@ test "a log that changes while it's read is reported as it was or as it is, and 
     panic("some file operations weren't tried")
   })
 }
+
+test "a drift alone, or a suspect probe alone, makes it exit with 1" with scenarios {
+  (step, swing, exit_code) = each((0, 0, 0), (12, 0, 1), (0, 14, 1))
+  with_tool(() => {
+    write_season((column, second, usual) => if column == "cht1" {
+      usual + step + second % 2 * swing
+    } else {
+      usual
+    })
+
+    expect run_command("--limits limits.csv logs").exit_code == exit_code
+  })
+}
+
+test "a copy that differs only in a violation isn't taken for a repeat" with scenarios {
+  with_tool(() => {
+    write_file("logs/a.csv", ground_log(0, [(0, "2800,200,200")]))
+    write_file("logs/b.csv", ground_log(0, [(0, "2801,200,200")]))
+    result = run_command("--limits limits.csv logs")
+    expect result.exit_code == 1
+      and result.stdout.contains(" 2800 ")
+      and result.stdout.contains(" 2801 ")
+  })
+}

@@ -121,3 +121,24 @@ test "a long history is judged by its latest flights, wherever the older ones we
   expect [2, 3, entries.size - 10, entries.size - 1].map(at => trend.change_of(at, entries.size))
     == [none, 0, none, 100]
 }
+
+// One flight with a cruise for each hop, of the given seconds.
+fn flight_with(number: Int, cruises: [(Hop, Int)]) -> Entry {
+  var entry = entries_of(hops_of(List.filled(number + 1, 200)))[number]
+  entry.flight.cruises = cruises.map(((hop, seconds)) => Cruise {
+    ..entries_of([hop])[0].flight.cruises[0],
+    start: day(number),
+    seconds,
+  })
+
+  entry
+}
+
+test "each of a flight's cruises joins the baseline, and the longest that has one is compared" {
+  (mild, hot) = (Hop { value: 201 }, Hop { value: 240, oat: 40 })
+  var entries = after_baseline([])
+  for number in 5..9 { entries.push(flight_with(number, [(mild, 96), (hot, 320)])) }
+
+  entries.push(flight_with(9, [(hot, 96), (mild, 320)]))
+  expect follow(cht1, entries, []).changes.last_items(5) == [100, 100, 100, 0, 100]
+}
