@@ -1,4 +1,5 @@
 // Boils a log down to what the report needs, so that its samples don't have to be kept.
+import io
 import masks
 import cpu/simd512
 import ./blocks { Band, lanes }
@@ -49,23 +50,23 @@ pub fn Summarizer.summarize(edit self, name: Str, text: [u8]) -> Summary {
 }
 
 // `read_at` works like a file's.
-pub fn Summarizer.summarize_chunks<E>(
+pub fn Summarizer.summarize_chunks(
   edit self,
   name: Str,
-  read_at: fn(Int, edit [u8]) -> Int fails E,
+  read_at: fn(Int, edit [u8]) -> Int fails io.Error,
 ) -> Summary {
   // The flight's violations are what a plain scan finds in all of the rows that the reader gave.
-  claim if succeeds and result.flight is some(flown) {
+  claim if result.flight is some(flown) {
     @plan is some(plan)
       and plan.analysis.checker.checklist.is_scan_of(plan.reader.given, flown.findings)
   }
 
   // Every row that's counted as logged is among those.
-  claim if succeeds and result.flight is some(flown) {
+  claim if result.flight is some(flown) {
     @plan is some(plan) and flown.seconds == plan.reader.rows_given()
   }
 
-  @buffer.begin(read_at)
+  @buffer.begin(read_at) catch e { return Summary { name, problems: ["{e.reason}"] } }
   (header, _) = @buffer.bytes[..@buffer.end].cut('\n')
   from = header.size + 1
   if not (@plan is some(last) and last.header == header) {
@@ -73,36 +74,45 @@ pub fn Summarizer.summarize_chunks<E>(
   }
 
   edit plan = @plan else panic("there's a plan for the header")
-  plan.read(edit @buffer, from, read_at)
-  plan.analysis.end_log(name, plan.reader.outline)
+  failure = plan.read(edit @buffer, from, read_at)
+  var summary = plan.analysis.end_log(name, plan.reader.outline)
+  if failure is some(e) {
+    summary.problems.push("the rest of it can't be read: {e.reason}")
+  }
+
+  summary
 }
 
-// Reads and analyzes a log's rows, which start at `first` in the buffer.
-fn Plan.read<E>(
+// Reads and analyzes a log's rows, which start at `first` in the buffer. If a read fails, it keeps
+// the whole lines before that, since they may have violations.
+fn Plan.read(
   edit self,
   edit buffer: LineBuffer,
   first: Size,
-  read_at: fn(Int, edit [u8]) -> Int fails E,
-) {
+  read_at: fn(Int, edit [u8]) -> Int fails io.Error,
+) -> io.Error? {
   claim @has_columns_of(old self)
-  claim if succeeds {
-    @is_in_step() and @reader.outline.rows == @reader.rows_given()
-  }
+  claim @is_in_step() and @reader.outline.rows == @reader.rows_given()
 
   @reader.begin_log()
   @analysis.begin_log()
-  var from = first
+  var from = first, failure: io.Error? = none
   loop {
     invariant @has_columns_of(old self) and @is_in_step() and @reader.has_every_row()
 
     @add_lines(buffer.bytes, from, buffer.end)
     if buffer.is_last { break }
-    buffer.advance(read_at)
+    buffer.advance(read_at) catch e {
+      failure = e
+      break
+    }
+
     from = buffer.from
   }
 
   edit analysis = @analysis
   @reader.end_block(rows => analysis.add(rows))
+  failure
 }
 
 fn Plan.add_lines(edit self, text: [u8], from: Size, end: Size) {

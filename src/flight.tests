@@ -1,3 +1,4 @@
+import io
 import random
 import ./odd_logs
 import ./plain_flight
@@ -53,4 +54,21 @@ test "a log is the same wherever its chunks are cut" {
   var whole = Summarizer([])
   var cut = Summarizer([], each(1, 2, 63, 64, 65, 100, text.size - 1, text.size))
   expect cut.summarize("", text) == whole.summarize("", text)
+}
+
+test "a disk error hides nothing in the lines before it, and leaves nothing for the next log" {
+  text = hop(0, (_, _, usual) => usual).bytes
+  var summarizer = Summarizer(limits.parse("channel,limit\ncht,190\n"), 1000)
+  readable = each(1000, 20_000, 45_000)
+  whole = summarizer.summarize("", text)
+  lines = summarizer.summarize("", text[..readable].cut_last('\n').0)
+  cut_short = summarizer.summarize_chunks("", (at, edit into) => {
+    if at == readable { fail io.error("a.csv", :busy) }
+    into.copy_from(text[at..at + 1000])
+    into.size
+  })
+
+  expect cut_short.flight == lines.flight
+  expect cut_short.problems is [problem] and problem.starts_with("the rest of it can't be read: ")
+  expect summarizer.summarize("", text) == whole
 }

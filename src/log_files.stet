@@ -107,11 +107,16 @@ fn read_log(edit summarizer: Summarizer, name: Str, path: Path) -> Summary {
   file = io.open(path)
   before = file.stat()
   if before.kind is :file and before.size > 0 {
-    summary = summarizer.summarize_chunks(name, (at, edit into) => {
+    var summary = summarizer.summarize_chunks(name, (at, edit into) => {
       file.read_at(at, edit into.first_items(before.size - at))
     })
 
-    if file.stat() == before { return summary }
+    after = file.stat() catch e {
+      summary.problems.push("it may have changed while it was read: {e.reason}")
+      return summary
+    }
+
+    if after == before { return summary }
   }
 
   // This copes with a pipe, and with a file that's being changed.
