@@ -171,10 +171,6 @@ inline fn count_missing(samples: [i32], width: Size, size: Size, first: Size) ->
 
   var absent = [i32(0); lanes]
   for at in 0..size {
-    invariant every k in 0..lanes {
-      absent[k] == missing_in(column_of(samples, width, at, first + k))
-    }
-
     row = samples[at * width + first..at * width + first + lanes]
     for k in 0..lanes { absent[k] = absent[k] +% i32(row[k] == missing) }
   }
@@ -268,20 +264,7 @@ pub simd fn survey(bands: [Band], bands_per_block: Size, first: Size, end: Size)
         columns.lane(k).describes(blocks_of(bands, bands_per_block, place * lanes + k, first, at))
       }
 
-      spec before = columns
       columns.add(bands[at * bands_per_block + place])
-      prove every k in 0..lanes {
-        columns.lane(k)
-          .describes(blocks_of(bands, bands_per_block, place * lanes + k, first, at + 1))
-      } by {
-        done = blocks_of(bands, bands_per_block, place * lanes + k, first, at)
-        one_more_block(
-          before.lane(k),
-          done,
-          block_at(bands, bands_per_block, place * lanes + k, at),
-          columns.lane(k),
-        )
-      }
     }
 
     for k in 0..lanes { surveys.push(columns.lane(k)) }

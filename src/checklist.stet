@@ -39,9 +39,6 @@ fn Checklist.new(names: [Text], limits: [Limit]) -> Checklist {
   var lowest = List.filled(names.size.ceil_div(lanes), [i32.max_value(); lanes])
   var columns: ProofOnly<List<Size>> = proof_only([])
   for at, column in names {
-    invariant first_checks.size == at + 1 and lowest.size == names.size.ceil_div(lanes)
-    invariant are_grouped(columns, first_checks)
-    invariant are_lowest(lowest, columns, checks)
     invariant covers(checks, columns, names, limits, at)
 
     maximums = maximums_for(column, limits)

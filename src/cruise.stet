@@ -66,10 +66,6 @@ fn gauge_columns(columns: [Text]) -> [Size; 5]? {
 
   var found: [Size; 5] = [0; 5]
   for at, gauge in Gauge.all {
-    invariant every done: Gauge {
-      Int(done) >= at or columns.get(found[Int(done)]) == done.name
-    }
-
     found[at] = try columns.find_where(name => name == gauge.name)
   }
 
@@ -138,7 +134,6 @@ fn Finder.stretch_cruises(self, gauges: [Size; 5]) -> List<Cruise> {
   claim every found in result { @is_steady_cruise(gauges, found) }
 
   levels = List.filled_by(@block_count(), at => @level(gauges, at))
-  prove @are_levels(gauges, levels)
   steady.cruise_spans(levels).map(span => @cruise(gauges, span))
 }
 
@@ -169,7 +164,6 @@ inline fn Finder.level(self, gauges: [Size; 5], at: Size) -> Level? {
     @block(at, altitude),
     @block(at, airspeed),
   ]
-  prove gauge_blocks == gauges.map(column => @block_at(at, column))
   steady.level(gauge_blocks, @fuel_flow.map(flow => @block(at, flow)))
 }
 

@@ -27,7 +27,6 @@ pub fn Figures.new(
   packed.reserve(8 * results.size)
   packed.grow_to(4 * results.size, 0)
   for at, (total, fault) in results {
-    invariant packed.size >= 4 * results.size
     invariant every done in 0..at {
       figure_in(packed.load_le32(4 * done)).shows(results[done].0, results[done].1)
     }

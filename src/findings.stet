@@ -87,8 +87,6 @@ pub fn Findings.new(
   })
 
   for at, violation in violations {
-    invariant tallies.size == checks.size
-    invariant every check, tally in tallies { tally.check == check }
     invariant every check in 0..checks.size {
       tallied(tallies, check) == seconds_in(violations[..at], check)
     }
@@ -138,9 +136,7 @@ fn Packer.put_tallies(edit self, tallies: [Tally]) {
   claim @numbers == whole
 
   @put(tallies.size)
-  for at, tally in tallies {
-    invariant @numbers + tally_numbers(tallies[at..]) == whole
-
+  for tally in tallies {
     @put(tally.check)
     @put(tally.seconds_over)
     @put(tally.seconds_unread)

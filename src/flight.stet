@@ -98,6 +98,7 @@ fn Plan.read(
   @analysis.begin_log()
   var from = first, failure: io.Error? = none
   loop {
+    // The checker has had just the blocks that the reader gave, and the reader has lost no row.
     invariant @has_columns_of(old self) and @is_in_step() and @reader.has_every_row()
 
     @add_lines(buffer.bytes, from, buffer.end)
@@ -201,10 +202,6 @@ simd fn Analysis.add(edit self, rows: Rows) {
 
   simd512.enable()
   for at in 0..@bands.size {
-    invariant every column in 0..at * lanes {
-      blocks.is_peak(@bands[column / lanes].peak[column % lanes], samples_in(rows, column))
-    }
-
     band = blocks.measure(rows.samples, rows.width, rows.size, at * lanes)
     @bands[at] = band
     if masks.bitmask_x16(k => band.count[k] != i32(rows.size)) == 0 { continue }

@@ -77,10 +77,6 @@ pub simd fn Checker.add(edit self, rows: Rows, bands: [Band]) {
   for at, band in bands {
     invariant @tracker.has_checked(before, @checklist, @log, rows, 0, at * lanes)
 
-    prove every lane in 0..lanes {
-      blocks.is_peak(band.peak[lane], samples_in(rows, at * lanes + lane))
-    }
-
     @tracker.check_band(@checklist, @log, rows, at, band)
   }
 

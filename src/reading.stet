@@ -63,7 +63,6 @@ inline fn parse_word(word: u64, size: Int) -> Reading? {
 
   // Digits become their values, and the bytes before the number become leading zeros.
   bytes = (word ^ 0x3030_3030_3030_3030) & (u64.max_value() <<% (64 - 8 * size))
-  prove are_values(bytes, word, size) by { cases size }
   digits = try without_point(bytes, size)
   number = try eight_digits(digits)
   proof digits_spell_word(word, size, bytes, digits)

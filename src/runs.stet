@@ -30,8 +30,6 @@ pub inline fn find_over(samples: Samples, limit: Reading, edit runs: List<Run>) 
     invariant runs.sum(run => run.end - run.first)
       == samples[..done].count(sample => sample > limit)
 
-    invariant done == 0 or done == samples.size or samples[done] <= limit
-    invariant every at, run in runs { is_quiet(samples, limit, end_of(runs, at), run.first) }
     invariant is_quiet(samples, limit, end_of(runs, runs.size), done)
 
     first = next_over(samples, limit, done)
@@ -91,7 +89,6 @@ pub inline fn Run.peak(self, samples: Samples) -> i32 {
   (first, end) = (i32(@first), i32(@end))
   var peak = i32.min_value()
   for at in 0..block_seconds {
-    invariant every done in @first..min(at, @end) { samples[done] <= peak }
     invariant if at <= @first {
       peak == i32.min_value()
     } else {

@@ -141,7 +141,6 @@ inline fn Piece.set_lane(
     finds_digits(bytes, not_digits, first)
     if point < end { finds_digits(bytes, not_digits, point + 1) }
     prove point == end or not_digits >> point >> 1 == not_digits >> (point + 1)
-    prove is_decimal(bytes, start, end, places)
   }
 
   sign: i16 = if is_negative { -1 } else { 1 }
@@ -149,8 +148,6 @@ inline fn Piece.set_lane(
   last = u32(point + window - 4) * each_byte + last_four[places]
   prove every k in 0..4 {
     Int(byte_of(u64(last), k)) == window + last_position(point, places, k)
-  } by {
-    cases places
   }
 
   @last.set_lane(lane, last, 4 - min(whole + places, 4), 4, end, 100 * unit, unit)

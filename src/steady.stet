@@ -176,7 +176,6 @@ fn end_of_level_run(levels: [Level?], first: Size) -> Size {
   for at in first + 1..levels.size {
     invariant anchor.gauges == levels[first]?.gauges
       and anchor.fuel_flow == first_flow(levels, first, at)
-    invariant is_level_run(levels, first, at)
 
     next = levels[at] else return at
     if not next.is_near(anchor) { return at }

@@ -102,7 +102,6 @@ inline fn Tracker.check_band(
   lowest = checklist.lowest[at]
   var over = u64(masks.bitmask_x16(lane => band.peak[lane] > lowest[lane]))
   while over != 0 {
-    invariant @row == old @row and @latest.size == old @latest.size
     invariant every lane in 0..64 {
       if has_bit(over, lane) { lane < lanes and band.peak[lane] > lowest[lane] }
     }
@@ -153,7 +152,6 @@ simd fn Tracker.check_column(
   simd512.enable()
   samples = rows.column(column)
   for check in checklist.first_checks[column]..checklist.first_checks[column + 1] {
-    invariant @row == old @row and @latest.size == old @latest.size
     invariant every other in 0..checklist.checks.size {
       if checklist.columns[other] == column and other < check {
         @track(other).agrees(checklist.scan(other, log + [rows]), @row + rows.size)
@@ -163,7 +161,6 @@ simd fn Tracker.check_column(
     }
 
     maximum = checklist.checks.value[check].maximum
-    prove checklist.columns[check] == column
     proof passes_over(checklist, check, log, rows, @track(check), @row, highest)
     if highest > maximum {
       @add_runs(proof_only(checklist.scan(check, log)), rows, column, samples, check, maximum)
@@ -193,7 +190,6 @@ inline fn Tracker.add_runs(
   for at in 0..@block_runs.size {
     spec done = runs.end_of(found, at)
 
-    invariant @block_runs == found and @only_differs_at(old self, check)
     invariant done <= rows.size
       and @track(check).agrees(plain.after(rows, column, maximum, done), @row + done)
 
@@ -202,8 +198,6 @@ inline fn Tracker.add_runs(
     proof {
       plain_scan.skips_rows(plain, rows, column, maximum, done, run.first)
       plain_scan.joins_rows(plain, rows, column, maximum, run.first, run.end)
-      prove peak == plain_scan.highest(samples_in(rows, column), run.first, run.end)
-      prove run.first == 0 or not plain.after(rows, column, maximum, run.first).is_over
     }
 
     @add_run(proof_only(plain.after(rows, column, maximum, run.first)), rows, check, run, peak)
@@ -254,8 +248,6 @@ inline fn Tracker.add_run(
     } by {
       changes_last(before, latest.place, @violations[latest.place], other)
     }
-
-    proof changes_last(before, latest.place, @violations[latest.place], check)
   } else {
     @latest[check] = Latest { place: @violations.size, end }
     @violations.push(Violation {

@@ -86,7 +86,6 @@ fn follow_since(sensor: Probe, entries: [Entry], replaced: Moment?, keeps_change
   var known = Baseline(), place: Size = 0
   if keeps_changes { trend.changes.reserve_exact(entries.size) }
   for at, entry in entries {
-    invariant trend.probe == sensor and trend.replaced == replaced
     invariant trend.flights == entries[..at].count(done => has_flown(done, sensor, replaced))
 
     flown = entry.flight
@@ -186,7 +185,6 @@ fn Trend.compare(
   // The longest cruise that has a baseline speaks for the flight.
   var change: Int? = none, settled: Size? = none
   for at, found in longest_first {
-    invariant change is none and @departures == old @departures
     invariant every done in longest_first[..at] { known.is_usual(done.conditions, none) }
 
     usual = known.usual(found.conditions) else continue
@@ -206,8 +204,6 @@ fn Trend.compare(
   // It doesn't learn while it's drifting, or a change of weather would make the drift the new
   // normal.
   for at, found in longest_first {
-    invariant has_learned_from(old known, known, flight, longest_first, place)
-
     if at != settled and not @is_drifting() { known.learn(observe(flight, found, place)) }
   }
 

@@ -13,10 +13,7 @@ spec fn encoded(numbers: [Int]) -> [u8] {
 proof fn one_more(numbers: [Int], last: Int) {
   claim encoded(numbers + [last]) == encoded(numbers) + leb128.encoding(max(last, 0))
 
-  if numbers.size > 0 {
-    one_more(numbers[1..], last)
-    prove (numbers + [last])[1..] == numbers[1..] + [last]
-  }
+  if numbers.size > 0 { one_more(numbers[1..], last) }
 }
 
 type Packer { packed: List<u8>, numbers: ProofOnly<List<Int>> = proof_only([]) }
@@ -37,8 +34,6 @@ inline fn Unpacker.next(edit self) -> Int {
   proved require @left.size > 0
   claim result == (old @left)[0] and @left == (old @left)[1..]
 
-  prove @packed[@at..] == leb128.encoding(@left[0]) + encoded(@left[1..])
-  proof leb128.reads_back(@packed[@at..], u64(@left[0]))
   @left = proof_only(@left[1..])
   Int(leb128.read(@packed, edit @at) else panic("it's read as it was written"))
 }

@@ -27,9 +27,5 @@ proof fn skips_to_next(
   spec end = first + min(masks.first_set_bit(found), page.size)
   claim earliest(learned[..end], conditions) == earliest(learned[..first + from], conditions)
 
-  prove every at in first + from..end {
-    learned[at] == page.observation(at - first) and not has_bit(found, at - first)
-  }
-
   passes_over(learned, first + from, end, conditions)
 }

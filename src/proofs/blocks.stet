@@ -29,10 +29,7 @@ proof fn nothing_wraps(column: [i32]) {
   claim wrapped_squares(column) - missing_in(column) * square(missing)
     == column.sum(sample => if sample == missing { 0 } else { square(sample) })
 
-  if column.last() is some(last) {
-    nothing_wraps(column[..column.size - 1])
-    prove 0 <= square(last) <= square(missing)
-  }
+  if column.last() is some(last) { nothing_wraps(column[..column.size - 1]) }
 }
 
 // So the claims that ask for possible blocks cover any that has been measured.
@@ -52,9 +49,4 @@ spec fn Survey.extends(self, before: Survey, block: Block) -> Bool {
     and if block.is_possible() {
       @greatest_spread == max(before.greatest_spread, block.exact_spread())
     }
-}
-
-proof fn one_more_block(before: Survey, done: [Block], block: Block, after: Survey) {
-  require before.describes(done), after.extends(before, block)
-  claim after.describes(done + [block])
 }

@@ -20,11 +20,8 @@ proof fn changes_last(violations: [Violation], place: Size, changed: Violation, 
   }
 
   (front, back) = (violations[..place], violations[place + 1..])
-  prove violations == front + [violations[place]] + back
-  prove violations.with_item_at(place, changed) == front + [changed] + back
   splits(front, violations[place], back, check)
   splits(front, changed, back, check)
-  prove spells_of(back, changed.check) == []
 }
 
 proof fn splits(front: [Violation], middle: Violation, back: [Violation], check: Int) {

@@ -59,9 +59,6 @@ proof fn word_is_cell(text: [u8], end: Int, size: Int) {
   claim word_value(text.load_le64(end - 8), size) == simple_value(text[end - size..end])
 
   (word, cell) = (text.load_le64(end - 8), text[end - size..end])
-  loaded_word_has_bytes(text, end - 8)
-  prove every at, byte in cell { byte == byte_of(word, 8 - size + at) }
-  prove every at in 8 - size..8 { cell[at - 8 + size] == byte_of(word, at) }
   digits_agree(word, cell, size)
   if size >= 3 { digits_agree(word, cell, size - 2) }
   if size >= 4 { digits_agree(word, cell, size - 3) }
@@ -123,7 +120,7 @@ proof fn digits_spell_word(word: u64, size: Int, bytes: u64, digits: u64) {
   claim word_value(word, size) == number_in(digits)
 
   point = point_in(bytes, size)
-  prove every at in 0..8 { at == point or byte_of(bytes, at) <= 9 } by { cases at }
+  prove every at in 0..8 { at == point or byte_of(bytes, at) <= 9 }
   prove every at in 8 - size..8 {
     if at == point {
       byte_of(word, at) == '.'

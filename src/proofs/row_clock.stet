@@ -20,9 +20,6 @@ pub proof fn accepts_only_the_next_second(
 
   if RowClock.after(earlier, moment) returns clock and ahead < clock.seconds_left() {
     prove are_ticks_right
-    loads_same(text, at, earlier, 0)
-    loads_same(text, at + 7, earlier, 7)
-    loads_32(text, at + 15)
     prove ticks[clock.tick + ahead] == tick_word(clock.tick + ahead)
   }
 }

@@ -128,10 +128,6 @@ proof fn finds_digits(bytes: [u8], not_digits: u64, from: Int) {
   spec end = from + masks.first_set_bit(not_digits >> from)
   claim every k in from..min(end, window) { is_digit(bytes[k]) }
   claim end >= window or not is_digit(bytes[end])
-
-  prove every k in from..window {
-    has_bit(not_digits >> from, k - from) == not is_digit(bytes[k])
-  }
 }
 
 // A lane that was set by one row's cell reads that cell of any row with the same shape as the plain
@@ -162,10 +158,11 @@ pub proof fn lane_agrees_with_parser(
       2
     }
 
-    first = first_digit(bytes, start)
     adds_up_digits(piece, lane, bytes, start, end, places, values)
     digits_spell_cell(bytes, start, end, places, row, values)
-    reading.parses_simply(row[start..end], row[first..end])
+
+    // The parser gives the value that the digits spell too.
+    reading.parses_simply(row[start..end], row[first_digit(bytes, start)..end])
   }
 }
 
@@ -226,7 +223,6 @@ proof fn adds_up_digits(
   claim piece.reading(lane, values) == if bytes[start] == '-' { -size } else { size }
 
   prove are_weights_right
-  cases places, bytes[start] == '-', point_at(end, places) - first_digit(bytes, start)
 }
 
 proof fn digits_spell_cell(
@@ -243,7 +239,4 @@ proof fn digits_spell_cell(
   spec point = point_at(end, places)
   claim reading.simple_value(row[first..end]) == hundredths(values, first, point, end)
   claim hundredths(values, first, point, end) <= max_reading
-
-  unfold value_of_digits(row[first..end][..point - first], 10) 6
-  cases places, point - first
 }
