@@ -20,7 +20,11 @@ pub inline fn Block.is_within(self, tolerance: Reading) -> Bool {
   @spread() <= (@count * tolerance) * (@count * tolerance)
 }
 
-pub fn Block.mean(self) -> Int? { Total { count: @count, sum: @sum }.mean() }
+pub fn Block.mean(self) -> Int? {
+  claim if result is some(mean) { is_mean(mean, @count, @sum) } else { @count <= 0 }
+
+  Total { count: @count, sum: @sum }.mean()
+}
 
 // Readings that have been added up.
 pub data Total { count: Int = 0, sum: Int = 0 }
@@ -246,6 +250,7 @@ pub spec fn greatest_spread(blocks: [Block]) -> Int {
 // Surveys each column over the blocks from `first` up to `end`.
 pub simd fn survey(bands: [Band], bands_per_block: Size, first: Size, end: Size) -> List<Survey> {
   require first <= end
+  claim result.size == bands_per_block * lanes
   claim every column, found in result {
     found.describes(blocks_of(bands, bands_per_block, column, first, end))
   }

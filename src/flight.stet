@@ -220,6 +220,9 @@ fn Analysis.end_log(edit self, name: Str, log: Outline) -> Summary {
 
   claim identical(@checker.checklist, old @checker.checklist)
 
+  // No log with a stretch of rows is dropped, whatever its clock did.
+  claim (result.flight is none) == log.stretches.is_empty()
+
   var problems = damage_problems(log)
   start = start_of(log) else {
     problems.push("it has no rows that can be read")

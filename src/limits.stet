@@ -38,8 +38,8 @@ pub type Checker {
   pub readonly log: ProofOnly<List<Rows>> = proof_only([]),  // The blocks that have been added.
   tracker: Tracker,
 }
-  // Each check has the very violations that a plain scan of the log finds.
   claim @tracker.latest.size == @checklist.checks.size
+  // Each check has the very violations that a plain scan of the log finds.
   claim every check in 0..@checklist.checks.size {
     @tracker.track(check).agrees(@checklist.scan(check, @log), @tracker.row)
   }
