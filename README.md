@@ -73,14 +73,42 @@ A departure can't include drift from before such conditions were first flown. Th
 - It held one value through a cruise, and through three adjoining blocks at a manifold pressure 3 inHg or more away.
 
 ## What's proved, and what's only tested
-Proved:
-- In a block of 32 readings, the runs found over a limit add up to exactly what a plain scan counts. Every reading over the limit is in a run, and no other is. Passing over blocks whose peak is within the limit, and joining runs across blocks, are only tested.
-- No block that was judged unsteady is in a cruise, in the two blocks before it, or in the one after it.
-- The flights picked from a baseline are within the bounds above, none is picked twice, and no similar one is passed over unless five are picked.
-- The time at which a probe's history starts is its own latest replacement, whatever is recorded for other probes. The cruises picked for it start no earlier.
-- A temperature isn't called drifting unless three of its last five departures reach 10 °C, and a head always is if its last three are 10 °C or more high.
+The proofs are about the code that really runs. They hold for calls that return, and don't rule out a panic: the remaining indexes and sums are checked at run time.
 
-Everything around those is only tested: reading the files, the vector variances, judging a block steady or a probe suspect, working out departures, and writing the report. The fast reader, the variances, the violations and cruises of a whole log, and the list of violations are compared with plain versions on generated input. test/season.sh compares the built program's seconds over each limit with a scan by awk, and test/life.sh checks a long report. All of the test logs are made up, so the thresholds haven't met a real engine. Remaining indexes and sums are checked at run time, apart from vector sums whose comments say why they can't wrap.
+**Limits.** These are proved, starting from the rows that the reader gives. src/plain_scan.stet defines the row-by-row scan.
+- Every row that's counted as logged is checked, and each column is checked once against each maximum that applies to it.
+- A flight's violations are just those that the scan finds in the whole log, with the same starts, seconds and peaks. They add up to the number of rows over the limit.
+- They read back from their packed form. When the flights are put in order, none loses its violations unless another that's kept has the same ones.
+- Each "seconds over" in the report is the total of those violations over the flights that are kept.
+
+Only tested: which columns a limit applies to, the seconds unread, gathering the flights from all cores, and laying out and printing the tables, including the list of violations.
+
+**Cruise.** These are proved:
+- The vectors give each block's plain count, sum, sum of squares and peak, if its readings are in range.
+- A block is judged steady exactly when it has 24 readings from each gauge, within the standard deviations above, at 60 knots or more.
+- A cruise's blocks, the two before it and the one after it are all steady, and within the bounds above of the first of them. Any steady fuel flow among them is within 4% of the first one. None is from across a jump in time that the reader marked.
+- A cruise's conditions and its probes' means come from its own blocks alone.
+- The quick test of a probe never hides a fault that the full diagnosis would find, if its readings are in range.
+
+Only tested: that the reader keeps readings in range, that each block's measures reach the cruise finder, that it misses no cruise or probe, and the diagnosis itself.
+
+**Trends.** These are proved:
+- The usual reading is a median of the first five similar flights that the baseline learned, with the means that it learned for them. There's one as soon as there are three, and it never changes once there are five.
+- A departure is a cruise's mean less the usual reading for that cruise's conditions. A flight in which the probe had a fault gives no departure, and isn't learned.
+- A head, an exhaust or the fuel flow is called drifting exactly when three of its last five departures reach its threshold on the same side. A drifting temperature's median departure reaches it too.
+- A probe's trend takes in only its own figures, from cruises that start at or after its latest replacement, and counts every flight that has one.
+- A probe's whole trend is the same whatever replacements are recorded for other probes.
+
+Only tested: that a sound flight is learned unless the probe is drifting, that the longest cruise speaks for a flight, that a median of four is halfway between the middle two, and how long a probe stays suspect.
+
+**Reading.** Only these parts are proved:
+- The fast parser of one cell gives the plain parser's answer.
+- The row clock only accepts a time whose text is in the same ten minutes as the one that set it, and shows the right second.
+- A vector lane that was set by one cell reads any cell of the same shape as the plain parser does.
+
+The rest is only tested: the plain parser, splitting rows, fitting the lanes together into a row's shape, time zones, reporting damage, and files that change or fail while they're read.
+
+The fast reader, the violations and cruises of a whole log, and the list of violations are compared with plain versions on generated input. test/season.sh compares the built program's seconds over each limit with a scan by awk, and test/life.sh checks a long report. All of the test logs are made up, so the thresholds haven't met a real engine.
 
 ## Speed
 `python3 bench/make_life.py tmp/life` makes up 12,000 flights (7,000 hours, 2.8 GB), with limits and replacements. These times vary by about 15%. They are on four cores, with the logs in the file cache and the report going to a file.
