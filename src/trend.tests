@@ -142,3 +142,9 @@ test "each of a flight's cruises joins the baseline, and the longest that has on
   entries.push(flight_with(9, [(hot, 96), (mild, 320)]))
   expect follow(cht1, entries, []).changes.last_items(5) == [100, 100, 100, 0, 100]
 }
+
+test "flights that had a baseline already are still the baseline for slightly hotter days" {
+  hops = List.filled(30, Hop { value: 200, oat: 24 }) + List.filled(10, Hop { value: 230, oat: 25 })
+  trend = follow(cht1, after_baseline(hops), [])
+  expect trend.departure() == 3000 and trend.is_drifting()
+}
