@@ -85,8 +85,9 @@ pub fn Baseline.new() -> Baseline {
 }
 
 pub fn Baseline.learn(edit self, seen: Observation) {
-  claim @learned
-    == old @learned + if earliest(old @learned, seen.conditions).size < 5 { [seen] } else { [] }
+  // It keeps them all. A cruise that has five like it may still be the first that's like a later
+  // one.
+  claim @learned == old @learned + [seen]
 
   if @similar_to(seen.conditions).size == full_flights { return }
   if (@pages.last()?.size else page_size) == page_size { @pages.push(Page {}) }

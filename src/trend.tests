@@ -148,3 +148,22 @@ test "flights that had a baseline already are still the baseline for slightly ho
   trend = follow(cht1, after_baseline(hops), [])
   expect trend.departure() == 3000 and trend.is_drifting()
 }
+
+// The readings are too close together for any flight to stand out.
+test "a flight is compared with the earliest similar ones that were flown" (
+  flights: List<(u8, u8)>,
+) {
+  hops = flights.map(((value, oat)) => Hop { value: 200 + value % 10, oat: oat % 12 })
+  trend = follow(cht1, entries_of(hops), [])
+  for at, hop in hops {
+    earliest = hops[..at].filter(other => (other.oat - hop.oat).abs() <= 4).first_items(5)
+    values = earliest.map(other => 100 * other.value).sorted()
+    usual: Int? = match values {
+      [_, middle, _] | [_, _, middle, _, _] => middle
+      [_, low, high, _] => (low + high) / 2
+      else => none
+    }
+
+    expect trend.change_of(at, hops.size) == usual.map(value => 100 * hop.value - value)
+  }
+}
