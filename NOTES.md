@@ -26,7 +26,7 @@
 - Flights are ordered by their times and not their names. A flight isn't dated by rows that come after its longest unbroken stretch in time, or more than a day before it.
 - A log that repeats the one before it is left out. One whose cruise overlaps the previous flight's is left out of the trends, though its violations and totals count. Both are reported.
 - A flight's longest cruise that has a baseline gives its departure. Flights that start in the same second show the same departures in `--flights`.
-- A probe's baseline learns nothing while it's drifting, so only flights in known conditions, or a replacement, can clear a drift.
+- A probe's baseline learns nothing while it's drifting, so only flights in known conditions, or a replacement, can clear a drift. Nor does it learn a flight whose departure from five similar ones reaches the threshold for drift.
 - A replacement clears the probe's faults too, even if it's dated after the last flight. One for a probe that no cruise has is reported.
 - Fuel is totaled over all phases of flight, from the seconds that have a reading. A drift in fuel flow is listed as cylinder "all".
 - A folder stands for the .csv files in and below it. A link that leads out of it is reported, and not followed.

@@ -13,8 +13,8 @@ After a few totals, the report has:
 
     Drifting cylinders
       cylinder  probe  departure  as of       other probe
-      3         cht3       +13.0  2026-12-28  egt3 +25.7, drifting
-      3         egt3       +25.7  2026-12-28  cht3 +13.0, drifting
+      3         cht3       +13.2  2026-12-28  egt3 +29.0, drifting
+      3         egt3       +29.0  2026-12-28  cht3 +13.2, drifting
 
     Suspect probes
       probe  flights           latest                symptom
@@ -62,7 +62,7 @@ All three are CSV with a header. Times are RFC 3339, with `Z` or an offset, and 
 | Standard deviation in a block | 25 | 0.3 | 1 | 50 | 5 |
 | A block's mean, from the first block's | 50 | 0.5 | 2 | 150 | 10 |
 
-**Drift.** Cruises are similar within 50 rpm, 1 inHg and 4 °C outside. A cruise joins a probe's baseline until that has five similar flights. Once it has three, a flight's departure is its distance from their median. A probe is drifting if three of its last five departures reach 10 °C for a head, 25 °C for an exhaust or 8% for fuel flow, on the same side. The report shows the median of those five.
+**Drift.** Cruises are similar within 50 rpm, 1 inHg and 4 °C outside. A probe's baseline for a cruise is its first five similar flights. Once there are three, a flight's departure is its distance from their median. A probe is drifting if three of its last five departures reach 10 °C for a head, 25 °C for an exhaust or 8% for fuel flow, on the same side. The report shows the median of those five.
 
 A departure can't include drift from before such conditions were first flown. The `baseline from` column says how far back the latest comparison reaches.
 

@@ -15,8 +15,8 @@ const page_size = 64
 // A probe's mean over one cruise. `flight` is when that flight began.
 pub data Observation { flight: Moment, conditions: Conditions, mean: Int }
 
-// `since` is the first of the flights that the value comes from. Once it's settled, the baseline
-// learns nothing more in such conditions.
+// `since` is the first of the flights that the value comes from. Once it's settled, no later flight
+// can change it.
 pub data Usual { value: Int, since: Moment, is_settled: Bool = false }
 
 pub type Baseline {
@@ -85,11 +85,9 @@ pub fn Baseline.new() -> Baseline {
 }
 
 pub fn Baseline.learn(edit self, seen: Observation) {
-  // It keeps them all. A cruise that has five like it may still be the first that's like a later
-  // one.
+  // It keeps every cruise. One that has five like it may still be the first that's like another.
   claim @learned == old @learned + [seen]
 
-  if @similar_to(seen.conditions).size == full_flights { return }
   if (@pages.last()?.size else page_size) == page_size { @pages.push(Page {}) }
 
   edit page = @pages[@pages.size - 1]

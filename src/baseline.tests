@@ -70,6 +70,6 @@ test "the vector search picks the flights that a plain one does, over several pa
     expect known.similar_to(conditions) == expected
     seen = Observation { flight: Moment.from_seconds(number / 2), conditions, mean: number }
     known.learn(seen)
-    if expected.size < 5 { observations.push(seen) }
+    observations.push(seen)
   }
 }

@@ -182,8 +182,16 @@ fn Trend.compare(
 
   claim has_learned_from(old known, known, flight, longest_first, place)
 
+  // Every cruise is learned, unless the probe is drifting or this flight is far from five others.
+  claim known.learned.size - old known.learned.size
+    == if @is_drifting() or (result is not none and @ends_in_outlier()) {
+      0
+    } else {
+      longest_first.size
+    }
+
   // The longest cruise that has a baseline speaks for the flight.
-  var change: Int? = none, settled: Size? = none
+  var change: Int? = none, stands_out = false
   for at, found in longest_first {
     invariant every done in longest_first[..at] { known.is_usual(done.conditions, none) }
 
@@ -197,17 +205,22 @@ fn Trend.compare(
     @compared += 1
     push_recent(edit @departures, departure)
     change = departure.change
-    if usual.is_settled { settled = at }
+    stands_out = usual.is_settled and [1, -1].any(side => departure.is_large(@probe.kind, side))
     break
   }
 
-  // It doesn't learn while it's drifting, or a change of weather would make the drift the new
-  // normal.
-  for at, found in longest_first {
-    if at != settled and not @is_drifting() { known.learn(observe(flight, found, place)) }
-  }
+  // It doesn't learn a drift, or what may be the start of one, since a change of weather would then
+  // make that the new normal.
+  if stands_out or @is_drifting() { return change }
+  for found in longest_first { known.learn(observe(flight, found, place)) }
 
   change
+}
+
+spec fn Trend.ends_in_outlier(self) -> Bool {
+  @departures.last() is some(latest)
+    and latest.usual.is_settled
+    and reaches(@probe.kind, max(latest.change, -latest.change), latest.usual)
 }
 
 // Whether the baseline forgot nothing, and learned only these cruises' means and conditions.

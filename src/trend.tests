@@ -80,6 +80,16 @@ test "a heat wave doesn't make a known drift normal" {
   expect follow(cht1, after_baseline(hops), []).is_drifting()
 }
 
+test "the flights that begin a drift don't become the baseline for hotter days" {
+  warm = [200, 230, 230, 230].map(value => Hop { value, oat: 24 })
+  hot = List.filled(10, Hop { value: 230, oat: 25 })
+  expect follow(cht1, after_baseline(warm + hot), []).is_drifting()
+}
+
+test "two odd flights among the first three are outvoted by the next two" {
+  expect follow(cht1, entries_of(hops_of([230, 230]) + hops_of([200; 6])), []).departure() == 0
+}
+
 test "a faulty probe is suspect for ten flights, and its readings make no trend" {
   faulty = List.filled(4, Hop { value: 300, fault: :erratic })
   sound = each(0, 9, 10)
