@@ -96,3 +96,13 @@ test "a rare dropout or a single spike is tolerated" {
   expect faults_in(hop_with("cht1", (second, usual) => if second == 500 { 300 } else { usual }))
     == []
 }
+
+test "a short hop's cruise is found, though the plane was still gaining speed just before it" {
+  log = hop_with("airspeed", (second, usual) => if second < 320 {
+    usual
+  } else {
+    [120, 126, 129].get((second - 320) / 32) else 131
+  })
+
+  expect times_in(log.lines()[..1 + 576].join("\n")) == [(416, 544)]
+}
