@@ -105,9 +105,13 @@ pub fn cruise_spans(levels: [Level?]) -> List<Span> {
     result is [only] and only.first == 2 and only.end == levels.size - 1
   }
 
+  // Wherever six level blocks start, a cruise has taken in the first of them.
+  claim every at in 0..levels.size { not is_missed(levels, result, at) }
+
   var spans = List<Span>(), first: Size = 0
   while first < levels.size {
     invariant every span in spans { span.end < first }
+    invariant every at in 0..first { not is_missed(levels, spans, at) }
     invariant if is_all_level {
       if first == 0 {
         spans == []
@@ -125,6 +129,11 @@ pub fn cruise_spans(levels: [Level?]) -> List<Span> {
   }
 
   spans
+}
+
+// A cruise takes in the two blocks before its span, and the one after.
+spec fn is_missed(levels: [Level?], spans: [Span], at: Int) -> Bool {
+  is_level_run(levels, at, at + 6) and every span in spans { not span.first - 2 <= at <= span.end }
 }
 
 // Whether the blocks from `first` up to `end` are steady, and within README.md's bounds.
