@@ -123,9 +123,11 @@ pub fn cruise_spans(levels: [Level?]) -> List<Span> {
     end = end_of_level_run(levels, first)
     if end - first >= settling_blocks + min_cruise_blocks + closing_blocks {
       spans.push(Span { first: first + settling_blocks, end: end - closing_blocks })
+      first = end
+    } else {
+      // A longer run may start inside this one, as the plane settles.
+      first += 1
     }
-
-    first = max(end, first + 1)
   }
 
   spans
