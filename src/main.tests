@@ -1,6 +1,6 @@
 // These tests run the real main on a simulated machine.
 import sim
-import server/scenarios { CommandResult, run_command, start_command, write_file }
+import server/scenarios { CommandResult, main_host, run_command, start_command, write_file }
 import ./sample_logs { hop, hop_with }
 
 fn with_tool(scene: fn()) {
@@ -342,5 +342,16 @@ test "a copy that differs only in a violation isn't taken for a repeat" with sce
     expect result.exit_code == 1
       and result.stdout.contains(" 2800 ")
       and result.stdout.contains(" 2801 ")
+  })
+}
+
+test "a folder that can't be read hides nothing in the logs beside it" with scenarios {
+  with_tool(() => {
+    write_file("logs/a.csv", ground_log(0, [(0, "2800,200,200")]))
+    write_file("logs/lost+found/x", "")
+    main_host().edit_disk(disk => { disk.denied = ["logs/lost+found"] })
+    result = run_command("--limits limits.csv logs")
+    expect result.exit_code == 2 and result.stdout.contains(" 2800 ")
+    expect result.stdout.ends_with("logs\n  logs/lost+found: access is denied\n")
   })
 }
