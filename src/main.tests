@@ -1,4 +1,5 @@
 // These tests run the real main on a simulated machine.
+import file_details
 import sim
 import server/scenarios { CommandResult, main_host, run_command, start_command, write_file }
 import ./sample_logs { hop, hop_with }
@@ -353,5 +354,45 @@ test "a folder that can't be read hides nothing in the logs beside it" with scen
     result = run_command("--limits limits.csv logs")
     expect result.exit_code == 2 and result.stdout.contains(" 2800 ")
     expect result.stdout.ends_with("logs\n  logs/lost+found: access is denied\n")
+  })
+}
+
+// What a mechanic may take for a place with logs in it.
+type Place = log | folder | denied_log | denied_folder | unsearchable_folder | empty_folder
+
+// Returns its path. Any log that it has is from `day`, and has an rpm of 2800 + `day`.
+fn make_place(place: Place, parent: Str, day: Int) -> Text {
+  log = ground_log(day, [(0, "{2800 + day},200,200")])
+  path = if place is :log | :denied_log { "{parent}/{day}_.csv" } else { "{parent}/{day}_" }
+  match place {
+    :log | :denied_log => write_file(path, log)
+    :folder | :denied_folder | :unsearchable_folder => write_file("{path}/a.csv", log)
+    :empty_folder => write_file("{path}/readme.txt", "")
+  }
+
+  if place is :denied_log | :denied_folder { main_host().edit_disk(disk => disk.denied.push(path)) }
+  if place is :unsearchable_folder { file_details.chmod("./{parent}/{day}_", 0o444) }
+  path
+}
+
+test "each place's violations are listed, or else it's named as a problem" (
+  places: List<(Place, Bool)>,
+) with scenarios {
+  with_tool(() => {
+    write_file("logs/sound.csv", ground_log(-1, [(0, "900,200,200")]))
+    var command = "--limits limits.csv logs", paths = List<Text>()
+    for day, (place, is_named) in places {
+      paths.push(make_place(place, if is_named { "more" } else { "logs" }, day))
+      if is_named { command.add(" {paths[day]}") }
+    }
+
+    (findings, problems) = run_command(command).stdout.cut_text("Problems with the logs\n")
+    expect findings.contains("Limit violations")
+    for day, (place, is_named) in places {
+      is_readable = place is :log | :folder
+      is_harmless = place is :empty_folder and not is_named
+      expect findings.count(" {2800 + day} ") == Int(is_readable)
+      expect (problems else "").count(paths[day]) == Int(not is_readable and not is_harmless)
+    }
   })
 }
