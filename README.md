@@ -33,7 +33,7 @@ Nothing is saved between runs, so name all of one engine's logs each time, as fi
 |-|-|
 | 0 | Nothing was found |
 | 1 | There's a drift, a suspect probe or a violation |
-| 2 | Some input is wrong or incomplete. If it's only a log, the report is still printed, and may have findings |
+| 2 | Some input is wrong or incomplete. If it's only some of the logs or folders, the report is still printed, and may have findings |
 | 3 | The report couldn't be written |
 
 ## Inputs

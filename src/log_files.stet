@@ -14,55 +14,46 @@ const max_batch_size = 128
 // path there.
 pub data LogFile { name: Text, argument: u32, inside_at: u32? }
 
-pub type NoLogs { pub folder: Text }
+// The logs, sorted by name, and what may have kept others from being found.
+pub data Search { logs: List<LogFile> = [], problems: List<Text> = [] }
 
-// Returns each file that's named, and the CSV files in and below each folder, sorted by name.
-pub fn find(arguments: [cli.File]) -> List<LogFile> {
-  var logs = List<LogFile>()
+// Finds each file that's named, and the CSV files in and below each folder.
+pub fn find(arguments: [cli.File]) -> Search {
+  var search = Search {}
   for argument, named in arguments {
-    if io.stat(named.path())?.kind != :folder {
-      logs.push(LogFile { name: named.text(), argument: u32(argument), inside_at: none })
-      continue
-    }
-
-    (prefix, count_before) = ("{named.text().trim_suffix("/")}/", logs.size)
-    each_file_below(named.path(), name => if name.ends_with_no_case_ascii(".csv") {
-      logs.push(LogFile {
-        name: prefix + name,
-        argument: u32(argument),
-        inside_at: u32(prefix.size),
-      })
-    })
-
-    if logs.size == count_before { fail NoLogs { folder: named.text() } }
+    search.add(named, u32(argument)) catch e { search.problems.push("{named.text()}: {e.reason}") }
   }
 
-  if not logs.is_sorted_by(log => log.name[..]) { logs.sort_by(log => log.name[..]) }
-  logs
+  if not search.logs.is_sorted_by(log => log.name[..]) { search.logs.sort_by(log => log.name[..]) }
+  search
 }
 
-// Unlike io.walk, this doesn't look up each file, which would keep the other cores waiting.
-fn each_file_below(folder: Path, f: fn(Str)) {
-  var is_first_in_folder = true
-  file_trees.walk_in(io.Folder.open_to_read(folder), entry => {
-    if entry.event is :failed(reason) { fail file_trees.error_at(entry, reason) }
-    :found(kind) = entry.event else return :enter
-    if kind is not :folder {
-      // A folder may let its names be listed, and not looked up.
-      if is_first_in_folder { _ = file_trees.metadata_of(entry) }
-      f(system.decode_file_name(entry.relative_path))
+fn Search.add(edit self, named: cli.File, argument: u32) {
+  if io.stat(named.path())?.kind != :folder {
+    return @logs.push(LogFile { name: named.text(), argument, inside_at: none })
+  }
+
+  // Unlike io.walk, this doesn't look up each file, which would keep the other cores waiting.
+  (prefix, count_before) = ("{named.text().trim_suffix("/")}/", @logs.size)
+  file_trees.walk_in(io.Folder.open_to_read(named.path()), entry => {
+    name = prefix + system.decode_file_name(entry.relative_path)
+    match entry.event {
+      :failed(reason) => @problems.push("{name}: {reason}")
+      :found(:folder) | :leaving(..) => {}
+      :found(_) => if name.ends_with_no_case_ascii(".csv") {
+        @logs.push(LogFile { name, argument, inside_at: u32(prefix.size) })
+      }
     }
 
-    is_first_in_folder = kind is :folder
     :enter
-  }) catch e {
-    _ = io.walk(folder, _ => true)  // Its failure names the folder that's at fault.
-    fail e
-  }
+  })
+
+  if @logs.size == count_before { @problems.push("{named.text()}: it has no .csv files") }
 }
 
-pub fn read_all(logs: [LogFile], arguments: [cli.File], all_limits: [Limit]) -> Pile {
-  var pile = Pile {}
+pub fn read_all(take search: Search, arguments: [cli.File], all_limits: [Limit]) -> Pile {
+  Search { logs, problems } = take search
+  var pile = Pile { problems }
   pile.entries.reserve_exact(logs.size)
   cores.fold(
     batches(logs.size, cores.count()),

@@ -4,7 +4,7 @@ import cores
 import io
 import system
 import ./limits { Limit }
-import ./log_files { NoLogs }
+import ./log_files
 import ./logbook { Logbook }
 import ./replacements { Replacement }
 import ./report { Report }
@@ -62,7 +62,9 @@ fn print(written: Report) {
 fn run(options: Options) -> u8 {
   all_limits = read_limits(options.limits)
   record = read_replacements(options.replacements)
-  book = Logbook.of(log_files.read_all(log_files.find(options.logs), options.logs, all_limits))
+  search = log_files.find(options.logs)
+  if search.logs.is_empty() { fail BadInput { message: search.problems.join("; ") } }
+  book = Logbook.of(log_files.read_all(search, options.logs, all_limits))
 
   written = Report(book, record, options.flights)
   print(written) catch e { return stop(exit_output_lost, "the report was lost: {e}") }
@@ -80,7 +82,6 @@ fn main() -> u8 {
   run(options) catch e {
     match e {
       BadInput(bad) => stop(exit_bad_input, bad.message)
-      NoLogs(empty) => stop(exit_bad_input, "{empty.folder}: it has no .csv files")
       io.Error(error) => stop(exit_bad_input, error.unquoted())
     }
   }
