@@ -26,3 +26,13 @@ code=0
 "$PROGRAM" --limits limits.csv linked > out || code=$?
 [ "$code" = 2 ] && grep -q ' 240 .* linked/more.csv/a.csv$' out && grep -q '^  linked/link.csv: ' out &&
   ! grep -q ' 250 ' out || { echo "the folder was misread, with exit code $code"; cat out; exit 1; }
+
+# A link to a folder of logs is reported too, though its name doesn't end in .csv.
+rm logs/link.csv
+mkdir card
+mv outside.csv card
+ln -s ../card logs/march
+code=0
+"$PROGRAM" --limits limits.csv logs > out || code=$?
+[ "$code" = 2 ] && grep -q '^  logs/march: ' out && ! grep -q ' 250 ' out ||
+  { echo "the linked folder wasn't reported, with exit code $code"; cat out; exit 1; }
