@@ -1,6 +1,7 @@
 // These tests run the real main on a simulated machine.
 import file_details
 import sim
+import system
 import server/scenarios { CommandResult, main_host, run_command, start_command, write_file }
 import ./sample_logs { hop, hop_with }
 
@@ -394,5 +395,26 @@ test "each place's violations are listed, or else it's named as a problem" (
       expect findings.count(" {2800 + day} ") == Int(is_readable)
       expect (problems else "").count(paths[day]) == Int(not is_readable and not is_harmless)
     }
+  })
+}
+
+test "a link's logs are read once, or else the link is named, wherever it leads" with scenarios {
+  link = each("march", "old/march", "march.txt")
+  (target, is_inside) = each(
+    ("logs", true),
+    ("logs/old", true),
+    ("logs/old/a.csv", true),
+    ("card", false),
+    ("card/b.csv", false),
+    ("unplugged", false),
+  )
+  with_tool(() => {
+    write_file("logs/old/a.csv", ground_log(0, [(0, "2800,200,200")]))
+    write_file("card/b.csv", ground_log(1, [(0, "2801,200,200")]))
+    file_details.make_symlink(system.any_path("/here/{target}"), system.any_path("logs/{link}"))
+    result = run_command("--limits limits.csv logs")
+    expect result.stdout.count(" 2800 ") == 1 and not result.stdout.contains(" 2801 ")
+    expect result.stdout.contains("  logs/{link}: ") == not is_inside
+    expect result.exit_code == if is_inside { 1 } else { 2 }
   })
 }
