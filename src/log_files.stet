@@ -40,9 +40,14 @@ fn Search.add(edit self, named: cli.File, argument: u32) {
     match entry.event {
       :failed(reason) => @problems.push("{name}: {reason}")
       :found(:folder) | :leaving(..) => {}
-      :found(_) => if name.ends_with_no_case_ascii(".csv") {
+      :found(_) if name.ends_with_no_case_ascii(".csv") => {
         @logs.push(LogFile { name, argument, inside_at: u32(prefix.size) })
       }
+      // The walk comes to whatever is inside the folder, but a link may lead to logs elsewhere.
+      :found(:link) => _ = io.stat(path_inside(named, name[prefix.size..])) catch _ {
+        @problems.push("{name}: it's a link that leads out of the folder, or can't be followed")
+      }
+      :found(_) => {}
     }
 
     :enter
@@ -89,9 +94,14 @@ fn read_batch(logs: [LogFile], arguments: [cli.File], all_limits: [Limit]) -> Pi
 }
 
 fn path_of(log: LogFile, arguments: [cli.File]) -> Path {
-  path = arguments[log.argument].path()
-  inside_at = log.inside_at else return path
-  path.inside(log.name[inside_at..]) else panic("a walk stays inside its folder")
+  named = arguments[log.argument]
+  inside_at = log.inside_at else return named.path()
+  path_inside(named, log.name[inside_at..])
+}
+
+// Using this path fails if a link leads it out of the folder.
+fn path_inside(folder: cli.File, below: Str) -> Path {
+  folder.path().inside(below) else panic("a walk stays inside its folder")
 }
 
 fn read_log(edit summarizer: Summarizer, name: Str, path: Path) -> Summary {
