@@ -13,3 +13,24 @@ test "a disk that fails just after a log is read hides none of it" {
   expect doubted.flight is not none and doubted.flight == whole.flight
   expect doubted.problems.last() == "it may have changed while it was read: access is denied"
 }
+
+// The next look at a.csv shows it as it was without the line.
+fn grow_after_next_look(line: Str) {
+  before = io.open("a.csv").stat()
+  io.append_lines("a.csv", line)
+  Disk.stat_file.answer_next(:ok(before))
+}
+
+test "a log that changed, and can't be read again, keeps what was read the first time" {
+  Fs.files["a.csv"] = copy "time,rpm\n1970-01-01T00:00:00Z,2800\n".bytes
+  var summarizer = Summarizer(limits.parse("channel,limit\nrpm,2700\n"))
+  whole = read_log(edit summarizer, "", "a.csv")
+
+  grow_after_next_look("1970-01-01T00:00:01Z,900\n")
+  doubted = simulate(
+    replay: "error(Disk.read_at_yielding, 2, failed(other))",
+    () => read_log(edit summarizer, "", "a.csv"),
+  )
+  expect doubted.flight == whole.flight
+  expect doubted.problems.any(problem => problem.starts_with("it may have changed"))
+}
