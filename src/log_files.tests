@@ -34,3 +34,35 @@ test "a log that changed, and can't be read again, keeps what was read the first
   expect doubted.flight == whole.flight
   expect doubted.problems.any(problem => problem.starts_with("it may have changed"))
 }
+
+test "every row that the disk gave is checked, whichever read fails and however the log comes" {
+  var text = "time,rpm,note\n"
+  for second in 0..300 {
+    text.add("{Moment.from_seconds(second)},2800,{"x".repeat(500)}\n")
+  }
+
+  Fs.files["a.csv"] = copy text.bytes
+  match each("file", "pipe", "growing") {
+    "pipe" => {
+      pipe = io.Stat { ..io.open("a.csv").stat(), kind: :pipe, size: 0 }
+      for _ in 0..2 { Disk.stat_file.answer_next(:ok(pipe)) }
+    }
+    "growing" => grow_after_next_look("\n")
+    else => {}
+  }
+
+  var summarizer = Summarizer(limits.parse("channel,limit\nrpm,2700\n"))
+  summary = simulate(() => {
+    read_log(edit summarizer, "", "a.csv") catch e { Summary { name: "", problems: ["{e}"] } }
+  })
+
+  var given = 0
+  for call in Disk.read_at_yielding.calls {
+    if call.result is :ok(size) { given = max(given, call.args.at + size) }
+  }
+
+  rows = max(text[..min(given, text.size)].count("\n") - 1, 0)
+  expect (summary.flight?.findings.extent()?.longest else 0) == rows
+  expect rows == 300
+    or summary.problems.any(problem => not problem.starts_with("it has no readings"))
+}
