@@ -20,7 +20,7 @@
 - Readings and limits run from -99999.99 to 99999.99. A limit has at most two places, and a reading with more is rounded up.
 - Each row counts as one second, even if the clock repeats or goes back. Gaps are reported, and no cruise spans one.
 - A cell that can't be read is a missing reading. A row with a bad time, bad quotes or the wrong number of cells is left out. A log's first five such places are listed, and the rest are counted.
-- If the disk fails partway through a log, that's reported, and the whole lines that were read still count. A pipe, or a log that changed while it was read, is read whole, and is left out if that fails.
+- If the disk fails partway through a log, that's reported, and the whole lines that were read still count. A log that changed while it was read is read again. If that fails, it's reported, and the first reading counts.
 - A log that lacks a gauge has no cruise, and is still checked against the limits. A limit with no readings in a log is reported as a problem.
 - A steady block needs 24 of its 32 readings from each gauge.
 - Flights are ordered by their times and not their names. A flight isn't dated by rows that come after its longest unbroken stretch in time, or more than a day before it.

@@ -24,6 +24,10 @@ pub fn Flight.cruise_seconds(self) -> Int { @cruises.sum(found => found.seconds)
 // What came of reading one file. There's no flight if it had no row that could be read.
 pub data Summary { name: Text, flight: Flight? = none, problems: List<Text> }
 
+pub fn Summary.note_failure(edit self, failure: io.Error) {
+  @problems.push("the rest of it can't be read: {failure.reason}")
+}
+
 // Summarizes one log after another. Most have the same header as the last, so it keeps all that it
 // worked out from that.
 pub type Summarizer { all_limits: List<Limit>, buffer: LineBuffer, plan: Plan? = none }
@@ -76,10 +80,7 @@ pub fn Summarizer.summarize_chunks(
   edit plan = @plan else panic("there's a plan for the header")
   failure = plan.read(edit @buffer, from, read_at)
   var summary = plan.analysis.end_log(name, plan.reader.outline)
-  if failure is some(e) {
-    summary.problems.push("the rest of it can't be read: {e.reason}")
-  }
-
+  if failure is some(e) { summary.note_failure(e) }
   summary
 }
 

@@ -104,22 +104,33 @@ fn path_inside(folder: cli.File, below: Str) -> Path {
   folder.path().inside(below) else panic("a walk stays inside its folder")
 }
 
+// Once any of the log has been read, a failure is only one of its problems.
 fn read_log(edit summarizer: Summarizer, name: Str, path: Path) -> Summary {
   file = io.open(path)
   before = file.stat()
-  if before.kind is :file and before.size > 0 {
-    var summary = summarizer.summarize_chunks(name, (at, edit into) => {
-      file.read_at(at, edit into.first_items(before.size - at))
-    })
+  if before.kind is not :file or before.size == 0 { return read_pipe(edit summarizer, name, file) }
 
-    after = file.stat() catch e {
-      summary.problems.push("it may have changed while it was read: {e.reason}")
-      return summary
-    }
+  var summary = summarizer.summarize_chunks(name, (at, edit into) => {
+    file.read_at(at, edit into.first_items(before.size - at))
+  })
 
-    if after == before { return summary }
+  {
+    // Reading it whole copes with a file that's being changed.
+    if file.stat() != before { return summarizer.summarize(name, file.read_all()) }
+  } catch e {
+    summary.problems.push("it may have changed while it was read: {e.reason}")
   }
 
-  // This copes with a pipe, and with a file that's being changed.
-  summarizer.summarize(name, file.read_all())
+  summary
+}
+
+fn read_pipe(edit summarizer: Summarizer, name: Str, pipe: io.File) -> Summary {
+  var text = List<u8>()
+  pipe.read_with(chunk => text.extend(chunk)) catch e {
+    var summary = summarizer.summarize(name, text.cut_last('\n').0)
+    summary.note_failure(e)
+    return summary
+  }
+
+  summarizer.summarize(name, text)
 }

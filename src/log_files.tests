@@ -35,14 +35,15 @@ test "a log that changed, and can't be read again, keeps what was read the first
   expect doubted.problems.any(problem => problem.starts_with("it may have changed"))
 }
 
-test "every row that the disk gave is checked, whichever read fails and however the log comes" {
+test "however a log comes, it's all checked, or it's reported and checked up to the failure" {
   var text = "time,rpm,note\n"
   for second in 0..300 {
     text.add("{Moment.from_seconds(second)},2800,{"x".repeat(500)}\n")
   }
 
   Fs.files["a.csv"] = copy text.bytes
-  match each("file", "pipe", "growing") {
+  source = each("file", "pipe", "growing")
+  match source {
     "pipe" => {
       pipe = io.Stat { ..io.open("a.csv").stat(), kind: :pipe, size: 0 }
       for _ in 0..2 { Disk.stat_file.answer_next(:ok(pipe)) }
@@ -56,13 +57,14 @@ test "every row that the disk gave is checked, whichever read fails and however 
     read_log(edit summarizer, "", "a.csv") catch e { Summary { name: "", problems: ["{e}"] } }
   })
 
-  var given = 0
+  var before_failure = 0
   for call in Disk.read_at_yielding.calls {
-    if call.result is :ok(size) { given = max(given, call.args.at + size) }
+    if source == "pipe" and call.result is :timed_out { continue }  // It just waits longer.
+    :ok(size) = call.result else break
+    before_failure = max(before_failure, call.args.at + size)
   }
 
-  rows = max(text[..min(given, text.size)].count("\n") - 1, 0)
+  is_reported = summary.problems.any(problem => not problem.starts_with("it has no readings"))
+  rows = if is_reported { max(text.first_bytes(before_failure).count("\n") - 1, 0) } else { 300 }
   expect (summary.flight?.findings.extent()?.longest else 0) == rows
-  expect rows == 300
-    or summary.problems.any(problem => not problem.starts_with("it has no readings"))
 }
