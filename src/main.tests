@@ -418,3 +418,22 @@ test "a link's logs are read once, or else the link is named, wherever it leads"
     expect result.exit_code == if is_inside { 1 } else { 2 }
   })
 }
+
+test "a copy that was cut short before its cruise is reported" with scenarios {
+  with_tool(() => {
+    log = hop_with("rpm", (second, usual) => if second == 100 { 2750 } else { usual })
+    write_file("logs/a.csv", log)
+    write_file("logs/b.csv", log.lines()[..300].join("\n"))
+    result = run_command("--limits limits.csv logs")
+    expect result.exit_code == 2 and result.stdout.contains("logs/b.csv: it overlaps logs/a.csv")
+  })
+}
+
+test "a repeat of a partial copy is left out" with scenarios {
+  with_tool(() => {
+    log = hop(0, (_, _, usual) => usual)
+    write_file("logs/a.csv", log)
+    for name in ["b", "c"] { write_file("logs/{name}.csv", log.lines()[..700].join("\n")) }
+    expect run_command("--limits limits.csv logs").stdout.contains("c.csv: it repeats logs/b.csv")
+  })
+}
