@@ -13,6 +13,7 @@ import ./steady { Gauge }
 
 pub data Flight {
   start: Moment,
+  end: Moment,
   seconds: Int,
   fuel_flow_sum: Int,  // Of every second's reading, in all phases of flight.
   findings: Findings,
@@ -238,6 +239,7 @@ fn Analysis.end_log(edit self, name: Str, log: Outline) -> Summary {
 
   flight = Flight {
     start,
+    end: end_of(log, start),
     seconds: log.rows,
     fuel_flow_sum: @fuel_flow_sum,
     findings: @checker.end_log(@unread),
@@ -253,6 +255,13 @@ fn Analysis.end_log(edit self, name: Str, log: Outline) -> Summary {
 fn start_of(log: Outline) -> Moment? {
   longest = try log.stretches.max_by(stretch => stretch.end - stretch.first)
   log.stretches.first_where(stretch => longest.start - 24h <= stretch.start <= longest.start)?.start
+}
+
+// This too skips rows whose time is far out.
+fn end_of(log: Outline, start: Moment) -> Moment {
+  last = log.stretches.last_where(stretch => start <= stretch.start <= start + 24h)
+    else panic("a flight starts when one of its stretches does")
+  last.time_of(last.end)
 }
 
 fn is_needed(column: Str, all_limits: [Limit]) -> Bool {

@@ -72,3 +72,9 @@ test "a disk error hides nothing in the lines before it, and leaves nothing for 
   expect cut_short.problems is [problem] and problem.starts_with("the rest of it can't be read: ")
   expect summarizer.summarize("", text) == whole
 }
+
+test "a flight ends after its last row, unless that row's time is far out" {
+  (last, end) = each((3, 4), (600, 601), (-600, 3), (999_999_999, 3))
+  log = "time\n" + [0, 1, 2, last].map(second => "{Moment.from_seconds(second)}\n").join("")
+  expect sample_logs.flight_of(log).end.seconds() == end
+}

@@ -38,10 +38,11 @@ pub fn Logbook.of(take pile: Pile) -> Logbook {
     }
 
     if kept < at { book.entries.swap(kept, at) }
-    if admit(book.entries[..kept], edit book.entries[kept], edit book.problems) { kept += 1 }
+    if admit(book.entries[..kept], book.entries[kept], edit book.problems) { kept += 1 }
   }
 
   book.entries.truncate(kept)
+  settle_overlaps(edit book.entries, edit book.problems)
   book
 }
 
@@ -51,25 +52,41 @@ spec fn has_findings(entries: [Entry], found: Findings) -> Bool {
 
 fn flying_order(entry: Entry) -> (Moment, Int) { (entry.flight.start, -entry.flight.seconds) }
 
-// A monitor is often downloaded twice, and its flights mustn't then count twice. A copy that
-// differs may have violations that the first one lacks, so it only loses its cruises.
-fn admit(earlier: [Entry], edit entry: Entry, edit problems: List<Text>) -> Bool {
-  claim identical(entry.flight.findings, old entry.flight.findings)
+// A monitor is often downloaded twice, and its flights mustn't then count twice.
+fn admit(earlier: [Entry], entry: Entry, edit problems: List<Text>) -> Bool {
   claim result or has_findings(earlier, entry.flight.findings)
 
-  if earlier.last() is some(last) and last.flight == entry.flight {
-    problems.push("{entry.name}: it repeats {last.name}, so it's left out")
-    return false
-  }
-
-  if not entry.flight.cruises.is_empty()
-      and earlier.last_where(other => not other.flight.cruises.is_empty()) is some(previous)
-      and cruises_overlap(previous.flight, entry.flight) {
-    problems.push("{entry.name}: it overlaps {previous.name}, so it's left out of the trends")
-    entry.flight.cruises.clear()
+  for other in reverse earlier {
+    if flying_order(other) != flying_order(entry) { break }
+    if other.flight == entry.flight {
+      problems.push("{entry.name}: it repeats {other.name}, so it's left out")
+      return false
+    }
   }
 
   true
+}
+
+// A copy that differs may have violations that the first one lacks, so it only loses its cruises.
+fn settle_overlaps(edit entries: [Entry], edit problems: List<Text>) {
+  claim every at, entry in old entries {
+    identical(entries[at].flight.findings, entry.flight.findings)
+  }
+
+  var last_to_end: Size = 0
+  for at in 1..entries.size {
+    entry = entries[at]
+    rival = entries[last_to_end]
+    if entry.flight.end > rival.flight.end { last_to_end = at }
+    if not entry.flight.cruises.is_empty()
+        and entries[..at].last_where(other => not other.flight.cruises.is_empty()) is some(previous)
+        and cruises_overlap(previous.flight, entry.flight) {
+      problems.push("{entry.name}: it overlaps {previous.name}, so it's left out of the trends")
+      entries[at].flight.cruises.clear()
+    } else if entry.flight.start < rival.flight.end {
+      problems.push("{entry.name}: it overlaps {rival.name}, so some seconds may count twice")
+    }
+  }
 }
 
 fn cruises_overlap(a: Flight, b: Flight) -> Bool {

@@ -341,7 +341,8 @@ test "a copy that differs only in a violation isn't taken for a repeat" with sce
     write_file("logs/a.csv", ground_log(0, [(0, "2800,200,200")]))
     write_file("logs/b.csv", ground_log(0, [(0, "2801,200,200")]))
     result = run_command("--limits limits.csv logs")
-    expect result.exit_code == 1
+    expect result.stdout.ends_with("overlaps logs/a.csv, so some seconds may count twice\n")
+    expect result.exit_code == 2
       and result.stdout.contains(" 2800 ")
       and result.stdout.contains(" 2801 ")
   })

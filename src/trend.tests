@@ -31,6 +31,7 @@ fn entries_of(hops: [Hop]) -> List<Entry> {
       name: "",
       flight: Flight {
         start: day(at),
+        end: day(at) + 960s,
         seconds: 960,
         fuel_flow_sum: 0,
         findings: Findings(Frozen.of([]), [], []),

@@ -51,7 +51,14 @@ fn any_entry(edit rng: random.Rng, spread: Int) -> Entry {
   found = Findings(Frozen.of(checks), List.filled(checks.size, 0), violations)
   Entry {
     name: names[rng.below(names.size)],
-    flight: Flight { start, seconds: 1, fuel_flow_sum: 0, findings: found, cruises: [] },
+    flight: Flight {
+      start,
+      end: start + 1s,
+      seconds: 1,
+      fuel_flow_sum: 0,
+      findings: found,
+      cruises: [],
+    },
   }
 }
 
