@@ -42,3 +42,19 @@ test "a table with no lines says so" {
   topic = each(Topic.all)
   expect table_text(topic, Logbook {}) == "\n{topic.title}: none\n"
 }
+
+// Each flight is its day, and how far its cht1 is from that of five earlier ones.
+fn shown_departures(flights: [(Int, Int)]) -> List<Text> {
+  all: List<(Int, Int)> = List.filled_by(5, at => (at - 5, 0)) + flights
+  entries = all.map(((day, change)) => Entry {
+    name: "",
+    flight: flight_of(hop(day, (column, _, usual) => usual + change * Int(column == "cht1"))),
+  })
+
+  text = table_text(:departures, Logbook { entries })
+  text.lines().last_items(flights.size).map(line => "{line.words().list()[1]}")
+}
+
+test "flights that start in the same second show their own departures" {
+  expect shown_departures([(0, 3), (0, 20)]) == ["+3.0", "+20.0"]
+}
