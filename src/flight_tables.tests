@@ -58,3 +58,10 @@ fn shown_departures(flights: [(Int, Int)]) -> List<Text> {
 test "flights that start in the same second show their own departures" {
   expect shown_departures([(0, 3), (0, 20)]) == ["+3.0", "+20.0"]
 }
+
+test "each flight shows its own departure, whichever of them start together" {
+  days = [0, each(0, 1), each(0, 1, 2), each(0, 2)].sorted()
+  changes = [3, -4, 0, 7]
+  expect shown_departures(List.filled_by(4, at => (days[at], changes[at])))
+    == ["+3.0", "-4.0", "+0.0", "+7.0"]
+}
