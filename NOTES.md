@@ -25,7 +25,7 @@
 - A steady block needs 24 of its 32 readings from each gauge.
 - Flights are ordered by their times and not their names. A flight isn't dated by rows that come after its longest unbroken stretch in time, or more than a day before it.
 - A log that repeats another is left out. One that only overlaps another in time keeps its violations and totals, and is left out of the trends if its cruise overlaps the previous flight's. All of these are reported.
-- A flight's longest cruise that has a baseline gives its departure. Flights that start in the same second show the same departures in `--flights`.
+- A flight's longest cruise that has a baseline gives its departure. Flights that start in the same second count as one in a baseline.
 - A probe's baseline learns nothing while it's drifting, so only flights in known conditions, or a replacement, can clear a drift. Nor does it learn a flight whose departure from five similar ones reaches the threshold for drift.
 - A replacement clears the probe's faults too, even if it's dated after the last flight. One for a probe that no cruise has is reported.
 - Fuel is totaled over all phases of flight, from the seconds that have a reading. A drift in fuel flow is listed as cylinder "all".

@@ -132,20 +132,11 @@ fn find_means(found: Cruise, trends: [Trend], edit numbers: List<Cell>) {
   }
 }
 
-// A flight is known by its start, so of entries that start together, all show the last departure.
 fn find_departures(entries: [Entry], at: Size, trends: [Trend], edit numbers: List<Cell>) {
   numbers.clear()
-  numbers.grow_to(trends.size, :dash)
-  start = entries[at].flight.start
-  var other = at
-  while other > 0 and entries[other - 1].flight.start == start { other -= 1 }
-  while other < entries.size and entries[other].flight.start == start {
-    for column, followed in trends {
-      if followed.change_of(other, entries.size) is some(change) {
-        numbers[column] = :change(change)
-      }
-    }
-
-    other += 1
+  for followed in trends {
+    numbers.push(
+      if followed.change_of(at, entries.size) is some(change) { :change(change) } else { :dash }
+    )
   }
 }
