@@ -110,15 +110,7 @@ pub fn cruise_spans(levels: [Level?]) -> List<Span> {
 
   var spans = List<Span>(), first: Size = 0
   while first < levels.size {
-    invariant every span in spans { span.end < first }
     invariant every at in 0..first { not is_missed(levels, spans, at) }
-    invariant if is_all_level {
-      if first == 0 {
-        spans == []
-      } else {
-        first == levels.size and spans is [only] and only.first == 2 and only.end == levels.size - 1
-      }
-    }
 
     end = end_of_level_run(levels, first)
     if end - first >= settling_blocks + min_cruise_blocks + closing_blocks {

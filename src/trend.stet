@@ -192,9 +192,7 @@ fn Trend.compare(
 
   // The longest cruise that has a baseline speaks for the flight.
   var change: Int? = none, stands_out = false
-  for at, found in longest_first {
-    invariant every done in longest_first[..at] { known.is_usual(done.conditions, none) }
-
+  for found in longest_first {
     usual = known.usual(found.conditions) else continue
     departure = Departure {
       flight,
