@@ -127,7 +127,8 @@ fn read_log(edit summarizer: Summarizer, name: Str, path: Path) -> Summary {
 fn read_pipe(edit summarizer: Summarizer, name: Str, pipe: io.File) -> Summary {
   var text = List<u8>()
   pipe.read_with(chunk => text.extend(chunk)) catch e {
-    var summary = summarizer.summarize(name, text.cut_last('\n').0)
+    end = text.find_last('\n') else fail e
+    var summary = summarizer.summarize(name, text[..end])
     summary.note_failure(e)
     return summary
   }

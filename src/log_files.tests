@@ -68,3 +68,9 @@ test "however a log comes, it's all checked, or it's reported and checked up to 
   rows = if is_reported { max(text.first_bytes(before_failure).count("\n") - 1, 0) } else { 300 }
   expect (summary.flight?.findings.extent()?.longest else 0) == rows
 }
+
+test "a log that gives no whole line isn't blamed for its header" {
+  io.make_folders("a.csv")
+  var summarizer = Summarizer([])
+  expect read_log(edit summarizer, "", "a.csv") fails io.Error { reason: :is_folder, .. }
+}
