@@ -183,12 +183,14 @@ fn Trend.compare(
   claim has_learned_from(old known, known, flight, longest_first, place)
 
   // Every cruise is learned, unless the probe is drifting or this flight is far from five others.
-  claim known.learned.size - old known.learned.size
-    == if @is_drifting() or (result is not none and @ends_in_outlier()) {
-      0
-    } else {
-      longest_first.size
-    }
+  claim if @is_drifting() or (result is not none and @ends_in_outlier()) {
+    known.learned == old known.learned
+  } else {
+    known.learned.size == old known.learned.size + longest_first.size
+      and every at, found in longest_first {
+        known.learned[old known.learned.size + at].conditions == found.conditions
+      }
+  }
 
   // The longest cruise that has a baseline speaks for the flight.
   var change: Int? = none, stands_out = false
