@@ -5,6 +5,7 @@
 - SPEC.md gives no figures for "steady", "similar", "drifting" or "suspect". Ours are guesses that a mechanic should check against real logs.
 - Only flights at similar outside temperatures are compared, so a drift that keeps step with the first season's warming is understated until like weather returns. Should temperatures be corrected for the heat as well?
 - Only a probe replacement starts a new baseline. Should a cylinder change too? For now, record both of its probes as replaced.
+- REVIEWS.md lists more cases that could mislead a mechanic, under "For the owner to decide".
 
 ## Rules that must always hold
 1. The seconds over each limit are exactly what I'd count by going through the log row by row.
@@ -22,6 +23,7 @@
 - A cell that can't be read is a missing reading. A row with a bad time, bad quotes or the wrong number of cells is left out. A log's first five such places are listed, and the rest are counted.
 - If the disk fails partway through a log, that's reported, and the whole lines that were read still count. A log that changed while it was read is read again. If that fails, it's reported, and the first reading counts.
 - A log that lacks a gauge has no cruise, and is still checked against the limits. A limit with no readings in a log is reported as a problem.
+- A log that lacks a probe's column is left out of that probe's trend, and doesn't make it suspect.
 - A steady block needs 24 of its 32 readings from each gauge.
 - Flights are ordered by their times and not their names. A flight isn't dated by rows that come after its longest unbroken stretch in time, or more than a day before it.
 - A log that repeats another is left out. One that only overlaps another in time keeps its violations and totals, and is left out of the trends if its cruise overlaps the previous flight's. All of these are reported.
@@ -30,3 +32,5 @@
 - A replacement clears the probe's faults too, even if it's dated after the last flight. One for a probe that no cruise has is reported.
 - Fuel is totaled over all phases of flight, from the seconds that have a reading. A drift in fuel flow is listed as cylinder "all".
 - A folder stands for the .csv files in and below it. A link that leads out of it is reported, and not followed.
+- A folder that can't be read, or a named one with no logs, is reported. There's no report if no log is found at all.
+- If `--limits` or `--replacements` is given twice, only the last counts.

@@ -55,7 +55,7 @@ All three are CSV with a header. Times are RFC 3339, with `Z` or an offset, and 
 **The replacements** are `time,probe` (see demo/replacements.csv), where the probe is a column such as `cht5`, `egt2` or `fuel_flow`.
 
 ## How it judges
-**Steady cruise.** A log is cut into blocks of 32 seconds. A cruise is six or more in a row, at 60 knots or more, within these bounds. Its first two blocks are dropped while the cylinders settle, and so is its last. A step of over 4% in fuel flow also ends it.
+**Steady cruise.** A log is cut into blocks of 32 seconds. A cruise is six or more in a row, at 60 knots or more, within these bounds. Its first two blocks are dropped while the cylinders settle, and so is its last. A step of over 4% in fuel flow also ends it, unless the flow's standard deviation is over 4% too.
 
 | | rpm | map | oat | altitude | airspeed |
 |-|-|-|-|-|-|
@@ -81,25 +81,27 @@ The proofs are about the code that really runs. They hold for calls that return,
 - They read back from their packed form. When the flights are put in order, none loses its violations unless another that's kept has the same ones.
 - Each "seconds over" in the report is the total of those violations over the flights that are kept.
 
-Only tested: which columns a limit applies to, the seconds unread, gathering the flights from all cores, and laying out and printing the tables, including the list of violations.
+Only tested: which columns a limit applies to, the seconds unread, finding the logs and gathering them from all cores, spotting logs that repeat or overlap, and laying out and printing the tables, including the list of violations.
 
 **Cruise.** These are proved:
 - The vectors give each block's plain count, sum, sum of squares and peak, if its readings are in range.
 - A block is judged steady exactly when it has 24 readings from each gauge, within the standard deviations above, at 60 knots or more.
 - A cruise's blocks, the two before it and the one after it are all steady, and within the bounds above of the first of them. Any steady fuel flow among them is within 4% of the first one. None is from across a jump in time that the reader marked.
+- Wherever six blocks in a row meet those bounds, a cruise is found.
 - A cruise's conditions and its probes' means come from its own blocks alone.
 - The quick test of a probe never hides a fault that the full diagnosis would find, if its readings are in range.
 
-Only tested: that the reader keeps readings in range, that each block's measures reach the cruise finder, that it misses no cruise or probe, and the diagnosis itself.
+Only tested: that the reader keeps readings in range, that each block's measures reach the cruise finder, that each cruise it finds is passed on with every probe, and the diagnosis itself.
 
 **Trends.** These are proved:
 - The usual reading is a median of the first five similar flights that the baseline learned, with the means that it learned for them. There's one as soon as there are three, and it never changes once there are five.
 - A departure is a cruise's mean less the usual reading for that cruise's conditions. A flight in which the probe had a fault gives no departure, and isn't learned.
+- When a flight is put to the baseline, all of its cruises are learned and kept, unless the probe is drifting or the flight is as far from five similar ones as a drift would be.
 - A head, an exhaust or the fuel flow is called drifting exactly when three of its last five departures reach its threshold on the same side. A drifting temperature's median departure reaches it too.
 - A probe's trend takes in only its own figures, from cruises that start at or after its latest replacement, and counts every flight that has one.
 - A probe's whole trend is the same whatever replacements are recorded for other probes.
 
-Only tested: that a sound flight is learned unless the probe is drifting, that the longest cruise speaks for a flight, that a median of four is halfway between the middle two, and how long a probe stays suspect.
+Only tested: that every sound flight is put to the baseline in the order flown, that the longest cruise speaks for a flight, that a median of four is halfway between the middle two, how long a probe stays suspect, and that the report and the exit code show what the trends found.
 
 **Reading.** Only these parts are proved:
 - The fast parser of one cell gives the plain parser's answer.
