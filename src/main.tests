@@ -3,10 +3,14 @@ import file_details
 import sim
 import system
 import server/scenarios { CommandResult, main_host, run_command, start_command, write_file }
-import ./sample_logs { hop, hop_with }
+import ./sample_logs { hop, hop_with, level_log }
 
 fn with_tool(scene: fn()) {
-  files = [("limits.csv", "channel,limit\ncht,238\nrpm,2700\n"), ("logs/readme.txt", "")]
+  files = [
+    ("limits.csv", "channel,limit\ncht,238\nrpm,2700\n"),
+    ("heads.csv", "channel,limit\ncht,238\n"),
+    ("logs/readme.txt", ""),
+  ]
   scenarios.run(main, autostart: false, files: files.map(x => (x.0, x.1.bytes)), scene)
 }
 
@@ -436,5 +440,90 @@ test "a repeat of a partial copy is left out" with scenarios {
     write_file("logs/a.csv", log)
     for name in ["b", "c"] { write_file("logs/{name}.csv", log.lines()[..700].join("\n")) }
     expect run_command("--limits limits.csv logs").stdout.contains("c.csv: it repeats logs/b.csv")
+  })
+}
+
+test "a loose probe is suspect, and its cylinder isn't blamed" with scenarios {
+  with_tool(() => {
+    for day in 1..=6 {
+      log = level_log(day, if day < 4 { 192 } else { 480 }, "cht1,egt1", second => {
+        if day >= 4 and 100 <= second < 115 { "190,0" } else { "190,760" }
+      })
+
+      write_file("logs/{day}.csv", log)
+    }
+
+    expect run_command("--limits heads.csv logs") == CommandResult {
+      exit_code: 1,
+      stdout: """
+        6 flights, 0 with no steady cruise
+        0:33:36 logged, 0:24:00 in steady cruise, 0.0 of fuel metered
+        1 of 2 probes have enough similar flights to show a drift
+
+        Drifting cylinders: none
+
+        Suspect probes
+          probe  flights          latest                symptom
+          egt1   3 of the last 6  2026-03-06T20:00:00Z  jumps about at steady power
+
+        Limit violations: none
+
+        Time over limits
+          channel  limit  seconds over  seconds unread
+          cht1       238             0               0
+
+        Trends
+          probe  state    departure  compared  as of       baseline from  replaced
+          cht1   steady        +0.0    3 of 6  2026-03-06  2026-03-01     -
+          egt1   suspect          -    0 of 6  -           -              -
+
+        """,
+    }
+  })
+}
+
+test "one block's jump counts if it's over the bound, and after the time to settle" with scenarios {
+  log = level_log(1, 416, "cht1,cht2,cht3,egt1,egt2,fuel_flow", second => match second {
+    40..=54 => "190,190,0,760,760,50"
+    128..=159 if second % 2 == 0 => "205,205.01,190,820,820.01,65"
+    128..=159 => "175,174.99,190,700,699.99,35"
+    else => "190,190,190,760,760,50"
+  })
+
+  with_tool(() => {
+    write_file("logs/1.csv", log)
+    expect run_command("--limits heads.csv logs") == CommandResult {
+      exit_code: 1,
+      stdout: """
+        1 flight, 0 with no steady cruise
+        0:06:56 logged, 0:05:20 in steady cruise, 5.8 of fuel metered
+        0 of 6 probes have enough similar flights to show a drift
+
+        Drifting cylinders: none
+
+        Suspect probes
+          probe  flights          latest                symptom
+          cht2   1 of the last 1  2026-03-01T20:00:00Z  jumps about at steady power
+          egt2   1 of the last 1  2026-03-01T20:00:00Z  jumps about at steady power
+
+        Limit violations: none
+
+        Time over limits
+          channel  limit  seconds over  seconds unread
+          cht1       238             0               0
+          cht2       238             0               0
+          cht3       238             0               0
+
+        Trends
+          probe      state     departure  compared  as of  baseline from  replaced
+          cht1       learning          -    0 of 1  -      -              -
+          cht2       suspect           -    0 of 1  -      -              -
+          cht3       learning          -    0 of 1  -      -              -
+          egt1       learning          -    0 of 1  -      -              -
+          egt2       suspect           -    0 of 1  -      -              -
+          fuel_flow  learning          -    0 of 1  -      -              -
+
+        """,
+    }
   })
 }

@@ -1,4 +1,5 @@
 // Makes logs, and takes their summaries apart, for the other tests.
+import time
 import ./findings { Check, Findings, Tally, Violation }
 import ./flight { Flight, Summarizer }
 import ./limits { Limit }
@@ -42,6 +43,18 @@ pub fn hop(day: Int, cell: fn(Str, Int, Int) -> Int?) -> Text {
 // A hop in which only one column is unusual.
 pub fn hop_with(column: Str, cell: fn(Int, Int) -> Int?) -> Text {
   hop(0, (name, second, usual) => if name == column { cell(second, usual) } else { usual })
+}
+
+// A flight that's level from start to end, at 20:00 on a day of March 2026. `cells` gives the rest
+// of each second's row.
+pub fn level_log(day: Int, seconds: Int, more_columns: Str, cells: fn(Int) -> Text) -> Text {
+  start = time.parse("2026-03-{day.zero_pad(2)}T20:00:00Z") else panic("March has that day")
+  var text = "time,rpm,map,oat,altitude,airspeed,{more_columns}\n"
+  for second in 0..seconds {
+    text.add("{start + Duration.from_seconds(second)},2400,23,20,5000,130,{cells(second)}\n")
+  }
+
+  text
 }
 
 pub fn flight_of(log: [u8], all_limits: [Limit] = []) -> Flight {
