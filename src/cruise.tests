@@ -1,4 +1,5 @@
-import ./sample_logs { flight_of, hop, hop_with }
+import random
+import ./sample_logs { flight_of, hop, hop_with, level_log }
 
 fn cruises_in(text: Str) -> List<Cruise> { flight_of(text).cruises }
 
@@ -105,4 +106,19 @@ test "a short hop's cruise is found, though the plane was still gaining speed ju
   })
 
   expect times_in(log.lines()[..1 + 576].join("\n")) == [(416, 544)]
+}
+
+test "15 seconds at 0 are a fault, at any reading and anywhere in a cruise of any length" (
+  seed: u64,
+) {
+  var rng = random.new(seed)
+  (name, least) = [("cht1", 6000), ("egt1", 30_000), ("fuel_flow", 1)][rng.below(3)]
+  usual = least + rng.below([1, 10, 29_000][rng.below(3)])
+  seconds = 32 * (3 + rng.below(100))
+  from = 64 + [0, rng.below(seconds - 15), seconds - 15][rng.below(3)]
+  log = level_log(1, 64 + seconds + 32, name, second => {
+    reading.exact_text(if from <= second < from + 15 { 0 } else { usual })
+  })
+
+  expect faults_in(log) == ["{name} erratic"]
 }

@@ -22,6 +22,11 @@ const power_change_blocks = 3
 
 // Judges a probe over one cruise. `sensor` and `map` are the blocks of the whole stretch around it.
 pub fn diagnose(kind: Kind, sensor: [Block], map: [Block], span: Span) -> Fault? {
+  // One wild block is enough, however long the cruise. Only dropouts are named before it.
+  claim if any block in sensor[span.first..span.end] { is_wild(kind, block) } {
+    result == :dropouts or result == :erratic
+  }
+
   in_cruise = sensor[span.first..span.end]
   seconds = in_cruise.size * block_seconds
   if is_too_many(seconds - blocks.total(in_cruise).count, seconds) { return :dropouts }
@@ -34,6 +39,18 @@ pub fn diagnose(kind: Kind, sensor: [Block], map: [Block], span: Span) -> Fault?
   }
 
   if is_stuck(sensor, map, span) { :stuck } else { none }
+}
+
+// The figures are README.md's, in hundredths, and are kept apart from the code's.
+spec fn is_wild(kind: Kind, block: Block) -> Bool {
+  mean = block.mean() else return false
+  deviation = match kind {
+    :cht => 1500
+    :egt => 6000
+    :fuel_flow => max(mean, -mean) * 30 / 100
+  }
+
+  block.exact_spread() > (block.count * deviation) * (block.count * deviation)
 }
 
 // A quick test that nearly every probe passes. If it's true, `diagnose` would find no fault.

@@ -24,6 +24,20 @@ test "a probe may scatter up to its bound, and past it in a tenth of a cruise" {
   expect fault_in(kind, List.filled(17, calm) + [wild, wild]) == :erratic
 }
 
+test "a single block may scatter up to the wider bound, however long the cruise" {
+  (kind, mean, bound) =
+    each((Kind.cht, 20_000, 1500), (Kind.egt, 70_000, 6000), (Kind.fuel_flow, 6009, 1802))
+  others = List.filled(each(9, 1000), block_at(mean))
+  expect fault_in(kind, others + [block_at(mean, bound)]) is none
+  expect fault_in(kind, others + [block_at(mean, bound + 1)]) == :erratic
+}
+
+test "a single block's jump is named after dropouts, and before a mean that's out of range" {
+  jump = block_at(20_000, 1501)
+  expect fault_in(:cht, List.filled(20, block_at(20_000, count: 20)) + [jump]) == :dropouts
+  expect fault_in(:cht, List.filled(20, block_at(0)) + [jump]) == :erratic
+}
+
 test "a mean is plausible up to each bound, and no further" {
   (kind, edge, step) = each(
     (Kind.cht, 6000, -1),
