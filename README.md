@@ -68,7 +68,7 @@ A departure can't include drift from before such conditions were first flown. Th
 
 **Suspect probes.** A probe is suspect if it did one of these in any of its last ten flights with a cruise. Such a flight is left out of that probe's trend.
 - It missed over a tenth of a cruise.
-- Its standard deviation was over 5 °C (head), 20 °C (exhaust) or 10% (fuel flow) in over a tenth of a cruise's blocks.
+- Its standard deviation was over 5 °C (head), 20 °C (exhaust) or 10% (fuel flow) in over a tenth of a cruise's blocks, or over 15 °C, 60 °C or 30% in any one of them.
 - A cruise block's mean was outside 60 to 350 °C (head) or 300 to 1050 °C (exhaust), or showed no fuel flow. A dead cylinder can read that way too.
 - It held one value through a cruise, and through three adjoining blocks at a manifold pressure 3 inHg or more away.
 

@@ -24,7 +24,6 @@ SPEC.md doesn't settle these, so they're unchanged. Each was seen in the built p
 | `--limits` is given twice | Checks only the last file's limits | Check both, or refuse |
 | A whole flight has a reset clock | Takes it for the first flight, and puts it in the baseline | Warn of a flight that's years from the rest |
 | The mixture is leaned while the fuel flow scatters by 5% | Averages both mixtures as one cruise | Follow the flow's mean up to the 10% that makes it suspect |
-| An exhaust probe reads 0 for 15 seconds of each short cruise | Calls its cylinder drifting, at -29.7 | Leave erratic blocks out of the mean, and call the probe suspect |
 | The outside temperature probe sticks as the weather warms | Calls every head drifting | Judge that probe too |
 | A note has a stray quote, as in `23" MAP`, or runs over two lines | Reports the row and leaves it out, with any violation in it | Read the row's other cells |
 | A header has a probe twice, or follows a blank line | Reports the log and leaves all of it out | Check the columns that aren't in doubt |

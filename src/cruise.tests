@@ -89,13 +89,15 @@ test "a probe is stuck if it holds its reading through the climb or the descent"
   expect faults_in(log) == ["cht2 stuck"]
 }
 
-test "a rare dropout or a single spike is tolerated" {
+test "a rare dropout or a small spike is tolerated" {
   expect faults_in(hop_with("cht1", (second, usual) => if second % 11 == 0 { none } else { usual }))
     == []
   expect faults_in(hop_with("cht1", (second, usual) => if second % 9 == 0 { none } else { usual }))
     == ["cht1 dropouts"]
-  expect faults_in(hop_with("cht1", (second, usual) => if second == 500 { 300 } else { usual }))
+  expect faults_in(hop_with("cht1", (second, usual) => if second == 500 { 276 } else { usual }))
     == []
+  expect faults_in(hop_with("cht1", (second, usual) => if second == 500 { 300 } else { usual }))
+    == ["cht1 erratic"]
 }
 
 test "a short hop's cruise is found, though the plane was still gaining speed just before it" {

@@ -34,6 +34,7 @@ pub fn diagnose(kind: Kind, sensor: [Block], map: [Block], span: Span) -> Fault?
     return :erratic
   }
 
+  if in_cruise.any(block => has_jump(kind, block)) { return :erratic }
   if in_cruise.any(block => block.mean() is some(mean) and not is_plausible(kind, mean)) {
     return :implausible
   }
@@ -77,6 +78,20 @@ fn scatter(kind: Kind, mean: Int) -> Reading {
     :cht => 5 * scale
     :egt => 20 * scale
     :fuel_flow => i32(mean.abs() / 10)
+  }
+}
+
+// This much scatter can shift a whole cruise's mean, so it isn't tolerated in even one block.
+fn has_jump(kind: Kind, block: Block) -> Bool {
+  mean = block.mean() else return false
+  not block.is_within(jump_scatter(kind, mean))
+}
+
+fn jump_scatter(kind: Kind, mean: Int) -> Reading {
+  match kind {
+    :cht => 15 * scale
+    :egt => 60 * scale
+    :fuel_flow => i32(mean.abs() * 3 / 10)
   }
 }
 

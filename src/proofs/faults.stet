@@ -28,10 +28,13 @@ pub proof fn sound_has_no_fault(
         and low <= mean <= high
         and (is_erratic(kind, block) returns _)
         and not is_erratic(kind, block)
+        and (has_jump(kind, block) returns _)
+        and not has_jump(kind, block)
     } by {
       if block.mean() is some(mean) {
         mean_is_between(block, mean, cruise)
         square_grows(cruise.least_count, scatter(kind, low), block.count, scatter(kind, mean))
+        square_grows(block.count, scatter(kind, mean), block.count, jump_scatter(kind, mean))
       }
     }
 
