@@ -91,7 +91,7 @@ pub spec fn Block.measures(self, column: [i32]) -> Bool {
     and @squares == column.sum(sample => if sample == missing { 0 } else { square(sample) })
 }
 
-spec fn square(number: Int) -> Int { number * number }
+pub spec fn square(number: Int) -> Int { number * number }
 
 // Measures the columns from `first` on, in `size` rows of `width` samples each.
 pub inline fn measure(samples: [i32], width: Size, size: Size, first: Size) -> Band {

@@ -42,16 +42,19 @@ pub fn diagnose(kind: Kind, sensor: [Block], map: [Block], span: Span) -> Fault?
   if is_stuck(sensor, map, span) { :stuck } else { none }
 }
 
-// The figures are README.md's, in hundredths, and are kept apart from the code's.
 spec fn is_wild(kind: Kind, block: Block) -> Bool {
   mean = block.mean() else return false
-  deviation = match kind {
+  bound = block.count * wild_deviation(kind, mean)
+  block.exact_spread() > bound * bound
+}
+
+// The figures are README.md's, in hundredths, and are kept apart from the code's.
+spec fn wild_deviation(kind: Kind, mean: Int) -> Int {
+  match kind {
     :cht => 1500
     :egt => 6000
     :fuel_flow => max(mean, -mean) * 30 / 100
   }
-
-  block.exact_spread() > (block.count * deviation) * (block.count * deviation)
 }
 
 // A quick test that nearly every probe passes. If it's true, `diagnose` would find no fault.
