@@ -527,3 +527,48 @@ test "one block's jump counts if it's over the bound, and after the time to sett
     }
   })
 }
+
+test "a fuel sensor that drops to 0 is suspect, and hides no hot head" with scenarios {
+  with_tool(() => {
+    for day in 1..=3 {
+      write_file("logs/{day}.csv", level_log(day, 192, "cht1,fuel_flow", _ => "190,50"))
+    }
+
+    for day in 4..=7 {
+      flows = [50, 0, if day == 7 { 45 } else { 50 }]
+      write_file(
+        "logs/{day}.csv",
+        level_log(day, 288, "cht1,fuel_flow", second => "210,{flows[second / 96]}"),
+      )
+    }
+
+    expect run_command("--limits heads.csv logs") == CommandResult {
+      exit_code: 1,
+      stdout: """
+        7 flights, 0 with no steady cruise
+        0:28:48 logged, 0:16:00 in steady cruise, 18.5 of fuel metered
+        1 of 2 probes have enough similar flights to show a drift
+
+        Drifting cylinders
+          cylinder  probe  departure  as of       other probe
+          1         cht1       +20.0  2026-03-07  -
+
+        Suspect probes
+          probe      flights          latest                symptom
+          fuel_flow  4 of the last 7  2026-03-07T20:00:00Z  is out of range for cruise
+
+        Limit violations: none
+
+        Time over limits
+          channel  limit  seconds over  seconds unread
+          cht1       238             0               0
+
+        Trends
+          probe      state     departure  compared  as of       baseline from  replaced
+          cht1       drifting      +20.0    4 of 7  2026-03-07  2026-03-01     -
+          fuel_flow  suspect           -    0 of 7  -           -              -
+
+        """,
+    }
+  })
+}
