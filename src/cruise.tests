@@ -124,3 +124,16 @@ test "15 seconds at 0 are a fault, at any reading and anywhere in a cruise of an
 
   expect faults_in(log) == ["{name} erratic"]
 }
+
+test "a fuel sensor's dead spells leave the cruise whole, and are a fault if they're in it" (
+  seed: u64,
+) {
+  var rng = random.new(seed)
+  flows: List<Text> =
+    List.filled_by(6 + rng.below(20), _ => ["50", "51", "0", "-0.01", "-9"][rng.below(5)])
+  log = level_log(1, 32 * flows.size, "cht1,fuel_flow", second => "190,{flows[second / 32]}")
+  in_cruise = flows[2..flows.size - 1]
+  expect cruises_in(log).map(found => found.seconds) == [32 * in_cruise.size]
+  is_sound = in_cruise.all(flow => flow == "50" or flow == "51")
+  expect faults_in(log).join("") == if is_sound { "" } else { "fuel_flow implausible" }
+}

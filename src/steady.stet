@@ -38,6 +38,9 @@ pub data Span { first: Size, end: Size }
 pub inline fn level(gauge_blocks: [Block; 5], fuel_flow: Block?) -> Level? {
   claim is_level_of(result, gauge_blocks, fuel_flow)
 
+  // A sensor that shows no flow has no more say in a cruise than if it weren't fitted.
+  claim if fuel_flow is some(block) and block.sum <= 0 { is_level_of(result, gauge_blocks, none) }
+
   var gauges = [0; 5]
   for gauge in Gauge.all {
     gauges[Int(gauge)] = try steady_mean(gauge_blocks[Int(gauge)], _ => gauge.scatter)
@@ -75,7 +78,7 @@ spec fn is_steady(block: Block, deviation: Int) -> Bool {
 spec fn steady_flow(fuel_flow: Block?) -> Int? {
   block = fuel_flow else return none
   mean = block.mean() else return none
-  if is_steady(block, max(mean, -mean) * 4 / 100) { mean } else { none }
+  if mean > 0 and is_steady(block, mean * 4 / 100) { mean } else { none }
 }
 
 inline fn steady_mean(block: Block, scatter_at: fn(Int) -> Reading) -> Int? {
