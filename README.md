@@ -55,7 +55,7 @@ All three are CSV with a header. Times are RFC 3339, with `Z` or an offset, and 
 **The replacements** are `time,probe` (see demo/replacements.csv), where the probe is a column such as `cht5`, `egt2` or `fuel_flow`.
 
 ## How it judges
-**Steady cruise.** A log is cut into blocks of 32 seconds. A cruise is six or more in a row, at 60 knots or more, within these bounds. Its first two blocks are dropped while the cylinders settle, and so is its last. A step of over 4% in fuel flow also ends it, unless the flow's standard deviation is over 4% too.
+**Steady cruise.** A log is cut into blocks of 32 seconds. A cruise is six or more in a row, at 60 knots or more, within these bounds. Its first two blocks are dropped while the cylinders settle, and so is its last. A step of over 4% in fuel flow also ends it, unless the flow's standard deviation is over 4% too. A block whose mean flow is 0 or less neither ends a cruise by its flow, nor sets the flow that later blocks are held to.
 
 | | rpm | map | oat | altitude | airspeed |
 |-|-|-|-|-|-|
@@ -86,8 +86,8 @@ Only tested: which columns a limit applies to, the seconds unread, finding the l
 **Cruise.** These are proved:
 - The vectors give each block's plain count, sum, sum of squares and peak, if its readings are in range.
 - A block is judged steady exactly when it has 24 readings from each gauge, within the standard deviations above, at 60 knots or more.
-- A cruise's blocks, the two before it and the one after it are all steady, and within the bounds above of the first of them. Any steady fuel flow among them is within 4% of the first one. None is from across a jump in time that the reader marked.
-- Wherever six blocks in a row meet those bounds, a cruise is found.
+- A cruise's blocks, the two before it and the one after it are all steady, and within the bounds above of the first of them. Any steady fuel flow above 0 among them is within 4% of the first such flow. None is from across a jump in time that the reader marked.
+- Wherever six blocks in a row meet those bounds, a cruise is found, even if some of them show no fuel flow.
 - A cruise's conditions and its probes' means come from its own blocks alone.
 - The quick test of a probe never hides a fault that the full diagnosis would find, if its readings are in range.
 - The full diagnosis finds a fault if any one block is over the wider standard deviation above, and whenever a probe reads 0 for 15 seconds on end in a cruise of any length.

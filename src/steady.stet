@@ -27,7 +27,7 @@ const closing_blocks = 1
 const min_cruise_blocks = 3
 
 // The means of one steady block. `gauges` is in Gauge's order. The fuel flow is none unless it's
-// steady too, so that leaning the mixture ends a cruise, and a bad fuel flow sensor doesn't.
+// steady too and above 0, so that leaning the mixture ends a cruise, and a bad sensor doesn't.
 pub data Level { gauges: [Int; 5], fuel_flow: Int? }
 
 // The blocks from `first` up to `end`.
@@ -49,7 +49,8 @@ pub inline fn level(gauge_blocks: [Block; 5], fuel_flow: Block?) -> Level? {
   if gauges[Int(Gauge.airspeed)] < min_airspeed { return none }
 
   flow = fuel_flow else return Level { gauges, fuel_flow: none }
-  Level { gauges, fuel_flow: steady_mean(flow, mean => i32(fuel_flow_tolerance(mean))) }
+  found = steady_mean(flow, mean => i32(fuel_flow_tolerance(mean)))
+  Level { gauges, fuel_flow: if found is some(mean) and mean > 0 { mean } else { none } }
 }
 
 // The figures in these specs are README.md's, in hundredths, and are kept apart from the code's.
