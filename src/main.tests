@@ -572,3 +572,46 @@ test "a fuel sensor that drops to 0 is suspect, and hides no hot head" with scen
     }
   })
 }
+
+test "a probe whose column has gone drops out, unless it was replaced" with scenarios {
+  with_tool(() => {
+    for day in 1..=2 {
+      write_file("logs/{day}.csv", level_log(day, 192, "cht1,cht2,cht3", _ => "190,195,185"))
+    }
+
+    write_file("logs/3.csv", level_log(3, 192, "cht1", _ => "190"))
+    write_file("logs/4.csv", level_log(4, 192, "cht1,egt1", _ => "190,760"))
+    write_file("logs/5.csv", level_log(5, 10, "cht1,egt1", _ => "190,760"))
+    write_file("probes.csv", "time,probe\n2026-03-03T00:00:00Z,cht3\n")
+    expect run_command("--limits heads.csv --replacements probes.csv logs") == CommandResult {
+      exit_code: 1,
+      stdout: """
+        5 flights, 1 with no steady cruise
+        0:12:58 logged, 0:06:24 in steady cruise, 0.0 of fuel metered
+        0 of 4 probes have enough similar flights to show a drift
+
+        Drifting cylinders: none
+
+        Suspect probes
+          probe  flights          latest                symptom
+          cht2   2 of the last 4  2026-03-04T20:00:00Z  drops out
+
+        Limit violations: none
+
+        Time over limits
+          channel  limit  seconds over  seconds unread
+          cht1       238             0               0
+          cht2       238             0             394
+          cht3       238             0             394
+
+        Trends
+          probe  state     departure  compared  as of       baseline from  replaced
+          cht1   learning          -    1 of 4  2026-03-04  2026-03-01     -
+          cht2   suspect           -    0 of 4  -           -              -
+          cht3   learning          -    0 of 0  -           -              2026-03-03
+          egt1   learning          -    0 of 1  -           -              -
+
+        """,
+    }
+  })
+}
