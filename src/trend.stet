@@ -79,14 +79,19 @@ fn follow_since(sensor: Probe, entries: [Entry], replaced: Moment?, keeps_change
 
   claim never uses Baseline.learn except [Trend.add_flight]
 
-  // It leaves out no flight that has such a cruise.
-  claim result.flights == entries.count(entry => has_flown(entry, sensor, replaced))
+  // From the first such cruise that has its column, it leaves out no flight with a cruise.
+  claim result.flights == flights_flown(entries, sensor, replaced)
+
+  // A probe that the latest cruise lacks drops out, or else has nothing to be called steady by.
+  claim if has_vanished(entries, sensor, replaced) { result.shows_absence() }
 
   var trend = Trend { probe: sensor, replaced }
   var known = Baseline(), place: Size = 0
   if keeps_changes { trend.changes.reserve_exact(entries.size) }
   for at, entry in entries {
-    invariant trend.flights == entries[..at].count(done => has_flown(done, sensor, replaced))
+    invariant trend.flights == flights_flown(entries[..at], sensor, replaced)
+    invariant trend.flights > 0 or trend.departures.is_empty()
+    invariant if has_vanished(entries[..at], sensor, replaced) { trend.shows_absence() }
 
     flown = entry.flight
     change = if not find_probe(flown.cruises, sensor, edit place) {
@@ -112,10 +117,28 @@ spec fn is_since(found: Cruise, replaced: Moment?) -> Bool {
   if replaced is some(time) { found.start >= time } else { true }
 }
 
-spec fn has_flown(entry: Entry, sensor: Probe, replaced: Moment?) -> Bool {
-  entry.flight.cruises.first() is some(first)
-    and first.figures.probes.value.has(sensor)
-    and any found in entry.flight.cruises { is_since(found, replaced) }
+spec fn has_cruised(entry: Entry, replaced: Moment?) -> Bool {
+  any found in entry.flight.cruises { is_since(found, replaced) }
+}
+
+spec fn has_column(entry: Entry, sensor: Probe) -> Bool {
+  entry.flight.cruises.first() is some(first) and first.figures.probes.value.has(sensor)
+}
+
+spec fn flights_flown(entries: [Entry], sensor: Probe, replaced: Moment?) -> Int {
+  last = entries.last() else return 0
+  before = flights_flown(entries[..entries.size - 1], sensor, replaced)
+  before + Int(has_cruised(last, replaced) and (before > 0 or has_column(last, sensor)))
+}
+
+spec fn has_vanished(entries: [Entry], sensor: Probe, replaced: Moment?) -> Bool {
+  last = entries.last() else return false
+  if has_cruised(last, replaced) { return not has_column(last, sensor) }
+  has_vanished(entries[..entries.size - 1], sensor, replaced)
+}
+
+spec fn Trend.shows_absence(self) -> Bool {
+  if @flights == 0 { @departures.is_empty() } else { @health.last()?.fault == :dropouts }
 }
 
 // Moves `place` to the probe's among a flight's figures. It's seldom anywhere else than it last

@@ -178,3 +178,45 @@ test "a flight is compared with the earliest similar ones that were flown" (
     expect trend.change_of(at, hops.size) == usual.map(value => 100 * hop.value - value)
   }
 }
+
+type Column = logged | empty | gone | no_cruise
+
+// Sets what each flight has of cht1, which is the first of the two probes.
+fn entries_with(flights: [(Column, u8)]) -> List<Entry> {
+  var entries = entries_of(hops_of(List.filled(flights.size, 200)))
+  for at, (column, value) in flights {
+    sound: (Total, Fault?) = (Total { count: 320, sum: 320 * 100 * Int(value) }, none)
+    edit cruises = entries[at].flight.cruises
+    match column {
+      :logged => cruises[0].figures = Figures(Frozen.of([cht1, cht2]), 320, [sound, sound])
+      :empty =>
+        cruises[0].figures = Figures(Frozen.of([cht1, cht2]), 320, [(Total {}, :dropouts), sound])
+      :gone => cruises[0].figures = Figures(Frozen.of([cht2]), 320, [sound])
+      :no_cruise => cruises.clear()
+    }
+  }
+
+  entries
+}
+
+test "once a probe has been logged, a column that's gone is the same as an empty one" (
+  flights: List<(Column, u8)>,
+  when: u8?,
+) {
+  fitted = Int(when else 0) % (flights.size + 1)
+  record: List<Replacement> = if when is none {
+    []
+  } else {
+    [Replacement { time: day(fitted), probe: cht1 }]
+  }
+
+  var emptied = copy flights, has_appeared = false
+  for edit flown in emptied[fitted..] {
+    if flown.0 is :logged | :empty { has_appeared = true }
+    if flown.0 is :gone {
+      flown.0 = if has_appeared { :empty } else { :no_cruise }
+    }
+  }
+
+  expect follow(cht1, entries_with(flights), record) == follow(cht1, entries_with(emptied), record)
+}
