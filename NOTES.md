@@ -15,6 +15,7 @@
 5. Replacing a probe starts a new baseline for that probe, and changes nothing for any other.
 6. I'm told about whatever couldn't be read, and it never hides a violation in the rest.
 7. A probe that reads 0 for 15 seconds on end in cruise is suspect, however long the cruise, and that flight doesn't move its trend.
+8. A probe that has stopped reporting in cruise is never called steady, whether its column is empty or gone.
 
 ## Other rules
 - A reading that equals its limit isn't over it. A suspect probe's violations are still reported.
@@ -24,7 +25,6 @@
 - A cell that can't be read is a missing reading. A row with a bad time, bad quotes or the wrong number of cells is left out. A log's first five such places are listed, and the rest are counted.
 - If the disk fails partway through a log, that's reported, and the whole lines that were read still count. A log that changed while it was read is read again. If that fails, it's reported, and the first reading counts.
 - A log that lacks a gauge has no cruise, and is still checked against the limits. A limit with no readings in a log is reported as a problem.
-- A log that lacks a probe's column is left out of that probe's trend, and doesn't make it suspect.
 - A cruise gives a probe the first symptom in README.md's list that applies. A percentage of a block's fuel flow is rounded down to a hundredth.
 - A steady block needs 24 of its 32 readings from each gauge.
 - Flights are ordered by their times and not their names. A flight isn't dated by rows that come after its longest unbroken stretch in time, or more than a day before it.

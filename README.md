@@ -72,6 +72,8 @@ A departure can't include drift from before such conditions were first flown. Th
 - A cruise block's mean was outside 60 to 350 °C (head) or 300 to 1050 °C (exhaust), or showed no fuel flow. A dead cylinder can read that way too.
 - It held one value through a cruise, and through three adjoining blocks at a manifold pressure 3 inHg or more away.
 
+Once a cruise since a probe's latest replacement has had its column, a later flight whose cruise lacks the column counts as if it were empty, so the probe "drops out". Flights before the column first appears are left out. To clear a probe that was taken off for good, record it as replaced.
+
 ## What's proved, and what's only tested
 The proofs are about the code that really runs. They hold for calls that return, and don't rule out a panic: the remaining indexes and sums are checked at run time.
 
@@ -99,7 +101,8 @@ Only tested: that the reader keeps readings in range, that each block's measures
 - A departure is a cruise's mean less the usual reading for that cruise's conditions. A flight in which the probe had a fault gives no departure, and isn't learned.
 - When a flight is put to the baseline, all of its cruises are learned and kept, unless the probe is drifting or the flight is as far from five similar ones as a drift would be.
 - A head, an exhaust or the fuel flow is called drifting exactly when three of its last five departures reach its threshold on the same side. A drifting temperature's median departure reaches it too.
-- A probe's trend takes in only its own figures, from cruises that start at or after its latest replacement, and counts every flight that has one.
+- A probe's trend takes in only its own figures, from cruises that start at or after its latest replacement. From the first of those that has its column, it counts every flight that has such a cruise.
+- If the latest such flight lacks the probe's column, its trend ends in a dropout, or else has no flights or departures at all.
 - A probe's whole trend is the same whatever replacements are recorded for other probes.
 
 Only tested: that every sound flight is put to the baseline in the order flown, that the longest cruise speaks for a flight, that a median of four is halfway between the middle two, how long a probe stays suspect, and that the report and the exit code show what the trends found.

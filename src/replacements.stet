@@ -73,4 +73,8 @@ pub fn are_all_since(cruises: [Cruise], replaced: Moment?) -> Bool {
   cruises.all(found => is_since(found.start, replaced))
 }
 
+pub fn is_any_since(cruises: [Cruise], replaced: Moment?) -> Bool {
+  cruises.any(found => is_since(found.start, replaced))
+}
+
 fn is_since(time: Moment, replaced: Moment?) -> Bool { time >= (replaced else time) }

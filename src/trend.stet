@@ -24,8 +24,8 @@ pub data Health { flight: Moment, fault: Fault? }
 // Stands for a flight with no departure. It takes half the room of an optional.
 const no_change = i32.min_value()
 
-// `flights` counts those with a cruise since the probe was replaced, and `compared` those of them
-// that had a departure. `health` and `departures` only keep the latest of each.
+// `flights` counts those with a cruise since the probe that's fitted now was first logged, and
+// `compared` those that had a departure. `health` and `departures` only keep the latest of each.
 pub data Trend {
   probe: Probe,
   replaced: Moment?,
@@ -95,6 +95,7 @@ fn follow_since(sensor: Probe, entries: [Entry], replaced: Moment?, keeps_change
 
     flown = entry.flight
     change = if not find_probe(flown.cruises, sensor, edit place) {
+      trend.add_absence(flown.start, flown.cruises)
       none
     } else if replacements.are_all_since(flown.cruises, trend.replaced) {
       trend.add_flight(edit known, flown.start, flown.cruises, place)
@@ -150,6 +151,19 @@ fn find_probe(cruises: [Cruise], sensor: Probe, edit place: Size) -> Bool {
   true
 }
 
+// Takes in a flight that has no figures for the probe. Once the probe has been logged, a column
+// that's gone counts as an empty one.
+fn Trend.add_absence(edit self, flight: Moment, cruises: [Cruise]) {
+  if @flights > 0 and replacements.is_any_since(cruises, @replaced) {
+    @count_flight(flight, :dropouts)
+  }
+}
+
+fn Trend.count_flight(edit self, flight: Moment, fault: Fault?) {
+  @flights += 1
+  push_recent(edit @health, Health { flight, fault })
+}
+
 // Returns the flight's departure, if it has one.
 fn Trend.add_flight(
   edit self,
@@ -169,8 +183,7 @@ fn Trend.add_flight(
   if cruises.is_empty() { return none }
   var fault: Fault? = none
   for found in cruises { fault = found.figures.get(place).fault else fault }
-  @flights += 1
-  push_recent(edit @health, Health { flight, fault })
+  @count_flight(flight, fault)
   if fault is not none { return none }
 
   if cruises.is_sorted_by(found => -found.seconds) {
