@@ -615,3 +615,82 @@ test "a probe whose column has gone drops out, unless it was replaced" with scen
     }
   })
 }
+
+test "a replacement with a mistyped year is ignored, so an earlier one applies" with scenarios {
+  with_tool(() => {
+    for at, head in [150, 190, 190, 190, 210, 210, 210] {
+      write_file("logs/{at + 1}.csv", level_log(at + 1, 192, "cht1", _ => "{head}"))
+    }
+
+    write_file("probes.csv", "time,probe\n2062-03-08T00:00:00Z,cht1\n2026-03-02T00:00:00Z,cht1\n")
+    expect run_command("--limits heads.csv --replacements probes.csv logs") == CommandResult {
+      exit_code: 2,
+      stdout: """
+        7 flights, 0 with no steady cruise
+        0:22:24 logged, 0:11:12 in steady cruise, 0.0 of fuel metered
+        1 of 1 probes have enough similar flights to show a drift
+
+        Drifting cylinders
+          cylinder  probe  departure  as of       other probe
+          1         cht1       +20.0  2026-03-07  -
+
+        Suspect probes: none
+
+        Limit violations: none
+
+        Time over limits
+          channel  limit  seconds over  seconds unread
+          cht1       238             0               0
+
+        Trends
+          probe  state     departure  compared  as of       baseline from  replaced
+          cht1   drifting      +20.0    3 of 6  2026-03-07  2026-03-02     2026-03-02
+
+        Problems with the logs
+          cht1 is recorded as replaced on 2062-03-08, over 90 days after the last flight, so that's ignored
+
+        """,
+    }
+  })
+}
+
+test "a replacement counts up to 90 days after the last flight starts, and no later"
+    with scenarios {
+  with_tool(() => {
+    write_file("logs/1.csv", level_log(1, 192, "cht1,cht2", _ => "20,20"))
+    write_file(
+      "probes.csv",
+      "time,probe\n2026-05-30T20:00:00Z,cht1\n2026-05-31T05:30:01+09:30,cht2\n",
+    )
+    expect run_command("--limits heads.csv --replacements probes.csv logs") == CommandResult {
+      exit_code: 2,
+      stdout: """
+        1 flight, 0 with no steady cruise
+        0:03:12 logged, 0:01:36 in steady cruise, 0.0 of fuel metered
+        0 of 2 probes have enough similar flights to show a drift
+
+        Drifting cylinders: none
+
+        Suspect probes
+          probe  flights          latest                symptom
+          cht2   1 of the last 1  2026-03-01T20:00:00Z  is out of range for cruise
+
+        Limit violations: none
+
+        Time over limits
+          channel  limit  seconds over  seconds unread
+          cht1       238             0               0
+          cht2       238             0               0
+
+        Trends
+          probe  state     departure  compared  as of  baseline from  replaced
+          cht1   learning          -    0 of 0  -      -              2026-05-30
+          cht2   suspect           -    0 of 1  -      -              -
+
+        Problems with the logs
+          cht2 is recorded as replaced on 2026-05-30, over 90 days after the last flight, so that's ignored
+
+        """,
+    }
+  })
+}
