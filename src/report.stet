@@ -4,7 +4,7 @@ import ./findings { Check }
 import ./flight { Flight }
 import ./flight_tables { FlightTable, Topic }
 import ./layout { Section, clock_text, notes, tenths_text }
-import ./logbook { Exposure, Logbook }
+import ./logbook { Entry, Exposure, Logbook }
 import ./probe { Probe }
 import ./reading { exact_text }
 import ./replacements { Replacement }
@@ -35,6 +35,19 @@ pub type Part =
   | flights(table_number: Size, first: Size, end: Size)
 
 pub fn Report.new(take book: Logbook, record: [Replacement], lists_flights: Bool) -> Report {
+  // No probe's history starts over 90 days after every flight, and no other replacement is lost.
+  claim every followed in result.trends {
+    if followed.replaced is some(moment) { is_credible(moment, result.book.entries) }
+  }
+
+  claim every followed in result.trends {
+    every entry in record {
+      if entry.probe == followed.probe and is_credible(entry.time, result.book.entries) {
+        followed.replaced is some(moment) and moment >= entry.time
+      }
+    }
+  }
+
   probes = book.probes()
   trends = follow_all(probes, book, record, lists_flights)
   (drifting, suspect) =
@@ -70,6 +83,10 @@ pub fn Report.new(take book: Logbook, record: [Replacement], lists_flights: Bool
     violations,
     flight_tables: tables,
   }
+}
+
+spec fn is_credible(replaced: Moment, entries: [Entry]) -> Bool {
+  entries.is_empty() or any entry in entries { replaced - entry.flight.start <= 2160h }
 }
 
 fn follow_all(

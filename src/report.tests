@@ -1,0 +1,60 @@
+import ./sample_logs { flight_of, level_log }
+
+fn text_of(written: Report) -> Text {
+  written.parts.flat_map(part => written.write(part)).utf8_lossy()
+}
+
+// The last flight below starts at 2026-03-20T20:00:00Z.
+table When         | text: Str                  | is_late: Bool {
+  long_ago         | "1962-03-08T00:00:00Z"     | false
+  between_flights  | "2026-03-03T00:00:00Z"     | false
+  last_moment      | "2026-06-18T20:00:00Z"     | false
+  just_after       | "2026-06-18T20:00:00.001Z" | true
+  next_year        | "2027-03-03T00:00:00Z"     | true
+  last_year_of_all | "9999-12-31T23:59:59Z"     | true
+}
+
+// The first is drifting, the second is suspect, and no log has the third.
+type Head = cht1 | cht2 | cht3
+
+fn record_of(rows: [(When, Head)]) -> List<Replacement> {
+  replacements.parse(
+    "time,probe\n" + rows.map(((when, head)) => "{when.text},{head.name}\n").join("")
+  )
+}
+
+test "late replacements change no finding, and are listed last, in order" (
+  rows: List<(When, Head)>,
+) {
+  var book = Logbook { problems: ["a log is damaged"] }
+  for day in [1, 2, 3, 4, 5, 6, 20] {
+    seconds = if day == 20 { 10 } else { 192 }
+    log = level_log(day, seconds, "cht1,cht2", _ => if day < 4 { "190,20" } else { "210,20" })
+    book.entries.push(Entry { name: "{day}", flight: flight_of(log) })
+  }
+
+  var expected = text_of(
+    Report(
+      book,
+      record_of(rows.filter(((when, head)) => not when.is_late and head != :cht3)),
+      false,
+    )
+  )
+  for (_, head) in rows {
+    if head is :cht3 {
+      expected.add("  cht3 is recorded as replaced, but no cruise has such a probe\n")
+    }
+  }
+
+  for (when, head) in rows {
+    if not when.is_late { continue }
+    expected.add("  {head.name} is recorded as replaced on {when.text[..10]}, ")
+    expected.add("over 90 days after the last flight, so that's ignored\n")
+  }
+
+  expect text_of(Report(book, record_of(rows), false)) == expected
+}
+
+test "with no flights, no replacement is late" {
+  expect not Report(Logbook {}, record_of([(each(When.all), :cht1)]), false).has_problems
+}
