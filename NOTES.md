@@ -16,6 +16,7 @@
 6. I'm told about whatever couldn't be read, and it never hides a violation in the rest.
 7. A probe that reads 0 for 15 seconds on end in cruise is suspect, however long the cruise, and that flight doesn't move its trend.
 8. A probe that has stopped reporting in cruise is never called steady, whether its column is empty or gone.
+9. A replacement dated over 90 days after the last flight never hides a drift or a suspect probe.
 
 ## Other rules
 - A reading that equals its limit isn't over it. A suspect probe's violations are still reported.
@@ -31,7 +32,8 @@
 - A log that repeats another is left out. One that only overlaps another in time keeps its violations and totals, and is left out of the trends if its cruise overlaps the previous flight's. All of these are reported.
 - A flight's longest cruise that has a baseline gives its departure. Flights that start in the same second count as one in a baseline.
 - A probe's baseline learns nothing while it's drifting, so only flights in known conditions, or a replacement, can clear a drift. Nor does it learn a flight whose departure from five similar ones reaches the threshold for drift.
-- A replacement clears the probe's faults too, even if it's dated after the last flight. One for a probe that no cruise has is reported.
+- A replacement clears the probe's faults too, even if it's dated up to 90 days after the last flight. One for a probe that no cruise has is reported, even if it's also ignored for its date.
+- Those 90 days are of 24 hours, and the last flight needn't have a cruise. Later replacements are listed in the record's order, with their dates in UTC. With no flights, none is listed.
 - Fuel is totaled over all phases of flight, from the seconds that have a reading. A drift in fuel flow is listed as cylinder "all".
 - A folder stands for the .csv files in and below it. A link that leads out of it is reported, and not followed.
 - A folder that can't be read, or a named one with no logs, is reported. There's no report if no log is found at all.

@@ -33,7 +33,7 @@ Nothing is saved between runs, so name all of one engine's logs each time, as fi
 |-|-|
 | 0 | Nothing was found |
 | 1 | There's a drift, a suspect probe or a violation |
-| 2 | Some input is wrong or incomplete. If it's only some of the logs or folders, the report is still printed, and may have findings |
+| 2 | Some input is wrong or incomplete. If it's only some of the logs or folders, or a replacement that's too late or is for a probe that no cruise has, the report is still printed, and may have findings |
 | 3 | The report couldn't be written |
 
 ## Inputs
@@ -52,7 +52,9 @@ All three are CSV with a header. Times are RFC 3339, with `Z` or an offset, and 
 
 **The limits** are maximums, as `channel,limit` (see demo/limits.csv). A channel is any column, or `cht` or `egt` for every cylinder, and may have several limits.
 
-**The replacements** are `time,probe` (see demo/replacements.csv), where the probe is a column such as `cht5`, `egt2` or `fuel_flow`.
+**The replacements** are `time,probe` (see demo/replacements.csv), where the probe is a column such as `cht5`, `egt2` or `fuel_flow`. Record a cylinder change as both of its probes replaced.
+
+A replacement that's over 90 days after the last flight's start is ignored, so an earlier one for that probe applies. It's listed after all other problems, and the exit code is 2. A wrong date that's nearer than that can't be noticed.
 
 ## How it judges
 **Steady cruise.** A log is cut into blocks of 32 seconds. A cruise is six or more in a row, at 60 knots or more, within these bounds. Its first two blocks are dropped while the cylinders settle, and so is its last. A step of over 4% in fuel flow also ends it, unless the flow's standard deviation is over 4% too. A block whose mean flow is 0 or less neither ends a cruise by its flow, nor sets the flow that later blocks are held to.
@@ -104,6 +106,7 @@ Only tested: that the reader keeps readings in range, that each block's measures
 - A probe's trend takes in only its own figures, from cruises that start at or after its latest replacement. From the first of those that has its column, it counts every flight that has such a cruise.
 - If the latest such flight lacks the probe's column, its trend ends in a dropout, or else has no flights or departures at all.
 - A probe's whole trend is the same whatever replacements are recorded for other probes.
+- No trend in the report starts from a replacement that's over 90 days after the last flight's start, and no other replacement is passed over for an earlier one.
 
 Only tested: that every sound flight is put to the baseline in the order flown, that the longest cruise speaks for a flight, that a median of four is halfway between the middle two, how long a probe stays suspect, and that the report and the exit code show what the trends found.
 

@@ -93,6 +93,10 @@ fn cruises_overlap(a: Flight, b: Flight) -> Bool {
   a.cruises.any(x => b.cruises.any(y => x.start < y.end() and y.start < x.end()))
 }
 
+pub fn Logbook.last_start(self) -> Moment? {
+  @entries.max_by(entry => entry.flight.start)?.flight.start
+}
+
 // Returns each probe that any cruise has, in order. A flight's cruises all have the same ones.
 pub fn Logbook.probes(self) -> List<Probe> {
   var probes = Set<Probe>(), latest: [Probe] = []

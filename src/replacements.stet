@@ -3,12 +3,19 @@ import csv
 import ./cruise { Cruise }
 import ./probe { Probe }
 
+pub const max_days_ahead = 90
+
 pub data Replacement { time: Moment, probe: Probe }
 
 Replacement is csv.Csv
 
 pub fn parse(text: Str) -> List<Replacement> {
   csv.decode<Replacement>(text, ',', csv.RecordOptions { trim_cells: true })
+}
+
+// Whether its date is too far ahead to be right. Going by it would leave the probe with no history.
+pub fn Replacement.is_late(self, last_flight: Moment?) -> Bool {
+  last_flight is some(start) and @time - start > 24h * max_days_ahead
 }
 
 // Returns when a probe was last replaced. The record may be in any order.

@@ -1,5 +1,6 @@
 // Writes the mechanic's report.
 import parallel
+import time
 import ./findings { Check }
 import ./flight { Flight }
 import ./flight_tables { FlightTable, Topic }
@@ -7,7 +8,7 @@ import ./layout { Section, clock_text, notes, tenths_text }
 import ./logbook { Entry, Exposure, Logbook }
 import ./probe { Probe }
 import ./reading { exact_text }
-import ./replacements { Replacement }
+import ./replacements { Replacement, max_days_ahead }
 import ./trend { Trend }
 import ./trend_report
 import ./violation_table { ViolationTable }
@@ -49,7 +50,9 @@ pub fn Report.new(take book: Logbook, record: [Replacement], lists_flights: Bool
   }
 
   probes = book.probes()
-  trends = follow_all(probes, book, record, lists_flights)
+  last_flight = book.last_start()
+  credible = record.filter(entry => not entry.is_late(last_flight))
+  trends = follow_all(probes, book, credible, lists_flights)
   (drifting, suspect) =
     (trend_report.drifting_cylinders(trends), trend_report.suspect_probes(trends))
   exposures = book.exposures()
@@ -72,7 +75,8 @@ pub fn Report.new(take book: Logbook, record: [Replacement], lists_flights: Bool
     }
   }
 
-  problems = book.problems + mistyped_replacements(record, probes)
+  problems =
+    book.problems + mistyped_replacements(record, probes) + late_replacements(record, last_flight)
   parts.push(:text(notes("Problems with the logs", problems)))
   Report {
     parts,
@@ -127,6 +131,14 @@ fn mistyped_replacements(record: [Replacement], probes: [Probe]) -> List<Text> {
   if probes.is_empty() { return [] }
   unknown = record.filter(entry => not probes.has(entry.probe))
   unknown.map(entry => "{entry.probe} is recorded as replaced, but no cruise has such a probe")
+}
+
+fn late_replacements(record: [Replacement], last_flight: Moment?) -> List<Text> {
+  late = record.filter(entry => entry.is_late(last_flight))
+  late.map(entry => {
+    "{entry.probe} is recorded as replaced on {time.date(entry.time).text()}, "
+      + "over {max_days_ahead} days after the last flight, so that's ignored"
+  })
 }
 
 // This says how much could be judged, so that an empty list isn't taken for a clean bill of health.
