@@ -694,3 +694,20 @@ test "a replacement counts up to 90 days after the last flight starts, and no la
     }
   })
 }
+
+test "an option that's given twice is refused by name" with scenarios {
+  (options, name) = each(
+    ("--limits heads.csv --limits speed.csv", "--limits"),
+    ("--limits=heads.csv --flights --limits heads.csv", "--limits"),
+    ("--replacements probes.csv --limits heads.csv --replacements probes.csv", "--replacements"),
+    ("--flights --limits heads.csv --flights", "--flights"),
+  )
+  with_tool(() => {
+    write_file("speed.csv", "channel,limit\nrpm,2700\n")
+    write_file("probes.csv", "time,probe\n")
+    write_file("logs/1.csv", level_log(1, 3, "cht1", _ => "250"))
+    result = run_command("{options} logs")
+    expect result.exit_code == 2 and result.stdout == ""
+    expect result.stderr.contains("{name} was given twice")
+  })
+}
