@@ -37,4 +37,3 @@
 - Fuel is totaled over all phases of flight, from the seconds that have a reading. A drift in fuel flow is listed as cylinder "all".
 - A folder stands for the .csv files in and below it. A link that leads out of it is reported, and not followed.
 - A folder that can't be read, or a named one with no logs, is reported. There's no report if no log is found at all.
-- If `--limits` or `--replacements` is given twice, only the last counts.

@@ -27,7 +27,7 @@ After a few totals, the report has:
 
 If one probe drifts and the cylinder's other one is steady, check the probe as well as the cylinder. The report goes on with the seconds over each limit, every probe's trend, and any problems with the logs. `--flights` adds each flight's fuel, cruise means and departures.
 
-Nothing is saved between runs, so name all of one engine's logs each time, as files or folders.
+Nothing is saved between runs, so name all of one engine's logs each time, as files or folders. An option that's given twice is refused.
 
 | Exit code | Meaning |
 |-|-|

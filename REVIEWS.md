@@ -18,7 +18,6 @@ SPEC.md doesn't settle these, so they're unchanged. Each was seen in the built p
 | Case | What it does | It could instead |
 |-|-|-|
 | Over the first 40 flights, the weather warms by 20 °C and a head by 39 °C | Shows "steady +6.0" | Correct for the heat, or compare each cylinder with the others |
-| `--limits` is given twice | Checks only the last file's limits | Check both, or refuse |
 | A whole flight has a reset clock | Takes it for the first flight, and puts it in the baseline | Warn of a flight that's years from the rest |
 | The mixture is leaned while the fuel flow scatters by 5% | Averages both mixtures as one cruise | Follow the flow's mean up to the 10% that makes it suspect |
 | The outside temperature probe sticks as the weather warms | Calls every head drifting | Judge that probe too |

@@ -31,6 +31,19 @@ Options is cli.Cli { logs as "LOG" }
 // A failure that leaves nothing worth reporting.
 type BadInput { message: Text }
 
+fn read_options() -> Options {
+  options = cli.read<Options>("engine-trends", reject_repeats: true)
+
+  // That only refuses repeats of an option that takes a value. After `--`, every word names a log.
+  words = Env.args()
+  end = words.find_where(word => word == "--") else words.size
+  if words[..end].count(word => word == "--flights") > 1 {
+    fail cli.invalid("engine-trends", "--flights was given twice")
+  }
+
+  options
+}
+
 fn read_limits(file: cli.File) -> List<Limit> {
   text = io.read_text(file.path())
   all_limits = limits.parse(text) catch e { fail BadInput { message: "{file.text()}: {e}" } }
@@ -78,7 +91,7 @@ fn stop(exit_code: u8, message: Str) -> u8 {
 }
 
 fn main() -> u8 {
-  options = cli.read<Options>("engine-trends") catch e { return cli.report(e) }
+  options = read_options() catch e { return cli.report(e) }
   run(options) catch e {
     match e {
       BadInput(bad) => stop(exit_bad_input, bad.message)

@@ -711,3 +711,10 @@ test "an option that's given twice is refused by name" with scenarios {
     expect result.stderr.contains("{name} was given twice")
   })
 }
+
+test "a log with an option's name isn't a repeat of that option" with scenarios {
+  with_tool(() => {
+    write_file("--flights", level_log(1, 3, "cht1", _ => "250"))
+    expect run_command("--limits heads.csv --flights -- --flights").exit_code == 1
+  })
+}
