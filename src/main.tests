@@ -718,3 +718,43 @@ test "a log with an option's name isn't a repeat of that option" with scenarios 
     expect run_command("--limits heads.csv --flights -- --flights").exit_code == 1
   })
 }
+
+test "an inch mark loses no violation, and an unclosed quote costs only its row" with scenarios {
+  rows: List<Text> = [
+    ",190",
+    `"climb, rich",240`,
+    `set 23" MAP,250`,
+    `23" then 24",245`,
+    ",190",
+    `"never closed,190`,
+  ]
+  with_tool(() => {
+    write_file("logs/1.csv", level_log(1, rows.size, "note,cht1", second => rows[second]))
+    expect run_command("--limits heads.csv logs") == CommandResult {
+      exit_code: 2,
+      stdout: """
+        1 flight, 1 with no steady cruise
+        0:00:05 logged, 0:00:00 in steady cruise, 0.0 of fuel metered
+        0 of 0 probes have enough similar flights to show a drift
+
+        Drifting cylinders: none
+
+        Suspect probes: none
+
+        Limit violations
+          start                 channel  limit  peak  seconds  log
+          2026-03-01T20:00:01Z  cht1       238   250        3  logs/1.csv
+
+        Time over limits
+          channel  limit  seconds over  seconds unread
+          cht1       238             3               0
+
+        Trends: none
+
+        Problems with the logs
+          logs/1.csv: line 7: the row isn't valid CSV, and is left out
+
+        """,
+    }
+  })
+}
