@@ -67,3 +67,42 @@ test "the reader agrees with the plain one on odd logs" (seed: u64) {
   text = odd_logs.any_log(seed)
   expect read_log(text) == plain_log.parse(text, name => name != "note")
 }
+
+table Piece | text: Str {
+  quote     | "\""
+  space     | " "
+  tab       | "\t"
+  digits    | "23"
+  accent    | "é"
+}
+
+// A quoted note is written as CSV has it, and any other one doesn't begin with a quote.
+data Note { pieces: List<Piece>, is_quoted: Bool }
+
+fn Note.cell(self) -> Text {
+  text = @pieces.map(piece => piece.text).join("")
+  if @is_quoted { return "\"{text.replace("\"", "\"\"")},\"" }
+  if text.starts_with("\"") { " {text}" } else { text }
+}
+
+test "no quote within a note costs a reading" (notes: List<(Note, Note)>) {
+  var text = "note,time,cht1,note\n"
+  for second, (before, after) in notes {
+    text.add("{before.cell()},{at(second)},250,{after.cell()}\n")
+  }
+
+  log = read_log(text)
+  expect log.outline.damage_count == 0
+  expect log.columns[0].samples.count(sample => sample == 25_000) == notes.size
+}
+
+test "a header may have an inch mark too" {
+  log = read_log("\u{feff}\"time\",vacuum \"Hg\n{at(0)},5\n")
+  expect log.columns == [Column { name: "vacuum \"hg", samples: [500] }]
+}
+
+test "an inch mark in a reading costs only its cell, and text after a closing quote its row" {
+  log = read_log("time,a,b\n{at(0)},23\",1\n{at(1)},\"23\"x,2\n{at(2)},3,3\n")
+  expect log.columns[0].samples == [missing, 300] and log.columns[1].samples == [100, 300]
+  expect log.outline.damage_examples == [(2, :bad_reading("a")), (3, :bad_quotes)]
+}

@@ -33,6 +33,11 @@ const oddities = [
   "\"#\"",
   "\"#,#\"",
   "\"",
+  "#\"",
+  "set ##\" MAP",
+  " \"#\"",
+  "\"#\"\"\"",
+  "\"#\"#",
   "#,#",
   "é",
   "\t#",

@@ -1,6 +1,5 @@
 // Reads a whole log into columns, a cell at a time. The fast reader is compared with this, so keep
 // the two apart.
-import csv
 import time
 import ./flight_log { BadHeader, Damage, Outline, Stretch }
 import ./reading { Sample, missing }
@@ -47,14 +46,43 @@ pub fn parse(text: [u8], is_wanted: fn(Str) -> Bool) -> Log {
 }
 
 fn cells_of(row: [u8]) -> List<Text>? {
-  if not row.has('"') { return row.split(',').map(cell => cell.trim().utf8_lossy()) }
+  parts = row.split(',').list()
+  if not parts.any(part => part.starts_with("\"")) {
+    return parts.map(cell => cell.trim().utf8_lossy())
+  }
+
   cells = try split_quoted(row)
   cells.map(cell => "{cell.trim()}")
 }
 
-fn split_quoted(row: [u8]) -> List<Text>? {
-  var rows = csv.rows(row.trim_end().utf8_lossy(), ',') catch _ { return none }
-  rows.pop()
+type Place = at_start | in_plain_text | in_quotes | after_quotes
+
+pub fn split_quoted(row: [u8]) -> List<Text>? {
+  text = row.trim_end().utf8_lossy()
+  if text == "" or text == "\u{feff}" { return none }
+
+  var cells = List<Text>(), cell = "", place = Place.at_start
+  for char in text.trim_prefix("\u{feff}").chars {
+    match (place, char) {
+      (:at_start, '"') => place = :in_quotes
+      (:in_quotes, '"') => place = :after_quotes
+      (:in_quotes, _) | (:after_quotes, '"') => {
+        cell.push_char(char)
+        place = :in_quotes
+      }
+      (_, ',') => {
+        cells.push(replace(edit cell, ""))
+        place = :at_start
+      }
+      (:after_quotes, _) | (_, '\r') => return none
+      else => {
+        cell.push_char(char)
+        place = :in_plain_text
+      }
+    }
+  }
+
+  if place is :in_quotes { none } else { cells + [cell] }
 }
 
 fn add_second(edit log: Log, line: Size, moment: Moment) {
