@@ -23,7 +23,8 @@
 - A violation is an unbroken run of seconds on one column. A missing reading or a jump in time ends it.
 - Readings and limits run from -99999.99 to 99999.99. A limit has at most two places, and a reading with more is rounded up.
 - Each row counts as one second, even if the clock repeats or goes back. Gaps are reported, and no cruise spans one.
-- A cell that can't be read is a missing reading. A row with a bad time, bad quotes or the wrong number of cells is left out. A log's first five such places are listed, and the rest are counted.
+- A cell that can't be read is a missing reading. A row with a bad time, a quoted cell that isn't properly closed or the wrong number of cells is left out. A log's first five such places are listed, and the rest are counted.
+- In a log, and in its header, a cell is only quoted if its very first character is a quote, so one after a space is plain text. The limits and the replacements are strict CSV.
 - If the disk fails partway through a log, that's reported, and the whole lines that were read still count. A log that changed while it was read is read again. If that fails, it's reported, and the first reading counts.
 - A log that lacks a gauge has no cruise, and is still checked against the limits. A limit with no readings in a log is reported as a problem.
 - A cruise gives a probe the first symptom in README.md's list that applies. A percentage of a block's fuel flow is rounded down to a hundredth.

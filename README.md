@@ -39,7 +39,7 @@ Nothing is saved between runs, so name all of one engine's logs each time, as fi
 ## Inputs
 All three are CSV with a header. Times are RFC 3339, with `Z` or an offset, and are reported in UTC.
 
-**A log** is one flight, with a row for each second. Its columns can be in any order, an empty cell is a missing reading, and other columns are ignored unless they have a limit.
+**A log** is one flight, with a row for each second. Its columns can be in any order, an empty cell is a missing reading, and other columns are ignored unless they have a limit. A quote is plain text in a cell that doesn't begin with one, as in `set 23" MAP`.
 
 | Column | Holds |
 |-|-|
@@ -129,4 +129,4 @@ The fast reader, the violations and cruises of a whole log, and the list of viol
 
 With AVX-512, nearly half of that is spent in the system, reading and writing. A log is read 64 KB at a time unless it's a pipe, a violation is kept in about five bytes, and the report is printed as it's written.
 
-Rows are quickest when their commas and points fall where a recent row's did. A log takes about six times as long if that changes on most rows, or if readings have over two places, and about fifteen times if its rows have quotes.
+Rows are quickest when their commas and points fall where a recent row's did. A log takes about six times as long if that changes on most rows, or if readings have over two places, and about fifteen times if its rows have quoted cells.

@@ -21,7 +21,6 @@ SPEC.md doesn't settle these, so they're unchanged. Each was seen in the built p
 | A whole flight has a reset clock | Takes it for the first flight, and puts it in the baseline | Warn of a flight that's years from the rest |
 | The mixture is leaned while the fuel flow scatters by 5% | Averages both mixtures as one cruise | Follow the flow's mean up to the 10% that makes it suspect |
 | The outside temperature probe sticks as the weather warms | Calls every head drifting | Judge that probe too |
-| A note has a stray quote, as in `23" MAP`, or runs over two lines | Reports the row and leaves it out, with any violation in it | Read the row's other cells |
 | A header has a probe twice, or follows a blank line | Reports the log and leaves all of it out | Check the columns that aren't in doubt |
 | Two logs with different column orders are joined in one file | Reports the second header as a bad row, and reads the rest in the first order | Follow the new header |
 | The clock is years ahead for a flight's first cruise | Reports the jump, but counts that cruise for a probe that was fitted later | Go by the flight's date |

@@ -19,8 +19,12 @@ test "ordinary rows don't need the plain reader" {
 }
 
 test "a row isn't taken for one that it differs from by a byte" {
-  changed = each("a,,12.5,3", "a\",12.5,3", "a\n,12.5,3", "ab,1:.5,3", "ab,1/.5,3", "ab,12-5,3")
+  changed = each("a,,12.5,3", "\"b,12.5,3", "a\n,12.5,3", "ab,1:.5,3", "ab,1/.5,3", "ab,12-5,3")
   expect samples_taken(["ab,12.5,3", changed]) == [1250, 300]
+}
+
+test "a row with an inch mark is ordinary, and lets no quoted cell through after it" {
+  expect samples_taken([`ab",1,2`, `cd",3,4`, each(`"d",5,6`, `""",5,6`)]) == [100, 200, 300, 400]
 }
 
 test "every short cell is read as the plain parser reads it, or else is left to that" {
