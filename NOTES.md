@@ -1,11 +1,7 @@
 # Notes
 
 ## Open questions
-- SPEC.md names no engine monitor. Logs are taken to be CSV from one piston engine, with a file for each flight, a row for each second, and temperatures in °C. Does the real monitor export that?
-- SPEC.md gives no figures for "steady", "similar", "drifting" or "suspect". Ours are guesses that a mechanic should check against real logs.
-- Only flights at similar outside temperatures are compared, so a drift that keeps step with the first season's warming is understated until like weather returns. Should temperatures be corrected for the heat as well?
-- Only a probe replacement starts a new baseline. Should a cylinder change too? For now, record both of its probes as replaced.
-- REVIEWS.md lists more cases that could mislead a mechanic, under "For the owner to decide".
+There are none.
 
 ## Rules that must always hold
 1. The seconds over each limit are exactly what I'd count by going through the log row by row.
@@ -22,9 +18,10 @@
 - A reading that equals its limit isn't over it. A suspect probe's violations are still reported.
 - A violation is an unbroken run of seconds on one column. A missing reading or a jump in time ends it.
 - Readings and limits run from -99999.99 to 99999.99. A limit has at most two places, and a reading with more is rounded up.
-- Each row counts as one second, even if the clock repeats or goes back. Gaps are reported, and no cruise spans one.
+- Each row counts as one second, even if the clock repeats or goes back. Gaps are reported, and no cruise spans one. Fractions of a second are dropped, so times that jitter across whole seconds count as jumps.
 - A cell that can't be read is a missing reading. A row with a bad time, a quoted cell that isn't properly closed or the wrong number of cells is left out. A log's first five such places are listed, and the rest are counted.
 - In a log, and in its header, a cell is only quoted if its very first character is a quote, so one after a space is plain text. The limits and the replacements are strict CSV.
+- Each line is a row, so a quoted note can't run over two. A log is reported and left out if its first line isn't a header, or has a needed column twice. A later header is a bad row, and doesn't change the order of the columns.
 - If the disk fails partway through a log, that's reported, and the whole lines that were read still count. A log that changed while it was read is read again. If that fails, it's reported, and the first reading counts.
 - A log that lacks a gauge has no cruise, and is still checked against the limits. A limit with no readings in a log is reported as a problem.
 - A cruise gives a probe the first symptom in README.md's list that applies. A percentage of a block's fuel flow is rounded down to a hundredth.
@@ -33,6 +30,7 @@
 - A log that repeats another is left out. One that only overlaps another in time keeps its violations and totals, and is left out of the trends if its cruise overlaps the previous flight's. All of these are reported.
 - A flight's longest cruise that has a baseline gives its departure. Flights that start in the same second count as one in a baseline.
 - A probe's baseline learns nothing while it's drifting, so only flights in known conditions, or a replacement, can clear a drift. Nor does it learn a flight whose departure from five similar ones reaches the threshold for drift.
+- A cruise is before or after a replacement by its own rows' times, and not its flight's date.
 - A replacement clears the probe's faults too, even if it's dated up to 90 days after the last flight. One for a probe that no cruise has is reported, even if it's also ignored for its date.
 - Those 90 days are of 24 hours, and the last flight needn't have a cruise. Later replacements are listed in the record's order, with their dates in UTC. With no flights, none is listed.
 - Fuel is totaled over all phases of flight, from the seconds that have a reading. A drift in fuel flow is listed as cylinder "all".

@@ -76,6 +76,13 @@ A departure can't include drift from before such conditions were first flown. Th
 
 Once a cruise since a probe's latest replacement has had its column, a later flight whose cruise lacks the column counts as if it were empty, so the probe "drops out". Flights before the column first appears are left out. To clear a probe that was taken off for good, record it as replaced.
 
+## Known limits
+These give no warning.
+- Temperatures aren't corrected for the heat, so a drift that keeps step with the first season's warming is understated until like weather returns. If the weather warms by 20 °C over the first 40 flights and a head by 39 °C, it can show as "steady +6.0".
+- A whole flight with a reset clock is taken for the first flight, and goes into the baseline. One whose clock is years ahead is taken for the last, so a replacement's 90 days count from it.
+- If the mixture is leaned while the fuel flow scatters by between 4% and 10%, both mixtures are averaged as one cruise.
+- The outside temperature probe isn't judged. If it sticks as the weather warms, every head is called drifting.
+
 ## What's proved, and what's only tested
 The proofs are about the code that really runs. They hold for calls that return, and don't rule out a panic: the remaining indexes and sums are checked at run time.
 
@@ -108,7 +115,7 @@ Only tested: that the reader keeps readings in range, that each block's measures
 - A probe's whole trend is the same whatever replacements are recorded for other probes.
 - No trend in the report starts from a replacement that's over 90 days after the last flight's start, and no other replacement is passed over for an earlier one.
 
-Only tested: that every sound flight is put to the baseline in the order flown, that the longest cruise speaks for a flight, that a median of four is halfway between the middle two, how long a probe stays suspect, and that the report and the exit code show what the trends found.
+Only tested: that every sound flight is put to the baseline in the order flown, that the longest cruise speaks for a flight, that a median of four is halfway between the middle two, how long a probe stays suspect, listing the replacements that are ignored, and that the report and the exit code show what the trends found.
 
 **Reading.** Only these parts are proved:
 - The fast parser of one cell gives the plain parser's answer.
