@@ -79,9 +79,7 @@ pub proof fn zeros_are_a_fault(
   middle = (from + 7) / 32
   (block, column) = (in_cruise[middle], samples[32 * middle..32 * middle + 32])
   first = max(from - 32 * middle, 0)
-  prove column == column[..first] + column[first..first + 8] + column[first + 8..]
   prove column[first..first + 8].count(sample => sample == 0) == 8
-  prove column.count(sample => sample == 0) >= 8
   zeros_scatter(block, column)
   if block.mean() is some(mean) and is_plausible(kind, mean) { scatter_is_wild(kind, block, mean) }
 }
@@ -91,9 +89,9 @@ proof fn zeros_scatter(block: Block, column: [i32]) {
   require block.measures(column), column.size == 32, column.count(sample => sample == 0) >= 8
   claim 8 <= block.count <= 32 and 4 * block.exact_spread() >= block.sum * block.sum
 
-  zeros = column.count(sample => sample == 0)
   zeros_are_far(column, block.count, block.sum)
-  prove block.count * block.exact_spread() >= zeros * (block.sum * block.sum)
+
+  // Each of the eight is as far from the mean as the mean is from 0.
   prove block.count * block.exact_spread() >= 8 * (block.sum * block.sum)
 }
 
@@ -111,7 +109,6 @@ proof fn zeros_are_far(column: [i32], a: Int, b: Int) {
 
   if column.last() is some(last) {
     zeros_are_far(column[..column.size - 1], a, b)
-    prove column == column[..column.size - 1] + [last]
     prove (a * last - b) * (a * last - b) >= 0
   }
 }
@@ -124,5 +121,4 @@ proof fn scatter_is_wild(kind: Kind, block: Block, mean: Int) {
   bound = block.count * wild_deviation(kind, mean)
   prove 0 <= 2 * wild_deviation(kind, mean) <= mean - 1
   prove 0 <= 2 * bound < block.sum
-  prove 4 * (bound * bound) < block.sum * block.sum
 }
