@@ -101,7 +101,7 @@ Only tested: which columns a limit applies to, the seconds unread, finding the l
 - Wherever six blocks in a row meet those bounds, a cruise is found, even if some of them show no fuel flow.
 - A cruise's conditions and its probes' means come from its own blocks alone.
 - The quick test of a probe never hides a fault that the full diagnosis would find, if its readings are in range.
-- The full diagnosis finds a fault if any one block is over the wider standard deviation above, and whenever a probe reads 0 for 15 seconds on end in a cruise of any length.
+- The full diagnosis finds a fault if any one cruise block is over the wider standard deviation above, and whenever a probe reads 0 for 15 seconds on end in a cruise of any length. The three blocks that a cruise drops don't count.
 
 Only tested: that the reader keeps readings in range, that each block's measures reach the cruise finder, that each cruise it finds is passed on with every probe, and the rest of the diagnosis.
 
