@@ -1,18 +1,20 @@
 # Notes
 
 ## Open questions
-There are none.
+- Should two flights that start in the same second count as one in a usual offset? They do, as in a trend's baseline, since the balance takes the flights as the trends do. Each still gets its own departure.
 
 ## Rules that must always hold
 1. The seconds over each limit are exactly what I'd count by going through the log row by row.
 2. Every violation is reported, whether it came on the ground, in the climb, in cruise or in the descent.
-3. Only steady cruise counts toward a trend.
-4. A flight is only compared with flights at similar power and outside temperature, so a hot day isn't called drift.
-5. Replacing a probe starts a new baseline for that probe, and changes nothing for any other.
+3. Only steady cruise counts toward a trend or a balance.
+4. A trend only compares a flight with flights at similar power and outside temperature, so a hot day isn't called drift. A balance only compares it with flights at similar power.
+5. Replacing a probe starts a new baseline for that probe, and changes nothing in any other's trend. It wipes that probe's balance alone: its fellows keep their usual offsets and departures, and feel it only through later levels and counts of known probes.
 6. I'm told about whatever couldn't be read, and it never hides a violation in the rest.
 7. A probe that reads 0 for 15 seconds on end in cruise is suspect, however long the cruise, and that flight doesn't move its trend.
 8. A probe that has stopped reporting in cruise is never called steady, whether its column is empty or gone.
-9. A replacement dated over 90 days after the last flight never hides a drift or a suspect probe.
+9. A replacement dated over 90 days after the last flight never hides a drift, an uneven probe or a suspect one.
+10. Moving every head's, or every exhaust's, mean in a cruise by the same amount changes no departure in the balance, if the faults stay the same.
+11. `--balance` only adds tables. It changes no other line of the report, and never lowers the exit code.
 
 ## Other rules
 - A reading that equals its limit isn't over it. A suspect probe's violations are still reported.
@@ -28,11 +30,16 @@ There are none.
 - A steady block needs 24 of its 32 readings from each gauge.
 - Flights are ordered by their times and not their names. A flight isn't dated by rows that come after its longest unbroken stretch in time, or more than a day before it.
 - A log that repeats another is left out. One that only overlaps another in time keeps its violations and totals, and is left out of the trends if its cruise overlaps the previous flight's. All of these are reported.
-- A flight's longest cruise that has a baseline gives its departure. Flights that start in the same second count as one in a baseline.
+- In a trend, a flight's longest cruise that has a baseline gives its departure. Flights that start in the same second count as one in a baseline.
 - A probe's baseline learns nothing while it's drifting, so only flights in known conditions, or a replacement, can clear a drift. Nor does it learn a flight whose departure from five similar ones reaches the threshold for drift.
 - A cruise is before or after a replacement by its own rows' times, and not its flight's date.
 - A replacement clears the probe's faults too, even if it's dated up to 90 days after the last flight. One for a probe that no cruise has is reported, even if it's also ignored for its date.
 - Those 90 days are of 24 hours, and the last flight needn't have a cruise. Later replacements are listed in the record's order, with their dates in UTC. With no flights, none is listed.
+- In the balance, a flight's longest cruise is counted even if no probe takes part in it, so a replacement that's due by then is applied there, and only once.
+- A fault in any of a flight's cruises keeps a probe out of that flight's balance, even if it was replaced between the fault and the longest cruise.
+- The balance's medians round down to a hundredth, below zero too. A trend's median departure rounds toward zero.
+- "Balance by flight" has a column for just the probes that are in "Balance".
+- With `--balance`, an engine's life of logs takes at most twice as long as without.
 - Fuel is totaled over all phases of flight, from the seconds that have a reading. A drift in fuel flow is listed as cylinder "all".
 - A folder stands for the .csv files in and below it. A link that leads out of it is reported, and not followed.
 - A folder that can't be read, or a named one with no logs, is reported. There's no report if no log is found at all.
