@@ -108,7 +108,7 @@ pub fn Baseline.usual(self, conditions: Conditions) -> Usual? {
   value = if similar is [a, b, c, d, e] {
     median_of_five(a.mean, b.mean, c.mean, d.mean, e.mean)
   } else {
-    median(similar.map(seen => seen.mean))
+    floor_median(similar.map(seen => seen.mean))
   }
 
   Usual { value, since: similar[0].flight, is_settled: similar.size == full_flights }
@@ -210,12 +210,22 @@ inline fn are_similar(a: Conditions, b: Conditions) -> Bool {
     & ((a.rpm - b.rpm).abs() <= 50 * scale)
 }
 
+// Rounds toward zero.
 pub fn median(values: [Int]) -> Int {
   require values.size > 0
   claim is_median(result, values)
 
   ordered = values.sorted()
   (ordered[(ordered.size - 1) / 2] + ordered[ordered.size / 2]) / 2
+}
+
+// Rounds down, so that moving every value by some amount moves it by just that, even across zero.
+pub fn floor_median(values: [Int]) -> Int {
+  require values.size > 0
+  claim is_median(result, values)
+
+  ordered = values.sorted()
+  (ordered[(ordered.size - 1) / 2] + ordered[ordered.size / 2]).floor_div(2)
 }
 
 // The least and the greatest of any four can't be the median, which leaves the middle of three.

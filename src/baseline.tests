@@ -18,6 +18,11 @@ test "the usual reading is the median of the first three to five flights" {
   expect learned([10, 900, 20, 30, 40, 800, 800, 800]).usual(mild)?.value == 30
 }
 
+test "the median of four flights rounds down, on either side of zero" {
+  expect learned([9, 2, 1, 0]).usual(mild)?.value == 1
+  expect learned([-9, -2, -1, 0]).usual(mild)?.value == -2
+}
+
 test "conditions are similar up to each bound, and no further" {
   known = learned([1, 1, 1])
   sign: i32 = each(1, -1)
