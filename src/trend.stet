@@ -9,8 +9,8 @@ import ./reading { scale }
 import ./replacements { Replacement }
 
 // A probe is drifting if this many of its latest departures are large, and on the same side.
-const drift_votes = 3
-const drift_window = 5
+pub const drift_votes = 3
+pub const drift_window = 5
 
 // A probe is suspect if it had a fault in any of this many of its latest flights.
 const fault_window = 10
@@ -241,7 +241,7 @@ fn Trend.compare(
     @compared += 1
     push_recent(edit @departures, departure)
     change = departure.change
-    stands_out = usual.is_settled and [1, -1].any(side => departure.is_large(@probe.kind, side))
+    stands_out = departure.stands_out(@probe.kind)
     break
   }
 
@@ -281,7 +281,7 @@ fn observe(flight: Moment, found: Cruise, place: Size) -> Observation {
 }
 
 // Keeps enough for either window, and now and then drops the rest.
-fn push_recent<T>(edit items: List<T>, take item: T) {
+pub fn push_recent<T>(edit items: List<T>, take item: T) {
   claim identical(items.last_items(10), (old items + [item]).last_items(10))
 
   if items.size == 100 {
@@ -321,10 +321,12 @@ pub fn Trend.is_drifting(self) -> Bool {
     result
   }
 
-  latest = @departures.last_items(drift_window)
-  [1, -1].any(
-    side => latest.count(departure => departure.is_large(@probe.kind, side)) >= drift_votes
-  )
+  shows_drift(@departures, @probe.kind)
+}
+
+pub fn shows_drift(departures: [Departure], kind: Kind) -> Bool {
+  latest = departures.last_items(drift_window)
+  [1, -1].any(side => latest.count(departure => departure.is_large(kind, side)) >= drift_votes)
 }
 
 spec fn reaches(kind: Kind, change: Int, usual: Usual) -> Bool {
@@ -345,6 +347,11 @@ pub proof fn drift_agrees_with_departure(trend: Trend) {
   spec is_large = trend.departure() is some(change) and not -threshold < change < threshold
   claim if trend.is_drifting() { is_large }
   claim if is_large and trend.departures.size >= 5 { trend.is_drifting() }
+}
+
+// Whether it's as far from five earlier flights as a drift would be.
+pub fn Departure.stands_out(self, kind: Kind) -> Bool {
+  @usual.is_settled and [1, -1].any(side => @is_large(kind, side))
 }
 
 // `side` is 1 for above the usual reading, and -1 for below.

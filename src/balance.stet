@@ -1,0 +1,105 @@
+// Follows each head against the other heads, or each exhaust against the other exhausts, so that
+// whatever moves them all together cancels out.
+import ./baseline { Baseline, Observation, Usual, floor_median }
+import ./cruise { Conditions, Cruise }
+import ./engine_level { Participant, min_probes }
+import ./flight { Flight }
+import ./logbook { Entry }
+import ./probe { Probe }
+import ./trend { Departure, drift_votes, drift_window }
+
+// One probe's history among its fellows. `flights` counts those that it took part in, and
+// `compared` those that gave a departure. `departures` only keeps the latest.
+pub type Balance {
+  pub readonly probe: Probe,
+  pub readonly flights: Size = 0,
+  pub readonly compared: Size = 0,
+  pub readonly departures: List<Departure> = [],
+  changes: List<Int?> = [],  // For each entry of the logbook, up to the last with a departure.
+  offsets: Baseline,
+}
+
+fn Balance.new(sensor: Probe) -> Balance { Balance { probe: sensor, offsets: Baseline() } }
+
+// Takes all of the probes of one kind, and returns their balances in the same order.
+pub fn follow(probes: [Probe], entries: [Entry]) -> List<Balance> {
+  var fellows = probes.map(sensor => Balance(sensor))
+  for at, entry in entries {
+    longest = entry.flight.cruises.max_by(found => found.seconds) else continue
+    means = probes.map(sensor => sound_mean(entry.flight, longest, sensor))
+    compare(edit fellows, Occasion(at, entry.flight.start, longest.conditions), means)
+  }
+
+  fellows
+}
+
+// When a cruise was flown, and at what power. `entry` is its flight's position in the logbook.
+data Occasion { entry: Size, flight: Moment, power: Conditions }
+
+fn Occasion.new(entry: Size, flight: Moment, conditions: Conditions) -> Occasion {
+  // With the same outside temperature for every cruise, a baseline goes by power alone.
+  Occasion { entry, flight, power: Conditions { ..conditions, oat: 0 } }
+}
+
+// Returns none if the flight lacks the probe, or any of its cruises shows a fault in it.
+fn sound_mean(flown: Flight, counted: Cruise, sensor: Probe) -> Int? {
+  place = try counted.figures.probes.value.find(sensor)
+  if flown.cruises.any(found => found.figures.get(place).fault is not none) { return none }
+  counted.figures.get(place).mean else panic("a probe with no fault has readings")
+}
+
+// Takes in one cruise, given the mean of each fellow that was sound.
+fn compare(edit fellows: [Balance], occasion: Occasion, means: [Int?]) {
+  require means.size == fellows.size
+
+  var numbers = List<Size>(), participants = List<Participant>()
+  for number, fellow in fellows {
+    mean = means[number] else continue
+    numbers.push(number)
+    participants.push(fellow.participant(occasion.power, mean))
+  }
+
+  if participants.size < min_probes { return }
+  level = engine_level.find(participants)
+  gives_departures = participants.count(one => one.usual is not none) >= min_probes
+  for at, one in participants {
+    usual = if gives_departures { one.usual } else { none }
+    fellows[numbers[at]].add_flight(occasion, one.mean - level, usual)
+  }
+}
+
+fn Balance.participant(self, power: Conditions, mean: Int) -> Participant {
+  Participant {
+    mean,
+    usual: @offsets.usual(power),
+    uneven_by: if @is_uneven() { @departure() } else { none },
+  }
+}
+
+// The flight gives a departure if there's a usual offset to compare with.
+fn Balance.add_flight(edit self, occasion: Occasion, offset: Int, compared_with: Usual?) {
+  @flights += 1
+  if compared_with is some(usual) {
+    departure = Departure { flight: occasion.flight, change: offset - usual.value, usual }
+    @compared += 1
+    trend.push_recent(edit @departures, departure)
+    @changes.grow_to(occasion.entry, none)
+    @changes.push(departure.change)
+    if departure.stands_out(@probe.kind) { return }
+  }
+
+  if @is_uneven() { return }
+  @offsets.learn(Observation { flight: occasion.flight, conditions: occasion.power, mean: offset })
+}
+
+pub fn Balance.is_uneven(self) -> Bool { trend.shows_drift(@departures, @probe.kind) }
+
+// Returns the departure that's shown, or none if there are too few to judge.
+pub fn Balance.departure(self) -> Int? {
+  latest = @departures.last_items(drift_window)
+  if latest.size < drift_votes { return none }
+  floor_median(latest.map(departure => departure.change))
+}
+
+// Returns the departure of the logbook's entry `at`.
+pub fn Balance.change_of(self, at: Size) -> Int? { try @changes.get(at) }

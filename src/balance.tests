@@ -1,0 +1,63 @@
+import ./probe { Kind }
+import ./sample_flights { Logged, cruise_of, day, entry_of }
+
+fn four(kind: Kind) -> List<Probe> { List.filled_by(4, at => Probe { kind, cylinder: at + 1 }) }
+
+const heads = four(:cht)
+
+// The first probe is this many hundredths above the others.
+fn logged(probes: [Probe], excess: Int) -> List<Logged> {
+  probes.map(sensor => Logged { probe: sensor, mean: 32_000 + excess * Int(sensor == probes[0]) })
+}
+
+// A flight each day, from day 0.
+fn daily(probes: [Probe], excesses: [Int]) -> List<Entry> {
+  List.filled_by(excesses.size, at => entry_of(day(at), [
+    cruise_of(day(at) + 10m, logged(probes, excesses[at])),
+  ]))
+}
+
+// The first probe's balance, after five even flights and then these.
+fn after_baseline(kind: Kind, excesses: [Int]) -> Balance {
+  follow(four(kind), daily(four(kind), List.filled(5, 0) + excesses))[0]
+}
+
+test "three of the last five departures have to reach the threshold, on the same side" {
+  (kind, threshold) = each((Kind.cht, 1000), (Kind.egt, 2500))
+  side = each(1, -1)
+  (far, near) = (side * threshold, side * (threshold - 1))
+  expect after_baseline(kind, [far, 0, far, 0, far]).is_uneven()
+  expect not after_baseline(kind, [far, far, near, near, near]).is_uneven()
+  expect not after_baseline(kind, [far, far, -far, -far]).is_uneven()
+  expect not after_baseline(kind, [far, far, far, 0, 0, 0]).is_uneven()
+}
+
+test "the shown departure needs three, and rounds down" {
+  expect follow(heads, daily(heads, [0, 0, 0, 0, 0]))[0].departure() is none
+  expect follow(heads, daily(heads, [0, 0, 0, -4, -4, -5, -5]))[0].departure() == -5
+}
+
+test "a slow drift shows, however many flights it takes" {
+  found = follow(heads, daily(heads, List.filled_by(300, at => 5 * at)))
+  expect found.map(fellow => fellow.departure()) == [1475, 0, 0, 0]
+  expect found[0].compared == 297 and found[0].change_of(5) == 15
+}
+
+test "the longest cruise counts, or the first of those that tie" {
+  (seconds, expected) = each((95, 100), (96, 100), (97, 200))
+  last = entry_of(day(3), [
+    cruise_of(day(3) + 10m, logged(heads, 100), 96),
+    cruise_of(day(3) + 20m, logged(heads, 200), seconds),
+  ])
+
+  expect follow(heads, daily(heads, [0, 0, 0]) + [last])[0].change_of(3) == expected
+}
+
+test "a fault in a shorter cruise keeps a probe out, and two of four keep all out" {
+  (faulty, expected) = each((1, [0, 1, 1, 1]), (2, [0, 0, 0, 0]))
+  var shorter = logged(heads, 0)
+  for at in 0..faulty { shorter[at].fault = :erratic }
+  entry =
+    entry_of(day(0), [cruise_of(day(0), logged(heads, 0), 320), cruise_of(day(0) + 20m, shorter)])
+  expect follow(heads, [entry]).map(fellow => fellow.flights) == expected
+}
