@@ -6,10 +6,11 @@ import ./engine_level { Participant, min_probes }
 import ./flight { Flight }
 import ./logbook { Entry }
 import ./probe { Probe }
+import ./replacements { Replacement }
 import ./trend { Departure, drift_votes, drift_window }
 
-// One probe's history among its fellows. `flights` counts those that it took part in, and
-// `compared` those that gave a departure. `departures` only keeps the latest.
+// One probe's history among its fellows, since it was fitted. `flights` counts those that it took
+// part in, and `compared` those that gave a departure. `departures` only keeps the latest.
 pub type Balance {
   pub readonly probe: Probe,
   pub readonly flights: Size = 0,
@@ -22,15 +23,29 @@ pub type Balance {
 fn Balance.new(sensor: Probe) -> Balance { Balance { probe: sensor, offsets: Baseline() } }
 
 // Takes all of the probes of one kind, and returns their balances in the same order.
-pub fn follow(probes: [Probe], entries: [Entry]) -> List<Balance> {
+pub fn follow(probes: [Probe], entries: [Entry], record: [Replacement]) -> List<Balance> {
   var fellows = probes.map(sensor => Balance(sensor))
+  var pending = record.sorted_by(replaced => replaced.time).reversed()
   for at, entry in entries {
     longest = entry.flight.cruises.max_by(found => found.seconds) else continue
+    while pending.last() is some(next) and next.time <= longest.start {
+      wipe(edit fellows, next.probe)
+      _ = pending.pop()
+    }
+
     means = probes.map(sensor => sound_mean(entry.flight, longest, sensor))
     compare(edit fellows, Occasion(at, entry.flight.start, longest.conditions), means)
   }
 
+  for replaced in pending { wipe(edit fellows, replaced.probe) }
+
   fellows
+}
+
+fn wipe(edit fellows: [Balance], replaced: Probe) {
+  for edit fellow in fellows {
+    if fellow.probe == replaced { fellow = Balance(replaced) }
+  }
 }
 
 // When a cruise was flown, and at what power. `entry` is its flight's position in the logbook.

@@ -19,7 +19,7 @@ fn daily(probes: [Probe], excesses: [Int]) -> List<Entry> {
 
 // The first probe's balance, after five even flights and then these.
 fn after_baseline(kind: Kind, excesses: [Int]) -> Balance {
-  follow(four(kind), daily(four(kind), List.filled(5, 0) + excesses))[0]
+  follow(four(kind), daily(four(kind), List.filled(5, 0) + excesses), [])[0]
 }
 
 test "three of the last five departures have to reach the threshold, on the same side" {
@@ -33,12 +33,12 @@ test "three of the last five departures have to reach the threshold, on the same
 }
 
 test "the shown departure needs three, and rounds down" {
-  expect follow(heads, daily(heads, [0, 0, 0, 0, 0]))[0].departure() is none
-  expect follow(heads, daily(heads, [0, 0, 0, -4, -4, -5, -5]))[0].departure() == -5
+  expect follow(heads, daily(heads, [0, 0, 0, 0, 0]), [])[0].departure() is none
+  expect follow(heads, daily(heads, [0, 0, 0, -4, -4, -5, -5]), [])[0].departure() == -5
 }
 
 test "a slow drift shows, however many flights it takes" {
-  found = follow(heads, daily(heads, List.filled_by(300, at => 5 * at)))
+  found = follow(heads, daily(heads, List.filled_by(300, at => 5 * at)), [])
   expect found.map(fellow => fellow.departure()) == [1475, 0, 0, 0]
   expect found[0].compared == 297 and found[0].change_of(5) == 15
 }
@@ -50,7 +50,7 @@ test "the longest cruise counts, or the first of those that tie" {
     cruise_of(day(3) + 20m, logged(heads, 200), seconds),
   ])
 
-  expect follow(heads, daily(heads, [0, 0, 0]) + [last])[0].change_of(3) == expected
+  expect follow(heads, daily(heads, [0, 0, 0]) + [last], [])[0].change_of(3) == expected
 }
 
 test "a fault in a shorter cruise keeps a probe out, and two of four keep all out" {
@@ -59,5 +59,22 @@ test "a fault in a shorter cruise keeps a probe out, and two of four keep all ou
   for at in 0..faulty { shorter[at].fault = :erratic }
   entry =
     entry_of(day(0), [cruise_of(day(0), logged(heads, 0), 320), cruise_of(day(0) + 20m, shorter)])
-  expect follow(heads, [entry]).map(fellow => fellow.flights) == expected
+  expect follow(heads, [entry], []).map(fellow => fellow.flights) == expected
+}
+
+test "a replacement applies from the first counted cruise at or after it, or else at the end" {
+  (time, flights) =
+    each((day(-9), 6), (day(4) + 10m, 2), (day(4) + 10m + 1ms, 1), (day(5) + 11m, 0))
+  found = follow(heads, daily(heads, [0; 6]), [Replacement { time, probe: heads[1] }])
+  expect found.map(fellow => fellow.flights) == [6, flights, 6, 6]
+  expect (found[1].change_of(3) is none) == (flights < 6)
+}
+
+test "an earlier replacement counts too, in any order, and the old probe takes part until then" {
+  three = heads[..3]
+  record = each([4, 20], [20, 4]).map(number => Replacement { time: day(number), probe: heads[0] })
+  found = follow(three, daily(three, [0; 8]), record)
+  expect List.filled_by(8, at => found[1].change_of(at))
+    == [none, none, none, 0, none, none, none, 0]
+  expect found[0].flights == 0 and found[0].compared == 0
 }
