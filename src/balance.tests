@@ -1,7 +1,9 @@
+import random
+import ./plain_balance
 import ./probe { Kind }
-import ./sample_flights { Logged, cruise_of, day, entry_of }
+import ./sample_flights { Logged, cruise_of, day, draw_season, entry_of, probes_of, usual_power }
 
-fn four(kind: Kind) -> List<Probe> { List.filled_by(4, at => Probe { kind, cylinder: at + 1 }) }
+fn four(kind: Kind) -> List<Probe> { probes_of(kind, 4) }
 
 const heads = four(:cht)
 
@@ -77,4 +79,66 @@ test "an earlier replacement counts too, in any order, and the old probe takes p
   expect List.filled_by(8, at => found[1].change_of(at))
     == [none, none, none, 0, none, none, none, 0]
   expect found[0].flights == 0 and found[0].compared == 0
+}
+
+test "the balance agrees with a plain version" (seed: u64) {
+  var rng = random.new(seed)
+  probes = probes_of(each(:cht, :egt), 3 + rng.below(4))
+  season = draw_season(probes, edit rng)
+  plain = plain_balance.follow(probes, season.entries, season.record)
+  for number, found in follow(probes, season.entries, season.record) {
+    expected = plain[number]
+    expect (found.flights, found.compared) == (expected.flights, expected.changes.size)
+    expect (found.is_uneven(), found.departure()) == (expected.is_uneven(), expected.shown())
+    expect found.departures.last().map(last => (last.flight, last.usual.since))
+      == expected.changes.last().map(last => (season.entries[last.entry].flight.start, last.since))
+    for at in 0..season.entries.size {
+      expect found.change_of(at) == expected.changes.first_where(change => change.entry == at)?.size
+    }
+  }
+}
+
+fn contents(fellows: [Balance]) -> List<(Size, Size, List<Departure>, List<Int?>, Usual?)> {
+  fellows.map(one => {
+    (one.flights, one.compared, one.departures, one.changes, one.offsets.usual(usual_power))
+  })
+}
+
+fn moved(found: Cruise, amount: Int) -> Cruise {
+  probes = found.figures.probes.value
+  readings = List.filled_by(probes.size, at => {
+    figure = found.figures.get(at)
+    mean = figure.mean else panic("a drawn probe has readings")
+    Logged { probe: probes[at], mean: mean + amount, fault: figure.fault }
+  })
+
+  cruise_of(found.start, readings, found.seconds, found.conditions)
+}
+
+test "moving all of each cruise's means together changes nothing" (seed: u64) {
+  var rng = random.new(seed)
+  probes = probes_of(each(:cht, :egt), 3 + rng.below(4))
+  var season = draw_season(probes, edit rng)
+  before = follow(probes, season.entries, season.record)
+  for edit entry in season.entries {
+    for edit found in entry.flight.cruises { found = moved(found, rng.below(20_001) - 10_000) }
+  }
+
+  expect contents(follow(probes, season.entries, season.record)) == contents(before)
+}
+
+test "a replacement changes nothing that its fellows had before it" (seed: u64) {
+  var rng = random.new(seed)
+  season = draw_season(heads, edit rng)
+  extra = Replacement { time: day(rng.below(65)), probe: heads[0] }
+  before = follow(heads, season.entries, season.record)
+  after = follow(heads, season.entries, season.record + [extra])
+  for at, entry in season.entries {
+    if entry.flight.cruises.any(found => found.start >= extra.time) { return }
+    for number in 1..4 {
+      expect after[number].change_of(at) == before[number].change_of(at)
+    }
+  }
+
+  expect contents(after) == contents([Balance(heads[0])]) + contents(before[1..])
 }
