@@ -5,7 +5,7 @@ import ./cruise { Conditions, Cruise }
 import ./engine_level { Participant, min_probes }
 import ./flight { Flight }
 import ./logbook { Entry }
-import ./probe { Probe }
+import ./probe { Kind, Probe }
 import ./replacements { Replacement }
 import ./trend { Departure, drift_votes, drift_window }
 
@@ -21,6 +21,12 @@ pub type Balance {
 }
 
 fn Balance.new(sensor: Probe) -> Balance { Balance { probe: sensor, offsets: Baseline() } }
+
+// Returns the heads and then the exhausts, leaving out a kind that has too few.
+pub fn kinds_among(probes: [Probe]) -> List<List<Probe>> {
+  kinds = [Kind.cht, Kind.egt].map(kind => probes.filter(sensor => sensor.kind == kind))
+  kinds.filter(fellows => fellows.size >= min_probes)
+}
 
 // Takes all of the probes of one kind, and returns their balances in the same order.
 pub fn follow(probes: [Probe], entries: [Entry], record: [Replacement]) -> List<Balance> {
@@ -108,6 +114,10 @@ fn Balance.add_flight(edit self, occasion: Occasion, offset: Int, compared_with:
 }
 
 pub fn Balance.is_uneven(self) -> Bool { trend.shows_drift(@departures, @probe.kind) }
+
+pub fn Balance.keeps_in_step(self) -> Bool {
+  @departures.last_items(drift_window).all(departure => departure.is_slight(@probe.kind))
+}
 
 // Returns the departure that's shown, or none if there are too few to judge.
 pub fn Balance.departure(self) -> Int? {

@@ -21,6 +21,7 @@ data Options {
   limits: cli.File,         // the operator's limits, as CSV: channel,limit
   replacements: cli.File?,  // when probes were replaced, as CSV: time,probe
   flights: Bool,            // also list each flight's figures
+  balance: Bool,            // also compare each cylinder with its fellows
   logs: Logs,
 }
 
@@ -37,8 +38,10 @@ fn read_options() -> Options {
   // That only refuses repeats of an option that takes a value. After `--`, every word names a log.
   words = Env.args()
   end = words.find_where(word => word == "--") else words.size
-  if words[..end].count(word => word == "--flights") > 1 {
-    fail cli.invalid("engine-trends", "--flights was given twice")
+  for flag in ["--flights", "--balance"] {
+    if words[..end].count(word => word == flag) > 1 {
+      fail cli.invalid("engine-trends", "{system.unquoted_line(flag)} was given twice")
+    }
   }
 
   options
@@ -79,7 +82,7 @@ fn run(options: Options) -> u8 {
   if search.logs.is_empty() { fail BadInput { message: search.problems.join("; ") } }
   book = Logbook.of(log_files.read_all(search, options.logs, all_limits))
 
-  written = Report(book, record, options.flights)
+  written = Report(book, record, options.flights, options.balance)
   print(written) catch e { return stop(exit_output_lost, "the report was lost: {e}") }
 
   if written.has_problems { return exit_bad_input }

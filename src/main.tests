@@ -2,6 +2,7 @@
 import file_details
 import sim
 import system
+import time
 import server/scenarios { CommandResult, main_host, run_command, start_command, write_file }
 import ./sample_logs { hop, hop_with, level_log }
 
@@ -701,6 +702,7 @@ test "an option that's given twice is refused by name" with scenarios {
     ("--limits=heads.csv --flights --limits heads.csv", "--limits"),
     ("--replacements probes.csv --limits heads.csv --replacements probes.csv", "--replacements"),
     ("--flights --limits heads.csv --flights", "--flights"),
+    ("--balance --limits heads.csv --flights --balance", "--balance"),
   )
   with_tool(() => {
     write_file("speed.csv", "channel,limit\nrpm,2700\n")
@@ -756,5 +758,250 @@ test "an inch mark loses no violation, and an unclosed quote costs only its row"
 
         """,
     }
+  })
+}
+
+// A log a day, in March 2026. Each is its legs, separated by " then ", and a leg is its
+// rpm, map and oat, a space, and its probes' readings. Each leg is a block longer than the last.
+fn write_days(probes: Str, days: [Str], first_day: Int = 1) {
+  for at, legs in days {
+    day = (first_day + at).zero_pad(2)
+    var clock = time.parse("2026-03-{day}T06:00:00Z") else panic("March has that day")
+    var log = "time,rpm,map,oat,altitude,airspeed,{probes}\n"
+    for number, leg in legs.split_text(" then ").list() {
+      for _ in 0..192 + 32 * number {
+        log.add("{clock},{leg.replace(" ", ",5000,130,")}\n")
+        clock += 1s
+      }
+    }
+
+    write_file("logs/{day}.csv", log)
+  }
+}
+
+// The whole report has to be the one without --balance, with just this table added.
+fn expect_balance(options: Str, exit_code: u8, summary: Str) {
+  plain = run_command("{options} logs").stdout
+  stdout = plain.replace("\nSuspect probes", "\n{summary}\n\nSuspect probes")
+  expect run_command("--balance {options} logs") == CommandResult { exit_code, stdout }
+}
+
+test "a head's drift shows in the balance, though a warming season hides its trend" with scenarios {
+  with_tool(() => {
+    write_days("cht1,cht2,cht3,cht4", [
+      "2400,23,5 164,174,169,159",
+      "2400,23,10 168,178,173,163",
+      "2400,23,15 172,182,177,167",
+      "2400,23,20 176,186,181,171",
+      "2400,23,25 180,190,185,175",
+      "2400,23,30 184,194,209,179",
+      "2400,23,35 188,198,213,183",
+      "2400,23,40 192,202,217,187",
+    ])
+
+    summary = """
+      Balance
+        probe  state   departure  compared  as of       baseline from
+        cht1   even         +0.0    5 of 8  2026-03-08  2026-03-01
+        cht2   even         +0.0    5 of 8  2026-03-08  2026-03-01
+        cht3   uneven      +20.0    5 of 8  2026-03-08  2026-03-01
+        cht4   even         +0.0    5 of 8  2026-03-08  2026-03-01
+      """
+    expect_balance("--limits heads.csv", 1, summary)
+  })
+}
+
+test "exhausts that are leaned together are shared, unless one moves half a threshold more"
+    with scenarios {
+  with_tool(() => {
+    write_days("cht1,cht2,egt1,egt2,egt3,egt4", [
+      "2400,23,20 180,185,750,770,740,760.0",
+      "2400,23,20 180,185,750,770,740,760.0",
+      "2400,23,20 180,185,750,770,740,760.0",
+      "2400,23,20 180,185,750,770,740,760.0",
+      "2400,23,20 180,185,750,770,740,760.0",
+      "2400,23,20 180,185,780,800,770,802.5",
+      "2400,23,20 180,185,780,800,770,802.5",
+      "2400,23,20 180,185,780,800,770,802.5",
+    ])
+
+    summary = """
+      Balance
+        probe  state   departure  compared  as of       baseline from
+        egt1   shared       +0.0    5 of 8  2026-03-08  2026-03-01
+        egt2   shared       +0.0    5 of 8  2026-03-08  2026-03-01
+        egt3   shared       +0.0    5 of 8  2026-03-08  2026-03-01
+        egt4   even        +12.5    5 of 8  2026-03-08  2026-03-01
+      """
+    expect_balance("--limits heads.csv", 1, summary)
+  })
+}
+
+test "an uneven head doesn't move the level, so a second one shows too" with scenarios {
+  with_tool(() => {
+    write_days("cht1,cht2,cht3,cht4", [
+      "2400,23,20 180,190,185,175",
+      "2400,23,20 180,190,185,175",
+      "2400,23,20 180,190,185,175",
+      "2400,23,20 180,190,185,175",
+      "2400,23,20 180,190,185,175",
+      "2400,23,20 180,190,205,175",
+      "2400,23,20 180,190,205,175",
+      "2400,23,20 180,190,205,175",
+      "2400,23,20 170,190,205,175",
+      "2400,23,20 170,190,205,175",
+      "2400,23,20 170,190,205,175",
+    ])
+
+    summary = """
+      Balance
+        probe  state   departure  compared  as of       baseline from
+        cht1   uneven      -10.0   8 of 11  2026-03-11  2026-03-01
+        cht2   even         +0.0   8 of 11  2026-03-11  2026-03-01
+        cht3   uneven      +20.0   8 of 11  2026-03-11  2026-03-01
+        cht4   even         +0.0   8 of 11  2026-03-11  2026-03-01
+      """
+    expect_balance("--limits heads.csv", 1, summary)
+  })
+}
+
+test "a head stays uneven when all of its fellows are replaced" with scenarios {
+  with_tool(() => {
+    write_days("cht1,cht2,cht3,cht4", [
+      "2400,23,-25 152,162,157,147",
+      "2400,23,-20 154,164,159,149",
+      "2400,23,-15 156,166,161,151",
+      "2400,23,-10 158,168,163,153",
+      "2400,23,-5 160,170,165,155",
+      "2400,23,0 162,172,187,157",
+      "2400,23,5 164,174,189,159",
+      "2400,23,10 166,176,191,161",
+      "2400,23,15 154,190,193,169",
+      "2400,23,20 156,192,195,171",
+      "2400,23,25 158,194,197,173",
+      "2400,23,30 160,196,199,175",
+      "2400,23,35 162,198,201,177",
+      "2400,23,40 164,200,203,179",
+    ])
+    write_file(
+      "replaced.csv",
+      """
+        time,probe
+        2026-03-09T00:00:00Z,cht1
+        2026-03-09T00:00:00Z,cht2
+        2026-03-09T00:00:00Z,cht4
+        2062-03-09T00:00:00Z,cht3
+        """,
+    )
+
+    summary = """
+      Balance
+        probe  state   departure  compared  as of       baseline from
+        cht1   even         +0.0    3 of 6  2026-03-14  2026-03-09
+        cht2   even         +0.0    3 of 6  2026-03-14  2026-03-09
+        cht3   uneven      +20.0   8 of 14  2026-03-14  2026-03-01
+        cht4   even         +0.0    3 of 6  2026-03-14  2026-03-09
+      """
+    expect_balance("--limits heads.csv --replacements replaced.csv", 2, summary)
+  })
+}
+
+test "each replacement wipes its own probe's balance, in its turn" with scenarios {
+  with_tool(() => {
+    write_days("cht1,cht2,cht3,cht4", [
+      "2400,23,20 180,190,185.0,175",
+      "2400,23,20 180,190,185.0,175",
+      "2400,23,20 180,190,185.0,175",
+      "2400,23,20 166,190,185.0,175",
+      "2400,23,20 166,190,185.0,175",
+      "2400,23,20 166,190,185.0,175",
+      "2400,23,20 166,190,194.99,175",
+      "2400,23,20 196,190,194.99,175",
+      "2400,23,20 196,190,194.99,175",
+    ])
+    write_file(
+      "replaced.csv",
+      """
+        time,probe
+        2026-03-08T06:01:04Z,cht1
+        2026-03-03T06:01:05Z,cht1
+        2026-04-01T00:00:00Z,cht2
+        """,
+    )
+
+    summary = """
+      Balance
+        probe  state     departure  compared  as of       baseline from
+        cht1   learning          -    0 of 2  -           -
+        cht2   learning          -    0 of 0  -           -
+        cht3   even          +10.0    6 of 9  2026-03-09  2026-03-01
+        cht4   even           +0.0    6 of 9  2026-03-09  2026-03-01
+      """
+    expect_balance("--limits heads.csv --replacements replaced.csv", 0, summary)
+  })
+}
+
+test "a faulty or missing probe takes no part, and nor do two that are left" with scenarios {
+  with_tool(() => {
+    write_days("cht1,cht2,cht3,egt1,egt2,egt3,egt4", [
+      "2400,23,20 180,190,185,750,770,740,760",
+      "2400,23,20 180,190,185,750,770,740,760",
+      "2400,23,20 180,190,185,750,770,740,760",
+      "2400,23,20 180,190,185,750,770,740,760",
+      "2400,23,20 180,190,185,750,770,740,760",
+      "2400,23,20 180,,185,750,770,765,760",
+      "2400,23,20 180,190,185,0,770,765,760",
+    ])
+    write_days(
+      "cht1,cht2,cht3,egt1,egt2,egt3",
+      ["2400,23,20 180,190,185,750,770,765"],
+      first_day: 8,
+    )
+
+    summary = """
+      Balance
+        probe  state    departure  compared  as of       baseline from
+        cht1   even          +0.0    4 of 7  2026-03-08  2026-03-01
+        cht2   suspect       +0.0    4 of 7  2026-03-08  2026-03-01
+        cht3   even          +0.0    4 of 7  2026-03-08  2026-03-01
+        egt1   suspect       +0.0    4 of 7  2026-03-08  2026-03-01
+        egt2   even          +0.0    5 of 8  2026-03-08  2026-03-01
+        egt3   uneven       +25.0    5 of 8  2026-03-08  2026-03-01
+        egt4   suspect       +0.0    4 of 7  2026-03-07  2026-03-01
+      """
+    expect_balance("--limits heads.csv", 1, summary)
+  })
+}
+
+test "the balance goes by the longest cruise's power, at any outside temperature" with scenarios {
+  with_tool(() => {
+    write_days("cht1,cht2,cht3", [
+      "2400,23,20 180,190,185",
+      "2400,23,20 180,190,185",
+      "2400,23,20 180,190,185",
+      "2450,24,35 195,205,202",
+      "2451,23,20 180,190,200",
+      "2400,21.99,20 180,190,200",
+      "2200,23,20 180,190,215 then 2400,23,20 180,190,189",
+      "2400,23,20 180,190,188",
+    ])
+
+    summary = """
+      Balance
+        probe  state  departure  compared  as of       baseline from
+        cht1   even        +0.0    3 of 8  2026-03-08  2026-03-01
+        cht2   even        +0.0    3 of 8  2026-03-08  2026-03-01
+        cht3   even        +3.0    3 of 8  2026-03-08  2026-03-01
+      """
+    expect_balance("--limits heads.csv", 0, summary)
+  })
+}
+
+test "two heads and two exhausts have no balance" with scenarios {
+  with_tool(() => {
+    write_days("cht1,cht2,egt1,egt2,fuel_flow", ["2400,23,20 180,190,750,770,50"])
+
+    summary = "Balance: none"
+    expect_balance("--limits heads.csv", 0, summary)
   })
 }

@@ -1,6 +1,7 @@
 // Writes the mechanic's report.
 import parallel
 import time
+import ./balance { Balance }
 import ./findings { Check }
 import ./flight { Flight }
 import ./flight_tables { FlightTable, Topic }
@@ -35,7 +36,12 @@ pub type Part =
   | violations(page: Size)
   | flights(table_number: Size, first: Size, end: Size)
 
-pub fn Report.new(take book: Logbook, record: [Replacement], lists_flights: Bool) -> Report {
+pub fn Report.new(
+  take book: Logbook,
+  record: [Replacement],
+  lists_flights: Bool,
+  shows_balance: Bool = false,
+) -> Report {
   // No probe's history starts over 90 days after every flight, and no other replacement is lost.
   claim every followed in result.trends {
     if followed.replaced is some(moment) { is_credible(moment, result.book.entries) }
@@ -53,14 +59,15 @@ pub fn Report.new(take book: Logbook, record: [Replacement], lists_flights: Bool
   last_flight = book.last_start()
   credible = record.filter(entry => not entry.is_late(last_flight))
   trends = follow_all(probes, book, credible, lists_flights)
+  balances = if shows_balance { balance_all(probes, book, credible) } else { [] }
   (drifting, suspect) =
     (trend_report.drifting_cylinders(trends), trend_report.suspect_probes(trends))
   exposures = book.exposures()
   violations = ViolationTable(book.entries, exposures, page_lines)
 
-  var parts: List<Part> = [
-    :text(heading(book, trends) + drifting.text() + suspect.text() + violations.heading),
-  ]
+  var top = heading(book, trends) + drifting.text()
+  if shows_balance { top.add(trend_report.all_balances(balances, trends).text()) }
+  var parts: List<Part> = [:text(top + suspect.text() + violations.heading)]
   for page in 0..violations.pages.size { parts.push(:violations(page)) }
   parts.push(
     :text(time_over_limits(book, exposures).text() + trend_report.all_probes(trends).text())
@@ -80,7 +87,8 @@ pub fn Report.new(take book: Logbook, record: [Replacement], lists_flights: Bool
   parts.push(:text(notes("Problems with the logs", problems)))
   Report {
     parts,
-    has_findings: drifting.rows.size + suspect.rows.size + violations.pages.size > 0,
+    has_findings: drifting.rows.size + suspect.rows.size + violations.pages.size > 0
+      or balances.any(fellow => fellow.is_uneven()),
     has_problems: not problems.is_empty(),
     book,
     trends,
@@ -109,6 +117,10 @@ fn follow_all(
   } else {
     parallel.map(probes, sensor => trend.follow(sensor, book.entries, record, lists_flights))
   }
+}
+
+fn balance_all(probes: [Probe], book: Logbook, record: [Replacement]) -> List<Balance> {
+  balance.kinds_among(probes).flat_map(fellows => balance.follow(fellows, book.entries, record))
 }
 
 fn pages_of(count: Size) -> List<(Size, Size)> {

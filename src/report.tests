@@ -1,3 +1,4 @@
+import ./sample_flights { Logged, cruise_of, entry_of, probes_of }
 import ./sample_logs { flight_of, level_log }
 
 fn text_of(written: Report) -> Text {
@@ -57,4 +58,42 @@ test "late replacements change no finding, and are listed last, in order" (
 
 test "with no flights, no replacement is late" {
   expect not Report(Logbook {}, record_of([(each(When.all), :cht1)]), false).has_problems
+}
+
+// The states of four heads in the balance, after five like flights and then these changes.
+fn states_after(changes: [[Int; 4]], ends_in_fault: Bool = false) -> Text {
+  var book = Logbook {}
+  flights = List.filled(5, [0; 4]) + changes
+  for at, change in flights {
+    var logged = List<Logged>()
+    for number, head in probes_of(:cht, 4) {
+      logged.push(Logged { probe: head, mean: 19_000 + change[number] })
+    }
+
+    if ends_in_fault and at == flights.size - 1 { logged[0].fault = :stuck }
+    start = sample_flights.day(at)
+    book.entries.push(entry_of(start, [cruise_of(start, logged)]))
+  }
+
+  text = text_of(Report(book, [], false, shows_balance: true))
+  rest = text.cut_text("Balance\n").1 else panic("the table has rows")
+  rest.lines()[1..5].map(line => line.words().list()[1]).join(" ")
+}
+
+test "a drift is only shared if over half of its kind are drifting, itself among them" {
+  expect states_after([[1000, 1000, 1000, 999]; 3]) == "shared shared shared even"
+  expect states_after([[1000, 1000, 999, 999]; 3]) == "even even even even"
+}
+
+test "any of the last five departures that's half the threshold stops a drift from being shared" {
+  (size, since, state) = each((499, 4, "shared"), (500, 4, "even"), (500, 5, "shared"))
+  changes =
+    List.filled(1, [2000 + each(1, -1) * size, 2000, 2000, 2000]) + List.filled(since, [2000; 4])
+  expect states_after(changes) == "{state} shared shared shared"
+}
+
+test "uneven comes before suspect, and suspect before learning or shared" {
+  expect states_after([[2000, 0, 0, 0]; 4], ends_in_fault: true) == "uneven even even even"
+  expect states_after([], ends_in_fault: true) == "suspect learning learning learning"
+  expect states_after([[2000; 4]; 4], ends_in_fault: true) == "suspect shared shared shared"
 }

@@ -354,6 +354,12 @@ pub fn Departure.stands_out(self, kind: Kind) -> Bool {
   @usual.is_settled and [1, -1].any(side => @is_large(kind, side))
 }
 
+// Whether it's under half the threshold for drift.
+pub fn Departure.is_slight(self, kind: Kind) -> Bool {
+  doubled = Departure { ..self, change: 2 * @change.abs() }
+  not doubled.is_large(kind, 1)
+}
+
 // `side` is 1 for above the usual reading, and -1 for below.
 fn Departure.is_large(self, kind: Kind, side: Int) -> Bool {
   match kind {

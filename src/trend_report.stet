@@ -1,6 +1,8 @@
-// The report's sections on drift and on probes.
+// The report's sections on drift, on balance and on probes.
 import time
+import ./balance { Balance }
 import ./layout { Section, moment_text, tenths_text }
+import ./probe { Kind }
 import ./trend { Trend }
 
 // A fault in a cylinder often moves both of its temperatures, and a fault in a probe only moves
@@ -71,6 +73,39 @@ fn state(followed: Trend) -> Text {
   if followed.is_drifting() { return "drifting" }
   if followed.is_suspect() { return "suspect" }
   if followed.departure() is none { "learning" } else { "steady" }
+}
+
+pub fn all_balances(balances: [Balance], trends: [Trend]) -> Section {
+  rows: List<List<Text>> = balances.map(fellow => [
+    "{fellow.probe}",
+    balance_state(fellow, trends),
+    change_text(fellow.departure()),
+    "{fellow.compared} of {fellow.flights}",
+    date_text(fellow.departures.last()?.flight),
+    date_text(fellow.departures.last()?.usual.since),
+  ])
+
+  Section {
+    title: "Balance",
+    headings: "probe|state|departure>|compared>|as of|baseline from",
+    rows,
+  }
+}
+
+fn balance_state(fellow: Balance, trends: [Trend]) -> Text {
+  own = trends.first_where(followed => followed.probe == fellow.probe)
+    else panic("every probe has a trend")
+  if fellow.is_uneven() { return "uneven" }
+  if own.is_suspect() { return "suspect" }
+  if fellow.departure() is none { return "learning" }
+  is_shared =
+    own.is_drifting() and are_most_drifting(trends, own.probe.kind) and fellow.keeps_in_step()
+  if is_shared { "shared" } else { "even" }
+}
+
+fn are_most_drifting(trends: [Trend], kind: Kind) -> Bool {
+  drifting = trends.count(followed => followed.probe.kind == kind and followed.is_drifting())
+  2 * drifting > trends.count(followed => followed.probe.kind == kind)
 }
 
 fn change_text(change: Int?) -> Text {
