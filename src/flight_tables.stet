@@ -1,6 +1,7 @@
 // The tables that --flights adds. Their widths are worked out first, and then the lines for any run
 // of entries can be written by themselves.
 import parallel
+import ./balance { Balance }
 import ./cells { Cell, MomentWriter, moment_width }
 import ./cruise { Cruise }
 import ./layout { gap, last_column }
@@ -11,6 +12,7 @@ pub table Topic | title: Str               | first_heading: Str {
   flights       | "Flights"                | "start"
   means         | "Means in steady cruise" | "start"
   departures    | "Departures by flight"   | "flight"
+  balance       | "Balance by flight"      | "flight"
 }
 
 // A line is a time and then numbers, which have these widths. In the flights, a log's name follows.
@@ -21,16 +23,18 @@ pub fn FlightTable.new(
   topic: Topic,
   entries: [Entry],
   trends: [Trend],
+  balances: [Balance],
   pages: [(Size, Size)],
 ) -> FlightTable {
-  if not entries.any(entry => topic is :flights or not entry.flight.cruises.is_empty()) {
+  headings = number_headings(topic, trends, balances)
+  has_lines = entries.any(entry => topic is :flights or not entry.flight.cruises.is_empty())
+  if headings.is_empty() or not has_lines {
     return FlightTable { topic, heading: "\n{topic.title}: none\n", widths: [] }
   }
 
-  headings = number_headings(topic, trends)
   by_page = parallel.map(pages, ((first, end)) => {
     var widths: List<Size> = headings.map(name => name.size)
-    each_line(topic, entries, trends, first, end, (_, _, numbers) => {
+    each_line(topic, entries, trends, balances, first, end, (_, _, numbers) => {
       for column, number in numbers { widths[column] = max(widths[column], number.width()) }
     })
 
@@ -49,13 +53,14 @@ pub fn FlightTable.new(
   FlightTable { topic, heading, widths }
 }
 
-fn number_headings(topic: Topic, trends: [Trend]) -> List<Text> {
+fn number_headings(topic: Topic, trends: [Trend], balances: [Balance]) -> List<Text> {
   probes: List<Text> = trends.map(followed => "{followed.probe}")
   conditions: List<Text> = ["seconds", "rpm", "map", "oat"]
   match topic {
     :flights => ["logged", "cruise", "fuel"]
     :means => conditions + probes
     :departures => probes
+    :balance => balances.map(fellow => "{fellow.probe}")
   }
 }
 
@@ -63,13 +68,15 @@ pub fn FlightTable.write(
   self,
   entries: [Entry],
   trends: [Trend],
+  balances: [Balance],
   first: Size,
   end: Size,
 ) -> List<u8> {
+  if @widths.is_empty() { return [] }  // Its heading says "none".
   var out = List<u8>(), moments = MomentWriter()
   line_size = gap.size + moment_width + @widths.sum(width => gap.size + width)
   out.reserve((end - first) * (line_size + 1))
-  each_line(@topic, entries, trends, first, end, (entry, start, numbers) => {
+  each_line(@topic, entries, trends, balances, first, end, (entry, start, numbers) => {
     out.grow_by(line_size, ' ')
     edit line = out.last_items(line_size)
     moments.write(edit line, gap.size, start)
@@ -89,6 +96,7 @@ inline fn each_line(
   topic: Topic,
   entries: [Entry],
   trends: [Trend],
+  balances: [Balance],
   first: Size,
   end: Size,
   add: fn(Entry, Moment, [Cell]),
@@ -108,6 +116,11 @@ inline fn each_line(
       }
       :departures => if not flown.cruises.is_empty() {
         find_departures(entries, at, trends, edit numbers)
+        add(entries[at], flown.start, numbers)
+      }
+      :balance => if not flown.cruises.is_empty() {
+        numbers.clear()
+        for fellow in balances { numbers.push(change_cell(fellow.change_of(at))) }
         add(entries[at], flown.start, numbers)
       }
     }
@@ -135,8 +148,10 @@ fn find_means(found: Cruise, trends: [Trend], edit numbers: List<Cell>) {
 fn find_departures(entries: [Entry], at: Size, trends: [Trend], edit numbers: List<Cell>) {
   numbers.clear()
   for followed in trends {
-    numbers.push(
-      if followed.change_of(at, entries.size) is some(change) { :change(change) } else { :dash }
-    )
+    numbers.push(change_cell(followed.change_of(at, entries.size)))
   }
+}
+
+fn change_cell(change: Int?) -> Cell {
+  if change is some(size) { :change(size) } else { :dash }
 }

@@ -19,10 +19,10 @@ fn entry_for(day: Int) -> Entry {
 fn table_text(topic: Topic, book: Logbook) -> Text {
   trends = book.probes().map(sensor => trend.follow(sensor, book.entries, []))
   pages: List<(Size, Size)> = List.filled_by(book.entries.size, at => (at, at + 1))
-  listed = FlightTable(topic, book.entries, trends, pages)
+  listed = FlightTable(topic, book.entries, trends, [], pages)
   listed.heading
     + pages
-      .flat_map(((first, end)) => listed.write(book.entries, trends, first, end))
+      .flat_map(((first, end)) => listed.write(book.entries, trends, [], first, end))
       .into_text_lossy()
 }
 

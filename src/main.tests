@@ -779,10 +779,13 @@ fn write_days(probes: Str, days: [Str], first_day: Int = 1) {
   }
 }
 
-// The whole report has to be the one without --balance, with just this table added.
-fn expect_balance(options: Str, exit_code: u8, summary: Str) {
+// The whole report has to be the one without --balance, with just these tables added.
+fn expect_balance(options: Str, exit_code: u8, summary: Str, by_flight: Str? = none) {
   plain = run_command("{options} logs").stdout
-  stdout = plain.replace("\nSuspect probes", "\n{summary}\n\nSuspect probes")
+  end = plain.find_bytes("\nProblems with the logs") else plain.size
+  stdout = plain[..end].replace("\nSuspect probes", "\n{summary}\n\nSuspect probes")
+    + (if by_flight is some(text) { "\n{text}\n" } else { "" })
+    + plain[end..]
   expect run_command("--balance {options} logs") == CommandResult { exit_code, stdout }
 }
 
@@ -807,7 +810,19 @@ test "a head's drift shows in the balance, though a warming season hides its tre
         cht3   uneven      +20.0    5 of 8  2026-03-08  2026-03-01
         cht4   even         +0.0    5 of 8  2026-03-08  2026-03-01
       """
-    expect_balance("--limits heads.csv", 1, summary)
+    by_flight = """
+      Balance by flight
+        flight                cht1  cht2   cht3  cht4
+        2026-03-01T06:00:00Z     -     -      -     -
+        2026-03-02T06:00:00Z     -     -      -     -
+        2026-03-03T06:00:00Z     -     -      -     -
+        2026-03-04T06:00:00Z  +0.0  +0.0   +0.0  +0.0
+        2026-03-05T06:00:00Z  +0.0  +0.0   +0.0  +0.0
+        2026-03-06T06:00:00Z  +0.0  +0.0  +20.0  +0.0
+        2026-03-07T06:00:00Z  +0.0  +0.0  +20.0  +0.0
+        2026-03-08T06:00:00Z  +0.0  +0.0  +20.0  +0.0
+      """
+    expect_balance("--flights --limits heads.csv", 1, summary, by_flight)
   })
 }
 
@@ -861,7 +876,22 @@ test "an uneven head doesn't move the level, so a second one shows too" with sce
         cht3   uneven      +20.0   8 of 11  2026-03-11  2026-03-01
         cht4   even         +0.0   8 of 11  2026-03-11  2026-03-01
       """
-    expect_balance("--limits heads.csv", 1, summary)
+    by_flight = """
+      Balance by flight
+        flight                 cht1  cht2   cht3  cht4
+        2026-03-01T06:00:00Z      -     -      -     -
+        2026-03-02T06:00:00Z      -     -      -     -
+        2026-03-03T06:00:00Z      -     -      -     -
+        2026-03-04T06:00:00Z   +0.0  +0.0   +0.0  +0.0
+        2026-03-05T06:00:00Z   +0.0  +0.0   +0.0  +0.0
+        2026-03-06T06:00:00Z   +0.0  +0.0  +20.0  +0.0
+        2026-03-07T06:00:00Z   +0.0  +0.0  +20.0  +0.0
+        2026-03-08T06:00:00Z   +0.0  +0.0  +20.0  +0.0
+        2026-03-09T06:00:00Z  -10.0  +0.0  +20.0  +0.0
+        2026-03-10T06:00:00Z  -10.0  +0.0  +20.0  +0.0
+        2026-03-11T06:00:00Z  -10.0  +0.0  +20.0  +0.0
+      """
+    expect_balance("--flights --limits heads.csv", 1, summary, by_flight)
   })
 }
 
@@ -902,7 +932,30 @@ test "a head stays uneven when all of its fellows are replaced" with scenarios {
         cht3   uneven      +20.0   8 of 14  2026-03-14  2026-03-01
         cht4   even         +0.0    3 of 6  2026-03-14  2026-03-09
       """
-    expect_balance("--limits heads.csv --replacements replaced.csv", 2, summary)
+    by_flight = """
+      Balance by flight
+        flight                cht1  cht2   cht3  cht4
+        2026-03-01T06:00:00Z     -     -      -     -
+        2026-03-02T06:00:00Z     -     -      -     -
+        2026-03-03T06:00:00Z     -     -      -     -
+        2026-03-04T06:00:00Z     -     -   +0.0     -
+        2026-03-05T06:00:00Z     -     -   +0.0     -
+        2026-03-06T06:00:00Z     -     -  +20.0     -
+        2026-03-07T06:00:00Z     -     -  +20.0     -
+        2026-03-08T06:00:00Z     -     -  +20.0     -
+        2026-03-09T06:00:00Z     -     -      -     -
+        2026-03-10T06:00:00Z     -     -      -     -
+        2026-03-11T06:00:00Z     -     -      -     -
+        2026-03-12T06:00:00Z  +0.0  +0.0  +20.0  +0.0
+        2026-03-13T06:00:00Z  +0.0  +0.0  +20.0  +0.0
+        2026-03-14T06:00:00Z  +0.0  +0.0  +20.0  +0.0
+      """
+    expect_balance(
+      "--flights --limits heads.csv --replacements replaced.csv",
+      2,
+      summary,
+      by_flight,
+    )
   })
 }
 
@@ -937,7 +990,25 @@ test "each replacement wipes its own probe's balance, in its turn" with scenario
         cht3   even          +10.0    6 of 9  2026-03-09  2026-03-01
         cht4   even           +0.0    6 of 9  2026-03-09  2026-03-01
       """
-    expect_balance("--limits heads.csv --replacements replaced.csv", 0, summary)
+    by_flight = """
+      Balance by flight
+        flight                cht1  cht2   cht3  cht4
+        2026-03-01T06:00:00Z     -     -      -     -
+        2026-03-02T06:00:00Z     -     -      -     -
+        2026-03-03T06:00:00Z     -     -      -     -
+        2026-03-04T06:00:00Z     -     -   +0.0  +0.0
+        2026-03-05T06:00:00Z     -     -   +0.0  +0.0
+        2026-03-06T06:00:00Z     -     -   +0.0  +0.0
+        2026-03-07T06:00:00Z     -     -  +10.0  +0.0
+        2026-03-08T06:00:00Z     -     -  +10.0  +0.0
+        2026-03-09T06:00:00Z     -     -  +10.0  +0.0
+      """
+    expect_balance(
+      "--flights --limits heads.csv --replacements replaced.csv",
+      0,
+      summary,
+      by_flight,
+    )
   })
 }
 
@@ -969,7 +1040,19 @@ test "a faulty or missing probe takes no part, and nor do two that are left" wit
         egt3   uneven       +25.0    5 of 8  2026-03-08  2026-03-01
         egt4   suspect       +0.0    4 of 7  2026-03-07  2026-03-01
       """
-    expect_balance("--limits heads.csv", 1, summary)
+    by_flight = """
+      Balance by flight
+        flight                cht1  cht2  cht3  egt1  egt2   egt3  egt4
+        2026-03-01T06:00:00Z     -     -     -     -     -      -     -
+        2026-03-02T06:00:00Z     -     -     -     -     -      -     -
+        2026-03-03T06:00:00Z     -     -     -     -     -      -     -
+        2026-03-04T06:00:00Z  +0.0  +0.0  +0.0  +0.0  +0.0   +0.0  +0.0
+        2026-03-05T06:00:00Z  +0.0  +0.0  +0.0  +0.0  +0.0   +0.0  +0.0
+        2026-03-06T06:00:00Z     -     -     -  +0.0  +0.0  +25.0  +0.0
+        2026-03-07T06:00:00Z  +0.0  +0.0  +0.0     -  +0.0  +25.0  +0.0
+        2026-03-08T06:00:00Z  +0.0  +0.0  +0.0  +0.0  +0.0  +25.0     -
+      """
+    expect_balance("--flights --limits heads.csv", 1, summary, by_flight)
   })
 }
 
@@ -993,7 +1076,19 @@ test "the balance goes by the longest cruise's power, at any outside temperature
         cht2   even        +0.0    3 of 8  2026-03-08  2026-03-01
         cht3   even        +3.0    3 of 8  2026-03-08  2026-03-01
       """
-    expect_balance("--limits heads.csv", 0, summary)
+    by_flight = """
+      Balance by flight
+        flight                cht1  cht2  cht3
+        2026-03-01T06:00:00Z     -     -     -
+        2026-03-02T06:00:00Z     -     -     -
+        2026-03-03T06:00:00Z     -     -     -
+        2026-03-04T06:00:00Z  +0.0  +0.0  +2.0
+        2026-03-05T06:00:00Z     -     -     -
+        2026-03-06T06:00:00Z     -     -     -
+        2026-03-07T06:00:00Z  +0.0  +0.0  +4.0
+        2026-03-08T06:00:00Z  +0.0  +0.0  +3.0
+      """
+    expect_balance("--flights --limits heads.csv", 0, summary, by_flight)
   })
 }
 
@@ -1002,6 +1097,7 @@ test "two heads and two exhausts have no balance" with scenarios {
     write_days("cht1,cht2,egt1,egt2,fuel_flow", ["2400,23,20 180,190,750,770,50"])
 
     summary = "Balance: none"
-    expect_balance("--limits heads.csv", 0, summary)
+    by_flight = "Balance by flight: none"
+    expect_balance("--flights --limits heads.csv", 0, summary, by_flight)
   })
 }

@@ -27,6 +27,7 @@ pub type Report {
   pub readonly has_problems: Bool,
   book: Logbook,
   trends: List<Trend>,
+  balances: List<Balance>,
   violations: ViolationTable,
   flight_tables: List<FlightTable>,
 }
@@ -75,8 +76,8 @@ pub fn Report.new(
   var tables = List<FlightTable>()
   if lists_flights {
     pages = pages_of(book.entries.size)
-    for number, topic in Topic.all {
-      tables.push(FlightTable(topic, book.entries, trends, pages))
+    for number, topic in Topic.all.filter(topic => shows_balance or topic is not :balance) {
+      tables.push(FlightTable(topic, book.entries, trends, balances, pages))
       parts.push(:text(tables[number].heading))
       for (first, end) in pages { parts.push(:flights(number, first, end)) }
     }
@@ -92,6 +93,7 @@ pub fn Report.new(
     has_problems: not problems.is_empty(),
     book,
     trends,
+    balances,
     violations,
     flight_tables: tables,
   }
@@ -134,7 +136,8 @@ pub fn Report.write(self, part: Part) -> List<u8> {
   match part {
     :text(text) => copy text.bytes
     :violations(page) => @violations.write(@book.entries, @violations.pages[page])
-    :flights(number, first, end) => @flight_tables[number].write(@book.entries, @trends, first, end)
+    :flights(number, first, end) =>
+      @flight_tables[number].write(@book.entries, @trends, @balances, first, end)
   }
 }
 

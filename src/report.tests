@@ -1,4 +1,5 @@
-import ./sample_flights { Logged, cruise_of, entry_of, probes_of }
+import random
+import ./sample_flights { Logged, cruise_of, draw_season, entry_of, probes_of }
 import ./sample_logs { flight_of, level_log }
 
 fn text_of(written: Report) -> Text {
@@ -96,4 +97,24 @@ test "uneven comes before suspect, and suspect before learning or shared" {
   expect states_after([[2000, 0, 0, 0]; 4], ends_in_fault: true) == "uneven even even even"
   expect states_after([], ends_in_fault: true) == "suspect learning learning learning"
   expect states_after([[2000; 4]; 4], ends_in_fault: true) == "suspect shared shared shared"
+}
+
+test "the balance only adds its tables, and is a finding just when a probe is uneven" (
+  seed: u64,
+  lists_flights: Bool,
+) {
+  var rng = random.new(seed)
+  probes = probes_of(:cht, rng.below(5)) + probes_of(:egt, rng.below(5)) + [probe.fuel_flow]
+  season = draw_season(probes, edit rng)
+  book = Logbook { entries: season.entries.first_items(rng.below(41)) }
+  plain = Report(book, season.record, lists_flights)
+  balanced = Report(book, season.record, lists_flights, shows_balance: true)
+
+  text = text_of(balanced)
+  sections = text.trim_end().split_text("\n\n").list()
+  added = sections.filter(section => section.starts_with("Balance"))
+  expect added.size == 1 + Int(lists_flights)
+  expect sections.filter(section => not added.has(section)).join("\n\n") + "\n" == text_of(plain)
+  expect balanced.has_problems == plain.has_problems
+  expect balanced.has_findings == (plain.has_findings or added[0].contains("uneven"))
 }
