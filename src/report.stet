@@ -122,7 +122,15 @@ fn follow_all(
 }
 
 fn balance_all(probes: [Probe], book: Logbook, record: [Replacement]) -> List<Balance> {
-  balance.kinds_among(probes).flat_map(fellows => balance.follow(fellows, book.entries, record))
+  kinds = balance.kinds_among(probes)
+  if book.entries.size < min_flights_for_threads {
+    return kinds.flat_map(fellows => balance.follow(fellows, book.entries, record))
+  }
+
+  by_kind = parallel.map(kinds, fellows => balance.follow(fellows, book.entries, record))
+  var balances = List<Balance>()
+  for fellows in take by_kind { balances.append(fellows) }
+  balances
 }
 
 fn pages_of(count: Size) -> List<(Size, Size)> {

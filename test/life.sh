@@ -7,11 +7,12 @@ python3 "$(dirname "$0")/../bench/make_life.py" . 610
 
 fail() { echo "$1"; exit 1; }
 
-# Takes the exit code to expect. The gaps in these logs make it 2.
+# Takes the exit code to expect, and any more options. The gaps in these logs make it 2.
 run() {
-  code=0
-  "$PROGRAM" --limits cautions.csv --replacements replacements.csv --flights logs || code=$?
-  [ "$code" = "$1" ] || fail "expected exit code $1, but got $code" >&2
+  expected=$1 code=0
+  shift
+  "$PROGRAM" --limits cautions.csv --replacements replacements.csv --flights "$@" logs || code=$?
+  [ "$code" = "$expected" ] || fail "expected exit code $expected, but got $code" >&2
 }
 
 # Prints the rows of one of the report's sections.
@@ -31,3 +32,15 @@ ls logs/* > names
 rows 'Flights' | awk '{ print $5 }' | diff names -
 
 if [ -w /dev/full ]; then run 3 > /dev/full; fi
+
+# The balance adds its two tables and nothing else, with heads and exhausts on different cores.
+mv report plain
+run 2 --balance > report
+(export STET_CORES=1; run 2 --balance > one_core)
+cmp report one_core
+sed '/^Balance/,/^$/d' report | cmp plain -
+
+rows 'Trends' | awk '$1 != "fuel_flow" { print $1 }' > probes
+rows 'Balance' | awk '{ print $1 }' | diff probes -
+rows 'Departures by flight' | awk '{ print $1, NF - 1 }' > starts
+rows 'Balance by flight' | awk '{ print $1, NF }' | diff starts -

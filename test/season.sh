@@ -26,6 +26,9 @@ expect_rows 'Drifting cylinders' '$2' 'cht3,egt3'
 expect_rows 'Suspect probes' '$1, $2' 'egt2 4'
 expect_rows 'Limit violations' '$2, $5' 'rpm 7,oil_temp 40'
 
+run --balance --limits "$demo/limits.csv" --replacements "$demo/replacements.csv"
+expect_rows 'Balance' '$2' 'even,even,uneven,even,even,even,even,suspect,uneven,even,even,even'
+
 # With no record of it, the new probe looks like a drift. These limits are low enough to be crossed
 # thousands of times.
 printf 'channel,limit\ncht,180.5\negt,780\nrpm,2300\n' > low.csv
