@@ -49,9 +49,26 @@ pub fn follow(probes: [Probe], entries: [Entry], record: [Replacement]) -> List<
 }
 
 fn wipe(edit fellows: [Balance], replaced: Probe) {
+  // Nothing is left of the old probe, and its fellows keep all that they had.
+  claim every number, before in old fellows {
+    if before.probe == replaced {
+      fellows[number].is_blank() and fellows[number].probe == replaced
+    } else {
+      identical(fellows[number], before)
+    }
+  }
+
   for edit fellow in fellows {
     if fellow.probe == replaced { fellow = Balance(replaced) }
   }
+}
+
+spec fn Balance.is_blank(self) -> Bool {
+  @flights == 0
+    and @compared == 0
+    and @departures == []
+    and @changes == []
+    and @offsets.learned == []
 }
 
 // When a cruise was flown, and at what power. `entry` is its flight's position in the logbook.
@@ -73,8 +90,19 @@ fn sound_mean(flown: Flight, counted: Cruise, sensor: Probe) -> Int? {
 fn compare(edit fellows: [Balance], occasion: Occasion, means: [Int?]) {
   require means.size == fellows.size
 
+  // A probe that wasn't sound is left as it was, and so are all if fewer than three were.
+  claim every number, mean in means {
+    if mean is none or means.count(other => other is not none) < 3 {
+      identical(fellows[number], (old fellows)[number])
+    }
+  }
+
   var numbers = List<Size>(), participants = List<Participant>()
   for number, fellow in fellows {
+    invariant numbers.size == participants.size
+    invariant participants.size == means[..number].count(other => other is not none)
+    invariant every chosen in numbers { chosen < number and means[chosen] is not none }
+
     mean = means[number] else continue
     numbers.push(number)
     participants.push(fellow.participant(occasion.power, mean))
@@ -84,6 +112,10 @@ fn compare(edit fellows: [Balance], occasion: Occasion, means: [Int?]) {
   level = engine_level.find(participants)
   gives_departures = participants.count(one => one.usual is not none) >= min_probes
   for at, one in participants {
+    invariant every number, mean in means {
+      if mean is none { identical(fellows[number], (old fellows)[number]) }
+    }
+
     usual = if gives_departures { one.usual } else { none }
     fellows[numbers[at]].add_flight(occasion, one.mean - level, usual)
   }
@@ -99,6 +131,27 @@ fn Balance.participant(self, power: Conditions, mean: Int) -> Participant {
 
 // The flight gives a departure if there's a usual offset to compare with.
 fn Balance.add_flight(edit self, occasion: Occasion, offset: Int, compared_with: Usual?) {
+  claim if compared_with is some(usual) {
+    @departures.last() is some(departure)
+      and departure.change == offset - usual.value
+      and @departures.last_items(5) == (old @departures + [departure]).last_items(5)
+  } else {
+    @departures == old @departures
+  }
+
+  spec is_outlier = compared_with is some(usual)
+    and usual.is_settled
+    and max(offset - usual.value, usual.value - offset) >= threshold((old @probe).kind)
+  claim if @probe.kind is not :fuel_flow {
+    if @is_uneven() or is_outlier {
+      @offsets.learned == old @offsets.learned
+    } else {
+      @offsets.learned
+        == old @offsets.learned
+          + [Observation { flight: occasion.flight, conditions: occasion.power, mean: offset }]
+    }
+  }
+
   @flights += 1
   if compared_with is some(usual) {
     departure = Departure { flight: occasion.flight, change: offset - usual.value, usual }
@@ -113,7 +166,21 @@ fn Balance.add_flight(edit self, occasion: Occasion, offset: Int, compared_with:
   @offsets.learn(Observation { flight: occasion.flight, conditions: occasion.power, mean: offset })
 }
 
-pub fn Balance.is_uneven(self) -> Bool { trend.shows_drift(@departures, @probe.kind) }
+pub fn Balance.is_uneven(self) -> Bool {
+  spec last_five = @departures.last_items(5)
+  claim if @probe.kind is not :fuel_flow {
+    result
+      == (last_five.count(departure => departure.change >= threshold(@probe.kind)) >= 3
+        or last_five.count(departure => -departure.change >= threshold(@probe.kind)) >= 3)
+  }
+
+  trend.shows_drift(@departures, @probe.kind)
+}
+
+// Of a head or an exhaust. The figures are README.md's, and are kept apart from the code's.
+spec fn threshold(kind: Kind) -> Int {
+  if kind is :cht { 1000 } else { 2500 }
+}
 
 pub fn Balance.keeps_in_step(self) -> Bool {
   @departures.last_items(drift_window).all(departure => departure.is_slight(@probe.kind))
@@ -121,9 +188,26 @@ pub fn Balance.keeps_in_step(self) -> Bool {
 
 // Returns the departure that's shown, or none if there are too few to judge.
 pub fn Balance.departure(self) -> Int? {
+  spec changes = @departures.last_items(5).map(departure => departure.change)
+  claim (result is none) == (changes.size < 3)
+  claim if result is some(change) { baseline.is_floor_median(change, changes) }
+
+  // A probe is never called uneven beside a small departure, or none.
+  claim if @probe.kind is not :fuel_flow and @is_uneven() {
+    result is some(change) and max(change, -change) >= threshold(@probe.kind)
+  }
+
   latest = @departures.last_items(drift_window)
   if latest.size < drift_votes { return none }
-  floor_median(latest.map(departure => departure.change))
+  shown = floor_median(latest.map(departure => departure.change))
+  proof majority_bounds_median(changes, shown, threshold(@probe.kind))
+  shown
+}
+
+proof fn majority_bounds_median(values: [Int], middle: Int, bound: Int) {
+  require baseline.is_median(middle, values)
+  claim if 2 * values.count(value => value >= bound) > values.size { middle >= bound }
+  claim if 2 * values.count(value => -value >= bound) > values.size { -middle >= bound }
 }
 
 // Returns the departure of the logbook's entry `at`.

@@ -223,9 +223,29 @@ pub fn median(values: [Int]) -> Int {
 pub fn floor_median(values: [Int]) -> Int {
   require values.size > 0
   claim is_median(result, values)
+  claim is_floor_median(result, values)
 
   ordered = values.sorted()
-  (ordered[(ordered.size - 1) / 2] + ordered[ordered.size / 2]).floor_div(2)
+  (low, high) = ((ordered.size - 1) / 2, ordered.size / 2)
+  proof {
+    sorting_ranks(values, ordered, low)
+    sorting_ranks(values, ordered, high)
+  }
+
+  (ordered[low] + ordered[high]).floor_div(2)
+}
+
+pub spec fn is_floor_median(middle: Int, values: [Int]) -> Bool {
+  any low: Int, high: Int {
+    has_rank(low, values, (values.size - 1) / 2)
+      and has_rank(high, values, values.size / 2)
+      and 0 <= low + high - 2 * middle <= 1
+  }
+}
+
+// Whether it would be at this position if the values were sorted.
+pub spec fn has_rank(chosen: Int, values: [Int], rank: Int) -> Bool {
+  values.count(value => value < chosen) <= rank < values.count(value => value <= chosen)
 }
 
 // The least and the greatest of any four can't be the median, which leaves the middle of three.

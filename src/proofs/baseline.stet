@@ -1,4 +1,4 @@
-// Why the vector search can pass over what isn't similar.
+// Why the vector search can pass over what isn't similar, and why sorting finds a median.
 part of baseline
 
 proof fn passes_over(learned: [Observation], first: Int, end: Int, conditions: Conditions) {
@@ -28,4 +28,17 @@ proof fn skips_to_next(
   claim earliest(learned[..end], conditions) == earliest(learned[..first + from], conditions)
 
   passes_over(learned, first + from, end, conditions)
+}
+
+proof fn sorting_ranks(values: [Int], ordered: [Int], rank: Int) {
+  require is_permutation(values, ordered), 0 <= rank < ordered.size
+  require every at in 0..=rank { ordered[at] <= ordered[rank] }
+  require every at in rank..ordered.size { ordered[at] >= ordered[rank] }
+  claim has_rank(ordered[rank], values, rank)
+
+  spec chosen = ordered[rank]
+  prove ordered[rank..].count(value => value < chosen) == 0
+  prove ordered[..rank + 1].count(value => value <= chosen) == rank + 1
+  prove ordered.count(value => value < chosen) <= rank
+  prove ordered.count(value => value <= chosen) > rank
 }
