@@ -25,14 +25,14 @@ After a few totals, the report has:
       2026-09-19T12:03:10Z  rpm        2700   2752        7  tmp/logs/2026-09-19-1200.csv
       2026-12-22T06:44:42Z  oil_temp    116  118.3       40  tmp/logs/2026-12-22-0600.csv
 
-If one probe drifts and the cylinder's other one is steady, check the probe as well as the cylinder. The report goes on with the seconds over each limit, every probe's trend, and any problems with the logs. `--flights` adds each flight's fuel, cruise means and departures.
+If one probe drifts and the cylinder's other one is steady, check the probe as well as the cylinder. The report goes on with the seconds over each limit, every probe's trend, and any problems with the logs. `--flights` adds each flight's fuel, cruise means and departures. `--balance` adds a table that shows each cylinder against its fellows, as [below](#the-balance).
 
 Nothing is saved between runs, so name all of one engine's logs each time, as files or folders. An option that's given twice is refused.
 
 | Exit code | Meaning |
 |-|-|
 | 0 | Nothing was found |
-| 1 | There's a drift, a suspect probe or a violation |
+| 1 | There's a drift, a suspect probe, a violation or, with `--balance`, an uneven probe |
 | 2 | Some input is wrong or incomplete. If it's only some of the logs or folders, or a replacement that's too late or is for a probe that no cruise has, the report is still printed, and may have findings |
 | 3 | The report couldn't be written |
 
@@ -76,9 +76,38 @@ A departure can't include drift from before such conditions were first flown. Th
 
 Once a cruise since a probe's latest replacement has had its column, a later flight whose cruise lacks the column counts as if it were empty, so the probe "drops out". Flights before the column first appears are left out. To clear a probe that was taken off for good, record it as replaced.
 
+## The balance
+Weather and pilots move all cylinders together, so a warming season can hide a head's drift, and a pilot who leans further can get every exhaust listed. `--balance` compares heads with heads, and exhausts with exhausts, within each cruise. Its table follows the drifting cylinders, and no other line of the report changes.
+
+    Balance
+      probe  state   departure  compared  as of       baseline from
+      cht1   even         +0.0    5 of 8  2026-03-08  2026-03-01
+      cht2   even         +0.0    5 of 8  2026-03-08  2026-03-01
+      cht3   uneven      +20.0    5 of 8  2026-03-08  2026-03-01
+      cht4   even         +0.0    5 of 8  2026-03-08  2026-03-01
+
+It leaves out a kind with fewer than three probes. `compared` counts a probe's departures, of the flights that it took part in. The dates are of its latest departure's flight, and of the first flight behind that usual offset. With `--flights`, "Balance by flight" lists the departures that no replacement has wiped.
+
+| State, the first that applies | Meaning |
+|-|-|
+| `uneven` | Three of its last five departures reach 10 °C for a head or 25 °C for an exhaust, on the same side |
+| `suspect` | It's under "Suspect probes" |
+| `learning` | It has fewer than three departures |
+| `shared` | Its trend is drifting, as are over half of its kind's, counting itself, and its last five departures here are each under half the threshold in size. Look for a cause that they have in common |
+| `even` | None of those |
+
+**If half or more of a kind move together, the wrong ones may be called uneven.** When three of four heads run 20 °C hotter, the fourth shows as uneven by -20, so read the balance beside the trends.
+
+Flights are taken as for the trends, but only the longest cruise of each counts, or the first of those that tie. A probe takes part if the flight has its column, and none of the flight's cruises shows a fault in it. With fewer than three such probes of a kind, none does.
+1. A probe's *offset* is its mean less the engine's level. Its *usual offset* is the median from the first five flights that it learned within 50 rpm and 1 inHg, at any outside temperature. It's *known* once there are three.
+2. The *level* is the median of mean less usual offset, over the known probes that weren't uneven before this flight. If every known probe was uneven, all of them are used, and if they're fewer than three, each one's shown departure is subtracted too. With none known, it's the median of the means.
+3. If three or more are known, each of those gets a *departure*, which is its offset less its usual offset. The table shows the median of the last five, once there are three. All of these medians round down to a hundredth.
+4. Each probe then learns its offset, unless it's now uneven, or its usual offset came from five flights and this departure reaches the threshold.
+5. Every replacement that isn't ignored for its date wipes that probe's offsets, departures and counts, before the first counted cruise that starts at or after it, or else at the end. Until then, the old probe takes part. Its fellows keep all that they had.
+
 ## Known limits
 These give no warning.
-- Temperatures aren't corrected for the heat, so a drift that keeps step with the first season's warming is understated until like weather returns. If the weather warms by 20 °C over the first 40 flights and a head by 39 °C, it can show as "steady +6.0".
+- Temperatures aren't corrected for the heat, so a drift that keeps step with the first season's warming is understated until like weather returns. If the weather warms by 20 °C over the first 40 flights and a head by 39 °C, it can show as "steady +6.0". `--balance` shows such a head against the others.
 - A whole flight with a reset clock is taken for the first flight, and goes into the baseline. One whose clock is years ahead is taken for the last, so a replacement's 90 days count from it.
 - If the mixture is leaned while the fuel flow scatters by between 4% and 10%, both mixtures are averaged as one cruise.
 - The outside temperature probe isn't judged. If it sticks as the weather warms, every head is called drifting.
@@ -117,6 +146,15 @@ Only tested: that the reader keeps readings in range, that each block's measures
 
 Only tested: that every sound flight is put to the baseline in the order flown, that the longest cruise speaks for a flight, that a median of four is halfway between the middle two, how long a probe stays suspect, listing the replacements that are ignored, and that the report and the exit code show what the trends found.
 
+**Balance.** These are proved:
+- The level follows rule 2 above, rounding and all, from the means, usual offsets and uneven probes that it's given. Moving all of those means by one amount moves it by just that amount.
+- A probe that's given no mean for a cruise is left as it was, and so is every probe if fewer than three have one.
+- Given a probe's offset and any usual one to compare with, its departure is their difference, and it learns the offset exactly when rule 4 says.
+- A probe is uneven exactly when three of its last five departures reach its threshold on the same side. Its shown departure is their median, rounded down, which then reaches the threshold too.
+- Wiping a probe leaves nothing of its balance, and leaves every other's as it was.
+
+Only tested: which cruise counts, which probes take part, which usual offsets they're given, that three have to be known, and when a replacement applies. The whole is compared with a plain version on generated seasons. Also only tested are that moving means together changes no departure over a whole season, the other states, the tables, the exit code, and that the rest of the report stays the same.
+
 **Reading.** Only these parts are proved:
 - The fast parser of one cell gives the plain parser's answer.
 - The row clock only accepts a time whose text is in the same ten minutes as the one that set it, and shows the right second.
@@ -135,5 +173,7 @@ The fast reader, the violations and cruises of a whole log, and the list of viol
 | `--limits cautions.csv --flights`, with a million violations | 0.46 s | 0.63 s | 19 MB |
 
 With AVX-512, nearly half of that is spent in the system, reading and writing. A log is read 64 KB at a time unless it's a pipe, a violation is kept in about five bytes, and the report is printed as it's written.
+
+`--balance` adds less than a tenth to these times. It adds more when a power setting is first flown late in life, since each search for a usual offset starts from the first flight. On 12,000 logs of only three minutes, with the rpm creeping up throughout, it took the time from 0.21 s to 0.43 s.
 
 Rows are quickest when their commas and points fall where a recent row's did. A log takes about six times as long if that changes on most rows, or if readings have over two places, and about fifteen times if its rows have quoted cells.
