@@ -232,7 +232,9 @@ pub fn floor_median(values: [Int]) -> Int {
     sorting_ranks(values, ordered, high)
   }
 
-  (ordered[low] + ordered[high]).floor_div(2)
+  middle = (ordered[low] + ordered[high]).floor_div(2)
+  proof between_is_median(values, ordered[low], middle, ordered[high])
+  middle
 }
 
 pub spec fn is_floor_median(middle: Int, values: [Int]) -> Bool {

@@ -42,3 +42,12 @@ proof fn sorting_ranks(values: [Int], ordered: [Int], rank: Int) {
   prove ordered.count(value => value < chosen) <= rank
   prove ordered.count(value => value <= chosen) > rank
 }
+
+proof fn between_is_median(values: [Int], low: Int, middle: Int, high: Int) {
+  require has_rank(low, values, (values.size - 1) / 2), has_rank(high, values, values.size / 2)
+  require low <= middle <= high
+  claim is_median(middle, values)
+
+  prove values.count(value => value <= middle) >= values.count(value => value <= low)
+  prove values.count(value => value >= middle) + values.count(value => value < high) >= values.size
+}
