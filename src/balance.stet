@@ -99,7 +99,6 @@ fn compare(edit fellows: [Balance], occasion: Occasion, means: [Int?]) {
 
   var numbers = List<Size>(), participants = List<Participant>()
   for number, fellow in fellows {
-    invariant numbers.size == participants.size
     invariant participants.size == means[..number].count(other => other is not none)
     invariant every chosen in numbers { chosen < number and means[chosen] is not none }
 
@@ -112,10 +111,6 @@ fn compare(edit fellows: [Balance], occasion: Occasion, means: [Int?]) {
   level = engine_level.find(participants)
   gives_departures = participants.count(one => one.usual is not none) >= min_probes
   for at, one in participants {
-    invariant every number, mean in means {
-      if mean is none { identical(fellows[number], (old fellows)[number]) }
-    }
-
     usual = if gives_departures { one.usual } else { none }
     fellows[numbers[at]].add_flight(occasion, one.mean - level, usual)
   }

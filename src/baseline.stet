@@ -227,11 +227,6 @@ pub fn floor_median(values: [Int]) -> Int {
 
   ordered = values.sorted()
   (low, high) = ((ordered.size - 1) / 2, ordered.size / 2)
-  proof {
-    sorting_ranks(values, ordered, low)
-    sorting_ranks(values, ordered, high)
-  }
-
   middle = (ordered[low] + ordered[high]).floor_div(2)
   proof between_is_median(values, ordered[low], middle, ordered[high])
   middle

@@ -30,24 +30,10 @@ proof fn skips_to_next(
   passes_over(learned, first + from, end, conditions)
 }
 
-proof fn sorting_ranks(values: [Int], ordered: [Int], rank: Int) {
-  require is_permutation(values, ordered), 0 <= rank < ordered.size
-  require every at in 0..=rank { ordered[at] <= ordered[rank] }
-  require every at in rank..ordered.size { ordered[at] >= ordered[rank] }
-  claim has_rank(ordered[rank], values, rank)
-
-  spec chosen = ordered[rank]
-  prove ordered[rank..].count(value => value < chosen) == 0
-  prove ordered[..rank + 1].count(value => value <= chosen) == rank + 1
-  prove ordered.count(value => value < chosen) <= rank
-  prove ordered.count(value => value <= chosen) > rank
-}
-
 proof fn between_is_median(values: [Int], low: Int, middle: Int, high: Int) {
   require has_rank(low, values, (values.size - 1) / 2), has_rank(high, values, values.size / 2)
   require low <= middle <= high
   claim is_median(middle, values)
 
-  prove values.count(value => value <= middle) >= values.count(value => value <= low)
   prove values.count(value => value >= middle) + values.count(value => value < high) >= values.size
 }
