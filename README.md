@@ -174,6 +174,6 @@ The fast reader, the violations and cruises of a whole log, and the list of viol
 
 With AVX-512, nearly half of that is spent in the system, reading and writing. A log is read 64 KB at a time unless it's a pipe, a violation is kept in about five bytes, and the report is printed as it's written.
 
-`--balance` adds less than a tenth to these times. It adds more when a power setting is first flown late in life, since each search for a usual offset starts from the first flight. On 12,000 logs of only three minutes, with the rpm creeping up throughout, it took the time from 0.21 s to 0.43 s.
+`--balance` adds up to about a tenth to these times. It adds more when a power setting is first flown late in life, since each search for a usual offset starts from the first flight. On 12,000 logs of only three minutes, with the rpm creeping up throughout, it took the time from 0.21 s to 0.43 s.
 
 Rows are quickest when their commas and points fall where a recent row's did. A log takes about six times as long if that changes on most rows, or if readings have over two places, and about fifteen times if its rows have quoted cells.
