@@ -1,7 +1,7 @@
 # Notes
 
 ## Open questions
-- Should two flights that start in the same second count as one in a usual offset? They do, as in a trend's baseline, since the balance takes the flights as the trends do. Each still gets its own departure.
+- Should a ground run's violations and problems be left out of the report with the rest of it? They aren't, since rules 1, 2 and 6 outrank that. So an overspeed in a run-up is listed, a ground run counts in the seconds over and the seconds unread, and it can set the exit code.
 
 ## Rules that must always hold
 1. The seconds over each limit are exactly what I'd count by going through the log row by row.
@@ -15,6 +15,8 @@
 9. A replacement dated over 90 days after the last flight never hides a drift, an uneven probe or a suspect one.
 10. Moving every head's, or every exhaust's, mean in a cruise by the same amount changes no departure in the balance, if the faults stay the same.
 11. `--balance` only adds tables. It changes no other line of the report, and never lowers the exit code.
+12. A single airspeed reading of 40 knots or more, anywhere in a log, makes it a flight.
+13. Adding or removing a ground run changes no trend and no balance.
 
 ## Other rules
 - A reading that equals its limit isn't over it. A suspect probe's violations are still reported.
@@ -28,18 +30,19 @@
 - A log that lacks a gauge has no cruise, and is still checked against the limits. A limit with no readings in a log is reported as a problem.
 - A cruise gives a probe the first symptom in README.md's list that applies. A percentage of a block's fuel flow is rounded down to a hundredth.
 - A steady block needs 24 of its 32 readings from each gauge.
+- A ground run is told from a flight by the readings that count. So 39.991 knots is rounded up and makes a flight, and an airspeed in a row that's left out doesn't.
 - Flights are ordered by their times and not their names. A flight isn't dated by rows that come after its longest unbroken stretch in time, or more than a day before it.
-- A log that repeats another is left out. One that only overlaps another in time keeps its violations and totals, and is left out of the trends if its cruise overlaps the previous flight's. All of these are reported.
-- In a trend, a flight's longest cruise that has a baseline gives its departure. Flights that start in the same second count as one in a baseline.
+- A log that repeats another is left out. One that only overlaps another in time keeps its violations and totals, and is left out of the trends if its cruise overlaps the previous flight's. All of these are reported, for ground runs too. A flight and a ground run never repeat each other, however alike they are, and can only overlap.
+- In a trend, a flight's longest cruise that has a baseline gives its departure. Flights that start in the same second count as one in a baseline, and in a usual offset. Each still gets its own departure.
 - A probe's baseline learns nothing while it's drifting, so only flights in known conditions, or a replacement, can clear a drift. Nor does it learn a flight whose departure from five similar ones reaches the threshold for drift.
 - A cruise is before or after a replacement by its own rows' times, and not its flight's date.
 - A replacement clears the probe's faults too, even if it's dated up to 90 days after the last flight. One for a probe that no cruise has is reported, even if it's also ignored for its date.
-- Those 90 days are of 24 hours, and the last flight needn't have a cruise. Later replacements are listed in the record's order, with their dates in UTC. With no flights, none is listed.
+- Those 90 days are of 24 hours, and the last flight needn't have a cruise, but is never a ground run. Later replacements are listed in the record's order, with their dates in UTC. With no flights, none is listed.
 - In the balance, a flight's longest cruise is counted even if no probe takes part in it, so a replacement that's due by then is applied there, and only once.
 - A fault in any of a flight's cruises keeps a probe out of that flight's balance, even if it was replaced between the fault and the longest cruise.
 - The balance's medians round down to a hundredth, below zero too. A trend's median departure rounds toward zero.
 - "Balance by flight" has a column for just the probes that are in "Balance".
 - With `--balance`, an engine's life of logs takes at most twice as long as without.
-- Fuel is totaled over all phases of flight, from the seconds that have a reading. A drift in fuel flow is listed as cylinder "all".
+- Fuel is totaled over all phases of each flight, and no ground run, from the seconds that have a reading. A drift in fuel flow is listed as cylinder "all".
 - A folder stands for the .csv files in and below it. A link that leads out of it is reported, and not followed.
 - A folder that can't be read, or a named one with no logs, is reported. There's no report if no log is found at all.
