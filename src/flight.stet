@@ -9,8 +9,12 @@ import ./flight_log { Outline, Reader, Rows }
 import ./limits { Checker, Limit }
 import ./line_buffer { ChunkSize, LineBuffer }
 import ./plain_scan { samples_in }
+import ./reading { missing, scale }
 import ./steady { Gauge }
 
+const flying_airspeed = 40 * scale
+
+// What one log holds. If it's a ground run, only its findings count.
 pub data Flight {
   start: Moment,
   end: Moment,
@@ -18,6 +22,7 @@ pub data Flight {
   fuel_flow_sum: Int,  // Of every second's reading, in all phases of flight.
   findings: Findings,
   cruises: List<Cruise>,
+  is_ground_run: Bool = false,  // It has airspeed readings, and all are too slow for flying.
 }
 
 pub fn Flight.cruise_seconds(self) -> Int { @cruises.sum(found => found.seconds) }
@@ -147,9 +152,11 @@ fn Plan.new(header: [u8], all_limits: [Limit]) -> Plan {
 type Analysis {
   needs: List<Need>,
   fuel_flow: Size?,
+  airspeed: Size?,
   bands: List<Band>,  // Of the latest block.
   unread: List<Int>,  // The seconds that each column had no reading for.
   fuel_flow_sum: Int = 0,
+  top_airspeed: i32 = missing,
   checker: Checker,
   finder: Finder,
 }
@@ -172,6 +179,7 @@ fn Analysis.new(columns: [Text], all_limits: [Limit]) -> Analysis {
   Analysis {
     needs: limit_needs + gauge_needs,
     fuel_flow: columns.find_where(name => name == "fuel_flow"),
+    airspeed: columns.find_where(name => name == Gauge.airspeed.name),
     bands: List.filled(band_count, Band {}),
     unread: List.filled(band_count * lanes, 0),
     checker: Checker(columns, all_limits),
@@ -193,6 +201,7 @@ fn Analysis.begin_log(edit self) {
 
   @unread.fill(0)
   @fuel_flow_sum = 0
+  @top_airspeed = missing
   @checker.begin_log()
   @finder.begin_log()
 }
@@ -211,6 +220,10 @@ simd fn Analysis.add(edit self, rows: Rows) {
   }
 
   if @fuel_flow is some(column) { @fuel_flow_sum += @bands[column / lanes].sum[column % lanes] }
+  if @airspeed is some(column) {
+    @top_airspeed = max(@top_airspeed, @bands[column / lanes].peak[column % lanes])
+  }
+
   @checker.add(rows, @bands)
   @finder.add(rows, @bands)
 }
@@ -244,6 +257,7 @@ fn Analysis.end_log(edit self, name: Str, log: Outline) -> Summary {
     fuel_flow_sum: @fuel_flow_sum,
     findings: @checker.end_log(@unread),
     cruises: @finder.end_log(),
+    is_ground_run: missing < @top_airspeed < flying_airspeed,
   }
 
   Summary { name, flight, problems }

@@ -13,6 +13,7 @@ fn expect_plain_answers(edit summarizer: Summarizer, text: [u8]) {
   expect flown.seconds == log.outline.rows
   expect unpacked(flown.findings) == plain_flight.check_log(log, summarizer.all_limits)
   expect flown.cruises == plain_flight.find_cruises(log)
+  expect flown.is_ground_run == plain_flight.is_ground_run(log)
 }
 
 test "odd logs have the violations that a plain scan finds, whatever was read before" (
@@ -77,4 +78,47 @@ test "a flight ends after its last row, unless that row's time is far out" {
   (last, end) = each((3, 4), (600, 601), (-600, 3), (999_999_999, 3))
   log = "time\n" + [0, 1, 2, last].map(second => "{Moment.from_seconds(second)}\n").join("")
   expect sample_logs.flight_of(log).end.seconds() == end
+}
+
+// Each is a row's airspeed cell.
+fn airspeed_log(cells: [Text]) -> Text {
+  var text = "time,airspeed\n"
+  for second, cell in cells { text.add("{Moment.from_seconds(second)},{cell}\n") }
+  text
+}
+
+test "one reading of 40 knots makes a flight, in any row of any block" {
+  var cells: List<Text> = List.filled(70, each("39.99", ""))
+  cells[each(0..70)] = "40"
+  expect not sample_logs.flight_of(airspeed_log(cells)).is_ground_run
+}
+
+test "a ground run needs a reading, which is rounded up like any other" {
+  (cell, is_ground_run) = each(
+    ("0", true),
+    ("39.99", true),
+    ("-99999.99", true),
+    ("39.991", false),
+    ("", false),
+    ("slow", false),
+  )
+  expect sample_logs.flight_of(airspeed_log(["", cell, ""])).is_ground_run == is_ground_run
+}
+
+test "an airspeed in a row that's left out isn't a reading" {
+  expect sample_logs.flight_of(airspeed_log(["0"]) + "noon,130\n").is_ground_run
+}
+
+test "a log's airspeed says nothing about the next log" {
+  var summarizer = Summarizer([])
+  for cell in ["130", "0", "", "0", "130"] {
+    expect summarizer.summarize("", airspeed_log([cell])).flight?.is_ground_run == (cell == "0")
+  }
+}
+
+test "an odd log is a ground run just when the plain code says so" (seed: u64) {
+  var summarizer =
+    Summarizer(limits.parse("channel,limit\n" + List.filled_by(30, at => "c{at},5\n").join("")))
+  log = odd_logs.any_log(seed).replace("c{each(0, 7, 22)},", "airspeed,")
+  expect_plain_answers(edit summarizer, log)
 }

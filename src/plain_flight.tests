@@ -53,6 +53,12 @@ fn check_column(log: Log, column: Column, maximum: Reading, edit found: Unpacked
   }
 }
 
+pub fn is_ground_run(log: Log) -> Bool {
+  airspeed = log.columns.first_where(column => column.name == "airspeed") else return false
+  readings = airspeed.samples.filter(sample => sample != missing)
+  not readings.is_empty() and not readings.any(hundredths => hundredths >= 4000)
+}
+
 pub fn measure(samples: [Sample]) -> Block {
   readings = samples.filter(sample => sample != missing).map(sample => Int(sample))
   Block { count: readings.size, sum: readings.sum(), squares: readings.sum(x => x * x) }
