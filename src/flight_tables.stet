@@ -27,7 +27,12 @@ pub fn FlightTable.new(
   pages: [(Size, Size)],
 ) -> FlightTable {
   headings = number_headings(topic, trends, balances)
-  has_lines = entries.any(entry => topic is :flights or not entry.flight.cruises.is_empty())
+  has_lines = entries.any(entry => if topic is :flights {
+    not entry.flight.is_ground_run
+  } else {
+    not entry.flight.cruises.is_empty()
+  })
+
   if headings.is_empty() or not has_lines {
     return FlightTable { topic, heading: "\n{topic.title}: none\n", widths: [] }
   }
@@ -104,6 +109,7 @@ inline fn each_line(
   var numbers = List<Cell>()
   for at in first..end {
     flown = entries[at].flight
+    if flown.is_ground_run { continue }
     match topic {
       :flights => add(entries[at], flown.start, [
         Cell.clock(flown.seconds),

@@ -1,4 +1,5 @@
-// All of the flights, in the order that they were flown.
+// All of the flights, in the order that they were flown. Ground runs are kept among them, since
+// they may have violations. They have no cruise, so a trend or a balance passes over them.
 part proofs/logbook
 
 import ./findings { Check, Findings }

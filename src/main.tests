@@ -32,8 +32,8 @@ test "violations are listed one by one in order of time, and totaled" with scena
     expect run_command("--limits limits.csv logs") == CommandResult {
       exit_code: 1,
       stdout: """
-        2 flights, 2 with no steady cruise
-        0:00:04 logged, 0:00:00 in steady cruise, 0.0 of fuel metered
+        0 flights, 0 with no steady cruise, and 2 ground runs
+        0:00:00 logged, 0:00:00 in steady cruise, 0.0 of fuel metered
         0 of 0 probes have enough similar flights to show a drift
 
         Drifting cylinders: none
@@ -1099,5 +1099,177 @@ test "two heads and two exhausts have no balance" with scenarios {
     summary = "Balance: none"
     by_flight = "Balance by flight: none"
     expect_balance("--flights --limits heads.csv", 0, summary, by_flight)
+  })
+}
+
+const leg_columns = "rpm,map,oat,altitude,airspeed,fuel_flow,cht1"
+const cruising = "2400,23,20,5000,130,54,190"
+
+fn taxiing(airspeed: Str) -> Text { "1000,12,20,600,{airspeed},18,120" }
+
+// `start` is an hour of 2026, such as 03-01T02. Each leg is its seconds, and its rows' cells.
+fn write_legs(name: Str, start: Str, legs: [(Int, Text)], columns: Str = leg_columns) {
+  var clock = time.parse("2026-{start}:00:00Z") else panic("2026 has that hour")
+  var log = "time,{columns}\n"
+  for (seconds, cells) in legs {
+    for _ in 0..seconds {
+      log.add("{clock},{cells}\n")
+      clock += 1s
+    }
+  }
+
+  write_file("logs/{name}.csv", log)
+}
+
+fn with_ground_runs(without: CommandResult, count: Str) -> CommandResult {
+  stdout = without.stdout.replace("no steady cruise\n", "no steady cruise, and {count}\n")
+  CommandResult { ..without, stdout }
+}
+
+test "a run-up is only counted at the end of the first line" with scenarios {
+  with_tool(() => {
+    write_legs("a", "03-01T02", [(192, cruising)])
+    write_legs("b", "03-02T02", [(192, cruising)])
+    write_legs("runup", "03-01T01", [(100, "1800,12,20,600,0,18,120")])
+    expect run_command("--limits limits.csv logs") == CommandResult {
+      exit_code: 0,
+      stdout: """
+        2 flights, 0 with no steady cruise, and 1 ground run
+        0:06:24 logged, 0:03:12 in steady cruise, 5.8 of fuel metered
+        0 of 2 probes have enough similar flights to show a drift
+
+        Drifting cylinders: none
+
+        Suspect probes: none
+
+        Limit violations: none
+
+        Time over limits
+          channel  limit  seconds over  seconds unread
+          rpm       2700             0               0
+          cht1       238             0               0
+
+        Trends
+          probe      state     departure  compared  as of  baseline from  replaced
+          cht1       learning          -    0 of 2  -      -              -
+          fuel_flow  learning          -    0 of 2  -      -              -
+
+        """,
+    }
+  })
+}
+
+test "a ground run has no row under Flights, and a circuit has one" with scenarios {
+  with_tool(() => {
+    write_legs("a", "03-01T02", [(192, cruising)])
+    write_legs("circuit", "03-02T02", [(100, "2400,23,20,5000,80,54,190")])
+    write_legs("c", "03-03T02", [(192, cruising)])
+    without = run_command("--flights --limits limits.csv logs")
+    write_legs("pump", "03-01T05", List.filled_by(60, second => (1, taxiing("{second % 15}"))))
+    write_legs("hangar", "03-04T00", [(5, taxiing("0"))])
+    result = run_command("--flights --limits limits.csv logs")
+    expect result == with_ground_runs(without, "2 ground runs") and result.exit_code == 0
+    expect result.stdout.lines()[..2] == [
+      "3 flights, 1 with no steady cruise, and 2 ground runs",
+      "0:08:04 logged, 0:03:12 in steady cruise, 7.3 of fuel metered",
+    ]
+    expect result.stdout.contains(
+      "  2026-03-02T02:00:00Z  0:01:40  0:00:00   1.5  logs/circuit.csv"
+    )
+  })
+}
+
+test "40 knots in the first row or the last makes a flight, and 39.99 doesn't" with scenarios {
+  with_tool(() => {
+    write_legs("a", "03-01T02", [(192, cruising)])
+    write_legs("last", "03-02T00", [(44, taxiing("10")), (1, taxiing("40"))])
+    write_legs("first", "03-03T00", [(1, taxiing("40")), (69, taxiing("10"))])
+    write_legs("taxi", "03-04T00", [(70, taxiing("39.99"))])
+    result = run_command("--flights --limits limits.csv logs")
+    expect result.exit_code == 0
+      and result.stdout.lines()[..2] == [
+        "3 flights, 2 with no steady cruise, and 1 ground run",
+        "0:05:07 logged, 0:01:36 in steady cruise, 3.5 of fuel metered",
+      ]
+    expect result.stdout.contains("""
+      Flights
+        start                  logged   cruise  fuel  log
+        2026-03-01T02:00:00Z  0:03:12  0:01:36   2.9  logs/a.csv
+        2026-03-02T00:00:00Z  0:00:45  0:00:00   0.2  logs/last.csv
+        2026-03-03T00:00:00Z  0:01:10  0:00:00   0.4  logs/first.csv
+
+      Means in steady cruise
+      """)
+  })
+}
+
+test "a log with no airspeed reading is a flight" with scenarios {
+  with_tool(() => {
+    write_legs("a", "03-01T02", [(192, cruising)])
+    write_legs(
+      "nospeed",
+      "03-02T00",
+      [(60, "1000,12,20,600,18,120")],
+      leg_columns.replace("airspeed,", ""),
+    )
+    write_legs("blank", "03-03T00", [(60, taxiing(""))])
+    write_legs("late", "03-04T00", [(50, taxiing("")), (10, taxiing("0"))])
+    result = run_command("--limits limits.csv logs")
+    expect result.exit_code == 2
+      and result.stdout.lines()[..2] == [
+        "3 flights, 2 with no steady cruise, and 1 ground run",
+        "0:05:12 logged, 0:01:36 in steady cruise, 3.5 of fuel metered",
+      ]
+    expect result.stdout.cut_text("Problems with the logs\n").1 == """
+        logs/blank.csv: it has no readings of airspeed, so its cruise can't be found
+        logs/nospeed.csv: it has no readings of airspeed, so its cruise can't be found
+
+      """
+  })
+}
+
+test "a ground run that's downloaded twice counts once" with scenarios {
+  with_tool(() => {
+    write_legs("a", "03-01T02", [(192, cruising)])
+    for name in ["runup1", "runup2"] { write_legs(name, "03-02T00", [(60, taxiing("0"))]) }
+    result = run_command("--limits limits.csv logs")
+    expect result.exit_code == 2
+      and result.stdout.lines()[..2] == [
+        "1 flight, 0 with no steady cruise, and 1 ground run",
+        "0:03:12 logged, 0:01:36 in steady cruise, 2.9 of fuel metered",
+      ]
+    expect result.stdout.cut_text("Problems with the logs\n").1
+      == "  logs/runup2.csv: it repeats logs/runup1.csv, so it's left out\n"
+  })
+}
+
+test "a flight isn't taken for a repeat of a ground run" with scenarios {
+  with_tool(() => {
+    write_legs("a", "03-01T02", [(60, taxiing("0"))])
+    write_legs("b", "03-01T02", [(59, taxiing("0")), (1, taxiing("40"))])
+    output = run_command("--limits limits.csv logs").stdout
+    expect output.starts_with("1 flight, 1 with no steady cruise, and 1 ground run\n")
+    expect output.ends_with("logs/b.csv: it overlaps logs/a.csv, so some seconds may count twice\n")
+  })
+}
+
+test "a ground run's violations and damage are reported, with or without a flight" with scenarios {
+  has_flight = each(true, false)
+  with_tool(() => {
+    if has_flight { write_legs("a", "03-01T02", [(192, cruising)]) }
+    write_legs("runup", "03-01T01", [(7, "2750,29,20,600,0,90,120"), (1, "900,12,20,600,0,18,hot")])
+    result = run_command("--flights --limits limits.csv logs")
+    expect result.exit_code == 2 and result.stdout.contains("""
+      Limit violations
+        start                 channel  limit  peak  seconds  log
+        2026-03-01T01:00:00Z  rpm       2700  2750        7  logs/runup.csv
+
+      Time over limits
+        channel  limit  seconds over  seconds unread
+        rpm       2700             7               0
+        cht1       238             0               1
+      """)
+    expect result.stdout.contains("logs/runup.csv: line 9: cht1 isn't a number")
+    expect result.stdout.contains("\nFlights: none\n") == not has_flight
   })
 }

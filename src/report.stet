@@ -166,19 +166,26 @@ fn late_replacements(record: [Replacement], last_flight: Moment?) -> List<Text> 
 
 // This says how much could be judged, so that an empty list isn't taken for a clean bill of health.
 fn heading(book: Logbook, trends: [Trend]) -> Text {
-  count = book.entries.size.with_noun("flight", "flights")
-  without_cruise = book.entries.count(entry => entry.flight.cruises.is_empty())
-  logged = clock_text(sum_of(book, flown => flown.seconds))
-  in_cruise = clock_text(sum_of(book, flown => flown.cruise_seconds()))
-  fuel = tenths_text(layout.fuel(sum_of(book, flown => flown.fuel_flow_sum)))
+  ground_runs = book.entries.count(entry => entry.flight.is_ground_run)
+  count = (book.entries.size - ground_runs).with_noun("flight", "flights")
+  without_cruise = sum_of_flights(book, flown => Int(flown.cruises.is_empty()))
+  ending = if ground_runs > 0 {
+    ", and {ground_runs.with_noun("ground run", "ground runs")}"
+  } else {
+    ""
+  }
+
+  logged = clock_text(sum_of_flights(book, flown => flown.seconds))
+  in_cruise = clock_text(sum_of_flights(book, flown => flown.cruise_seconds()))
+  fuel = tenths_text(layout.fuel(sum_of_flights(book, flown => flown.fuel_flow_sum)))
   judged = trends.count(followed => followed.departure() is not none)
-  "{count}, {without_cruise} with no steady cruise\n"
+  "{count}, {without_cruise} with no steady cruise{ending}\n"
     + "{logged} logged, {in_cruise} in steady cruise, {fuel} of fuel metered\n"
     + "{judged} of {trends.size} probes have enough similar flights to show a drift\n"
 }
 
-fn sum_of(book: Logbook, amount: fn(Flight) -> Int) -> Int {
-  book.entries.sum(entry => amount(entry.flight))
+fn sum_of_flights(book: Logbook, amount: fn(Flight) -> Int) -> Int {
+  book.entries.sum(entry => if entry.flight.is_ground_run { 0 } else { amount(entry.flight) })
 }
 
 fn time_over_limits(book: Logbook, totals: Map<Check, Exposure>) -> Section {
@@ -192,8 +199,9 @@ fn time_over_limits(book: Logbook, totals: Map<Check, Exposure>) -> Section {
       and seconds == signed_decimal(logbook.seconds_over(book.entries, total.key))
   }
 
-  // A log that lacks a column has no check for it, and all of its seconds are unread.
-  logged = sum_of(book, flown => flown.seconds)
+  // A log that lacks a column has no check for it, and all of its seconds are unread. Limits
+  // hold on the ground too, so ground runs count here.
+  logged = book.entries.sum(entry => entry.flight.seconds)
   var rows = List<List<Text>>()
   for check, total in totals {
     rows.push([
