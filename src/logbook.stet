@@ -94,8 +94,11 @@ fn cruises_overlap(a: Flight, b: Flight) -> Bool {
   a.cruises.any(x => b.cruises.any(y => x.start < y.end() and y.start < x.end()))
 }
 
+// Returns when the last flight started. A ground run is never the last flight.
 pub fn Logbook.last_start(self) -> Moment? {
-  @entries.max_by(entry => entry.flight.start)?.flight.start
+  @entries
+    .filter_map(entry => if entry.flight.is_ground_run { none } else { entry.flight.start })
+    .max()
 }
 
 // Returns each probe that any cruise has, in order. A flight's cruises all have the same ones.

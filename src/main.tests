@@ -1273,3 +1273,42 @@ test "a ground run's violations and damage are reported, with or without a fligh
     expect result.stdout.contains("\nFlights: none\n") == not has_flight
   })
 }
+
+test "a replacement's 90 days aren't counted from a ground run" with scenarios {
+  with_tool(() => {
+    for day in 1..=8 {
+      head = if day <= 5 { 190 } else { 210 }
+      write_legs("d{day}", "03-0{day}T02", [(192, "2400,23,20,5000,130,54,{head}")])
+    }
+
+    write_file("replaced.csv", "time,probe\n2026-06-19T00:00:00Z,cht1\n")
+    command = "--limits limits.csv --replacements replaced.csv logs"
+    without = run_command(command)
+    write_legs("runup", "06-20T02", [(60, taxiing("0"))])
+    result = run_command(command)
+    expect result == with_ground_runs(without, "1 ground run") and result.exit_code == 2
+    expect result.stdout.contains("  cht1       drifting      +20.0    5 of 8  2026-03-08")
+    expect result.stdout.ends_with(
+      "cht1 is recorded as replaced on 2026-06-19, over 90 days after the last flight, so that's ignored\n"
+    )
+  })
+}
+
+test "ground runs before, among and after the flights change no balance" with scenarios {
+  with_tool(() => {
+    columns = leg_columns + ",cht2,cht3"
+    for day in 1..=8 {
+      head = if day <= 5 { 195 } else { 210 }
+      write_legs("d{day}", "03-0{day}T02", [(192, "{cruising},185,{head}")], columns)
+    }
+
+    without = run_command("--balance --limits limits.csv logs")
+    for day in [1, 6, 9] {
+      write_legs("g{day}", "03-0{day}T01", [(40, taxiing("0") + ",120,120")], columns)
+    }
+
+    result = run_command("--balance --limits limits.csv logs")
+    expect result == with_ground_runs(without, "3 ground runs") and result.exit_code == 1
+    expect result.stdout.contains("  cht3   uneven      +15.0    5 of 8  2026-03-08  2026-03-01")
+  })
+}

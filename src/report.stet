@@ -100,7 +100,9 @@ pub fn Report.new(
 }
 
 spec fn is_credible(replaced: Moment, entries: [Entry]) -> Bool {
-  entries.is_empty() or any entry in entries { replaced - entry.flight.start <= 2160h }
+  (every entry in entries { entry.flight.is_ground_run }) or any entry in entries {
+    not entry.flight.is_ground_run and replaced - entry.flight.start <= 2160h
+  }
 }
 
 fn follow_all(

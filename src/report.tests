@@ -1,4 +1,5 @@
 import random
+import ./logbook { Pile }
 import ./sample_flights { Logged, cruise_of, draw_season, entry_of, probes_of }
 import ./sample_logs { flight_of, level_log }
 
@@ -61,6 +62,11 @@ test "with no flights, no replacement is late" {
   expect not Report(Logbook {}, record_of([(each(When.all), :cht1)]), false).has_problems
 }
 
+test "with only ground runs, no replacement is late" {
+  book = Logbook { entries: [ground_run(sample_flights.day(0), 60)] }
+  expect not Report(book, record_of([(each(When.all), :cht1)]), false).has_problems
+}
+
 // The states of four heads in the balance, after five like flights and then these changes.
 fn states_after(changes: [[Int; 4]], ends_in_fault: Bool = false) -> Text {
   var book = Logbook {}
@@ -117,4 +123,43 @@ test "the balance only adds its tables, and is a finding just when a probe is un
   expect sections.filter(section => not added.has(section)).join("\n\n") + "\n" == text_of(plain)
   expect balanced.has_problems == plain.has_problems
   expect balanced.has_findings == (plain.has_findings or added[0].contains("uneven"))
+}
+
+fn ground_run(start: Moment, seconds: Int) -> Entry {
+  blank = entry_of(start, []).flight
+  end = start + Duration.from_seconds(seconds)
+  Entry {
+    name: "ground run",
+    flight: Flight { ..blank, end, seconds, fuel_flow_sum: 1800 * seconds, is_ground_run: true },
+  }
+}
+
+// Leaves out the count of ground runs, and the notes on repeats and overlaps that clear no cruise.
+fn flying_lines(entries: [Entry], record: [Replacement]) -> List<Text> {
+  text = text_of(Report(Logbook.of(Pile { entries }), record, true, shows_balance: true))
+  text.lines().filter_map(line => {
+    is_left_out = line is "" | "Problems with the logs"
+      or line.ends_with("may count twice")
+      or line.contains("it repeats ground run")
+    if is_left_out { none } else { Text(line.cut_text(", and ").0) }
+  })
+}
+
+test "ground runs change no trend, balance or total, whenever they come" (seed: u64) {
+  var rng = random.new(seed)
+  var season = draw_season(probes_of(:cht, 4) + probes_of(:egt, 3) + [probe.fuel_flow], edit rng)
+  season.record.push(Replacement {
+    time: sample_flights.day(100 + rng.below(60)),
+    probe: probe.fuel_flow,
+  })
+
+  flights = season.entries.first_items(1 + rng.below(40))
+  var mixed = copy flights
+  for _ in 0..1 + rng.below(30) {
+    start =
+      sample_flights.day([rng.below(42), rng.below(400) - 100][rng.below(2)]) + 10m * rng.below(2)
+    mixed.insert(rng.below(mixed.size + 1), ground_run(start, [1, 3600, 200_000][rng.below(3)]))
+  }
+
+  expect flying_lines(mixed, season.record) == flying_lines(flights, season.record)
 }
