@@ -37,7 +37,7 @@ pub fn Summary.note_failure(edit self, failure: io.Error) {
 // Summarizes one log after another. Most have the same header as the last, so it keeps all that it
 // worked out from that.
 pub type Summarizer { all_limits: List<Limit>, buffer: LineBuffer, plan: Plan? = none }
-  claim if @plan is some(plan) { plan.checks_all(@all_limits) }
+  claim if @plan is some(plan) { plan.checks_all(@all_limits) and plan.knows_airspeed() }
 
 type Plan { header: List<u8>, reader: Reader, analysis: Analysis }
 
@@ -45,6 +45,21 @@ type Plan { header: List<u8>, reader: Reader, analysis: Analysis }
 spec fn Plan.checks_all(self, all_limits: [Limit]) -> Bool {
   (checklist, names) = (@analysis.checker.checklist, @reader.columns)
   limits.covers(checklist.checks.value, checklist.columns, names, all_limits, names.size)
+}
+
+spec fn Plan.knows_airspeed(self) -> Bool { @analysis.airspeed == airspeed_among(@reader.columns) }
+
+spec fn airspeed_among(columns: [Text]) -> Size? { columns.find_where(name => name == "airspeed") }
+
+// README.md's rule. Its figure is kept apart from the code's.
+spec fn stays_on_ground(log: [Rows], airspeed: Size?) -> Bool {
+  has_above(log, airspeed, missing) and not has_above(log, airspeed, 3999)
+}
+
+spec fn has_above(log: [Rows], column: Size?, bound: Int) -> Bool {
+  column is some(at) and any rows in log {
+    any sample in samples_in(rows, at) { sample > bound }
+  }
 }
 
 pub fn Summarizer.new(all_limits: [Limit], chunk_size: ChunkSize = 64 * 1024) -> Summarizer {
@@ -74,6 +89,13 @@ pub fn Summarizer.summarize_chunks(
   // Every row that's counted as logged is among those.
   claim if result.flight is some(flown) {
     @plan is some(plan) and flown.seconds == plan.reader.rows_given()
+  }
+
+  // It's a ground run just when those rows have an airspeed, and none has 40 knots or more.
+  claim if result.flight is some(flown) {
+    @plan is some(plan)
+      and flown.is_ground_run
+        == stays_on_ground(plan.reader.given, airspeed_among(plan.reader.columns))
   }
 
   @buffer.begin(read_at) catch e { return Summary { name, problems: ["{e.reason}"] } }
@@ -133,15 +155,18 @@ fn Plan.add_lines(edit self, text: [u8], from: Size, end: Size) {
   @reader.add_lines(text, from, end, rows => analysis.add(rows))
 }
 
-spec fn Plan.is_in_step(self) -> Bool { @analysis.checker.log == @reader.given }
+spec fn Plan.is_in_step(self) -> Bool {
+  @analysis.checker.log == @reader.given and @analysis.has_top_airspeed()
+}
 
 spec fn Plan.has_columns_of(self, other: Plan) -> Bool {
   @reader.columns == other.reader.columns
+    and @analysis.airspeed == other.analysis.airspeed
     and identical(@analysis.checker.checklist, other.analysis.checker.checklist)
 }
 
 fn Plan.new(header: [u8], all_limits: [Limit]) -> Plan {
-  claim if succeeds { result.checks_all(all_limits) }
+  claim if succeeds { result.checks_all(all_limits) and result.knows_airspeed() }
 
   reader = Reader(header, column => is_needed(column, all_limits))
   analysis = Analysis(reader.columns, all_limits)
@@ -159,6 +184,14 @@ type Analysis {
   top_airspeed: i32 = missing,
   checker: Checker,
   finder: Finder,
+}
+
+spec fn Analysis.has_top_airspeed(self) -> Bool {
+  @top_airspeed >= missing and every bound: Int {
+    if bound >= missing {
+      (@top_airspeed > bound) == has_above(@checker.log, @airspeed, bound)
+    }
+  }
 }
 
 // A log has this problem unless one of these columns has a reading.
@@ -198,6 +231,7 @@ fn columns_where(columns: [Text], is_chosen: fn(Str) -> Bool) -> List<Size> {
 
 fn Analysis.begin_log(edit self) {
   claim @checker.log == [] and identical(@checker.checklist, old @checker.checklist)
+  claim @has_top_airspeed()
 
   @unread.fill(0)
   @fuel_flow_sum = 0
@@ -210,6 +244,7 @@ simd fn Analysis.add(edit self, rows: Rows) {
   // Every block is checked against the limits, whatever the phase of flight.
   claim @checker.log == old @checker.log + [rows]
   claim identical(@checker.checklist, old @checker.checklist)
+  claim if (old self).has_top_airspeed() { @has_top_airspeed() }
 
   simd512.enable()
   for at in 0..@bands.size {
@@ -234,6 +269,10 @@ fn Analysis.end_log(edit self, name: Str, log: Outline) -> Summary {
   }
 
   claim identical(@checker.checklist, old @checker.checklist)
+
+  claim if (old self).has_top_airspeed() and result.flight is some(flown) {
+    flown.is_ground_run == stays_on_ground(old @checker.log, @airspeed)
+  }
 
   // No log with a stretch of rows is dropped, whatever its clock did.
   claim (result.flight is none) == log.stretches.is_empty()
