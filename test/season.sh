@@ -29,9 +29,17 @@ expect_rows 'Limit violations' '$2, $5' 'rpm 7,oil_temp 40'
 run --balance --limits "$demo/limits.csv" --replacements "$demo/replacements.csv"
 expect_rows 'Balance' '$2' 'even,even,uneven,even,even,even,even,suspect,uneven,even,even,even'
 
+# Each flight's taxi is copied to the year after, as a ground run. That only changes the first line.
+mv report flown
+for log in logs/*.csv; do head -n 150 "$log" | sed 's/^2026/2027/' > "${log%.csv}-taxi.csv"; done
+run --balance --limits "$demo/limits.csv" --replacements "$demo/replacements.csv"
+sed '1s/$/, and 200 ground runs/' flown | diff - report
+
 # With no record of it, the new probe looks like a drift. These limits are low enough to be crossed
-# thousands of times.
+# thousands of times, and the one on rpm is also crossed by a run-up.
 printf 'channel,limit\ncht,180.5\negt,780\nrpm,2300\n' > low.csv
+printf 'time,rpm,map,oat,altitude,airspeed,cht1,egt1\n2026-07-01T00:00:00Z,2400,25,20,600,0,150,700\n' \
+  > logs/run-up.csv
 run --limits low.csv
 expect_rows 'Drifting cylinders' '$2' 'cht3,egt3,cht5'
 
