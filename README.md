@@ -39,7 +39,7 @@ Nothing is saved between runs, so name all of one engine's logs each time, as fi
 ## Inputs
 All three are CSV with a header. Times are RFC 3339, with `Z` or an offset, and are reported in UTC.
 
-**A log** is one flight, with a row for each second. Its columns can be in any order, an empty cell is a missing reading, and other columns are ignored unless they have a limit. A quote is plain text in a cell that doesn't begin with one, as in `set 23" MAP`.
+**A log** is one flight or ground run, with a row for each second. Its columns can be in any order, an empty cell is a missing reading, and other columns are ignored unless they have a limit. A quote is plain text in a cell that doesn't begin with one, as in `set 23" MAP`.
 
 | Column | Holds |
 |-|-|
@@ -57,6 +57,12 @@ All three are CSV with a header. Times are RFC 3339, with `Z` or an offset, and 
 A replacement that's over 90 days after the last flight's start is ignored, so an earlier one for that probe applies. It's listed after all other problems, and the exit code is 2. A wrong date that's nearer than that can't be noticed.
 
 ## How it judges
+**Ground runs.** A log is a ground run if it has at least one airspeed reading, and none reaches 40 knots. One with no airspeed reading at all is a flight. The report's first line ends with their number, if there are any:
+
+    3 flights, 1 with no steady cruise, and 2 ground runs
+
+A ground run adds nothing to the flights, the time logged or the fuel metered, has no row under "Flights", and changes no trend or balance. It's never the last flight from which a replacement's 90 days are counted. It's still checked against the limits, so its violations are listed, and it counts under "Time over limits". Its problems are reported too, and one that's downloaded twice counts once.
+
 **Steady cruise.** A log is cut into blocks of 32 seconds. A cruise is six or more in a row, at 60 knots or more, within these bounds. Its first two blocks are dropped while the cylinders settle, and so is its last. A step of over 4% in fuel flow also ends it, unless the flow's standard deviation is over 4% too. A block whose mean flow is 0 or less neither ends a cruise by its flow, nor sets the flow that later blocks are held to.
 
 | | rpm | map | oat | altitude | airspeed |
@@ -109,19 +115,24 @@ Flights are taken as for the trends, but only the longest cruise of each counts,
 These give no warning.
 - Temperatures aren't corrected for the heat, so a drift that keeps step with the first season's warming is understated until like weather returns. If the weather warms by 20 °C over the first 40 flights and a head by 39 °C, it can show as "steady +6.0". `--balance` shows such a head against the others.
 - A whole flight with a reset clock is taken for the first flight, and goes into the baseline. One whose clock is years ahead is taken for the last, so a replacement's 90 days count from it.
+- A flight whose airspeed gauge fails before takeoff can be taken for a ground run.
 - If the mixture is leaned while the fuel flow scatters by between 4% and 10%, both mixtures are averaged as one cruise.
 - The outside temperature probe isn't judged. If it sticks as the weather warms, every head is called drifting.
 
 ## What's proved, and what's only tested
 The proofs are about the code that really runs. They hold for calls that return, and don't rule out a panic: the remaining indexes and sums are checked at run time.
 
-**Limits.** These are proved, starting from the rows that the reader gives. src/plain_scan.stet defines the row-by-row scan.
+**Limits.** These are proved, starting from the rows that the reader gives. src/plain_scan.stet defines the row-by-row scan. Here a ground run counts as a flight.
 - Every row that's counted as logged is checked, and each column is checked once against each maximum that applies to it.
 - A flight's violations are just those that the scan finds in the whole log, with the same starts, seconds and peaks. They add up to the number of rows over the limit.
 - They read back from their packed form. When the flights are put in order, none loses its violations unless another that's kept has the same ones.
 - Each "seconds over" in the report is the total of those violations over the flights that are kept.
 
 Only tested: which columns a limit applies to, the seconds unread, finding the logs and gathering them from all cores, spotting logs that repeat or overlap, and laying out and printing the tables, including the list of violations.
+
+**Ground runs.** It's proved that a log is taken for a ground run exactly when the rows that the reader gives have an airspeed reading, and none of 40 knots or more. It's also proved that a trend's replacement never has its 90 days counted from one.
+
+Only tested: the counts and totals at the top of the report, the rows under "Flights", and that adding ground runs changes no trend or balance, which is tried on generated seasons.
 
 **Cruise.** These are proved:
 - The vectors give each block's plain count, sum, sum of squares and peak, if its readings are in range.
