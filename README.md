@@ -122,40 +122,42 @@ These give no warning.
 ## What's proved, and what's only tested
 The proofs are about the code that really runs. They hold for calls that return, and don't rule out a panic: the remaining indexes and sums are checked at run time.
 
-**Limits.** These are proved, starting from the rows that the reader gives. src/plain_scan.stet defines the row-by-row scan. Here a ground run counts as a flight.
+Most of them start from the rows that were read, and from each flight's date. Reading is only partly proved, and dating a flight is only tested. Any CSV file with a `time` column is taken for a log, so keep other such files, like the replacements, out of the logs' folders.
+
+**Limits.** These are proved for flights and ground runs alike:
 - Every row that's counted as logged is checked, and each column is checked once against each maximum that applies to it.
-- A flight's violations are just those that the scan finds in the whole log, with the same starts, seconds and peaks. They add up to the number of rows over the limit.
-- They read back from their packed form. When the flights are put in order, none loses its violations unless another that's kept has the same ones.
-- Each "seconds over" in the report is the total of those violations over the flights that are kept.
+- A log's violations are just those that a row-by-row scan finds (src/plain_scan.stet), with the same starts, seconds and peaks. They add up to the number of rows over the limit.
+- Storing them loses none. A log is only dropped as a repeat if another that's kept has the same violations.
+- Each "seconds over" in the report is the total of those violations over the logs that are kept. Seconds that two of those logs share count twice.
 
 Only tested: which columns a limit applies to, the seconds unread, finding the logs and gathering them from all cores, spotting logs that repeat or overlap, and laying out and printing the tables, including the list of violations.
 
-**Ground runs.** It's proved that a log is taken for a ground run exactly when the rows that the reader gives have an airspeed reading, and none of 40 knots or more. It's also proved that a trend's replacement never has its 90 days counted from one.
+**Ground runs.** It's proved that a log is taken for a ground run exactly when its rows have an airspeed reading, and none of 40 knots or more. It's also proved that the trends never count a replacement's 90 days from a ground run.
 
 Only tested: the counts and totals at the top of the report, the rows under "Flights", and that adding ground runs changes no trend or balance, which is tried on generated seasons.
 
 **Cruise.** These are proved:
 - The vectors give each block's plain count, sum, sum of squares and peak, if its readings are in range.
 - A block is judged steady exactly when it has 24 readings from each gauge, within the standard deviations above, at 60 knots or more.
-- A cruise's blocks, the two before it and the one after it are all steady, and within the bounds above of the first of them. Any steady fuel flow above 0 among them is within 4% of the first such flow. None is from across a jump in time that the reader marked.
-- Wherever six blocks in a row meet those bounds, a cruise is found, even if some of them show no fuel flow.
+- A cruise's blocks, the two before it and the one after it are all steady, and within the bounds above of the first of them. Any steady fuel flow above 0 among them is within 4% of the first such flow. No cruise spans a jump in time that was noticed in reading.
+- Wherever six blocks in a row meet those bounds, a cruise is found, even if some of them show no fuel flow. It may be an earlier cruise, whose dropped last block is the first of the six.
 - A cruise's conditions and its probes' means come from its own blocks alone.
-- The quick test of a probe never hides a fault that the full diagnosis would find, if its readings are in range.
-- The full diagnosis finds a fault if any one cruise block is over the wider standard deviation above, and whenever a probe reads 0 for 15 seconds on end in a cruise of any length. The three blocks that a cruise drops don't count.
+- A shortcut that's taken for healthy probes changes no fault that's found, if the readings are in range.
+- A probe has a fault if its standard deviation in any one cruise block is over 15 °C, 60 °C or 30%, as above, or if it reads 0 for 15 seconds on end in a cruise of any length. The three blocks that a cruise drops don't count.
 
-Only tested: that the reader keeps readings in range, that each block's measures reach the cruise finder, that each cruise it finds is passed on with every probe, and the rest of the diagnosis.
+Only tested: that readings are in range, that every block is searched for a cruise, and that each cruise is passed on with every probe. So are the other symptoms, such as a stuck probe, and that a fault gets a probe listed as suspect for ten flights.
 
 **Trends.** These are proved:
 - The usual reading is a median of the first five similar flights that the baseline learned, with the means that it learned for them. There's one as soon as there are three, and it never changes once there are five.
 - A departure is a cruise's mean less the usual reading for that cruise's conditions. A flight in which the probe had a fault gives no departure, and isn't learned.
-- When a flight is put to the baseline, all of its cruises are learned and kept, unless the probe is drifting or the flight is as far from five similar ones as a drift would be.
+- When a flight is compared with the baseline, all of its cruises are learned and kept, unless the probe is drifting or the flight is as far from five similar ones as a drift would be.
 - A head, an exhaust or the fuel flow is called drifting exactly when three of its last five departures reach its threshold on the same side. A drifting temperature's median departure reaches it too.
 - A probe's trend takes in only its own figures, from cruises that start at or after its latest replacement. From the first of those that has its column, it counts every flight that has such a cruise.
-- If the latest such flight lacks the probe's column, its trend ends in a dropout, or else has no flights or departures at all.
+- If the latest such flight lacks the probe's column, the probe drops out, unless it has no flights or departures at all.
 - A probe's whole trend is the same whatever replacements are recorded for other probes.
 - No trend in the report starts from a replacement that's over 90 days after the last flight's start, and no other replacement is passed over for an earlier one.
 
-Only tested: that every sound flight is put to the baseline in the order flown, that the longest cruise speaks for a flight, that a median of four is halfway between the middle two, how long a probe stays suspect, listing the replacements that are ignored, and that the report and the exit code show what the trends found.
+Only tested: that every probe has a trend, that every flight without a fault is compared with the baseline in the order flown, that the longest cruise speaks for a flight, that a median of four is halfway between the middle two, listing the replacements that are ignored, and that the report and the exit code show what the trends found.
 
 **Balance.** These are proved:
 - The level follows rule 2 above, rounding and all, from the means, usual offsets and uneven probes that it's given. Moving all of those means by one amount moves it by just that amount.
@@ -164,14 +166,13 @@ Only tested: that every sound flight is put to the baseline in the order flown, 
 - A probe is uneven exactly when three of its last five departures reach its threshold on the same side. Its shown departure is their median, rounded down, which then reaches the threshold too.
 - Wiping a probe leaves nothing of its balance, and leaves every other's as it was.
 
-Only tested: which cruise counts, which probes take part, which usual offsets they're given, that three have to be known, and when a replacement applies. The whole is compared with a plain version on generated seasons. Also only tested are that moving means together changes no departure over a whole season, the other states, the tables, the exit code, and that the rest of the report stays the same.
+Only tested: which cruise counts, which probes take part, which usual offsets they're given, that an offset is the mean less the level, that three have to be known, and when a replacement applies. The whole is compared with a plain version on generated seasons. Also only tested are that moving means together changes no departure over a whole season, the other states, the tables, the exit code, and that the rest of the report stays the same.
 
 **Reading.** Only these parts are proved:
-- The fast parser of one cell gives the plain parser's answer.
-- The row clock only accepts a time whose text is in the same ten minutes as the one that set it, and shows the right second.
-- A vector lane that was set by one cell reads any cell of the same shape as the plain parser does.
+- Both fast ways of reading one number give the plain parser's answer. One of them is for a number that's laid out like an earlier row's.
+- The fast check of a row's time only accepts the date, hour, minute and second that should come next.
 
-The rest is only tested: the plain parser, splitting rows, fitting the lanes together into a row's shape, time zones, reporting damage, and files that change or fail while they're read.
+The rest is only tested: the plain parser, splitting rows, matching a whole row to an earlier one's layout, time zones, reporting damage, and files that change or fail while they're read.
 
 The fast reader, the violations and cruises of a whole log, and the list of violations are compared with plain versions on generated input. test/season.sh compares the built program's seconds over each limit with a scan by awk, and test/life.sh checks a long report. All of the test logs are made up, so the thresholds haven't met a real engine.
 
