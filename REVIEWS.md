@@ -48,3 +48,37 @@ README.md or NOTES.md allows each of these, and each was seen in the built progr
 | The mixture is leaned in cruise while the fuel flow scatters by 6% | Averages both mixtures, and calls every exhaust and the fuel flow drifting |
 | Three of four heads run 20 °C hotter | The balance calls the healthy one uneven, and the three "shared" |
 | A probe is taken off and recorded as replaced, as README.md advises, but the monitor still logs its empty column | It's suspect for good, so the exit code is never 0 again |
+
+## 2027-01-08: a third review, where the second didn't look
+It read the code, and changed none of it, so the second review's three bugs still stand. These held in the built program:
+- **Odd layouts.** 1,000 generated sets of logs had up to 150 cylinders, shuffled columns, padded and signed cells, long notes, CRLF, fractions of a second and zones that change. Their 3.7 million violations matched a separate scan. Each whole report was the same with every cell quoted, without AVX-512, and on one, three or four cores.
+- **Mistyped limits and replacements.** A time with no zone, a bare date, a spreadsheet's serial number and `2,700` are all refused. A byte-order mark does no harm.
+- **Paths and pipes.** It tried `.` and `..` in paths, hard, dangling and looping links, a folder named with its parent, and a pipe in or out that stalls for 150 seconds.
+- **Large inputs.** These each took under 5 s: 30,000 flights with one reset clock, 12,000 flights in one file, a log padded with 1 GB of zeros, 2,000 limits and 100,000 replacements. Nothing panicked.
+
+### Bugs
+It found one, which is minor and isn't fixed.
+
+1. **A report is printed when no log is found, if the path doesn't exist.**
+   - Input: `engine-trends --limits demo/limits.csv gone`, where there's no `gone`, as when a folder is mistyped or a card isn't mounted. An unmatched `logs/*.csv` does the same.
+   - Right answer: no report, a message on standard error and exit code 2. NOTES.md says "There's no report if no log is found at all", and that's what an empty folder gets.
+   - It did: print a whole report of "0 flights", with "none" for drifting cylinders, suspect probes and limit violations, and nothing on standard error. The exit code is 2, but only the report's last line says that the path is missing.
+
+### For the owner to decide
+README.md or NOTES.md allows each of these, and each was seen in the built program. None is listed as a problem, and the exit code is 0 unless a drift is called. Flights are as in the second review, with a fuel flow of 57. The first five matter most.
+
+| Case | What it does |
+|-|-|
+| In the last 15 of 25 flights, a head runs 20 °C hot, and the fuel sensor drops to 0.1 for 96 seconds in every 192 | Finds no cruise in them, and calls the head and `fuel_flow` "steady +0.0". Only "15 with no steady cruise" and the `as of` date show it. If the sensor drops to 0 instead, both are found |
+| In those 15 flights, `oat` is logged only every other second, a head runs 20 °C hot and `egt2` is empty | Again finds no cruise, and calls both probes steady |
+| `cht3` stops reporting six minutes before the end of the last flight's hour of cruise, and never comes back | Calls it "steady", since it missed under a tenth. README.md allows that, but NOTES.md's rule 8, as it's worded, doesn't |
+| A head rises by 20 °C, and two flights later the pilot changes from 2400 to 2300 rpm for good | Learns the hot head as usual, though it had just departed by +20 twice. It's "steady +0.0" and "even" 23 flights later. Had the change come one flight later, it would be drifting |
+| A head that's drifting by +20 then sticks at its old reading for five flights, but flickers by 0.1 for one second of each cruise | Doesn't call it stuck, and clears the drift to "steady +0.0" |
+| Each flight has 1,000 seconds at 24 inHg and then 600 at 26, and a head starts to run 30 °C hot only at 26 | Judges just the longer cruise, so the head is "steady +0.0" and "even" |
+| A probe reads 0 for a minute in the middle of each flight, just as the plane changes height by 200 feet | Doesn't call it suspect, since that's in the blocks dropped between two cruises |
+| Heads are 30 °C hotter in the climb and cool with a time constant of three minutes, and cruises shorten from 30 minutes to five | Calls every healthy head drifting by +10.2, since only 64 seconds are allowed for settling |
+| `egt3` drops by 100 °C halfway through each cruise, and stays there | Blames the cylinder, at -50.0. One such step never makes a probe suspect |
+| A replacement's year is mistyped as the year before the first flight | Accepts it, and calls the new probe's lower reading a drift. Only dates that are too late are noticed |
+| The columns are `cht01` to `cht14`, the limit is `cht,238`, and `cht03` reads 260 | Ignores the first nine columns, and lists no violation |
+| The monitor writes -9999 for the fuel flow in a flight's first 30 seconds | Takes it for a reading, and says "-77.5 of fuel metered" |
+| A log is cut short inside its last cell, so that 2800 rpm becomes `28` | Reads 28, and reports neither that second's violation nor any damage |
