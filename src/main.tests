@@ -1312,3 +1312,119 @@ test "ground runs before, among and after the flights change no balance" with sc
     expect result.stdout.contains("  cht3   uneven      +15.0    5 of 8  2026-03-08  2026-03-01")
   })
 }
+
+// A log from midnight on a day of March 2026. `cells` gives what follows each second's time, or
+// none if its row was lost.
+fn write_rows(day: Int, seconds: Int, probes: Str, cells: fn(Int) -> Text?) {
+  start = time.parse("2026-03-{day.zero_pad(2)}T00:00:00Z") else panic("March has that day")
+  var log = "time,rpm,map,oat,altitude,airspeed,{probes}\n"
+  for second in 0..seconds {
+    if cells(second) is some(row) { log.add("{start + Duration.from_seconds(second)},{row}\n") }
+  }
+
+  write_file("logs/{day.zero_pad(2)}.csv", log)
+}
+
+// A working probe's reading, which is a degree to each side of its mean in turn.
+fn near(mean: Int, second: Int) -> Int { mean + 1 - 2 * (second % 2) }
+
+fn write_head(day: Int, mean: Int) {
+  write_rows(day, 192, "cht3", second => "2400,23,20,5000,130,{near(mean, second)}")
+}
+
+fn run_with_rpm_limit(options: Str = "") -> CommandResult {
+  write_file("speed.csv", "channel,limit\nrpm,2700\n")
+  run_command("--limits speed.csv {options}logs")
+}
+
+test "a stuck probe that's empty for a block is suspect, and clears no drift" with scenarios {
+  with_tool(() => {
+    for day in 1..=8 {
+      write_head(day, if day <= 5 { 183 } else { 203 })
+    }
+
+    for day in 9..=11 {
+      write_rows(day, 512, "cht3", second => match second {
+        0..=95 => "2400,14,20,5000,130,183"
+        256..=287 => "2400,23,20,5000,130,"
+        else => "2400,23,20,5000,130,183"
+      })
+    }
+
+    expect run_with_rpm_limit() == CommandResult {
+      exit_code: 1,
+      stdout: """
+        11 flights, 0 with no steady cruise
+        0:51:12 logged, 0:28:48 in steady cruise, 0.0 of fuel metered
+        1 of 1 probes have enough similar flights to show a drift
+
+        Drifting cylinders
+          cylinder  probe  departure  as of       other probe
+          3         cht3       +20.0  2026-03-08  -
+
+        Suspect probes
+          probe  flights           latest                symptom
+          cht3   3 of the last 10  2026-03-11T00:00:00Z  stays fixed when the power changes
+
+        Limit violations: none
+
+        Time over limits
+          channel  limit  seconds over  seconds unread
+          rpm       2700             0               0
+
+        Trends
+          probe  state     departure  compared  as of       baseline from  replaced
+          cht3   drifting      +20.0   5 of 11  2026-03-08  2026-03-01     -
+
+        """,
+    }
+  })
+}
+
+// Three whole blocks are at low power. cht2 is empty in one of them, and cht3 moves in it. cht4
+// only moves in the incomplete block before a jump.
+test "a stuck probe is followed past a lost row on each side of the cruise" with scenarios {
+  with_tool(() => {
+    write_rows(1, 296, "cht1,cht2,cht3,cht4", second => match second {
+      70 | 263 => none
+      40 => "2400,14,20,5000,130,183,,184,183"
+      32..=63 => "2400,14,20,5000,130,183,,183,183"
+      66 => "2400,14,20,5000,130,183,183,183,184"
+      71..=262 => "2400,23,20,5000,130,183,183,183,183"
+      else => "2400,14,20,5000,130,183,183,183,183"
+    })
+
+    expect run_with_rpm_limit() == CommandResult {
+      exit_code: 2,
+      stdout: """
+        1 flight, 0 with no steady cruise
+        0:04:54 logged, 0:01:36 in steady cruise, 0.0 of fuel metered
+        0 of 4 probes have enough similar flights to show a drift
+
+        Drifting cylinders: none
+
+        Suspect probes
+          probe  flights          latest                symptom
+          cht1   1 of the last 1  2026-03-01T00:00:00Z  stays fixed when the power changes
+          cht4   1 of the last 1  2026-03-01T00:00:00Z  stays fixed when the power changes
+
+        Limit violations: none
+
+        Time over limits
+          channel  limit  seconds over  seconds unread
+          rpm       2700             0               0
+
+        Trends
+          probe  state     departure  compared  as of  baseline from  replaced
+          cht1   suspect           -    0 of 1  -      -              -
+          cht2   learning          -    0 of 1  -      -              -
+          cht3   learning          -    0 of 1  -      -              -
+          cht4   suspect           -    0 of 1  -      -              -
+
+        Problems with the logs
+          logs/01.csv: gaps between its rows leave 2s unchecked
+
+        """,
+    }
+  })
+}
