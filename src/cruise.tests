@@ -89,6 +89,26 @@ test "a probe is stuck if it holds its reading through the climb or the descent"
   expect faults_in(log) == ["cht2 stuck"]
 }
 
+// The hop has 15 blocks at another power, which is more than four short spells can spoil.
+test "missing readings and lost rows never hide a stuck probe" (seed: u64) {
+  var rng = random.new(seed)
+  spells = List.filled_by(4, _ => (rng.below(1000), [1, 2, 32, 64][rng.below(4)]))
+  is_in = List.filled_by(2, kind => List.filled_by(sample_logs.hop_seconds, second => {
+    spells[2 * kind..2 * kind + 2].any(((from, size)) => from <= second < from + size)
+  }))
+
+  (is_empty, is_lost) = (is_in[0], is_in[1])
+  whole = hop_with("cht2", (second, _) => if is_empty[second] { none } else { 195 })
+  var log = ""
+  for at, line in whole.lines() {
+    if at == 0 or not is_lost[at - 1] { log.add("{line}\n") }
+  }
+
+  for found in cruises_in(log) {
+    expect found.figures.get(1).fault is some(:stuck | :dropouts)
+  }
+}
+
 test "a rare dropout or a small spike is tolerated" {
   expect faults_in(hop_with("cht1", (second, usual) => if second % 11 == 0 { none } else { usual }))
     == []

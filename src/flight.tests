@@ -50,6 +50,41 @@ test "a hop has the cruises, faults and violations that the plain code finds" (s
   for next in [seed, seed ^ 1] { expect_plain_answers(edit summarizer, any_hop(next)) }
 }
 
+// Legs at about 3 inHg from one another, with the odd jump in time between them. In each, a probe
+// holds a value, flickers, or misses some or all of its readings.
+fn any_patchy_log(seed: u64) -> Text {
+  var rng = random.new(seed), clock = 0
+  var log = "time,rpm,map,oat,altitude,airspeed,cht1,cht2,cht3,fuel_flow\n"
+  for _ in 0..1 + rng.below(10) {
+    clock += [0, 0, 0, 1, 500, -40][rng.below(6)]
+    seconds = 32 * [0, 1, 1, 2, 3, 6, 6, 14][rng.below(8)] + [0, 0, 0, 1, 31][rng.below(5)]
+    map = ["23", "23", "23.4", "20", "20.01", "26", "25.99", "14", ""][rng.below(9)]
+    values = List.filled_by(4, _ => if rng.below(12) == 0 { 184 } else { 183 })
+    spells = List.filled_by(4, _ => {
+      (from, size) = (32 * rng.below(seconds / 32 + 1), [1, 16, 32][rng.below(3)])
+      [(0, 0), (0, 0), (0, seconds), (from, from + size), (from - size, from)][rng.below(5)]
+    })
+
+    odd_cells: List<Text> = List.filled_by(4, _ => if rng.below(6) == 0 { "183.01" } else { "" })
+    for second in 0..seconds {
+      log.add("{Moment.from_seconds(clock)},2400,{map},20,5000,130")
+      for at, (from, end) in spells {
+        log.add(if from <= second < end { ",{odd_cells[at]}" } else { ",{values[at]}" })
+      }
+
+      log.add("\n")
+      clock += 1
+    }
+  }
+
+  log
+}
+
+test "a patchy log has the cruises and faults that the plain code finds" (seed: u64) {
+  var summarizer = Summarizer([])
+  for next in [seed, seed ^ 1] { expect_plain_answers(edit summarizer, any_patchy_log(next)) }
+}
+
 test "a log is the same wherever its chunks are cut" {
   text = hop(0, (_, _, usual) => usual).lines()[..5].join("\n") + each("", "\n", "\n1970")
   var whole = Summarizer([])

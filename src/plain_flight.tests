@@ -86,7 +86,7 @@ pub fn find_cruises(log: Log) -> List<Cruise> {
       steady.level(gauge_blocks, fuel_flow.map(flow => flow[at]))
     })
 
-    for span in steady.cruise_spans(levels) { cruises.push(measured.cruise(stretch, span)) }
+    for span in steady.cruise_spans(levels) { cruises.push(measured.cruise(log, stretch, span)) }
   }
 
   cruises
@@ -104,17 +104,22 @@ fn Measured.mean(self, gauge: Gauge, span: Span) -> Reading {
   i32(total.mean() else panic("a steady gauge has readings"))
 }
 
-fn Measured.cruise(self, stretch: Stretch, span: Span) -> Cruise {
+fn Measured.cruise(self, log: Log, stretch: Stretch, span: Span) -> Cruise {
+  (first, end) =
+    (stretch.first + span.first * block_seconds, stretch.first + span.end * block_seconds)
   probes = @columns.keys().filter_map(name => Probe.read(name)).sorted_by(Probe.order)
   results = probes.map(sensor => {
     all_blocks = @columns.get("{sensor}") else panic("a probe is named as its column is")
-    total = blocks.total(all_blocks[span.first..span.end])
-    (total, faults.diagnose(sensor.kind, all_blocks, @gauge(:map), span))
+    in_cruise = all_blocks[span.first..span.end]
+    whole = Span { first: 0, end: in_cruise.size }
+    fault = faults.diagnose(sensor.kind, in_cruise, @gauge(:map)[span.first..span.end], whole)
+    stuck: faults.Fault? = if is_stuck(log, "{sensor}", first, end) { :stuck } else { none }
+    (blocks.total(in_cruise), fault else stuck)
   })
 
   seconds = (span.end - span.first) * block_seconds
   Cruise {
-    start: stretch.time_of(stretch.first + span.first * block_seconds),
+    start: stretch.time_of(first),
     seconds,
     conditions: Conditions {
       rpm: @mean(:rpm, span),
@@ -123,4 +128,35 @@ fn Measured.cruise(self, stretch: Stretch, span: Span) -> Cruise {
     },
     figures: Figures(Frozen.of(probes), seconds, results),
   }
+}
+
+// A column's readings in the rows from `first` up to `end`.
+fn readings_in(log: Log, name: Str, first: Int, end: Int) -> List<Sample> {
+  column = log.columns.first_where(column => column.name == name) else panic("the log has it")
+  column.samples[first..end].filter(sample => sample != missing)
+}
+
+// The cruise is the rows from `first` up to `end`. A block is known here by its first row.
+fn is_stuck(log: Log, name: Str, first: Int, end: Int) -> Bool {
+  [value] = Set.of(readings_in(log, name, first, end)).keys() else return false
+  var whole_blocks = List<Int>()
+  for stretch in log.outline.stretches {
+    for at in 0..(stretch.end - stretch.first) / 32 { whole_blocks.push(stretch.first + 32 * at) }
+  }
+
+  cruise_map = measure(readings_in(log, "map", first, first + 32)).mean() else panic("it's steady")
+  earlier = whole_blocks.filter(row => row < first).reversed()
+  later = whole_blocks.filter(row => row >= end)
+  var away = 0
+  for outward in [earlier, later] {
+    for row in outward {
+      readings = readings_in(log, name, row, row + 32)
+      if readings.is_empty() { continue }
+      if readings.any(sample => sample != value) { break }
+      map = measure(readings_in(log, "map", row, row + 32)).mean() else continue
+      if (map - cruise_map).abs() >= 300 { away += 1 }
+    }
+  }
+
+  away >= 3
 }
