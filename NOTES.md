@@ -17,6 +17,7 @@
 11. `--balance` only adds tables. It changes no other line of the report, and never lowers the exit code.
 12. A single airspeed reading of 40 knots or more, anywhere in a log, makes it a flight.
 13. Adding or removing a ground run changes no trend and no balance.
+14. Missing readings and lost rows never hide a stuck probe, so long as its cruise remains, and three blocks in which it holds that value 3 inHg or more away.
 
 ## Other rules
 - A reading that equals its limit isn't over it. A suspect probe's violations are still reported.
@@ -29,6 +30,7 @@
 - If the disk fails partway through a log, that's reported, and the whole lines that were read still count. A log that changed while it was read is read again. If that fails, it's reported, and the first reading counts.
 - A log that lacks a gauge has no cruise, and is still checked against the limits. A limit with no readings in a log is reported as a problem.
 - A cruise gives a probe the first symptom in README.md's list that applies. A percentage of a block's fuel flow is rounded down to a hundredth.
+- A stuck probe's 3 inHg are measured from the mean of its cruise's first counted block. A block with no manifold pressure doesn't count, and nor does a log's incomplete last block.
 - A steady block needs 24 of its 32 readings from each gauge.
 - A ground run is told from a flight by the readings that count. So 39.991 knots is rounded up and makes a flight, and an airspeed in a row that's left out doesn't.
 - Flights are ordered by their times and not their names. A flight isn't dated by rows that come after its longest unbroken stretch in time, or more than a day before it.

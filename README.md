@@ -78,7 +78,7 @@ A departure can't include drift from before such conditions were first flown. Th
 - It missed over a tenth of a cruise.
 - Its standard deviation was over 5 °C (head), 20 °C (exhaust) or 10% (fuel flow) in over a tenth of a cruise's blocks, or over 15 °C, 60 °C or 30% in any one of them.
 - A cruise block's mean was outside 60 to 350 °C (head) or 300 to 1050 °C (exhaust), or showed no fuel flow. A dead cylinder can read that way too.
-- It held one value through a cruise, and through three adjoining blocks at a manifold pressure 3 inHg or more away.
+- All of its readings in a cruise were one value, and it held that value through three of the log's blocks at a manifold pressure 3 inHg or more away. Those are looked for outward from the cruise, each way, until a block has another value. Jumps in time, the incomplete block before a jump, and blocks where the probe has no reading neither count nor end the search.
 
 Once a cruise since a probe's latest replacement has had its column, a later flight whose cruise lacks the column counts as if it were empty, so the probe "drops out". Flights before the column first appears are left out. To clear a probe that was taken off for good, record it as replaced.
 

@@ -1,8 +1,9 @@
 // Finds a log's steady cruises, and totals each probe over them.
 import ./blocks { Band, Block, Survey, Total, block_seconds, lanes }
-import ./faults { Fault }
+import ./faults { Fault, Signs }
 import ./figures { Figures }
 import ./flight_log { Rows }
+import ./holds
 import ./probe { Kind, Probe }
 import ./reading { Reading }
 import ./steady { Gauge, Level, Span }
@@ -18,16 +19,18 @@ pub fn uses_column(name: Str) -> Bool {
   Gauge.from_name(name) is not none or Probe.read(name) is not none
 }
 
-// Keeps the measures of a stretch's blocks, and looks for cruises in them when it ends.
+// Keeps the measures of a log's whole blocks, and looks for cruises in them when it ends. A jump in
+// time is kept as a block with no readings, so it's in no cruise, and a stuck probe is followed
+// past it.
 pub type Finder {
   gauges: [Size; 5]?,           // Each gauge's column, unless the log lacks one.
   probes: Frozen<List<Probe>>,  // In order, whatever the order of the columns.
   probe_columns: List<Size>,
   fuel_flow: Size?,
   bands_per_block: Size,
-  start: Moment = Moment.epoch(),
   bands: List<Band> = [],
-  cruises: List<Cruise> = [],
+  starts: List<Moment> = [],  // Of each block.
+  has_jumped: Bool = false,   // Since the latest block.
 }
 
 pub fn Finder.new(columns: [Text]) -> Finder {
@@ -74,51 +77,49 @@ fn gauge_columns(columns: [Text]) -> [Size; 5]? {
 
 pub fn Finder.begin_log(edit self) {
   @bands.clear()
-  @cruises.clear()
+  @starts.clear()
 }
 
 pub fn Finder.add(edit self, rows: Rows, bands: [Band]) {
-  claim (old self).has_found(@cruises)
-
-  claim @start == if rows.begins_stretch { rows.start } else { old @start }
-
-  // It keeps only whole blocks, and none from before a jump in time.
-  claim if @gauges is not none {
-    @bands
-      == (if rows.begins_stretch { [] } else { old @bands })
-        + (if rows.size == 32 { bands } else { [] })
+  // It keeps only whole blocks, with an empty one wherever the time has jumped between them.
+  spec is_after_jump = rows.begins_stretch or old @has_jumped
+  claim if rows.size != 32 or @gauges is none {
+    @bands == old @bands and @starts == old @starts and @has_jumped == is_after_jump
+  } else if is_after_jump {
+    @bands == old @bands + bands.map(_ => Band {}) + bands
+      and @starts == old @starts + [rows.start, rows.start]
+      and not @has_jumped
+  } else {
+    @bands == old @bands + bands and @starts == old @starts + [rows.start] and not @has_jumped
   }
 
-  if rows.begins_stretch {
-    @end_stretch()
-    @start = rows.start
+  if rows.begins_stretch { @has_jumped = true }
+  if rows.size != block_seconds or @gauges is none { return }
+  if @has_jumped {
+    @bands.grow_by(bands.size, Band {})
+    @starts.push(rows.start)
+    @has_jumped = false
   }
 
-  if rows.size == block_seconds and @gauges is not none { @bands.extend(bands) }
+  @bands.extend(bands)
+  @starts.push(rows.start)
 }
 
-pub fn Finder.end_log(edit self) -> List<Cruise> {
-  claim (old self).has_found(result)
+pub fn Finder.cruises(self) -> List<Cruise> {
+  claim every found in result { @gauges is some(gauges) and @is_steady_cruise(gauges, found) }
 
-  @end_stretch()
-  @cruises
+  gauges = @gauges else return []
+  levels = List.filled_by(@block_count(), at => @level(gauges, at))
+  spans = steady.cruise_spans(levels)
+  stuck = @probe_columns.map(column => @stuck_among(spans, column, gauges[Int(Gauge.map)]))
+  spans.map(span => @cruise(gauges, span, stuck.map(among => Signs { is_stuck: among.has(span) })))
 }
 
-fn Finder.end_stretch(edit self) {
-  claim (old self).has_found(@cruises)
-  claim @gauges is none or @bands == []
-
-  if @bands.is_empty() { return }
-  gauges = @gauges else return
-  @cruises.append(@stretch_cruises(gauges))
-  @bands.clear()
-}
-
-// Whether these are the cruises that it had, and then only steady ones from its present stretch.
-pub spec fn Finder.has_found(self, cruises: [Cruise]) -> Bool {
-  @cruises.is_prefix_of(cruises) and every found in cruises[@cruises.size..] {
-    @gauges is some(gauges) and @is_steady_cruise(gauges, found)
-  }
+fn Finder.stuck_among(self, spans: [Span], column: Size, map: Size) -> Set<Span> {
+  // Most probes vary as soon as a cruise starts, and need no search.
+  if not spans.any(span => @block(span.first, column).is_within(0)) { return Set() }
+  whole_log = Span { first: 0, end: @block_count() }
+  holds.stuck_among(spans, @blocks(whole_log, column), @blocks(whole_log, map))
 }
 
 spec fn Finder.is_steady_cruise(self, gauges: [Size; 5], found: Cruise) -> Bool {
@@ -128,13 +129,6 @@ spec fn Finder.is_steady_cruise(self, gauges: [Size; 5], found: Cruise) -> Bool 
         and @is_cruise_over(gauges, span, found)
     }
   }
-}
-
-fn Finder.stretch_cruises(self, gauges: [Size; 5]) -> List<Cruise> {
-  claim every found in result { @is_steady_cruise(gauges, found) }
-
-  levels = List.filled_by(@block_count(), at => @level(gauges, at))
-  steady.cruise_spans(levels).map(span => @cruise(gauges, span))
 }
 
 spec fn Finder.are_levels(self, gauges: [Size; 5], levels: [Level?]) -> Bool {
@@ -173,10 +167,10 @@ inline fn Finder.block(self, at: Size, column: Size) -> Block {
   @bands[at * @bands_per_block + column / lanes].block(column % lanes)
 }
 
-fn Finder.blocks(self, column: Size) -> List<Block> {
-  claim result == blocks.blocks_of(@bands, @bands_per_block, column, 0, @block_count())
+fn Finder.blocks(self, span: Span, column: Size) -> List<Block> {
+  claim result == @blocks_in(span, column)
 
-  List.filled_by(@block_count(), at => @block(at, column))
+  List.filled_by(span.end - span.first, at => @block(span.first + at, column))
 }
 
 spec fn Finder.blocks_in(self, span: Span, column: Size) -> [Block] {
@@ -185,7 +179,7 @@ spec fn Finder.blocks_in(self, span: Span, column: Size) -> [Block] {
 
 // Whether its time, its conditions and its probes' means come from the span's blocks alone.
 spec fn Finder.is_cruise_over(self, gauges: [Size; 5], span: Span, found: Cruise) -> Bool {
-  found.start == @start + Duration.from_seconds(32 * span.first)
+  @starts.get(span.first) == found.start
     and found.seconds == 32 * (span.end - span.first)
     and is_mean_of(found.conditions.rpm, @blocks_in(span, gauges[0]))
     and is_mean_of(found.conditions.map, @blocks_in(span, gauges[1]))
@@ -203,52 +197,60 @@ spec fn is_mean_of(mean: Int, in_cruise: [Block]) -> Bool {
   blocks.is_mean(mean, in_cruise.sum(block => block.count), in_cruise.sum(block => block.sum))
 }
 
-fn Finder.cruise(self, gauges: [Size; 5], span: Span) -> Cruise {
+// `signs` has one for each probe.
+fn Finder.cruise(self, gauges: [Size; 5], span: Span, signs: [Signs]) -> Cruise {
   claim @is_cruise_over(gauges, span, result)
 
   // Each probe has the fault that a full diagnosis finds, though most only get the quick test.
   claim every at, sensor in @probes.value {
     column = @probe_columns[at]
     if every block in @blocks_in(span, column) { block.is_possible() } {
-      result.figures.get(at).fault
-        == faults.diagnose(sensor.kind, @blocks(column), @blocks(gauges[1]), span)
+      result.figures.get(at).fault == faults.diagnose(sensor.kind, @blocks(span, column), signs[at])
     }
   }
 
   surveys = blocks.survey(@bands, @bands_per_block, span.first, span.end)
-  map = gauges[Int(Gauge.map)]
   seconds = (span.end - span.first) * block_seconds
   results: List<(Total, Fault?)> = List.filled_by(@probes.size, at => {
     column = @probe_columns[at]
-    (surveys[column].total, @fault(@probes.value[at].kind, column, map, span, surveys[column]))
+    survey = surveys[column]
+    (survey.total, @fault(@probes.value[at].kind, column, span, survey, signs[at]))
   })
 
   Cruise {
-    start: @start + Duration.from_seconds(span.first * block_seconds),
+    start: @starts[span.first],
     seconds,
     conditions: Conditions {
       rpm: gauge_mean(surveys[gauges[Int(Gauge.rpm)]]),
-      map: gauge_mean(surveys[map]),
+      map: gauge_mean(surveys[gauges[Int(Gauge.map)]]),
       oat: gauge_mean(surveys[gauges[Int(Gauge.oat)]]),
     },
     figures: Figures(@probes, seconds, results),
   }
 }
 
-fn Finder.fault(self, kind: Kind, column: Size, map: Size, span: Span, survey: Survey) -> Fault? {
+fn Finder.fault(
+  self,
+  kind: Kind,
+  column: Size,
+  span: Span,
+  survey: Survey,
+  signs: Signs,
+) -> Fault? {
   require span.first < span.end <= @block_count()
   proved require survey.describes(@blocks_in(span, column))
   spec are_possible = every block in @blocks_in(span, column) { block.is_possible() }
   claim if are_possible {
-    result == faults.diagnose(kind, @blocks(column), @blocks(map), span)
+    result == faults.diagnose(kind, @blocks(span, column), signs)
   }
 
   proof if are_possible {
-    faults.sound_has_no_fault(kind, survey, @blocks(column), @blocks(map), span)
+    faults.sound_has_no_fault(kind, survey, @blocks(span, column), signs)
   }
 
-  if faults.is_clearly_sound(kind, survey, (span.end - span.first) * block_seconds) { return none }
-  faults.diagnose(kind, @blocks(column), @blocks(map), span)
+  seconds = (span.end - span.first) * block_seconds
+  if faults.is_clearly_sound(kind, survey, seconds, signs) { return none }
+  faults.diagnose(kind, @blocks(span, column), signs)
 }
 
 fn gauge_mean(survey: Survey) -> Reading {

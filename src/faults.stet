@@ -4,7 +4,6 @@ part proofs/faults
 import ./blocks { Block, Survey, block_seconds }
 import ./probe { Kind }
 import ./reading { Reading, scale }
-import ./steady { Span }
 
 pub table Fault | description: Str {
   dropouts      | "drops out"
@@ -16,18 +15,16 @@ pub table Fault | description: Str {
 // A probe is faulty if more than this much of a cruise is missing, or is erratic.
 const tolerated_percent = 10
 
-// Any working probe moves once the manifold pressure has been this far from cruise for this long.
-const power_change = 3 * scale
-const power_change_blocks = 3
+// What the rest of the log shows about a probe in one cruise.
+pub data Signs { is_stuck: Bool = false }
 
-// Judges a probe over one cruise. `sensor` and `map` are the blocks of the whole stretch around it.
-pub fn diagnose(kind: Kind, sensor: [Block], map: [Block], span: Span) -> Fault? {
+// Judges a probe over one cruise.
+pub fn diagnose(kind: Kind, in_cruise: [Block], signs: Signs) -> Fault? {
   // One wild block is enough, however long the cruise. Only dropouts are named before it.
-  claim if any block in sensor[span.first..span.end] { is_wild(kind, block) } {
+  claim if any block in in_cruise { is_wild(kind, block) } {
     result == :dropouts or result == :erratic
   }
 
-  in_cruise = sensor[span.first..span.end]
   seconds = in_cruise.size * block_seconds
   if is_too_many(seconds - blocks.total(in_cruise).count, seconds) { return :dropouts }
   if is_too_many(in_cruise.count(block => is_erratic(kind, block)), in_cruise.size) {
@@ -39,7 +36,7 @@ pub fn diagnose(kind: Kind, sensor: [Block], map: [Block], span: Span) -> Fault?
     return :implausible
   }
 
-  if is_stuck(sensor, map, span) { :stuck } else { none }
+  if signs.is_stuck { :stuck } else { none }
 }
 
 spec fn is_wild(kind: Kind, block: Block) -> Bool {
@@ -58,7 +55,8 @@ spec fn wild_deviation(kind: Kind, mean: Int) -> Int {
 }
 
 // A quick test that nearly every probe passes. If it's true, `diagnose` would find no fault.
-pub fn is_clearly_sound(kind: Kind, cruise: Survey, seconds: Int) -> Bool {
+pub fn is_clearly_sound(kind: Kind, cruise: Survey, seconds: Int, signs: Signs) -> Bool {
+  if signs.is_stuck { return false }
   if cruise.least_count == 0 or is_too_many(seconds - cruise.total.count, seconds) { return false }
 
   // Plausible means are positive, and every block's is then between these two.
@@ -66,7 +64,7 @@ pub fn is_clearly_sound(kind: Kind, cruise: Survey, seconds: Int) -> Bool {
   high = cruise.greatest_sum / cruise.least_count + 1
   is_plausible(kind, low)
     and is_plausible(kind, high)
-    and 0 < cruise.greatest_spread <= (cruise.least_count * scatter(kind, low)).pow(2)
+    and cruise.greatest_spread <= (cruise.least_count * scatter(kind, low)).pow(2)
 }
 
 fn is_too_many(part: Int, whole: Int) -> Bool { part * 100 > whole * tolerated_percent }
@@ -105,21 +103,3 @@ fn is_plausible(kind: Kind, mean: Int) -> Bool {
     :fuel_flow => mean > 0
   }
 }
-
-// A good probe can show one whole degree for all of a short cruise, so that alone isn't enough.
-fn is_stuck(sensor: [Block], map: [Block], span: Span) -> Bool {
-  value = sensor[span.first].mean()
-  if sensor[span.first..span.end].any(block => moves_from(block, value)) { return false }
-
-  var first = span.first, end = span.end
-  while first > 0 and not moves_from(sensor[first - 1], value) { first -= 1 }
-  while end < sensor.size and not moves_from(sensor[end], value) { end += 1 }
-
-  cruise_map = map[span.first].mean() else panic("a steady gauge has readings")
-  changed = map[first..end].count(
-    block => block.mean() is some(mean) and (mean - cruise_map).abs() >= power_change
-  )
-  changed >= power_change_blocks
-}
-
-fn moves_from(block: Block, value: Int?) -> Bool { block.mean() != value or not block.is_within(0) }

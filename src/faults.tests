@@ -1,14 +1,12 @@
+import ./holds
+import ./steady { Span }
+
 // Half of its readings are `swing` above the mean, and half are that far below.
 fn block_at(mean: Int, swing: Int = 1, count: Int = 32) -> Block {
   Block { count, sum: count * mean, squares: count * (mean * mean + swing * swing) }
 }
 
-fn fault_in(kind: Kind, cruise: [Block]) -> Fault? {
-  diagnose(kind, cruise, List.filled(cruise.size, block_at(2300)), Span {
-    first: 0,
-    end: cruise.size,
-  })
-}
+fn fault_in(kind: Kind, cruise: [Block]) -> Fault? { diagnose(kind, cruise, Signs {}) }
 
 test "a probe may miss a tenth of a cruise, and no more" {
   others = List.filled(4, block_at(20_000))
@@ -53,6 +51,8 @@ test "a mean is plausible up to each bound, and no further" {
 test "a fixed reading is only stuck after three blocks that are 3 inHg away" {
   (count, change) = (each(2, 3), each(299, 300, -299, -300))
   map = List.filled(3, block_at(2300)) + List.filled(count, block_at(2300 + change))
-  fault = diagnose(:cht, List.filled(map.size, block_at(20_000, 0)), map, Span { first: 0, end: 3 })
+  sensor = List.filled(map.size, block_at(20_000, 0))
+  stuck = holds.stuck_among([Span { first: 0, end: 3 }], sensor, map)
+  fault = diagnose(:cht, sensor[..3], Signs { is_stuck: not stuck.is_empty() })
   expect if count == 3 and change.abs() == 300 { fault == :stuck } else { fault is none }
 }

@@ -295,7 +295,7 @@ fn Analysis.end_log(edit self, name: Str, log: Outline) -> Summary {
     seconds: log.rows,
     fuel_flow_sum: @fuel_flow_sum,
     findings: @checker.end_log(@unread),
-    cruises: @finder.end_log(),
+    cruises: @finder.cruises(),
     is_ground_run: missing < @top_airspeed < flying_airspeed,
   }
 

@@ -2,7 +2,7 @@
 // with this, so keep the two apart.
 import ./blocks { Block, block_seconds }
 import ./cruise { Conditions, Cruise }
-import ./faults
+import ./faults { Signs }
 import ./figures { Figures }
 import ./findings { Check, Tally, Violation }
 import ./flight_log { Stretch }
@@ -111,10 +111,8 @@ fn Measured.cruise(self, log: Log, stretch: Stretch, span: Span) -> Cruise {
   results = probes.map(sensor => {
     all_blocks = @columns.get("{sensor}") else panic("a probe is named as its column is")
     in_cruise = all_blocks[span.first..span.end]
-    whole = Span { first: 0, end: in_cruise.size }
-    fault = faults.diagnose(sensor.kind, in_cruise, @gauge(:map)[span.first..span.end], whole)
-    stuck: faults.Fault? = if is_stuck(log, "{sensor}", first, end) { :stuck } else { none }
-    (blocks.total(in_cruise), fault else stuck)
+    signs = Signs { is_stuck: is_stuck(log, "{sensor}", first, end) }
+    (blocks.total(in_cruise), faults.diagnose(sensor.kind, in_cruise, signs))
   })
 
   seconds = (span.end - span.first) * block_seconds

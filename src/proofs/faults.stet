@@ -2,24 +2,15 @@
 part of faults
 
 // The quick test never hides a suspect probe.
-pub proof fn sound_has_no_fault(
-  kind: Kind,
-  cruise: Survey,
-  sensor: [Block],
-  map: [Block],
-  span: Span,
-) {
-  require span.first < span.end <= sensor.size
-
-  spec in_cruise = sensor[span.first..span.end]
-
+pub proof fn sound_has_no_fault(kind: Kind, cruise: Survey, in_cruise: [Block], signs: Signs) {
+  require in_cruise.size > 0
   require cruise.describes(in_cruise), every block in in_cruise { block.is_possible() }
 
-  claim if is_clearly_sound(kind, cruise, in_cruise.size * block_seconds) {
-    diagnose(kind, sensor, map, span) is none
+  claim if is_clearly_sound(kind, cruise, in_cruise.size * block_seconds, signs) {
+    diagnose(kind, in_cruise, signs) is none
   }
 
-  if is_clearly_sound(kind, cruise, in_cruise.size * block_seconds) {
+  if is_clearly_sound(kind, cruise, in_cruise.size * block_seconds, signs) {
     (low, high) = (cruise.least_sum / 32, cruise.greatest_sum / cruise.least_count + 1)
     prove cruise.greatest_spread
       <= (cruise.least_count * scatter(kind, low)) * (cruise.least_count * scatter(kind, low))
@@ -39,9 +30,6 @@ pub proof fn sound_has_no_fault(
     }
 
     prove in_cruise.count(block => is_erratic(kind, block)) == 0
-
-    // Some block's readings vary, so the probe can't be stuck.
-    prove any block in in_cruise { not block.is_within(0) }
   }
 }
 
@@ -60,20 +48,16 @@ proof fn square_grows(a: Int, b: Int, c: Int, d: Int) {
 // A probe that reads 0 for 15 seconds on end has a fault, whatever else the cruise's samples are.
 pub proof fn zeros_are_a_fault(
   kind: Kind,
-  sensor: [Block],
-  map: [Block],
-  span: Span,
+  in_cruise: [Block],
+  signs: Signs,
   samples: [i32],
   from: Size,
 ) {
-  require span.first < span.end <= sensor.size, samples.size == 32 * (span.end - span.first)
-
-  spec in_cruise = sensor[span.first..span.end]
-
+  require samples.size == 32 * in_cruise.size
   require every at, block in in_cruise { block.measures(samples[32 * at..32 * at + 32]) }
   require from + 15 <= samples.size, every second in from..from + 15 { samples[second] == 0 }
 
-  claim if diagnose(kind, sensor, map, span) returns fault { fault is not none }
+  claim if diagnose(kind, in_cruise, signs) returns fault { fault is not none }
 
   // The block that has the middle one of those seconds has at least eight of them.
   middle = (from + 7) / 32
