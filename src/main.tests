@@ -1428,3 +1428,78 @@ test "a stuck probe is followed past a lost row on each side of the cruise" with
     }
   })
 }
+
+// A flight with no cruise, since `oat` is only logged every other second. Its head is hot.
+fn write_thin_flight(day: Int) {
+  write_rows(day, 192, "cht3", second => {
+    "2400,23,{if second % 2 == 0 { "20" } else { "" }},5000,130,{near(203, second)}"
+  })
+}
+
+// The report on six flights with a cruise, the last on `as_of`, and ten with none.
+fn steady_report(as_of: Str) -> Text {
+  """
+    16 flights, 10 with no steady cruise, and 1 ground run
+    0:51:12 logged, 0:09:36 in steady cruise, 0.0 of fuel metered
+    1 of 1 probes have enough similar flights to show a drift
+
+    Drifting cylinders: none
+
+    Suspect probes: none
+
+    Limit violations: none
+
+    Time over limits
+      channel  limit  seconds over  seconds unread
+      rpm       2700             0               0
+
+    Trends
+      probe  state   departure  compared  as of       baseline from  replaced
+      cht3   steady       +0.0    3 of 6  {as_of}  2026-03-01     -
+
+    """
+}
+
+test "ten last flights with no cruise are a problem, though a ground run is among them"
+    with scenarios {
+  with_tool(() => {
+    for day in 1..=6 { write_head(day, 183) }
+    for day in [7, 8, 9, 10, 11, 13, 14, 15, 16, 17] { write_thin_flight(day) }
+    write_rows(12, 20, "cht3", second => if second == 10 { none } else { "900,23,20,5000,0,100" })
+    write_file("replaced.csv", "time,probe\n2026-03-02T00:00:00Z,egt9\n")
+    problems = """
+
+      Problems with the logs
+        logs/12.csv: gaps between its rows leave 1s unchecked
+        the last 10 flights have no steady cruise, so they're in no trend
+        egt9 is recorded as replaced, but no cruise has such a probe
+
+      """
+    expect run_with_rpm_limit("--replacements replaced.csv ")
+      == CommandResult { exit_code: 2, stdout: steady_report("2026-03-06") + problems }
+  })
+}
+
+test "nine last flights with no cruise aren't a problem, even with a ground run after them"
+    with scenarios {
+  with_tool(() => {
+    for day in 1..=16 {
+      if day <= 5 or day == 7 { write_head(day, 183) } else { write_thin_flight(day) }
+    }
+
+    write_rows(17, 20, "cht3", _ => "900,23,20,5000,0,100")
+    expect run_with_rpm_limit()
+      == CommandResult { exit_code: 0, stdout: steady_report("2026-03-07") }
+  })
+}
+
+test "flights with no cruise are enough to make it exit with 2" with scenarios {
+  with_tool(() => {
+    for day in 1..=6 { write_head(day, 183) }
+    for day in 7..=21 { write_thin_flight(day) }
+    result = run_with_rpm_limit()
+    expect result.exit_code == 2
+      and result.stdout.cut_text("Problems with the logs\n").1
+        == "  the last 15 flights have no steady cruise, so they're in no trend\n"
+  })
+}
