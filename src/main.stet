@@ -76,6 +76,10 @@ fn print(written: Report) {
 }
 
 fn run(options: Options) -> u8 {
+  claim if succeeds and result == 0 {
+    any Report.new returned made { not made.has_problems }
+  }
+
   all_limits = read_limits(options.limits)
   record = read_replacements(options.replacements)
   search = log_files.find(options.logs)

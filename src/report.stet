@@ -56,6 +56,9 @@ pub fn Report.new(
     }
   }
 
+  // There's no all-clear once the trends have stopped.
+  claim if has_stopped_cruising(result.book.entries) { result.has_problems }
+
   probes = book.probes()
   last_flight = book.last_start()
   credible = record.filter(entry => not entry.is_late(last_flight))
@@ -103,6 +106,13 @@ spec fn is_credible(replaced: Moment, entries: [Entry]) -> Bool {
   (every entry in entries { entry.flight.is_ground_run }) or any entry in entries {
     not entry.flight.is_ground_run and replaced - entry.flight.start <= 2160h
   }
+}
+
+// Whether the last ten flights have no cruise. The figure is kept apart from the code's.
+spec fn has_stopped_cruising(entries: [Entry]) -> Bool {
+  flights = entries.filter(entry => not entry.flight.is_ground_run)
+  flights.size >= 10
+    and every at in flights.size - 10..flights.size { flights[at].flight.cruises.is_empty() }
 }
 
 fn follow_all(

@@ -163,3 +163,31 @@ test "ground runs change no trend, balance or total, whenever they come" (seed: 
 
   expect flying_lines(mixed, season.record) == flying_lines(flights, season.record)
 }
+
+test "the last flights with no cruise are counted, and listed if there are ten or more" (
+  seed: u64,
+) {
+  var rng = random.new(seed), book = Logbook {}, since_cruise = 0
+  for number in 0..rng.below(40) {
+    start = sample_flights.day(number)
+    match rng.below(16) {
+      0 => {
+        book.entries.push(entry_of(start, [cruise_of(start, [])]))
+        since_cruise = 0
+      }
+      1..=4 => book.entries.push(ground_run(start, 60))
+      else => {
+        book.entries.push(entry_of(start, []))
+        since_cruise += 1
+      }
+    }
+  }
+
+  written = Report(book, [], false)
+  text = text_of(written)
+  problems = text.cut_text("Problems with the logs\n").1
+  expect written.has_problems == (since_cruise >= 10)
+  expect problems is none
+    or problems
+      == "  the last {since_cruise} flights have no steady cruise, so they're in no trend\n"
+}
