@@ -18,6 +18,7 @@
 12. A single airspeed reading of 40 knots or more, anywhere in a log, makes it a flight.
 13. Adding or removing a ground run changes no trend and no balance.
 14. Missing readings and lost rows never hide a stuck probe, so long as its cruise remains, and three blocks in which it holds that value 3 inHg or more away.
+15. The exit code is never 0 when the last ten flights have no steady cruise.
 
 ## Other rules
 - A reading that equals its limit isn't over it. A suspect probe's violations are still reported.
@@ -35,6 +36,7 @@
 - A ground run is told from a flight by the readings that count. So 39.991 knots is rounded up and makes a flight, and an airspeed in a row that's left out doesn't.
 - Flights are ordered by their times and not their names. A flight isn't dated by rows that come after its longest unbroken stretch in time, or more than a day before it.
 - A log that repeats another is left out. One that only overlaps another in time keeps its violations and totals, and is left out of the trends if its cruise overlaps the previous flight's. All of these are reported, for ground runs too. A flight and a ground run never repeat each other, however alike they are, and can only overlap.
+- A log whose cruise is left out for overlapping counts as a flight with no steady cruise, both in the first line and among the last ten.
 - In a trend, a flight's longest cruise that has a baseline gives its departure. Flights that start in the same second count as one in a baseline, and in a usual offset. Each still gets its own departure.
 - A probe's baseline learns nothing while it's drifting, so only flights in known conditions, or a replacement, can clear a drift. Nor does it learn a flight whose departure from five similar ones reaches the threshold for drift.
 - A cruise is before or after a replacement by its own rows' times, and not its flight's date.

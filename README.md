@@ -33,7 +33,7 @@ Nothing is saved between runs, so name all of one engine's logs each time, as fi
 |-|-|
 | 0 | Nothing was found |
 | 1 | There's a drift, a suspect probe, a violation or, with `--balance`, an uneven probe |
-| 2 | Some input is wrong or incomplete. If it's only some of the logs or folders, or a replacement that's too late or is for a probe that no cruise has, the report is still printed, and may have findings |
+| 2 | Some input is wrong or incomplete. If it's only some of the logs or folders, or a replacement that's too late or is for a probe that no cruise has, or the last ten flights have no steady cruise, the report is still printed, and may have findings |
 | 3 | The report couldn't be written |
 
 ## Inputs
@@ -69,6 +69,10 @@ A ground run adds nothing to the flights, the time logged or the fuel metered, h
 |-|-|-|-|-|-|
 | Standard deviation in a block | 25 | 0.3 | 1 | 50 | 5 |
 | A block's mean, from the first block's | 50 | 0.5 | 2 | 150 | 10 |
+
+If the last ten or more flights all have no steady cruise, as the first line counts them, the trends are out of date, and the exit code is 2. Ground runs neither count nor interrupt them. This is listed after the logs' own problems, and before any about replacements:
+
+    the last 15 flights have no steady cruise, so they're in no trend
 
 **Drift.** Cruises are similar within 50 rpm, 1 inHg and 4 °C outside. A probe's baseline for a cruise is its first five similar flights. Once there are three, a flight's departure is its distance from their median. A probe is drifting if three of its last five departures reach 10 °C for a head, 25 °C for an exhaust or 8% for fuel flow, on the same side. The report shows the median of those five.
 

@@ -101,6 +101,32 @@ pub fn Logbook.last_start(self) -> Moment? {
     .max()
 }
 
+// Counts the last flights that all have no cruise. Ground runs are passed over.
+pub fn Logbook.flights_since_cruise(self) -> Size {
+  claim is_count_since_cruise(result, flights_among(@entries))
+
+  var count: Size = 0
+  for at, entry in @entries {
+    invariant is_count_since_cruise(count, flights_among(@entries[..at]))
+
+    if entry.flight.is_ground_run { continue }
+    count = if entry.flight.cruises.is_empty() { count + 1 } else { 0 }
+  }
+
+  count
+}
+
+pub spec fn flights_among(entries: [Entry]) -> [Entry] {
+  entries.filter(entry => not entry.flight.is_ground_run)
+}
+
+spec fn is_count_since_cruise(count: Size, flights: [Entry]) -> Bool {
+  first = flights.size - count
+  first >= 0
+    and (first == 0 or not flights[first - 1].flight.cruises.is_empty())
+    and every at in first..flights.size { flights[at].flight.cruises.is_empty() }
+}
+
 // Returns each probe that any cruise has, in order. A flight's cruises all have the same ones.
 pub fn Logbook.probes(self) -> List<Probe> {
   var probes = Set<Probe>(), latest: [Probe] = []

@@ -20,6 +20,9 @@ const page_lines = 600
 // Fewer than this are followed in less time than it takes to start a thread.
 const min_flights_for_threads = 200
 
+// A few flights with no cruise are normal, but this many on end leave the trends out of date.
+const min_flights_without_cruise = 10
+
 // The report is its parts, in order. Each can be written by itself, on any core.
 pub type Report {
   pub readonly parts: List<Part>,
@@ -86,8 +89,10 @@ pub fn Report.new(
     }
   }
 
-  problems =
-    book.problems + mistyped_replacements(record, probes) + late_replacements(record, last_flight)
+  problems = book.problems
+    + stopped_trends(book)
+    + mistyped_replacements(record, probes)
+    + late_replacements(record, last_flight)
   parts.push(:text(notes("Problems with the logs", problems)))
   Report {
     parts,
@@ -110,7 +115,7 @@ spec fn is_credible(replaced: Moment, entries: [Entry]) -> Bool {
 
 // Whether the last ten flights have no cruise. The figure is kept apart from the code's.
 spec fn has_stopped_cruising(entries: [Entry]) -> Bool {
-  flights = entries.filter(entry => not entry.flight.is_ground_run)
+  flights = logbook.flights_among(entries)
   flights.size >= 10
     and every at in flights.size - 10..flights.size { flights[at].flight.cruises.is_empty() }
 }
@@ -159,6 +164,14 @@ pub fn Report.write(self, part: Part) -> List<u8> {
     :flights(number, first, end) =>
       @flight_tables[number].write(@book.entries, @trends, @balances, first, end)
   }
+}
+
+fn stopped_trends(book: Logbook) -> List<Text> {
+  claim result.is_empty() == not has_stopped_cruising(book.entries)
+
+  count = book.flights_since_cruise()
+  if count < min_flights_without_cruise { return [] }
+  ["the last {count} flights have no steady cruise, so they're in no trend"]
 }
 
 // With no cruise at all, there's no telling which probes the engine has.
