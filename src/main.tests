@@ -1503,3 +1503,84 @@ test "flights with no cruise are enough to make it exit with 2" with scenarios {
         == "  the last 15 flights have no steady cruise, so they're in no trend\n"
   })
 }
+
+test "a probe's name may have a space, an underscore or leading zeros, in any input"
+    with scenarios {
+  with_tool(() => {
+    write_rows(1, 192, "cht03,cht10,EGT 1", second => {
+      head = if second < 10 { 260 } else { near(183, second) }
+      "2400,23,20,5000,130,{head},{near(185, second)},{near(740, second)}"
+    })
+
+    write_rows(2, 192, "cht_3,cht010,egt1,cht_max", second => {
+      exhaust = if 20 <= second < 25 { 810 } else { near(740, second) }
+      "2400,23,20,5000,130,{near(183, second)},{near(185, second)},{exhaust},300"
+    })
+
+    write_file("limits.csv", "channel,limit\ncht,238\negt_01,800\n")
+    write_file("replaced.csv", "time,probe\n2026-03-02T00:00:00Z,CHT 03\n")
+    expect run_command("--limits limits.csv --replacements replaced.csv logs") == CommandResult {
+      exit_code: 1,
+      stdout: """
+        2 flights, 0 with no steady cruise
+        0:06:24 logged, 0:03:12 in steady cruise, 0.0 of fuel metered
+        0 of 3 probes have enough similar flights to show a drift
+
+        Drifting cylinders: none
+
+        Suspect probes: none
+
+        Limit violations
+          start                 channel  limit  peak  seconds  log
+          2026-03-01T00:00:00Z  cht3       238   260       10  logs/01.csv
+          2026-03-02T00:00:20Z  egt1       800   810        5  logs/02.csv
+
+        Time over limits
+          channel  limit  seconds over  seconds unread
+          cht3       238            10               0
+          cht10      238             0               0
+          egt1       800             5               0
+
+        Trends
+          probe  state     departure  compared  as of  baseline from  replaced
+          cht3   learning          -    0 of 1  -      -              2026-03-02
+          cht10  learning          -    0 of 2  -      -              -
+          egt1   learning          -    0 of 2  -      -              -
+
+        """,
+    }
+  })
+}
+
+test "two spellings of a probe's name are a column given twice" with scenarios {
+  with_tool(() => {
+    write_rows(1, 192, "cht3,cht03", _ => "2400,23,20,5000,130,183,183")
+    write_rows(2, 192, "cht03", second => "2400,23,20,5000,130,{near(183, second)}")
+    expect run_with_rpm_limit() == CommandResult {
+      exit_code: 2,
+      stdout: """
+        1 flight, 0 with no steady cruise
+        0:03:12 logged, 0:01:36 in steady cruise, 0.0 of fuel metered
+        0 of 1 probes have enough similar flights to show a drift
+
+        Drifting cylinders: none
+
+        Suspect probes: none
+
+        Limit violations: none
+
+        Time over limits
+          channel  limit  seconds over  seconds unread
+          rpm       2700             0               0
+
+        Trends
+          probe  state     departure  compared  as of  baseline from  replaced
+          cht3   learning          -    0 of 1  -      -              -
+
+        Problems with the logs
+          logs/01.csv: two of its columns have the same name
+
+        """,
+    }
+  })
+}
