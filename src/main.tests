@@ -1,5 +1,6 @@
 // These tests run the real main on a simulated machine.
 import file_details
+import random
 import sim
 import system
 import time
@@ -1582,5 +1583,46 @@ test "two spellings of a probe's name are a column given twice" with scenarios {
 
         """,
     }
+  })
+}
+
+// Inputs that get a probe's name into every part of the report: its violations, its damage, its
+// trend, a repeated log, a column given twice, and limits and replacements that fit no column.
+fn report_with_names(name: fn(Str, Int) -> Text) -> CommandResult {
+  for day in 1..=2 {
+    columns = [name("cht", 1), name("cht", 3), name("cht", 10), name("egt", 20)].join(",")
+    write_rows(day, 192, columns, second => {
+      "2400,23,20,5000,130,190,{if second == 5 { "hot" } else { "260" }},185,{near(800, second)}"
+    })
+  }
+
+  for twin in ["a", "b"] {
+    write_file("logs/{twin}.csv", level_log(3, 1, name("cht", 3), _ => "250"))
+  }
+
+  write_file("logs/c.csv", level_log(4, 1, "{name("cht", 1)},{name("cht", 1)}", _ => "250,250"))
+  limits = [name("cht", 3), name("cht", 3), name("egt", 20), name("egt", 7), name("egt", 7), "cht"]
+  write_file("limits.csv", "channel,limit\n" + limits.map(channel => "{channel},238\n").join(""))
+  write_file(
+    "replaced.csv",
+    """
+      time,probe
+      2026-03-02T00:00:00Z,{name("cht", 10)}
+      2062-03-02T00:00:00Z,{name("egt", 7)}
+      """,
+  )
+  run_command("--flights --balance --limits limits.csv --replacements replaced.csv logs")
+}
+
+test "respelling a probe's name changes nothing in the report" (seed: u64) with scenarios {
+  var rng = random.new(seed)
+  with_tool(() => {
+    plain = report_with_names((kind, cylinder) => "{kind}{cylinder}")
+    respelled = report_with_names((kind, cylinder) => {
+      letters = if rng.below(2) == 0 { kind.upper_ascii() } else { Text(kind) }
+      "{letters}{["", " ", "_"][rng.below(3)]}{"0".repeat([0, 1, 2, 30][rng.below(4)])}{cylinder}"
+    })
+
+    expect plain.stdout.contains("Balance by flight\n") and respelled == plain
   })
 }
