@@ -19,6 +19,7 @@
 13. Adding or removing a ground run changes no trend and no balance.
 14. Missing readings and lost rows never hide a stuck probe, so long as its cruise remains, and three blocks in which it holds that value 3 inHg or more away.
 15. The exit code is never 0 when the last ten flights have no steady cruise.
+16. Respelling a probe's name with a space or an underscore after `cht` or `egt`, or with leading zeros, changes nothing in the report.
 
 ## Other rules
 - A reading that equals its limit isn't over it. A suspect probe's violations are still reported.

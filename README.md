@@ -50,6 +50,8 @@ All three are CSV with a header. Times are RFC 3339, with `Z` or an offset, and 
 | `cht1`, `egt1`, `cht2`… | each cylinder's head and exhaust temperatures in °C |
 | `fuel_flow` | any unit per hour |
 
+In all three inputs, `cht` or `egt` may have one space or underscore after it, and the cylinder's number may have leading zeros. So `cht03`, `CHT 3` and `cht_3` are all `cht3`, and the report calls them that. A log with two spellings of one probe has a column twice, and is left out.
+
 **The limits** are maximums, as `channel,limit` (see demo/limits.csv). A channel is any column, or `cht` or `egt` for every cylinder, and may have several limits.
 
 **The replacements** are `time,probe` (see demo/replacements.csv), where the probe is a column such as `cht5`, `egt2` or `fuel_flow`. Record a cylinder change as both of its probes replaced.

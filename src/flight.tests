@@ -54,7 +54,7 @@ test "a hop has the cruises, faults and violations that the plain code finds" (s
 // holds a value, flickers, or misses some or all of its readings.
 fn any_patchy_log(seed: u64) -> Text {
   var rng = random.new(seed), clock = 0
-  var log = "time,rpm,map,oat,altitude,airspeed,cht1,cht2,cht3,fuel_flow\n"
+  var log = "time,rpm,map,oat,altitude,airspeed,cht1,CHT 2,cht_03,fuel_flow\n"
   for _ in 0..1 + rng.below(10) {
     clock += [0, 0, 0, 1, 500, -40][rng.below(6)]
     seconds = 32 * [0, 1, 1, 2, 3, 6, 6, 14][rng.below(8)] + [0, 0, 0, 1, 31][rng.below(5)]

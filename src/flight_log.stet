@@ -3,6 +3,7 @@
 // Each line is read by itself, so damage costs only the cell or the row that it's in.
 import time
 import ./blocks { block_seconds, lanes }
+import ./probe
 import ./reading { Sample, missing }
 import ./row_clock { RowClock }
 import ./shapes { Shapes }
@@ -89,11 +90,11 @@ pub spec fn Reader.has_every_row(self) -> Bool { @outline.rows == @rows_given() 
 
 pub spec fn Reader.rows_given(self) -> Int { @given.sum(rows => rows.size) }
 
-// It will read the columns that `is_wanted` accepts, by their names in lower case. The rest may
+// It will read the columns that `is_wanted` accepts, by their `probe.column_name`. The rest may
 // hold anything.
 pub fn Reader.new(header: [u8], is_wanted: fn(Str) -> Bool) -> Reader {
   cells = split_quoted(header) else fail BadHeader.not_csv
-  names = cells.map(name => name.trim().lower_ascii())
+  names = cells.map(name => probe.column_name(name.trim()))
   layout = find_layout(names, is_wanted)
   columns = layout.column_cells.map(cell => names[cell])
   width = columns.size.round_up(lanes) + lanes

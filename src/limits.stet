@@ -25,7 +25,7 @@ Row is csv.Csv
 
 pub fn parse(text: Str) -> List<Limit> {
   rows = csv.decode<Row>(text, ',', csv.RecordOptions { trim_cells: true })
-  rows.map(row => Limit { channel: row.channel.lower_ascii(), maximum: i32(row.limit.units) })
+  rows.map(row => Limit { channel: probe.column_name(row.channel), maximum: i32(row.limit.units) })
 }
 
 pub fn Limit.applies_to(self, column: Str) -> Bool {

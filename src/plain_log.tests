@@ -11,7 +11,7 @@ pub data Log { columns: List<Column>, outline: Outline = Outline {} }
 pub fn parse(text: [u8], is_wanted: fn(Str) -> Bool) -> Log {
   lines = text.split('\n').list()
   header = split_quoted(lines[0]) else fail BadHeader.not_csv
-  names = header.map(name => name.trim().lower_ascii())
+  names = header.map(name => respell(name.trim().lower_ascii()))
   used = names.filter(name => name == "time" or is_wanted(name))
   if Set.of(used).size < used.size { fail BadHeader.repeated_column }
   time_cell = names.find_where(name => name == "time") else fail BadHeader.no_time
@@ -43,6 +43,18 @@ pub fn parse(text: [u8], is_wanted: fn(Str) -> Bool) -> Log {
   }
 
   log
+}
+
+fn respell(name: Str) -> Text {
+  for kind in ["cht", "egt"] {
+    for separator in ["", " ", "_"] {
+      if name.strip_prefix(kind + separator)?.parse_digits(10) is some(cylinder) {
+        return "{kind}{cylinder}"
+      }
+    }
+  }
+
+  name
 }
 
 fn cells_of(row: [u8]) -> List<Text>? {

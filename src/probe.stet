@@ -23,12 +23,15 @@ pub Probe is FromText {
     name = text.lower_ascii()
     if name == "fuel_flow" { return fuel_flow }
     kind: Kind = if name.starts_with("cht") { :cht } else { :egt }
-    digits = try name.strip_prefix(kind.name)
-    cylinder = try digits.parse_digits(10)
-
-    // With a leading zero, two columns could stand for one probe.
-    if digits == "{cylinder}" { Probe { kind, cylinder } } else { none }
+    rest = try name.strip_prefix(kind.name)
+    digits = if rest.get(0) is some(' ' | '_') { rest[1..] } else { rest }
+    Probe { kind, cylinder: try digits.parse_digits(10) }
   }
+}
+
+// Gives each column one name, however it's spelled, so that names can be compared.
+pub fn column_name(spelled: Str) -> Text {
+  if Probe.read(spelled) is some(sensor) { "{sensor}" } else { spelled.lower_ascii() }
 }
 
 test "a probe is named as its column is" {
@@ -36,4 +39,7 @@ test "a probe is named as its column is" {
   expect Probe.read(name).map(probe => "{probe}") == name
 }
 
-expect Probe.read(each("cht", "cht01", "egt-1", "cht1x", "rpm", "")) is none
+expect column_name(each("cht3", "cht03", "CHT 3", "cht_3", "Cht_003")) == "cht3"
+expect column_name("CHT_Max") == "cht_max"
+expect Probe.read(each("cht", "cht_", "egt-1", "cht1x", "rpm", "")) is none
+expect Probe.read(each("cht__3", "cht  3", "cht _3", "cht0_3", "cht\t3", "cht+3")) is none
