@@ -1626,3 +1626,42 @@ test "respelling a probe's name changes nothing in the report" (seed: u64) with 
     expect plain.stdout.contains("Balance by flight\n") and respelled == plain
   })
 }
+
+test "replacements that are kept among the logs aren't taken for the last flight" with scenarios {
+  with_tool(() => {
+    for day in 1..=8 {
+      write_head(day, if day <= 5 { 183 } else { 203 })
+    }
+
+    write_file("logs/replaced.csv", "time,probe\n2062-03-08T00:00:00Z,cht3\n")
+    expect run_with_rpm_limit("--replacements logs/replaced.csv ") == CommandResult {
+      exit_code: 2,
+      stdout: """
+        8 flights, 0 with no steady cruise
+        0:25:36 logged, 0:12:48 in steady cruise, 0.0 of fuel metered
+        1 of 1 probes have enough similar flights to show a drift
+
+        Drifting cylinders
+          cylinder  probe  departure  as of       other probe
+          3         cht3       +20.0  2026-03-08  -
+
+        Suspect probes: none
+
+        Limit violations: none
+
+        Time over limits
+          channel  limit  seconds over  seconds unread
+          rpm       2700             0               0
+
+        Trends
+          probe  state     departure  compared  as of       baseline from  replaced
+          cht3   drifting      +20.0    5 of 8  2026-03-08  2026-03-01     -
+
+        Problems with the logs
+          logs/replaced.csv: it has none of a log's columns but time, so it's left out
+          cht3 is recorded as replaced on 2062-03-08, over 90 days after the last flight, so that's ignored
+
+        """,
+    }
+  })
+}
