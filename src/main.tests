@@ -1665,3 +1665,45 @@ test "replacements that are kept among the logs aren't taken for the last flight
     }
   })
 }
+
+// The test below has a limit on oil_temp, and on no other of these.
+table Heading | text: Str   | makes_log: Bool {
+  probe       | "probe"     | false
+  no_cylinder | "cht_max"   | false
+  unlimited   | "volts"     | false
+  blank       | ""          | false
+  gauge       | "OAT"       | true
+  exhaust     | "egt_02"    | true
+  flow        | "fuel_flow" | true
+  limited     | "oil_temp"  | true
+}
+
+test "a file with none of a log's columns adds just one problem, whatever its rows are" (
+  headings: List<Heading>,
+  rows: List<(Tick, Cell)>,
+) with scenarios {
+  columns = Set.of(headings.first_items(3)).keys()
+  var text = "time" + columns.map(heading => ",{heading.text}").join("") + "\n"
+  var clock = time.parse("2062-03-08T00:00:00Z") else panic("that's a time")
+  for (tick, cell) in rows {
+    clock += Duration.from_seconds(tick.seconds)
+    text.add("{clock}{",{cell.text}".repeat(columns.size)}\n")
+  }
+
+  with_tool(() => {
+    write_file("limits.csv", "channel,limit\noil_temp,116\n")
+    write_file("logs/1.csv", level_log(1, 192, "cht1,oil_temp", _ => "190,90"))
+    command = "--flights --limits limits.csv logs"
+    without = run_command(command).stdout
+    write_file("logs/other.csv", text)
+    result = run_command(command)
+    problem = "logs/other.csv: it has none of a log's columns but time, so it's left out"
+    if columns.any(heading => heading.makes_log) {
+      expect not result.stdout.contains(problem)
+      expect result.stdout.starts_with("2 flights") == not rows.is_empty()
+    } else {
+      stdout = "{without}\nProblems with the logs\n  {problem}\n"
+      expect result == CommandResult { exit_code: 2, stdout }
+    }
+  })
+}
