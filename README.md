@@ -50,6 +50,8 @@ All three are CSV with a header. Times are RFC 3339, with `Z` or an offset, and 
 | `cht1`, `egt1`, `cht2`… | each cylinder's head and exhaust temperatures in °C |
 | `fuel_flow` | any unit per hour |
 
+A file that has `time`, but no other column from this table and none with a limit, isn't a log. It's listed as a problem, and adds nothing else to the report. That includes the replacements, if they're kept in the logs' folder.
+
 In all three inputs, `cht` or `egt` may have one space or underscore after it, and the cylinder's number may have leading zeros. So `cht03`, `CHT 3` and `cht_3` are all `cht3`, and the report calls them that. A log with two spellings of one probe has a column twice, and is left out.
 
 **The limits** are maximums, as `channel,limit` (see demo/limits.csv). A channel is any column, or `cht` or `egt` for every cylinder, and may have several limits.
@@ -128,7 +130,7 @@ These give no warning.
 ## What's proved, and what's only tested
 The proofs are about the code that really runs. They hold for calls that return, and don't rule out a panic: the remaining indexes and sums are checked at run time.
 
-Most of them start from the rows that were read, and from each flight's date. Reading is only partly proved, and dating a flight is only tested. Any CSV file with a `time` column is taken for a log, so keep other such files, like the replacements, out of the logs' folders.
+Most of them start from the rows that were read, and from each flight's date. Reading is only partly proved, and dating a flight is only tested.
 
 **Limits.** These are proved for flights and ground runs alike:
 - Every row that's counted as logged is checked, and each column is checked once against each maximum that applies to it.

@@ -5,7 +5,7 @@ import cpu/simd512
 import ./blocks { Band, lanes }
 import ./cruise { Cruise, Finder }
 import ./findings { Findings }
-import ./flight_log { Outline, Reader, Rows }
+import ./flight_log { BadHeader, Outline, Reader, Rows }
 import ./limits { Checker, Limit }
 import ./line_buffer { ChunkSize, LineBuffer }
 import ./plain_scan { samples_in }
@@ -169,6 +169,7 @@ fn Plan.new(header: [u8], all_limits: [Limit]) -> Plan {
   claim if succeeds { result.checks_all(all_limits) and result.knows_airspeed() }
 
   reader = Reader(header, column => is_needed(column, all_limits))
+  if reader.columns.is_empty() { fail BadHeader.only_time }
   analysis = Analysis(reader.columns, all_limits)
   Plan { header, reader, analysis }
 }

@@ -8,6 +8,11 @@ import ./sample_logs { hop, unpacked }
 fn expect_plain_answers(edit summarizer: Summarizer, text: [u8]) {
   log = plain_log.parse(text, column => is_needed(column, summarizer.all_limits))
   found = summarizer.summarize("", text).flight
+  if log.columns.is_empty() {
+    expect found is none
+    return
+  }
+
   expect found?.start == start_of(log.outline)
   flown = found else return
   expect flown.seconds == log.outline.rows
@@ -111,7 +116,7 @@ test "a disk error hides nothing in the lines before it, and leaves nothing for 
 
 test "a flight ends after its last row, unless that row's time is far out" {
   (last, end) = each((3, 4), (600, 601), (-600, 3), (999_999_999, 3))
-  log = "time\n" + [0, 1, 2, last].map(second => "{Moment.from_seconds(second)}\n").join("")
+  log = "time,rpm\n" + [0, 1, 2, last].map(second => "{Moment.from_seconds(second)},900\n").join("")
   expect sample_logs.flight_of(log).end.seconds() == end
 }
 

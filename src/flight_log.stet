@@ -40,6 +40,7 @@ Damage is Shown {
 pub table BadHeader | message: Str {
   not_csv           | "its first line isn't a CSV header"
   no_time           | "it has no time column"
+  only_time         | "it has none of a log's columns but time, so it's left out"
   repeated_column   | "two of its columns have the same name"
 }
 
