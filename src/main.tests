@@ -1707,3 +1707,48 @@ test "a file with none of a log's columns adds just one problem, whatever its ro
     }
   })
 }
+
+// The last flight's cruise is counted up to second 159. cht1 stops just before that, cht2 stops
+// just after it, and cht3 comes back in the log's last row.
+test "a probe that stops late in a cruise and never comes back drops out" with scenarios {
+  with_tool(() => {
+    for day in 1..=7 {
+      write_rows(day, if day < 7 { 192 } else { 200 }, "cht1,cht2,cht3", second => {
+        are_empty = [second >= 159, second >= 160, 158 <= second < 199]
+        cells = List.filled_by(3, at => {
+          if day == 7 and are_empty[at] { "," } else { ",{near(181 + at, second)}" }
+        })
+
+        "2400,23,20,5000,130{cells.join("")}"
+      })
+    }
+
+    expect run_with_rpm_limit() == CommandResult {
+      exit_code: 1,
+      stdout: """
+        7 flights, 0 with no steady cruise
+        0:22:32 logged, 0:11:12 in steady cruise, 0.0 of fuel metered
+        3 of 3 probes have enough similar flights to show a drift
+
+        Drifting cylinders: none
+
+        Suspect probes
+          probe  flights          latest                symptom
+          cht1   1 of the last 7  2026-03-07T00:00:00Z  drops out
+
+        Limit violations: none
+
+        Time over limits
+          channel  limit  seconds over  seconds unread
+          rpm       2700             0               0
+
+        Trends
+          probe  state    departure  compared  as of       baseline from  replaced
+          cht1   suspect       +0.0    3 of 7  2026-03-06  2026-03-01     -
+          cht2   steady        +0.0    4 of 7  2026-03-07  2026-03-01     -
+          cht3   steady        +0.0    4 of 7  2026-03-07  2026-03-01     -
+
+        """,
+    }
+  })
+}
