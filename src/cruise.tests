@@ -109,6 +109,27 @@ test "missing readings and lost rows never hide a stuck probe" (seed: u64) {
   }
 }
 
+// The cruise is counted up to second 767, and the probe misses less than a tenth of it. Lost rows
+// in the descent leave incomplete blocks.
+test "a probe drops out just when it's never read from its cruise's last second on" (seed: u64) {
+  var rng = random.new(seed)
+  name = ["cht1", "egt2", "fuel_flow"][rng.below(3)]
+  stop = [735 + rng.below(225), 766 + rng.below(4)][rng.below(2)]
+  back = [-1, 766 + rng.below(194)][rng.below(2)]
+  (lost, end) = (800 + rng.below(160), 800 + rng.below(161))
+  whole =
+    hop_with(name, (second, usual) => if second < stop or second == back { usual } else { none })
+  lines = whole.lines()
+  var log = "{lines[0]}\n", is_read = false
+  for second in 0..end {
+    if second == lost { continue }
+    log.add("{lines[1 + second]}\n")
+    if second >= 767 and (second < stop or second == back) { is_read = true }
+  }
+
+  expect faults_in(log).has("{name} dropouts") == not is_read
+}
+
 test "a rare dropout or a small spike is tolerated" {
   expect faults_in(hop_with("cht1", (second, usual) => if second % 11 == 0 { none } else { usual }))
     == []

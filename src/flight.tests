@@ -56,9 +56,10 @@ test "a hop has the cruises, faults and violations that the plain code finds" (s
 }
 
 // Legs at about 3 inHg from one another, with the odd jump in time between them. In each, a probe
-// holds a value, flickers, or misses some or all of its readings.
+// holds a value, flickers, or misses some or all of its readings. It may die at about the last
+// second that a cruise would count, and then only ever flickers.
 fn any_patchy_log(seed: u64) -> Text {
-  var rng = random.new(seed), clock = 0
+  var rng = random.new(seed), clock = 0, is_dead = [false; 4]
   var log = "time,rpm,map,oat,altitude,airspeed,cht1,CHT 2,cht_03,fuel_flow\n"
   for _ in 0..1 + rng.below(10) {
     clock += [0, 0, 0, 1, 500, -40][rng.below(6)]
@@ -71,10 +72,17 @@ fn any_patchy_log(seed: u64) -> Text {
     })
 
     odd_cells: List<Text> = List.filled_by(4, _ => if rng.below(6) == 0 { "183.01" } else { "" })
+    (dying, death) = (rng.below(12), 32 * (seconds / 32 - 1) - rng.below(3))
     for second in 0..seconds {
+      if dying < 4 and second == death { is_dead[dying] = true }
       log.add("{Moment.from_seconds(clock)},2400,{map},20,5000,130")
       for at, (from, end) in spells {
-        log.add(if from <= second < end { ",{odd_cells[at]}" } else { ",{values[at]}" })
+        log.add(",")
+        if from <= second < end {
+          log.add(odd_cells[at])
+        } else if not is_dead[at] {
+          log.add_int(values[at])
+        }
       }
 
       log.add("\n")
