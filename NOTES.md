@@ -11,7 +11,7 @@
 5. Replacing a probe starts a new baseline for that probe, and changes nothing in any other's trend. It wipes that probe's balance alone: its fellows keep their usual offsets and departures, and feel it only through later levels and counts of known probes.
 6. I'm told about whatever couldn't be read, and it never hides a violation in the rest.
 7. A probe that reads 0 for 15 seconds on end in cruise is suspect, however long the cruise, and that flight doesn't move its trend.
-8. A probe that has stopped reporting in cruise is never called steady, whether its column is empty or gone.
+8. A probe that has stopped reporting by the last counted second of the latest cruise, and isn't read again in that log, is never called steady, whether its column is empty or gone.
 9. A replacement dated over 90 days after the last flight never hides a drift, an uneven probe or a suspect one.
 10. Moving every head's, or every exhaust's, mean in a cruise by the same amount changes no departure in the balance, if the faults stay the same.
 11. `--balance` only adds tables. It changes no other line of the report, and never lowers the exit code.

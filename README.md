@@ -83,7 +83,7 @@ If the last ten or more flights all have no steady cruise, as the first line cou
 A departure can't include drift from before such conditions were first flown. The `baseline from` column says how far back the latest comparison reaches.
 
 **Suspect probes.** A probe is suspect if it did one of these in any of its last ten flights with a cruise. Such a flight is left out of that probe's trend.
-- It missed over a tenth of a cruise.
+- It missed over a tenth of a cruise, or had no reading in a cruise's last counted second, nor in any later row of the log. Either way, it "drops out".
 - Its standard deviation was over 5 °C (head), 20 °C (exhaust) or 10% (fuel flow) in over a tenth of a cruise's blocks, or over 15 °C, 60 °C or 30% in any one of them.
 - A cruise block's mean was outside 60 to 350 °C (head) or 300 to 1050 °C (exhaust), or showed no fuel flow. A dead cylinder can read that way too.
 - All of its readings in a cruise were one value, and it held that value through three of the log's blocks at a manifold pressure 3 inHg or more away. Those are looked for outward from the cruise, each way, until a block has another value. Jumps in time, the incomplete block before a jump, and blocks where the probe has no reading neither count nor end the search.

@@ -5,7 +5,7 @@ import ./figures { Figures }
 import ./flight_log { Rows }
 import ./holds
 import ./probe { Kind, Probe }
-import ./reading { Reading }
+import ./reading { Reading, missing }
 import ./steady { Gauge, Level, Span }
 
 // The means that say how hard the engine was working, and in what heat.
@@ -30,7 +30,8 @@ pub type Finder {
   bands_per_block: Size,
   bands: List<Band> = [],
   starts: List<Moment> = [],  // Of each block.
-  has_jumped: Bool = false,   // Since the latest block.
+  outlasted: List<Size>,  // For each probe, the blocks that it was read at the end of, or after.
+  has_jumped: Bool = false,  // Since the latest block.
 }
 
 pub fn Finder.new(columns: [Text]) -> Finder {
@@ -59,6 +60,7 @@ pub fn Finder.new(columns: [Text]) -> Finder {
     probe_columns: probes.map(((_, column)) => column),
     fuel_flow: columns.find_where(name => name == "fuel_flow"),
     bands_per_block: columns.size.ceil_div(lanes),
+    outlasted: List.filled(probes.size, 0),
   }
 }
 
@@ -78,6 +80,7 @@ fn gauge_columns(columns: [Text]) -> [Size; 5]? {
 pub fn Finder.begin_log(edit self) {
   @bands.clear()
   @starts.clear()
+  @outlasted.fill(0)
 }
 
 pub fn Finder.add(edit self, rows: Rows, bands: [Band]) {
@@ -94,15 +97,30 @@ pub fn Finder.add(edit self, rows: Rows, bands: [Band]) {
   }
 
   if rows.begins_stretch { @has_jumped = true }
-  if rows.size != block_seconds or @gauges is none { return }
+  if @gauges is none { return }
+  if rows.size == block_seconds { @keep_block(rows.start, bands) }
+  @note_readings(rows, bands)
+}
+
+fn Finder.keep_block(edit self, start: Moment, bands: [Band]) {
   if @has_jumped {
     @bands.grow_by(bands.size, Band {})
-    @starts.push(rows.start)
+    @starts.push(start)
     @has_jumped = false
   }
 
   @bands.extend(bands)
-  @starts.push(rows.start)
+  @starts.push(start)
+}
+
+// The rows are the latest block that was kept, or else an incomplete one after it.
+fn Finder.note_readings(edit self, rows: Rows, bands: [Band]) {
+  for at, column in @probe_columns {
+    if bands[column / lanes].count[column % lanes] == 0 { continue }
+    misses_end = rows.size == block_seconds
+      and rows.samples[(block_seconds - 1) * rows.width + column] == missing
+    @outlasted[at] = @starts.size - Int(misses_end)
+  }
 }
 
 pub fn Finder.cruises(self) -> List<Cruise> {
@@ -112,7 +130,14 @@ pub fn Finder.cruises(self) -> List<Cruise> {
   levels = List.filled_by(@block_count(), at => @level(gauges, at))
   spans = steady.cruise_spans(levels)
   stuck = @probe_columns.map(column => @stuck_among(spans, column, gauges[Int(Gauge.map)]))
-  spans.map(span => @cruise(gauges, span, stuck.map(among => Signs { is_stuck: among.has(span) })))
+  spans.map(span => {
+    signs = List.filled_by(@probes.size, at => Signs {
+      has_stopped: @outlasted[at] < span.end,
+      is_stuck: stuck[at].has(span),
+    })
+
+    @cruise(gauges, span, signs)
+  })
 }
 
 fn Finder.stuck_among(self, spans: [Span], column: Size, map: Size) -> Set<Span> {

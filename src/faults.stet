@@ -16,7 +16,10 @@ pub table Fault | description: Str {
 const tolerated_percent = 10
 
 // What the rest of the log shows about a probe in one cruise.
-pub data Signs { is_stuck: Bool = false }
+pub data Signs {
+  has_stopped: Bool = false,  // It has no reading in the cruise's last second, or in any later row.
+  is_stuck: Bool = false,
+}
 
 // Judges a probe over one cruise.
 pub fn diagnose(kind: Kind, in_cruise: [Block], signs: Signs) -> Fault? {
@@ -25,6 +28,7 @@ pub fn diagnose(kind: Kind, in_cruise: [Block], signs: Signs) -> Fault? {
     result == :dropouts or result == :erratic
   }
 
+  if signs.has_stopped { return :dropouts }
   seconds = in_cruise.size * block_seconds
   if is_too_many(seconds - blocks.total(in_cruise).count, seconds) { return :dropouts }
   if is_too_many(in_cruise.count(block => is_erratic(kind, block)), in_cruise.size) {
@@ -56,7 +60,7 @@ spec fn wild_deviation(kind: Kind, mean: Int) -> Int {
 
 // A quick test that nearly every probe passes. If it's true, `diagnose` would find no fault.
 pub fn is_clearly_sound(kind: Kind, cruise: Survey, seconds: Int, signs: Signs) -> Bool {
-  if signs.is_stuck { return false }
+  if signs.has_stopped or signs.is_stuck { return false }
   if cruise.least_count == 0 or is_too_many(seconds - cruise.total.count, seconds) { return false }
 
   // Plausible means are positive, and every block's is then between these two.

@@ -36,6 +36,12 @@ test "a single block's jump is named after dropouts, and before a mean that's ou
   expect fault_in(:cht, List.filled(20, block_at(0)) + [jump]) == :erratic
 }
 
+test "a probe that has stopped drops out, whatever else it did" {
+  cruise = List.filled(3, each(block_at(20_000), block_at(20_000, 1501), block_at(0, 0)))
+  expect diagnose(:cht, cruise, Signs { has_stopped: true, is_stuck: each(false, true) })
+    == :dropouts
+}
+
 test "a mean is plausible up to each bound, and no further" {
   (kind, edge, step) = each(
     (Kind.cht, 6000, -1),

@@ -111,10 +111,12 @@ fn Measured.cruise(self, log: Log, stretch: Stretch, span: Span) -> Cruise {
   results = probes.map(sensor => {
     all_blocks = @columns.get("{sensor}") else panic("a probe is named as its column is")
     in_cruise = all_blocks[span.first..span.end]
-    signs = Signs { is_stuck: is_stuck(log, "{sensor}", first, end) }
-    has_stopped = readings_in(log, "{sensor}", end - 1, log.outline.rows).is_empty()
-    fault = faults.diagnose(sensor.kind, in_cruise, signs)
-    (blocks.total(in_cruise), if has_stopped { faults.Fault.dropouts } else { fault })
+    signs = Signs {
+      has_stopped: readings_in(log, "{sensor}", end - 1, log.outline.rows).is_empty(),
+      is_stuck: is_stuck(log, "{sensor}", first, end),
+    }
+
+    (blocks.total(in_cruise), faults.diagnose(sensor.kind, in_cruise, signs))
   })
 
   seconds = (span.end - span.first) * block_seconds
