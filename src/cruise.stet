@@ -30,8 +30,10 @@ pub type Finder {
   bands_per_block: Size,
   bands: List<Band> = [],
   starts: List<Moment> = [],  // Of each block.
-  outlasted: List<Size>,  // For each probe, the blocks that it was read at the end of, or after.
-  has_jumped: Bool = false,  // Since the latest block.
+  has_jumped: Bool = false,   // Since the latest block.
+
+  // For each column, by bands: how many blocks it has a reading at the very end of, or after.
+  outlasted: List<[i32; lanes]>,
 }
 
 pub fn Finder.new(columns: [Text]) -> Finder {
@@ -60,7 +62,7 @@ pub fn Finder.new(columns: [Text]) -> Finder {
     probe_columns: probes.map(((_, column)) => column),
     fuel_flow: columns.find_where(name => name == "fuel_flow"),
     bands_per_block: columns.size.ceil_div(lanes),
-    outlasted: List.filled(probes.size, 0),
+    outlasted: List.filled(columns.size.ceil_div(lanes), [i32(0); lanes]),
   }
 }
 
@@ -80,10 +82,10 @@ fn gauge_columns(columns: [Text]) -> [Size; 5]? {
 pub fn Finder.begin_log(edit self) {
   @bands.clear()
   @starts.clear()
-  @outlasted.fill(0)
+  @outlasted.fill([0; lanes])
 }
 
-pub fn Finder.add(edit self, rows: Rows, bands: [Band]) {
+pub inline fn Finder.add(edit self, rows: Rows, bands: [Band]) {
   // It keeps only whole blocks, with an empty one wherever the time has jumped between them.
   spec is_after_jump = rows.begins_stretch or old @has_jumped
   claim if rows.size != 32 or @gauges is none {
@@ -102,7 +104,7 @@ pub fn Finder.add(edit self, rows: Rows, bands: [Band]) {
   @note_readings(rows, bands)
 }
 
-fn Finder.keep_block(edit self, start: Moment, bands: [Band]) {
+inline fn Finder.keep_block(edit self, start: Moment, bands: [Band]) {
   if @has_jumped {
     @bands.grow_by(bands.size, Band {})
     @starts.push(start)
@@ -114,13 +116,27 @@ fn Finder.keep_block(edit self, start: Moment, bands: [Band]) {
 }
 
 // The rows are the latest block that was kept, or else an incomplete one after it.
-fn Finder.note_readings(edit self, rows: Rows, bands: [Band]) {
-  for at, column in @probe_columns {
-    if bands[column / lanes].count[column % lanes] == 0 { continue }
-    misses_end = rows.size == block_seconds
-      and rows.samples[(block_seconds - 1) * rows.width + column] == missing
-    @outlasted[at] = @starts.size - Int(misses_end)
+inline fn Finder.note_readings(edit self, rows: Rows, bands: [Band]) {
+  kept = i32(@starts.size)
+  ended = if rows.size == block_seconds { kept - 1 } else { kept }
+  last_row = rows.samples.chunk(rows.size - 1, rows.width)
+  for at, band in bands {
+    last = last_row.chunk(at, lanes)
+    var counts = @outlasted[at]
+    for k in 0..lanes {
+      counts[k] = if band.count[k] > 0 { ended } else { counts[k] }
+    }
+
+    for k in 0..lanes {
+      counts[k] = if last[k] != missing { kept } else { counts[k] }
+    }
+
+    @outlasted[at] = counts
   }
+}
+
+fn Finder.has_stopped(self, span: Span, column: Size) -> Bool {
+  @outlasted[column / lanes][column % lanes] < span.end
 }
 
 pub fn Finder.cruises(self) -> List<Cruise> {
@@ -132,7 +148,7 @@ pub fn Finder.cruises(self) -> List<Cruise> {
   stuck = @probe_columns.map(column => @stuck_among(spans, column, gauges[Int(Gauge.map)]))
   spans.map(span => {
     signs = List.filled_by(@probes.size, at => Signs {
-      has_stopped: @outlasted[at] < span.end,
+      has_stopped: @has_stopped(span, @probe_columns[at]),
       is_stuck: stuck[at].has(span),
     })
 
