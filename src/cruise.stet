@@ -157,10 +157,14 @@ pub fn Finder.cruises(self) -> List<Cruise> {
 }
 
 fn Finder.stuck_among(self, spans: [Span], column: Size, map: Size) -> Set<Span> {
+  proved require every span in spans { span.first < span.end <= @block_count() }
+  spec sensor = @blocks_in(@whole_log(), column)
+  spec pressure = @blocks_in(@whole_log(), map)
+  claim every span in spans { result.has(span) == holds.is_stuck(span, sensor, pressure) }
+
   // Most probes vary as soon as a cruise starts, and need no search.
-  if not spans.any(span => @block(span.first, column).is_within(0)) { return Set() }
-  whole_log = Span { first: 0, end: @block_count() }
-  holds.stuck_among(spans, @blocks(whole_log, column), @blocks(whole_log, map))
+  if spans.all(span => holds.varies(@block(span.first, column))) { return Set() }
+  holds.stuck_among(spans, @blocks(@whole_log(), column), @blocks(@whole_log(), map))
 }
 
 spec fn Finder.is_steady_cruise(self, gauges: [Size; 5], found: Cruise) -> Bool {
@@ -203,6 +207,8 @@ inline fn Finder.level(self, gauges: [Size; 5], at: Size) -> Level? {
 }
 
 fn Finder.block_count(self) -> Size { @bands.size / @bands_per_block }
+
+fn Finder.whole_log(self) -> Span { Span { first: 0, end: @block_count() } }
 
 inline fn Finder.block(self, at: Size, column: Size) -> Block {
   @bands[at * @bands_per_block + column / lanes].block(column % lanes)

@@ -28,6 +28,9 @@ pub fn diagnose(kind: Kind, in_cruise: [Block], signs: Signs) -> Fault? {
     result == :dropouts or result == :erratic
   }
 
+  // What the rest of the log shows is never overruled.
+  claim if signs.has_stopped or signs.is_stuck { result is not none }
+
   if signs.has_stopped { return :dropouts }
   seconds = in_cruise.size * block_seconds
   if is_too_many(seconds - blocks.total(in_cruise).count, seconds) { return :dropouts }
