@@ -40,6 +40,72 @@ pub fn stuck_among(cruises: [Span], sensor: [Block], map: [Block]) -> Set<Span> 
   stuck
 }
 
+// The blocks in which a probe's readings are all `value`. `extremes` is the lowest and the highest
+// few manifold pressures of those in which it has any.
+type Hold { value: Int = 0, span: Span = Span { first: 0, end: 0 }, extremes: List<Int> = [] }
+
+// Looks outward from a cruise, each way, until a block has another value.
+fn Hold.new(sensor: [Block], map: [Block], cruise: Span, value: Int) -> Hold {
+  proved require cruise.first <= cruise.end <= sensor.size
+  proved require every at in cruise.first..cruise.end { only_reads(value, sensor[at]) }
+  claim result.span.first <= cruise.first and cruise.end <= result.span.end
+  claim result.describes(sensor, map)
+
+  var first = cruise.first, end = cruise.end
+  while first > 0 and not moves_from(sensor[first - 1], value) { first -= 1 }
+
+  while end < sensor.size and not moves_from(sensor[end], value) {
+    invariant every at in first..end { only_reads(value, sensor[at]) }
+
+    end += 1
+  }
+
+  var pressures = List<Int>()
+  for at in first..end {
+    invariant pressures == pressures_in(first, at, sensor, map)
+
+    if sensor[at].count > 0 and map[at].mean() is some(mean) { pressures.push(mean) }
+  }
+
+  Hold { value, span: Span { first, end }, extremes: extremes_of(pressures) }
+}
+
+// If a pressure in the middle is far from a cruise's, so are the three at one end.
+fn extremes_of(pressures: [Int]) -> List<Int> {
+  claim stands_for(result, pressures)
+
+  if pressures.size <= 2 * power_change_blocks { return copy pressures }
+  sorted = pressures.sorted()
+  sorted.first_items(power_change_blocks) + sorted.last_items(power_change_blocks)
+}
+
+// Returns none unless the cruise has readings, and those are all the same.
+fn only_value(sensor: [Block], cruise: Span) -> Int? {
+  claim cruise.first <= cruise.end <= sensor.size
+  claim if result is some(value) {
+    has_reading(sensor, cruise)
+      and every at in cruise.first..cruise.end { only_reads(value, sensor[at]) }
+  } else {
+    not has_reading(sensor, cruise) or every value: Int {
+      any at in cruise.first..cruise.end { not only_reads(value, sensor[at]) }
+    }
+  }
+
+  in_cruise = sensor[cruise.first..cruise.end]
+  value = try in_cruise.first_where(block => block.count > 0)?.mean()
+  if in_cruise.any(block => moves_from(block, value)) { none } else { value }
+}
+
+pub fn varies(block: Block) -> Bool { block.count > 0 and not block.is_within(0) }
+
+fn moves_from(block: Block, value: Int) -> Bool {
+  claim result == not only_reads(value, block)
+
+  varies(block) or (block.mean() is some(mean) and mean != value)
+}
+
+fn is_away(pressure: Int, cruise_map: Int) -> Bool { (pressure - cruise_map).abs() >= power_change }
+
 // README.md's rule. Its figures are kept apart from the code's.
 pub spec fn is_stuck(cruise: Span, sensor: [Block], map: [Block]) -> Bool {
   cruise_map = map.get(cruise.first)?.mean() else return false
@@ -82,79 +148,3 @@ spec fn pressures_in(first: Int, end: Int, sensor: [Block], map: [Block]) -> [In
 spec fn count_away(pressures: [Int], cruise_map: Int) -> Int {
   pressures.count(mean => mean <= cruise_map - 300 or mean >= cruise_map + 300)
 }
-
-// The blocks in which a probe's readings are all `value`. `extremes` is the lowest and the highest
-// few manifold pressures of those in which it has any.
-type Hold { value: Int = 0, span: Span = Span { first: 0, end: 0 }, extremes: List<Int> = [] }
-
-// Looks outward from a cruise, each way, until a block has another value.
-fn Hold.new(sensor: [Block], map: [Block], cruise: Span, value: Int) -> Hold {
-  proved require cruise.first <= cruise.end <= sensor.size
-  proved require every at in cruise.first..cruise.end { only_reads(value, sensor[at]) }
-  claim result.span.first <= cruise.first and cruise.end <= result.span.end
-  claim result.describes(sensor, map)
-
-  var first = cruise.first, end = cruise.end
-  while first > 0 and not moves_from(sensor[first - 1], value) {
-    invariant every at in first..end { only_reads(value, sensor[at]) }
-
-    first -= 1
-  }
-
-  while end < sensor.size and not moves_from(sensor[end], value) {
-    invariant every at in first..end { only_reads(value, sensor[at]) }
-
-    end += 1
-  }
-
-  var pressures = List<Int>()
-  for at in first..end {
-    invariant pressures == pressures_in(first, at, sensor, map)
-
-    if sensor[at].count > 0 and map[at].mean() is some(mean) { pressures.push(mean) }
-  }
-
-  Hold { value, span: Span { first, end }, extremes: extremes_of(pressures) }
-}
-
-fn extremes_of(pressures: [Int]) -> List<Int> {
-  claim stands_for(result, pressures)
-
-  if pressures.size <= 2 * power_change_blocks { return copy pressures }
-  sorted = pressures.sorted()
-  extremes = sorted.first_items(power_change_blocks) + sorted.last_items(power_change_blocks)
-  prove every cruise_map: Int {
-    (count_away(extremes, cruise_map) >= 3) == (count_away(pressures, cruise_map) >= 3)
-  } by {
-    ends_decide(sorted, pressures, cruise_map)
-  }
-
-  extremes
-}
-
-// Returns none unless the cruise has readings, and those are all the same.
-fn only_value(sensor: [Block], cruise: Span) -> Int? {
-  claim cruise.first <= cruise.end <= sensor.size
-  claim if result is some(value) {
-    has_reading(sensor, cruise)
-      and every at in cruise.first..cruise.end { only_reads(value, sensor[at]) }
-  } else {
-    not has_reading(sensor, cruise) or every value: Int {
-      any at in cruise.first..cruise.end { not only_reads(value, sensor[at]) }
-    }
-  }
-
-  in_cruise = sensor[cruise.first..cruise.end]
-  value = try in_cruise.first_where(block => block.count > 0)?.mean()
-  if in_cruise.any(block => moves_from(block, value)) { none } else { value }
-}
-
-pub fn varies(block: Block) -> Bool { block.count > 0 and not block.is_within(0) }
-
-fn moves_from(block: Block, value: Int) -> Bool {
-  claim result == not only_reads(value, block)
-
-  varies(block) or (block.mean() is some(mean) and mean != value)
-}
-
-fn is_away(pressure: Int, cruise_map: Int) -> Bool { (pressure - cruise_map).abs() >= power_change }

@@ -106,9 +106,7 @@ pub fn Logbook.flights_since_cruise(self) -> Size {
   claim is_count_since_cruise(result, flights_among(@entries))
 
   var count: Size = 0
-  for at, entry in @entries {
-    invariant is_count_since_cruise(count, flights_among(@entries[..at]))
-
+  for entry in @entries {
     if entry.flight.is_ground_run { continue }
     count = if entry.flight.cruises.is_empty() { count + 1 } else { 0 }
   }

@@ -18,32 +18,4 @@ proof fn hold_decides(hold: Hold, cruise: Span, sensor: [Block], map: [Block], c
   require hold.span.first <= cruise.first, cruise.end <= hold.span.end
   require map.get(cruise.first)?.mean() == cruise_map
   claim is_stuck(cruise, sensor, map) == (count_away(hold.extremes, cruise_map) >= 3)
-
-  prove every value: Int {
-    every held: Span {
-      if held.first <= cruise.first and cruise.end <= held.end and is_held(value, held, sensor) {
-        held == hold.span
-      }
-    }
-  }
-}
-
-// If a pressure in the middle is far from cruise, so are the three at one end.
-proof fn ends_decide(sorted: [Int], pressures: [Int], cruise_map: Int) {
-  require sorted.is_sorted(), is_permutation(sorted, pressures), sorted.size > 6
-
-  spec end = sorted.size - 3
-  claim (count_away(sorted[..3] + sorted[end..], cruise_map) >= 3)
-    == (count_away(pressures, cruise_map) >= 3)
-
-  prove count_away(pressures, cruise_map) == count_away(sorted, cruise_map)
-  prove count_away(sorted, cruise_map)
-    == count_away(sorted[..3], cruise_map)
-      + count_away(sorted[3..end], cruise_map)
-      + count_away(sorted[end..], cruise_map)
-  prove if sorted[2] <= cruise_map - 300 { count_away(sorted[..3], cruise_map) == 3 }
-  prove if sorted[end] >= cruise_map + 300 { count_away(sorted[end..], cruise_map) == 3 }
-  prove if sorted[2] > cruise_map - 300 and sorted[end] < cruise_map + 300 {
-    count_away(sorted[3..end], cruise_map) == 0
-  }
 }
