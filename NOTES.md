@@ -1,18 +1,18 @@
 # Notes
 
 ## Open questions
-- Should a ground run's violations and problems be left out of the report with the rest of it? They aren't, since rules 1, 2 and 6 outrank that. So an overspeed in a run-up is listed, a ground run counts in the seconds over and the seconds unread, and it can set the exit code.
+None.
 
 ## Rules that must always hold
 1. The seconds over each limit are exactly what I'd count by going through the log row by row.
 2. Every violation is reported, whether it came on the ground, in the climb, in cruise or in the descent.
 3. Only steady cruise counts toward a trend or a balance.
-4. A trend only compares a flight with flights at similar power and outside temperature, so a hot day isn't called drift. A balance only compares it with flights at similar power.
+4. A trend only compares a flight with flights at similar power and outside temperature, as the log's gauges show them, so a hot day isn't called drift while `oat` is read truly. A balance only compares it with flights at similar power.
 5. Replacing a probe starts a new baseline for that probe, and changes nothing in any other's trend. It wipes that probe's balance alone: its fellows keep their usual offsets and departures, and feel it only through later levels and counts of known probes.
-6. I'm told about whatever couldn't be read, and it never hides a violation in the rest.
-7. A probe that reads 0 for 15 seconds on end in cruise is suspect, however long the cruise, and that flight doesn't move its trend.
+6. I'm told about whatever couldn't be read, and it never hides a violation in the rest. A cell that's wrong or cut short, but is still a number, counts as read.
+7. A probe that reads 0 for 15 seconds on end in a cruise's counted seconds is suspect, however long the cruise, and that flight doesn't move its trend.
 8. A probe that has stopped reporting by the last counted second of the latest cruise, and isn't read again in that log, is never called steady, whether its column is empty or gone.
-9. A replacement dated over 90 days after the last flight never hides a drift, an uneven probe or a suspect one.
+9. A replacement dated over 90 days after the last flight, by the logs' clocks, never hides a drift, an uneven probe or a suspect one.
 10. Moving every head's, or every exhaust's, mean in a cruise by the same amount changes no departure in the balance, if the faults stay the same.
 11. `--balance` only adds tables. It changes no other line of the report, and never lowers the exit code.
 12. A single airspeed reading of 40 knots or more, anywhere in a log, makes it a flight.
@@ -34,9 +34,10 @@
 - A cruise gives a probe the first symptom in README.md's list that applies. A percentage of a block's fuel flow is rounded down to a hundredth.
 - A stuck probe's 3 inHg are measured from the mean of its cruise's first counted block. A block with no manifold pressure doesn't count, and nor does a log's incomplete last block.
 - A steady block needs 24 of its 32 readings from each gauge.
+- A ground run's violations, seconds over, seconds unread and problems stay in the report, and can set the exit code.
 - A ground run is told from a flight by the readings that count. So 39.991 knots is rounded up and makes a flight, and an airspeed in a row that's left out doesn't.
 - Flights are ordered by their times and not their names. A flight isn't dated by rows that come after its longest unbroken stretch in time, or more than a day before it.
-- A log that repeats another is left out. One that only overlaps another in time keeps its violations and totals, and is left out of the trends if its cruise overlaps the previous flight's. All of these are reported, for ground runs too. A flight and a ground run never repeat each other, however alike they are, and can only overlap.
+- A log that repeats another is left out. One that only overlaps another in time keeps its violations and totals, and is left out of the trends if its cruise overlaps the previous flight's. All of these are reported, for ground runs too, but an overlap can be missed if a log's clock jumps. A flight and a ground run never repeat each other, however alike they are, and can only overlap.
 - A log whose cruise is left out for overlapping counts as a flight with no steady cruise, both in the first line and among the last ten.
 - In a trend, a flight's longest cruise that has a baseline gives its departure. Flights that start in the same second count as one in a baseline, and in a usual offset. Each still gets its own departure.
 - A probe's baseline learns nothing while it's drifting, so only flights in known conditions, or a replacement, can clear a drift. Nor does it learn a flight whose departure from five similar ones reaches the threshold for drift.
@@ -50,4 +51,4 @@
 - With `--balance`, an engine's life of logs takes at most twice as long as without.
 - Fuel is totaled over all phases of each flight, and no ground run, from the seconds that have a reading. A drift in fuel flow is listed as cylinder "all".
 - A folder stands for the .csv files in and below it. A link that leads out of it is reported, and not followed.
-- A folder that can't be read, or a named one with no logs, is reported. There's no report if no log is found at all.
+- A folder that can't be read, or a named one with no logs, is reported. There's no report if only folders are named, and no .csv file is found in them. A named path that's missing, or a file that isn't a log, gets a report with that problem.

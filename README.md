@@ -31,9 +31,9 @@ Nothing is saved between runs, so name all of one engine's logs each time, as fi
 
 | Exit code | Meaning |
 |-|-|
-| 0 | Nothing was found |
+| 0 | Nothing was found, within the [known limits](#known-limits) |
 | 1 | There's a drift, a suspect probe, a violation or, with `--balance`, an uneven probe |
-| 2 | Some input is wrong or incomplete. If it's only some of the logs or folders, or a replacement that's too late or is for a probe that no cruise has, or the last ten flights have no steady cruise, the report is still printed, and may have findings |
+| 2 | Some input is wrong or incomplete, or the last ten flights have no steady cruise. If the trouble is only with the logs or some of the folders, or a replacement that's too late or is for a probe that no cruise has, the report is still printed, and may have findings |
 | 3 | The report couldn't be written |
 
 ## Inputs
@@ -88,7 +88,7 @@ A departure can't include drift from before such conditions were first flown. Th
 - A cruise block's mean was outside 60 to 350 °C (head) or 300 to 1050 °C (exhaust), or showed no fuel flow. A dead cylinder can read that way too.
 - All of its readings in a cruise were one value, and it held that value through three of the log's blocks at a manifold pressure 3 inHg or more away. Those are looked for outward from the cruise, each way, until a block has another value. Jumps in time, the incomplete block before a jump, and blocks where the probe has no reading neither count nor end the search.
 
-Once a cruise since a probe's latest replacement has had its column, a later flight whose cruise lacks the column counts as if it were empty, so the probe "drops out". Flights before the column first appears are left out. To clear a probe that was taken off for good, record it as replaced.
+Once a cruise since a probe's latest replacement has had its column, a later flight whose cruise lacks the column counts as if it were empty, so the probe "drops out". Flights before the column first appears are left out. To clear a probe that was taken off for good, record it as replaced, and have the monitor stop logging its column.
 
 ## The balance
 Weather and pilots move all cylinders together, so a warming season can hide a head's drift, and a pilot who leans further can get every exhaust listed. `--balance` compares heads with heads, and exhausts with exhausts, within each cruise. Its table follows the drifting cylinders, and no other line of the report changes.
@@ -120,12 +120,37 @@ Flights are taken as for the trends, but only the longest cruise of each counts,
 5. Every replacement that isn't ignored for its date wipes that probe's offsets, departures and counts, before the first counted cruise that starts at or after it, or else at the end. Until then, the old probe takes part. Its fellows keep all that they had.
 
 ## Known limits
-These give no warning.
-- Temperatures aren't corrected for the heat, so a drift that keeps step with the first season's warming is understated until like weather returns. If the weather warms by 20 °C over the first 40 flights and a head by 39 °C, it can show as "steady +6.0". `--balance` shows such a head against the others.
+Unless it says otherwise, each of these gives no warning.
+
+**Logs**
+- A flight whose airspeed gauge fails before takeoff can be taken for a ground run. However many of those there are, they don't count as flights with no steady cruise.
 - A whole flight with a reset clock is taken for the first flight, and goes into the baseline. One whose clock is years ahead is taken for the last, so a replacement's 90 days count from it.
-- A flight whose airspeed gauge fails before takeoff can be taken for a ground run.
+- A partial copy of a log whose clock jumps may not be noticed as an overlap, so the violations and seconds that they share count twice.
+- A log that's cut short inside its last cell is read as it stands. If 2800 rpm becomes `28`, that second's violation is lost.
+- A number that a monitor writes for "no reading", such as -9999, is taken for a reading, and goes into the fuel metered.
+- If the only path that's named doesn't exist, a whole report of "0 flights" is printed. The exit code is 2, but only its last line says why.
+
+**Replacements**
+- One that's misdated up to 90 days after the last flight clears that probe's drift and faults.
+- One that's misdated too early is accepted, even from before the first flight, so the new probe's different reading can be called a drift.
+
+**Cruise**
+- No cruise is found if a gauge is logged only every other second, or the fuel sensor keeps dropping to just above 0, such as to 0.1 for 96 seconds in every 192. Until the last ten flights all have none, only the first line and the `as of` dates show it, and a hot head can stay "steady".
 - If the mixture is leaned while the fuel flow scatters by between 4% and 10%, both mixtures are averaged as one cruise.
+- Only 64 seconds are allowed for settling. If heads take minutes to cool after the climb, a change from long cruises to short ones can get every head called drifting.
+
+**Trends and balance**
+- Temperatures aren't corrected for the heat, so a drift that keeps step with the first season's warming is understated until like weather returns. If the weather warms by 20 °C over the first 40 flights and a head by 39 °C, it can show as "steady +6.0". `--balance` shows such a head against the others.
+- If the pilot changes to a new power setting for good within two flights of a head's rise, the hot reading becomes its baseline, in both the trend and the balance.
+- Only one cruise speaks for a flight, so a head that's hot only in the shorter cruise, at another power, stays "steady" and "even".
+- If half or more of a kind move together, the balance may call the healthy ones uneven, and the others "shared".
+
+**Probes**
 - The outside temperature probe isn't judged. If it sticks as the weather warms, every head is called drifting.
+- A stuck probe that flickers, even by 0.1 for one second of a cruise, isn't called stuck, and can clear a drift.
+- Only a cruise's counted seconds are judged for dropouts and wild readings. A probe that reads 0 just in the blocks dropped between two cruises isn't suspect, and one that dies after the last counted second isn't until the next cruise.
+- One step in a probe's reading partway through each cruise may not make it suspect. An exhaust probe that drops by 100 °C halfway, and stays there, gets its cylinder listed as drifting by -50.
+- A probe that's taken off stays suspect while the monitor logs its empty column, even if it's recorded as replaced, so the exit code is never 0.
 
 ## What's proved, and what's only tested
 The proofs are about the code that really runs. They hold for calls that return, and don't rule out a panic: the remaining indexes and sums are checked at run time.
@@ -152,8 +177,9 @@ Only tested: the counts and totals at the top of the report, the rows under "Fli
 - A cruise's conditions and its probes' means come from its own blocks alone.
 - A shortcut that's taken for healthy probes changes no fault that's found, if the readings are in range.
 - A probe has a fault if its standard deviation in any one cruise block is over 15 °C, 60 °C or 30%, as above, or if it reads 0 for 15 seconds on end in a cruise of any length. The three blocks that a cruise drops don't count.
+- The search for a stuck probe finds just the cruises that the rule above does, from the counts, means and variances of a log's whole blocks. No jump in time or empty block ends it.
 
-Only tested: that readings are in range, that every block is searched for a cruise, and that each cruise is passed on with every probe. So are the other symptoms, such as a stuck probe, and that a fault gets a probe listed as suspect for ten flights.
+Only tested: that readings are in range, that every block is searched for a cruise, and that each cruise is passed on with every probe. So are the other symptoms, such as a probe that stops for good, that the search's answer reaches the right probe's fault, and that a fault gets a probe listed as suspect for ten flights.
 
 **Trends.** These are proved:
 - The usual reading is a median of the first five similar flights that the baseline learned, with the means that it learned for them. There's one as soon as there are three, and it never changes once there are five.
@@ -164,8 +190,9 @@ Only tested: that readings are in range, that every block is searched for a crui
 - If the latest such flight lacks the probe's column, the probe drops out, unless it has no flights or departures at all.
 - A probe's whole trend is the same whatever replacements are recorded for other probes.
 - No trend in the report starts from a replacement that's over 90 days after the last flight's start, and no other replacement is passed over for an earlier one.
+- If the last ten flights have no cruise, leaving out ground runs, the report counts as having a problem, and a run that makes such a report doesn't exit with 0.
 
-Only tested: that every probe has a trend, that every flight without a fault is compared with the baseline in the order flown, that the longest cruise speaks for a flight, that a median of four is halfway between the middle two, listing the replacements that are ignored, and that the report and the exit code show what the trends found.
+Only tested: that every probe has a trend, that every flight without a fault is compared with the baseline in the order flown, that the longest cruise speaks for a flight, that a median of four is halfway between the middle two, listing the replacements that are ignored and the number of last flights with no cruise, and that the report and the exit code otherwise show what the trends found.
 
 **Balance.** These are proved:
 - The level follows rule 2 above, rounding and all, from the means, usual offsets and uneven probes that it's given. Moving all of those means by one amount moves it by just that amount.
@@ -180,9 +207,9 @@ Only tested: which cruise counts, which probes take part, which usual offsets th
 - Both fast ways of reading one number give the plain parser's answer. One of them is for a number that's laid out like an earlier row's.
 - The fast check of a row's time only accepts the date, hour, minute and second that should come next.
 
-The rest is only tested: the plain parser, splitting rows, matching a whole row to an earlier one's layout, time zones, reporting damage, and files that change or fail while they're read.
+The rest is only tested: the plain parser, the spellings of a probe's name, telling a log from other files, splitting rows, matching a whole row to an earlier one's layout, time zones, reporting damage, and files that change or fail while they're read.
 
-The fast reader, the violations and cruises of a whole log, and the list of violations are compared with plain versions on generated input. test/season.sh compares the built program's seconds over each limit with a scan by awk, and test/life.sh checks a long report. All of the test logs are made up, so the thresholds haven't met a real engine.
+The fast reader, the violations and cruises of a whole log, and the list of violations are compared with plain versions on generated input. test/season.sh compares the built program's seconds over each limit with a scan by awk, test/life.sh checks a long report, and test/long_log.sh a log with 10,000 cruises. All of the test logs are made up, so the thresholds haven't met a real engine.
 
 ## Speed
 `python3 bench/make_life.py tmp/life` makes up 12,000 flights (7,000 hours, 2.8 GB), with limits and replacements. These times vary by about 15%. They are on four cores, with the logs in the file cache and the report going to a file.
@@ -192,7 +219,7 @@ The fast reader, the violations and cruises of a whole log, and the list of viol
 | `--limits red_lines.csv` | 0.34 s | 0.51 s | 11 MB |
 | `--limits cautions.csv --flights`, with a million violations | 0.46 s | 0.63 s | 19 MB |
 
-With AVX-512, nearly half of that is spent in the system, reading and writing. A log is read 64 KB at a time unless it's a pipe, a violation is kept in about five bytes, and the report is printed as it's written.
+With AVX-512, nearly half of that is spent in the system, reading and writing. A log is read 64 KB at a time unless it's a pipe, a violation is kept in about five bytes, and the report is printed as it's written. A log's block measures are kept until it ends, which takes about a fifth of its size: 540 MB if all 12,000 flights are joined in one file.
 
 `--balance` adds up to about a tenth to these times. It adds more when a power setting is first flown late in life, since each search for a usual offset starts from the first flight. On 12,000 logs of only three minutes, with the rpm creeping up throughout, it took the time from 0.21 s to 0.43 s.
 

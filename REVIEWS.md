@@ -16,7 +16,7 @@ It found and fixed these, worst first. The commits have their inputs.
 It read the code and its claims, and changed none of it. On 1,000 generated seasons, the built program's totals, violations, trends and balance matched a separate model. Those had ground runs, replacements, faults, gaps and up to 18 cylinders. It also tried the edge of 40 knots, the years 0 and 9999, odd names and links, pipes, a full disk, a log replaced while in use, the report read as a log, and 12,000 flights (under 2 s). Nothing panicked.
 
 ### Bugs, worst first
-None of these is fixed. Unless it says otherwise, a flight below is steady at 2400 rpm, 24 inHg, 20 °C, 5000 feet and 130 knots, one a day from 2026-03-01, and the only limit is `rpm,2700`.
+The first two have since been fixed, and the third is among README.md's known limits. Unless it says otherwise, a flight below is steady at 2400 rpm, 24 inHg, 20 °C, 5000 feet and 130 knots, one a day from 2026-03-01, and the only limit is `rpm,2700`.
 
 1. **A stuck probe is called steady if it also misses a few readings, and that clears a real drift.**
    - Input: 15 flights of 1,600 seconds, with `map` at 14 before second 200 and from second 1400. `cht3` reads 183 ± 0.2 in five flights and 203 ± 0.2 in the next five. In the last five it's exactly 183 throughout, but empty for seconds 600 to 663, which is under a tenth of the cruise.
@@ -50,14 +50,14 @@ README.md or NOTES.md allows each of these, and each was seen in the built progr
 | A probe is taken off and recorded as replaced, as README.md advises, but the monitor still logs its empty column | It's suspect for good, so the exit code is never 0 again |
 
 ## 2027-01-08: a third review, where the second didn't look
-It read the code, and changed none of it, so the second review's three bugs still stand. These held in the built program:
+It read the code, and changed none of it. These held in the built program:
 - **Odd layouts.** 1,000 generated sets of logs had up to 150 cylinders, shuffled columns, padded and signed cells, long notes, CRLF, fractions of a second and zones that change. Their 3.7 million violations matched a separate scan. Each whole report was the same with every cell quoted, without AVX-512, and on one, three or four cores.
 - **Mistyped limits and replacements.** A time with no zone, a bare date, a spreadsheet's serial number and `2,700` are all refused. A byte-order mark does no harm.
 - **Paths and pipes.** It tried `.` and `..` in paths, hard, dangling and looping links, a folder named with its parent, and a pipe in or out that stalls for 150 seconds.
 - **Large inputs.** These each took under 5 s: 30,000 flights with one reset clock, 12,000 flights in one file, a log padded with 1 GB of zeros, 2,000 limits and 100,000 replacements. Nothing panicked.
 
 ### Bugs
-It found one, which is minor and isn't fixed.
+It found one, which is minor, and is among README.md's known limits.
 
 1. **A report is printed when no log is found, if the path doesn't exist.**
    - Input: `engine-trends --limits demo/limits.csv gone`, where there's no `gone`, as when a folder is mistyped or a card isn't mounted. An unmatched `logs/*.csv` does the same.
@@ -66,6 +66,8 @@ It found one, which is minor and isn't fixed.
 
 ### For the owner to decide
 README.md or NOTES.md allows each of these, and each was seen in the built program. None is listed as a problem, and the exit code is 0 unless a drift is called. Flights are as in the second review, with a fuel flow of 57. The first five matter most.
+
+Since then, the first two cases have become a listed problem once they last ten flights, and the dead probe and the columns from `cht01` are fixed. The other cases of both reviews are among README.md's known limits.
 
 | Case | What it does |
 |-|-|
