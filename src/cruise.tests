@@ -1,5 +1,5 @@
 import random
-import ./sample_logs { flight_of, hop, hop_with, level_log }
+import ./sample_logs { flight_of, hop, hop_with, level_log, march }
 
 fn cruises_in(text: Str) -> List<Cruise> { flight_of(text).cruises }
 
@@ -159,7 +159,7 @@ test "15 seconds at 0 are a fault, at any reading and anywhere in a cruise of an
   usual = least + rng.below([1, 10, 29_000][rng.below(3)])
   seconds = 32 * (3 + rng.below(100))
   from = 64 + [0, rng.below(seconds - 15), seconds - 15][rng.below(3)]
-  log = level_log(1, 64 + seconds + 32, name, second => {
+  log = level_log(march(1), 64 + seconds + 32, name, second => {
     reading.exact_text(if from <= second < from + 15 { 0 } else { usual })
   })
 
@@ -172,7 +172,7 @@ test "a fuel sensor's dead spells leave the cruise whole, and are a fault if the
   var rng = random.new(seed)
   flows: List<Text> =
     List.filled_by(6 + rng.below(20), _ => ["50", "51", "0", "-0.01", "-9"][rng.below(5)])
-  log = level_log(1, 32 * flows.size, "cht1,fuel_flow", second => "190,{flows[second / 32]}")
+  log = level_log(march(1), 32 * flows.size, "cht1,fuel_flow", second => "190,{flows[second / 32]}")
   in_cruise = flows[2..flows.size - 1]
   expect cruises_in(log).map(found => found.seconds) == [32 * in_cruise.size]
   is_sound = in_cruise.all(flow => flow == "50" or flow == "51")

@@ -5,7 +5,9 @@ import sim
 import system
 import time
 import server/scenarios { CommandResult, main_host, run_command, start_command, write_file }
-import ./sample_logs { hop, hop_with, level_log }
+import ./sample_logs {
+  each_second, gauges, ground_log, hop, hop_with, legs, level_log, log_of, march,
+}
 
 fn with_tool(scene: fn()) {
   files = [
@@ -14,16 +16,6 @@ fn with_tool(scene: fn()) {
     ("logs/readme.txt", ""),
   ]
   scenarios.run(main, autostart: false, files: files.map(x => (x.0, x.1.bytes)), scene)
-}
-
-// A log from the ground. Each row is its second, its rpm and its two CHTs.
-fn ground_log(day: Int, rows: [(Int, Text)]) -> Text {
-  var text = "time,rpm,cht1,cht2,map,oat,altitude,airspeed\n"
-  for (second, cells) in rows {
-    text.add("{Moment.from_seconds(day * 86_400 + second)},{cells},29,40,600,0\n")
-  }
-
-  text
 }
 
 test "violations are listed one by one in order of time, and totaled" with scenarios {
@@ -448,9 +440,14 @@ test "a repeat of a partial copy is left out" with scenarios {
 test "a loose probe is suspect, and its cylinder isn't blamed" with scenarios {
   with_tool(() => {
     for day in 1..=6 {
-      log = level_log(day, if day < 4 { 192 } else { 480 }, "cht1,egt1", second => {
-        if day >= 4 and 100 <= second < 115 { "190,0" } else { "190,760" }
-      })
+      log = level_log(
+        march(day, hour: 20),
+        if day < 4 { 192 } else { 480 },
+        "cht1,egt1",
+        second => {
+          if day >= 4 and 100 <= second < 115 { "190,0" } else { "190,760" }
+        },
+      )
 
       write_file("logs/{day}.csv", log)
     }
@@ -485,12 +482,17 @@ test "a loose probe is suspect, and its cylinder isn't blamed" with scenarios {
 }
 
 test "one block's jump counts if it's over the bound, and after the time to settle" with scenarios {
-  log = level_log(1, 416, "cht1,cht2,cht3,egt1,egt2,fuel_flow", second => match second {
-    40..=54 => "190,190,0,760,760,50"
-    128..=159 if second % 2 == 0 => "205,205.01,190,820,820.01,65"
-    128..=159 => "175,174.99,190,700,699.99,35"
-    else => "190,190,190,760,760,50"
-  })
+  log = level_log(
+    march(1, hour: 20),
+    416,
+    "cht1,cht2,cht3,egt1,egt2,fuel_flow",
+    second => match second {
+      40..=54 => "190,190,0,760,760,50"
+      128..=159 if second % 2 == 0 => "205,205.01,190,820,820.01,65"
+      128..=159 => "175,174.99,190,700,699.99,35"
+      else => "190,190,190,760,760,50"
+    },
+  )
 
   with_tool(() => {
     write_file("logs/1.csv", log)
@@ -533,14 +535,22 @@ test "one block's jump counts if it's over the bound, and after the time to sett
 test "a fuel sensor that drops to 0 is suspect, and hides no hot head" with scenarios {
   with_tool(() => {
     for day in 1..=3 {
-      write_file("logs/{day}.csv", level_log(day, 192, "cht1,fuel_flow", _ => "190,50"))
+      write_file(
+        "logs/{day}.csv",
+        level_log(march(day, hour: 20), 192, "cht1,fuel_flow", _ => "190,50"),
+      )
     }
 
     for day in 4..=7 {
       flows = [50, 0, if day == 7 { 45 } else { 50 }]
       write_file(
         "logs/{day}.csv",
-        level_log(day, 288, "cht1,fuel_flow", second => "210,{flows[second / 96]}"),
+        level_log(
+          march(day, hour: 20),
+          288,
+          "cht1,fuel_flow",
+          second => "210,{flows[second / 96]}",
+        ),
       )
     }
 
@@ -578,12 +588,15 @@ test "a fuel sensor that drops to 0 is suspect, and hides no hot head" with scen
 test "a probe whose column has gone drops out, unless it was replaced" with scenarios {
   with_tool(() => {
     for day in 1..=2 {
-      write_file("logs/{day}.csv", level_log(day, 192, "cht1,cht2,cht3", _ => "190,195,185"))
+      write_file(
+        "logs/{day}.csv",
+        level_log(march(day, hour: 20), 192, "cht1,cht2,cht3", _ => "190,195,185"),
+      )
     }
 
-    write_file("logs/3.csv", level_log(3, 192, "cht1", _ => "190"))
-    write_file("logs/4.csv", level_log(4, 192, "cht1,egt1", _ => "190,760"))
-    write_file("logs/5.csv", level_log(5, 10, "cht1,egt1", _ => "190,760"))
+    write_file("logs/3.csv", level_log(march(3, hour: 20), 192, "cht1", _ => "190"))
+    write_file("logs/4.csv", level_log(march(4, hour: 20), 192, "cht1,egt1", _ => "190,760"))
+    write_file("logs/5.csv", level_log(march(5, hour: 20), 10, "cht1,egt1", _ => "190,760"))
     write_file("probes.csv", "time,probe\n2026-03-03T00:00:00Z,cht3\n")
     expect run_command("--limits heads.csv --replacements probes.csv logs") == CommandResult {
       exit_code: 1,
@@ -621,7 +634,10 @@ test "a probe whose column has gone drops out, unless it was replaced" with scen
 test "a replacement with a mistyped year is ignored, so an earlier one applies" with scenarios {
   with_tool(() => {
     for at, head in [150, 190, 190, 190, 210, 210, 210] {
-      write_file("logs/{at + 1}.csv", level_log(at + 1, 192, "cht1", _ => "{head}"))
+      write_file(
+        "logs/{at + 1}.csv",
+        level_log(march(at + 1, hour: 20), 192, "cht1", _ => "{head}"),
+      )
     }
 
     write_file("probes.csv", "time,probe\n2062-03-08T00:00:00Z,cht1\n2026-03-02T00:00:00Z,cht1\n")
@@ -659,7 +675,7 @@ test "a replacement with a mistyped year is ignored, so an earlier one applies" 
 test "a replacement counts up to 90 days after the last flight starts, and no later"
     with scenarios {
   with_tool(() => {
-    write_file("logs/1.csv", level_log(1, 192, "cht1,cht2", _ => "20,20"))
+    write_file("logs/1.csv", level_log(march(1, hour: 20), 192, "cht1,cht2", _ => "20,20"))
     write_file(
       "probes.csv",
       "time,probe\n2026-05-30T20:00:00Z,cht1\n2026-05-31T05:30:01+09:30,cht2\n",
@@ -708,7 +724,7 @@ test "an option that's given twice is refused by name" with scenarios {
   with_tool(() => {
     write_file("speed.csv", "channel,limit\nrpm,2700\n")
     write_file("probes.csv", "time,probe\n")
-    write_file("logs/1.csv", level_log(1, 3, "cht1", _ => "250"))
+    write_file("logs/1.csv", level_log(march(1, hour: 20), 3, "cht1", _ => "250"))
     result = run_command("{options} logs")
     expect result.exit_code == 2 and result.stdout == ""
     expect result.stderr.contains("{name} was given twice")
@@ -717,7 +733,7 @@ test "an option that's given twice is refused by name" with scenarios {
 
 test "a log with an option's name isn't a repeat of that option" with scenarios {
   with_tool(() => {
-    write_file("--flights", level_log(1, 3, "cht1", _ => "250"))
+    write_file("--flights", level_log(march(1, hour: 20), 3, "cht1", _ => "250"))
     expect run_command("--limits heads.csv --flights -- --flights").exit_code == 1
   })
 }
@@ -732,7 +748,10 @@ test "an inch mark loses no violation, and an unclosed quote costs only its row"
     `"never closed,190`,
   ]
   with_tool(() => {
-    write_file("logs/1.csv", level_log(1, rows.size, "note,cht1", second => rows[second]))
+    write_file(
+      "logs/1.csv",
+      level_log(march(1, hour: 20), rows.size, "note,cht1", second => rows[second]),
+    )
     expect run_command("--limits heads.csv logs") == CommandResult {
       exit_code: 2,
       stdout: """
@@ -765,18 +784,11 @@ test "an inch mark loses no violation, and an unclosed quote costs only its row"
 // A log a day, in March 2026. Each is its legs, separated by " then ", and a leg is its
 // rpm, map and oat, a space, and its probes' readings. Each leg is a block longer than the last.
 fn write_days(probes: Str, days: [Str], first_day: Int = 1) {
-  for at, legs in days {
-    day = (first_day + at).zero_pad(2)
-    var clock = time.parse("2026-03-{day}T06:00:00Z") else panic("March has that day")
-    var log = "time,rpm,map,oat,altitude,airspeed,{probes}\n"
-    for number, leg in legs.split_text(" then ").list() {
-      for _ in 0..192 + 32 * number {
-        log.add("{clock},{leg.replace(" ", ",5000,130,")}\n")
-        clock += 1s
-      }
-    }
-
-    write_file("logs/{day}.csv", log)
+  for at, flown in days {
+    cells: List<Text> = flown.split_text(" then ").map(leg => leg.replace(" ", ",5000,130,"))
+    rows = legs(List.filled_by(cells.size, number => (192 + 32 * number, cells[number])))
+    day = first_day + at
+    write_file("logs/{day.zero_pad(2)}.csv", log_of(march(day, hour: 6), "{gauges},{probes}", rows))
   }
 }
 
@@ -1103,23 +1115,18 @@ test "two heads and two exhausts have no balance" with scenarios {
   })
 }
 
-const leg_columns = "rpm,map,oat,altitude,airspeed,fuel_flow,cht1"
-const cruising = "2400,23,20,5000,130,54,190"
+const leg_columns = "{gauges},fuel_flow,cht1"
 
 fn taxiing(airspeed: Str) -> Text { "1000,12,20,600,{airspeed},18,120" }
 
-// `start` is an hour of 2026, such as 03-01T02. Each leg is its seconds, and its rows' cells.
-fn write_legs(name: Str, start: Str, legs: [(Int, Text)], columns: Str = leg_columns) {
-  var clock = time.parse("2026-{start}:00:00Z") else panic("2026 has that hour")
-  var log = "time,{columns}\n"
-  for (seconds, cells) in legs {
-    for _ in 0..seconds {
-      log.add("{clock},{cells}\n")
-      clock += 1s
-    }
-  }
+// A flight of the shortest length that has a cruise.
+fn short_flight(start: Moment, head: Int = 190) -> Text {
+  level_log(start, 192, "fuel_flow,cht1", _ => "54,{head}")
+}
 
-  write_file("logs/{name}.csv", log)
+// A log that's at one airspeed on the ground throughout.
+fn taxi_log(start: Moment, seconds: Int, airspeed: Str) -> Text {
+  log_of(start, leg_columns, legs([(seconds, taxiing(airspeed))]))
 }
 
 fn with_ground_runs(without: CommandResult, count: Str) -> CommandResult {
@@ -1129,9 +1136,10 @@ fn with_ground_runs(without: CommandResult, count: Str) -> CommandResult {
 
 test "a run-up is only counted at the end of the first line" with scenarios {
   with_tool(() => {
-    write_legs("a", "03-01T02", [(192, cruising)])
-    write_legs("b", "03-02T02", [(192, cruising)])
-    write_legs("runup", "03-01T01", [(100, "1800,12,20,600,0,18,120")])
+    write_file("logs/a.csv", short_flight(march(1, hour: 2)))
+    write_file("logs/b.csv", short_flight(march(2, hour: 2)))
+    runup = legs([(100, "1800,12,20,600,0,18,120")])
+    write_file("logs/runup.csv", log_of(march(1, hour: 1), leg_columns, runup))
     expect run_command("--limits limits.csv logs") == CommandResult {
       exit_code: 0,
       stdout: """
@@ -1162,12 +1170,14 @@ test "a run-up is only counted at the end of the first line" with scenarios {
 
 test "a ground run has no row under Flights, and a circuit has one" with scenarios {
   with_tool(() => {
-    write_legs("a", "03-01T02", [(192, cruising)])
-    write_legs("circuit", "03-02T02", [(100, "2400,23,20,5000,80,54,190")])
-    write_legs("c", "03-03T02", [(192, cruising)])
+    write_file("logs/a.csv", short_flight(march(1, hour: 2)))
+    circuit = legs([(100, "2400,23,20,5000,80,54,190")])
+    write_file("logs/circuit.csv", log_of(march(2, hour: 2), leg_columns, circuit))
+    write_file("logs/c.csv", short_flight(march(3, hour: 2)))
     without = run_command("--flights --limits limits.csv logs")
-    write_legs("pump", "03-01T05", List.filled_by(60, second => (1, taxiing("{second % 15}"))))
-    write_legs("hangar", "03-04T00", [(5, taxiing("0"))])
+    to_pump = each_second(60, second => taxiing("{second % 15}"))
+    write_file("logs/pump.csv", log_of(march(1, hour: 5), leg_columns, to_pump))
+    write_file("logs/hangar.csv", taxi_log(march(4), 5, "0"))
     result = run_command("--flights --limits limits.csv logs")
     expect result == with_ground_runs(without, "2 ground runs") and result.exit_code == 0
     expect result.stdout.lines()[..2] == [
@@ -1182,10 +1192,12 @@ test "a ground run has no row under Flights, and a circuit has one" with scenari
 
 test "40 knots in the first row or the last makes a flight, and 39.99 doesn't" with scenarios {
   with_tool(() => {
-    write_legs("a", "03-01T02", [(192, cruising)])
-    write_legs("last", "03-02T00", [(44, taxiing("10")), (1, taxiing("40"))])
-    write_legs("first", "03-03T00", [(1, taxiing("40")), (69, taxiing("10"))])
-    write_legs("taxi", "03-04T00", [(70, taxiing("39.99"))])
+    write_file("logs/a.csv", short_flight(march(1, hour: 2)))
+    last = legs([(44, taxiing("10")), (1, taxiing("40"))])
+    write_file("logs/last.csv", log_of(march(2), leg_columns, last))
+    first = legs([(1, taxiing("40")), (69, taxiing("10"))])
+    write_file("logs/first.csv", log_of(march(3), leg_columns, first))
+    write_file("logs/taxi.csv", taxi_log(march(4), 70, "39.99"))
     result = run_command("--flights --limits limits.csv logs")
     expect result.exit_code == 0
       and result.stdout.lines()[..2] == [
@@ -1206,15 +1218,12 @@ test "40 knots in the first row or the last makes a flight, and 39.99 doesn't" w
 
 test "a log with no airspeed reading is a flight" with scenarios {
   with_tool(() => {
-    write_legs("a", "03-01T02", [(192, cruising)])
-    write_legs(
-      "nospeed",
-      "03-02T00",
-      [(60, "1000,12,20,600,18,120")],
-      leg_columns.replace("airspeed,", ""),
-    )
-    write_legs("blank", "03-03T00", [(60, taxiing(""))])
-    write_legs("late", "03-04T00", [(50, taxiing("")), (10, taxiing("0"))])
+    write_file("logs/a.csv", short_flight(march(1, hour: 2)))
+    no_speed = legs([(60, "1000,12,20,600,18,120")])
+    write_file("logs/nospeed.csv", log_of(march(2), leg_columns.replace("airspeed,", ""), no_speed))
+    write_file("logs/blank.csv", taxi_log(march(3), 60, ""))
+    late = legs([(50, taxiing("")), (10, taxiing("0"))])
+    write_file("logs/late.csv", log_of(march(4), leg_columns, late))
     result = run_command("--limits limits.csv logs")
     expect result.exit_code == 2
       and result.stdout.lines()[..2] == [
@@ -1231,8 +1240,8 @@ test "a log with no airspeed reading is a flight" with scenarios {
 
 test "a ground run that's downloaded twice counts once" with scenarios {
   with_tool(() => {
-    write_legs("a", "03-01T02", [(192, cruising)])
-    for name in ["runup1", "runup2"] { write_legs(name, "03-02T00", [(60, taxiing("0"))]) }
+    write_file("logs/a.csv", short_flight(march(1, hour: 2)))
+    for name in ["runup1", "runup2"] { write_file("logs/{name}.csv", taxi_log(march(2), 60, "0")) }
     result = run_command("--limits limits.csv logs")
     expect result.exit_code == 2
       and result.stdout.lines()[..2] == [
@@ -1246,8 +1255,9 @@ test "a ground run that's downloaded twice counts once" with scenarios {
 
 test "a flight isn't taken for a repeat of a ground run" with scenarios {
   with_tool(() => {
-    write_legs("a", "03-01T02", [(60, taxiing("0"))])
-    write_legs("b", "03-01T02", [(59, taxiing("0")), (1, taxiing("40"))])
+    write_file("logs/a.csv", taxi_log(march(1, hour: 2), 60, "0"))
+    takeoff = legs([(59, taxiing("0")), (1, taxiing("40"))])
+    write_file("logs/b.csv", log_of(march(1, hour: 2), leg_columns, takeoff))
     output = run_command("--limits limits.csv logs").stdout
     expect output.starts_with("1 flight, 1 with no steady cruise, and 1 ground run\n")
     expect output.ends_with("logs/b.csv: it overlaps logs/a.csv, so some seconds may count twice\n")
@@ -1257,8 +1267,9 @@ test "a flight isn't taken for a repeat of a ground run" with scenarios {
 test "a ground run's violations and damage are reported, with or without a flight" with scenarios {
   has_flight = each(true, false)
   with_tool(() => {
-    if has_flight { write_legs("a", "03-01T02", [(192, cruising)]) }
-    write_legs("runup", "03-01T01", [(7, "2750,29,20,600,0,90,120"), (1, "900,12,20,600,0,18,hot")])
+    if has_flight { write_file("logs/a.csv", short_flight(march(1, hour: 2))) }
+    runup = legs([(7, "2750,29,20,600,0,90,120"), (1, "900,12,20,600,0,18,hot")])
+    write_file("logs/runup.csv", log_of(march(1, hour: 1), leg_columns, runup))
     result = run_command("--flights --limits limits.csv logs")
     expect result.exit_code == 2 and result.stdout.contains("""
       Limit violations
@@ -1279,13 +1290,14 @@ test "a replacement's 90 days aren't counted from a ground run" with scenarios {
   with_tool(() => {
     for day in 1..=8 {
       head = if day <= 5 { 190 } else { 210 }
-      write_legs("d{day}", "03-0{day}T02", [(192, "2400,23,20,5000,130,54,{head}")])
+      write_file("logs/d{day}.csv", short_flight(march(day, hour: 2), head))
     }
 
     write_file("replaced.csv", "time,probe\n2026-06-19T00:00:00Z,cht1\n")
     command = "--limits limits.csv --replacements replaced.csv logs"
     without = run_command(command)
-    write_legs("runup", "06-20T02", [(60, taxiing("0"))])
+    june_20 = time.parse("2026-06-20T02:00:00Z") else panic("that's a time")
+    write_file("logs/runup.csv", taxi_log(june_20, 60, "0"))
     result = run_command(command)
     expect result == with_ground_runs(without, "1 ground run") and result.exit_code == 2
     expect result.stdout.contains("  cht1       drifting      +20.0    5 of 8  2026-03-08")
@@ -1297,15 +1309,21 @@ test "a replacement's 90 days aren't counted from a ground run" with scenarios {
 
 test "ground runs before, among and after the flights change no balance" with scenarios {
   with_tool(() => {
-    columns = leg_columns + ",cht2,cht3"
     for day in 1..=8 {
       head = if day <= 5 { 195 } else { 210 }
-      write_legs("d{day}", "03-0{day}T02", [(192, "{cruising},185,{head}")], columns)
+      log = level_log(
+        march(day, hour: 2),
+        192,
+        "fuel_flow,cht1,cht2,cht3",
+        _ => "54,190,185,{head}",
+      )
+      write_file("logs/d{day}.csv", log)
     }
 
     without = run_command("--balance --limits limits.csv logs")
     for day in [1, 6, 9] {
-      write_legs("g{day}", "03-0{day}T01", [(40, taxiing("0") + ",120,120")], columns)
+      rows = legs([(40, taxiing("0") + ",120,120")])
+      write_file("logs/g{day}.csv", log_of(march(day, hour: 1), "{leg_columns},cht2,cht3", rows))
     }
 
     result = run_command("--balance --limits limits.csv logs")
@@ -1314,23 +1332,11 @@ test "ground runs before, among and after the flights change no balance" with sc
   })
 }
 
-// A log from midnight on a day of March 2026. `cells` gives what follows each second's time, or
-// none if its row was lost.
-fn write_rows(day: Int, seconds: Int, probes: Str, cells: fn(Int) -> Text?) {
-  start = time.parse("2026-03-{day.zero_pad(2)}T00:00:00Z") else panic("March has that day")
-  var log = "time,rpm,map,oat,altitude,airspeed,{probes}\n"
-  for second in 0..seconds {
-    if cells(second) is some(row) { log.add("{start + Duration.from_seconds(second)},{row}\n") }
-  }
-
-  write_file("logs/{day.zero_pad(2)}.csv", log)
-}
-
 // A working probe's reading, which is a degree to each side of its mean in turn.
 fn near(mean: Int, second: Int) -> Int { mean + 1 - 2 * (second % 2) }
 
 fn write_head(day: Int, mean: Int) {
-  write_rows(day, 192, "cht3", second => "2400,23,20,5000,130,{near(mean, second)}")
+  write_file("logs/{day}.csv", level_log(march(day), 192, "cht3", second => "{near(mean, second)}"))
 }
 
 fn run_with_rpm_limit(options: Str = "") -> CommandResult {
@@ -1345,11 +1351,13 @@ test "a stuck probe that's empty for a block is suspect, and clears no drift" wi
     }
 
     for day in 9..=11 {
-      write_rows(day, 512, "cht3", second => match second {
+      rows = each_second(512, second => match second {
         0..=95 => "2400,14,20,5000,130,183"
         256..=287 => "2400,23,20,5000,130,"
         else => "2400,23,20,5000,130,183"
       })
+
+      write_file("logs/{day}.csv", log_of(march(day), "{gauges},cht3", rows))
     }
 
     expect run_with_rpm_limit() == CommandResult {
@@ -1386,7 +1394,7 @@ test "a stuck probe that's empty for a block is suspect, and clears no drift" wi
 // only moves in the incomplete block before a jump.
 test "a stuck probe is followed past a lost row on each side of the cruise" with scenarios {
   with_tool(() => {
-    write_rows(1, 296, "cht1,cht2,cht3,cht4", second => match second {
+    rows = each_second(296, second => match second {
       70 | 263 => none
       40 => "2400,14,20,5000,130,183,,184,183"
       32..=63 => "2400,14,20,5000,130,183,,183,183"
@@ -1395,6 +1403,7 @@ test "a stuck probe is followed past a lost row on each side of the cruise" with
       else => "2400,14,20,5000,130,183,183,183,183"
     })
 
+    write_file("logs/01.csv", log_of(march(1), "{gauges},cht1,cht2,cht3,cht4", rows))
     expect run_with_rpm_limit() == CommandResult {
       exit_code: 2,
       stdout: """
@@ -1432,9 +1441,11 @@ test "a stuck probe is followed past a lost row on each side of the cruise" with
 
 // A flight with no cruise, since `oat` is only logged every other second. Its head is hot.
 fn write_thin_flight(day: Int) {
-  write_rows(day, 192, "cht3", second => {
+  rows = each_second(192, second => {
     "2400,23,{if second % 2 == 0 { "20" } else { "" }},5000,130,{near(203, second)}"
   })
+
+  write_file("logs/{day}.csv", log_of(march(day), "{gauges},cht3", rows))
 }
 
 // The report on six flights with a cruise, the last on `as_of`, and ten with none.
@@ -1466,7 +1477,8 @@ test "ten last flights with no cruise are a problem, though a ground run is amon
   with_tool(() => {
     for day in 1..=6 { write_head(day, 183) }
     for day in [7, 8, 9, 10, 11, 13, 14, 15, 16, 17] { write_thin_flight(day) }
-    write_rows(12, 20, "cht3", second => if second == 10 { none } else { "900,23,20,5000,0,100" })
+    parked = each_second(20, second => if second == 10 { none } else { "900,23,20,5000,0,100" })
+    write_file("logs/12.csv", log_of(march(12), "{gauges},cht3", parked))
     write_file("replaced.csv", "time,probe\n2026-03-02T00:00:00Z,egt9\n")
     problems = """
 
@@ -1488,7 +1500,9 @@ test "nine last flights with no cruise aren't a problem, even with a ground run 
       if day <= 5 or day == 7 { write_head(day, 183) } else { write_thin_flight(day) }
     }
 
-    write_rows(17, 20, "cht3", _ => "900,23,20,5000,0,100")
+    write_file("logs/17.csv", log_of(march(17), "{gauges},cht3", legs([
+      (20, "900,23,20,5000,0,100"),
+    ])))
     expect run_with_rpm_limit()
       == CommandResult { exit_code: 0, stdout: steady_report("2026-03-07") }
   })
@@ -1508,15 +1522,15 @@ test "flights with no cruise are enough to make it exit with 2" with scenarios {
 test "a probe's name may have a space, an underscore or leading zeros, in any input"
     with scenarios {
   with_tool(() => {
-    write_rows(1, 192, "cht03,cht10,EGT 1", second => {
+    write_file("logs/01.csv", level_log(march(1), 192, "cht03,cht10,EGT 1", second => {
       head = if second < 10 { 260 } else { near(183, second) }
-      "2400,23,20,5000,130,{head},{near(185, second)},{near(740, second)}"
-    })
+      "{head},{near(185, second)},{near(740, second)}"
+    }))
 
-    write_rows(2, 192, "cht_3,cht010,egt1,cht_max", second => {
+    write_file("logs/02.csv", level_log(march(2), 192, "cht_3,cht010,egt1,cht_max", second => {
       exhaust = if 20 <= second < 25 { 810 } else { near(740, second) }
-      "2400,23,20,5000,130,{near(183, second)},{near(185, second)},{exhaust},300"
-    })
+      "{near(183, second)},{near(185, second)},{exhaust},300"
+    }))
 
     write_file("limits.csv", "channel,limit\ncht,238\negt_01,800\n")
     write_file("replaced.csv", "time,probe\n2026-03-02T00:00:00Z,CHT 03\n")
@@ -1555,8 +1569,8 @@ test "a probe's name may have a space, an underscore or leading zeros, in any in
 
 test "two spellings of a probe's name are a column given twice" with scenarios {
   with_tool(() => {
-    write_rows(1, 192, "cht3,cht03", _ => "2400,23,20,5000,130,183,183")
-    write_rows(2, 192, "cht03", second => "2400,23,20,5000,130,{near(183, second)}")
+    write_file("logs/01.csv", level_log(march(1), 192, "cht3,cht03", _ => "183,183"))
+    write_file("logs/02.csv", level_log(march(2), 192, "cht03", second => "{near(183, second)}"))
     expect run_with_rpm_limit() == CommandResult {
       exit_code: 2,
       stdout: """
@@ -1591,16 +1605,19 @@ test "two spellings of a probe's name are a column given twice" with scenarios {
 fn report_with_names(name: fn(Str, Int) -> Text) -> CommandResult {
   for day in 1..=2 {
     columns = [name("cht", 1), name("cht", 3), name("cht", 10), name("egt", 20)].join(",")
-    write_rows(day, 192, columns, second => {
-      "2400,23,20,5000,130,190,{if second == 5 { "hot" } else { "260" }},185,{near(800, second)}"
-    })
+    write_file("logs/{day}.csv", level_log(march(day), 192, columns, second => {
+      "190,{if second == 5 { "hot" } else { "260" }},185,{near(800, second)}"
+    }))
   }
 
   for twin in ["a", "b"] {
-    write_file("logs/{twin}.csv", level_log(3, 1, name("cht", 3), _ => "250"))
+    write_file("logs/{twin}.csv", level_log(march(3, hour: 20), 1, name("cht", 3), _ => "250"))
   }
 
-  write_file("logs/c.csv", level_log(4, 1, "{name("cht", 1)},{name("cht", 1)}", _ => "250,250"))
+  write_file(
+    "logs/c.csv",
+    level_log(march(4, hour: 20), 1, "{name("cht", 1)},{name("cht", 1)}", _ => "250,250"),
+  )
   limits = [name("cht", 3), name("cht", 3), name("egt", 20), name("egt", 7), name("egt", 7), "cht"]
   write_file("limits.csv", "channel,limit\n" + limits.map(channel => "{channel},238\n").join(""))
   write_file(
@@ -1692,7 +1709,7 @@ test "a file with none of a log's columns adds just one problem, whatever its ro
 
   with_tool(() => {
     write_file("limits.csv", "channel,limit\noil_temp,116\n")
-    write_file("logs/1.csv", level_log(1, 192, "cht1,oil_temp", _ => "190,90"))
+    write_file("logs/1.csv", level_log(march(1, hour: 20), 192, "cht1,oil_temp", _ => "190,90"))
     command = "--flights --limits limits.csv logs"
     without = run_command(command).stdout
     write_file("logs/other.csv", text)
@@ -1713,14 +1730,16 @@ test "a file with none of a log's columns adds just one problem, whatever its ro
 test "a probe that stops late in a cruise and never comes back drops out" with scenarios {
   with_tool(() => {
     for day in 1..=7 {
-      write_rows(day, if day < 7 { 192 } else { 200 }, "cht1,cht2,cht3", second => {
+      log = level_log(march(day), if day < 7 { 192 } else { 200 }, "cht1,cht2,cht3", second => {
         are_empty = [second >= 159, second >= 160, 158 <= second < 199]
-        cells = List.filled_by(3, at => {
-          if day == 7 and are_empty[at] { "," } else { ",{near(181 + at, second)}" }
+        cells: List<Text> = List.filled_by(3, at => {
+          if day == 7 and are_empty[at] { "" } else { "{near(181 + at, second)}" }
         })
 
-        "2400,23,20,5000,130{cells.join("")}"
+        cells.join(",")
       })
+
+      write_file("logs/{day}.csv", log)
     }
 
     expect run_with_rpm_limit() == CommandResult {

@@ -1,7 +1,7 @@
 import random
 import ./logbook { Pile }
 import ./sample_flights { Logged, cruise_of, draw_season, entry_of, probes_of }
-import ./sample_logs { flight_of, level_log }
+import ./sample_logs { flight_of, level_log, march }
 
 fn text_of(written: Report) -> Text {
   written.parts.flat_map(part => written.write(part)).utf8_lossy()
@@ -32,7 +32,12 @@ test "late replacements change no finding, and are listed last, in order" (
   var book = Logbook { problems: ["a log is damaged"] }
   for day in [1, 2, 3, 4, 5, 6, 20] {
     seconds = if day == 20 { 10 } else { 192 }
-    log = level_log(day, seconds, "cht1,cht2", _ => if day < 4 { "190,20" } else { "210,20" })
+    log = level_log(march(day, hour: 20), seconds, "cht1,cht2", _ => if day < 4 {
+      "190,20"
+    } else {
+      "210,20"
+    })
+
     book.entries.push(Entry { name: "{day}", flight: flight_of(log) })
   }
 
