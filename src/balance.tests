@@ -14,9 +14,7 @@ fn logged(probes: [Probe], excess: Int) -> List<Logged> {
 
 // A flight each day, from day 0.
 fn daily(probes: [Probe], excesses: [Int]) -> List<Entry> {
-  List.filled_by(excesses.size, at => entry_of(day(at), [
-    cruise_of(day(at) + 10m, logged(probes, excesses[at])),
-  ]))
+  sample_flights.daily(excesses.size, (at, start) => cruise_of(start, logged(probes, excesses[at])))
 }
 
 // The first probe's balance, after five even flights and then these.

@@ -1,4 +1,5 @@
-// Makes a logbook's entries straight from their cruises' means, for the tests of the balance.
+// Makes a logbook's entries straight from their cruises' means, for any test that has no need of a
+// log's text. sample_logs makes those.
 import random { Rng }
 import ./blocks { Total }
 import ./cruise { Conditions, Cruise }
@@ -38,6 +39,11 @@ pub fn entry_of(start: Moment, cruises: [Cruise]) -> Entry {
     name: "{start}.csv",
     flight: Flight { start, end: start + 1h, seconds: 3600, fuel_flow_sum: 0, findings, cruises },
   }
+}
+
+// A flight each day from day 0. `cruise_at` makes its one cruise, given the day and when it starts.
+pub fn daily(count: Size, cruise_at: fn(Size, Moment) -> Cruise) -> List<Entry> {
+  List.filled_by(count, at => entry_of(day(at), [cruise_at(at, day(at) + 10m)]))
 }
 
 pub data Season { entries: List<Entry> = [], record: List<Replacement> = [] }

@@ -1,8 +1,7 @@
 import ./blocks { Total }
 import ./cruise { Conditions }
 import ./figures { Figures }
-import ./findings { Findings }
-import ./flight { Flight }
+import ./sample_flights { Logged, cruise_of, daily, day, entry_of, usual_power }
 
 const cht1 = Probe { kind: :cht, cylinder: 1 }
 const cht2 = Probe { kind: :cht, cylinder: 2 }
@@ -11,34 +10,18 @@ const egt1 = Probe { kind: :egt, cylinder: 1 }
 // A flight with one cruise, in which every probe has the same reading.
 data Hop { value: Int, oat: Int = 20, fault: Fault? = none }
 
-fn day(number: Int) -> Moment { Moment.from_seconds(number * 86_400) }
+fn Hop.cruise(self, start: Moment, seconds: Int = 320) -> Cruise {
+  logged = [cht1, cht2, egt1, probe.fuel_flow].map(sensor => Logged {
+    probe: sensor,
+    mean: 100 * @value,
+    fault: @fault,
+  })
+
+  cruise_of(start, logged, seconds, Conditions { ..usual_power, oat: i32(100 * @oat) })
+}
 
 fn entries_of(hops: [Hop]) -> List<Entry> {
-  List.filled_by(hops.size, at => {
-    total = Total { count: 320, sum: 320 * 100 * hops[at].value }
-    found = Cruise {
-      start: day(at) + 10m,
-      seconds: 320,
-      conditions: Conditions { rpm: 230_000, map: 2300, oat: i32(hops[at].oat * 100) },
-      figures: Figures(
-        Frozen.of([cht1, cht2, egt1, probe.fuel_flow]),
-        320,
-        [(total, hops[at].fault); 4],
-      ),
-    }
-
-    Entry {
-      name: "",
-      flight: Flight {
-        start: day(at),
-        end: day(at) + 960s,
-        seconds: 960,
-        fuel_flow_sum: 0,
-        findings: Findings(Frozen.of([]), [], []),
-        cruises: [found],
-      },
-    }
-  })
+  daily(hops.size, (at, start) => hops[at].cruise(start))
 }
 
 fn hops_of(values: [Int]) -> List<Hop> { values.map(value => Hop { value }) }
@@ -135,14 +118,7 @@ test "a long history is judged by its latest flights, wherever the older ones we
 
 // One flight with a cruise for each hop, of the given seconds.
 fn flight_with(number: Int, cruises: [(Hop, Int)]) -> Entry {
-  var entry = entries_of(hops_of(List.filled(number + 1, 200)))[number]
-  entry.flight.cruises = cruises.map(((hop, seconds)) => Cruise {
-    ..entries_of([hop])[0].flight.cruises[0],
-    start: day(number),
-    seconds,
-  })
-
-  entry
+  entry_of(day(number), cruises.map(((hop, seconds)) => hop.cruise(day(number), seconds)))
 }
 
 test "each of a flight's cruises joins the baseline, and the longest that has one is compared" {
