@@ -1,15 +1,14 @@
-// These tests run the real main on a simulated machine.
-import file_details
+// These tests run the real main on a simulated machine. Those here are of the command line and the
+// exit codes. Each other topic has a file in command/, which takes its shared helpers from here,
+// and its logs from sample_logs.
 import random
-import sim
-import system
 import time
-import server/scenarios { CommandResult, main_host, run_command, start_command, write_file }
+import server/scenarios { CommandResult, run_command, start_command, write_file }
 import ./sample_logs {
   each_second, gauges, ground_log, hop, hop_with, legs, level_log, log_of, march,
 }
 
-fn with_tool(scene: fn()) {
+pub fn with_tool(scene: fn()) {
   files = [
     ("limits.csv", "channel,limit\ncht,238\nrpm,2700\n"),
     ("heads.csv", "channel,limit\ncht,238\n"),
@@ -18,108 +17,21 @@ fn with_tool(scene: fn()) {
   scenarios.run(main, autostart: false, files: files.map(x => (x.0, x.1.bytes)), scene)
 }
 
-test "violations are listed one by one in order of time, and totaled" with scenarios {
-  with_tool(() => {
-    write_file("logs/a.CSV", ground_log(1, [(0, "2700,238,239"), (1, "2700,238.01,241.5")]))
-    write_file("logs/old/b.csv", ground_log(0, [(0, "2710,200,"), (1, "900,200,200")]))
-    expect run_command("--limits limits.csv logs") == CommandResult {
-      exit_code: 1,
-      stdout: """
-        0 flights, 0 with no steady cruise, and 2 ground runs
-        0:00:00 logged, 0:00:00 in steady cruise, 0.0 of fuel metered
-        0 of 0 probes have enough similar flights to show a drift
-
-        Drifting cylinders: none
-
-        Suspect probes: none
-
-        Limit violations
-          start                 channel  limit    peak  seconds  log
-          1970-01-01T00:00:00Z  rpm       2700    2710        1  logs/old/b.csv
-          1970-01-02T00:00:00Z  cht2       238   241.5        2  logs/a.CSV
-          1970-01-02T00:00:01Z  cht1       238  238.01        1  logs/a.CSV
-
-        Time over limits
-          channel  limit  seconds over  seconds unread
-          rpm       2700             1               0
-          cht1       238             1               0
-          cht2       238             2               1
-
-        Trends: none
-
-        """,
-    }
-  })
+pub table Cell | text: Str   | is_over: Bool | is_unread: Bool {
+  cool         | "-12.5"     | false         | false
+  at_limit     | "238.00"    | false         | false
+  barely_over  | "238.001"   | true          | false
+  hot          | "260"       | true          | false
+  quoted       | "\"238.1\"" | true          | false
+  empty        | ""          | false         | true
+  garbled      | "2x0"       | false         | true
 }
 
-table Cell    | text: Str   | is_over: Bool | is_unread: Bool {
-  cool        | "-12.5"     | false         | false
-  at_limit    | "238.00"    | false         | false
-  barely_over | "238.001"   | true          | false
-  hot         | "260"       | true          | false
-  quoted      | "\"238.1\"" | true          | false
-  empty       | ""          | false         | true
-  garbled     | "2x0"       | false         | true
-}
-
-table Tick | seconds: Int {
-  next     | 1
-  same     | 0
-  back     | -5
-  gap      | 60
-}
-
-test "the seconds over a limit match a plain scan, whatever the clock does" (
-  first: Cell,
-  rest: List<(Tick, Cell)>,
-) with scenarios {
-  var second = 0
-  var rows: List<(Int, Text)> = [(0, "900,100,{first.text}")]
-  var cells: List<Cell> = [first]
-  for (tick, cell) in rest {
-    second += tick.seconds
-    rows.push((second, "900,100,{cell.text}"))
-    cells.push(cell)
-  }
-
-  over = cells.count(cell => cell.is_over)
-  with_tool(() => {
-    write_file("a.csv", ground_log(1, rows))
-    output = run_command("--limits limits.csv a.csv").stdout
-    lines = output.lines().map(line => line.words().list())
-    expect lines.any(
-      words => words.join(" ") == "cht2 238 {over} {cells.count(cell => cell.is_unread)}"
-    )
-    listed = lines.filter_map(words => if words is [_, "cht2", _, _, seconds, _] {
-      seconds.to_int()
-    } else {
-      none
-    })
-
-    expect listed.sum() == over
-  })
-}
-
-test "bad and repeated logs are named, and hide nothing in the others" with scenarios {
-  with_tool(() => {
-    log = ground_log(0, [(0, "2800,200,200")])
-    write_file("logs/a.csv", log + "1970-01-01T00:0")
-    write_file("logs/b.csv", log)
-    write_file("logs/c.csv", "time,rpm\n")
-    write_file("logs/d.csv", ground_log(1, [(0, "900,,"), (8, "900,,")]))
-    result = run_command("--limits limits.csv logs gone.csv limits.csv")
-    expect result.exit_code == 2 and result.stdout.count(" 2800 ") == 1
-    expect result.stdout.cut_text("Problems with the logs\n").1 == """
-        gone.csv: no such file or folder
-        limits.csv: it has no time column
-        logs/a.csv: line 3: the row doesn't have one cell for each column, and is left out
-        logs/c.csv: it has no rows that can be read
-        logs/d.csv: gaps between its rows leave 7s unchecked
-        logs/d.csv: it has no readings to check against the limit on cht
-        logs/b.csv: it repeats logs/a.csv, so it's left out
-
-      """
-  })
+pub table Tick | seconds: Int {
+  next         | 1
+  same         | 0
+  back         | -5
+  gap          | 60
 }
 
 test "there's no report without usable limits and some logs" with scenarios {
@@ -164,39 +76,12 @@ test "--flights lists each flight's totals and cruise means" with scenarios {
   })
 }
 
-test "a partial copy's cruise doesn't count again" with scenarios {
-  with_tool(() => {
-    log = hop(0, (_, _, usual) => usual)
-    write_file("logs/a.csv", log.lines()[..700].join("\n"))
-    write_file("logs/b.csv", log)
-    output = run_command("--limits limits.csv logs").stdout
-    expect output.contains("0:06:24 in steady cruise")
-    expect output.contains("logs/a.csv: it overlaps logs/b.csv, so it's left out of the trends")
-  })
-}
-
 test "a dead gauge is named" with scenarios {
   with_tool(() => {
     write_file("a.csv", hop_with("oat", (_, _) => none))
     result = run_command("--limits limits.csv a.csv")
     expect result.exit_code == 2
     expect result.stdout.contains("a.csv: it has no readings of oat, so its cruise can't be found")
-  })
-}
-
-test "a violation is reported from the taxi, the climb, the cruise or the descent" with scenarios {
-  hot = each(0, 200, 500, 959)
-  with_tool(() => {
-    write_file("a.csv", hop_with("cht2", (second, usual) => if second == hot {
-      239
-    } else {
-      usual
-    }))
-
-    result = run_command("--limits limits.csv a.csv")
-    expect result.exit_code == 1
-    start = "00:{(hot / 60).zero_pad(2)}:{(hot % 60).zero_pad(2)}"
-    expect result.stdout.contains("{start}Z  cht2       238   239        1  a.csv")
   })
 }
 
@@ -278,49 +163,6 @@ test "a mistyped replacement is pointed out" with scenarios {
   })
 }
 
-test "a wrong clock at power-up doesn't misdate the flight" with scenarios {
-  with_tool(() => {
-    log = hop(365, (_, _, usual) => usual)
-    write_file("a.csv", log.replace("1971-01-01T00:00:00", "{each(1970, 2099)}-01-01T00:00:00"))
-    output = run_command("--limits limits.csv --flights a.csv").stdout
-    expect output.contains("  1971-01-01T00:00:01Z  0:16:00")
-  })
-}
-
-// The log is padded to over 64 KB, so that it takes more than one read.
-test "a log that changes while it's read is reported as it was or as it is, and never as a mix"
-    with scenarios {
-  before = hop_with("cht2", (_, _) => 250).replace(",", ", ")
-  after = match each("rewritten", "cut short", "added to") {
-    "rewritten" => hop_with("cht2", (_, _) => 200).replace(",", ", ")
-    "cut short" => ground_log(0, [(0, "2800,200,200")])
-    else => before + "1970-01-01T00:16:00Z,2800,16,25,600,120,35,160,250,640,650\n"
-  }
-
-  expect before.size > 64 * 1024
-  command = "--limits limits.csv a.csv"
-  with_tool(() => {
-    reports = [before, after].map(log => {
-      write_file("a.csv", log)
-      run_command(command)
-    })
-
-    for operation in 1..100 {
-      write_file("a.csv", before)
-      (result, change) = sim.pause_at_file_operation(
-        operation,
-        1m,
-        () => run_command(command),
-        _ => write_file("a.csv", after),
-      )
-      expect reports.has(result)
-      if change is none { return }
-    }
-
-    panic("some file operations weren't tried")
-  })
-}
-
 test "a drift alone, or a suspect probe alone, makes it exit with 1" with scenarios {
   (step, swing, exit_code) = each((0, 0, 0), (12, 0, 1), (0, 14, 1))
   with_tool(() => {
@@ -331,109 +173,6 @@ test "a drift alone, or a suspect probe alone, makes it exit with 1" with scenar
     })
 
     expect run_command("--limits limits.csv logs").exit_code == exit_code
-  })
-}
-
-test "a copy that differs only in a violation isn't taken for a repeat" with scenarios {
-  with_tool(() => {
-    write_file("logs/a.csv", ground_log(0, [(0, "2800,200,200")]))
-    write_file("logs/b.csv", ground_log(0, [(0, "2801,200,200")]))
-    result = run_command("--limits limits.csv logs")
-    expect result.stdout.ends_with("overlaps logs/a.csv, so some seconds may count twice\n")
-    expect result.exit_code == 2
-      and result.stdout.contains(" 2800 ")
-      and result.stdout.contains(" 2801 ")
-  })
-}
-
-test "a folder that can't be read hides nothing in the logs beside it" with scenarios {
-  with_tool(() => {
-    write_file("logs/a.csv", ground_log(0, [(0, "2800,200,200")]))
-    write_file("logs/lost+found/x", "")
-    main_host().edit_disk(disk => { disk.denied = ["logs/lost+found"] })
-    result = run_command("--limits limits.csv logs")
-    expect result.exit_code == 2 and result.stdout.contains(" 2800 ")
-    expect result.stdout.ends_with("logs\n  logs/lost+found: access is denied\n")
-  })
-}
-
-// What a mechanic may take for a place with logs in it.
-type Place = log | folder | denied_log | denied_folder | unsearchable_folder | empty_folder
-
-// Returns its path. Any log that it has is from `day`, and has an rpm of 2800 + `day`.
-fn make_place(place: Place, parent: Str, day: Int) -> Text {
-  log = ground_log(day, [(0, "{2800 + day},200,200")])
-  path = if place is :log | :denied_log { "{parent}/{day}_.csv" } else { "{parent}/{day}_" }
-  match place {
-    :log | :denied_log => write_file(path, log)
-    :folder | :denied_folder | :unsearchable_folder => write_file("{path}/a.csv", log)
-    :empty_folder => write_file("{path}/readme.txt", "")
-  }
-
-  if place is :denied_log | :denied_folder { main_host().edit_disk(disk => disk.denied.push(path)) }
-  if place is :unsearchable_folder { file_details.chmod("./{parent}/{day}_", 0o444) }
-  path
-}
-
-test "each place's violations are listed, or else it's named as a problem" (
-  places: List<(Place, Bool)>,
-) with scenarios {
-  with_tool(() => {
-    write_file("logs/sound.csv", ground_log(-1, [(0, "900,200,200")]))
-    var command = "--limits limits.csv logs", paths = List<Text>()
-    for day, (place, is_named) in places {
-      paths.push(make_place(place, if is_named { "more" } else { "logs" }, day))
-      if is_named { command.add(" {paths[day]}") }
-    }
-
-    (findings, problems) = run_command(command).stdout.cut_text("Problems with the logs\n")
-    expect findings.contains("Limit violations")
-    for day, (place, is_named) in places {
-      is_readable = place is :log | :folder
-      is_harmless = place is :empty_folder and not is_named
-      expect findings.count(" {2800 + day} ") == Int(is_readable)
-      expect (problems else "").count(paths[day]) == Int(not is_readable and not is_harmless)
-    }
-  })
-}
-
-test "a link's logs are read once, or else the link is named, wherever it leads" with scenarios {
-  link = each("march", "old/march", "march.txt")
-  (target, is_inside) = each(
-    ("logs", true),
-    ("logs/old", true),
-    ("logs/old/a.csv", true),
-    ("card", false),
-    ("card/b.csv", false),
-    ("unplugged", false),
-  )
-  with_tool(() => {
-    write_file("logs/old/a.csv", ground_log(0, [(0, "2800,200,200")]))
-    write_file("card/b.csv", ground_log(1, [(0, "2801,200,200")]))
-    file_details.make_symlink(system.any_path("/here/{target}"), system.any_path("logs/{link}"))
-    result = run_command("--limits limits.csv logs")
-    expect result.stdout.count(" 2800 ") == 1 and not result.stdout.contains(" 2801 ")
-    expect result.stdout.contains("  logs/{link}: ") == not is_inside
-    expect result.exit_code == if is_inside { 1 } else { 2 }
-  })
-}
-
-test "a copy that was cut short before its cruise is reported" with scenarios {
-  with_tool(() => {
-    log = hop_with("rpm", (second, usual) => if second == 100 { 2750 } else { usual })
-    write_file("logs/a.csv", log)
-    write_file("logs/b.csv", log.lines()[..300].join("\n"))
-    result = run_command("--limits limits.csv logs")
-    expect result.exit_code == 2 and result.stdout.contains("logs/b.csv: it overlaps logs/a.csv")
-  })
-}
-
-test "a repeat of a partial copy is left out" with scenarios {
-  with_tool(() => {
-    log = hop(0, (_, _, usual) => usual)
-    write_file("logs/a.csv", log)
-    for name in ["b", "c"] { write_file("logs/{name}.csv", log.lines()[..700].join("\n")) }
-    expect run_command("--limits limits.csv logs").stdout.contains("c.csv: it repeats logs/b.csv")
   })
 }
 
@@ -735,49 +474,6 @@ test "a log with an option's name isn't a repeat of that option" with scenarios 
   with_tool(() => {
     write_file("--flights", level_log(march(1, hour: 20), 3, "cht1", _ => "250"))
     expect run_command("--limits heads.csv --flights -- --flights").exit_code == 1
-  })
-}
-
-test "an inch mark loses no violation, and an unclosed quote costs only its row" with scenarios {
-  rows: List<Text> = [
-    ",190",
-    `"climb, rich",240`,
-    `set 23" MAP,250`,
-    `23" then 24",245`,
-    ",190",
-    `"never closed,190`,
-  ]
-  with_tool(() => {
-    write_file(
-      "logs/1.csv",
-      level_log(march(1, hour: 20), rows.size, "note,cht1", second => rows[second]),
-    )
-    expect run_command("--limits heads.csv logs") == CommandResult {
-      exit_code: 2,
-      stdout: """
-        1 flight, 1 with no steady cruise
-        0:00:05 logged, 0:00:00 in steady cruise, 0.0 of fuel metered
-        0 of 0 probes have enough similar flights to show a drift
-
-        Drifting cylinders: none
-
-        Suspect probes: none
-
-        Limit violations
-          start                 channel  limit  peak  seconds  log
-          2026-03-01T20:00:01Z  cht1       238   250        3  logs/1.csv
-
-        Time over limits
-          channel  limit  seconds over  seconds unread
-          cht1       238             3               0
-
-        Trends: none
-
-        Problems with the logs
-          logs/1.csv: line 7: the row isn't valid CSV, and is left out
-
-        """,
-    }
   })
 }
 
@@ -1679,48 +1375,6 @@ test "replacements that are kept among the logs aren't taken for the last flight
           cht3 is recorded as replaced on 2062-03-08, over 90 days after the last flight, so that's ignored
 
         """,
-    }
-  })
-}
-
-// The test below has a limit on oil_temp, and on no other of these.
-table Heading | text: Str   | makes_log: Bool {
-  probe       | "probe"     | false
-  no_cylinder | "cht_max"   | false
-  unlimited   | "volts"     | false
-  blank       | ""          | false
-  gauge       | "OAT"       | true
-  exhaust     | "egt_02"    | true
-  flow        | "fuel_flow" | true
-  limited     | "oil_temp"  | true
-}
-
-test "a file with none of a log's columns adds just one problem, whatever its rows are" (
-  headings: List<Heading>,
-  rows: List<(Tick, Cell)>,
-) with scenarios {
-  columns = Set.of(headings.first_items(3)).keys()
-  var text = "time" + columns.map(heading => ",{heading.text}").join("") + "\n"
-  var clock = time.parse("2062-03-08T00:00:00Z") else panic("that's a time")
-  for (tick, cell) in rows {
-    clock += Duration.from_seconds(tick.seconds)
-    text.add("{clock}{",{cell.text}".repeat(columns.size)}\n")
-  }
-
-  with_tool(() => {
-    write_file("limits.csv", "channel,limit\noil_temp,116\n")
-    write_file("logs/1.csv", level_log(march(1, hour: 20), 192, "cht1,oil_temp", _ => "190,90"))
-    command = "--flights --limits limits.csv logs"
-    without = run_command(command).stdout
-    write_file("logs/other.csv", text)
-    result = run_command(command)
-    problem = "logs/other.csv: it has none of a log's columns but time, so it's left out"
-    if columns.any(heading => heading.makes_log) {
-      expect not result.stdout.contains(problem)
-      expect result.stdout.starts_with("2 flights") == not rows.is_empty()
-    } else {
-      stdout = "{without}\nProblems with the logs\n  {problem}\n"
-      expect result == CommandResult { exit_code: 2, stdout }
     }
   })
 }
