@@ -1,12 +1,9 @@
 // These tests run the real main on a simulated machine. Those here are of the command line and the
 // exit codes. Each other topic has a file in command/, which takes its shared helpers from here,
 // and its logs from sample_logs.
-import random
 import time
 import server/scenarios { CommandResult, run_command, start_command, write_file }
-import ./sample_logs {
-  each_second, gauges, ground_log, hop, hop_with, legs, level_log, log_of, march,
-}
+import ./sample_logs { each_second, gauges, ground_log, hop, legs, level_log, log_of, march }
 
 pub fn with_tool(scene: fn()) {
   files = [
@@ -60,94 +57,6 @@ test "a clean flight exits with 0, unless its report is lost" with scenarios {
   })
 }
 
-// The fuel is (96 × 10 + 224 × 90 + 480 × 54 + 160 × 35) / 3600.
-test "--flights lists each flight's totals and cruise means" with scenarios {
-  with_tool(() => {
-    write_file("a.csv", hop(0, (_, _, usual) => usual))
-    expect run_command("--limits limits.csv --flights a.csv").stdout.contains("""
-      Flights
-        start                  logged   cruise  fuel  log
-        1970-01-01T00:00:00Z  0:16:00  0:06:24  14.6  a.csv
-
-      Means in steady cruise
-        start                 seconds     rpm   map   oat   cht1   cht2   egt1   egt2  fuel_flow
-        1970-01-01T00:06:24Z      384  2300.0  23.0  20.0  190.0  195.0  760.0  770.0       54.0
-      """)
-  })
-}
-
-test "a dead gauge is named" with scenarios {
-  with_tool(() => {
-    write_file("a.csv", hop_with("oat", (_, _) => none))
-    result = run_command("--limits limits.csv a.csv")
-    expect result.exit_code == 2
-    expect result.stdout.contains("a.csv: it has no readings of oat, so its cruise can't be found")
-  })
-}
-
-// Eight flights, named in the opposite order to the one they were flown in. `late` changes the last
-// three.
-fn write_season(late: fn(Str, Int, Int) -> Int?) {
-  for day in 0..8 {
-    log = hop(day, (column, second, usual) => if day < 5 {
-      usual
-    } else {
-      late(column, second, usual)
-    })
-
-    write_file("logs/{9 - day}.csv", log)
-  }
-}
-
-test "the report has a drifting cylinder, a suspect probe and a new probe" with scenarios {
-  with_tool(() => {
-    write_season((column, second, usual) => match column {
-      "cht2" => usual + 12
-      "cht1" => usual - 30
-      "egt1" => usual + second % 2 * 80
-      else => usual
-    })
-
-    write_file("probes.csv", "time,probe\n1970-01-05T12:00:00Z,cht1\n")
-    result = run_command("--limits limits.csv --replacements probes.csv --flights logs")
-    expect result.exit_code == 1
-    expect result.stdout.contains("""
-      Drifting cylinders
-        cylinder  probe  departure  as of       other probe
-        2         cht2       +12.0  1970-01-08  egt2 +0.0, steady
-
-      Suspect probes
-        probe  flights          latest                symptom
-        egt1   3 of the last 8  1970-01-08T00:00:00Z  jumps about at steady power
-
-      Limit violations: none
-      """)
-    expect result.stdout.contains("""
-      Trends
-        probe      state     departure  compared  as of       baseline from  replaced
-        cht1       learning          -    0 of 3  -           -              1970-01-05
-        cht2       drifting      +12.0    5 of 8  1970-01-08  1970-01-01     -
-        egt1       suspect           -    2 of 8  1970-01-05  1970-01-01     -
-        egt2       steady         +0.0    5 of 8  1970-01-08  1970-01-01     -
-      """)
-    expect result.stdout.ends_with("  1970-01-08T00:00:00Z     -  +12.0     -  +0.0       +0.0\n")
-  })
-}
-
-test "heat outside cruise is a violation, and moves no trend" with scenarios {
-  with_tool(() => {
-    write_season((column, second, usual) => if column == "cht2" and not 384 <= second < 768 {
-      usual + 20
-    } else {
-      usual
-    })
-
-    output = run_command("--limits limits.csv logs").stdout
-    expect output.contains("cht2       steady       +0.0")
-    expect output.count("T00:01:36Z  cht2       238   240      224") == 3
-  })
-}
-
 test "a mistyped replacement is pointed out" with scenarios {
   with_tool(() => {
     write_file("a.csv", hop(0, (_, _, usual) => usual))
@@ -160,213 +69,6 @@ test "a mistyped replacement is pointed out" with scenarios {
     expect refused.exit_code == 2
       and refused.stdout == ""
       and refused.stderr.contains("must be a probe")
-  })
-}
-
-test "a drift alone, or a suspect probe alone, makes it exit with 1" with scenarios {
-  (step, swing, exit_code) = each((0, 0, 0), (12, 0, 1), (0, 14, 1))
-  with_tool(() => {
-    write_season((column, second, usual) => if column == "cht1" {
-      usual + step + second % 2 * swing
-    } else {
-      usual
-    })
-
-    expect run_command("--limits limits.csv logs").exit_code == exit_code
-  })
-}
-
-test "a loose probe is suspect, and its cylinder isn't blamed" with scenarios {
-  with_tool(() => {
-    for day in 1..=6 {
-      log = level_log(
-        march(day, hour: 20),
-        if day < 4 { 192 } else { 480 },
-        "cht1,egt1",
-        second => {
-          if day >= 4 and 100 <= second < 115 { "190,0" } else { "190,760" }
-        },
-      )
-
-      write_file("logs/{day}.csv", log)
-    }
-
-    expect run_command("--limits heads.csv logs") == CommandResult {
-      exit_code: 1,
-      stdout: """
-        6 flights, 0 with no steady cruise
-        0:33:36 logged, 0:24:00 in steady cruise, 0.0 of fuel metered
-        1 of 2 probes have enough similar flights to show a drift
-
-        Drifting cylinders: none
-
-        Suspect probes
-          probe  flights          latest                symptom
-          egt1   3 of the last 6  2026-03-06T20:00:00Z  jumps about at steady power
-
-        Limit violations: none
-
-        Time over limits
-          channel  limit  seconds over  seconds unread
-          cht1       238             0               0
-
-        Trends
-          probe  state    departure  compared  as of       baseline from  replaced
-          cht1   steady        +0.0    3 of 6  2026-03-06  2026-03-01     -
-          egt1   suspect          -    0 of 6  -           -              -
-
-        """,
-    }
-  })
-}
-
-test "one block's jump counts if it's over the bound, and after the time to settle" with scenarios {
-  log = level_log(
-    march(1, hour: 20),
-    416,
-    "cht1,cht2,cht3,egt1,egt2,fuel_flow",
-    second => match second {
-      40..=54 => "190,190,0,760,760,50"
-      128..=159 if second % 2 == 0 => "205,205.01,190,820,820.01,65"
-      128..=159 => "175,174.99,190,700,699.99,35"
-      else => "190,190,190,760,760,50"
-    },
-  )
-
-  with_tool(() => {
-    write_file("logs/1.csv", log)
-    expect run_command("--limits heads.csv logs") == CommandResult {
-      exit_code: 1,
-      stdout: """
-        1 flight, 0 with no steady cruise
-        0:06:56 logged, 0:05:20 in steady cruise, 5.8 of fuel metered
-        0 of 6 probes have enough similar flights to show a drift
-
-        Drifting cylinders: none
-
-        Suspect probes
-          probe  flights          latest                symptom
-          cht2   1 of the last 1  2026-03-01T20:00:00Z  jumps about at steady power
-          egt2   1 of the last 1  2026-03-01T20:00:00Z  jumps about at steady power
-
-        Limit violations: none
-
-        Time over limits
-          channel  limit  seconds over  seconds unread
-          cht1       238             0               0
-          cht2       238             0               0
-          cht3       238             0               0
-
-        Trends
-          probe      state     departure  compared  as of  baseline from  replaced
-          cht1       learning          -    0 of 1  -      -              -
-          cht2       suspect           -    0 of 1  -      -              -
-          cht3       learning          -    0 of 1  -      -              -
-          egt1       learning          -    0 of 1  -      -              -
-          egt2       suspect           -    0 of 1  -      -              -
-          fuel_flow  learning          -    0 of 1  -      -              -
-
-        """,
-    }
-  })
-}
-
-test "a fuel sensor that drops to 0 is suspect, and hides no hot head" with scenarios {
-  with_tool(() => {
-    for day in 1..=3 {
-      write_file(
-        "logs/{day}.csv",
-        level_log(march(day, hour: 20), 192, "cht1,fuel_flow", _ => "190,50"),
-      )
-    }
-
-    for day in 4..=7 {
-      flows = [50, 0, if day == 7 { 45 } else { 50 }]
-      write_file(
-        "logs/{day}.csv",
-        level_log(
-          march(day, hour: 20),
-          288,
-          "cht1,fuel_flow",
-          second => "210,{flows[second / 96]}",
-        ),
-      )
-    }
-
-    expect run_command("--limits heads.csv logs") == CommandResult {
-      exit_code: 1,
-      stdout: """
-        7 flights, 0 with no steady cruise
-        0:28:48 logged, 0:16:00 in steady cruise, 18.5 of fuel metered
-        1 of 2 probes have enough similar flights to show a drift
-
-        Drifting cylinders
-          cylinder  probe  departure  as of       other probe
-          1         cht1       +20.0  2026-03-07  -
-
-        Suspect probes
-          probe      flights          latest                symptom
-          fuel_flow  4 of the last 7  2026-03-07T20:00:00Z  is out of range for cruise
-
-        Limit violations: none
-
-        Time over limits
-          channel  limit  seconds over  seconds unread
-          cht1       238             0               0
-
-        Trends
-          probe      state     departure  compared  as of       baseline from  replaced
-          cht1       drifting      +20.0    4 of 7  2026-03-07  2026-03-01     -
-          fuel_flow  suspect           -    0 of 7  -           -              -
-
-        """,
-    }
-  })
-}
-
-test "a probe whose column has gone drops out, unless it was replaced" with scenarios {
-  with_tool(() => {
-    for day in 1..=2 {
-      write_file(
-        "logs/{day}.csv",
-        level_log(march(day, hour: 20), 192, "cht1,cht2,cht3", _ => "190,195,185"),
-      )
-    }
-
-    write_file("logs/3.csv", level_log(march(3, hour: 20), 192, "cht1", _ => "190"))
-    write_file("logs/4.csv", level_log(march(4, hour: 20), 192, "cht1,egt1", _ => "190,760"))
-    write_file("logs/5.csv", level_log(march(5, hour: 20), 10, "cht1,egt1", _ => "190,760"))
-    write_file("probes.csv", "time,probe\n2026-03-03T00:00:00Z,cht3\n")
-    expect run_command("--limits heads.csv --replacements probes.csv logs") == CommandResult {
-      exit_code: 1,
-      stdout: """
-        5 flights, 1 with no steady cruise
-        0:12:58 logged, 0:06:24 in steady cruise, 0.0 of fuel metered
-        0 of 4 probes have enough similar flights to show a drift
-
-        Drifting cylinders: none
-
-        Suspect probes
-          probe  flights          latest                symptom
-          cht2   2 of the last 4  2026-03-04T20:00:00Z  drops out
-
-        Limit violations: none
-
-        Time over limits
-          channel  limit  seconds over  seconds unread
-          cht1       238             0               0
-          cht2       238             0             394
-          cht3       238             0             394
-
-        Trends
-          probe  state     departure  compared  as of       baseline from  replaced
-          cht1   learning          -    1 of 4  2026-03-04  2026-03-01     -
-          cht2   suspect           -    0 of 4  -           -              -
-          cht3   learning          -    0 of 0  -           -              2026-03-03
-          egt1   learning          -    0 of 1  -           -              -
-
-        """,
-    }
   })
 }
 
@@ -1029,315 +731,15 @@ test "ground runs before, among and after the flights change no balance" with sc
 }
 
 // A working probe's reading, which is a degree to each side of its mean in turn.
-fn near(mean: Int, second: Int) -> Int { mean + 1 - 2 * (second % 2) }
+pub fn near(mean: Int, second: Int) -> Int { mean + 1 - 2 * (second % 2) }
 
-fn write_head(day: Int, mean: Int) {
+pub fn write_head(day: Int, mean: Int) {
   write_file("logs/{day}.csv", level_log(march(day), 192, "cht3", second => "{near(mean, second)}"))
 }
 
-fn run_with_rpm_limit(options: Str = "") -> CommandResult {
+pub fn run_with_rpm_limit(options: Str = "") -> CommandResult {
   write_file("speed.csv", "channel,limit\nrpm,2700\n")
   run_command("--limits speed.csv {options}logs")
-}
-
-test "a stuck probe that's empty for a block is suspect, and clears no drift" with scenarios {
-  with_tool(() => {
-    for day in 1..=8 {
-      write_head(day, if day <= 5 { 183 } else { 203 })
-    }
-
-    for day in 9..=11 {
-      rows = each_second(512, second => match second {
-        0..=95 => "2400,14,20,5000,130,183"
-        256..=287 => "2400,23,20,5000,130,"
-        else => "2400,23,20,5000,130,183"
-      })
-
-      write_file("logs/{day}.csv", log_of(march(day), "{gauges},cht3", rows))
-    }
-
-    expect run_with_rpm_limit() == CommandResult {
-      exit_code: 1,
-      stdout: """
-        11 flights, 0 with no steady cruise
-        0:51:12 logged, 0:28:48 in steady cruise, 0.0 of fuel metered
-        1 of 1 probes have enough similar flights to show a drift
-
-        Drifting cylinders
-          cylinder  probe  departure  as of       other probe
-          3         cht3       +20.0  2026-03-08  -
-
-        Suspect probes
-          probe  flights           latest                symptom
-          cht3   3 of the last 10  2026-03-11T00:00:00Z  stays fixed when the power changes
-
-        Limit violations: none
-
-        Time over limits
-          channel  limit  seconds over  seconds unread
-          rpm       2700             0               0
-
-        Trends
-          probe  state     departure  compared  as of       baseline from  replaced
-          cht3   drifting      +20.0   5 of 11  2026-03-08  2026-03-01     -
-
-        """,
-    }
-  })
-}
-
-// Three whole blocks are at low power. cht2 is empty in one of them, and cht3 moves in it. cht4
-// only moves in the incomplete block before a jump.
-test "a stuck probe is followed past a lost row on each side of the cruise" with scenarios {
-  with_tool(() => {
-    rows = each_second(296, second => match second {
-      70 | 263 => none
-      40 => "2400,14,20,5000,130,183,,184,183"
-      32..=63 => "2400,14,20,5000,130,183,,183,183"
-      66 => "2400,14,20,5000,130,183,183,183,184"
-      71..=262 => "2400,23,20,5000,130,183,183,183,183"
-      else => "2400,14,20,5000,130,183,183,183,183"
-    })
-
-    write_file("logs/01.csv", log_of(march(1), "{gauges},cht1,cht2,cht3,cht4", rows))
-    expect run_with_rpm_limit() == CommandResult {
-      exit_code: 2,
-      stdout: """
-        1 flight, 0 with no steady cruise
-        0:04:54 logged, 0:01:36 in steady cruise, 0.0 of fuel metered
-        0 of 4 probes have enough similar flights to show a drift
-
-        Drifting cylinders: none
-
-        Suspect probes
-          probe  flights          latest                symptom
-          cht1   1 of the last 1  2026-03-01T00:00:00Z  stays fixed when the power changes
-          cht4   1 of the last 1  2026-03-01T00:00:00Z  stays fixed when the power changes
-
-        Limit violations: none
-
-        Time over limits
-          channel  limit  seconds over  seconds unread
-          rpm       2700             0               0
-
-        Trends
-          probe  state     departure  compared  as of  baseline from  replaced
-          cht1   suspect           -    0 of 1  -      -              -
-          cht2   learning          -    0 of 1  -      -              -
-          cht3   learning          -    0 of 1  -      -              -
-          cht4   suspect           -    0 of 1  -      -              -
-
-        Problems with the logs
-          logs/01.csv: gaps between its rows leave 2s unchecked
-
-        """,
-    }
-  })
-}
-
-// A flight with no cruise, since `oat` is only logged every other second. Its head is hot.
-fn write_thin_flight(day: Int) {
-  rows = each_second(192, second => {
-    "2400,23,{if second % 2 == 0 { "20" } else { "" }},5000,130,{near(203, second)}"
-  })
-
-  write_file("logs/{day}.csv", log_of(march(day), "{gauges},cht3", rows))
-}
-
-// The report on six flights with a cruise, the last on `as_of`, and ten with none.
-fn steady_report(as_of: Str) -> Text {
-  """
-    16 flights, 10 with no steady cruise, and 1 ground run
-    0:51:12 logged, 0:09:36 in steady cruise, 0.0 of fuel metered
-    1 of 1 probes have enough similar flights to show a drift
-
-    Drifting cylinders: none
-
-    Suspect probes: none
-
-    Limit violations: none
-
-    Time over limits
-      channel  limit  seconds over  seconds unread
-      rpm       2700             0               0
-
-    Trends
-      probe  state   departure  compared  as of       baseline from  replaced
-      cht3   steady       +0.0    3 of 6  {as_of}  2026-03-01     -
-
-    """
-}
-
-test "ten last flights with no cruise are a problem, though a ground run is among them"
-    with scenarios {
-  with_tool(() => {
-    for day in 1..=6 { write_head(day, 183) }
-    for day in [7, 8, 9, 10, 11, 13, 14, 15, 16, 17] { write_thin_flight(day) }
-    parked = each_second(20, second => if second == 10 { none } else { "900,23,20,5000,0,100" })
-    write_file("logs/12.csv", log_of(march(12), "{gauges},cht3", parked))
-    write_file("replaced.csv", "time,probe\n2026-03-02T00:00:00Z,egt9\n")
-    problems = """
-
-      Problems with the logs
-        logs/12.csv: gaps between its rows leave 1s unchecked
-        the last 10 flights have no steady cruise, so they're in no trend
-        egt9 is recorded as replaced, but no cruise has such a probe
-
-      """
-    expect run_with_rpm_limit("--replacements replaced.csv ")
-      == CommandResult { exit_code: 2, stdout: steady_report("2026-03-06") + problems }
-  })
-}
-
-test "nine last flights with no cruise aren't a problem, even with a ground run after them"
-    with scenarios {
-  with_tool(() => {
-    for day in 1..=16 {
-      if day <= 5 or day == 7 { write_head(day, 183) } else { write_thin_flight(day) }
-    }
-
-    write_file("logs/17.csv", log_of(march(17), "{gauges},cht3", legs([
-      (20, "900,23,20,5000,0,100"),
-    ])))
-    expect run_with_rpm_limit()
-      == CommandResult { exit_code: 0, stdout: steady_report("2026-03-07") }
-  })
-}
-
-test "flights with no cruise are enough to make it exit with 2" with scenarios {
-  with_tool(() => {
-    for day in 1..=6 { write_head(day, 183) }
-    for day in 7..=21 { write_thin_flight(day) }
-    result = run_with_rpm_limit()
-    expect result.exit_code == 2
-      and result.stdout.cut_text("Problems with the logs\n").1
-        == "  the last 15 flights have no steady cruise, so they're in no trend\n"
-  })
-}
-
-test "a probe's name may have a space, an underscore or leading zeros, in any input"
-    with scenarios {
-  with_tool(() => {
-    write_file("logs/01.csv", level_log(march(1), 192, "cht03,cht10,EGT 1", second => {
-      head = if second < 10 { 260 } else { near(183, second) }
-      "{head},{near(185, second)},{near(740, second)}"
-    }))
-
-    write_file("logs/02.csv", level_log(march(2), 192, "cht_3,cht010,egt1,cht_max", second => {
-      exhaust = if 20 <= second < 25 { 810 } else { near(740, second) }
-      "{near(183, second)},{near(185, second)},{exhaust},300"
-    }))
-
-    write_file("limits.csv", "channel,limit\ncht,238\negt_01,800\n")
-    write_file("replaced.csv", "time,probe\n2026-03-02T00:00:00Z,CHT 03\n")
-    expect run_command("--limits limits.csv --replacements replaced.csv logs") == CommandResult {
-      exit_code: 1,
-      stdout: """
-        2 flights, 0 with no steady cruise
-        0:06:24 logged, 0:03:12 in steady cruise, 0.0 of fuel metered
-        0 of 3 probes have enough similar flights to show a drift
-
-        Drifting cylinders: none
-
-        Suspect probes: none
-
-        Limit violations
-          start                 channel  limit  peak  seconds  log
-          2026-03-01T00:00:00Z  cht3       238   260       10  logs/01.csv
-          2026-03-02T00:00:20Z  egt1       800   810        5  logs/02.csv
-
-        Time over limits
-          channel  limit  seconds over  seconds unread
-          cht3       238            10               0
-          cht10      238             0               0
-          egt1       800             5               0
-
-        Trends
-          probe  state     departure  compared  as of  baseline from  replaced
-          cht3   learning          -    0 of 1  -      -              2026-03-02
-          cht10  learning          -    0 of 2  -      -              -
-          egt1   learning          -    0 of 2  -      -              -
-
-        """,
-    }
-  })
-}
-
-test "two spellings of a probe's name are a column given twice" with scenarios {
-  with_tool(() => {
-    write_file("logs/01.csv", level_log(march(1), 192, "cht3,cht03", _ => "183,183"))
-    write_file("logs/02.csv", level_log(march(2), 192, "cht03", second => "{near(183, second)}"))
-    expect run_with_rpm_limit() == CommandResult {
-      exit_code: 2,
-      stdout: """
-        1 flight, 0 with no steady cruise
-        0:03:12 logged, 0:01:36 in steady cruise, 0.0 of fuel metered
-        0 of 1 probes have enough similar flights to show a drift
-
-        Drifting cylinders: none
-
-        Suspect probes: none
-
-        Limit violations: none
-
-        Time over limits
-          channel  limit  seconds over  seconds unread
-          rpm       2700             0               0
-
-        Trends
-          probe  state     departure  compared  as of  baseline from  replaced
-          cht3   learning          -    0 of 1  -      -              -
-
-        Problems with the logs
-          logs/01.csv: two of its columns have the same name
-
-        """,
-    }
-  })
-}
-
-// Inputs that get a probe's name into every part of the report: its violations, its damage, its
-// trend, a repeated log, a column given twice, and limits and replacements that fit no column.
-fn report_with_names(name: fn(Str, Int) -> Text) -> CommandResult {
-  for day in 1..=2 {
-    columns = [name("cht", 1), name("cht", 3), name("cht", 10), name("egt", 20)].join(",")
-    write_file("logs/{day}.csv", level_log(march(day), 192, columns, second => {
-      "190,{if second == 5 { "hot" } else { "260" }},185,{near(800, second)}"
-    }))
-  }
-
-  for twin in ["a", "b"] {
-    write_file("logs/{twin}.csv", level_log(march(3, hour: 20), 1, name("cht", 3), _ => "250"))
-  }
-
-  write_file(
-    "logs/c.csv",
-    level_log(march(4, hour: 20), 1, "{name("cht", 1)},{name("cht", 1)}", _ => "250,250"),
-  )
-  limits = [name("cht", 3), name("cht", 3), name("egt", 20), name("egt", 7), name("egt", 7), "cht"]
-  write_file("limits.csv", "channel,limit\n" + limits.map(channel => "{channel},238\n").join(""))
-  write_file(
-    "replaced.csv",
-    """
-      time,probe
-      2026-03-02T00:00:00Z,{name("cht", 10)}
-      2062-03-02T00:00:00Z,{name("egt", 7)}
-      """,
-  )
-  run_command("--flights --balance --limits limits.csv --replacements replaced.csv logs")
-}
-
-test "respelling a probe's name changes nothing in the report" (seed: u64) with scenarios {
-  var rng = random.new(seed)
-  with_tool(() => {
-    plain = report_with_names((kind, cylinder) => "{kind}{cylinder}")
-    respelled = report_with_names((kind, cylinder) => {
-      letters = if rng.below(2) == 0 { kind.upper_ascii() } else { Text(kind) }
-      "{letters}{["", " ", "_"][rng.below(3)]}{"0".repeat([0, 1, 2, 30][rng.below(4)])}{cylinder}"
-    })
-
-    expect plain.stdout.contains("Balance by flight\n") and respelled == plain
-  })
 }
 
 test "replacements that are kept among the logs aren't taken for the last flight" with scenarios {
@@ -1373,53 +775,6 @@ test "replacements that are kept among the logs aren't taken for the last flight
         Problems with the logs
           logs/replaced.csv: it has none of a log's columns but time, so it's left out
           cht3 is recorded as replaced on 2062-03-08, over 90 days after the last flight, so that's ignored
-
-        """,
-    }
-  })
-}
-
-// The last flight's cruise is counted up to second 159. cht1 stops just before that, cht2 stops
-// just after it, and cht3 comes back in the log's last row.
-test "a probe that stops late in a cruise and never comes back drops out" with scenarios {
-  with_tool(() => {
-    for day in 1..=7 {
-      log = level_log(march(day), if day < 7 { 192 } else { 200 }, "cht1,cht2,cht3", second => {
-        are_empty = [second >= 159, second >= 160, 158 <= second < 199]
-        cells: List<Text> = List.filled_by(3, at => {
-          if day == 7 and are_empty[at] { "" } else { "{near(181 + at, second)}" }
-        })
-
-        cells.join(",")
-      })
-
-      write_file("logs/{day}.csv", log)
-    }
-
-    expect run_with_rpm_limit() == CommandResult {
-      exit_code: 1,
-      stdout: """
-        7 flights, 0 with no steady cruise
-        0:22:32 logged, 0:11:12 in steady cruise, 0.0 of fuel metered
-        3 of 3 probes have enough similar flights to show a drift
-
-        Drifting cylinders: none
-
-        Suspect probes
-          probe  flights          latest                symptom
-          cht1   1 of the last 7  2026-03-07T00:00:00Z  drops out
-
-        Limit violations: none
-
-        Time over limits
-          channel  limit  seconds over  seconds unread
-          rpm       2700             0               0
-
-        Trends
-          probe  state    departure  compared  as of       baseline from  replaced
-          cht1   suspect       +0.0    3 of 7  2026-03-06  2026-03-01     -
-          cht2   steady        +0.0    4 of 7  2026-03-07  2026-03-01     -
-          cht3   steady        +0.0    4 of 7  2026-03-07  2026-03-01     -
 
         """,
     }
