@@ -198,3 +198,55 @@ test "ground runs before, among and after the flights change no balance" with sc
     expect result.stdout.contains("  cht3   uneven      +15.0    5 of 8  2026-03-08  2026-03-01")
   })
 }
+
+test "with only ground runs, no table has a flight, and no replacement is late" with scenarios {
+  with_tool(() => {
+    runup = legs([
+      (3, "1800,23,20,5000,0,30,"),
+      (2, "1800,23,20,5000,0,30,150"),
+      (7, "2750,23,20,5000,0,30,150"),
+      (8, "1800,23,20,5000,0,30,150"),
+    ])
+    write_file("logs/runup.csv", log_of(march(1), leg_columns, runup))
+    taxi = legs([(9, "1000,23,20,5000,39,12,150"), (1, "1000,23,20,5000,39,12,240")])
+    write_file("logs/taxi.csv", log_of(march(2), leg_columns, taxi))
+    write_file("limits.csv", "channel,limit\nrpm,2700\ncht,238\n")
+    write_file("replaced.csv", "time,probe\n2062-03-01T00:00:00Z,cht1\n")
+    expect run_command("--balance --flights --limits limits.csv --replacements replaced.csv logs")
+      == CommandResult {
+        exit_code: 1,
+        stdout: """
+          0 flights, 0 with no steady cruise, and 2 ground runs
+          0:00:00 logged, 0:00:00 in steady cruise, 0.0 of fuel metered
+          0 of 0 probes have enough similar flights to show a drift
+
+          Drifting cylinders: none
+
+          Balance: none
+
+          Suspect probes: none
+
+          Limit violations
+            start                 channel  limit  peak  seconds  log
+            2026-03-01T00:00:05Z  rpm       2700  2750        7  logs/runup.csv
+            2026-03-02T00:00:09Z  cht1       238   240        1  logs/taxi.csv
+
+          Time over limits
+            channel  limit  seconds over  seconds unread
+            rpm       2700             7               0
+            cht1       238             1               3
+
+          Trends: none
+
+          Flights: none
+
+          Means in steady cruise: none
+
+          Departures by flight: none
+
+          Balance by flight: none
+
+          """,
+      }
+  })
+}

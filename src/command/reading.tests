@@ -154,3 +154,71 @@ test "a file with none of a log's columns adds just one problem, whatever its ro
     }
   })
 }
+
+test "a log's first five damaged places are listed, and its other rows are checked" with scenarios {
+  with_tool(() => {
+    write_file("limits.csv", "channel,limit\ncht,238\ncht1,220\noil_temp,116\n")
+    write_file(
+      "logs/1.csv",
+      """
+        time,rpm,map,oat,altitude,airspeed,cht1,oil_temp
+        2026-03-01T09:30:00+09:30,2400,23,20,5000,130,238,90
+        2026-03-01T09:30:01+09:30,2400,23,20,5000,130,238.001,90
+        2026-03-01T09:30:02+09:30,2400,23,20,5000,130,hot,90
+        2026-03-01T09:30:03+09:30,2400,23,20,5000,130,250,117
+        2026-03-01T09:30:03+09:30,2400,23,20,5000,130,251,118.25
+        noon,2400,23,20,5000,130,300,90
+        2026-03-01T09:30:04+09:30,2400
+        2026-03-01T09:30:04+09:30,2400,23,20,5000,130,225,90
+        2026-03-01T09:30:05+09:30,2400,23,20,5000,130,100000,90
+        2026-03-01T09:30:06+09:30,2400,23,20,5000,130,x,90
+        2026-03-01T09:30:07+09:30,2400,23,20,5000,130,?,90
+        2026-03-01T09:30:10+09:30,2400,23,20,5000,130,239,90
+
+        """,
+    )
+    expect run_command("--limits limits.csv logs") == CommandResult {
+      exit_code: 2,
+      stdout: """
+        1 flight, 1 with no steady cruise
+        0:00:10 logged, 0:00:00 in steady cruise, 0.0 of fuel metered
+        0 of 0 probes have enough similar flights to show a drift
+
+        Drifting cylinders: none
+
+        Suspect probes: none
+
+        Limit violations
+          start                 channel   limit    peak  seconds  log
+          2026-03-01T00:00:00Z  cht1        220  238.01        2  logs/1.csv
+          2026-03-01T00:00:01Z  cht1        238  238.01        1  logs/1.csv
+          2026-03-01T00:00:03Z  cht1        238     250        1  logs/1.csv
+          2026-03-01T00:00:03Z  cht1        238     251        1  logs/1.csv
+          2026-03-01T00:00:03Z  cht1        220     250        1  logs/1.csv
+          2026-03-01T00:00:03Z  cht1        220     251        2  logs/1.csv
+          2026-03-01T00:00:03Z  oil_temp    116     117        1  logs/1.csv
+          2026-03-01T00:00:03Z  oil_temp    116  118.25        1  logs/1.csv
+          2026-03-01T00:00:10Z  cht1        238     239        1  logs/1.csv
+          2026-03-01T00:00:10Z  cht1        220     239        1  logs/1.csv
+
+        Time over limits
+          channel   limit  seconds over  seconds unread
+          cht1        238             4               4
+          cht1        220             6               4
+          oil_temp    116             2               0
+
+        Trends: none
+
+        Problems with the logs
+          logs/1.csv: line 4: cht1 isn't a number from -99999.99 to 99999.99
+          logs/1.csv: line 6: the time doesn't go forward, but the row still counts as a second
+          logs/1.csv: line 7: the row's time can't be read, so it's left out
+          logs/1.csv: line 8: the row doesn't have one cell for each column, and is left out
+          logs/1.csv: line 10: cht1 isn't a number from -99999.99 to 99999.99
+          logs/1.csv: it's damaged in 2 more places
+          logs/1.csv: gaps between its rows leave 2s unchecked
+
+        """,
+    }
+  })
+}

@@ -338,3 +338,76 @@ test "a stuck probe is followed past a lost row on each side of the cruise" with
     }
   })
 }
+
+// The second cruise is counted up to second 759. cht1 stops just before that, and cht3 just after.
+// cht2 comes back among the last few rows. cht4 is stuck, but only up to the gap.
+test "each of a log's cruises is judged for a probe that has stopped or is stuck" with scenarios {
+  with_tool(() => {
+    var rows = each_second(288, second => {
+      heads = [181, 182, 183].map(mean => "{near(mean, second)}").join(",")
+      "2400,{if second < 96 { 14 } else { 23 }},20,5000,130,{heads},184"
+    })
+
+    for second in 600..792 {
+      heads = match second {
+        600..=758 => [181, 182, 183].map(mean => "{near(mean, second)}").join(",")
+        759 => ",,182"
+        else => ",,"
+      }
+
+      rows.push((second, "2400,23,20,5000,130,{heads},{near(184, second)}"))
+    }
+
+    for (second, heads) in [(795, ",,,184"), (796, ",182,,184"), (797, ",,,184")] {
+      rows.push((second, "2400,23,20,5000,130,{heads}"))
+    }
+
+    write_file("logs/1.csv", log_of(march(1), "{gauges},cht1,cht2,cht3,cht4", rows))
+    write_file("limits.csv", "channel,limit\nrpm,2700\n")
+    expect run_command("--flights --limits limits.csv logs") == CommandResult {
+      exit_code: 2,
+      stdout: """
+        1 flight, 0 with no steady cruise
+        0:08:03 logged, 0:03:12 in steady cruise, 0.0 of fuel metered
+        0 of 4 probes have enough similar flights to show a drift
+
+        Drifting cylinders: none
+
+        Suspect probes
+          probe  flights          latest                symptom
+          cht1   1 of the last 1  2026-03-01T00:00:00Z  drops out
+          cht4   1 of the last 1  2026-03-01T00:00:00Z  stays fixed when the power changes
+
+        Limit violations: none
+
+        Time over limits
+          channel  limit  seconds over  seconds unread
+          rpm       2700             0               0
+
+        Trends
+          probe  state     departure  compared  as of  baseline from  replaced
+          cht1   suspect           -    0 of 1  -      -              -
+          cht2   learning          -    0 of 1  -      -              -
+          cht3   learning          -    0 of 1  -      -              -
+          cht4   suspect           -    0 of 1  -      -              -
+
+        Flights
+          start                  logged   cruise  fuel  log
+          2026-03-01T00:00:00Z  0:08:03  0:03:12   0.0  logs/1.csv
+
+        Means in steady cruise
+          start                 seconds     rpm   map   oat   cht1   cht2   cht3   cht4
+          2026-03-01T00:02:40Z       96  2400.0  23.0  20.0  181.0  182.0  183.0  184.0
+          2026-03-01T00:11:04Z       96  2400.0  23.0  20.0  181.0  182.0  183.0  184.0
+
+        Departures by flight
+          flight                cht1  cht2  cht3  cht4
+          2026-03-01T00:00:00Z     -     -     -     -
+
+        Problems with the logs
+          logs/1.csv: gaps between its rows leave 315s unchecked
+
+        """,
+    }
+  })
+}

@@ -1,7 +1,7 @@
 // Drifting cylinders, and the table of trends.
-import server/scenarios { run_command, write_file }
+import server/scenarios { CommandResult, run_command, write_file }
 import ../main { with_tool }
-import ../sample_logs { hop }
+import ../sample_logs { hop, level_log, march }
 
 // Eight flights, named in the opposite order to the one they were flown in. `late` changes the last
 // three.
@@ -76,5 +76,50 @@ test "a drift alone, or a suspect probe alone, makes it exit with 1" with scenar
     })
 
     expect run_command("--limits limits.csv logs").exit_code == exit_code
+  })
+}
+
+test "each kind of probe drifts at its own threshold, and the fuel flow is listed first"
+    with scenarios {
+  with_tool(() => {
+    for day in 1..=8 {
+      cells = if day <= 5 { "50,190,760,190,760" } else { "54,180,735,199.9,785" }
+      log = level_log(march(day), 192, "fuel_flow,cht1,egt1,cht2,egt2", _ => cells)
+      write_file("logs/{9 - day}.csv", log)
+    }
+
+    expect run_command("--limits heads.csv logs") == CommandResult {
+      exit_code: 1,
+      stdout: """
+        8 flights, 0 with no steady cruise
+        0:25:36 logged, 0:12:48 in steady cruise, 22.0 of fuel metered
+        5 of 5 probes have enough similar flights to show a drift
+
+        Drifting cylinders
+          cylinder  probe      departure  as of       other probe
+          all       fuel_flow       +4.0  2026-03-08  -
+          1         cht1           -10.0  2026-03-08  egt1 -25.0, drifting
+          1         egt1           -25.0  2026-03-08  cht1 -10.0, drifting
+          2         egt2           +25.0  2026-03-08  cht2 +9.9, steady
+
+        Suspect probes: none
+
+        Limit violations: none
+
+        Time over limits
+          channel  limit  seconds over  seconds unread
+          cht1       238             0               0
+          cht2       238             0               0
+
+        Trends
+          probe      state     departure  compared  as of       baseline from  replaced
+          cht1       drifting      -10.0    5 of 8  2026-03-08  2026-03-01     -
+          cht2       steady         +9.9    5 of 8  2026-03-08  2026-03-01     -
+          egt1       drifting      -25.0    5 of 8  2026-03-08  2026-03-01     -
+          egt2       drifting      +25.0    5 of 8  2026-03-08  2026-03-01     -
+          fuel_flow  drifting       +4.0    5 of 8  2026-03-08  2026-03-01     -
+
+        """,
+    }
   })
 }
