@@ -3,7 +3,7 @@
 import ./baseline { Baseline, Observation, Usual, floor_median }
 import ./cruise { Conditions, Cruise }
 import ./engine_level { Participant, min_probes }
-import ./flight { Flight }
+import ./recording { Recording }
 import ./logbook { Entry }
 import ./probe { Kind, Probe }
 import ./replacements { Replacement }
@@ -33,14 +33,14 @@ pub fn follow(probes: [Probe], entries: [Entry], record: [Replacement]) -> List<
   var fellows = probes.map(sensor => Balance(sensor))
   var pending = record.sorted_by(replaced => replaced.time).reversed()
   for at, entry in entries {
-    longest = entry.flight.cruises.max_by(found => found.seconds) else continue
+    longest = entry.recording.cruises.max_by(found => found.seconds) else continue
     while pending.last() is some(next) and next.time <= longest.start {
       wipe(edit fellows, next.probe)
       _ = pending.pop()
     }
 
-    means = probes.map(sensor => sound_mean(entry.flight, longest, sensor))
-    compare(edit fellows, Occasion(at, entry.flight.start, longest.conditions), means)
+    means = probes.map(sensor => sound_mean(entry.recording, longest, sensor))
+    compare(edit fellows, Occasion(at, entry.recording.start, longest.conditions), means)
   }
 
   for replaced in pending { wipe(edit fellows, replaced.probe) }
@@ -80,7 +80,7 @@ fn Occasion.new(entry: Size, flight: Moment, conditions: Conditions) -> Occasion
 }
 
 // Returns none if the flight lacks the probe, or any of its cruises shows a fault in it.
-fn sound_mean(flown: Flight, counted: Cruise, sensor: Probe) -> Int? {
+fn sound_mean(flown: Recording, counted: Cruise, sensor: Probe) -> Int? {
   place = try counted.figures.probes.value.find(sensor)
   if flown.cruises.any(found => found.figures.get(place).fault is not none) { return none }
   counted.figures.get(place).mean else panic("a probe with no fault has readings")

@@ -89,7 +89,8 @@ test "the balance agrees with a plain version" (seed: u64) {
     expect (found.flights, found.compared) == (expected.flights, expected.changes.size)
     expect (found.is_uneven(), found.departure()) == (expected.is_uneven(), expected.shown())
     expect found.departures.last().map(last => (last.flight, last.usual.since))
-      == expected.changes.last().map(last => (season.entries[last.entry].flight.start, last.since))
+      == expected.changes.last()
+        .map(last => (season.entries[last.entry].recording.start, last.since))
     for at in 0..season.entries.size {
       expect found.change_of(at) == expected.changes.first_where(change => change.entry == at)?.size
     }
@@ -119,7 +120,7 @@ test "moving all of each cruise's means together changes nothing" (seed: u64) {
   var season = draw_season(probes, edit rng)
   before = follow(probes, season.entries, season.record)
   for edit entry in season.entries {
-    for edit found in entry.flight.cruises { found = moved(found, rng.below(20_001) - 10_000) }
+    for edit found in entry.recording.cruises { found = moved(found, rng.below(20_001) - 10_000) }
   }
 
   expect contents(follow(probes, season.entries, season.record)) == contents(before)
@@ -132,7 +133,7 @@ test "a replacement changes nothing that its fellows had before it" (seed: u64) 
   before = follow(heads, season.entries, season.record)
   after = follow(heads, season.entries, season.record + [extra])
   for at, entry in season.entries {
-    if entry.flight.cruises.any(found => found.start >= extra.time) { return }
+    if entry.recording.cruises.any(found => found.start >= extra.time) { return }
     for number in 1..4 {
       expect after[number].change_of(at) == before[number].change_of(at)
     }

@@ -1,4 +1,4 @@
-import ./plain_flight
+import ./plain_recording
 import ./reading { Sample, max_reading }
 
 fn repeated(pattern: [Sample], size: Size) -> List<Sample> {
@@ -27,7 +27,7 @@ test "missing samples count for nothing" {
 test "the largest readings don't wrap" {
   samples =
     repeated([each(max_reading, -max_reading), each(max_reading, -max_reading, missing)], 32)
-  expect block_of(samples) == plain_flight.measure(samples)
+  expect block_of(samples) == plain_recording.measure(samples)
   expect block_of(samples).is_within(max_reading)
 }
 
@@ -37,7 +37,7 @@ test "the vector code agrees with the plain code" (pattern: [Sample; 7], rows: u
   band = measure(samples, width, size, lanes)
   for lane in 0..lanes {
     column: List<Sample> = List.filled_by(size, row => samples[row * width + lanes + lane])
-    expect band.block(lane) == plain_flight.measure(column)
+    expect band.block(lane) == plain_recording.measure(column)
     expect band.peak[lane] == (column.max() else missing)
   }
 }

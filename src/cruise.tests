@@ -1,7 +1,7 @@
 import random
-import ./sample_logs { flight_of, hop, hop_with, level_log, march }
+import ./sample_logs { hop, hop_with, level_log, march, recording_of }
 
-fn cruises_in(text: Str) -> List<Cruise> { flight_of(text).cruises }
+fn cruises_in(text: Str) -> List<Cruise> { recording_of(text).cruises }
 
 // The seconds at which each cruise starts and ends.
 fn times_in(text: Str) -> List<(Int, Int)> {

@@ -1,4 +1,4 @@
-// How one flight stood against the limits. There may be millions of violations, so this is packed
+// How one log stood against the limits. There may be millions of violations, so this is packed
 // small.
 part varints
 
@@ -10,12 +10,12 @@ const numbers_per_tally = 3
 // One column, and one maximum that applies to it.
 pub data Check { column: Text, maximum: Reading }
 
-// `check` is a position among the flight's checks.
+// `check` is a position among the log's checks.
 pub data Violation { start: Moment, check: Size, seconds: Int, peak: Int }
 
 pub data Tally { check: Size, seconds_over: Int, seconds_unread: Int }
 
-// What the report has to know of a flight's violations before it writes any. `first` and `last` are
+// What the report has to know of a log's violations before it writes any. `first` and `last` are
 // when they start, and `peak_size` is that of the longest peak's text.
 pub data Extent { count: Size, first: Moment, last: Moment, longest: Int, peak_size: Size }
 
@@ -54,7 +54,7 @@ pub spec fn seconds_in(violations: [Violation], check: Int) -> Int {
   violations.sum(violation => if violation.check == check { violation.seconds } else { 0 })
 }
 
-// The seconds in the violations of a check, if it's among the flight's first `count`.
+// The seconds in the violations of a check, if it's among the log's first `count`.
 pub spec fn Findings.seconds_over(self, check: Check, count: Int) -> Int {
   if count <= 0 { return 0 }
   own = if @checks.value.get(count - 1) == check {

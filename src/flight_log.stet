@@ -1,4 +1,4 @@
-// Reads a flight's CSV log a block of rows at a time, so that its samples stay in the cache.
+// Reads a CSV log a block of rows at a time, so that its samples stay in the cache.
 //
 // Each line is read by itself, so damage costs only the cell or the row that it's in.
 import time

@@ -28,9 +28,9 @@ pub fn FlightTable.new(
 ) -> FlightTable {
   headings = number_headings(topic, trends, balances)
   has_lines = entries.any(entry => if topic is :flights {
-    not entry.flight.is_ground_run
+    not entry.recording.is_ground_run
   } else {
-    not entry.flight.cruises.is_empty()
+    not entry.recording.cruises.is_empty()
   })
 
   if headings.is_empty() or not has_lines {
@@ -108,7 +108,7 @@ inline fn each_line(
 ) {
   var numbers = List<Cell>()
   for at in first..end {
-    flown = entries[at].flight
+    flown = entries[at].recording
     if flown.is_ground_run { continue }
     match topic {
       :flights => add(entries[at], flown.start, [

@@ -1,5 +1,5 @@
 import ./logbook { Logbook }
-import ./sample_logs { flight_of, hop }
+import ./sample_logs { hop, recording_of }
 
 // Only the last flight has cht3, in place of cht1, and it has the widest rpm.
 fn entry_for(day: Int) -> Entry {
@@ -12,7 +12,7 @@ fn entry_for(day: Int) -> Entry {
 
   Entry {
     name: "{day}.csv",
-    flight: flight_of(if day == 4 { log.replace("cht1", "cht3") } else { log }),
+    recording: recording_of(if day == 4 { log.replace("cht1", "cht3") } else { log }),
   }
 }
 
@@ -48,7 +48,7 @@ fn shown_departures(flights: [(Int, Int)]) -> List<Text> {
   all: List<(Int, Int)> = List.filled_by(5, at => (at - 5, 0)) + flights
   entries = all.map(((day, change)) => Entry {
     name: "",
-    flight: flight_of(hop(day, (column, _, usual) => usual + change * Int(column == "cht1"))),
+    recording: recording_of(hop(day, (column, _, usual) => usual + change * Int(column == "cht1"))),
   })
 
   text = table_text(:departures, Logbook { entries })

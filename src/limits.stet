@@ -1,4 +1,4 @@
-// The operator's limits, and the times that a flight was over them.
+// The operator's limits, and the times that a log was over them.
 //
 // This looks at every row of a log, and knows nothing about phases of flight.
 part checklist, tracker, proofs/limits

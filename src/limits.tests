@@ -1,5 +1,5 @@
 import ./findings { Tally }
-import ./sample_logs { Unpacked, flight_of, unpacked }
+import ./sample_logs { Unpacked, recording_of, unpacked }
 
 fn at(second: Int) -> Moment { Moment.from_seconds(second) }
 
@@ -17,7 +17,7 @@ test "a limit that can't be held exactly is refused" {
 test "cht covers every cylinder, and a repeated limit is checked once" {
   log = "time,cht1,cht2,egt1\n{at(0)},,,\n"
   checks =
-    flight_of(log, parse("channel,limit\ncht,238\ncht2,238\ncht2,220\n")).findings.checks.value
+    recording_of(log, parse("channel,limit\ncht,238\ncht2,238\ncht2,220\n")).findings.checks.value
   expect checks.map(check => "{check.column} {check.maximum}")
     == ["cht1 23800", "cht2 23800", "cht2 22000"]
 }
@@ -25,7 +25,7 @@ test "cht covers every cylinder, and a repeated limit is checked once" {
 test "a violation ends at a gap in the log, or in the readings" {
   rows = [(0, "2700"), (1, "2701"), (2, "2750"), (9, "2702"), (10, ""), (11, "2703")]
   text = "time,rpm\n" + rows.map(((second, rpm)) => "{at(second)},{rpm}\n").join("")
-  expect unpacked(flight_of(text, parse("channel,limit\nrpm,2700\n")).findings) == Unpacked {
+  expect unpacked(recording_of(text, parse("channel,limit\nrpm,2700\n")).findings) == Unpacked {
     checks: [Check { column: "rpm", maximum: 270_000 }],
     tallies: [Tally { check: 0, seconds_over: 4, seconds_unread: 1 }],
     violations: [
@@ -44,7 +44,7 @@ test "a run is found wherever it falls among the blocks" {
       end = min(first + size, 100)
       var text = "time,rpm\n"
       for second, time in times { text.add("{time},{Int(first <= second < end)}\n") }
-      expect unpacked(flight_of(text, rpm_limit).findings).violations
+      expect unpacked(recording_of(text, rpm_limit).findings).violations
         == [Violation { start: at(first), check: 0, seconds: end - first, peak: 100 }]
     }
   }

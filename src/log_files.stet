@@ -4,7 +4,7 @@ import cores
 import file_trees
 import io
 import system
-import ./flight { Summarizer, Summary }
+import ./recording { Summarizer, Summary }
 import ./limits { Limit }
 import ./logbook { Pile }
 

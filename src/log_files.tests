@@ -10,7 +10,7 @@ test "a disk that fails just after a log is read hides none of it" {
   Disk.stat_file.answer_next(:ok(io.open("a.csv").stat()))
   Disk.stat_file.answer_next(:failed(:denied))
   doubted = read_log(edit summarizer, "", "a.csv")
-  expect doubted.flight is not none and doubted.flight == whole.flight
+  expect doubted.recording is not none and doubted.recording == whole.recording
   expect doubted.problems.last() == "it may have changed while it was read: access is denied"
 }
 
@@ -31,7 +31,7 @@ test "a log that changed, and can't be read again, keeps what was read the first
     replay: "error(Disk.read_at_yielding, 2, failed(other))",
     () => read_log(edit summarizer, "", "a.csv"),
   )
-  expect doubted.flight == whole.flight
+  expect doubted.recording == whole.recording
   expect doubted.problems.any(problem => problem.starts_with("it may have changed"))
 }
 
@@ -66,7 +66,7 @@ test "however a log comes, it's all checked, or it's reported and checked up to 
 
   is_reported = summary.problems.any(problem => not problem.starts_with("it has no readings"))
   rows = if is_reported { max(text.first_bytes(before_failure).count("\n") - 1, 0) } else { 300 }
-  expect (summary.flight?.findings.extent()?.longest else 0) == rows
+  expect (summary.recording?.findings.extent()?.longest else 0) == rows
 }
 
 test "a log that gives no whole line isn't blamed for its header" {

@@ -1,22 +1,23 @@
-// All of the flights, in the order that they were flown. Ground runs are kept among them, since
-// they may have violations. They have no cruise, so a trend or a balance passes over them.
+// All of the logs, in order of time. Ground runs are kept among the flights, since they may have
+// violations. They have no cruise, so a trend or a balance passes over them.
 part proofs/logbook
 
 import ./findings { Check, Findings }
-import ./flight { Flight, Summary }
+import ./recording { Recording, Summary }
 import ./probe { Probe }
 
-pub data Entry { name: Text, flight: Flight }
+// A flight or a ground run, and the name of its log.
+pub data Entry { name: Text, recording: Recording }
 
 pub data Logbook { entries: List<Entry> = [], problems: List<Text> = [] }
 
-// The flights and problems of the logs that have been read, in the order of the logs' names.
+// The entries and problems of the logs that have been read, in the order of the logs' names.
 pub data Pile { entries: List<Entry> = [], problems: List<Text> = [] }
 
 pub fn Pile.add(edit self, take summary: Summary) {
-  Summary { name, flight: found, problems } = take summary
+  Summary { name, recording: found, problems } = take summary
   for problem in problems { @problems.push("{name}: {problem}") }
-  if take found is some(flown) { @entries.push(Entry { name, flight: flown }) }
+  if take found is some(logged) { @entries.push(Entry { name, recording: logged }) }
 }
 
 pub fn Pile.append(edit self, take more: Pile) {
@@ -25,17 +26,17 @@ pub fn Pile.append(edit self, take more: Pile) {
 }
 
 pub fn Logbook.of(take pile: Pile) -> Logbook {
-  // No log's violations are dropped, unless a flight that's kept has the very same ones.
-  claim every entry in pile.entries { has_findings(result.entries, entry.flight.findings) }
+  // No log's violations are dropped, unless a log that's kept has the very same ones.
+  claim every entry in pile.entries { has_findings(result.entries, entry.recording.findings) }
 
   var book = Logbook { entries: take pile.entries, problems: take pile.problems }, kept: Size = 0
-  if not book.entries.is_sorted_by(flying_order) { book.entries.sort_by(flying_order) }
+  if not book.entries.is_sorted_by(time_order) { book.entries.sort_by(time_order) }
   spec all = book.entries
   for at in 0..book.entries.size {
     invariant kept <= at and book.entries.size == all.size
     invariant every later in at..all.size { identical(book.entries[later], all[later]) }
     invariant every done in 0..at {
-      has_findings(book.entries[..kept], all[done].flight.findings)
+      has_findings(book.entries[..kept], all[done].recording.findings)
     }
 
     if kept < at { book.entries.swap(kept, at) }
@@ -48,18 +49,18 @@ pub fn Logbook.of(take pile: Pile) -> Logbook {
 }
 
 spec fn has_findings(entries: [Entry], found: Findings) -> Bool {
-  any entry in entries { entry.flight.findings.reads_as(found) }
+  any entry in entries { entry.recording.findings.reads_as(found) }
 }
 
-fn flying_order(entry: Entry) -> (Moment, Int) { (entry.flight.start, -entry.flight.seconds) }
+fn time_order(entry: Entry) -> (Moment, Int) { (entry.recording.start, -entry.recording.seconds) }
 
-// A monitor is often downloaded twice, and its flights mustn't then count twice.
+// A monitor is often downloaded twice, and its logs mustn't then count twice.
 fn admit(earlier: [Entry], entry: Entry, edit problems: List<Text>) -> Bool {
-  claim result or has_findings(earlier, entry.flight.findings)
+  claim result or has_findings(earlier, entry.recording.findings)
 
   for other in reverse earlier {
-    if flying_order(other) != flying_order(entry) { break }
-    if other.flight == entry.flight {
+    if time_order(other) != time_order(entry) { break }
+    if other.recording == entry.recording {
       problems.push("{entry.name}: it repeats {other.name}, so it's left out")
       return false
     }
@@ -71,33 +72,34 @@ fn admit(earlier: [Entry], entry: Entry, edit problems: List<Text>) -> Bool {
 // A copy that differs may have violations that the first one lacks, so it only loses its cruises.
 fn settle_overlaps(edit entries: [Entry], edit problems: List<Text>) {
   claim every at, entry in old entries {
-    identical(entries[at].flight.findings, entry.flight.findings)
+    identical(entries[at].recording.findings, entry.recording.findings)
   }
 
   var last_to_end: Size = 0
   for at in 1..entries.size {
     entry = entries[at]
     rival = entries[last_to_end]
-    if entry.flight.end > rival.flight.end { last_to_end = at }
-    if not entry.flight.cruises.is_empty()
-        and entries[..at].last_where(other => not other.flight.cruises.is_empty()) is some(previous)
-        and cruises_overlap(previous.flight, entry.flight) {
+    if entry.recording.end > rival.recording.end { last_to_end = at }
+    if not entry.recording.cruises.is_empty()
+        and entries[..at].last_where(other => not other.recording.cruises.is_empty())
+          is some(previous)
+        and cruises_overlap(previous.recording, entry.recording) {
       problems.push("{entry.name}: it overlaps {previous.name}, so it's left out of the trends")
-      entries[at].flight.cruises.clear()
-    } else if entry.flight.start < rival.flight.end {
+      entries[at].recording.cruises.clear()
+    } else if entry.recording.start < rival.recording.end {
       problems.push("{entry.name}: it overlaps {rival.name}, so some seconds may count twice")
     }
   }
 }
 
-fn cruises_overlap(a: Flight, b: Flight) -> Bool {
+fn cruises_overlap(a: Recording, b: Recording) -> Bool {
   a.cruises.any(x => b.cruises.any(y => x.start < y.end() and y.start < x.end()))
 }
 
 // Returns when the last flight started. A ground run is never the last flight.
 pub fn Logbook.last_start(self) -> Moment? {
   @entries
-    .filter_map(entry => if entry.flight.is_ground_run { none } else { entry.flight.start })
+    .filter_map(entry => if entry.recording.is_ground_run { none } else { entry.recording.start })
     .max()
 }
 
@@ -107,29 +109,29 @@ pub fn Logbook.flights_since_cruise(self) -> Size {
 
   var count: Size = 0
   for entry in @entries {
-    if entry.flight.is_ground_run { continue }
-    count = if entry.flight.cruises.is_empty() { count + 1 } else { 0 }
+    if entry.recording.is_ground_run { continue }
+    count = if entry.recording.cruises.is_empty() { count + 1 } else { 0 }
   }
 
   count
 }
 
 pub spec fn flights_among(entries: [Entry]) -> [Entry] {
-  entries.filter(entry => not entry.flight.is_ground_run)
+  entries.filter(entry => not entry.recording.is_ground_run)
 }
 
 spec fn is_count_since_cruise(count: Size, flights: [Entry]) -> Bool {
   first = flights.size - count
   first >= 0
-    and (first == 0 or not flights[first - 1].flight.cruises.is_empty())
-    and every at in first..flights.size { flights[at].flight.cruises.is_empty() }
+    and (first == 0 or not flights[first - 1].recording.cruises.is_empty())
+    and every at in first..flights.size { flights[at].recording.cruises.is_empty() }
 }
 
 // Returns each probe that any cruise has, in order. A flight's cruises all have the same ones.
 pub fn Logbook.probes(self) -> List<Probe> {
   var probes = Set<Probe>(), latest: [Probe] = []
   for entry in @entries {
-    found = entry.flight.cruises.first() else continue
+    found = entry.recording.cruises.first() else continue
     if found.figures.probes.value == latest { continue }
     latest = found.figures.probes.value
     probes.extend(latest)
@@ -142,7 +144,9 @@ pub data Exposure { seconds_over: Int = 0, seconds_read: Int = 0 }
 
 // The seconds in all of a check's violations.
 pub spec fn seconds_over(entries: [Entry], check: Check) -> Int {
-  entries.sum(entry => entry.flight.findings.seconds_over(check, entry.flight.findings.checks.size))
+  entries.sum(
+    entry => entry.recording.findings.seconds_over(check, entry.recording.findings.checks.size)
+  )
 }
 
 pub spec fn are_totals(totals: Map<Check, Exposure>, entries: [Entry]) -> Bool {
@@ -151,12 +155,12 @@ pub spec fn are_totals(totals: Map<Check, Exposure>, entries: [Entry]) -> Bool {
   }
 }
 
-// Totals each check over all of the flights, in the order that they first come up.
+// Totals each check over all of the logs, ground runs too, in the order that they first come up.
 pub fn Logbook.exposures(self) -> Map<Check, Exposure> {
   claim are_totals(result, @entries)
 
   var totals = Map<Check, Exposure>()
-  groups = @entries.chunks_by(entry => entry.flight.findings.checks)
+  groups = @entries.chunks_by(entry => entry.recording.findings.checks)
   for at, alike in groups {
     invariant are_totals(totals, groups[..at].flat_map(group => group))
 
@@ -169,7 +173,7 @@ pub fn Logbook.exposures(self) -> Map<Check, Exposure> {
 // The entries all have the same checks.
 fn add_exposures(edit totals: Map<Check, Exposure>, alike: [Entry]) {
   proved require every entry in alike {
-    entry.flight.findings.checks == alike[0].flight.findings.checks
+    entry.recording.findings.checks == alike[0].recording.findings.checks
   }
 
   claim every check: Check {
@@ -177,7 +181,7 @@ fn add_exposures(edit totals: Map<Check, Exposure>, alike: [Entry]) {
       == ((old totals).get(check)?.seconds_over else 0) + seconds_over(alike, check)
   }
 
-  checks = alike[0].flight.findings.checks.value
+  checks = alike[0].recording.findings.checks.value
   sums = exposures_by_position(alike, checks.size)
   for at, check in checks {
     invariant every other: Check {
@@ -199,16 +203,16 @@ fn add_exposures(edit totals: Map<Check, Exposure>, alike: [Entry]) {
 }
 
 fn exposures_by_position(alike: [Entry], check_count: Size) -> List<Exposure> {
-  proved require every entry in alike { entry.flight.findings.checks.size == check_count }
+  proved require every entry in alike { entry.recording.findings.checks.size == check_count }
   claim result.size == check_count
   claim every check, sum in result { sum.seconds_over == seconds_at(alike, check) }
 
   var sums =
-    List.filled(check_count, Exposure { seconds_read: alike.sum(entry => entry.flight.seconds) })
+    List.filled(check_count, Exposure { seconds_read: alike.sum(entry => entry.recording.seconds) })
   for at, entry in alike {
     invariant every check, sum in sums { sum.seconds_over == seconds_at(alike[..at], check) }
 
-    for tally in entry.flight.findings.tallies() {
+    for tally in entry.recording.findings.tallies() {
       invariant every check, sum in sums {
         sum.seconds_over + findings.tallied(_rest.remaining(), check)
           == seconds_at(alike[..at + 1], check)

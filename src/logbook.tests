@@ -1,5 +1,5 @@
 import random
-import ./sample_logs { flight_of, hop }
+import ./sample_logs { hop, recording_of }
 
 // The quarters of a hop from `first` up to `end`. Its two versions differ in their fuel flow.
 data Download { version: Int, first: Int, end: Int }
@@ -17,7 +17,7 @@ test "a repeat never counts, and other logs that share a second are reported" (s
     download = Download { version: rng.below(2), first, end: first + 1 + rng.below(4 - first) }
     lines = versions[download.version].lines()
     log = (lines[..1] + lines[1 + 240 * first..1 + 240 * download.end]).join("\n")
-    pile.entries.push(Entry { name: "<{number}>", flight: flight_of(log) })
+    pile.entries.push(Entry { name: "<{number}>", recording: recording_of(log) })
     downloads.push(download)
   }
 

@@ -1,7 +1,7 @@
 // Works out the balance rule by rule, as README.md gives it. The real code is compared with this,
 // so keep the two apart.
 import ./cruise { Cruise }
-import ./flight { Flight }
+import ./recording { Recording }
 import ./logbook { Entry }
 import ./probe { Probe }
 import ./replacements { Replacement }
@@ -51,20 +51,20 @@ pub fn follow(probes: [Probe], entries: [Entry], record: [Replacement]) -> List<
   for at in 0..=entries.size {
     for replaced in record {
       due = entries.find_where(
-        entry => longest(entry.flight) is some(found) and found.start >= replaced.time
+        entry => longest(entry.recording) is some(found) and found.start >= replaced.time
       )
       if (due else entries.size) == at and probes.find(replaced.probe) is some(number) {
         histories[number] = History { probe: replaced.probe }
       }
     }
 
-    if at < entries.size { add_flight(edit histories, at, entries[at].flight) }
+    if at < entries.size { add_flight(edit histories, at, entries[at].recording) }
   }
 
   histories
 }
 
-fn longest(flown: Flight) -> Cruise? {
+fn longest(flown: Recording) -> Cruise? {
   flown.cruises.first_where(found => flown.cruises.all(other => other.seconds <= found.seconds))
 }
 
@@ -72,7 +72,7 @@ data Part { number: Size, mean: Int, before: History, similar: List<Learned> }
 
 fn Part.usual(self) -> Int { middle(@similar.map(seen => seen.offset)) }
 
-fn add_flight(edit histories: [History], entry: Size, flown: Flight) {
+fn add_flight(edit histories: [History], entry: Size, flown: Recording) {
   counted = longest(flown) else return
   var parts = List<Part>()
   for number, before in histories {

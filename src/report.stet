@@ -3,7 +3,7 @@ import parallel
 import time
 import ./balance { Balance }
 import ./findings { Check }
-import ./flight { Flight }
+import ./recording { Recording }
 import ./flight_tables { FlightTable, Topic }
 import ./layout { Section, clock_text, notes, tenths_text }
 import ./logbook { Entry, Exposure, Logbook }
@@ -108,8 +108,8 @@ pub fn Report.new(
 }
 
 spec fn is_credible(replaced: Moment, entries: [Entry]) -> Bool {
-  (every entry in entries { entry.flight.is_ground_run }) or any entry in entries {
-    not entry.flight.is_ground_run and replaced - entry.flight.start <= 2160h
+  (every entry in entries { entry.recording.is_ground_run }) or any entry in entries {
+    not entry.recording.is_ground_run and replaced - entry.recording.start <= 2160h
   }
 }
 
@@ -117,7 +117,7 @@ spec fn is_credible(replaced: Moment, entries: [Entry]) -> Bool {
 spec fn has_stopped_cruising(entries: [Entry]) -> Bool {
   flights = logbook.flights_among(entries)
   flights.size >= 10
-    and every at in flights.size - 10..flights.size { flights[at].flight.cruises.is_empty() }
+    and every at in flights.size - 10..flights.size { flights[at].recording.cruises.is_empty() }
 }
 
 fn follow_all(
@@ -191,7 +191,7 @@ fn late_replacements(record: [Replacement], last_flight: Moment?) -> List<Text> 
 
 // This says how much could be judged, so that an empty list isn't taken for a clean bill of health.
 fn heading(book: Logbook, trends: [Trend]) -> Text {
-  ground_runs = book.entries.count(entry => entry.flight.is_ground_run)
+  ground_runs = book.entries.count(entry => entry.recording.is_ground_run)
   count = (book.entries.size - ground_runs).with_noun("flight", "flights")
   without_cruise = sum_of_flights(book, flown => Int(flown.cruises.is_empty()))
   ending = if ground_runs > 0 {
@@ -209,8 +209,8 @@ fn heading(book: Logbook, trends: [Trend]) -> Text {
     + "{judged} of {trends.size} probes have enough similar flights to show a drift\n"
 }
 
-fn sum_of_flights(book: Logbook, amount: fn(Flight) -> Int) -> Int {
-  book.entries.sum(entry => if entry.flight.is_ground_run { 0 } else { amount(entry.flight) })
+fn sum_of_flights(book: Logbook, amount: fn(Recording) -> Int) -> Int {
+  book.entries.sum(entry => if entry.recording.is_ground_run { 0 } else { amount(entry.recording) })
 }
 
 fn time_over_limits(book: Logbook, totals: Map<Check, Exposure>) -> Section {
@@ -226,7 +226,7 @@ fn time_over_limits(book: Logbook, totals: Map<Check, Exposure>) -> Section {
 
   // A log that lacks a column has no check for it, and all of its seconds are unread. Limits
   // hold on the ground too, so ground runs count here.
-  logged = book.entries.sum(entry => entry.flight.seconds)
+  logged = book.entries.sum(entry => entry.recording.seconds)
   var rows = List<List<Text>>()
   for check, total in totals {
     rows.push([

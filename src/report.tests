@@ -1,7 +1,7 @@
 import random
 import ./logbook { Pile }
 import ./sample_flights { Logged, cruise_of, draw_season, entry_of, probes_of }
-import ./sample_logs { flight_of, level_log, march }
+import ./sample_logs { level_log, march, recording_of }
 
 fn text_of(written: Report) -> Text {
   written.parts.flat_map(part => written.write(part)).utf8_lossy()
@@ -38,7 +38,7 @@ test "late replacements change no finding, and are listed last, in order" (
       "210,20"
     })
 
-    book.entries.push(Entry { name: "{day}", flight: flight_of(log) })
+    book.entries.push(Entry { name: "{day}", recording: recording_of(log) })
   }
 
   var expected = text_of(
@@ -131,11 +131,17 @@ test "the balance only adds its tables, and is a finding just when a probe is un
 }
 
 fn ground_run(start: Moment, seconds: Int) -> Entry {
-  blank = entry_of(start, []).flight
+  blank = entry_of(start, []).recording
   end = start + Duration.from_seconds(seconds)
   Entry {
     name: "ground run",
-    flight: Flight { ..blank, end, seconds, fuel_flow_sum: 1800 * seconds, is_ground_run: true },
+    recording: Recording {
+      ..blank,
+      end,
+      seconds,
+      fuel_flow_sum: 1800 * seconds,
+      is_ground_run: true,
+    },
   }
 }
 

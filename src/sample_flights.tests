@@ -6,7 +6,7 @@ import ./cruise { Conditions, Cruise }
 import ./faults { Fault }
 import ./figures { Figures }
 import ./findings { Findings }
-import ./flight { Flight }
+import ./recording { Recording }
 import ./logbook { Entry }
 import ./probe { Kind, Probe }
 import ./replacements { Replacement }
@@ -37,7 +37,14 @@ pub fn entry_of(start: Moment, cruises: [Cruise]) -> Entry {
   findings = Findings(Frozen.of([]), [], [])
   Entry {
     name: "{start}.csv",
-    flight: Flight { start, end: start + 1h, seconds: 3600, fuel_flow_sum: 0, findings, cruises },
+    recording: Recording {
+      start,
+      end: start + 1h,
+      seconds: 3600,
+      fuel_flow_sum: 0,
+      findings,
+      cruises,
+    },
   }
 }
 

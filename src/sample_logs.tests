@@ -7,7 +7,7 @@
 // - `log_of` is any other log. `each_second` or `legs` can make its rows.
 import time
 import ./findings { Check, Findings, Tally, Violation }
-import ./flight { Flight, Summarizer }
+import ./recording { Recording, Summarizer }
 import ./limits { Limit }
 import ./sample_flights
 
@@ -105,9 +105,9 @@ pub fn hop_with(column: Str, cell: fn(Int, Int) -> Int?) -> Text {
   hop(0, (name, second, usual) => if name == column { cell(second, usual) } else { usual })
 }
 
-pub fn flight_of(log: [u8], all_limits: [Limit] = []) -> Flight {
+pub fn recording_of(log: [u8], all_limits: [Limit] = []) -> Recording {
   var summarizer = Summarizer(all_limits)
-  summarizer.summarize("", log).flight else panic("the log has a row")
+  summarizer.summarize("", log).recording else panic("the log has a row")
 }
 
 // It has a tally for every check.

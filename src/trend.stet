@@ -70,9 +70,9 @@ fn follow_since(sensor: Probe, entries: [Entry], replaced: Moment?, keeps_change
   // It takes in only this probe's figures, and only from cruises since it was fitted.
   claim before Trend.add_flight(_, _, _, cruises, place) {
     any entry in entries {
-      entry.flight.cruises.first()?.figures.probes.value.get(place) == sensor
+      entry.recording.cruises.first()?.figures.probes.value.get(place) == sensor
         and every found in cruises {
-          entry.flight.cruises.has(found) and is_since(found, replaced)
+          entry.recording.cruises.has(found) and is_since(found, replaced)
         }
     }
   }
@@ -93,17 +93,17 @@ fn follow_since(sensor: Probe, entries: [Entry], replaced: Moment?, keeps_change
     invariant trend.flights > 0 or trend.departures.is_empty()
     invariant if has_vanished(entries[..at], sensor, replaced) { trend.shows_absence() }
 
-    flown = entry.flight
-    change = if not find_probe(flown.cruises, sensor, edit place) {
-      trend.add_absence(flown.start, flown.cruises)
+    logged = entry.recording
+    change = if not find_probe(logged.cruises, sensor, edit place) {
+      trend.add_absence(logged.start, logged.cruises)
       none
-    } else if replacements.are_all_since(flown.cruises, trend.replaced) {
-      trend.add_flight(edit known, flown.start, flown.cruises, place)
+    } else if replacements.are_all_since(logged.cruises, trend.replaced) {
+      trend.add_flight(edit known, logged.start, logged.cruises, place)
     } else {
       trend.add_flight(
         edit known,
-        flown.start,
-        replacements.cruises_since(flown.cruises, trend.replaced),
+        logged.start,
+        replacements.cruises_since(logged.cruises, trend.replaced),
         place,
       )
     }
@@ -119,11 +119,11 @@ spec fn is_since(found: Cruise, replaced: Moment?) -> Bool {
 }
 
 spec fn has_cruised(entry: Entry, replaced: Moment?) -> Bool {
-  any found in entry.flight.cruises { is_since(found, replaced) }
+  any found in entry.recording.cruises { is_since(found, replaced) }
 }
 
 spec fn has_column(entry: Entry, sensor: Probe) -> Bool {
-  entry.flight.cruises.first() is some(first) and first.figures.probes.value.has(sensor)
+  entry.recording.cruises.first() is some(first) and first.figures.probes.value.has(sensor)
 }
 
 spec fn flights_flown(entries: [Entry], sensor: Probe, replaced: Moment?) -> Int {

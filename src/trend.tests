@@ -162,7 +162,7 @@ fn entries_with(flights: [(Column, u8)]) -> List<Entry> {
   var entries = entries_of(hops_of(List.filled(flights.size, 200)))
   for at, (column, value) in flights {
     sound: (Total, Fault?) = (Total { count: 320, sum: 320 * 100 * Int(value) }, none)
-    edit cruises = entries[at].flight.cruises
+    edit cruises = entries[at].recording.cruises
     match column {
       :logged => cruises[0].figures = Figures(Frozen.of([cht1, cht2]), 320, [sound, sound])
       :empty =>

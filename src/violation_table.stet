@@ -26,7 +26,7 @@ pub fn ViolationTable.new(
 ) -> ViolationTable {
   var order = List<(Moment, Size)>(), peak_width = "peak".size, seconds_width = "seconds".size
   for at, entry in entries {
-    extent = entry.flight.findings.extent() else continue
+    extent = entry.recording.findings.extent() else continue
     order.push((extent.first, at))
     peak_width = max(peak_width, extent.peak_size)
     seconds_width = max(seconds_width, digit_count(extent.longest))
@@ -66,7 +66,7 @@ pub fn ViolationTable.new(
 fn paginate(entries: [Entry], order: [(Moment, Size)], page_lines: Size) -> List<Page> {
   var pages = List<Page>(), latest: Moment? = none
   for (_, at) in order {
-    extent = entries[at].flight.findings.extent() else panic("it has a violation")
+    extent = entries[at].recording.findings.extent() else panic("it has a violation")
     overlaps = latest is some(last) and extent.first <= last
     if not overlaps and (pages.last()?.lines else page_lines) + extent.count > page_lines {
       pages.push(Page {})
@@ -99,10 +99,11 @@ pub fn ViolationTable.write(self, entries: [Entry], page: Page) -> List<u8> {
 }
 
 fn ViolationTable.write_entry(self, entry: Entry, page_lines: Size, edit out: List<u8>) {
-  checks = entry.flight.findings.checks.value
+  checks = entry.recording.findings.checks.value
   ending = last_column(entry.name)
-  var blank_lines = List.filled(checks.size, List<u8>()), moments = MomentWriter(entry.flight.start)
-  for violation in entry.flight.findings.violations() {
+  var blank_lines = List.filled(checks.size, List<u8>())
+  var moments = MomentWriter(entry.recording.start)
+  for violation in entry.recording.findings.violations() {
     edit blank = blank_lines[violation.check]
     if blank.is_empty() {
       blank = @blank_line(checks[violation.check], ending)

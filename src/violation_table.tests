@@ -1,14 +1,14 @@
 import random
 import ./findings { Findings }
-import ./flight { Flight }
+import ./recording { Recording }
 import ./layout { Section, moment_text }
 import ./logbook { Logbook }
 
 fn plain_table(entries: [Entry]) -> Text {
   var rows = List<List<Text>>()
   for entry in entries {
-    for violation in entry.flight.findings.violations() {
-      check = entry.flight.findings.checks.value[violation.check]
+    for violation in entry.recording.findings.violations() {
+      check = entry.recording.findings.checks.value[violation.check]
       rows.push([
         moment_text(violation.start),
         check.column,
@@ -51,7 +51,7 @@ fn any_entry(edit rng: random.Rng, spread: Int) -> Entry {
   found = Findings(Frozen.of(checks), List.filled(checks.size, 0), violations)
   Entry {
     name: names[rng.below(names.size)],
-    flight: Flight {
+    recording: Recording {
       start,
       end: start + 1s,
       seconds: 1,

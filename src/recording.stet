@@ -14,21 +14,22 @@ import ./steady { Gauge }
 
 const flying_airspeed = 40 * scale
 
-// What one log holds. If it's a ground run, only its findings count.
-pub data Flight {
+// What one log holds, whether it's of a flight or a ground run. A ground run has no cruise, but its
+// findings and seconds count toward the time over limits, and all of it toward telling a copy.
+pub data Recording {
   start: Moment,
   end: Moment,
   seconds: Int,
-  fuel_flow_sum: Int,  // Of every second's reading, in all phases of flight.
+  fuel_flow_sum: Int,  // Of every second's reading, in cruise or not.
   findings: Findings,
   cruises: List<Cruise>,
   is_ground_run: Bool = false,  // It has airspeed readings, and all are too slow for flying.
 }
 
-pub fn Flight.cruise_seconds(self) -> Int { @cruises.sum(found => found.seconds) }
+pub fn Recording.cruise_seconds(self) -> Int { @cruises.sum(found => found.seconds) }
 
-// What came of reading one file. There's no flight if it had no row that could be read.
-pub data Summary { name: Text, flight: Flight? = none, problems: List<Text> }
+// What came of reading one file. There's no recording if it had no row that could be read.
+pub data Summary { name: Text, recording: Recording? = none, problems: List<Text> }
 
 pub fn Summary.note_failure(edit self, failure: io.Error) {
   @problems.push("the rest of it can't be read: {failure.reason}")
@@ -80,21 +81,21 @@ pub fn Summarizer.summarize_chunks(
   name: Str,
   read_at: fn(Int, edit [u8]) -> Int fails io.Error,
 ) -> Summary {
-  // The flight's violations are what a plain scan finds in all of the rows that the reader gave.
-  claim if result.flight is some(flown) {
+  // The recording's violations are what a plain scan finds in all of the rows that the reader gave.
+  claim if result.recording is some(logged) {
     @plan is some(plan)
-      and plan.analysis.checker.checklist.is_scan_of(plan.reader.given, flown.findings)
+      and plan.analysis.checker.checklist.is_scan_of(plan.reader.given, logged.findings)
   }
 
   // Every row that's counted as logged is among those.
-  claim if result.flight is some(flown) {
-    @plan is some(plan) and flown.seconds == plan.reader.rows_given()
+  claim if result.recording is some(logged) {
+    @plan is some(plan) and logged.seconds == plan.reader.rows_given()
   }
 
   // It's a ground run just when those rows have an airspeed, and none has 40 knots or more.
-  claim if result.flight is some(flown) {
+  claim if result.recording is some(logged) {
     @plan is some(plan)
-      and flown.is_ground_run
+      and logged.is_ground_run
         == stays_on_ground(plan.reader.given, airspeed_among(plan.reader.columns))
   }
 
@@ -265,18 +266,18 @@ simd fn Analysis.add(edit self, rows: Rows) {
 }
 
 fn Analysis.end_log(edit self, name: Str, log: Outline) -> Summary {
-  claim if result.flight is some(flown) {
-    @checker.checklist.is_scan_of(old @checker.log, flown.findings) and flown.seconds == log.rows
+  claim if result.recording is some(logged) {
+    @checker.checklist.is_scan_of(old @checker.log, logged.findings) and logged.seconds == log.rows
   }
 
   claim identical(@checker.checklist, old @checker.checklist)
 
-  claim if (old self).has_top_airspeed() and result.flight is some(flown) {
-    flown.is_ground_run == stays_on_ground(old @checker.log, @airspeed)
+  claim if (old self).has_top_airspeed() and result.recording is some(logged) {
+    logged.is_ground_run == stays_on_ground(old @checker.log, @airspeed)
   }
 
   // No log with a stretch of rows is dropped, whatever its clock did.
-  claim (result.flight is none) == log.stretches.is_empty()
+  claim (result.recording is none) == log.stretches.is_empty()
 
   var problems = damage_problems(log)
   start = start_of(log) else {
@@ -290,7 +291,7 @@ fn Analysis.end_log(edit self, name: Str, log: Outline) -> Summary {
     }
   }
 
-  flight = Flight {
+  recording = Recording {
     start,
     end: end_of(log, start),
     seconds: log.rows,
@@ -300,7 +301,7 @@ fn Analysis.end_log(edit self, name: Str, log: Outline) -> Summary {
     is_ground_run: missing < @top_airspeed < flying_airspeed,
   }
 
-  Summary { name, flight, problems }
+  Summary { name, recording, problems }
 }
 
 // A monitor's clock may be years out until it gets a GPS fix. Going by the first row would then put
@@ -314,7 +315,7 @@ fn start_of(log: Outline) -> Moment? {
 // This too skips rows whose time is far out.
 fn end_of(log: Outline, start: Moment) -> Moment {
   last = log.stretches.last_where(stretch => start <= stretch.start <= start + 24h)
-    else panic("a flight starts when one of its stretches does")
+    else panic("a recording starts when one of its stretches does")
   last.time_of(last.end)
 }
 

@@ -1,24 +1,24 @@
 import io
 import random
 import ./odd_logs
-import ./plain_flight
+import ./plain_recording
 import ./plain_log
 import ./sample_logs { hop, unpacked }
 
 fn expect_plain_answers(edit summarizer: Summarizer, text: [u8]) {
   log = plain_log.parse(text, column => is_needed(column, summarizer.all_limits))
-  found = summarizer.summarize("", text).flight
+  found = summarizer.summarize("", text).recording
   if log.columns.is_empty() {
     expect found is none
     return
   }
 
   expect found?.start == start_of(log.outline)
-  flown = found else return
-  expect flown.seconds == log.outline.rows
-  expect unpacked(flown.findings) == plain_flight.check_log(log, summarizer.all_limits)
-  expect flown.cruises == plain_flight.find_cruises(log)
-  expect flown.is_ground_run == plain_flight.is_ground_run(log)
+  logged = found else return
+  expect logged.seconds == log.outline.rows
+  expect unpacked(logged.findings) == plain_recording.check_log(log, summarizer.all_limits)
+  expect logged.cruises == plain_recording.find_cruises(log)
+  expect logged.is_ground_run == plain_recording.is_ground_run(log)
 }
 
 test "odd logs have the violations that a plain scan finds, whatever was read before" (
@@ -117,7 +117,7 @@ test "a disk error hides nothing in the lines before it, and leaves nothing for 
     into.size
   })
 
-  expect cut_short.flight == lines.flight
+  expect cut_short.recording == lines.recording
   expect cut_short.problems is [problem] and problem.starts_with("the rest of it can't be read: ")
   expect summarizer.summarize("", text) == whole
 }
@@ -125,7 +125,7 @@ test "a disk error hides nothing in the lines before it, and leaves nothing for 
 test "a flight ends after its last row, unless that row's time is far out" {
   (last, end) = each((3, 4), (600, 601), (-600, 3), (999_999_999, 3))
   log = "time,rpm\n" + [0, 1, 2, last].map(second => "{Moment.from_seconds(second)},900\n").join("")
-  expect sample_logs.flight_of(log).end.seconds() == end
+  expect sample_logs.recording_of(log).end.seconds() == end
 }
 
 // Each is a row's airspeed cell.
@@ -138,7 +138,7 @@ fn airspeed_log(cells: [Text]) -> Text {
 test "one reading of 40 knots makes a flight, in any row of any block" {
   var cells: List<Text> = List.filled(70, each("39.99", ""))
   cells[each(0..70)] = "40"
-  expect not sample_logs.flight_of(airspeed_log(cells)).is_ground_run
+  expect not sample_logs.recording_of(airspeed_log(cells)).is_ground_run
 }
 
 test "a ground run needs a reading, which is rounded up like any other" {
@@ -150,17 +150,17 @@ test "a ground run needs a reading, which is rounded up like any other" {
     ("", false),
     ("slow", false),
   )
-  expect sample_logs.flight_of(airspeed_log(["", cell, ""])).is_ground_run == is_ground_run
+  expect sample_logs.recording_of(airspeed_log(["", cell, ""])).is_ground_run == is_ground_run
 }
 
 test "an airspeed in a row that's left out isn't a reading" {
-  expect sample_logs.flight_of(airspeed_log(["0"]) + "noon,130\n").is_ground_run
+  expect sample_logs.recording_of(airspeed_log(["0"]) + "noon,130\n").is_ground_run
 }
 
 test "a log's airspeed says nothing about the next log" {
   var summarizer = Summarizer([])
   for cell in ["130", "0", "", "0", "130"] {
-    expect summarizer.summarize("", airspeed_log([cell])).flight?.is_ground_run == (cell == "0")
+    expect summarizer.summarize("", airspeed_log([cell])).recording?.is_ground_run == (cell == "0")
   }
 }
 
