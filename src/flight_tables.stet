@@ -1,11 +1,11 @@
-// The tables that --flights adds. Their widths are worked out first, and then the lines for any run
-// of entries can be written by themselves.
+// The tables that --flights adds. Their widths are worked out first, and then each page of lines
+// can be written by itself.
 import parallel
 import ./balance { Balance }
 import ./cells { Cell, MomentWriter, moment_width }
 import ./cruise { Cruise }
 import ./layout { gap, last_column }
-import ./logbook { Entry }
+import ./logbook { Entry, Flight }
 import ./trend { Trend }
 
 pub table Topic | title: Str               | first_heading: Str {
@@ -16,30 +16,39 @@ pub table Topic | title: Str               | first_heading: Str {
 }
 
 // A line is a time and then numbers, which have these widths. In the flights, a log's name follows.
-pub type FlightTable { topic: Topic, pub readonly heading: Text, widths: List<Size> }
+pub type FlightTable {
+  topic: Topic,
+  pub readonly heading: Text,
+  pub readonly pages: List<Page>,  // It has none if its heading says "none".
+  widths: List<Size>,
+}
 
-// Each page is the entries from its first number up to its second.
+// Some flights, by their positions in the logbook.
+pub type Page { flights: List<Size> }
+
+pub fn paginate(flights: [Flight], page_size: Size) -> List<Page> {
+  flights.chunks(page_size).map(chunk => Page { flights: chunk.map(flight => flight.position) })
+}
+
 pub fn FlightTable.new(
   topic: Topic,
   entries: [Entry],
   trends: [Trend],
   balances: [Balance],
-  pages: [(Size, Size)],
+  pages: [Page],
 ) -> FlightTable {
   headings = number_headings(topic, trends, balances)
-  has_lines = entries.any(entry => if topic is :flights {
-    not entry.recording.is_ground_run
-  } else {
-    not entry.recording.cruises.is_empty()
+  has_lines = pages.any(page => {
+    topic is :flights or page.flights.any(at => not entries[at].recording.cruises.is_empty())
   })
 
   if headings.is_empty() or not has_lines {
-    return FlightTable { topic, heading: "\n{topic.title}: none\n", widths: [] }
+    return FlightTable { topic, heading: "\n{topic.title}: none\n", pages: [], widths: [] }
   }
 
-  by_page = parallel.map(pages, ((first, end)) => {
+  by_page = parallel.map(pages, page => {
     var widths: List<Size> = headings.map(name => name.size)
-    each_line(topic, entries, trends, balances, first, end, (_, _, numbers) => {
+    each_line(topic, entries, trends, balances, page, (_, _, numbers) => {
       for column, number in numbers { widths[column] = max(widths[column], number.width()) }
     })
 
@@ -49,13 +58,13 @@ pub fn FlightTable.new(
   var widths = List<Size>()
   var heading = "\n{topic.title}\n{gap}{topic.first_heading.pad_end(moment_width)}"
   for column, name in headings {
-    width = by_page.map(page => page[column]).max() else panic("an entry is on some page")
+    width = by_page.map(page => page[column]).max() else panic("a flight is on some page")
     widths.push(width)
     heading.add(gap + name.pad_start(width))
   }
 
   heading.add(if topic is :flights { last_column("log") } else { "\n" })
-  FlightTable { topic, heading, widths }
+  FlightTable { topic, heading, pages, widths }
 }
 
 fn number_headings(topic: Topic, trends: [Trend], balances: [Balance]) -> List<Text> {
@@ -74,14 +83,12 @@ pub fn FlightTable.write(
   entries: [Entry],
   trends: [Trend],
   balances: [Balance],
-  first: Size,
-  end: Size,
+  page: Page,
 ) -> List<u8> {
-  if @widths.is_empty() { return [] }  // Its heading says "none".
   var out = List<u8>(), moments = MomentWriter()
   line_size = gap.size + moment_width + @widths.sum(width => gap.size + width)
-  out.reserve((end - first) * (line_size + 1))
-  each_line(@topic, entries, trends, balances, first, end, (entry, start, numbers) => {
+  out.reserve(page.flights.size * (line_size + 1))
+  each_line(@topic, entries, trends, balances, page, (entry, start, numbers) => {
     out.grow_by(line_size, ' ')
     edit line = out.last_items(line_size)
     moments.write(edit line, gap.size, start)
@@ -102,14 +109,12 @@ inline fn each_line(
   entries: [Entry],
   trends: [Trend],
   balances: [Balance],
-  first: Size,
-  end: Size,
+  page: Page,
   add: fn(Entry, Moment, [Cell]),
 ) {
   var numbers = List<Cell>()
-  for at in first..end {
+  for at in page.flights {
     flown = entries[at].recording
-    if flown.is_ground_run { continue }
     match topic {
       :flights => add(entries[at], flown.start, [
         Cell.clock(flown.seconds),

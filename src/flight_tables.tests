@@ -18,12 +18,9 @@ fn entry_for(day: Int) -> Entry {
 
 fn table_text(topic: Topic, book: Logbook) -> Text {
   trends = book.probes().map(sensor => trend.follow(sensor, book.entries, []))
-  pages: List<(Size, Size)> = List.filled_by(book.entries.size, at => (at, at + 1))
-  listed = FlightTable(topic, book.entries, trends, [], pages)
-  listed.heading
-    + pages
-      .flat_map(((first, end)) => listed.write(book.entries, trends, [], first, end))
-      .into_text_lossy()
+  listed = FlightTable(topic, book.entries, trends, [], paginate(book.flights(), 1))
+  lines = listed.pages.flat_map(page => listed.write(book.entries, trends, [], page))
+  listed.heading + lines.into_text_lossy()
 }
 
 test "every page has the widths of the widest, and a dash for what a flight lacks" {

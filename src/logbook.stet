@@ -9,6 +9,9 @@ import ./probe { Probe }
 // A flight or a ground run, and the name of its log.
 pub data Entry { name: Text, recording: Recording }
 
+// An entry that isn't a ground run. `position` is its place among the logbook's entries.
+pub type Flight { pub readonly position: Size, pub readonly recording: read Recording }
+
 pub data Logbook { entries: List<Entry> = [], problems: List<Text> = [] }
 
 // The entries and problems of the logs that have been read, in the order of the logs' names.
@@ -96,24 +99,51 @@ fn cruises_overlap(a: Recording, b: Recording) -> Bool {
   a.cruises.any(x => b.cruises.any(y => x.start < y.end() and y.start < x.end()))
 }
 
-// Returns when the last flight started. A ground run is never the last flight.
-pub fn Logbook.last_start(self) -> Moment? {
-  @entries
-    .filter_map(entry => if entry.recording.is_ground_run { none } else { entry.recording.start })
-    .max()
+// This is the one place that leaves out ground runs, so whatever is just about flights starts here.
+pub fn Logbook.flights(self) -> List<Flight> {
+  claim are_flights_of(result, @entries)
+
+  var flights = List<Flight>()
+  for position, entry in @entries {
+    invariant are_flights_of(flights, @entries[..position])
+
+    if not entry.recording.is_ground_run {
+      flights.push(Flight { position, recording: entry.recording })
+    }
+  }
+
+  flights
 }
 
-// Counts the last flights that all have no cruise. Ground runs are passed over.
+spec fn are_flights_of(flights: [Flight], entries: [Entry]) -> Bool {
+  flights.size == flights_among(entries).size and every at, flight in flights {
+    identical(flight.recording, flights_among(entries)[at].recording)
+  }
+}
+
+pub fn Logbook.last_flight_start(self) -> Moment? {
+  claim is_last_flight_start(result, @entries)
+
+  @flights().map(flight => flight.recording.start).max()
+}
+
+pub spec fn is_last_flight_start(last: Moment?, entries: [Entry]) -> Bool {
+  start = last else return every entry in entries { entry.recording.is_ground_run }
+  (any entry in entries {
+    not entry.recording.is_ground_run and entry.recording.start == start
+  })
+    and every entry in entries {
+      entry.recording.is_ground_run or entry.recording.start <= start
+    }
+}
+
+// Counts the last flights that all have no cruise.
 pub fn Logbook.flights_since_cruise(self) -> Size {
   claim is_count_since_cruise(result, flights_among(@entries))
 
-  var count: Size = 0
-  for entry in @entries {
-    if entry.recording.is_ground_run { continue }
-    count = if entry.recording.cruises.is_empty() { count + 1 } else { 0 }
-  }
-
-  count
+  flights = @flights()
+  last = flights.find_last_where(flight => not flight.recording.cruises.is_empty())
+  if last is some(at) { flights.size - 1 - at } else { flights.size }
 }
 
 pub spec fn flights_among(entries: [Entry]) -> [Entry] {

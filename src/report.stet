@@ -3,7 +3,6 @@ import parallel
 import time
 import ./balance { Balance }
 import ./findings { Check }
-import ./recording { Recording }
 import ./flight_tables { FlightTable, Topic }
 import ./layout { Section, clock_text, notes, tenths_text }
 import ./logbook { Entry, Exposure, Logbook }
@@ -35,10 +34,7 @@ pub type Report {
   flight_tables: List<FlightTable>,
 }
 
-pub type Part =
-  | text(Text)
-  | violations(page: Size)
-  | flights(table_number: Size, first: Size, end: Size)
+pub type Part = text(Text) | violations(page: Size) | flights(table_number: Size, page: Size)
 
 pub fn Report.new(
   take book: Logbook,
@@ -63,7 +59,7 @@ pub fn Report.new(
   claim if has_stopped_cruising(result.book.entries) { result.has_problems }
 
   probes = book.probes()
-  last_flight = book.last_start()
+  last_flight = book.last_flight_start()
   credible = record.filter(entry => not entry.is_late(last_flight))
   trends = follow_all(probes, book, credible, lists_flights)
   balances = if shows_balance { balance_all(probes, book, credible) } else { [] }
@@ -81,11 +77,11 @@ pub fn Report.new(
   )
   var tables = List<FlightTable>()
   if lists_flights {
-    pages = pages_of(book.entries.size)
+    pages = flight_tables.paginate(book.flights(), page_lines)
     for number, topic in Topic.all.filter(topic => shows_balance or topic is not :balance) {
       tables.push(FlightTable(topic, book.entries, trends, balances, pages))
       parts.push(:text(tables[number].heading))
-      for (first, end) in pages { parts.push(:flights(number, first, end)) }
+      for page in 0..tables[number].pages.size { parts.push(:flights(number, page)) }
     }
   }
 
@@ -150,19 +146,14 @@ fn balance_all(probes: [Probe], book: Logbook, record: [Replacement]) -> List<Ba
   balances
 }
 
-fn pages_of(count: Size) -> List<(Size, Size)> {
-  List.filled_by(
-    count.ceil_div(page_lines),
-    page => (page * page_lines, min((page + 1) * page_lines, count)),
-  )
-}
-
 pub fn Report.write(self, part: Part) -> List<u8> {
   match part {
     :text(text) => copy text.bytes
     :violations(page) => @violations.write(@book.entries, @violations.pages[page])
-    :flights(number, first, end) =>
-      @flight_tables[number].write(@book.entries, @trends, @balances, first, end)
+    :flights(number, page) => {
+      listed = @flight_tables[number]
+      listed.write(@book.entries, @trends, @balances, listed.pages[page])
+    }
   }
 }
 
@@ -191,26 +182,23 @@ fn late_replacements(record: [Replacement], last_flight: Moment?) -> List<Text> 
 
 // This says how much could be judged, so that an empty list isn't taken for a clean bill of health.
 fn heading(book: Logbook, trends: [Trend]) -> Text {
-  ground_runs = book.entries.count(entry => entry.recording.is_ground_run)
-  count = (book.entries.size - ground_runs).with_noun("flight", "flights")
-  without_cruise = sum_of_flights(book, flown => Int(flown.cruises.is_empty()))
+  flights = book.flights()
+  ground_runs = book.entries.size - flights.size
+  count = flights.size.with_noun("flight", "flights")
+  without_cruise = flights.count(flight => flight.recording.cruises.is_empty())
   ending = if ground_runs > 0 {
     ", and {ground_runs.with_noun("ground run", "ground runs")}"
   } else {
     ""
   }
 
-  logged = clock_text(sum_of_flights(book, flown => flown.seconds))
-  in_cruise = clock_text(sum_of_flights(book, flown => flown.cruise_seconds()))
-  fuel = tenths_text(layout.fuel(sum_of_flights(book, flown => flown.fuel_flow_sum)))
+  logged = clock_text(flights.sum(flight => flight.recording.seconds))
+  in_cruise = clock_text(flights.sum(flight => flight.recording.cruise_seconds()))
+  fuel = tenths_text(layout.fuel(flights.sum(flight => flight.recording.fuel_flow_sum)))
   judged = trends.count(followed => followed.departure() is not none)
   "{count}, {without_cruise} with no steady cruise{ending}\n"
     + "{logged} logged, {in_cruise} in steady cruise, {fuel} of fuel metered\n"
     + "{judged} of {trends.size} probes have enough similar flights to show a drift\n"
-}
-
-fn sum_of_flights(book: Logbook, amount: fn(Recording) -> Int) -> Int {
-  book.entries.sum(entry => if entry.recording.is_ground_run { 0 } else { amount(entry.recording) })
 }
 
 fn time_over_limits(book: Logbook, totals: Map<Check, Exposure>) -> Section {

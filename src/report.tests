@@ -1,5 +1,6 @@
 import random
 import ./logbook { Pile }
+import ./recording { Recording }
 import ./sample_flights { Logged, cruise_of, draw_season, entry_of, probes_of }
 import ./sample_logs { level_log, march, recording_of }
 
