@@ -3,24 +3,19 @@
 import ./baseline { Baseline, Observation, Usual, floor_median }
 import ./cruise { Conditions, Cruise }
 import ./engine_level { Participant, min_probes }
-import ./recording { Recording }
+import ./history { Departure, History }
 import ./logbook { Entry }
 import ./probe { Kind, Probe }
+import ./recording { Recording }
 import ./replacements { Replacement }
-import ./trend { Departure, drift_votes, drift_window }
 
-// One probe's history among its fellows, since it was fitted. `flights` counts those that it took
-// part in, and `compared` those that gave a departure. `departures` only keeps the latest.
-pub type Balance {
-  pub readonly probe: Probe,
-  pub readonly flights: Size = 0,
-  pub readonly compared: Size = 0,
-  pub readonly departures: List<Departure> = [],
-  changes: List<Int?> = [],  // For each entry of the logbook, up to the last with a departure.
-  offsets: Baseline,
+// One probe among its fellows, since it was fitted. Its history counts the flights that it took
+// part in.
+pub type Balance { pub readonly probe: Probe, pub readonly history: History, offsets: Baseline }
+
+fn Balance.new(sensor: Probe) -> Balance {
+  Balance { probe: sensor, history: History(), offsets: Baseline() }
 }
-
-fn Balance.new(sensor: Probe) -> Balance { Balance { probe: sensor, offsets: Baseline() } }
 
 // Returns the heads and then the exhausts, leaving out a kind that has too few.
 pub fn kinds_among(probes: [Probe]) -> List<List<Probe>> {
@@ -63,13 +58,7 @@ fn wipe(edit fellows: [Balance], replaced: Probe) {
   }
 }
 
-spec fn Balance.is_blank(self) -> Bool {
-  @flights == 0
-    and @compared == 0
-    and @departures == []
-    and @changes == []
-    and @offsets.learned == []
-}
+spec fn Balance.is_blank(self) -> Bool { @history.is_blank() and @offsets.learned == [] }
 
 // When a cruise was flown, and at what power. `entry` is its flight's position in the logbook.
 data Occasion { entry: Size, flight: Moment, power: Conditions }
@@ -127,11 +116,11 @@ fn Balance.participant(self, power: Conditions, mean: Int) -> Participant {
 // The flight gives a departure if there's a usual offset to compare with.
 fn Balance.add_flight(edit self, occasion: Occasion, offset: Int, compared_with: Usual?) {
   claim if compared_with is some(usual) {
-    @departures.last() is some(departure)
+    @history.departures.last() is some(departure)
       and departure.change == offset - usual.value
-      and @departures.last_items(5) == (old @departures + [departure]).last_items(5)
+      and @history.departures.last_items(5) == (old @history.departures + [departure]).last_items(5)
   } else {
-    @departures == old @departures
+    @history.departures == old @history.departures
   }
 
   spec is_outlier = compared_with is some(usual)
@@ -147,13 +136,11 @@ fn Balance.add_flight(edit self, occasion: Occasion, offset: Int, compared_with:
     }
   }
 
-  @flights += 1
+  @history.count_flight()
   if compared_with is some(usual) {
     departure = Departure { flight: occasion.flight, change: offset - usual.value, usual }
-    @compared += 1
-    trend.push_recent(edit @departures, departure)
-    @changes.grow_to(occasion.entry, none)
-    @changes.push(departure.change)
+    @history.add(departure)
+    @history.keep_change(occasion.entry, departure.change)
     if departure.stands_out(@probe.kind) { return }
   }
 
@@ -162,14 +149,14 @@ fn Balance.add_flight(edit self, occasion: Occasion, offset: Int, compared_with:
 }
 
 pub fn Balance.is_uneven(self) -> Bool {
-  spec last_five = @departures.last_items(5)
+  spec last_five = @history.departures.last_items(5)
   claim if @probe.kind is not :fuel_flow {
     result
       == (last_five.count(departure => departure.change >= threshold(@probe.kind)) >= 3
         or last_five.count(departure => -departure.change >= threshold(@probe.kind)) >= 3)
   }
 
-  trend.shows_drift(@departures, @probe.kind)
+  @history.shows_drift(@probe.kind)
 }
 
 // Of a head or an exhaust. The figures are README.md's, and are kept apart from the code's.
@@ -177,13 +164,9 @@ spec fn threshold(kind: Kind) -> Int {
   if kind is :cht { 1000 } else { 2500 }
 }
 
-pub fn Balance.keeps_in_step(self) -> Bool {
-  @departures.last_items(drift_window).all(departure => departure.is_slight(@probe.kind))
-}
-
-// Returns the departure that's shown, or none if there are too few to judge.
+// Returns the departure that's shown, rounded down, or none if there are too few to judge.
 pub fn Balance.departure(self) -> Int? {
-  spec changes = @departures.last_items(5).map(departure => departure.change)
+  spec changes = @history.departures.last_items(5).map(departure => departure.change)
   claim (result is none) == (changes.size < 3)
   claim if result is some(change) { baseline.is_floor_median(change, changes) }
 
@@ -192,9 +175,7 @@ pub fn Balance.departure(self) -> Int? {
     result is some(change) and max(change, -change) >= threshold(@probe.kind)
   }
 
-  latest = @departures.last_items(drift_window)
-  if latest.size < drift_votes { return none }
-  shown = floor_median(latest.map(departure => departure.change))
+  shown = floor_median(try @history.changes_to_judge())
   proof majority_bounds_median(changes, shown, threshold(@probe.kind))
   shown
 }
@@ -204,6 +185,3 @@ proof fn majority_bounds_median(values: [Int], middle: Int, bound: Int) {
   claim if 2 * values.count(value => value >= bound) > values.size { middle >= bound }
   claim if 2 * values.count(value => -value >= bound) > values.size { -middle >= bound }
 }
-
-// Returns the departure of the logbook's entry `at`.
-pub fn Balance.change_of(self, at: Size) -> Int? { try @changes.get(at) }

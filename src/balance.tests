@@ -40,7 +40,7 @@ test "the shown departure needs three, and rounds down" {
 test "a slow drift shows, however many flights it takes" {
   found = follow(heads, daily(heads, List.filled_by(300, at => 5 * at)), [])
   expect found.map(fellow => fellow.departure()) == [1475, 0, 0, 0]
-  expect found[0].compared == 297 and found[0].change_of(5) == 15
+  expect found[0].history.compared == 297 and found[0].history.change_of(5) == 15
 }
 
 test "the longest cruise counts, or the first of those that tie" {
@@ -50,7 +50,7 @@ test "the longest cruise counts, or the first of those that tie" {
     cruise_of(day(3) + 20m, logged(heads, 200), seconds),
   ])
 
-  expect follow(heads, daily(heads, [0, 0, 0]) + [last], [])[0].change_of(3) == expected
+  expect follow(heads, daily(heads, [0, 0, 0]) + [last], [])[0].history.change_of(3) == expected
 }
 
 test "a fault in a shorter cruise keeps a probe out, and two of four keep all out" {
@@ -59,24 +59,24 @@ test "a fault in a shorter cruise keeps a probe out, and two of four keep all ou
   for at in 0..faulty { shorter[at].fault = :erratic }
   entry =
     entry_of(day(0), [cruise_of(day(0), logged(heads, 0), 320), cruise_of(day(0) + 20m, shorter)])
-  expect follow(heads, [entry], []).map(fellow => fellow.flights) == expected
+  expect follow(heads, [entry], []).map(fellow => fellow.history.flights) == expected
 }
 
 test "a replacement applies from the first counted cruise at or after it, or else at the end" {
   (time, flights) =
     each((day(-9), 6), (day(4) + 10m, 2), (day(4) + 10m + 1ms, 1), (day(5) + 11m, 0))
   found = follow(heads, daily(heads, [0; 6]), [Replacement { time, probe: heads[1] }])
-  expect found.map(fellow => fellow.flights) == [6, flights, 6, 6]
-  expect (found[1].change_of(3) is none) == (flights < 6)
+  expect found.map(fellow => fellow.history.flights) == [6, flights, 6, 6]
+  expect (found[1].history.change_of(3) is none) == (flights < 6)
 }
 
 test "an earlier replacement counts too, in any order, and the old probe takes part until then" {
   three = heads[..3]
   record = each([4, 20], [20, 4]).map(number => Replacement { time: day(number), probe: heads[0] })
   found = follow(three, daily(three, [0; 8]), record)
-  expect List.filled_by(8, at => found[1].change_of(at))
+  expect List.filled_by(8, at => found[1].history.change_of(at))
     == [none, none, none, 0, none, none, none, 0]
-  expect found[0].flights == 0 and found[0].compared == 0
+  expect found[0].history.flights == 0 and found[0].history.compared == 0
 }
 
 test "the balance agrees with a plain version" (seed: u64) {
@@ -86,21 +86,21 @@ test "the balance agrees with a plain version" (seed: u64) {
   plain = plain_balance.follow(probes, season.entries, season.record)
   for number, found in follow(probes, season.entries, season.record) {
     expected = plain[number]
-    expect (found.flights, found.compared) == (expected.flights, expected.changes.size)
+    expect (found.history.flights, found.history.compared)
+      == (expected.flights, expected.changes.size)
     expect (found.is_uneven(), found.departure()) == (expected.is_uneven(), expected.shown())
-    expect found.departures.last().map(last => (last.flight, last.usual.since))
+    expect found.history.departures.last().map(last => (last.flight, last.usual.since))
       == expected.changes.last()
         .map(last => (season.entries[last.entry].recording.start, last.since))
     for at in 0..season.entries.size {
-      expect found.change_of(at) == expected.changes.first_where(change => change.entry == at)?.size
+      expect found.history.change_of(at)
+        == expected.changes.first_where(change => change.entry == at)?.size
     }
   }
 }
 
-fn contents(fellows: [Balance]) -> List<(Size, Size, List<Departure>, List<Int?>, Usual?)> {
-  fellows.map(one => {
-    (one.flights, one.compared, one.departures, one.changes, one.offsets.usual(usual_power))
-  })
+fn contents(fellows: [Balance]) -> List<(History, Usual?)> {
+  fellows.map(one => (one.history, one.offsets.usual(usual_power)))
 }
 
 fn moved(found: Cruise, amount: Int) -> Cruise {
@@ -135,7 +135,7 @@ test "a replacement changes nothing that its fellows had before it" (seed: u64) 
   for at, entry in season.entries {
     if entry.recording.cruises.any(found => found.start >= extra.time) { return }
     for number in 1..4 {
-      expect after[number].change_of(at) == before[number].change_of(at)
+      expect after[number].history.change_of(at) == before[number].history.change_of(at)
     }
   }
 

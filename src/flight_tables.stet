@@ -126,12 +126,13 @@ inline fn each_line(
         add(entries[at], found.start, numbers)
       }
       :departures => if not flown.cruises.is_empty() {
-        find_departures(entries, at, trends, edit numbers)
+        numbers.clear()
+        for followed in trends { numbers.push(change_cell(followed.history.change_of(at))) }
         add(entries[at], flown.start, numbers)
       }
       :balance => if not flown.cruises.is_empty() {
         numbers.clear()
-        for fellow in balances { numbers.push(change_cell(fellow.change_of(at))) }
+        for fellow in balances { numbers.push(change_cell(fellow.history.change_of(at))) }
         add(entries[at], flown.start, numbers)
       }
     }
@@ -153,13 +154,6 @@ fn find_means(found: Cruise, trends: [Trend], edit numbers: List<Cell>) {
       if has_probe and found.figures.get(place).mean is some(mean) { :tenths(mean) } else { :dash }
     )
     place += Int(has_probe)
-  }
-}
-
-fn find_departures(entries: [Entry], at: Size, trends: [Trend], edit numbers: List<Cell>) {
-  numbers.clear()
-  for followed in trends {
-    numbers.push(change_cell(followed.change_of(at, entries.size)))
   }
 }
 

@@ -3,40 +3,23 @@
 import ./baseline { Baseline, Observation, Usual, median }
 import ./cruise { Cruise }
 import ./faults { Fault }
+import ./history { Departure, History }
 import ./logbook { Entry }
 import ./probe { Kind, Probe }
-import ./reading { scale }
+import ./recent { push_recent }
 import ./replacements { Replacement }
-
-// A probe is drifting if this many of its latest departures are large, and on the same side.
-pub const drift_votes = 3
-pub const drift_window = 5
 
 // A probe is suspect if it had a fault in any of this many of its latest flights.
 const fault_window = 10
 
-// How far one flight's cruise was from the usual reading.
-pub data Departure { flight: Moment, change: Int, usual: Usual }
-
 // The fault, if any, that a probe showed in one flight.
 pub data Health { flight: Moment, fault: Fault? }
 
-// Stands for a flight with no departure. It takes half the room of an optional.
-const no_change = i32.min_value()
+// Its history begins with the first cruise that logged the probe that's fitted now, and counts each
+// flight with a cruise from there on. `health` only keeps the latest.
+pub data Trend { probe: Probe, replaced: Moment?, health: List<Health> = [], history: History }
 
-// `flights` counts those with a cruise since the probe that's fitted now was first logged, and
-// `compared` those that had a departure. `health` and `departures` only keep the latest of each.
-pub data Trend {
-  probe: Probe,
-  replaced: Moment?,
-  flights: Size = 0,
-  compared: Size = 0,
-  health: List<Health> = [],
-  departures: List<Departure> = [],
-  changes: List<i32> = [],  // For each entry of the logbook, from the first with a departure on.
-}
-
-// Without `keeps_changes`, it leaves `changes` empty.
+// Without `keeps_changes`, its history can't give each flight's departure.
 pub fn follow(
   sensor: Probe,
   entries: [Entry],
@@ -80,17 +63,17 @@ fn follow_since(sensor: Probe, entries: [Entry], replaced: Moment?, keeps_change
   claim never uses Baseline.learn except [Trend.add_flight]
 
   // From the first such cruise that has its column, it leaves out no flight with a cruise.
-  claim result.flights == flights_flown(entries, sensor, replaced)
+  claim result.history.flights == flights_flown(entries, sensor, replaced)
 
   // A probe that the latest cruise lacks drops out, or else has nothing to be called steady by.
   claim if has_vanished(entries, sensor, replaced) { result.shows_absence() }
 
-  var trend = Trend { probe: sensor, replaced }
+  var trend = Trend { probe: sensor, replaced, history: History() }
   var known = Baseline(), place: Size = 0
-  if keeps_changes { trend.changes.reserve_exact(entries.size) }
+  if keeps_changes { trend.history.reserve_changes(entries.size) }
   for at, entry in entries {
-    invariant trend.flights == flights_flown(entries[..at], sensor, replaced)
-    invariant trend.flights > 0 or trend.departures.is_empty()
+    invariant trend.history.flights == flights_flown(entries[..at], sensor, replaced)
+    invariant trend.history.flights > 0 or trend.history.departures.is_empty()
     invariant if has_vanished(entries[..at], sensor, replaced) { trend.shows_absence() }
 
     logged = entry.recording
@@ -108,7 +91,7 @@ fn follow_since(sensor: Probe, entries: [Entry], replaced: Moment?, keeps_change
       )
     }
 
-    if keeps_changes and trend.compared > 0 { trend.changes.push(i32(change else no_change)) }
+    if keeps_changes and change is some(size) { trend.history.keep_change(at, size) }
   }
 
   trend
@@ -139,7 +122,11 @@ spec fn has_vanished(entries: [Entry], sensor: Probe, replaced: Moment?) -> Bool
 }
 
 spec fn Trend.shows_absence(self) -> Bool {
-  if @flights == 0 { @departures.is_empty() } else { @health.last()?.fault == :dropouts }
+  if @history.flights == 0 {
+    @history.departures.is_empty()
+  } else {
+    @health.last()?.fault == :dropouts
+  }
 }
 
 // Moves `place` to the probe's among a flight's figures. It's seldom anywhere else than it last
@@ -154,14 +141,14 @@ fn find_probe(cruises: [Cruise], sensor: Probe, edit place: Size) -> Bool {
 // Takes in a flight that has no figures for the probe. Once the probe has been logged, a column
 // that's gone counts as an empty one.
 fn Trend.add_absence(edit self, flight: Moment, cruises: [Cruise]) {
-  if @flights > 0 and replacements.is_any_since(cruises, @replaced) {
+  if @history.flights > 0 and replacements.is_any_since(cruises, @replaced) {
     @count_flight(flight, :dropouts)
   }
 }
 
 fn Trend.count_flight(edit self, flight: Moment, fault: Fault?) {
-  @flights += 1
-  push_recent(edit @health, Health { flight, fault })
+  @history.count_flight()
+  push_recent(edit @health, Health { flight, fault }, fault_window)
 }
 
 // Returns the flight's departure, if it has one.
@@ -172,12 +159,12 @@ fn Trend.add_flight(
   cruises: [Cruise],
   place: Size,
 ) -> Int? {
-  claim @flights == old @flights + Int(cruises.size > 0)
+  claim @history.flights == old @history.flights + Int(cruises.size > 0)
   claim @probe == old @probe and @replaced == old @replaced
 
   // A flight in which the probe had a fault moves neither its baseline nor its departures.
   claim if any found in cruises { found.figures.get(place).fault is not none } {
-    known.learned == old known.learned and @departures == old @departures
+    known.learned == old known.learned and @history.departures == old @history.departures
   }
 
   if cruises.is_empty() { return none }
@@ -203,16 +190,16 @@ fn Trend.compare(
   // A departure is a cruise's mean less what was usual before this flight, in that cruise's own
   // conditions. A flight has one whenever any of its cruises has a baseline.
   claim if result is some(change) {
-    @departures.last() is some(departure)
+    @history.departures.last() is some(departure)
       and departure.flight == flight
       and departure.change == change
-      and @departures.last_items(5) == (old @departures + [departure]).last_items(5)
+      and @history.departures.last_items(5) == (old @history.departures + [departure]).last_items(5)
       and any found in longest_first {
         (old known).is_usual(found.conditions, departure.usual)
           and found.figures.has_mean(place, departure.usual.value + change)
       }
   } else {
-    @departures == old @departures
+    @history.departures == old @history.departures
       and every found in longest_first { (old known).is_usual(found.conditions, none) }
   }
 
@@ -238,8 +225,7 @@ fn Trend.compare(
       usual,
     }
 
-    @compared += 1
-    push_recent(edit @departures, departure)
+    @history.add(departure)
     change = departure.change
     stands_out = departure.stands_out(@probe.kind)
     break
@@ -254,7 +240,7 @@ fn Trend.compare(
 }
 
 spec fn Trend.ends_in_outlier(self) -> Bool {
-  @departures.last() is some(latest)
+  @history.departures.last() is some(latest)
     and latest.usual.is_settled
     and reaches(@probe.kind, max(latest.change, -latest.change), latest.usual)
 }
@@ -280,30 +266,19 @@ fn observe(flight: Moment, found: Cruise, place: Size) -> Observation {
   Observation { flight, conditions: found.conditions, mean }
 }
 
-// Keeps enough for either window, and now and then drops the rest.
-pub fn push_recent<T>(edit items: List<T>, take item: T) {
-  claim identical(items.last_items(10), (old items + [item]).last_items(10))
-
-  if items.size == 100 {
-    items.remove_range(0, items.size - max(drift_window, fault_window))
-  }
-
-  items.push(item)
-}
-
-// Returns the median of the latest departures, or none if there are too few to judge.
+// Returns the median of the latest departures, rounded toward zero, or none if there are too few
+// to judge.
 pub fn Trend.departure(self) -> Int? {
-  spec changes = @departures.last_items(5).map(departure => departure.change)
+  spec changes = @history.departures.last_items(5).map(departure => departure.change)
   claim (result is none) == (changes.size < 3)
   claim if result is some(change) { baseline.is_median(change, changes) }
 
-  latest = @departures.last_items(drift_window)
-  if latest.size < drift_votes { none } else { median(latest.map(departure => departure.change)) }
+  median(try @history.changes_to_judge())
 }
 
 pub fn Trend.is_drifting(self) -> Bool {
   // README.md's rule, for each kind of probe. Its figures are kept apart from the code's.
-  spec last_five = @departures.last_items(5)
+  spec last_five = @history.departures.last_items(5)
   claim result
     == (last_five.count(departure => reaches(@probe.kind, departure.change, departure.usual)) >= 3
       or last_five.count(departure => reaches(@probe.kind, -departure.change, departure.usual))
@@ -312,21 +287,16 @@ pub fn Trend.is_drifting(self) -> Bool {
   // One or two odd flights never get a cylinder pulled, and three hot ones in a row are never
   // ignored.
   claim if result and @probe.kind is not :fuel_flow {
-    @departures.last_items(5).count(departure => not (-1000 < departure.change < 1000)) >= 3
+    @history.departures.last_items(5).count(departure => not (-1000 < departure.change < 1000)) >= 3
   }
 
   claim if @probe.kind is :cht
-      and @departures.size >= 3
-      and every departure in @departures.last_items(3) { departure.change >= 1000 } {
+      and @history.departures.size >= 3
+      and every departure in @history.departures.last_items(3) { departure.change >= 1000 } {
     result
   }
 
-  shows_drift(@departures, @probe.kind)
-}
-
-pub fn shows_drift(departures: [Departure], kind: Kind) -> Bool {
-  latest = departures.last_items(drift_window)
-  [1, -1].any(side => latest.count(departure => departure.is_large(kind, side)) >= drift_votes)
+  @history.shows_drift(@probe.kind)
 }
 
 spec fn reaches(kind: Kind, change: Int, usual: Usual) -> Bool {
@@ -341,38 +311,12 @@ spec fn reaches(kind: Kind, change: Int, usual: Usual) -> Bool {
 // go by, never calls it steady beside a large one.
 pub proof fn drift_agrees_with_departure(trend: Trend) {
   require trend.probe.kind is not :fuel_flow
-  require every departure in trend.departures { i32.of(departure.change) is not none }
+  require every departure in trend.history.departures { i32.of(departure.change) is not none }
 
   spec threshold = if trend.probe.kind is :cht { 1000 } else { 2500 }
   spec is_large = trend.departure() is some(change) and not -threshold < change < threshold
   claim if trend.is_drifting() { is_large }
-  claim if is_large and trend.departures.size >= 5 { trend.is_drifting() }
-}
-
-// Whether it's as far from five earlier flights as a drift would be.
-pub fn Departure.stands_out(self, kind: Kind) -> Bool {
-  @usual.is_settled and [1, -1].any(side => @is_large(kind, side))
-}
-
-// Whether it's under half the threshold for drift.
-pub fn Departure.is_slight(self, kind: Kind) -> Bool {
-  doubled = Departure { ..self, change: 2 * @change.abs() }
-  not doubled.is_large(kind, 1)
-}
-
-// `side` is 1 for above the usual reading, and -1 for below.
-fn Departure.is_large(self, kind: Kind, side: Int) -> Bool {
-  match kind {
-    :cht => side * @change >= 10 * scale
-    :egt => side * @change >= 25 * scale
-    :fuel_flow => side * @change * 100 >= 8 * @usual.value
-  }
-}
-
-// Returns the departure of entry `at` in a logbook of `entry_count`.
-pub fn Trend.change_of(self, at: Size, entry_count: Size) -> Int? {
-  change = try @changes.get(at - (entry_count - @changes.size))
-  if change == no_change { none } else { Int(change) }
+  claim if is_large and trend.history.departures.size >= 5 { trend.is_drifting() }
 }
 
 pub fn Trend.recent_health(self) -> [Health] { @health.last_items(fault_window) }

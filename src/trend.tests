@@ -24,6 +24,10 @@ fn entries_of(hops: [Hop]) -> List<Entry> {
   daily(hops.size, (at, start) => hops[at].cruise(start))
 }
 
+fn Trend.changes(self, entry_count: Size) -> List<Int?> {
+  List.filled_by(entry_count, at => @history.change_of(at))
+}
+
 fn hops_of(values: [Int]) -> List<Hop> { values.map(value => Hop { value }) }
 
 // Five flights at 200, and then the others.
@@ -56,7 +60,7 @@ test "a slow drift shows through much larger swings in the heat, which alone are
 
 test "the coming of summer isn't a drift" {
   hops = List.filled_by(80, at => Hop { value: 170 + at / 2, oat: at / 2 })
-  expect follow(cht1, entries_of(hops), []).changes.all(change => change <= 400)
+  expect follow(cht1, entries_of(hops), []).changes(80).all(change => (change else 0) <= 400)
 }
 
 test "a heat wave doesn't make a known drift normal" {
@@ -79,7 +83,7 @@ test "a faulty probe is suspect for ten flights, and its readings make no trend"
   sound = each(0, 9, 10)
   trend = follow(cht1, after_baseline(faulty + List.filled(sound, Hop { value: 200 })), [])
   expect trend.is_suspect() == (sound < 10)
-  expect trend.compared == 2 + sound and not trend.is_drifting()
+  expect trend.history.compared == 2 + sound and not trend.is_drifting()
 }
 
 test "a replacement clears its own probe's drift, and no other's" {
@@ -97,8 +101,12 @@ test "a replaced probe starts afresh, and the others don't change at all" (
     after_baseline(flights.map(((value, oat, fault)) => Hop { value, oat: oat % 12, fault }))
   first = Int(when) % (entries.size + 1)
   record = [Replacement { time: day(first), probe: cht1 }]
-  expect follow(cht1, entries, record)
-    == Trend { ..follow(cht1, entries[first..], []), replaced: day(first) }
+  fresh = follow(cht1, entries[first..], [], keeps_changes: false)
+  expect follow(cht1, entries, record, keeps_changes: false)
+    == Trend { ..fresh, replaced: day(first) }
+  fresh_changes = follow(cht1, entries[first..], []).changes(entries.size - first)
+  expect follow(cht1, entries, record).changes(entries.size)
+    == List.filled<Int?>(first, none) + fresh_changes
   for other in [cht2, egt1, probe.fuel_flow] {
     expect follow(other, entries, record) == follow(other, entries, [])
   }
@@ -111,8 +119,8 @@ test "a long history is judged by its latest flights, wherever the older ones we
   entries = after_baseline(steady + late)
   trend = follow(cht1, entries, [])
   expect trend.is_drifting() and trend.is_suspect()
-  expect trend.flights == entries.size and trend.compared == entries.size - 4
-  expect [2, 3, entries.size - 10, entries.size - 1].map(at => trend.change_of(at, entries.size))
+  expect trend.history.flights == entries.size and trend.history.compared == entries.size - 4
+  expect [2, 3, entries.size - 10, entries.size - 1].map(at => trend.history.change_of(at))
     == [none, 0, none, 100]
 }
 
@@ -127,7 +135,7 @@ test "each of a flight's cruises joins the baseline, and the longest that has on
   for number in 5..9 { entries.push(flight_with(number, [(mild, 96), (hot, 320)])) }
 
   entries.push(flight_with(9, [(hot, 96), (mild, 320)]))
-  expect follow(cht1, entries, []).changes.last_items(5) == [100, 100, 100, 0, 100]
+  expect follow(cht1, entries, []).changes(10).last_items(5) == [100, 100, 100, 0, 100]
 }
 
 test "flights that had a baseline already are still the baseline for slightly hotter days" {
@@ -151,7 +159,7 @@ test "a flight is compared with the earliest similar ones that were flown" (
       else => none
     }
 
-    expect trend.change_of(at, hops.size) == usual.map(value => 100 * hop.value - value)
+    expect trend.history.change_of(at) == usual.map(value => 100 * hop.value - value)
   }
 }
 

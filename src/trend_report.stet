@@ -1,8 +1,9 @@
 // The report's sections on drift, on balance and on probes.
 import time
 import ./balance { Balance }
+import ./history { History }
 import ./layout { Section, moment_text, tenths_text }
-import ./probe { Kind }
+import ./probe { Kind, Probe }
 import ./trend { Trend }
 
 // A fault in a cylinder often moves both of its temperatures, and a fault in a probe only moves
@@ -18,7 +19,7 @@ pub fn drifting_cylinders(trends: [Trend]) -> Section {
       if sensor.cylinder is some(number) { "{number}" } else { "all" },
       "{sensor}",
       change_text(followed.departure()),
-      date_text(followed.departures.last()?.flight),
+      date_text(followed.history.departures.last()?.flight),
       if partner is some(other) {
         "{other.probe} {change_text(other.departure())}, {state(other)}"
       } else {
@@ -51,22 +52,29 @@ pub fn suspect_probes(trends: [Trend]) -> Section {
   Section { title: "Suspect probes", headings: "probe|flights|latest|symptom", rows }
 }
 
-pub fn all_probes(trends: [Trend]) -> Section {
-  rows: List<List<Text>> = trends.map(followed => [
-    "{followed.probe}",
-    state(followed),
-    change_text(followed.departure()),
-    "{followed.compared} of {followed.flights}",
-    date_text(followed.departures.last()?.flight),
-    date_text(followed.departures.last()?.usual.since),
-    date_text(followed.replaced),
-  ])
+const history_headings = "probe|state|departure>|compared>|as of|baseline from"
 
-  Section {
-    title: "Trends",
-    headings: "probe|state|departure>|compared>|as of|baseline from|replaced",
-    rows,
-  }
+// The cells that "Trends" and "Balance" both have.
+fn history_row(sensor: Probe, state: Str, shown: Int?, history: History) -> List<Text> {
+  latest = history.departures.last()
+  [
+    "{sensor}",
+    state,
+    change_text(shown),
+    "{history.compared} of {history.flights}",
+    date_text(latest?.flight),
+    date_text(latest?.usual.since),
+  ]
+}
+
+pub fn all_probes(trends: [Trend]) -> Section {
+  rows = trends.map(followed => {
+    var row = history_row(followed.probe, state(followed), followed.departure(), followed.history)
+    row.push(date_text(followed.replaced))
+    row
+  })
+
+  Section { title: "Trends", headings: "{history_headings}|replaced", rows }
 }
 
 fn state(followed: Trend) -> Text {
@@ -76,20 +84,11 @@ fn state(followed: Trend) -> Text {
 }
 
 pub fn all_balances(balances: [Balance], trends: [Trend]) -> Section {
-  rows: List<List<Text>> = balances.map(fellow => [
-    "{fellow.probe}",
-    balance_state(fellow, trends),
-    change_text(fellow.departure()),
-    "{fellow.compared} of {fellow.flights}",
-    date_text(fellow.departures.last()?.flight),
-    date_text(fellow.departures.last()?.usual.since),
-  ])
+  rows = balances.map(fellow => {
+    history_row(fellow.probe, balance_state(fellow, trends), fellow.departure(), fellow.history)
+  })
 
-  Section {
-    title: "Balance",
-    headings: "probe|state|departure>|compared>|as of|baseline from",
-    rows,
-  }
+  Section { title: "Balance", headings: history_headings, rows }
 }
 
 fn balance_state(fellow: Balance, trends: [Trend]) -> Text {
@@ -98,8 +97,9 @@ fn balance_state(fellow: Balance, trends: [Trend]) -> Text {
   if fellow.is_uneven() { return "uneven" }
   if own.is_suspect() { return "suspect" }
   if fellow.departure() is none { return "learning" }
-  is_shared =
-    own.is_drifting() and are_most_drifting(trends, own.probe.kind) and fellow.keeps_in_step()
+  is_shared = own.is_drifting()
+    and are_most_drifting(trends, own.probe.kind)
+    and fellow.history.keeps_in_step(own.probe.kind)
   if is_shared { "shared" } else { "even" }
 }
 
