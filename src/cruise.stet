@@ -1,12 +1,14 @@
-// Finds a log's steady cruises, and totals each probe over them.
+// Finds a log's steady cruises, and totals each probe over them. faults.stet judges a probe by a
+// cruise's blocks, and by what the rest of the log shows, which holds.stet and stops.stet look for.
 import ./blocks { Band, Block, Survey, Total, block_seconds, lanes }
 import ./faults { Fault, Signs }
 import ./figures { Figures }
 import ./flight_log { Rows }
 import ./holds
 import ./probe { Kind, Probe }
-import ./reading { Reading, missing }
+import ./reading { Reading }
 import ./steady { Gauge, Level, Span }
+import ./stops { LastReadings }
 
 // The means that say how hard the engine was working, and in what heat.
 pub data Conditions { rpm: Reading, map: Reading, oat: Reading }
@@ -31,9 +33,7 @@ pub type Finder {
   bands: List<Band> = [],
   starts: List<Moment> = [],  // Of each block.
   has_jumped: Bool = false,   // Since the latest block.
-
-  // For each column, by bands: how many blocks it has a reading at the very end of, or after.
-  outlasted: List<[i32; lanes]>,
+  last_readings: LastReadings,
 }
 
 pub fn Finder.new(columns: [Text]) -> Finder {
@@ -62,7 +62,7 @@ pub fn Finder.new(columns: [Text]) -> Finder {
     probe_columns: probes.map(((_, column)) => column),
     fuel_flow: columns.find_where(name => name == "fuel_flow"),
     bands_per_block: columns.size.ceil_div(lanes),
-    outlasted: List.filled(columns.size.ceil_div(lanes), [i32(0); lanes]),
+    last_readings: LastReadings(columns.size.ceil_div(lanes)),
   }
 }
 
@@ -82,7 +82,7 @@ fn gauge_columns(columns: [Text]) -> [Size; 5]? {
 pub fn Finder.begin_log(edit self) {
   @bands.clear()
   @starts.clear()
-  @outlasted.fill([0; lanes])
+  @last_readings.begin_log()
 }
 
 pub inline fn Finder.add(edit self, rows: Rows, bands: [Band]) {
@@ -101,7 +101,7 @@ pub inline fn Finder.add(edit self, rows: Rows, bands: [Band]) {
   if rows.begins_stretch { @has_jumped = true }
   if @gauges is none { return }
   if rows.size == block_seconds { @keep_block(rows.start, bands) }
-  @note_readings(rows, bands)
+  @last_readings.add(rows, bands, @starts.size)
 }
 
 inline fn Finder.keep_block(edit self, start: Moment, bands: [Band]) {
@@ -115,30 +115,6 @@ inline fn Finder.keep_block(edit self, start: Moment, bands: [Band]) {
   @starts.push(start)
 }
 
-// The rows are the latest block that was kept, or else an incomplete one after it.
-inline fn Finder.note_readings(edit self, rows: Rows, bands: [Band]) {
-  kept = i32(@starts.size)
-  ended = if rows.size == block_seconds { kept - 1 } else { kept }
-  last_row = rows.samples.chunk(rows.size - 1, rows.width)
-  for at, band in bands {
-    last = last_row.chunk(at, lanes)
-    var counts = @outlasted[at]
-    for k in 0..lanes {
-      counts[k] = if band.count[k] > 0 { ended } else { counts[k] }
-    }
-
-    for k in 0..lanes {
-      counts[k] = if last[k] != missing { kept } else { counts[k] }
-    }
-
-    @outlasted[at] = counts
-  }
-}
-
-fn Finder.has_stopped(self, span: Span, column: Size) -> Bool {
-  @outlasted[column / lanes][column % lanes] < span.end
-}
-
 pub fn Finder.cruises(self) -> List<Cruise> {
   claim every found in result { @gauges is some(gauges) and @is_steady_cruise(gauges, found) }
 
@@ -148,7 +124,7 @@ pub fn Finder.cruises(self) -> List<Cruise> {
   stuck = @probe_columns.map(column => @stuck_among(spans, column, gauges[Int(Gauge.map)]))
   spans.map(span => {
     signs = List.filled_by(@probes.size, at => Signs {
-      has_stopped: @has_stopped(span, @probe_columns[at]),
+      has_stopped: @last_readings.has_stopped(span, @probe_columns[at]),
       is_stuck: stuck[at].has(span),
     })
 
