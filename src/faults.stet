@@ -38,7 +38,7 @@ pub fn diagnose(kind: Kind, in_cruise: [Block], signs: Signs) -> Fault? {
     return :erratic
   }
 
-  if in_cruise.any(block => has_jump(kind, block)) { return :erratic }
+  if in_cruise.any(block => scatters_wildly(kind, block)) { return :erratic }
   if in_cruise.any(block => block.mean() is some(mean) and not is_plausible(kind, mean)) {
     return :implausible
   }
@@ -90,12 +90,12 @@ fn scatter(kind: Kind, mean: Int) -> Reading {
 }
 
 // This much scatter can shift a whole cruise's mean, so it isn't tolerated in even one block.
-fn has_jump(kind: Kind, block: Block) -> Bool {
+fn scatters_wildly(kind: Kind, block: Block) -> Bool {
   mean = block.mean() else return false
-  not block.is_within(jump_scatter(kind, mean))
+  not block.is_within(wild_scatter(kind, mean))
 }
 
-fn jump_scatter(kind: Kind, mean: Int) -> Reading {
+fn wild_scatter(kind: Kind, mean: Int) -> Reading {
   match kind {
     :cht => 15 * scale
     :egt => 60 * scale

@@ -30,10 +30,10 @@ test "a single block may scatter up to the wider bound, however long the cruise"
   expect fault_in(kind, others + [block_at(mean, bound + 1)]) == :erratic
 }
 
-test "a single block's jump is named after dropouts, and before a mean that's out of range" {
-  jump = block_at(20_000, 1501)
-  expect fault_in(:cht, List.filled(20, block_at(20_000, count: 20)) + [jump]) == :dropouts
-  expect fault_in(:cht, List.filled(20, block_at(0)) + [jump]) == :erratic
+test "a single block's wild scatter is named after dropouts, and before a mean that's out of range" {
+  wild = block_at(20_000, 1501)
+  expect fault_in(:cht, List.filled(20, block_at(20_000, count: 20)) + [wild]) == :dropouts
+  expect fault_in(:cht, List.filled(20, block_at(0)) + [wild]) == :erratic
 }
 
 test "a probe that has stopped drops out, whatever else it did" {

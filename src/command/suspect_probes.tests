@@ -140,7 +140,8 @@ test "a loose probe is suspect, and its cylinder isn't blamed" with scenarios {
   })
 }
 
-test "one block's jump counts if it's over the bound, and after the time to settle" with scenarios {
+test "one block's wild scatter counts if it's over the bound, and after the time to settle"
+    with scenarios {
   log = level_log(
     march(1, hour: 20),
     416,

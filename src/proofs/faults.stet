@@ -19,13 +19,13 @@ pub proof fn sound_has_no_fault(kind: Kind, cruise: Survey, in_cruise: [Block], 
         and low <= mean <= high
         and (is_erratic(kind, block) returns _)
         and not is_erratic(kind, block)
-        and (has_jump(kind, block) returns _)
-        and not has_jump(kind, block)
+        and (scatters_wildly(kind, block) returns _)
+        and not scatters_wildly(kind, block)
     } by {
       if block.mean() is some(mean) {
         mean_is_between(block, mean, cruise)
         square_grows(cruise.least_count, scatter(kind, low), block.count, scatter(kind, mean))
-        square_grows(block.count, scatter(kind, mean), block.count, jump_scatter(kind, mean))
+        square_grows(block.count, scatter(kind, mean), block.count, wild_scatter(kind, mean))
       }
     }
 
