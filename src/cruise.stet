@@ -220,15 +220,29 @@ spec fn is_mean_of(mean: Int, in_cruise: [Block]) -> Bool {
   blocks.is_mean(mean, in_cruise.sum(block => block.count), in_cruise.sum(block => block.sum))
 }
 
-// `signs` has one for each probe.
+// What the whole log shows of one column. It's stuck by its own blocks, against the log's `map`.
+spec fn Finder.signs_of(self, gauges: [Size; 5], span: Span, column: Size) -> Signs {
+  (sensor, map) = (@blocks_in(@whole_log(), column), @blocks_in(@whole_log(), gauges[1]))
+  Signs {
+    has_stopped: @last_readings.has_stopped(span, column),
+    is_stuck: holds.is_stuck(span, sensor, map),
+  }
+}
+
 fn Finder.cruise(self, gauges: [Size; 5], span: Span, signs: [Signs]) -> Cruise {
+  proved require signs.size == @probes.size and every at, found in signs {
+    at < @probe_columns.size and found == @signs_of(gauges, span, @probe_columns[at])
+  }
+
   claim @is_cruise_over(gauges, span, result)
 
-  // Each probe has the fault that a full diagnosis finds, though most only get the quick test.
+  // Each probe has the fault that a full diagnosis of its own column finds, though most only get
+  // the quick test.
   claim every at, sensor in @probes.value {
     column = @probe_columns[at]
     if every block in @blocks_in(span, column) { block.is_possible() } {
-      result.figures.get(at).fault == faults.diagnose(sensor.kind, @blocks(span, column), signs[at])
+      result.figures.get(at).fault
+        == faults.diagnose(sensor.kind, @blocks(span, column), @signs_of(gauges, span, column))
     }
   }
 
