@@ -1,7 +1,7 @@
 // The tables that --flights adds. Their widths are worked out first, and then each page of lines
 // can be written by itself.
 import parallel
-import ./balance { Balance }
+import ./assessment { Assessment }
 import ./cells { Cell, MomentWriter, moment_width }
 import ./cruise { Cruise }
 import ./layout { gap, last_column }
@@ -30,14 +30,9 @@ pub fn paginate(flights: [Flight], page_size: Size) -> List<Page> {
   flights.chunks(page_size).map(chunk => Page { flights: chunk.map(flight => flight.position) })
 }
 
-pub fn FlightTable.new(
-  topic: Topic,
-  entries: [Entry],
-  trends: [Trend],
-  balances: [Balance],
-  pages: [Page],
-) -> FlightTable {
-  headings = number_headings(topic, trends, balances)
+pub fn FlightTable.new(topic: Topic, assessed: Assessment, pages: [Page]) -> FlightTable {
+  headings = number_headings(topic, assessed)
+  entries = assessed.book.entries
   has_lines = pages.any(page => {
     topic is :flights or page.flights.any(at => not entries[at].recording.cruises.is_empty())
   })
@@ -48,7 +43,7 @@ pub fn FlightTable.new(
 
   by_page = parallel.map(pages, page => {
     var widths: List<Size> = headings.map(name => name.size)
-    each_line(topic, entries, trends, balances, page, (_, _, numbers) => {
+    each_line(topic, assessed, page, (_, _, numbers) => {
       for column, number in numbers { widths[column] = max(widths[column], number.width()) }
     })
 
@@ -67,28 +62,22 @@ pub fn FlightTable.new(
   FlightTable { topic, heading, pages, widths }
 }
 
-fn number_headings(topic: Topic, trends: [Trend], balances: [Balance]) -> List<Text> {
-  probes: List<Text> = trends.map(followed => "{followed.probe}")
+fn number_headings(topic: Topic, assessed: Assessment) -> List<Text> {
+  probes: List<Text> = assessed.trends.map(followed => "{followed.probe}")
   conditions: List<Text> = ["seconds", "rpm", "map", "oat"]
   match topic {
     :flights => ["logged", "cruise", "fuel"]
     :means => conditions + probes
     :departures => probes
-    :balance => balances.map(fellow => "{fellow.probe}")
+    :balance => assessed.balances.map(fellow => "{fellow.probe}")
   }
 }
 
-pub fn FlightTable.write(
-  self,
-  entries: [Entry],
-  trends: [Trend],
-  balances: [Balance],
-  page: Page,
-) -> List<u8> {
+pub fn FlightTable.write(self, assessed: Assessment, page: Page) -> List<u8> {
   var out = List<u8>(), moments = MomentWriter()
   line_size = gap.size + moment_width + @widths.sum(width => gap.size + width)
   out.reserve(page.flights.size * (line_size + 1))
-  each_line(@topic, entries, trends, balances, page, (entry, start, numbers) => {
+  each_line(@topic, assessed, page, (entry, start, numbers) => {
     out.grow_by(line_size, ' ')
     edit line = out.last_items(line_size)
     moments.write(edit line, gap.size, start)
@@ -106,34 +95,36 @@ pub fn FlightTable.write(
 
 inline fn each_line(
   topic: Topic,
-  entries: [Entry],
-  trends: [Trend],
-  balances: [Balance],
+  assessed: Assessment,
   page: Page,
   add: fn(Entry, Moment, [Cell]),
 ) {
   var numbers = List<Cell>()
   for at in page.flights {
-    flown = entries[at].recording
+    entry = assessed.book.entries[at]
+    flown = entry.recording
     match topic {
-      :flights => add(entries[at], flown.start, [
+      :flights => add(entry, flown.start, [
         Cell.clock(flown.seconds),
         :clock(flown.cruise_seconds()),
         :tenths(layout.fuel(flown.fuel_flow_sum)),
       ])
       :means => for found in flown.cruises {
-        find_means(found, trends, edit numbers)
-        add(entries[at], found.start, numbers)
+        find_means(found, assessed.trends, edit numbers)
+        add(entry, found.start, numbers)
       }
       :departures => if not flown.cruises.is_empty() {
         numbers.clear()
-        for followed in trends { numbers.push(change_cell(followed.history.change_of(at))) }
-        add(entries[at], flown.start, numbers)
+        for followed in assessed.trends {
+          numbers.push(change_cell(followed.history.change_of(at)))
+        }
+
+        add(entry, flown.start, numbers)
       }
       :balance => if not flown.cruises.is_empty() {
         numbers.clear()
-        for fellow in balances { numbers.push(change_cell(fellow.history.change_of(at))) }
-        add(entries[at], flown.start, numbers)
+        for fellow in assessed.balances { numbers.push(change_cell(fellow.history.change_of(at))) }
+        add(entry, flown.start, numbers)
       }
     }
   }

@@ -1,3 +1,4 @@
+import ./assessment { Extras }
 import ./logbook { Logbook }
 import ./sample_logs { hop, recording_of }
 
@@ -17,9 +18,9 @@ fn entry_for(day: Int) -> Entry {
 }
 
 fn table_text(topic: Topic, book: Logbook) -> Text {
-  trends = book.probes().map(sensor => trend.follow(sensor, book.entries, []))
-  listed = FlightTable(topic, book.entries, trends, [], paginate(book.flights(), 1))
-  lines = listed.pages.flat_map(page => listed.write(book.entries, trends, [], page))
+  assessed = Assessment(book, [], Extras { lists_flights: true })
+  listed = FlightTable(topic, assessed, paginate(book.flights(), 1))
+  lines = listed.pages.flat_map(page => listed.write(assessed, page))
   listed.heading + lines.into_text_lossy()
 }
 

@@ -3,6 +3,7 @@ import cli
 import cores
 import io
 import system
+import ./assessment { Assessment, Extras }
 import ./limits { Limit }
 import ./log_files
 import ./logbook { Logbook }
@@ -77,7 +78,7 @@ fn print(written: Report) {
 
 fn run(options: Options) -> u8 {
   claim if succeeds and result == 0 {
-    any Report.new returned made { not made.has_problems }
+    any Assessment.new returned made { not made.has_problems() }
   }
 
   all_limits = read_limits(options.limits)
@@ -86,11 +87,12 @@ fn run(options: Options) -> u8 {
   if search.logs.is_empty() { fail BadInput { message: search.problems.join("; ") } }
   book = Logbook.of(log_files.read_all(search, options.logs, all_limits))
 
-  written = Report(book, record, options.flights, options.balance)
-  print(written) catch e { return stop(exit_output_lost, "the report was lost: {e}") }
+  extras = Extras { lists_flights: options.flights, shows_balance: options.balance }
+  assessed = Assessment(book, record, extras)
+  print(Report(assessed)) catch e { return stop(exit_output_lost, "the report was lost: {e}") }
 
-  if written.has_problems { return exit_bad_input }
-  if written.has_findings { exit_findings } else { 0 }
+  if assessed.has_problems() { return exit_bad_input }
+  if assessed.has_findings() { exit_findings } else { 0 }
 }
 
 fn stop(exit_code: u8, message: Str) -> u8 {

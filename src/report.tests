@@ -1,10 +1,14 @@
 import random
-import ./logbook { Pile }
+import ./assessment { Extras }
+import ./logbook { Entry, Pile }
 import ./recording { Recording }
+import ./replacements { Replacement }
 import ./sample_flights { Logged, cruise_of, draw_season, entry_of, probes_of }
 import ./sample_logs { level_log, march, recording_of }
+import ./probe
 
-fn text_of(written: Report) -> Text {
+fn text_of(assessed: Assessment) -> Text {
+  written = Report(assessed)
   written.parts.flat_map(part => written.write(part)).utf8_lossy()
 }
 
@@ -42,13 +46,8 @@ test "late replacements change no finding, and are listed last, in order" (
     book.entries.push(Entry { name: "{day}", recording: recording_of(log) })
   }
 
-  var expected = text_of(
-    Report(
-      book,
-      record_of(rows.filter(((when, head)) => not when.is_late and head != :cht3)),
-      false,
-    )
-  )
+  applied = rows.filter(((when, head)) => not when.is_late and head != :cht3)
+  var expected = text_of(Assessment(book, record_of(applied)))
   for (_, head) in rows {
     if head is :cht3 {
       expected.add("  cht3 is recorded as replaced, but no cruise has such a probe\n")
@@ -61,16 +60,16 @@ test "late replacements change no finding, and are listed last, in order" (
     expected.add("over 90 days after the last flight, so that's ignored\n")
   }
 
-  expect text_of(Report(book, record_of(rows), false)) == expected
+  expect text_of(Assessment(book, record_of(rows))) == expected
 }
 
 test "with no flights, no replacement is late" {
-  expect not Report(Logbook {}, record_of([(each(When.all), :cht1)]), false).has_problems
+  expect not Assessment(Logbook {}, record_of([(each(When.all), :cht1)])).has_problems()
 }
 
 test "with only ground runs, no replacement is late" {
   book = Logbook { entries: [ground_run(sample_flights.day(0), 60)] }
-  expect not Report(book, record_of([(each(When.all), :cht1)]), false).has_problems
+  expect not Assessment(book, record_of([(each(When.all), :cht1)])).has_problems()
 }
 
 // The states of four heads in the balance, after five like flights and then these changes.
@@ -88,7 +87,7 @@ fn states_after(changes: [[Int; 4]], ends_in_fault: Bool = false) -> Text {
     book.entries.push(entry_of(start, [cruise_of(start, logged)]))
   }
 
-  text = text_of(Report(book, [], false, shows_balance: true))
+  text = text_of(Assessment(book, [], Extras { shows_balance: true }))
   rest = text.cut_text("Balance\n").1 else panic("the table has rows")
   rest.lines()[1..5].map(line => line.words().list()[1]).join(" ")
 }
@@ -119,16 +118,16 @@ test "the balance only adds its tables, and is a finding just when a probe is un
   probes = probes_of(:cht, rng.below(5)) + probes_of(:egt, rng.below(5)) + [probe.fuel_flow]
   season = draw_season(probes, edit rng)
   book = Logbook { entries: season.entries.first_items(rng.below(41)) }
-  plain = Report(book, season.record, lists_flights)
-  balanced = Report(book, season.record, lists_flights, shows_balance: true)
+  plain = Assessment(book, season.record, Extras { lists_flights })
+  balanced = Assessment(book, season.record, Extras { lists_flights, shows_balance: true })
 
   text = text_of(balanced)
   sections = text.trim_end().split_text("\n\n").list()
   added = sections.filter(section => section.starts_with("Balance"))
   expect added.size == 1 + Int(lists_flights)
   expect sections.filter(section => not added.has(section)).join("\n\n") + "\n" == text_of(plain)
-  expect balanced.has_problems == plain.has_problems
-  expect balanced.has_findings == (plain.has_findings or added[0].contains("uneven"))
+  expect balanced.has_problems() == plain.has_problems()
+  expect balanced.has_findings() == (plain.has_findings() or added[0].contains("uneven"))
 }
 
 fn ground_run(start: Moment, seconds: Int) -> Entry {
@@ -148,7 +147,8 @@ fn ground_run(start: Moment, seconds: Int) -> Entry {
 
 // Leaves out the count of ground runs, and the notes on repeats and overlaps that clear no cruise.
 fn flying_lines(entries: [Entry], record: [Replacement]) -> List<Text> {
-  text = text_of(Report(Logbook.of(Pile { entries }), record, true, shows_balance: true))
+  extras = Extras { lists_flights: true, shows_balance: true }
+  text = text_of(Assessment(Logbook.of(Pile { entries }), record, extras))
   text.lines().filter_map(line => {
     is_left_out = line is "" | "Problems with the logs"
       or line.ends_with("may count twice")
@@ -195,10 +195,10 @@ test "the last flights with no cruise are counted, and listed if there are ten o
     }
   }
 
-  written = Report(book, [], false)
-  text = text_of(written)
+  assessed = Assessment(book, [])
+  text = text_of(assessed)
   problems = text.cut_text("Problems with the logs\n").1
-  expect written.has_problems == (since_cruise >= 10)
+  expect assessed.has_problems() == (since_cruise >= 10)
   expect problems is none
     or problems
       == "  the last {since_cruise} flights have no steady cruise, so they're in no trend\n"
