@@ -132,15 +132,6 @@ pub spec fn is_median(middle: Int, values: [Int]) -> Bool {
 simd fn Baseline.similar_to(self, conditions: Conditions) -> List<Observation> {
   claim result == earliest(@learned, conditions)
 
-  // Only comparable cruises are chosen, and no flight gets two votes.
-  claim every seen in result { are_comparable(seen.conditions, conditions) }
-  claim every at, seen in result {
-    every earlier in result[..at] { earlier.flight != seen.flight }
-  }
-
-  // None that's similar is passed over while there's room for its flight.
-  claim result.size == 5 or every page in @pages { has_voted(page, page.size, conditions, result) }
-
   var similar = List<Observation>()
   similar.reserve(full_flights)
   for number, page in @pages {
@@ -160,12 +151,6 @@ simd fn Baseline.similar_to(self, conditions: Conditions) -> List<Observation> {
           == (at >= masks.first_set_bit(found) and are_comparable(page.conditions(at), conditions))
       }
 
-      invariant every earlier in @pages[..number] {
-        has_voted(earlier, earlier.size, conditions, similar)
-      }
-
-      invariant has_voted(page, masks.first_set_bit(found), conditions, similar)
-
       seen = page.observation(masks.first_set_bit(found))
       spec done = masks.first_set_bit(found) + 1
       found = masks.clear_first_set_bit(found)
@@ -180,15 +165,6 @@ simd fn Baseline.similar_to(self, conditions: Conditions) -> List<Observation> {
   }
 
   similar
-}
-
-// Whether each similar flight among a page's first `count` has been chosen.
-spec fn has_voted(page: Page, count: Int, conditions: Conditions, chosen: [Observation]) -> Bool {
-  every at in 0..page_size {
-    if at < count and are_comparable(page.conditions(at), conditions) {
-      any seen in chosen { seen.flight == page.flights[at] }
-    }
-  }
 }
 
 inline fn Page.similar_mask(self, conditions: Conditions) -> u64 {

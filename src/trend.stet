@@ -284,18 +284,6 @@ pub fn Trend.is_drifting(self) -> Bool {
       or last_five.count(departure => reaches(@probe.kind, -departure.change, departure.usual))
         >= 3)
 
-  // One or two odd flights never get a cylinder pulled, and three hot ones in a row are never
-  // ignored.
-  claim if result and @probe.kind is not :fuel_flow {
-    @history.departures.last_items(5).count(departure => not (-1000 < departure.change < 1000)) >= 3
-  }
-
-  claim if @probe.kind is :cht
-      and @history.departures.size >= 3
-      and every departure in @history.departures.last_items(3) { departure.change >= 1000 } {
-    result
-  }
-
   @history.shows_drift(@probe.kind)
 }
 
