@@ -234,7 +234,14 @@ fn Trend.compare(
   // It doesn't learn a drift, or what may be the start of one, since a change of weather would then
   // make that the new normal.
   if stands_out or @is_drifting() { return change }
-  for found in longest_first { known.learn(observe(flight, found, place)) }
+  for at, found in longest_first {
+    invariant known.learned.size == old known.learned.size + at
+    invariant every done in 0..at {
+      known.learned[old known.learned.size + done].conditions == longest_first[done].conditions
+    }
+
+    known.learn(observe(flight, found, place))
+  }
 
   change
 }
