@@ -30,11 +30,8 @@ pub fn Report.new(assessed: Assessment) -> Report {
 
   var parts: List<Part> = [:text(opening(assessed) + violations.heading)]
   for page in 0..violations.pages.size { parts.push(:violations(page)) }
-  parts.push(
-    :text(
-      time_over_limits(book, exposures).text() + trend_report.all_probes(assessed.trends).text()
-    )
-  )
+  totals = time_over_limits(book, exposures)
+  parts.push(:text(totals.text() + trend_report.all_probes(assessed.trends).text()))
   for number, listed in tables {
     parts.push(:text(listed.heading))
     for page in 0..listed.pages.size { parts.push(:flights(number, page)) }
