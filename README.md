@@ -1,15 +1,21 @@
 # Mail Plane Engine Trends
 
-`engine-trends` reads a piston engine's flight logs, and gives the mechanic a list of drifting cylinders, suspect probes and limit violations. It finds steady cruise by SIMD block variances, and compares each probe with its own earliest flights at similar power and outside temperature.
+`engine-trends` reads a piston engine's flight logs, and tells the mechanic which cylinders are drifting, which probes look faulty, and when the operator's limits were exceeded. Changes in the weather can hide a slow change in an engine, so it compares each flight's steady cruise with earlier flights at similar power and outside temperature.
 
-## Try it
-The demo makes up a season of 200 flights.
+Its counting of violations and the core of its rules are proved. Much of reading the logs and printing the report is only tested, and it hasn't yet met a real engine. [A later section](#whats-proved-and-whats-only-tested) says which is which.
+
+## A first run
+You need Stet and Python 3. From this folder, these commands build the program, make up a season of 200 flights, and report on them.
 
     stet build -o tmp/engine-trends
     python3 demo/make_logs.py tmp/logs
     tmp/engine-trends --limits demo/limits.csv --replacements demo/replacements.csv tmp/logs
 
-After a few totals, the report has:
+The report begins:
+
+    200 flights, 14 with no steady cruise
+    117:13:29 logged, 52:41:04 in steady cruise, 6103.7 of fuel metered
+    13 of 13 probes have enough similar flights to show a drift
 
     Drifting cylinders
       cylinder  probe  departure  as of       other probe
@@ -25,9 +31,18 @@ After a few totals, the report has:
       2026-09-19T12:03:10Z  rpm        2700   2752        7  tmp/logs/2026-09-19-1200.csv
       2026-12-22T06:44:42Z  oil_temp    116  118.3       40  tmp/logs/2026-12-22-0600.csv
 
-If one probe drifts and the cylinder's other one is steady, check the probe as well as the cylinder. The report goes on with the seconds over each limit, every probe's trend, and any problems with the logs. `--flights` adds each flight's fuel, cruise means and departures. `--balance` adds a table that shows each cylinder against its fellows, as [below](#the-balance).
+## Reading the report
+- **The first lines** say how much could be judged. An empty list means little until the probes have enough similar flights.
+- **Drifting cylinders** have moved away from their usual readings, by the *departure*. Here cylinder 3's head (`cht3`) is 13.2 °C hotter than usual, and its exhaust (`egt3`) is 29 °C hotter. If a cylinder's other probe is steady, check the drifting probe as well as the cylinder.
+- **Suspect probes** gave readings that can't be trusted. Here, check cylinder 2's exhaust probe and its lead.
+- **Limit violations** are listed one by one, from the ground or any phase of flight. **Time over limits** then totals them, beside the seconds that had no reading.
+- **Trends** shows every probe as steady, drifting, suspect, or still learning what's usual.
+- **Problems with the logs** comes last, if there are any. Read it first, since what couldn't be read wasn't checked.
 
-Nothing is saved between runs, so name all of one engine's logs each time, as files or folders. An option that's given twice is refused.
+## Using your own logs
+Copy demo/limits.csv, put in your engine's limits, and name it with your logs in place of the demo's. The logs can be files or folders, and need the columns under [Inputs](#inputs). Nothing is saved between runs, so name all of one engine's logs each time.
+
+Only `--limits` is required. `--replacements` names your record of replaced probes, so that a new probe isn't taken for a drift. `--flights` adds each flight's fuel, cruise means and departures, and `--balance` shows each cylinder [against its fellows](#the-balance). An option that's given twice is refused.
 
 | Exit code | Meaning |
 |-|-|
@@ -36,8 +51,10 @@ Nothing is saved between runs, so name all of one engine's logs each time, as fi
 | 2 | Some input is wrong or incomplete, or the last ten flights have no steady cruise. If the trouble is only with the logs or some of the folders, or a replacement that's too late or is for a probe that no cruise has, the report is still printed, and may have findings |
 | 3 | The report couldn't be written |
 
+The rest of this page gives the detailed rules.
+
 ## Inputs
-All three are CSV with a header. Times are RFC 3339, with `Z` or an offset, and are reported in UTC.
+The logs, the limits and the replacements are all CSV with a header. Times are RFC 3339, with `Z` or an offset, and are reported in UTC.
 
 **A log** is one flight or ground run, with a row for each second. Its columns can be in any order, an empty cell is a missing reading, and other columns are ignored unless they have a limit. A quote is plain text in a cell that doesn't begin with one, as in `set 23" MAP`.
 
@@ -65,9 +82,9 @@ A replacement that's over 90 days after the last flight's start is ignored, so a
 
     3 flights, 1 with no steady cruise, and 2 ground runs
 
-A ground run adds nothing to the flights, the time logged or the fuel metered, has no row under "Flights", and changes no trend or balance. It's never the last flight from which a replacement's 90 days are counted. It's still checked against the limits, so its violations are listed, and it counts under "Time over limits". Its problems are reported too, and one that's downloaded twice counts once.
+A ground run adds nothing to the flights, the time logged or the fuel metered, has no row under "Flights", and changes no trend or balance. It's never the last flight from which a replacement's 90 days are counted. It's still checked against the limits, so its violations are listed, and it counts under "Time over limits". Its problems are reported too. Both can set the exit code. One that's downloaded twice counts once.
 
-**Steady cruise.** A log is cut into blocks of 32 seconds. A cruise is six or more in a row, at 60 knots or more, within these bounds. Its first two blocks are dropped while the cylinders settle, and so is its last. A step of over 4% in fuel flow also ends it, unless the flow's standard deviation is over 4% too. A block whose mean flow is 0 or less neither ends a cruise by its flow, nor sets the flow that later blocks are held to.
+**Steady cruise.** A log is cut into blocks of 32 seconds. A cruise is six or more in a row, with no jump in time, at 60 knots or more and within these bounds. Each needs 24 readings from every gauge. Its first two blocks are dropped while the cylinders settle, and so is its last. A step of over 4% in fuel flow also ends it, unless the flow's standard deviation is over 4% too. A block whose mean flow is 0 or less neither ends a cruise by its flow, nor sets the flow that later blocks are held to.
 
 | | rpm | map | oat | altitude | airspeed |
 |-|-|-|-|-|-|
@@ -153,74 +170,41 @@ Unless it says otherwise, each of these gives no warning.
 - A probe that's taken off stays suspect while the monitor logs its empty column, even if it's recorded as replaced, so the exit code is never 0.
 
 ## What's proved, and what's only tested
-The proofs are about the code that really runs. They hold for calls that return, and don't rule out a panic: the remaining indexes and sums are checked at run time.
+The proofs are about the code that really runs, and hold for every input on which it doesn't panic. Most start from the rows that were read, and from each log's date. The tests' logs are all made up, so the thresholds haven't met a real engine.
 
-Most of them start from the rows that were read, and from each flight's date. Reading is only partly proved, and dating a flight is only tested.
+**Limits.** It's proved that every logged row is checked against each limit on its columns, and that a log's violations are just those that a row-by-row scan finds. None is lost, unless its log repeats another with the same ones. Each "seconds over" is their total, so seconds that two overlapping logs share count twice. Which columns a limit applies to, the seconds unread, and spotting repeats and overlaps are only tested.
 
-**Limits.** These are proved for flights and ground runs alike:
-- Every row that's counted as logged is checked, and each column is checked once against each maximum that applies to it.
-- A log's violations are just those that a row-by-row scan finds (src/plain_scan.stet), with the same starts, seconds and peaks. They add up to the number of rows over the limit.
-- Storing them loses none. A log is only dropped as a repeat if another that's kept has the same violations.
-- Each "seconds over" in the report is the total of those violations over the logs that are kept. Seconds that two of those logs share count twice.
+**Ground runs.** It's proved that a log is taken for a ground run exactly when the rule says, and that the trends never count a replacement's 90 days from one. That ground runs change no total, trend or balance is only tested.
 
-Only tested: which columns a limit applies to, the seconds unread, finding the logs and gathering them from all cores, spotting logs that repeat or overlap, and laying out and printing the tables, including the list of violations.
+**Cruise.** It's proved that a cruise meets the bounds above, that any six blocks which meet them begin or overlap a cruise, and that its means come from its own blocks alone. A block's sums are proved right for readings that are in range. That they are in range, that every block is searched, and that every cruise is passed on are only tested.
 
-**Ground runs.** It's proved that a log is taken for a ground run exactly when its rows have an airspeed reading, and none of 40 knots or more. It's also proved that the trends never count a replacement's 90 days from a ground run.
-
-Only tested: the counts and totals at the top of the report, the rows under "Flights", and that adding ground runs changes no trend or balance, which is tried on generated seasons.
-
-**Cruise.** These are proved:
-- The vectors give each block's plain count, sum, sum of squares and peak, if its readings are in range.
-- A block is judged steady exactly when it has 24 readings from each gauge, within the standard deviations above, at 60 knots or more.
-- A cruise's blocks, the two before it and the one after it are all steady, and within the bounds above of the first of them. Any steady fuel flow above 0 among them is within 4% of the first such flow. No cruise spans a jump in time that was noticed in reading.
-- Wherever six blocks in a row meet those bounds, a cruise is found, even if some of them show no fuel flow. It may be an earlier cruise, whose dropped last block is the first of the six.
-- A cruise's conditions and its probes' means come from its own blocks alone.
-- A shortcut that's taken for healthy probes changes no fault that's found, if the readings are in range.
-- A probe has a fault if its standard deviation in any one cruise block is over 15 °C, 60 °C or 30%, as above, or if it reads 0 for 15 seconds on end in a cruise of any length. The three blocks that a cruise drops don't count.
-- The search for a stuck probe finds just the cruises that the rule above does, from the counts, means and variances of a log's whole blocks. No jump in time or empty block ends it.
-
-Only tested: that readings are in range, that every block is searched for a cruise, and that each cruise is passed on with every probe. So are the other symptoms, such as a probe that stops for good, that the search's answer reaches the right probe's fault, and that a fault gets a probe listed as suspect for ten flights.
+**Suspect probes.** It's proved that a cruise shows a fault in a probe if one counted block scatters past the wider bound, if the probe reads 0 for 15 counted seconds on end, or if it's stuck by the rule, going by its own column and the log's `map`. The other symptoms, such as a probe that stops for good, are only tested. So is listing a faulty probe as suspect for ten flights.
 
 **Trends.** These are proved:
-- The usual reading is a median of the first five similar flights that the baseline learned, with the means that it learned for them. There's one as soon as there are three, and it never changes once there are five.
-- A departure is a cruise's mean less the usual reading for that cruise's conditions. A flight in which the probe had a fault gives no departure, and isn't learned.
-- When a flight is compared with the baseline, all of its cruises are learned and kept, unless the probe is drifting or the flight is as far from five similar ones as a drift would be.
-- A head, an exhaust or the fuel flow is called drifting exactly when three of its last five departures reach its threshold on the same side. A drifting temperature's median departure reaches it too.
-- A probe's trend takes in only its own figures, from cruises that start at or after its latest replacement. From the first of those that has its column, it counts every flight that has such a cruise.
-- If the latest such flight lacks the probe's column, the probe drops out, unless it has no flights or departures at all.
-- A probe's whole trend is the same whatever replacements are recorded for other probes.
-- No trend in the report starts from a replacement that's over 90 days after the last flight's start, and no other replacement is passed over for an earlier one.
-- If the last ten flights have no cruise, leaving out ground runs, the report counts as having a problem, and a run that makes such a report doesn't exit with 0.
+- A usual reading is a median of the first three to five similar flights that were learned, and never changes once there are five. A compared flight is learned unless the probe is drifting, or the flight is as far out as a drift.
+- A departure is a cruise's mean less its usual reading. A flight in which the probe had a fault gives none, and isn't learned.
+- A probe is called drifting exactly when three of its last five departures reach its threshold on the same side.
+- A trend takes in only its own probe's cruises since its latest replacement, and no other probe's replacement changes it. A replacement is passed over just when it's over 90 days after the last flight's start.
+- Once a probe has been logged, it drops out if the latest cruise lacks its column.
+- The exit code isn't 0 if the last ten flights have no cruise.
 
-Only tested: that every probe has a trend, that every flight without a fault is compared with the baseline in the order flown, that the longest cruise speaks for a flight, that a median of four is halfway between the middle two, listing the replacements that are ignored and the number of last flights with no cruise, and that the report and the exit code otherwise show what the trends found.
+It's only tested that every probe has a trend, that every sound flight is compared in the order flown, and that the longest cruise speaks for a flight.
 
-**Balance.** These are proved:
-- The level follows rule 2 above, rounding and all, from the means, usual offsets and uneven probes that it's given. Moving all of those means by one amount moves it by just that amount.
-- A probe that's given no mean for a cruise is left as it was, and so is every probe if fewer than three have one.
-- Given a probe's offset and any usual one to compare with, its departure is their difference, and it learns the offset exactly when rule 4 says.
-- A probe is uneven exactly when three of its last five departures reach its threshold on the same side. Its shown departure is their median, rounded down, which then reaches the threshold too.
-- Wiping a probe leaves nothing of its balance, and leaves every other's as it was.
+**Balance.** It's proved that the level, the departures and what's learned follow rules 2 to 4 from the figures that they're given, that a probe is uneven exactly when the table says, and that wiping a probe leaves nothing of it and changes no other. Choosing those figures is only tested: which cruise counts, which probes take part and are known, their offsets, and when a replacement applies. So are the other states. The whole is compared with a plain version on generated seasons.
 
-Only tested: which cruise counts, which probes take part, which usual offsets they're given, that an offset is the mean less the level, that three have to be known, and when a replacement applies. The whole is compared with a plain version on generated seasons. Also only tested are that moving means together changes no departure over a whole season, the other states, the tables, the exit code, and that the rest of the report stays the same.
-
-**Reading.** Only these parts are proved:
-- Both fast ways of reading one number give the plain parser's answer. One of them is for a number that's laid out like an earlier row's.
-- The fast check of a row's time only accepts the date, hour, minute and second that should come next.
-
-The rest is only tested: the plain parser, the spellings of a probe's name, telling a log from other files, splitting rows, matching a whole row to an earlier one's layout, time zones, reporting damage, and files that change or fail while they're read.
-
-The fast reader, the violations and cruises of a whole log, and the list of violations are compared with plain versions on generated input. test/season.sh compares the built program's seconds over each limit with a scan by awk, test/life.sh checks a long report, and test/long_log.sh a log with 10,000 cruises. All of the test logs are made up, so the thresholds haven't met a real engine.
+**Reading and printing.** The fast ways to read a number are proved to agree with the plain parser, and the fast check of a row's time to accept only the next second. The rest is only tested, partly against plain versions on generated logs. That includes finding, parsing and dating the logs, probes' names, reporting damage, laying out the report, and the other exit codes.
 
 ## Speed
-`python3 bench/make_life.py tmp/life` makes up 12,000 flights (7,000 hours, 2.8 GB), with limits and replacements. These times vary by about 15%. They are on four cores, with the logs in the file cache and the report going to a file.
+`python3 bench/make_life.py tmp/life` makes up 12,000 flights (2.8 GB), with limits and replacements. These times are on four cores, with the logs in the file cache, and vary by about 15%.
 
 | Run | With AVX-512 | With only AVX2 | Memory |
 |-|-|-|-|
-| `--limits red_lines.csv` | 0.34 s | 0.51 s | 11 MB |
-| `--limits cautions.csv --flights`, with a million violations | 0.46 s | 0.63 s | 19 MB |
+| `--limits red_lines.csv` | 0.34 s | 0.51 s | 12 MB |
+| `--limits cautions.csv --flights`, with a million violations | 0.46 s | 0.63 s | 20 MB |
 
-With AVX-512, nearly half of that is spent in the system, reading and writing. A log is read 64 KB at a time unless it's a pipe, a violation is kept in about five bytes, and the report is printed as it's written. A log's block measures are kept until it ends, which takes about a fifth of its size: 540 MB if all 12,000 flights are joined in one file.
+`--balance` adds up to about a tenth, but can double the time on very short logs whose power keeps changing. A log takes about six times as long if its commas and points move on most rows, or its readings have over two places, and fifteen times if it has quoted cells. Reading a log takes memory of about a fifth of its size, and a pipe is also held whole.
 
-`--balance` adds up to about a tenth to these times. It adds more when a power setting is first flown late in life, since each search for a usual offset starts from the first flight. On 12,000 logs of only three minutes, with the rpm creeping up throughout, it took the time from 0.21 s to 0.43 s.
+## Working on it
+Run `stet prove --thorough` and `stet test --thorough --scripts` before you commit. NOTES.md has the rules that must always hold, and the finer ones.
 
-Rows are quickest when their commas and points fall where a recent row's did. A log takes about six times as long if that changes on most rows, or if readings have over two places, and about fifteen times if its rows have quoted cells.
+In src/, recording.stet boils each log down, logbook.stet puts the logs in order, assessment.stet follows the trends, and report.stet lays out the result. Tests of the whole command are in src/command/, by topic, and sample_logs.tests says which helper makes which kind of log.
