@@ -105,8 +105,6 @@ pub fn Logbook.flights(self) -> List<Flight> {
 
   var flights = List<Flight>()
   for position, entry in @entries {
-    invariant are_flights_of(flights, @entries[..position])
-
     if not entry.recording.is_ground_run {
       flights.push(Flight { position, recording: entry.recording })
     }

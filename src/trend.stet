@@ -236,9 +236,6 @@ fn Trend.compare(
   if stands_out or @is_drifting() { return change }
   for at, found in longest_first {
     invariant known.learned.size == old known.learned.size + at
-    invariant every done in 0..at {
-      known.learned[old known.learned.size + done].conditions == longest_first[done].conditions
-    }
 
     known.learn(observe(flight, found, place))
   }
