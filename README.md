@@ -178,19 +178,19 @@ The proofs are about the code that really runs, and hold for every input on whic
 
 **Cruise.** It's proved that a cruise meets the bounds above, that any six blocks which meet them begin or overlap a cruise, and that its means come from its own blocks alone. A block's sums are proved right for readings that are in range. That they are in range, that every block is searched, and that every cruise is passed on are only tested.
 
-**Suspect probes.** It's proved that a cruise shows a fault in a probe if one counted block scatters past the wider bound, if the probe reads 0 for 15 counted seconds on end, or if it's stuck by the rule, going by its own column and the log's `map`. The other symptoms, such as a probe that stops for good, are only tested. So is listing a faulty probe as suspect for ten flights.
+**Suspect probes.** For readings in range, it's proved that a cruise shows a fault in a probe if one counted block scatters past the wider bound, if the probe reads 0 for 15 counted seconds on end, or if it's stuck by the rule, going by its own column and the log's `map`. The other symptoms, such as a probe that stops for good, are only tested. So is listing a faulty probe as suspect for ten flights.
 
 **Trends.** These are proved:
-- A usual reading is a median of the first three to five similar flights that were learned, and never changes once there are five. A compared flight is learned unless the probe is drifting, or the flight is as far out as a drift.
+- A usual reading is a median of the first three to five similar flights that were learned, and never changes once there are five. A compared flight is learned unless the probe is drifting, or the flight is as far from five similar ones as a drift would be.
 - A departure is a cruise's mean less its usual reading. A flight in which the probe had a fault gives none, and isn't learned.
 - A probe is called drifting exactly when three of its last five departures reach its threshold on the same side.
-- A trend takes in only its own probe's cruises since its latest replacement, and no other probe's replacement changes it. A replacement is passed over just when it's over 90 days after the last flight's start.
+- A trend takes in only its own probe's cruises since its latest replacement, and no other probe's replacement changes it. A replacement is ignored just when it's over 90 days after the last flight's start.
 - Once a probe has been logged, it drops out if the latest cruise lacks its column.
 - The exit code isn't 0 if the last ten flights have no cruise.
 
 It's only tested that every probe has a trend, that every sound flight is compared in the order flown, and that the longest cruise speaks for a flight.
 
-**Balance.** It's proved that the level, the departures and what's learned follow rules 2 to 4 from the figures that they're given, that a probe is uneven exactly when the table says, and that wiping a probe leaves nothing of it and changes no other. Choosing those figures is only tested: which cruise counts, which probes take part and are known, their offsets, and when a replacement applies. So are the other states. The whole is compared with a plain version on generated seasons.
+**Balance.** It's proved that the level, the departures and what's learned follow rules 2 to 4 from the figures that they're given, that a probe is uneven exactly when the table says, and that wiping a probe leaves nothing of it and changes no other. Choosing those figures is only tested: which cruise counts, which probes take part, their offsets, that three must be known, and when a replacement applies. So are the other states. The whole is compared with a plain version on generated seasons.
 
 **Reading and printing.** The fast ways to read a number are proved to agree with the plain parser, and the fast check of a row's time to accept only the next second. The rest is only tested, partly against plain versions on generated logs. That includes finding, parsing and dating the logs, probes' names, reporting damage, laying out the report, and the other exit codes.
 
